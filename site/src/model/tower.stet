@@ -1,0 +1,77 @@
+// A tower is painted on a grid of square cells, each of which stands for a block 1 m deep.
+// Lengths are in millimetres and weights in kilograms, so that every total is exact.
+
+pub const cell_size = 500
+pub const column_count = 28
+pub const level_count = 48
+
+// Levels count up from the ground, and columns from the left.
+pub type Level = Int where 0 <= it < level_count
+pub type Column = Int where 0 <= it < column_count
+
+// The weight is that of one cell. Stiffness only matters beside another material's, and strength
+// is the pressure at which the material crushes, in kilopascals.
+pub table Material | label: Str    | letter: Char | weight: u16 | stiffness: u8 | strength: u16 {
+  stone            | "Sound stone" | '#'          | 600         | 10            | 6000
+  rubble           | "Rubble"      | 'o'          | 450         | 4             | 1500
+  mortar           | "Weak mortar" | '~'          | 400         | 1             | 600
+  opening          | "Opening"     | '.'          | 0           | 0             | 0
+}
+
+pub table Bell | label: Str | weight: u16 | diameter: u16 {
+  treble       | "Treble"   | 500         | 900
+  tenor        | "Tenor"    | 1500        | 1300
+  bourdon      | "Bourdon"  | 4000        | 1800
+}
+
+// A bell belongs to the cell that it hangs from, which is where its weight enters the masonry.
+pub data Cell { material: Material = :opening, bell: Bell? = none }
+
+pub data Spot { level: Level, column: Column }
+
+pub type Course = List<Cell> where it.size == column_count
+pub type Courses = List<Course> where it.size == level_count
+
+pub data Tower { courses: Courses }
+
+pub fn Cell.is_masonry(self) -> Bool { @material != :opening }
+
+pub fn Cell.weight(self) -> Int {
+  Int(@material.weight) + (if @bell is some(bell) { Int(bell.weight) } else { 0 })
+}
+
+pub fn Tower.empty() -> Tower {
+  Tower { courses: List.filled(level_count, List.filled(column_count, Cell {})) }
+}
+
+pub fn Tower.at(self, spot: Spot) -> Cell { @courses[spot.level][spot.column] }
+
+// The cells that pass a test, from the ground up.
+pub fn Tower.spots_where(self, is_wanted: fn(Cell) -> Bool) -> List<Spot> {
+  var spots = List<Spot>()
+  for level, course in @courses {
+    for column, cell in course {
+      if is_wanted(cell) { spots.push(Spot { level, column }) }
+    }
+  }
+
+  spots
+}
+
+// Reads a picture that has a letter for each cell, with the top course first. It's set on the
+// ground, at the left of the grid. Returns none if it doesn't fit, or has an unknown letter.
+pub fn Tower.from_picture(picture: Str) -> Tower? {
+  var tower = Tower.empty()
+  lines = picture.lines()
+  if lines.size > level_count { return none }
+
+  for level, line in lines.reversed() {
+    if line.size > column_count { return none }
+    for column, letter in line.bytes {
+      material = try Material.all.first_where(material => material.letter == Char(letter))
+      tower.courses[level][column].material = material
+    }
+  }
+
+  tower
+}
