@@ -1,0 +1,124 @@
+// Finds what has no connection to the ground.
+//
+// A route to the ground runs along a course or down to the next one. It never runs up, since mortar
+// can't carry stone that hangs from it, and never through a corner.
+import ./tower { Cell, Course, Spot, Tower, column_count, level_count }
+
+// Both columns, and all between them, are masonry.
+pub spec fn is_unbroken(course: Course, from: Int, to: Int) -> Bool {
+  every column in 0..column_count {
+    if from <= column <= to or to <= column <= from { course[column].is_masonry() }
+  }
+}
+
+pub spec fn is_grounded(tower: Tower, level: Int, column: Int) -> Bool {
+  require 0 <= level < level_count
+  decreases level
+
+  any step_down in 0..column_count {
+    is_unbroken(tower.courses[level], column, step_down)
+      and (level == 0 or is_grounded(tower, level - 1, step_down))
+  }
+}
+
+// The cell has masonry or a bell, and no route to the ground.
+pub spec fn is_loose(tower: Tower, spot: Spot) -> Bool {
+  tower.at(spot) != Cell {} and not is_grounded(tower, spot.level, spot.column)
+}
+
+pub fn loose_spots(tower: Tower) -> List<Spot> {
+  claim every spot: Spot { result.has(spot) == is_loose(tower, spot) }
+
+  var loose = List<Spot>()
+  var is_firm = List.filled(column_count, true)
+  for level, course in tower.courses {
+    invariant is_firm.size == column_count
+    invariant every column in 0..column_count {
+      is_firm[column] == (level == 0 or is_grounded(tower, level - 1, column))
+    }
+
+    invariant every spot: Spot {
+      loose.has(spot) == (spot.level < level and is_loose(tower, spot))
+    }
+
+    is_firm = List.filled_by(column_count, column => reaches_support(course, column, is_firm))
+    for column, cell in course {
+      invariant every spot: Spot {
+        is_done = spot.level < level or (spot.level == level and spot.column < column)
+        loose.has(spot) == (is_done and is_loose(tower, spot))
+      }
+
+      if cell != Cell {} and not is_firm[column] { loose.push(Spot { level, column }) }
+    }
+  }
+
+  loose
+}
+
+// Whether the masonry at a column runs along its course to somewhere that's firm underneath.
+fn reaches_support(course: Course, column: Int, is_firm_below: [Bool]) -> Bool {
+  require 0 <= column < column_count and is_firm_below.size == column_count
+  claim result == any step_down in 0..column_count {
+    is_unbroken(course, column, step_down) and is_firm_below[step_down]
+  }
+
+  for at in column..column_count {
+    if not course[at].is_masonry() { break }
+    if is_firm_below[at] { return true }
+  }
+
+  for at in reverse 0..column + 1 {
+    if not course[at].is_masonry() { break }
+    if is_firm_below[at] { return true }
+  }
+
+  false
+}
+
+// However it's shaped, an island of cells that touches neither the ground nor any other masonry is
+// never taken to be grounded. This doesn't depend on which ways a route may run.
+pub proof fn islands_are_not_grounded(
+  tower: Tower,
+  island: Set<(Int, Int)>,
+  level: Int,
+  column: Int,
+) {
+  require 0 <= level < level_count and 0 <= column < column_count and island.has((level, column))
+  require every up in 0..level_count {
+    every across in 0..column_count {
+      if island.has((up, across)) {
+        up > 0
+          and is_air_or_within(tower, island, up - 1, across)
+          and is_air_or_within(tower, island, up, across - 1)
+          and is_air_or_within(tower, island, up, across + 1)
+      }
+    }
+  }
+
+  claim not is_grounded(tower, level, column)
+  decreases level
+
+  course = tower.courses[level]
+  prove every other in column..column_count {
+    if is_unbroken(course, column, other) { island.has((level, other)) }
+  }
+
+  prove every gap in 0..column + 1 {
+    if is_unbroken(course, column, column - gap) { island.has((level, column - gap)) }
+  }
+
+  prove every other in 0..column_count {
+    if is_unbroken(course, column, other) { not is_grounded(tower, level - 1, other) }
+  } by {
+    prove is_unbroken(course, column, column - (column - other))
+    if island.has((level - 1, other)) { islands_are_not_grounded(tower, island, level - 1, other) }
+  }
+}
+
+spec fn is_air_or_within(tower: Tower, island: Set<(Int, Int)>, level: Int, column: Int) -> Bool {
+  if 0 <= level < level_count and 0 <= column < column_count {
+    island.has((level, column)) or not tower.courses[level][column].is_masonry()
+  } else {
+    true
+  }
+}
