@@ -1,0 +1,80 @@
+// Totals the weight above each joint.
+import ./tower { Cell, Course, Tower, cell_size, column_count, level_count }
+
+// A weight, with its moments about the left edge of the grid and about the ground. Those place its
+// centre of gravity in a tower that stands upright.
+pub data Load { weight: Int = 0, across: Int = 0, up: Int = 0 }
+
+pub fn Load.plus(self, other: Load) -> Load {
+  Load { weight: @weight + other.weight, across: @across + other.across, up: @up + other.up }
+}
+
+// How far the middle of a column is from the left, or the middle of a course from the ground.
+pub fn middle_of(index: Int) -> Int { index * cell_size + cell_size / 2 }
+
+pub spec fn weight_of_course(course: [Cell]) -> Int {
+  course.sum(cell => cell.material.weight) + course.sum(cell => cell.bell?.weight else 0)
+}
+
+// The weight of every cell and bell from a level up.
+pub spec fn weight_above(tower: Tower, level: Int) -> Int {
+  require 0 <= level <= level_count
+
+  tower.courses[level..].sum(course => weight_of_course(course))
+}
+
+pub spec fn moment_across(course: Course) -> Int {
+  range_list(0, column_count).sum(column => weight_at(course, column) * (column * 500 + 250))
+}
+
+spec fn weight_at(course: Course, column: Int) -> Int {
+  cell = course.get(column) else return 0
+  cell.material.weight + (cell.bell?.weight else 0)
+}
+
+pub spec fn moment_up(tower: Tower, level: Int) -> Int {
+  course = tower.courses.get(level) else return 0
+  weight_of_course(course) * (level * 500 + 250)
+}
+
+pub spec fn is_load_above(tower: Tower, level: Int, load: Load) -> Bool {
+  opaque
+
+  0 <= level <= level_count
+    and load.weight == weight_above(tower, level)
+    and load.across == tower.courses[level..].sum(course => moment_across(course))
+    and load.up == range_list(level, level_count).sum(above => moment_up(tower, above))
+}
+
+// The load on the joint under each course.
+pub fn loads_above(tower: Tower) -> List<Load> {
+  claim result.size == level_count
+  claim every level, load in result { is_load_above(tower, level, load) }
+
+  var loads = List.filled(level_count, Load {})
+  var total = Load {}
+  for level in reverse 0..level_count {
+    invariant loads.size == level_count and is_load_above(tower, level, total)
+    invariant every done in level..level_count { is_load_above(tower, done, loads[done]) }
+
+    total = total.plus(load_of(tower.courses[level], level))
+    prove is_load_above(tower, level, total)
+    loads[level] = total
+  }
+
+  loads
+}
+
+pub fn load_of(course: Course, level: Int) -> Load {
+  claim result.weight == weight_of_course(course)
+  claim result.across == moment_across(course)
+  claim result.up == weight_of_course(course) * (level * 500 + 250)
+
+  var weight = 0, across = 0
+  for column, cell in course {
+    weight += cell.weight()
+    across += cell.weight() * middle_of(column)
+  }
+
+  Load { weight, across, up: weight * middle_of(level) }
+}
