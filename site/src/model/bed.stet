@@ -1,0 +1,85 @@
+// Sets a load against its bearing, and says whether the joint between them stays closed.
+import ./bearing { Bearing }
+import ./conditions { Conditions, push_of }
+import ./loads { Load }
+import ./tower { Level, cell_size }
+
+// These are in order, from the best to the worst.
+pub table State | label: Str {
+  closed        | "Closed"
+  opening       | "Starts to open"
+  outside       | "Force outside the stone"
+}
+
+// Some masonry, a number of courses high, and what it sits on.
+pub data Bed { level: Level, courses: Int, load: Load, bearing: Bearing } where load.weight > 0
+
+// A lean is in thousandths, so moments are in kilograms times thousandths of a millimetre. Then
+// nothing is rounded before it's compared.
+const fine = 1000
+
+// The moment of all the forces on the bed, about its end at the left edge of the grid.
+pub fn Bed.moment(self, conditions: Conditions) -> Int {
+  fine * @load.across + @lean_moment(conditions) + @wind_moment(conditions)
+}
+
+// Each weight is carried sideways in proportion to its height above the bed.
+fn Bed.lean_moment(self, conditions: Conditions) -> Int {
+  conditions.lean * (@load.up - @load.weight * @level * cell_size)
+}
+
+// The wind pushes each course alike, so in all it acts half way up.
+fn Bed.wind_moment(self, conditions: Conditions) -> Int {
+  fine * @wind_force(conditions) * (@courses * cell_size / 2)
+}
+
+pub fn Bed.wind_force(self, conditions: Conditions) -> Int { push_of(conditions.wind) * @courses }
+
+// Whether the combined force crosses the bed strictly between two places.
+pub spec fn falls_between(bed: Bed, conditions: Conditions, left: Int, right: Int) -> Bool {
+  left * 1000 * bed.load.weight < bed.moment(conditions) < right * 1000 * bed.load.weight
+}
+
+// A force on the very edge counts as outside, since it would have no width of stone under it.
+pub fn Bed.state(self, conditions: Conditions) -> State {
+  spec is_on_stone =
+    falls_between(self, conditions, @bearing.first * 500, @bearing.last * 500 + 500)
+  spec is_in_core = @bearing.core_left * 1000 * @load.weight <= @moment(conditions)
+    and @moment(conditions) <= @bearing.core_right * 1000 * @load.weight
+  claim (result == :outside) == not is_on_stone
+  claim (result == :closed) == (is_on_stone and is_in_core)
+
+  (moment, weight) = (@moment(conditions), fine * @load.weight)
+  if moment <= @bearing.left() * weight or moment >= @bearing.right() * weight {
+    :outside
+  } else if moment < @bearing.core_left * weight or moment > @bearing.core_right * weight {
+    :opening
+  } else {
+    :closed
+  }
+}
+
+// Where the combined force crosses the bed, in millimetres from the left edge of the grid.
+pub fn Bed.force_at(self, conditions: Conditions) -> F64 { @distance_for(@moment(conditions)) }
+
+// How far the force is to the right of the bearing's centre, by what puts it there.
+pub data Offset { shape: F64, lean: F64, wind: F64 }
+
+pub fn Offset.total(self) -> F64 { @shape + @lean + @wind }
+
+pub fn Bed.offset(self, conditions: Conditions) -> Offset {
+  Offset {
+    shape: @distance_for(fine * @load.across) - F64(@bearing.centre),
+    lean: @distance_for(@lean_moment(conditions)),
+    wind: @distance_for(@wind_moment(conditions)),
+  }
+}
+
+fn Bed.distance_for(self, moment: Int) -> F64 { F64(moment) / F64(fine * @load.weight) }
+
+// How far the force has gone from the centre towards the edge of the core. The joint opens past 1.
+pub fn Bed.core_used(self, conditions: Conditions) -> F64 {
+  offset = @force_at(conditions) - F64(@bearing.centre)
+  edge = if offset < 0.0 { @bearing.core_left } else { @bearing.core_right }
+  (offset / F64(edge - @bearing.centre)).abs()
+}
