@@ -1,0 +1,80 @@
+// Takes a painted tower apart into its joints. This is the only way to get a Joint, so nothing can
+// be said about a tower that has loose stone.
+import ./bearing { Bearing, contacts_between, ground }
+import ./bed { Bed, State }
+import ./conditions { Conditions }
+import ./footing { is_loose, loose_spots }
+import ./loads { is_load_above, loads_above, weight_above }
+import ./tower { Course, Level, Spot, Tower, column_count, level_count }
+
+pub type Survey = empty | loose(List<Spot>) | standing(List<Joint>)
+
+// The joint under one course.
+pub type Joint { pub readonly whole: Bed }
+
+pub fn Joint.level(self) -> Level { @whole.level }
+
+pub fn Joint.state(self, conditions: Conditions) -> State { @whole.state(conditions) }
+
+// The bed carries all that's above its level, and bears wherever masonry meets masonry or ground.
+pub spec fn is_bed_of(tower: Tower, level: Int, bed: Bed) -> Bool {
+  bed.level == level and is_load_above(tower, level, bed.load) and every column in 0..column_count {
+    is_under = level == 0 or tower.courses[level - 1][column].is_masonry()
+    is_over = tower.courses[level][column].is_masonry()
+    (bed.bearing.contacts[column] != :opening) == (is_under and is_over)
+  }
+}
+
+pub fn survey(tower: Tower) -> Survey {
+  // Loose stone is reported, all of it, in place of any result.
+  claim (result is :loose(_)) == any spot: Spot { is_loose(tower, spot) }
+  claim if result is :loose(spots) {
+    every spot: Spot { spots.has(spot) == is_loose(tower, spot) }
+  }
+
+  // The load at the base is the weight of every cell and bell.
+  claim if result is :standing(joints) {
+    joints.size > 0 and joints[0].whole.load.weight == weight_above(tower, 0)
+  }
+
+  // Each course of masonry has a joint under it, with its own load and bearing.
+  claim if result is :standing(joints) {
+    every level, joint in joints {
+      is_bed_of(tower, level, joint.whole) and joint.whole.courses == joints.size - level
+    }
+  }
+
+  claim every spot: Spot {
+    if tower.at(spot).is_masonry() {
+      result is :loose(_) or (result is :standing(joints) and spot.level < joints.size)
+    }
+  }
+
+  loose = loose_spots(tower)
+  if not loose.is_empty() { return :loose(loose) }
+  top = tower.courses.find_last_where(course => has_masonry(course)) else return :empty
+  :standing(joints_of(tower, top + 1))
+}
+
+fn has_masonry(course: Course) -> Bool { course.any(cell => cell.is_masonry()) }
+
+fn joints_of(tower: Tower, height: Int) -> List<Joint> {
+  require 0 < height <= level_count
+  claim result.size == height
+  claim every level, joint in result {
+    is_bed_of(tower, level, joint.whole) and joint.whole.courses == height - level
+  }
+
+  loads = loads_above(tower)
+  var joints = List<Joint>()
+  for level in 0..height {
+    below = if level == 0 { ground } else { tower.courses[level - 1] }
+    contacts = contacts_between(tower.courses[level], below)
+    bearing = Bearing.on(contacts) else panic("a course with no bearing is loose")
+    joints.push(Joint {
+      whole: Bed { level, courses: height - level, load: loads[level], bearing },
+    })
+  }
+
+  joints
+}
