@@ -1,20 +1,40 @@
 // Takes a painted tower apart into its joints. This is the only way to get a Joint, so nothing can
 // be said about a tower that has loose stone.
 import ./bearing { Bearing, contacts_between, ground }
-import ./bed { Bed, State }
+import ./bed { Bed, State, falls_between }
 import ./conditions { Conditions }
 import ./footing { is_loose, loose_spots }
 import ./loads { is_load_above, loads_above, weight_above }
+import ./parts { Part, extended_down }
 import ./tower { Course, Level, Spot, Tower, column_count, level_count }
 
 pub type Survey = empty | loose(List<Spot>) | standing(List<Joint>)
 
-// The joint under one course.
-pub type Joint { pub readonly whole: Bed }
+// The joint under one course. `whole` has all that's above it. `parts` has the same masonry as the
+// pieces that stand by themselves, from left to right, of which there's usually one.
+pub type Joint { pub readonly whole: Bed, pub readonly parts: List<Bed> }
 
 pub fn Joint.level(self) -> Level { @whole.level }
 
-pub fn Joint.state(self, conditions: Conditions) -> State { @whole.state(conditions) }
+// A joint is as bad as its worst part. The core of the whole isn't asked about, since pieces that
+// aren't joined don't share one.
+pub fn Joint.state(self, conditions: Conditions) -> State {
+  spec bearing = @whole.bearing
+  claim if not falls_between(@whole, conditions, bearing.first * 500, bearing.last * 500 + 500) {
+    result == :outside
+  }
+
+  claim (result == :outside)
+    == (@whole.state(conditions) == :outside
+      or any part in @parts { part.state(conditions) == :outside })
+  claim (result == :closed)
+    == (@whole.state(conditions) != :outside
+      and every part in @parts { part.state(conditions) == :closed })
+
+  if @whole.state(conditions) == :outside { return :outside }
+  if @parts.any(part => part.state(conditions) == :outside) { return :outside }
+  if @parts.all(part => part.state(conditions) == :closed) { :closed } else { :opening }
+}
 
 // The bed carries all that's above its level, and bears wherever masonry meets masonry or ground.
 pub spec fn is_bed_of(tower: Tower, level: Int, bed: Bed) -> Bool {
@@ -66,15 +86,31 @@ fn joints_of(tower: Tower, height: Int) -> List<Joint> {
   }
 
   loads = loads_above(tower)
+  parts = parts_on_each_joint(tower)
   var joints = List<Joint>()
   for level in 0..height {
-    below = if level == 0 { ground } else { tower.courses[level - 1] }
-    contacts = contacts_between(tower.courses[level], below)
+    contacts = contacts_between(tower.courses[level], course_under(tower, level))
     bearing = Bearing.on(contacts) else panic("a course with no bearing is loose")
-    joints.push(Joint {
-      whole: Bed { level, courses: height - level, load: loads[level], bearing },
-    })
+    whole = Bed { level, courses: height - level, load: loads[level], bearing }
+    joints.push(Joint { whole, parts: parts[level] })
   }
 
   joints
+}
+
+fn parts_on_each_joint(tower: Tower) -> List<List<Bed>> {
+  var beds = List.filled(level_count, List<Bed>())
+  var parts = List<Part>()
+  for level in reverse 0..level_count {
+    parts = extended_down(parts, tower.courses[level], level)
+    below = course_under(tower, level)
+    beds[level] = parts.map(part => part.bed_on(below, level) else panic("the part is loose"))
+    beds[level].sort_by(bed => bed.bearing.first)
+  }
+
+  beds
+}
+
+fn course_under(tower: Tower, level: Level) -> Course {
+  if level == 0 { ground } else { tower.courses[level - 1] }
 }

@@ -76,3 +76,58 @@ test "the force falls where a cell-by-cell sum puts it" (sketch: Sketch, conditi
     expect (joint.whole.force_at(conditions) - slow_force_at(tower, level, conditions)).abs() < 1e-6
   }
 }
+
+test "a stone that lies beside a pier isn't its buttress" {
+  var lines = List<Str>.filled(20, "##")
+  lines[19] = "##.......#"
+  leaning = Conditions { lean: 110 }
+  base = joints_in(pictured(lines))[0]
+  expect base.whole.state(leaning) != :outside
+  expect base.state(leaning) == :outside
+}
+
+test "two overhangs don't balance each other until they meet" {
+  expect states_of(["###.###", "#.....#"])[1] == :outside
+  expect states_of(["#######", "#.....#"])[1] == :closed
+}
+
+test "each part takes the wind on its own courses" {
+  base = joints_in(pictured(["#..", "#..", "#.#"]))[0]
+  expect base.parts.map(part => (part.courses, part.load.weight)) == [(3, 1800), (1, 600)]
+}
+
+// Floods out from a cell, without going below its course, and returns all that it reaches.
+fn piece_at(tower: Tower, start: Spot) -> Tower {
+  var piece = Tower.empty()
+  var waiting: List<(Int, Int)> = [(start.level, start.column)]
+  while waiting.pop() is some((level, column)) {
+    if not (start.level <= level < level_count and 0 <= column < column_count) { continue }
+    cell = tower.courses[level][column]
+    if not cell.is_masonry() or piece.courses[level][column].is_masonry() { continue }
+    piece.courses[level][column] = cell
+    waiting.extend([
+      (level + 1, column),
+      (level - 1, column),
+      (level, column + 1),
+      (level, column - 1),
+    ])
+  }
+
+  piece
+}
+
+test "the parts are the pieces that a flood finds" (sketch: Sketch) {
+  tower = sketch.tower()
+  if tower == Tower.empty() { return }
+  for level, joint in joints_in(tower) {
+    expect joint.parts.sum(part => part.load.weight) == joint.whole.load.weight
+    if joint.parts.size == 1 { expect joint.parts[0] == joint.whole }
+    for part in joint.parts {
+      piece = piece_at(tower, Spot { level, column: part.bearing.first })
+      expect part.load == loads_above(piece)[level]
+      expect part.courses == piece.courses.count(course => has_masonry(course))
+      expect part.bearing.contacts
+        == contacts_between(piece.courses[level], course_under(tower, level))
+    }
+  }
+}
