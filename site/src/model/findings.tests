@@ -1,0 +1,34 @@
+import ./survey { joints_in }
+import ./tower { pictured }
+
+fn findings_of(lines: [Str], conditions: Conditions = Conditions {}) -> Findings {
+  findings_for(joints_in(pictured(lines)), conditions)
+}
+
+test "a leaning pier's joints are counted by their state, and the base is the worst" {
+  findings = findings_of(List<Str>.filled(20, "##"), Conditions { lean: 110 })
+  expect State.all.map(state => findings.count(state)) == [6, 12, 2]
+  expect findings.worst().level() == 0
+  expect findings.base().strength_used() is none
+}
+
+test "the worst joint can be high up" {
+  expect findings_of([".####.", ".###..", "######", "######"]).worst().level() == 3
+}
+
+test "of two pinnacles, the worse one speaks for the joint" {
+  reading = findings_of(["##..####", "##..##.."]).base()
+  expect reading.worst_part().bed.bearing.first == 4
+  expect reading.state == :opening
+}
+
+test "weak mortar crushes under a load that sound stone carries" {
+  // On half a square metre, 16 courses make 565 kPa, and 18 make 636, which is past its 600.
+  var lines = List<Str>.filled(26, "###")
+  lines[25] = ".~."
+  findings = findings_of(lines[9..])
+  expect findings.crushing_count() == 0
+  heavier = findings_of(lines[7..])
+  expect heavier.crushing_count() == 2 and heavier.count(:closed) == 19
+  expect heavier.worst().is_crushing()
+}
