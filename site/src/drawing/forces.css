@@ -1,0 +1,12 @@
+.core { fill: var(--core); opacity: 0.12 }
+.core-limits { stroke: var(--core); stroke-width: 1.2 }
+
+.flag { fill: none; stroke: var(--state); stroke-width: 2.6 }
+.crush { fill: none; stroke: var(--crushing); stroke-width: 2; stroke-linecap: round }
+
+.halo, .thrust { fill: none; stroke-linejoin: round; stroke-linecap: round }
+.halo { stroke: #fff; stroke-width: 4.5; opacity: 0.75 }
+.thrust { stroke: var(--thrust); stroke-width: 2 }
+.crossing { fill: var(--state); stroke: var(--thrust); stroke-width: 0.8 }
+.crossing.closed { fill: var(--thrust) }
+.own { fill: #fff; stroke: var(--state); stroke-width: 1.3 }

@@ -1,0 +1,10 @@
+.textures { position: absolute; width: 0; height: 0 }
+
+.masonry.stone { fill: url(#stone) }
+.masonry.rubble { fill: url(#rubble) }
+.masonry.mortar { fill: url(#mortar) }
+.edge { fill: none; stroke: #5c4b30; stroke-width: 0.9; stroke-linecap: square }
+
+.bronze { fill: #b9862f; stroke: #5a3d0e; stroke-width: 0.7; stroke-linejoin: round }
+.shine { fill: none; stroke: #f2d58f; stroke-width: 1; stroke-linecap: round }
+.clapper, .headstock { fill: #6b4a26 }

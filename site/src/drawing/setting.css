@@ -1,0 +1,6 @@
+.earth { fill: var(--earth) }
+.turf { stroke: var(--turf); stroke-width: 2.5 }
+
+.scale path { stroke: var(--pencil); stroke-width: 0.6 }
+.scale text { fill: var(--pencil); font-size: 9px }
+.person { fill: var(--pencil); opacity: 0.7 }

@@ -1,0 +1,12 @@
+.stage {
+  display: flex;
+  justify-content: center;
+  align-items: end;
+  overflow: hidden;
+  border: 1px solid var(--border);
+  border-radius: var(--radius);
+  background: var(--sky);
+}
+
+/* The pointer is placed by the drawing's box, so only its width is set, and the height follows. */
+#drawing { width: calc(var(--stage-height) * 420 / 520); min-width: 0; overflow: visible }
