@@ -25,6 +25,7 @@
 .closed { --state: #1f9583 }
 .opening { --state: #e8820c }
 .outside { --state: #d92b3a }
+.crushing { --state: light-dark(#9127b5, #c874e6) }
 
 :root, body { background: var(--paper) }
 
@@ -33,3 +34,9 @@
 .masthead { display: flex; flex-wrap: wrap; gap: 0.5rem 1rem; align-items: center; justify-content: space-between; margin-block-end: 0.75rem }
 .masthead h1 { font-size: 1.75rem; line-height: 1.15 }
 .masthead p { margin: 0; color: var(--muted-foreground) }
+
+.workbench { display: grid; grid-template-columns: minmax(0, 1fr) 25rem; gap: 1rem; align-items: start }
+
+.readout { border: 1px solid var(--border); border-radius: var(--radius); background: var(--card) }
+.readout > section { padding: 0.8rem 1rem }
+.readout > section + section { border-block-start: 1px solid var(--border) }

@@ -1,5 +1,7 @@
 import ./drawing/masonry { Textures }
 import ./drawing/stage { Stage }
+import ./panels/verdict { Verdict }
+import ./panels/weather { Weather }
 
 view Page() {
   <div class="page">
@@ -10,6 +12,11 @@ view Page() {
         <p>"Paint a tower in section, and see where its weight passes through each course."</p>
       </hgroup>
     </header>
-    <main><Stage/></main>
+    <main>
+      <div class="workbench">
+        <Stage/>
+        <div class="readout"><Verdict/><Weather/></div>
+      </div>
+    </main>
   </div>
 }

@@ -5,3 +5,20 @@ test "the page opens on a tower with its bells and its line of thrust" with test
   expect tab.count(css("#drawing .bell")) == 2
   expect tab.count(css("#drawing .crossing")) == 46
 }
+
+test "the load at the base is that of the example's cells and bells" with test_tabs {
+  // It has 228 cells of stone, 137 of rubble and 19 of weak mortar, and two tenors.
+  tab = open_tab("/")
+  expect tab.texts(css(".sum dd")) == ["206.05 t", "3.00 t", "209.05 t"]
+}
+
+test "straightening the tower closes its joints" with test_tabs {
+  tab = open_tab("/")
+  expect tab.texts(css(".verdict h2")) == ["8 joints would start to open"]
+  expect tab.count(css(".flag.opening")) == 8
+  tab.type("Lean", "0")
+  tab.type("Wind", "-20")
+  expect tab.texts(css(".shown")) == ["upright", "20 km/h from the right"]
+  expect tab.texts(css(".verdict h2")) == ["Every joint stays closed"]
+  expect tab.count(css(".flag.opening")) == 0
+}

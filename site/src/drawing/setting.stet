@@ -1,6 +1,7 @@
 // Draws what's around the tower.
-import ../model/tower { column_count, level_count }
-import ./geometry { frame_left, x_of, y_of }
+import ../model/conditions { Wind }
+import ../model/tower { level_count }
+import ./geometry { frame_left, y_of }
 
 // The ground runs on past the frame, to fill whatever box the drawing is in.
 pub view Ground() {
@@ -21,5 +22,21 @@ pub view HeightScale() {
   <g class="person" transform="translate(-22 0)">
     <circle cy="-31" r="3"/>
     <path d="M-3,-27h6q2,0 2,3v10h-2v14h-2.5v-13h-1v13h-2.5v-14h-2v-10q0,-3 2,-3z"/>
+  </g>
+}
+
+// Arrows blow in from the windward side, and grow with the wind.
+pub view Breeze(wind: Wind) {
+  if wind == 0 { return }
+
+  length = 8.0 + F64(wind.abs()) / 5.0
+
+  <g class="breeze" transform={if wind < 0 { "matrix(-1 0 0 1 310 0)" } else { "" }}>
+    for row in 0..6 {
+      <path
+        d="M{-30 + row % 2 * 12},{-100 - row * 70}h{length}m-5,-3l5,3l-5,3"
+        style.animation-delay="{row * -700}ms"
+      />
+    }
   </g>
 }

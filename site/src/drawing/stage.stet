@@ -4,7 +4,7 @@ import ../state/desk
 import ./forces { Core, FlaggedJoints, ThrustLine }
 import ./geometry { frame_height, frame_left, frame_top, frame_width, lean_transform }
 import ./masonry { Bells, Masonry }
-import ./setting { Ground, HeightScale }
+import ./setting { Breeze, Ground, HeightScale }
 
 pub view Stage() {
   lean = desk.conditions.lean
@@ -16,6 +16,7 @@ pub view Stage() {
       role="img"
       aria-label="The tower in section"
     >
+      <Breeze wind={desk.conditions.wind}/>
       <Ground/>
       <HeightScale/>
       <g class="leaning" transform={lean_transform(lean)}><Masonry tower={desk.tower}/></g>

@@ -46,6 +46,14 @@ pub fn Tower.empty() -> Tower {
 
 pub fn Tower.at(self, spot: Spot) -> Cell { @courses[spot.level][spot.column] }
 
+pub fn Tower.masonry_weight(self) -> Int {
+  @courses.sum(course => course.sum(cell => Int(cell.material.weight)))
+}
+
+pub fn Tower.bell_weight(self) -> Int {
+  @courses.sum(course => course.sum(cell => Int(cell.bell?.weight else 0)))
+}
+
 // The cells that pass a test, from the ground up.
 pub fn Tower.spots_where(self, is_wanted: fn(Cell) -> Bool) -> List<Spot> {
   var spots = List<Spot>()

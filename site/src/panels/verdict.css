@@ -1,0 +1,13 @@
+h2 { display: flex; gap: 0.5rem; align-items: center; font-size: 1.3rem; line-height: 1.2 }
+h2 :global(svg) { flex: none; color: var(--state) }
+
+/* Two lines' room keeps the sliders below from moving as the words change. */
+p { margin: 0.35rem 0 0; min-height: 2lh; color: var(--muted-foreground) }
+
+.sum { display: flex; justify-content: space-between; margin: 0.6rem 0 0 }
+.sum > div { position: relative; display: block }
+.sum dt { font-size: 0.8rem; color: var(--muted-foreground) }
+.sum dd { margin: 0; font-size: 1.05rem; font-variant-numeric: tabular-nums }
+.sum > div + div::before { content: "+"; position: absolute; inset: auto auto 0.1rem -2rem; color: var(--muted-foreground) }
+.sum > div:last-child::before { content: "=" }
+.sum > div:last-child dd { font-weight: 600 }
