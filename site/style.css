@@ -35,7 +35,7 @@
 .masthead h1 { font-size: 1.75rem; line-height: 1.15 }
 .masthead p { margin: 0; color: var(--muted-foreground) }
 
-.workbench { display: grid; grid-template-columns: minmax(0, 1fr) 25rem; gap: 1rem; align-items: start }
+.workbench { display: grid; grid-template-columns: 11.5rem minmax(0, 1fr) 25rem; gap: 1rem; align-items: start }
 
 .readout { border: 1px solid var(--border); border-radius: var(--radius); background: var(--card) }
 .readout > section { padding: 0.8rem 1rem }

@@ -1,5 +1,6 @@
 import ./drawing/masonry { Textures }
 import ./drawing/stage { Stage }
+import ./panels/toolbox { Toolbox }
 import ./panels/verdict { Verdict }
 import ./panels/weather { Weather }
 
@@ -14,7 +15,8 @@ view Page() {
     </header>
     <main>
       <div class="workbench">
-        <Stage/>
+        <Toolbox/>
+        <div><Stage/></div>
         <div class="readout"><Verdict/><Weather/></div>
       </div>
     </main>

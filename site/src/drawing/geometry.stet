@@ -1,7 +1,8 @@
 // Turns the model's lengths into those of the drawing, where a cell is 10 units wide, the ground is
 // at y = 0, and up is negative.
 import ../model/conditions { Lean }
-import ../model/tower { Spot, cell_size, column_count, level_count }
+import ../model/painting { Place }
+import ../model/tower { Spot, cell_size }
 
 pub const cell = 10.0
 
@@ -22,6 +23,16 @@ pub fn x_of(column: Int) -> F64 { F64(column) * cell }
 pub fn shift_at(y: F64, lean: Lean) -> F64 { -y * F64(lean) / 1000.0 }
 
 pub fn lean_transform(lean: Lean) -> Text { "matrix(1 0 {F64(-lean) / 1000.0} 1 0 0)" }
+
+// The cell at a point of the frame, which is given as shares of its width and its height.
+pub fn place_at(across: F64, down: F64, lean: Lean) -> Place {
+  y = frame_top + down * frame_height
+  x = frame_left + across * frame_width - shift_at(y, lean)
+  Place { level: index_at(-y), column: index_at(x) }
+}
+
+// A pointer can be dragged any distance, but there's nothing to paint that far out.
+fn index_at(length: F64) -> Int { (length / cell).floor().to_int_clamped(-100, 100) }
 
 pub fn point(x: F64, y: F64) -> Text { "{x.to_fixed(1)},{y.to_fixed(1)}" }
 

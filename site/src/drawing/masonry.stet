@@ -43,6 +43,9 @@ pub view Textures() {
           stroke-linecap="round"
         />
       </pattern>
+      <pattern id="grid" width="10" height="10" patternUnits="userSpaceOnUse">
+        <path d="M0,0H10V10H0z" fill="none" stroke="#7c8a99" stroke-width="0.8"/>
+      </pattern>
     </defs>
   </svg>
 }

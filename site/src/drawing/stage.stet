@@ -1,33 +1,76 @@
-// The large drawing.
-import ../model/findings { Findings }
+// The large drawing, which is painted on.
+import ../model/painting { Place }
 import ../state/desk
+import ../state/hand
 import ./forces { Core, FlaggedJoints, ThrustLine }
-import ./geometry { frame_height, frame_left, frame_top, frame_width, lean_transform }
+import ./geometry { frame_height, frame_left, frame_top, frame_width, lean_transform, place_at }
+import ./guides { Cursor, Grid, LooseCells }
 import ./masonry { Bells, Masonry }
 import ./setting { Breeze, Ground, HeightScale }
 
 pub view Stage() {
+  <div class="stage"><Easel/></div>
+  <p class="hint">{hand.shape.hint}</p>
+}
+
+view Easel() {
+  // Only the pointer that began a stroke can carry it on, so a second finger does nothing.
+  var held_pointer: Int? = none
+
+  fn press(event: PointerEvent) {
+    if event.button != 0 or @held_pointer is not none { return }
+    @held_pointer = event.id
+    hand.press(place_of(event))
+  }
+
+  fn move(event: PointerEvent) {
+    if (@held_pointer else event.id) == event.id { hand.move_to(place_of(event)) }
+  }
+
+  fn release(event: PointerEvent, is_canceled: Bool = false) {
+    if @held_pointer != event.id { return }
+    @held_pointer = none
+    if is_canceled { desk.cancel_stroke() }
+    hand.lift()
+  }
+
+  <svg
+    id="drawing"
+    viewBox="{frame_left} {frame_top} {frame_width} {frame_height}"
+    role="img"
+    aria-label="The tower in section"
+    on.pointerdown={press(event)}
+    on.pointermove={move(event)}
+    on.pointerup={release(event)}
+    on.pointercancel={release(event, is_canceled: true)}
+    on.pointerleave={hand.leave()}
+  >
+    <Scene/>
+  </svg>
+}
+
+fn place_of(event: PointerEvent) -> Place {
+  place_at(event.x / event.width, event.y / event.height, desk.conditions.lean)
+}
+
+view Scene() {
   lean = desk.conditions.lean
 
-  <div class="stage">
-    <svg
-      id="drawing"
-      viewBox="{frame_left} {frame_top} {frame_width} {frame_height}"
-      role="img"
-      aria-label="The tower in section"
-    >
-      <Breeze wind={desk.conditions.wind}/>
-      <Ground/>
-      <HeightScale/>
-      <g class="leaning" transform={lean_transform(lean)}><Masonry tower={desk.tower}/></g>
-      <Bells tower={desk.tower} lean={lean}/>
-      if desk.findings is some(findings) {
-        <g transform={lean_transform(lean)}>
-          <Core findings={findings}/>
-          <FlaggedJoints findings={findings}/>
-          <ThrustLine findings={findings}/>
-        </g>
-      }
-    </svg>
-  </div>
+  <Breeze wind={desk.conditions.wind}/>
+  <Ground/>
+  <HeightScale/>
+  <g class="leaning" transform={lean_transform(lean)}>
+    <Grid/>
+    <Masonry tower={desk.tower}/>
+    if desk.findings is some(findings) { <Core findings={findings}/> }
+  </g>
+  <Bells tower={desk.tower} lean={lean}/>
+  <g class="leaning" transform={lean_transform(lean)}>
+    if desk.surveyed is :loose(spots) { <LooseCells spots={spots}/> }
+    if desk.findings is some(findings) {
+      <FlaggedJoints findings={findings}/>
+      <ThrustLine findings={findings}/>
+    }
+    <Cursor/>
+  </g>
 }

@@ -11,3 +11,5 @@ p { margin: 0.35rem 0 0; min-height: 2lh; color: var(--muted-foreground) }
 .sum > div + div::before { content: "+"; position: absolute; inset: auto auto 0.1rem -2rem; color: var(--muted-foreground) }
 .sum > div:last-child::before { content: "=" }
 .sum > div:last-child dd { font-weight: 600 }
+
+button { margin-block-start: 0.6rem }

@@ -1,6 +1,7 @@
 // Says in a few words how the tower stands.
 import icons { Icon }
 import ../model/findings { Findings }
+import ../model/painting { cleared }
 import ../model/tower { Spot, Tower }
 import ../state/desk
 import ../words { place_of, tonnes }
@@ -17,6 +18,9 @@ pub view Verdict() {
         <p>"Choose a material, and paint from the ground up."</p>
       }
     </div>
+    if desk.surveyed is :loose(spots) {
+      <button on.click={desk.set_tower(cleared(desk.tower, spots))}>"Remove what's loose"</button>
+    }
     if desk.findings is some(findings) { <BaseLoad findings={findings} tower={desk.tower}/> }
   </section>
 }

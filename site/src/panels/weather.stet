@@ -1,5 +1,5 @@
 // The sliders for the lean and the wind. Each one's track shows what the tower can take.
-import ../model/conditions { Conditions, max_lean, max_wind }
+import ../model/conditions { max_lean, max_wind }
 import ../model/tolerance { Range, Tolerance }
 import ../state/desk
 import ../words { lean_range, lean_text, wind_name, wind_range, wind_text }
@@ -15,7 +15,7 @@ pub view Weather() {
       setting={lean}
       limit={max_lean}
       tolerance={desk.lean_tolerance}
-      on.slide={desk.set_conditions(Conditions { ..desk.conditions, lean: value })}
+      on.slide={desk.slide(:lean, value)}
     >
       if desk.lean_tolerance is some(leans) { "Joints stay closed: {lean_range(leans.closed)}" }
     </Slider>
@@ -26,7 +26,7 @@ pub view Weather() {
       setting={wind}
       limit={max_wind}
       tolerance={desk.wind_tolerance}
-      on.slide={desk.set_conditions(Conditions { ..desk.conditions, wind: value })}
+      on.slide={desk.slide(:wind, value)}
     >
       if desk.wind_tolerance is some(winds) { "Joints stay closed: {wind_range(winds.closed)}" }
     </Slider>

@@ -1,12 +1,33 @@
-// What's on the desk, and all that follows from it.
+// The study that's on the desk, each change to it, and all that follows from it.
+import extra/undo
 import ../examples/examples
 import ../model/conditions { Conditions }
 import ../model/findings { findings_for }
+import ../model/painting { Place, Stroke }
+import ../model/study { Study }
 import ../model/survey { Joint }
 import ../model/tolerance
+import ../model/tower { Tower }
 
-pub var tower = examples.st_aldhelm()
-pub var conditions = Conditions { lean: 70, wind: 100 }
+var study = Study { tower: examples.st_aldhelm(), conditions: Conditions { lean: 70, wind: 100 } }
+var history = undo.History<Study>.new(max_steps: 200)
+
+// A run of changes by one slider is one step to undo.
+pub type Slider = lean | wind
+var last_slider: Slider? = none
+
+// A stroke is shown while it's being painted, but isn't part of the study until it ends.
+pub var stroke: Stroke? = none
+
+pub live tower = if @stroke is some(stroke) {
+  stroke.applied_to(@study.tower)
+} else {
+  @study.tower
+}
+
+pub live conditions = @study.conditions
+pub live can_undo = @history.can_undo()
+pub live can_redo = @history.can_redo()
 
 pub live surveyed = survey.survey(@tower)
 
@@ -17,4 +38,49 @@ pub live findings = @joints.map(joints => findings_for(joints, @conditions))
 pub live lean_tolerance = @joints.map(joints => tolerance.lean_tolerance(joints, @conditions))
 pub live wind_tolerance = @joints.map(joints => tolerance.wind_tolerance(joints, @conditions))
 
-pub fn set_conditions(conditions: Conditions) { @conditions = conditions }
+fn change_to(next: Study, slider: Slider? = none) {
+  if next == @study { return }
+  if slider is none or slider != @last_slider { @history.record(@study) }
+  @last_slider = slider
+  @study = next
+}
+
+pub fn slide(slider: Slider, setting: Int) {
+  var next = copy @study
+  match slider {
+    :lean => next.conditions.lean = setting
+    :wind => next.conditions.wind = setting
+  }
+
+  change_to(next, slider)
+}
+
+pub fn set_tower(tower: Tower) {
+  @stroke = none
+  change_to(Study { ..@study, tower })
+}
+
+pub fn begin_stroke(stroke: Stroke) { @stroke = stroke }
+
+pub fn extend_stroke(place: Place) {
+  if edit @stroke is some(stroke) { stroke.path.push(place) }
+}
+
+pub fn end_stroke() {
+  if @stroke is not none { set_tower(copy @tower) }
+}
+
+pub fn cancel_stroke() { @stroke = none }
+
+// In the middle of a stroke, this takes back just that stroke.
+pub fn undo_step() {
+  if @stroke is not none { return cancel_stroke() }
+  @last_slider = none
+  @history.undo(edit @study)
+}
+
+pub fn redo_step() {
+  cancel_stroke()
+  @last_slider = none
+  @history.redo(edit @study)
+}

@@ -1,0 +1,6 @@
+.grid { fill: url(#grid); stroke: var(--pencil); stroke-width: 0.5; opacity: 0.22 }
+
+.loose { fill: #d92b3a; opacity: 0.6 }
+.loose-edge { fill: none; stroke: #d92b3a; stroke-width: 2; stroke-linecap: square }
+
+.cursor { fill: none; stroke: light-dark(#0b57d0, #5ea2ff); stroke-width: 1.5; stroke-linecap: square }

@@ -1,0 +1,67 @@
+// These paint on the first example, which leans by 70 mm in each metre and weighs 209.05 t.
+import test_tabs { css, open_tab }
+import ./app
+import ./steps { point_at_cell, press_cell, verdict, weights }
+
+with test_tabs
+
+test "a drag paints under the pointer on a leaning tower, as one step to undo" {
+  tab = open_tab("/")
+  expect tab.is_disabled("Undo")
+  tab.click("Rubble")
+
+  // The pen goes up beside the top of the spire, where the lean has moved it by three cells.
+  point_at_cell(tab, 44, 14, lean: 70)
+  tab.pointer_down()
+  point_at_cell(tab, 47, 14, lean: 70)
+  tab.pointer_up()
+  expect weights(tab) == ["207.85 t", "3.00 t", "210.85 t"]
+  expect (tab.attribute(css("#drawing .rubble"), "d") else "").ends_with(
+    "M140.0,-470.0H150.0v-10H140.0z"
+  )
+
+  tab.click("Undo")
+  expect weights(tab)[2] == "209.05 t" and tab.is_disabled("Undo")
+  tab.click("Redo")
+  expect weights(tab)[2] == "210.85 t"
+}
+
+test "filling the weak mortar with stone closes the joints" {
+  tab = open_tab("/")
+  tab.click("Fill")
+  press_cell(tab, 7, 17, lean: 70)
+  expect weights(tab)[0] == "209.85 t"
+  expect verdict(tab) == "Every joint stays closed"
+}
+
+test "loose stone is reported in place of every result, until it's removed" {
+  tab = open_tab("/")
+  tab.click("Brush")
+  press_cell(tab, 20, 2, lean: 70)
+  expect verdict(tab) == "Not connected to the ground"
+  expect tab.has_text(css(".verdict p"), "Nothing holds up 9 cells,")
+  expect (tab.attribute(css(".loose"), "d") else "").starts_with("M10.0,-190.0H40.0")
+  expect tab.count(css(".thrust, .flag, .core, .sum, .track rect")) == 0
+
+  tab.click("Remove what's loose")
+  expect weights(tab)[2] == "209.05 t" and tab.count(css("#drawing .thrust")) == 1
+}
+
+test "a stroke that the browser interrupts leaves no paint" {
+  tab = open_tab("/")
+  tab.finger_down(css("#drawing"), 40.0, -200.0)
+  expect verdict(tab) == "Not connected to the ground"
+  tab.cancel_touch()
+  expect weights(tab)[2] == "209.05 t" and tab.is_disabled("Undo")
+}
+
+test "a run of changes to one slider is one step to undo" {
+  tab = open_tab("/")
+  tab.type("Lean", "60")
+  tab.type("Lean", "50")
+  tab.type("Wind", "0")
+  tab.click("Undo")
+  expect tab.value("Lean") == "50" and tab.value("Wind") == "100"
+  tab.click("Undo")
+  expect tab.value("Lean") == "70" and tab.is_disabled("Undo")
+}

@@ -1,0 +1,65 @@
+// The tools to paint with.
+import icons { Icon }
+import ../model/painting { Shape }
+import ../model/tower { Material }
+import ../state/desk
+import ../state/hand { Tool }
+
+pub view Toolbox() {
+  <section class="toolbox" aria-label="Tools">
+    <div class="tools" role="group" aria-label="Materials">
+      <h2>"Paint"</h2>
+      for material in Material.all {
+        <ToolButton tool={:paint(material)} label={material.label} note={note_on(material)}>
+          <svg viewBox="0 0 20 20">
+            <rect class="swatch {material.name}" width="20" height="20" rx="3"/>
+          </svg>
+        </ToolButton>
+      }
+    </div>
+    <Shapes/>
+    <div class="steps">
+      <button class="ghost small" disabled={not desk.can_undo} on.click={desk.undo_step()}>
+        <Icon name={icons.undo_2}/>"Undo"
+      </button>
+      <button class="ghost small" disabled={not desk.can_redo} on.click={desk.redo_step()}>
+        <Icon name={icons.redo_2}/>"Redo"
+      </button>
+    </div>
+  </section>
+}
+
+view ToolButton(tool: Tool, label: Str, note: Str, children: view()) {
+  <button
+    class="plain tool"
+    aria-label={label}
+    aria-pressed={hand.tool == tool}
+    on.click={hand.pick_tool(tool)}
+  >
+    <span class="picture" aria-hidden="true">children()</span>
+    <span>{label}<small>{note}</small></span>
+  </button>
+}
+
+table note_on(material: Material) -> Str {
+  :stone   => "Stiff and strong"
+  :rubble  => "Softer and weaker"
+  :mortar  => "Bears very little"
+  :opening => "Rubs masonry out"
+}
+
+view Shapes() {
+  <div class="shapes" role="group" aria-label="Shape of the paint">
+    for shape in Shape.all {
+      <button class="plain" aria-pressed={hand.shape == shape} on.click={hand.pick_shape(shape)}>
+        match shape {
+          :pen => <Icon name={icons.pencil}/>
+          :brush => <Icon name={icons.paintbrush}/>
+          :block => <Icon name={icons.square}/>
+          :fill => <Icon name={icons.paint_bucket}/>
+        }
+        {shape.label}
+      </button>
+    }
+  </div>
+}
