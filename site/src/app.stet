@@ -1,3 +1,4 @@
+import widgets/toasts
 import ./drawing/masonry { Textures }
 import ./drawing/stage { Stage }
 import ./panels/toolbox { Toolbox }
@@ -20,5 +21,6 @@ view Page() {
         <div class="readout"><Verdict/><Weather/></div>
       </div>
     </main>
+    <toasts.ToastList/>
   </div>
 }

@@ -65,3 +65,31 @@ test "a run of changes to one slider is one step to undo" {
   tab.click("Undo")
   expect tab.value("Lean") == "70" and tab.is_disabled("Undo")
 }
+
+test "a bell is hung, swapped and taken down, and the base carries it" {
+  tab = open_tab("/")
+  tab.click("Treble")
+  press_cell(tab, 2, 13, lean: 70)
+  expect weights(tab) == ["206.05 t", "3.50 t", "209.55 t"]
+  expect tab.attribute(css("#drawing .treble"), "transform") == "translate(139.9 -70) scale(0.9)"
+  tab.click("Bourdon")
+  press_cell(tab, 6, 13, lean: 70)
+  expect weights(tab) == ["206.05 t", "7.00 t", "213.05 t"]
+  press_cell(tab, 6, 13, lean: 70)
+  expect weights(tab) == ["206.05 t", "3.00 t", "209.05 t"]
+}
+
+test "a bell can't be hung from the sky" {
+  tab = open_tab("/")
+  tab.click("Tenor")
+  press_cell(tab, 20, 2, lean: 70)
+  expect tab.is_visible("A bell needs an opening to hang in, with stone overhead.")
+  expect tab.is_disabled("Undo")
+}
+
+test "rubbing out a bell's stone leaves the bell loose" {
+  tab = open_tab("/")
+  tab.click("Opening")
+  press_cell(tab, 35, 11, lean: 70)
+  expect tab.has_text(css(".verdict p"), "Nothing holds up 1 bell,")
+}

@@ -10,7 +10,7 @@ import ./setting { Breeze, Ground, HeightScale }
 
 pub view Stage() {
   <div class="stage"><Easel/></div>
-  <p class="hint">{hand.shape.hint}</p>
+  <p class="hint">{hand.hint}</p>
 }
 
 view Easel() {

@@ -1,7 +1,9 @@
 // The tools to paint with.
 import icons { Icon }
+import ../words { tonnes }
+import ../drawing/masonry { BellShape }
 import ../model/painting { Shape }
-import ../model/tower { Material }
+import ../model/tower { Bell, Material }
 import ../state/desk
 import ../state/hand { Tool }
 
@@ -18,6 +20,16 @@ pub view Toolbox() {
       }
     </div>
     <Shapes/>
+    <div class="tools" role="group" aria-label="Bells">
+      <h2>"Hang a bell"</h2>
+      for bell in Bell.all {
+        <ToolButton tool={:hang(bell)} label={bell.label} note={tonnes(bell.weight)}>
+          <svg viewBox="-11 0 22 23" style.width="{(Int(bell.diameter) + 600) / 24}%">
+            <BellShape/>
+          </svg>
+        </ToolButton>
+      }
+    </div>
     <div class="steps">
       <button class="ghost small" disabled={not desk.can_undo} on.click={desk.undo_step()}>
         <Icon name={icons.undo_2}/>"Undo"
@@ -51,7 +63,8 @@ table note_on(material: Material) -> Str {
 view Shapes() {
   <div class="shapes" role="group" aria-label="Shape of the paint">
     for shape in Shape.all {
-      <button class="plain" aria-pressed={hand.shape == shape} on.click={hand.pick_shape(shape)}>
+      is_chosen = hand.tool is :paint(_) and hand.shape == shape
+      <button class="plain" aria-pressed={is_chosen} on.click={hand.pick_shape(shape)}>
         match shape {
           :pen => <Icon name={icons.pencil}/>
           :brush => <Icon name={icons.paintbrush}/>

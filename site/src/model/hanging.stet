@@ -1,0 +1,37 @@
+// Hangs bells, and takes them down.
+import ./painting { Place }
+import ./tower { Bell, Spot, Tower, cell_size, level_count }
+
+// Where a press with a bell would act: at the bell that's there, or else at the stone overhead.
+pub fn hook_for(tower: Tower, place: Place) -> Spot? {
+  spot = try place.spot()
+  hooks = tower.spots_where(cell => cell.bell is not none)
+  if hooks.last_where(hook => covers(tower, hook, spot)) is some(hook) { return hook }
+  stone_over(tower, spot)
+}
+
+// Pressing a bell with its own kind takes it down, and with another kind swaps it.
+pub fn toggled(take tower: Tower, hook: Spot, bell: Bell) -> Tower {
+  edit cell = tower.courses[hook.level][hook.column]
+  cell.bell = if cell.bell == bell { none } else { bell }
+  tower
+}
+
+// Whether a spot is the hook of a bell, or has its middle in the square that the bell fills.
+fn covers(tower: Tower, hook: Spot, spot: Spot) -> Bool {
+  diameter = Int((tower.at(hook).bell else return false).diameter)
+  down = (hook.level - spot.level) * cell_size - cell_size / 2
+  across = (spot.column - hook.column).abs() * cell_size
+  spot == hook or (0 < down <= diameter and across <= diameter / 2)
+}
+
+// The first masonry from a spot up, as long as there's an opening under it for the bell.
+fn stone_over(tower: Tower, spot: Spot) -> Spot? {
+  for level in spot.level..level_count {
+    if not tower.courses[level][spot.column].is_masonry() { continue }
+    is_clear = level > 0 and not tower.courses[level - 1][spot.column].is_masonry()
+    return if is_clear { Spot { level, column: spot.column } } else { none }
+  }
+
+  none
+}
