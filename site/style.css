@@ -16,6 +16,7 @@
   /* These are drawn over masonry, which is the same in the dark. */
   --thrust: #14365c;
   --core: #07806f;
+  --repair: #2f7de1;
   --crushing: #9127b5;
 
   --stage-height: clamp(30rem, 100dvh - 13.5rem, 62rem);
@@ -40,3 +41,4 @@
 .readout { border: 1px solid var(--border); border-radius: var(--radius); background: var(--card) }
 .readout > section { padding: 0.8rem 1rem }
 .readout > section + section { border-block-start: 1px solid var(--border) }
+.board [role=tabpanel] { margin: 0; padding: 0 }

@@ -1,6 +1,9 @@
+import widgets/tabs
 import widgets/toasts
+import widgets/tooltips
 import ./drawing/masonry { Textures }
 import ./drawing/stage { Stage }
+import ./panels/designs { DesignTabs }
 import ./panels/toolbox { Toolbox }
 import ./panels/verdict { Verdict }
 import ./panels/weather { Weather }
@@ -17,10 +20,14 @@ view Page() {
     <main>
       <div class="workbench">
         <Toolbox/>
-        <div><Stage/></div>
+        <div class="board">
+          <DesignTabs/>
+          <tabs.Panel id="designs"><Stage/></tabs.Panel>
+        </div>
         <div class="readout"><Verdict/><Weather/></div>
       </div>
     </main>
     <toasts.ToastList/>
+    <tooltips.Tooltips/>
   </div>
 }

@@ -8,3 +8,6 @@
 .bronze { fill: #b9862f; stroke: #5a3d0e; stroke-width: 0.7; stroke-linejoin: round }
 .shine { fill: none; stroke: #f2d58f; stroke-width: 1; stroke-linecap: round }
 .clapper, .headstock { fill: #6b4a26 }
+
+.changed { fill: var(--repair); opacity: 0.18 }
+.changed-edge { fill: none; stroke: var(--repair); stroke-width: 1.3; stroke-dasharray: 3 2 }

@@ -1,6 +1,7 @@
 // Draws what has been painted.
 import ../model/conditions { Lean }
-import ../model/tower { Bell, Material, Spot, Tower }
+import ../model/study { changed_spots }
+import ../model/tower { Material, Tower }
 import ./geometry { cell, cover, outline, shift_at, units, x_of, y_of }
 
 // The page draws these once, and every drawing's materials refer to them.
@@ -59,6 +60,14 @@ pub view Masonry(tower: Tower) {
     />
   }
   <path class="edge" d={outline(tower.spots_where(it => it.is_masonry()))}/>
+}
+
+// Outlines what a repair has changed.
+pub view Changes(found: Tower, repair: Tower) {
+  spots = changed_spots(found, repair)
+
+  <path class="changed" d={cover(spots)}/>
+  <path class="changed-edge" d={outline(spots)}/>
 }
 
 // Bells hang plumb, so this goes outside the group that leans.

@@ -5,14 +5,4 @@
 .scale text { fill: var(--pencil); font-size: 9px }
 .person { fill: var(--pencil); opacity: 0.7 }
 
-.breeze path { fill: none; stroke: light-dark(#5b8db3, #7fa9cc); stroke-width: 1.3; stroke-linecap: round; stroke-linejoin: round }
-
-@media (prefers-reduced-motion: no-preference) {
-  .breeze path { animation: blow 2.6s linear infinite }
-}
-
-@keyframes blow {
-  from { translate: -8px; opacity: 0 }
-  30%, 70% { opacity: 1 }
-  to { translate: 22px; opacity: 0 }
-}
+.breeze path { fill: none; stroke: light-dark(#5b8db3, #7fa9cc); stroke-width: 1.1; opacity: 0.8; stroke-linecap: round; stroke-linejoin: round }

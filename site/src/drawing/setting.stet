@@ -33,10 +33,7 @@ pub view Breeze(wind: Wind) {
 
   <g class="breeze" transform={if wind < 0 { "matrix(-1 0 0 1 310 0)" } else { "" }}>
     for row in 0..6 {
-      <path
-        d="M{-30 + row % 2 * 12},{-100 - row * 70}h{length}m-5,-3l5,3l-5,3"
-        style.animation-delay="{row * -700}ms"
-      />
+      <path d="M{-28 + row % 2 * 8},{-60 - row * 80}h{length}m-5,-3l5,3l-5,3"/>
     }
   </g>
 }

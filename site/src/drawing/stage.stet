@@ -5,7 +5,7 @@ import ../state/hand
 import ./forces { Core, FlaggedJoints, ThrustLine }
 import ./geometry { frame_height, frame_left, frame_top, frame_width, lean_transform, place_at }
 import ./guides { Cursor, Grid, LooseCells }
-import ./masonry { Bells, Masonry }
+import ./masonry { Bells, Changes, Masonry }
 import ./setting { Breeze, Ground, HeightScale }
 
 pub view Stage() {
@@ -62,6 +62,9 @@ view Scene() {
   <g class="leaning" transform={lean_transform(lean)}>
     <Grid/>
     <Masonry tower={desk.tower}/>
+    if desk.study.shown > 0 {
+      <Changes found={desk.study.found()} repair={desk.tower}/>
+    }
     if desk.findings is some(findings) { <Core findings={findings}/> }
   </g>
   <Bells tower={desk.tower} lean={lean}/>

@@ -1,9 +1,8 @@
 .............#..............
-.............#..............
 ............###.............
 ............###.............
 ...........#####............
-...........##.##............
+...........#####............
 ..........###.###...........
 ..........#######...........
 .........#########..........

@@ -1,5 +1,6 @@
 // The tools to paint with.
 import icons { Icon }
+import ./designs { RepairControls }
 import ../words { tonnes }
 import ../drawing/masonry { BellShape }
 import ../model/painting { Shape }
@@ -38,6 +39,7 @@ pub view Toolbox() {
         <Icon name={icons.redo_2}/>"Redo"
       </button>
     </div>
+    <RepairControls/>
   </section>
 }
 

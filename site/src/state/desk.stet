@@ -1,15 +1,14 @@
 // The study that's on the desk, each change to it, and all that follows from it.
 import extra/undo
 import ../examples/examples
-import ../model/conditions { Conditions }
 import ../model/findings { findings_for }
 import ../model/painting { Place, Stroke }
-import ../model/study { Study }
+import ../model/study { Name, Study }
 import ../model/survey { Joint }
 import ../model/tolerance
 import ../model/tower { Tower }
 
-var study = Study { tower: examples.st_aldhelm(), conditions: Conditions { lean: 70, wind: 100 } }
+pub var study = examples.st_aldhelm()
 var history = undo.History<Study>.new(max_steps: 200)
 
 // A run of changes by one slider is one step to undo.
@@ -20,9 +19,9 @@ var last_slider: Slider? = none
 pub var stroke: Stroke? = none
 
 pub live tower = if @stroke is some(stroke) {
-  stroke.applied_to(@study.tower)
+  stroke.applied_to(@study.tower())
 } else {
-  @study.tower
+  @study.tower()
 }
 
 pub live conditions = @study.conditions
@@ -57,7 +56,36 @@ pub fn slide(slider: Slider, setting: Int) {
 
 pub fn set_tower(tower: Tower) {
   @stroke = none
-  change_to(Study { ..@study, tower })
+  var next = copy @study
+  next.repaint(tower)
+  change_to(next)
+}
+
+// Looking at another design isn't a step to undo.
+pub fn show_design(index: Int) {
+  end_stroke()
+  @study.shown = index
+}
+
+pub fn add_repair() {
+  end_stroke()
+  var next = copy @study
+  next.add_repair()
+  change_to(next)
+}
+
+// A name that's blank is turned down.
+pub fn rename_repair(typed: Str) {
+  var next = copy @study
+  next.designs[next.shown].name = Name.of(typed.trim()) else return
+  change_to(next)
+}
+
+pub fn remove_repair() {
+  cancel_stroke()
+  var next = copy @study
+  next.remove_repair()
+  change_to(next)
 }
 
 pub fn begin_stroke(stroke: Stroke) { @stroke = stroke }
