@@ -1,5 +1,23 @@
 // Steps that the page's tests share.
-import test_tabs { BrowserTab, css }
+import json
+import test_tabs { BrowserTab, css, open_tab }
+import ./model/conditions { Conditions }
+import ./model/study { Study }
+import ./model/tower { pictured }
+
+pub fn open_study(study: Study) -> BrowserTab {
+  tab = open_tab("/")
+  tab.store(:local, "study", json.encode(study))
+  tab
+}
+
+// Opens the page on a tower that's given as a picture, with the top course first.
+pub fn open_tower(lines: [Str], conditions: Conditions = Conditions {}) -> BrowserTab {
+  open_study(Study.of(pictured(lines), conditions))
+}
+
+// A pier of sound stone, 1 m wide and 10 m high, which weighs 24 t.
+pub const pier = List<Str>.filled(20, "##")
 
 // Points at the middle of a cell, in a tower that leans by so many millimetres in each metre.
 pub fn point_at_cell(tab: BrowserTab, level: Int, column: Int, lean: Int = 0) {

@@ -1,4 +1,5 @@
 // All that a committee is working on: the tower as it was found, and the repairs painted over it.
+import json { Json }
 import ./conditions { Conditions }
 import ./tower { Spot, Tower, column_count, level_count }
 
@@ -13,6 +14,8 @@ pub data Design { name: Name, tower: Tower }
 // that they can be compared.
 pub data Study { designs: List<Design>, shown: Int = 0, conditions: Conditions }
   where 0 <= shown < designs.size <= 1 + max_repairs
+
+pub Study is Json
 
 pub fn Study.of(tower: Tower, conditions: Conditions) -> Study {
   Study { designs: [Design { name: "As found", tower }], conditions }

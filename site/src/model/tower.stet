@@ -83,3 +83,32 @@ pub fn Tower.from_picture(picture: Str) -> Tower? {
 
   tower
 }
+
+// The picture that `from_picture` reads, without the empty courses at the top.
+pub fn Tower.picture(self) -> List<Text> {
+  top = @courses.find_last_where(course => course.any(cell => cell.is_masonry())) else return []
+  @courses[..=top].reversed().map(course => course.map(cell => "{cell.material.letter}").join(""))
+}
+
+// A tower is saved as its picture and a list of its bells, which a person can read.
+pub data SavedTower { picture: List<Text>, bells: List<SavedBell> }
+pub data SavedBell { level: Level, column: Column, bell: Bell }
+
+pub Tower is StandIn {
+  fn stand_in(self) -> SavedTower {
+    bells = @spots_where(_ => true).filter_map(spot => {
+      SavedBell { level: spot.level, column: spot.column, bell: try @at(spot).bell }
+    })
+
+    SavedTower { picture: @picture(), bells }
+  }
+
+  fn from_stand_in(take saved: SavedTower) -> Tower? {
+    var tower = try Tower.from_picture(saved.picture.join("\n"))
+    for SavedBell { level, column, bell } in saved.bells {
+      tower.courses[level][column].bell = bell
+    }
+
+    tower
+  }
+}

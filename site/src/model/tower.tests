@@ -22,3 +22,9 @@ test "a picture that doesn't fit the grid, or has an unknown letter, is refused"
 
 expect Cell { material: :rubble, bell: :tenor }.weight() == 1950
 expect Cell {}.weight() == 0
+
+test "a saved tower reads back as it was" (cells: List<(Spot, Cell)>) {
+  var tower = Tower.empty()
+  for (spot, cell) in cells { tower.courses[spot.level][spot.column] = cell }
+  expect Tower.from_stand_in(tower.stand_in()) == tower
+}

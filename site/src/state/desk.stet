@@ -1,4 +1,5 @@
 // The study that's on the desk, each change to it, and all that follows from it.
+import storage
 import extra/undo
 import ../examples/examples
 import ../model/findings { findings_for }
@@ -8,8 +9,10 @@ import ../model/survey { Joint }
 import ../model/tolerance
 import ../model/tower { Tower }
 
-pub var study = examples.st_aldhelm()
 var history = undo.History<Study>.new(max_steps: 200)
+
+live saved = storage.slot("study", examples.st_aldhelm(), on.outside_change: forget_steps())
+pub live study = @saved.value
 
 // A run of changes by one slider is one step to undo.
 pub type Slider = lean | wind
@@ -41,7 +44,14 @@ fn change_to(next: Study, slider: Slider? = none) {
   if next == @study { return }
   if slider is none or slider != @last_slider { @history.record(@study) }
   @last_slider = slider
-  @study = next
+  @saved.set(next)
+}
+
+// Undoing after another tab has changed the study would erase that tab's work.
+fn forget_steps() {
+  cancel_stroke()
+  @last_slider = none
+  @history.clear()
 }
 
 pub fn slide(slider: Slider, setting: Int) {
@@ -64,7 +74,7 @@ pub fn set_tower(tower: Tower) {
 // Looking at another design isn't a step to undo.
 pub fn show_design(index: Int) {
   end_stroke()
-  @study.shown = index
+  @saved.set(Study { ..@study, shown: index })
 }
 
 pub fn add_repair() {
@@ -104,11 +114,13 @@ pub fn cancel_stroke() { @stroke = none }
 pub fn undo_step() {
   if @stroke is not none { return cancel_stroke() }
   @last_slider = none
-  @history.undo(edit @study)
+  var earlier = copy @study
+  if @history.undo(edit earlier) { @saved.set(earlier) }
 }
 
 pub fn redo_step() {
   cancel_stroke()
   @last_slider = none
-  @history.redo(edit @study)
+  var later = copy @study
+  if @history.redo(edit later) { @saved.set(later) }
 }
