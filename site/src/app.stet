@@ -1,9 +1,11 @@
 import widgets/tabs
 import widgets/toasts
 import widgets/tooltips
+import ./state/desk
 import ./drawing/masonry { Textures }
 import ./drawing/stage { Stage }
 import ./panels/designs { DesignTabs }
+import ./panels/inspector { Inspector }
 import ./panels/toolbox { Toolbox }
 import ./panels/verdict { Verdict }
 import ./panels/weather { Weather }
@@ -24,7 +26,11 @@ view Page() {
           <DesignTabs/>
           <tabs.Panel id="designs"><Stage/></tabs.Panel>
         </div>
-        <div class="readout"><Verdict/><Weather/></div>
+        <div class="readout">
+          <Verdict/>
+          <Weather/>
+          if desk.findings is some(findings) { <Inspector findings={findings}/> }
+        </div>
       </div>
     </main>
     <toasts.ToastList/>

@@ -49,6 +49,7 @@ test "loose stone is reported in place of every result, until it's removed" {
 
 test "a stroke that the browser interrupts leaves no paint" {
   tab = open_tab("/")
+  tab.click("Sound stone")
   tab.finger_down(css("#drawing"), 40.0, -200.0)
   expect verdict(tab) == "Not connected to the ground"
   tab.cancel_touch()

@@ -22,6 +22,7 @@ test "a repair's paint is its own, and the found tower's shows through" {
   tab = open_tab("/")
   tab.click("New repair")
   expect tab.count("New repair") == 0
+  tab.click("Sound stone")
   press_cell(tab, 0, 6, lean: 70)
   expect weights(tab)[2] == "209.65 t"
 

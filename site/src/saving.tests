@@ -7,6 +7,7 @@ with test_tabs
 test "the study is still there after a reload" {
   tab = open_tab("/")
   tab.click("New repair")
+  tab.click("Sound stone")
   press_cell(tab, 0, 6, lean: 70)
   tab.type("Wind", "-40")
   tab.reload()

@@ -36,18 +36,25 @@ pub fn wind_text(wind: Wind) -> Text {
 }
 
 pub fn lean_range(range: Range?) -> Text {
-  Range { from, to } = range else return "not at any lean tried"
+  Range { from, to } = range else return "never in this wind"
   if from == -max_lean and to == max_lean { return "at every lean tried" }
-  "{lean_text(from)} to {lean_text(to)}"
+  "{lean_limit(from)} to {lean_limit(to)}"
 }
+
+fn lean_limit(lean: Lean) -> Text { lean_text(lean).replace("°", "°{beyond(lean, max_lean)}") }
 
 // A range that doesn't include calm is one in which the wind holds the tower up.
 pub fn wind_range(range: Range?) -> Text {
-  Range { from, to } = range else return "not in any wind tried"
+  Range { from, to } = range else return "never at this lean"
   if from == -max_wind and to == max_wind { return "in every wind tried" }
   if from > 0 { return "only in {from} to {wind_text(to)}" }
   if to < 0 { return "only in {-to} to {wind_text(from)}" }
-  "up to {to} km/h from the left, {-from} from the right"
+  "up to {to}{beyond(to, max_wind)} km/h from the left, {-from}{beyond(from, max_wind)} from the right"
+}
+
+// Marks an end of a range that's only the end of the slider.
+fn beyond(setting: Int, limit: Int) -> Str {
+  if setting.abs() == limit { "+" } else { "" }
 }
 
 // These follow the Beaufort scale.
@@ -67,3 +74,4 @@ expect lean_range(Range { from: -35, to: 0 }) == "2.00° left to upright"
 expect wind_range(Range { from: -142, to: 70 }) == "up to 70 km/h from the left, 142 from the right"
 expect wind_range(Range { from: -200, to: -90 }) == "only in 90 to 200 km/h from the right"
 expect wind_range(Range { from: 30, to: 90 }) == "only in 30 to 90 km/h from the left"
+expect lean_range(Range { from: -120, to: 70 }) == "6.84°+ left to 4.00° right"

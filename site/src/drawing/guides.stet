@@ -18,10 +18,21 @@ pub view LooseCells(spots: [Spot]) {
 // Outlines the cells that a press would act on.
 pub view Cursor() {
   place = hand.cursor else return
-  spots = match hand.tool {
+  spots: List<Spot> = match hand.tool {
+    :inspect => if place.spot() is some(spot) { [spot] } else { [] }
     :paint(material) => Stroke { material, shape: hand.shape, path: [place] }.spots_on(desk.tower)
     :hang(_) => if hook_for(desk.tower, place) is some(hook) { [hook] } else { [] }
   }
 
   <path class="cursor" d={outline(spots)}/>
+}
+
+// Points out the joint that's being inspected.
+pub view InspectedJoint() {
+  level = hand.inspected_level else return
+
+  <g class="inspected" transform="translate(0 {y_of(level)})">
+    <path class="rule" d="M0,0H{x_of(column_count)}"/>
+    <path d="M0,0l-7,-4v8zM{x_of(column_count)},0l7,-4v8z"/>
+  </g>
 }

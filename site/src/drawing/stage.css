@@ -10,6 +10,9 @@
 
 /* The pointer is placed by the drawing's box, so only its width is set, and the height follows. */
 #drawing { width: calc(var(--stage-height) * 420 / 520); min-width: 0; overflow: visible }
-#drawing { cursor: crosshair; touch-action: none; user-select: none }
+#drawing { cursor: pointer; user-select: none }
+
+/* A finger scrolls the page until there's something to paint with. */
+#drawing.painting { cursor: crosshair; touch-action: none }
 
 .hint { margin: 0.4rem 0 0; font-size: 0.85rem; color: var(--muted-foreground) }

@@ -4,7 +4,7 @@ import ../state/desk
 import ../state/hand
 import ./forces { Core, FlaggedJoints, ThrustLine }
 import ./geometry { frame_height, frame_left, frame_top, frame_width, lean_transform, place_at }
-import ./guides { Cursor, Grid, LooseCells }
+import ./guides { Cursor, Grid, InspectedJoint, LooseCells }
 import ./masonry { Bells, Changes, Masonry }
 import ./setting { Breeze, Ground, HeightScale }
 
@@ -36,6 +36,7 @@ view Easel() {
 
   <svg
     id="drawing"
+    class.painting={hand.tool != :inspect}
     viewBox="{frame_left} {frame_top} {frame_width} {frame_height}"
     role="img"
     aria-label="The tower in section"
@@ -69,6 +70,7 @@ view Scene() {
   </g>
   <Bells tower={desk.tower} lean={lean}/>
   <g class="leaning" transform={lean_transform(lean)}>
+    <InspectedJoint/>
     if desk.surveyed is :loose(spots) { <LooseCells spots={spots}/> }
     if desk.findings is some(findings) {
       <FlaggedJoints findings={findings}/>

@@ -10,6 +10,9 @@ import ../state/hand { Tool }
 
 pub view Toolbox() {
   <section class="toolbox" aria-label="Tools">
+    <ToolButton tool={:inspect} label="Inspect" note="Look at one joint">
+      <Icon name={icons.search}/>
+    </ToolButton>
     <div class="tools" role="group" aria-label="Materials">
       <h2>"Paint"</h2>
       for material in Material.all {

@@ -17,7 +17,7 @@ pub view Weather() {
       tolerance={desk.lean_tolerance}
       on.slide={desk.slide(:lean, value)}
     >
-      if desk.lean_tolerance is some(leans) { "Joints stay closed: {lean_range(leans.closed)}" }
+      if desk.lean_tolerance is some(leans) { "Stays closed: {lean_range(leans.closed)}" }
     </Slider>
     <Slider
       label="Wind"
@@ -28,7 +28,7 @@ pub view Weather() {
       tolerance={desk.wind_tolerance}
       on.slide={desk.slide(:wind, value)}
     >
-      if desk.wind_tolerance is some(winds) { "Joints stay closed: {wind_range(winds.closed)}" }
+      if desk.wind_tolerance is some(winds) { "Stays closed: {wind_range(winds.closed)}" }
     </Slider>
   </section>
 }

@@ -5,15 +5,37 @@ import ../model/painting { Place, Shape, Stroke }
 import ../model/tower { Bell, Material }
 import ./desk
 
-pub type Tool = paint(Material) | hang(Bell)
+pub type Tool = inspect | paint(Material) | hang(Bell)
 
-pub var tool = Tool.paint(:stone)
+pub var tool = Tool.inspect
 pub var shape = Shape.pen
 
 // Where the tool is, if it's over the drawing.
 pub var cursor: Place? = none
 
+var is_pressed = false
+
+// Until a joint is picked, or if the tower no longer has it, the worst one is inspected.
+var picked_level: Int? = none
+
+pub live has_picked_joint = @picked_level is not none
+
+pub live inspected_level: Int? = desk.findings.map(findings => {
+  if @picked_level is some(level) and level < findings.readings.size {
+    level
+  } else {
+    findings.worst().level()
+  }
+})
+
+pub fn pick_joint(level: Int) {
+  if desk.findings is some(findings) { @picked_level = level.clamp(0, findings.readings.size - 1) }
+}
+
+pub fn follow_worst_joint() { @picked_level = none }
+
 pub live hint: Text = match @tool {
+  :inspect => "Press a course to inspect the joint under it, or choose a material and paint."
   :paint(_) => @shape.hint
   :hang(_) => "Press an opening to hang a bell there. Press a bell of this kind to take it down."
 }
@@ -32,7 +54,9 @@ pub fn pick_shape(shape: Shape) {
 pub fn press(place: Place) {
   desk.end_stroke()
   @cursor = place
+  @is_pressed = true
   match @tool {
+    :inspect => pick_joint(place.level)
     :paint(material) => desk.begin_stroke(Stroke { material, shape: @shape, path: [place] })
     :hang(bell) => hang(bell, place)
   }
@@ -50,8 +74,12 @@ pub fn move_to(place: Place) {
   if @cursor == place { return }
   @cursor = place
   desk.extend_stroke(place)
+  if @is_pressed and @tool == :inspect { pick_joint(place.level) }
 }
 
-pub fn lift() { desk.end_stroke() }
+pub fn lift() {
+  @is_pressed = false
+  desk.end_stroke()
+}
 
 pub fn leave() { @cursor = none }

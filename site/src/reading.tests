@@ -1,0 +1,103 @@
+// These read the page's figures and drawings back, and compare them with sums done by hand.
+import test_tabs { BrowserTab, css }
+import ./app
+import ./model/conditions { Conditions }
+import ./steps { open_tower, pier, press_cell, verdict }
+
+with test_tabs
+
+fn figures(tab: BrowserTab) -> List<Text> { tab.texts(css(".inspector .value")) }
+fn inspected(tab: BrowserTab) -> List<Text> { tab.texts(css(".inspector h2, .inspector .tag")) }
+
+fn attribute(tab: BrowserTab, selector: Str, name: Str) -> Text {
+  tab.attribute(css(selector), name) else "missing"
+}
+
+// At the base, the lean moves the force by 5 m × 0.05 = 250 mm, and 400 kg of wind by another 83.
+// That's 167 mm from the edge, so 500 mm stays closed, under a peak of 2 × 235.44 kN / 0.5 m².
+const gusty = Conditions { lean: 50, wind: 80 }
+
+test "the inspector gives the worst joint's figures" {
+  tab = open_tower(pier, gusty)
+  expect inspected(tab) == ["Joint at the base", "Starts to open"]
+  expect figures(tab) == [
+    "24.00 t", "1.00 m", "0.33 m right", "0.00 m", "0.25 m right", "0.08 m right", "0.50 m", "16%",
+  ]
+  expect tab.texts(css(".inspector dd small"))
+    == ["wind 0.40 t", "1.00 m of it solid", "core ends at 0.17 m", "sound stone, 942 kPa"]
+}
+
+test "the diagram shows the force, the core and the wedge of pressure to scale" {
+  tab = open_tower(pier, gusty)
+  expect attribute(tab, ".diagram .arrow", "d").starts_with("M287,")
+  expect (attribute(tab, ".diagram .core", "x"), attribute(tab, ".diagram .core", "width"))
+    == ("127", "106")
+  expect attribute(tab, ".pressure:last-of-type", "points")
+    == "180.0,50.0 180.0,50.0 340.0,84.0 340.0,50.0"
+}
+
+test "the drawing's line, core and open joints are where the sums put them" {
+  tab = open_tower(pier, gusty)
+  line = attribute(tab, "#drawing .thrust", "points").split(' ').list()
+  expect (line.size, line[0], line[10], line[19]) == (20, "16.7,0.0", "13.3,-100.0", "10.3,-190.0")
+  expect attribute(tab, "#drawing .core-limits", "d").starts_with("M6.7,0.0v-10M13.3,0.0v-10")
+
+  // The force moves by 16.7 mm for each course above, so it's past 166 mm under ten or more.
+  expect verdict(tab) == "11 joints would start to open"
+  expect attribute(tab, "#drawing .flag:first-of-type", "d").starts_with("M0.0,0.0H10.0")
+}
+
+test "the sliders show what the tower can take" {
+  tab = open_tower(pier, Conditions { lean: 20, wind: 80 })
+  expect tab.texts(css(".limits")) == [
+    "Stays closed: 2.81° left to 0.92° right",
+    "Stays closed: up to 70 km/h from the left, 142 from the right",
+  ]
+  expect attribute(tab, ".slider:first-child .closed", "x") == "-49.5"
+  expect attribute(tab, ".slider:first-child .closed", "width") == "66"
+  expect attribute(tab, ".slider:first-child .opening", "width") == "200"
+}
+
+test "a force outside the stone is flagged in the verdict, the drawing and the inspector" {
+  tab = open_tower(pier, Conditions { lean: -110 })
+  expect verdict(tab) == "It would tip over"
+  expect tab.has_text(css(".verdict p"), "outside the stone at 2 joints. The worst is at the base.")
+  expect tab.count(css("#drawing .flag.outside")) == 2
+  expect inspected(tab) == ["Joint at the base", "Force outside the stone"]
+  expect figures(tab) == ["24.00 t", "1.00 m", "0.55 m left", "0.00 m", "0.55 m left", "0.00 m"]
+}
+
+test "masonry that would crush is flagged, though its joints are closed" {
+  tab = open_tower(List<Str>.filled(18, "###") + [".~."])
+  expect verdict(tab) == "2 joints would crush"
+  expect tab.count(css("#drawing .crush")) == 2
+  expect inspected(tab)[1..] == ["Closed", "Crushes"]
+}
+
+test "of two pieces on a joint, the inspector shows the worse" {
+  tab = open_tower(["##..####", "##..##.."])
+  tab.click("Joint below")
+  expect tab.has_text(
+    css(".inspector .note"),
+    "2 separate pieces stand on this joint, and weigh 6.00 t",
+  )
+  expect figures(tab)[..4] == ["3.60 t", "1.00 m", "0.33 m right", "0.33 m right"]
+  expect tab.count(css("#drawing .own")) == 4
+}
+
+test "a joint is picked on the drawing or by the buttons, and the worst is a press away" {
+  tab = open_tower(pier, gusty)
+  expect tab.is_disabled("Joint below") and tab.is_disabled("Go to worst")
+  press_cell(tab, 14, 1, lean: 50)
+  tab.click("Joint above")
+  expect inspected(tab) == ["Joint 7.5 m up", "Closed"] and figures(tab)[0] == "6.00 t"
+  press_cell(tab, 40, 1, lean: 50)
+  expect inspected(tab)[0] == "Joint 9.5 m up" and tab.is_disabled("Joint above")
+  tab.click("Go to worst")
+  expect inspected(tab)[0] == "Joint at the base"
+}
+
+test "an empty site says what to do" {
+  tab = open_tower([])
+  expect verdict(tab) == "There's no tower yet" and tab.count(css(".inspector")) == 0
+}
