@@ -19,7 +19,7 @@
   --repair: #2f7de1;
   --crushing: #9127b5;
 
-  --stage-height: clamp(30rem, 100dvh - 13.5rem, 62rem);
+  --stage-height: clamp(30rem, 100dvh - 11.5rem, 62rem);
 }
 
 /* Anything that has a joint's state as a class can be coloured by it. */

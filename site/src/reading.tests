@@ -101,3 +101,31 @@ test "an empty site says what to do" {
   tab = open_tower([])
   expect verdict(tab) == "There's no tower yet" and tab.count(css(".inspector")) == 0
 }
+
+test "the gauge has a bar for each joint, and shows the tower as found behind a repair" {
+  // At the base the force is 333 mm out, which is twice the core's 166.
+  tab = open_tower(pier, gusty)
+  expect tab.count(css("#gauge .opening")) == 11 and tab.count(css("#gauge .closed")) == 9
+  expect attribute(tab, "#gauge .bar:first-of-type", "width") == "72.3"
+  expect tab.count(css("#gauge .before")) == 0
+
+  tab.click("New repair")
+  tab.click("Sound stone")
+  press_cell(tab, 0, 2, lean: 50)
+  expect attribute(tab, "#gauge .bar:first-of-type", "width") != "72.3"
+  expect attribute(tab, "#gauge .before", "points").starts_with("72.3,1.0 72.3,-9.0")
+
+  tab.point_at(css("#gauge"), 10.0, -45.0)
+  tab.pointer_down()
+  tab.pointer_up()
+  expect inspected(tab)[0] == "Joint 2.0 m up"
+}
+
+test "the pressure colours each cell by its band" {
+  // Each course of stone adds 11.8 kPa, so four are within 50 and five aren't.
+  tab = open_tower(List<Str>.filled(5, "#"))
+  expect tab.count(css(".heat-low")) == 0
+  tab.click("Pressure")
+  expect attribute(tab, ".heat-low", "d") == "M0.0,0.0H10.0v-10H0.0z"
+  expect attribute(tab, ".heat-slight", "d").starts_with("M0.0,-10.0H10.0")
+}

@@ -51,14 +51,15 @@ pub view Textures() {
   </svg>
 }
 
-// This goes inside the group that leans.
-pub view Masonry(tower: Tower) {
+// This goes inside the group that leans. Its children are drawn over the cells, and under the edge.
+pub view Masonry(tower: Tower, children: view()) {
   for material in Material.all if material != :opening {
     <path
       class="masonry {material.name}"
       d={cover(tower.spots_where(it => it.material == material))}
     />
   }
+  children()
   <path class="edge" d={outline(tower.spots_where(it => it.is_masonry()))}/>
 }
 

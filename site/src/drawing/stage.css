@@ -15,4 +15,10 @@
 /* A finger scrolls the page until there's something to paint with. */
 #drawing.painting { cursor: crosshair; touch-action: none }
 
-.hint { margin: 0.4rem 0 0; font-size: 0.85rem; color: var(--muted-foreground) }
+.frame { position: relative }
+.hint { margin: 0.4rem 0 0; font-size: 0.82rem }
+
+/* Where there's room, the hint is written on the ground. */
+@media (width >= 78rem) {
+  .hint { position: absolute; inset: auto 0.75rem 0.25rem; pointer-events: none }
+}

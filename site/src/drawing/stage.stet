@@ -3,14 +3,22 @@ import ../model/painting { Place }
 import ../state/desk
 import ../state/hand
 import ./forces { Core, FlaggedJoints, ThrustLine }
+import ./gauge { Gauge }
 import ./geometry { frame_height, frame_left, frame_top, frame_width, lean_transform, place_at }
 import ./guides { Cursor, Grid, InspectedJoint, LooseCells }
+import ./heat { Heat }
+import ./legend { Colouring, Legend }
 import ./masonry { Bells, Changes, Masonry }
 import ./setting { Breeze, Ground, HeightScale }
 
+var colouring = Colouring.materials
+
 pub view Stage() {
-  <div class="stage"><Easel/></div>
-  <p class="hint">{hand.hint}</p>
+  <div class="frame">
+    <div class="stage"><Easel/><Gauge/></div>
+    <p class="hint">{hand.hint}</p>
+  </div>
+  <Legend colouring={edit @colouring} is_repair={desk.study.shown > 0}/>
 }
 
 view Easel() {
@@ -62,11 +70,7 @@ view Scene() {
   <HeightScale/>
   <g class="leaning" transform={lean_transform(lean)}>
     <Grid/>
-    <Masonry tower={desk.tower}/>
-    if desk.study.shown > 0 {
-      <Changes found={desk.study.found()} repair={desk.tower}/>
-    }
-    if desk.findings is some(findings) { <Core findings={findings}/> }
+    <Masonry tower={desk.tower}><Overlay/></Masonry>
   </g>
   <Bells tower={desk.tower} lean={lean}/>
   <g class="leaning" transform={lean_transform(lean)}>
@@ -78,4 +82,16 @@ view Scene() {
     }
     <Cursor/>
   </g>
+}
+
+// The core and a repair's changes are tints, which would falsify the pressure's colours.
+view Overlay() {
+  if @colouring == :pressure and desk.findings is some(findings) {
+    <Heat tower={desk.tower} findings={findings}/>
+  } else {
+    if desk.study.shown > 0 {
+      <Changes found={desk.study.found()} repair={desk.tower}/>
+    }
+    if desk.findings is some(findings) { <Core findings={findings}/> }
+  }
 }

@@ -10,6 +10,11 @@ import ./tower { Course, Level, Spot, Tower, column_count, level_count }
 
 pub type Survey = empty | loose(List<Spot>) | standing(List<Joint>)
 
+// There are no joints, and so no results, unless there's a tower with nothing loose.
+pub fn Survey.joints(self) -> List<Joint>? {
+  if self is :standing(joints) { joints } else { none }
+}
+
 // The joint under one course. `whole` has all that's above it. `parts` has the same masonry as the
 // pieces that stand by themselves, from left to right, of which there's usually one.
 pub type Joint { pub readonly whole: Bed, pub readonly parts: List<Bed> }

@@ -2,8 +2,7 @@ import ./conditions { push_of }
 import ./tower { Bell, Cell, Material, pictured }
 
 pub fn joints_in(tower: Tower) -> List<Joint> {
-  :standing(joints) = survey(tower) else panic("the tower doesn't stand")
-  joints
+  survey(tower).joints() else panic("the tower doesn't stand")
 }
 
 fn states_of(lines: [Str], conditions: Conditions = Conditions {}) -> List<State> {

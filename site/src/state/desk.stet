@@ -5,7 +5,7 @@ import ../examples/examples
 import ../model/findings { findings_for }
 import ../model/painting { Place, Stroke }
 import ../model/study { Name, Study }
-import ../model/survey { Joint }
+import ../model/survey
 import ../model/tolerance
 import ../model/tower { Tower }
 
@@ -33,12 +33,21 @@ pub live can_redo = @history.can_redo()
 
 pub live surveyed = survey.survey(@tower)
 
-// There are no joints, and so no results, unless there's a tower with nothing loose.
-live joints: List<Joint>? = if @surveyed is :standing(joints) { joints } else { none }
+live joints = @surveyed.joints()
 
 pub live findings = @joints.map(joints => findings_for(joints, @conditions))
 pub live lean_tolerance = @joints.map(joints => tolerance.lean_tolerance(joints, @conditions))
 pub live wind_tolerance = @joints.map(joints => tolerance.wind_tolerance(joints, @conditions))
+
+// While a repair is shown, these are the findings for the tower as found.
+live found = copy @study.found()
+live found_joints = survey.survey(@found).joints()
+
+pub live findings_before = if @study.shown > 0 {
+  @found_joints.map(joints => findings_for(joints, @conditions))
+} else {
+  none
+}
 
 fn change_to(next: Study, slider: Slider? = none) {
   if next == @study { return }

@@ -35,9 +35,9 @@ pub fn pick_joint(level: Int) {
 pub fn follow_worst_joint() { @picked_level = none }
 
 pub live hint: Text = match @tool {
-  :inspect => "Press a course to inspect the joint under it, or choose a material and paint."
+  :inspect => "Press a course to inspect its joint, or choose a material and paint."
   :paint(_) => @shape.hint
-  :hang(_) => "Press an opening to hang a bell there. Press a bell of this kind to take it down."
+  :hang(_) => "Press an opening to hang this bell, and press again to take it down."
 }
 
 pub fn pick_tool(tool: Tool) {

@@ -1,0 +1,42 @@
+// Says what the drawing's marks mean, and switches between its two colourings.
+import ./heat { Band }
+
+pub table Colouring | label: Str {
+  materials         | "Materials"
+  pressure          | "Pressure"
+}
+
+pub view Legend(edit colouring: Colouring, is_repair: Bool) {
+  <div class="legend">
+    <div class="segmented" role="group" aria-label="Colour the tower by">
+      for choice in Colouring.all {
+        <button class="small" aria-pressed={@colouring == choice} on.click={@colouring = choice}>
+          {choice.label}
+        </button>
+      }
+    </div>
+    <ul>
+      <li><i class="line"></i>"Force"</li>
+      if @colouring == :materials { <li><i class="band"></i>"Core"</li> }
+      <li><i class="mark opening"></i>"Opens"</li>
+      <li><i class="mark outside"></i>"Tips"</li>
+      <li><b class="crushing">"×"</b>"Crushes"</li>
+      if is_repair {
+        if @colouring == :materials { <li><i class="changed"></i>"Repair"</li> }
+        <li class="wide-only"><i class="before"></i>"As found"</li>
+      }
+    </ul>
+    if @colouring == :pressure {
+      <ul class="bands" aria-label="Pressure in kilopascals">
+        <li><i style.background-color="#e4ddcf"></i>"none"</li>
+        for band in Band.all {
+          <li>
+            <i style.background-color={band.color}></i>
+            if band == :extreme { "more" } else { "≤ {band.up_to}" }
+          </li>
+        }
+        <li>"kPa"</li>
+      </ul>
+    }
+  </div>
+}
