@@ -42,3 +42,8 @@
 .readout > section { padding: 0.8rem 1rem }
 .readout > section + section { border-block-start: 1px solid var(--border) }
 .board [role=tabpanel] { margin: 0; padding: 0 }
+
+.chapter { margin-block-start: 2.5rem }
+.chapter > hgroup { margin-block-end: 0.9rem }
+.chapter h2 { font: 700 1.5rem var(--font-heading) }
+.chapter > hgroup p { margin: 0.2rem 0 0; color: var(--muted-foreground) }

@@ -4,6 +4,7 @@ import widgets/tooltips
 import ./state/desk
 import ./drawing/masonry { Textures }
 import ./drawing/stage { Stage }
+import ./panels/comparison { Comparison }
 import ./panels/designs { DesignTabs }
 import ./panels/inspector { Inspector }
 import ./panels/toolbox { Toolbox }
@@ -20,7 +21,7 @@ view Page() {
       </hgroup>
     </header>
     <main>
-      <div class="workbench">
+      <div class="workbench" id="workbench">
         <Toolbox/>
         <div class="board">
           <DesignTabs/>
@@ -32,6 +33,7 @@ view Page() {
           if desk.findings is some(findings) { <Inspector findings={findings}/> }
         </div>
       </div>
+      <Comparison/>
     </main>
     <toasts.ToastList/>
     <tooltips.Tooltips/>

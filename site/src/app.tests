@@ -15,10 +15,10 @@ test "the load at the base is that of the example's cells and bells" with test_t
 test "straightening the tower closes its joints" with test_tabs {
   tab = open_tab("/")
   expect tab.texts(css(".verdict h2")) == ["8 joints would start to open"]
-  expect tab.count(css(".flag.opening")) == 8
+  expect tab.count(css("#drawing .flag.opening")) == 8
   tab.type("Lean", "0")
   tab.type("Wind", "-20")
   expect tab.texts(css(".shown")) == ["upright", "20 km/h from the right"]
   expect tab.texts(css(".verdict h2")) == ["Every joint stays closed"]
-  expect tab.count(css(".flag.opening")) == 0
+  expect tab.count(css("#drawing .flag.opening")) == 0
 }

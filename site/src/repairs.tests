@@ -1,7 +1,8 @@
 // These work on the first example, whose tower as found has a load of 209.05 t.
 import test_tabs { BrowserTab, css, open_tab, role }
 import ./app
-import ./steps { press_cell, verdict, weights }
+import ./model/conditions { Conditions }
+import ./steps { open_tower, pier, point_at_cell, press_cell, verdict, weights }
 
 with test_tabs
 
@@ -63,4 +64,49 @@ test "a deleted repair comes back with Undo" {
   expect names(tab) == ["As found", "New stone", "Spire off"]
   tab.click("Undo")
   expect names(tab) == ["As found", "New stone", "Buttress", "Spire off"]
+}
+
+test "the comparison gives each design its own figures" {
+  // The lean puts the force 200 mm off centre, where the core ends at 166.
+  tab = open_tower(pier, Conditions { lean: 40 })
+  tab.click("Paint a repair")
+  expect tab.texts(css(".design:nth-child(2) dd")).last() == "nothing painted yet"
+
+  // Half the height halves that, and the pressure is 117.7 kPa × 1.6. The 66 mm that are left
+  // allow a wind of 31 kg on each course.
+  tab.click("Opening")
+  tab.click("Block")
+  point_at_cell(tab, 10, 0, lean: 40)
+  tab.pointer_down()
+  point_at_cell(tab, 25, 4, lean: 40)
+  tab.pointer_up()
+  expect tab.texts(css(".outcome")) == ["4 joints would start to open", "Every joint stays closed"]
+  expect tab.texts(css(".design:nth-child(1) dd")) == [
+    "24.00 t",
+    "120%",
+    "9%",
+    "1.89° left to 1.89° right",
+    "only in 53 to 167 km/h from the right",
+  ]
+  expect tab.texts(css(".design:nth-child(2) dd")) == [
+    "12.00 t",
+    "60%",
+    "3%",
+    "3.78° left to 3.78° right",
+    "up to 100 km/h from the left, 200+ from the right",
+    "5.00 m³ removed",
+  ]
+
+  tab.click("Show As found")
+  expect weights(tab)[2] == "24.00 t"
+}
+
+test "a repair with loose stone has no figures in the comparison" {
+  tab = open_tower(pier)
+  tab.click("New repair")
+  tab.click("Rubble")
+  press_cell(tab, 5, 5)
+  expect tab.texts(css(".outcome")) == ["Every joint stays closed", "Not connected to the ground"]
+  expect tab.texts(css(".design:nth-child(2) dd")) == ["0.25 m³ built"]
+  expect tab.count(css(".design .thrust")) == 1
 }

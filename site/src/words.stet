@@ -9,6 +9,9 @@ pub fn tonnes(kilograms: Int) -> Text { "{(F64(kilograms) / 1000.0).to_fixed(2)}
 
 pub fn metres(millimetres: F64) -> Text { "{(millimetres / 1000.0).to_fixed(2)} m" }
 
+// A cell is half a metre square and a metre deep.
+pub fn volume(cells: Int) -> Text { "{(F64(cells) / 4.0).to_fixed(2)} m³" }
+
 pub fn height_of(level: Int) -> Text { "{(F64(level * cell_size) / 1000.0).to_fixed(1)} m" }
 
 // Finishes a phrase such as "the joint …".

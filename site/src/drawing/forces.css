@@ -1,7 +1,7 @@
 .core { fill: var(--core); opacity: 0.12 }
 .core-limits { stroke: var(--core); stroke-width: 1.2 }
 
-.flag { fill: none; stroke: var(--state); stroke-width: 2.6 }
+.flag { fill: none; stroke: var(--state); stroke-width: var(--flag-width, 2.8) }
 .crush { fill: none; stroke: var(--crushing); stroke-width: 2; stroke-linecap: round }
 
 .halo, .thrust { fill: none; stroke-linejoin: round; stroke-linecap: round }

@@ -78,6 +78,12 @@ pub fn Findings.count(self, state: State) -> Int {
 
 pub fn Findings.crushing_count(self) -> Int { @readings.count(reading => reading.is_crushing()) }
 
+// There's none if any force is outside the stone.
+pub fn Findings.strength_used(self) -> F64? {
+  if @count(:outside) > 0 { return none }
+  @readings.filter_map(reading => reading.strength_used()).max()
+}
+
 pub fn Findings.worst(self) -> read Reading {
   @readings.max_by(reading => reading.severity()) else panic("a standing tower has a joint")
 }

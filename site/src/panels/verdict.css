@@ -1,5 +1,6 @@
-h2 { display: flex; gap: 0.5rem; align-items: center; font-size: 1.3rem; line-height: 1.2 }
-h2 :global(svg) { flex: none; color: var(--state) }
+h2 { font-size: 1.3rem; line-height: 1.2 }
+.headline { display: flex; gap: 0.4em; align-items: center }
+.headline :global(svg) { flex: none; color: var(--state) }
 
 /* Two lines' room keeps the sliders below from moving as the words change. */
 p { margin: 0.35rem 0 0; min-height: 2lh; color: var(--muted-foreground) }

@@ -2,6 +2,7 @@
 import icons { Icon }
 import ../model/findings { Findings }
 import ../model/painting { cleared }
+import ../model/survey { Survey }
 import ../model/tower { Spot, Tower }
 import ../state/desk
 import ../words { place_of, tonnes }
@@ -9,14 +10,17 @@ import ../words { place_of, tonnes }
 pub view Verdict() {
   <section class="verdict" aria-label="Verdict">
     <div role="status">
-      if desk.findings is some(findings) {
-        <Summary findings={findings}/>
-      } else if desk.surveyed is :loose(spots) {
-        <Loose spots={spots} tower={desk.tower}/>
-      } else {
-        <h2>"There's no tower yet"</h2>
-        <p>"Choose a material, and paint from the ground up."</p>
-      }
+      <h2><Headline surveyed={desk.surveyed} findings={desk.findings}/></h2>
+      <p>
+        if desk.findings is some(findings) {
+          {explanation(findings)}
+        } else if desk.surveyed is :loose(spots) {
+          "Nothing holds up {loose_things(spots, desk.tower)}, marked in red, so there's no result yet. "
+          "Stone needs masonry under or beside it that reaches the ground, and a bell hangs from such stone."
+        } else {
+          "Choose a material, and paint from the ground up."
+        }
+      </p>
     </div>
     if desk.surveyed is :loose(spots) {
       <button on.click={desk.set_tower(cleared(desk.tower, spots))}>"Remove what's loose"</button>
@@ -25,44 +29,51 @@ pub view Verdict() {
   </section>
 }
 
-view Summary(findings: Findings) {
-  worst = findings.worst()
-  place = place_of(worst.level())
-  (opening, crushing) = (findings.count(:opening), findings.crushing_count())
-
-  if worst.state == :outside {
-    <h2 class="outside"><Icon name={icons.octagon_alert}/>"It would tip over"</h2>
-    <p>
-      "The force falls outside the stone at {joints(findings.count(:outside))}. The worst is {place}."
-      if opening > 0 { " Another {opening} would start to open." }
-      if crushing > 0 { " Masonry would crush at {joints(crushing)}." }
-    </p>
-  } else if crushing > 0 {
-    <h2 class="crushing"><Icon name={icons.octagon_alert}/>"{joints(crushing)} would crush"</h2>
-    <p>
-      "The pressure is more than the masonry can bear. The worst is {place}."
-      if opening > 0 { " {joints(opening)} would start to open." }
-    </p>
-  } else if opening > 0 {
-    <h2 class="opening">
-      <Icon name={icons.triangle_alert}/>"{joints(opening)} would start to open"
-    </h2>
-    <p>"The force is still on the stone, but has left the core. The worst is {place}."</p>
+// Names the worst thing that's wrong.
+pub view Headline(surveyed: Survey, findings: Findings?) {
+  if findings is some(known) {
+    (opening, crushing) = (known.count(:opening), known.crushing_count())
+    if known.count(:outside) > 0 {
+      <span class="headline outside"><Icon name={icons.octagon_alert}/>"It would tip over"</span>
+    } else if crushing > 0 {
+      <span class="headline crushing">
+        <Icon name={icons.octagon_alert}/>"{joints(crushing)} would crush"
+      </span>
+    } else if opening > 0 {
+      <span class="headline opening">
+        <Icon name={icons.triangle_alert}/>"{joints(opening)} would start to open"
+      </span>
+    } else {
+      <span class="headline closed">
+        <Icon name={icons.circle_check}/>"Every joint stays closed"
+      </span>
+    }
+  } else if surveyed is :loose(_) {
+    <span class="headline outside"><Icon name={icons.unlink}/>"Not connected to the ground"</span>
   } else {
-    <h2 class="closed"><Icon name={icons.circle_check}/>"Every joint stays closed"</h2>
-    <p>"The force is within the core all the way down. It comes nearest to the edge {place}."</p>
+    <span class="headline">"There's no tower yet"</span>
+  }
+}
+
+fn explanation(findings: Findings) -> Text {
+  place = place_of(findings.worst().level())
+  (outside, opening, crushing) =
+    (findings.count(:outside), findings.count(:opening), findings.crushing_count())
+  also_opening = if opening > 0 { " {joints(opening)} would start to open." } else { "" }
+  also_crushing = if crushing > 0 { " {joints(crushing)} would crush." } else { "" }
+
+  if outside > 0 {
+    "The force falls outside the stone at {joints(outside)}. The worst is {place}.{also_opening}{also_crushing}"
+  } else if crushing > 0 {
+    "The pressure is more than the masonry can bear. The worst is {place}.{also_opening}"
+  } else if opening > 0 {
+    "The force is still on the stone, but has left the core that keeps a joint shut. The worst is {place}."
+  } else {
+    "The force is within the core all the way down. It comes nearest to the core's edge {place}."
   }
 }
 
 fn joints(count: Int) -> Text { count.with_noun("joint", "joints") }
-
-view Loose(spots: [Spot], tower: Tower) {
-  <h2 class="outside"><Icon name={icons.unlink}/>"Not connected to the ground"</h2>
-  <p>
-    "Nothing holds up {loose_things(spots, tower)}, marked in red, so there's no result yet. "
-    "Stone needs masonry under or beside it that reaches the ground, and a bell hangs from such stone."
-  </p>
-}
 
 fn loose_things(spots: [Spot], tower: Tower) -> Text {
   cells = spots.count(spot => tower.at(spot).is_masonry())

@@ -39,9 +39,10 @@ pub live findings = @joints.map(joints => findings_for(joints, @conditions))
 pub live lean_tolerance = @joints.map(joints => tolerance.lean_tolerance(joints, @conditions))
 pub live wind_tolerance = @joints.map(joints => tolerance.wind_tolerance(joints, @conditions))
 
-// While a repair is shown, these are the findings for the tower as found.
-live found = copy @study.found()
+pub live found = copy @study.found()
 live found_joints = survey.survey(@found).joints()
+
+// While a repair is shown, these are the findings for the tower as found.
 
 pub live findings_before = if @study.shown > 0 {
   @found_joints.map(joints => findings_for(joints, @conditions))

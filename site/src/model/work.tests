@@ -1,0 +1,11 @@
+import ./tower { pictured }
+
+test "each changed cell is counted once, and a swapped bell comes down and goes up" {
+  var found = pictured(["#~~o#..."]), repair = pictured(["###o.ooo"])
+  found.courses[0][0].bell = :tenor
+  repair.courses[0][0].bell = :treble
+  repair.courses[0][1].bell = :treble
+  expect work_for(found, repair)
+    == Work { added: 3, replaced: 2, removed: 1, bells_hung: 2, bells_taken_down: 1 }
+  expect work_for(found, found) == Work {}
+}

@@ -1,0 +1,126 @@
+// Sets the tower as found and its repairs side by side.
+import icons { Icon }
+import ../drawing/thumbnail { Thumbnail }
+import ../model/conditions { Conditions }
+import ../model/findings { Findings, findings_for }
+import ../model/survey { Joint, survey }
+import ../model/tolerance { lean_tolerance, wind_tolerance }
+import ../model/tower { Tower }
+import ../model/work { Work, work_for }
+import ../state/desk
+import ../words { lean_range, lean_text, percent, tonnes, volume, wind_range, wind_text }
+import ./verdict { Headline }
+
+pub view Comparison() {
+  conditions = desk.conditions
+
+  <section class="chapter">
+    <hgroup>
+      <h2>"Compare the repairs"</h2>
+      <p>
+        "Each has the same lean ({lean_text(conditions.lean)}) and wind ({wind_text(conditions.wind)})."
+      </p>
+    </hgroup>
+    <div class="designs">
+      for index, design in desk.study.designs key index {
+        <DesignCard index={index} name={design.name} tower={design.tower} conditions={conditions}/>
+      }
+      if desk.study.designs.size == 1 {
+        <div class="invitation">
+          <p>
+            "Try a buttress, new stone or lighter bells. A repair is painted over the tower as found, and leaves that as it is."
+          </p>
+          <button
+            on.click={
+              desk.add_repair()
+              go_to_drawing()
+            }
+          >
+            <Icon name={icons.plus}/>"Paint a repair"
+          </button>
+        </div>
+      }
+    </div>
+  </section>
+}
+
+fn go_to_drawing() { Window.scroll_to("workbench") }
+
+view DesignCard(index: Int, name: Str, tower: Tower, conditions: Conditions) {
+  live surveyed = survey(tower)
+  live joints = @surveyed.joints()
+  live findings = @joints.map(joints => findings_for(joints, conditions))
+  live work = work_for(desk.found, tower)
+
+  <article class="design" class.chosen={index == desk.study.shown}>
+    <div class="picture">
+      <Thumbnail
+        class="thumbnail"
+        tower={tower}
+        found={desk.found}
+        lean={conditions.lean}
+        findings={@findings}
+      />
+    </div>
+    <header>
+      <h3>{name}</h3>
+      <button
+        class="ghost small"
+        aria-label="Show {name}"
+        on.click={
+          desk.show_design(index)
+          go_to_drawing()
+        }
+      >
+        "Show"
+      </button>
+    </header>
+    <p class="outcome"><Headline surveyed={@surveyed} findings={@findings}/></p>
+    <dl>
+      if @joints is some(joints) and @findings is some(findings) {
+        <Results joints={joints} findings={findings}/>
+      }
+      if index > 0 {
+        <div class="long"><dt>"Work"</dt><dd>{work_text(@work)}</dd></div>
+      }
+    </dl>
+  </article>
+}
+
+view Results(joints: [Joint], findings: Findings) {
+  core_used = findings.readings.map(reading => reading.core_used()).max() else 0.0
+
+  <div><dt>"Load at the base"</dt><dd>{tonnes(findings.base().joint.whole.load.weight)}</dd></div>
+  <div><dt>"Most core used"</dt><dd>{percent(core_used)}</dd></div>
+  <div>
+    <dt>"Most strength used"</dt>
+    <dd>{findings.strength_used().map(share => percent(share)) else "–"}</dd>
+  </div>
+  <div class="long">
+    <dt>"Stays closed, leaning"</dt>
+    <dd>{lean_range(lean_tolerance(joints, findings.conditions).closed)}</dd>
+  </div>
+  <div class="long">
+    <dt>"Stays closed, in wind"</dt>
+    <dd>{wind_range(wind_tolerance(joints, findings.conditions).closed)}</dd>
+  </div>
+}
+
+fn work_text(work: Work) -> Text {
+  var items = List<Text>()
+  if work.added > 0 { items.push("{volume(work.added)} built") }
+  if work.replaced > 0 { items.push("{volume(work.replaced)} replaced") }
+  if work.removed > 0 { items.push("{volume(work.removed)} removed") }
+  if work.bells_hung > 0 {
+    items.push("{work.bells_hung.with_noun("bell", "bells")} hung")
+  }
+
+  if work.bells_taken_down > 0 {
+    items.push("{work.bells_taken_down.with_noun("bell", "bells")} taken down")
+  }
+
+  if items.is_empty() { "nothing painted yet" } else { items.join(", ") }
+}
+
+expect work_text(Work { added: 1, removed: 4, bells_hung: 1, bells_taken_down: 2 })
+  == "0.25 m³ built, 1.00 m³ removed, 1 bell hung, 2 bells taken down"
