@@ -7,6 +7,7 @@ import ./drawing/stage { Stage }
 import ./panels/comparison { Comparison }
 import ./panels/designs { DesignTabs }
 import ./panels/inspector { Inspector }
+import ./panels/joint_table { JointTable }
 import ./panels/toolbox { Toolbox }
 import ./panels/verdict { Verdict }
 import ./panels/weather { Weather }
@@ -34,6 +35,7 @@ view Page() {
         </div>
       </div>
       <Comparison/>
+      <JointTable/>
     </main>
     <toasts.ToastList/>
     <tooltips.Tooltips/>

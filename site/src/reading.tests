@@ -129,3 +129,19 @@ test "the pressure colours each cell by its band" {
   expect attribute(tab, ".heat-low", "d") == "M0.0,0.0H10.0v-10H0.0z"
   expect attribute(tab, ".heat-slight", "d").starts_with("M0.0,-10.0H10.0")
 }
+
+fn table_row(tab: BrowserTab, index: Int) -> List<Text> {
+  tab.texts(css(".joints tbody td"))[index * 7..index * 7 + 7]
+}
+
+test "the table lists each joint, sorts by its figures and leads to the inspector" {
+  tab = open_tower(pier, gusty)
+  tab.click("Show the table")
+  expect table_row(tab, 0)
+    == ["0.0 m", "24.00 t", "1.00 m", "0.33 m right", "201%", "16%", "Starts to open"]
+  expect table_row(tab, 14) == ["7.0 m", "7.20 t", "1.00 m", "0.10 m right", "60%", "2%", "Closed"]
+  tab.click("Load above")
+  expect table_row(tab, 0)[..2] == ["9.5 m", "1.20 t"]
+  tab.click("7.0 m")
+  expect inspected(tab)[0] == "Joint 7.0 m up"
+}

@@ -21,6 +21,8 @@ pub fn place_of(level: Int) -> Text {
 
 pub fn percent(share: F64) -> Text { "{(share * 100.0).to_fixed(0)}%" }
 
+pub fn percent_or_dash(share: F64?) -> Text { percent(share else return "–") }
+
 // A distance to one side, such as "0.25 m left".
 pub fn sideways(millimetres: F64) -> Text {
   if millimetres.abs() < 5.0 { return "0.00 m" }

@@ -8,7 +8,9 @@ import ../model/tolerance { lean_tolerance, wind_tolerance }
 import ../model/tower { Tower }
 import ../model/work { Work, work_for }
 import ../state/desk
-import ../words { lean_range, lean_text, percent, tonnes, volume, wind_range, wind_text }
+import ../words {
+  lean_range, lean_text, percent, percent_or_dash, tonnes, volume, wind_range, wind_text,
+}
 import ./verdict { Headline }
 
 pub view Comparison() {
@@ -94,7 +96,7 @@ view Results(joints: [Joint], findings: Findings) {
   <div><dt>"Most core used"</dt><dd>{percent(core_used)}</dd></div>
   <div>
     <dt>"Most strength used"</dt>
-    <dd>{findings.strength_used().map(share => percent(share)) else "–"}</dd>
+    <dd>{percent_or_dash(findings.strength_used())}</dd>
   </div>
   <div class="long">
     <dt>"Stays closed, leaning"</dt>

@@ -1,7 +1,8 @@
 header { display: flex; gap: 2px; align-items: center }
 h2 { flex: 1; margin: 0; font-size: 1.05rem }
 
-.state { display: flex; gap: 0.75rem; margin: 0 }
+.state { margin: 0 }
+.tag + .tag { margin-inline-start: 0.75rem }
 .tag { white-space: nowrap }
 .tag::before { content: ""; display: inline-block; width: 0.6em; height: 0.6em; margin-inline-end: 0.4em; border-radius: 50%; background: var(--state) }
 .note { margin: 0.3rem 0 0; font-size: 0.85rem; color: var(--muted-foreground) }
