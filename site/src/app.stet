@@ -8,6 +8,7 @@ import ./panels/comparison { Comparison }
 import ./panels/designs { DesignTabs }
 import ./panels/inspector { Inspector }
 import ./panels/joint_table { JointTable }
+import ./panels/studies { StudyButtons }
 import ./panels/toolbox { Toolbox }
 import ./panels/verdict { Verdict }
 import ./panels/weather { Weather }
@@ -20,6 +21,7 @@ view Page() {
         <h1>"Leaning Tower Joints"</h1>
         <p>"Paint a tower in section, and see where its weight passes through each course."</p>
       </hgroup>
+      <div class="row"><StudyButtons/></div>
     </header>
     <main>
       <div class="workbench" id="workbench">

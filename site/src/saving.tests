@@ -37,3 +37,38 @@ test "saved text that can't be read gives the first example" {
   tab.reload()
   expect weights(tab)[2] == "209.05 t"
 }
+
+test "an example replaces the study, and Undo brings that back" {
+  tab = open_tower(["#"])
+  tab.click("Start from")
+  tab.click("Plain pier")
+  expect weights(tab)[2] == "144.00 t" and tab.value("Lean") == "30"
+  tab.click("Undo")
+  expect weights(tab)[2] == "0.60 t" and tab.value("Lean") == "0"
+}
+
+test "a downloaded study opens in someone else's browser" {
+  tab = open_tab("/")
+  tab.click(role(:tab, "Buttress"))
+  tab.type("Lean", "12")
+  tab.click("Download")
+
+  other = open_tab("/", browser: "other")
+  other.add_file("study.json", "application/json", tab.downloads()[0].body)
+  other.type(css("input[type=file]"), "study.json")
+  expect weights(other) == ["216.45 t", "3.00 t", "219.45 t"] and other.value("Lean") == "12"
+}
+
+test "a file that isn't a study changes nothing" {
+  design = `{"name":"As found","tower":{"picture":["#"],"bells":[]}}`
+  tab = open_tab("/")
+  text = each(
+    "Minutes of the last meeting",
+    `{"designs":[DESIGN],"conditions":{"lean":500}}`,
+    `{"designs":[DESIGN],"conditions":{},"shown":1}`,
+  )
+  tab.add_file("notes.json", "application/json", text.replace("DESIGN", design).bytes)
+  tab.type(css("input[type=file]"), "notes.json")
+  expect tab.is_visible("notes.json isn't a study from this page, so nothing has changed.")
+  expect weights(tab)[2] == "209.05 t"
+}

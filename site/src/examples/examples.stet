@@ -1,12 +1,33 @@
 // Towers to start from. They're all invented.
 import ../model/conditions { Conditions }
+import ../model/hanging { toggled }
 import ../model/painting { Place, Stroke, painted }
 import ../model/study { Design, Study }
-import ../model/tower { Bell, Material, Tower }
+import ../model/tower { Bell, Material, Spot, Tower }
 
 const st_aldhelm_picture: [u8] = embed "st_aldhelm.txt"
+const campanile_picture: [u8] = embed "campanile.txt"
+const twin_gable_picture: [u8] = embed "twin_gable.txt"
 
-pub fn st_aldhelm() -> Study {
+pub table Example | label: Str          | note: Str {
+  st_aldhelm      | "St Aldhelm's"      | "A lean, and decay on the low side"
+  campanile       | "Slender campanile" | "Sound, until the wind gets up"
+  twin_gable      | "Twin bell posts"   | "One bell too heavy for its bracket"
+  pier            | "Plain pier"        | "The middle third, and nothing else"
+  empty           | "Empty ground"      | "Paint your own"
+}
+
+pub fn Example.study(self) -> Study {
+  match self {
+    :st_aldhelm => st_aldhelm()
+    :campanile => campanile()
+    :twin_gable => twin_gable()
+    :pier => Study.of(with_block(Tower.empty(), :stone, (0, 11), (39, 16)), Conditions { lean: 30 })
+    :empty => Study.of(Tower.empty(), Conditions {})
+  }
+}
+
+fn st_aldhelm() -> Study {
   found = built(st_aldhelm_picture, [(35, 11, :tenor), (35, 15, :tenor)])
   buttressed = with_block(with_block(found, :stone, (0, 19), (12, 19)), :stone, (0, 20), (6, 20))
   var study = Study.of(found, Conditions { lean: 70, wind: 100 })
@@ -14,6 +35,27 @@ pub fn st_aldhelm() -> Study {
     Design { name: "New stone", tower: renewed(found) },
     Design { name: "Buttress", tower: buttressed },
     Design { name: "Spire off", tower: with_block(found, :opening, (37, 9), (45, 17)) },
+  ])
+  study
+}
+
+fn campanile() -> Study {
+  found = built(campanile_picture, [(43, 13, :tenor)])
+  footed = with_block(with_block(found, :stone, (0, 16), (25, 16)), :stone, (0, 10), (25, 10))
+  var study = Study.of(found, Conditions { lean: 35, wind: 130 })
+  study.designs.extend([
+    Design { name: "Bell out", tower: toggled(found, Spot { level: 43, column: 13 }, :tenor) },
+    Design { name: "Thicker walls", tower: footed },
+  ])
+  study
+}
+
+fn twin_gable() -> Study {
+  found = built(twin_gable_picture, [(25, 11, :treble), (25, 15, :bourdon)])
+  var study = Study.of(found, Conditions { wind: -60 })
+  study.designs.extend([
+    Design { name: "Join the posts", tower: with_block(found, :stone, (25, 12), (25, 14)) },
+    Design { name: "Lighter bell", tower: toggled(found, Spot { level: 25, column: 15 }, :treble) },
   ])
   study
 }

@@ -1,7 +1,7 @@
 // The study that's on the desk, each change to it, and all that follows from it.
 import storage
 import extra/undo
-import ../examples/examples
+import ../examples/examples { Example }
 import ../model/findings { findings_for }
 import ../model/painting { Place, Stroke }
 import ../model/study { Name, Study }
@@ -11,7 +11,7 @@ import ../model/tower { Tower }
 
 var history = undo.History<Study>.new(max_steps: 200)
 
-live saved = storage.slot("study", examples.st_aldhelm(), on.outside_change: forget_steps())
+live saved = storage.slot("study", Example.st_aldhelm.study(), on.outside_change: forget_steps())
 pub live study = @saved.value
 
 // A run of changes by one slider is one step to undo.
@@ -62,6 +62,11 @@ fn forget_steps() {
   cancel_stroke()
   @last_slider = none
   @history.clear()
+}
+
+pub fn open_study(study: Study) {
+  cancel_stroke()
+  change_to(study)
 }
 
 pub fn slide(slider: Slider, setting: Int) {

@@ -1,0 +1,47 @@
+.............#..............
+............###.............
+...........#####............
+..........#######...........
+...........#...#............
+...........#...#............
+...........#...#............
+...........#...#............
+...........#...#............
+..........#######...........
+...........#ooo#............
+...........#ooo#............
+...........#ooo#............
+...........##.##............
+...........##.##............
+...........##.##............
+...........#####............
+...........#ooo#............
+...........#ooo#............
+...........#ooo#............
+...........#ooo#............
+...........#ooo#............
+...........#ooo#............
+..........#######...........
+...........#ooo#............
+...........#ooo#............
+...........#ooo#............
+...........##.##............
+...........##.##............
+...........##.##............
+...........#####............
+...........#ooo#............
+...........#ooo#............
+...........#ooo#............
+...........#ooo#............
+...........#ooo#............
+...........#ooo#............
+...........#####............
+...........#ooo#............
+...........#ooo#............
+...........#ooo#............
+...........#ooo#............
+...........#ooo#............
+...........#ooo#............
+..........#######...........
+..........#######...........
+..........#######...........

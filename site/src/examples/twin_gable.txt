@@ -1,0 +1,30 @@
+........#..........#........
+.......###........###.......
+.......###........###.......
+.......###........###.......
+.......#####...######.......
+.......###........###.......
+.......###........###.......
+.......###........###.......
+.......###........###.......
+.......###........###.......
+.......###........###.......
+......################......
+.......#oooooooooooo#.......
+.......#oooooooooooo#.......
+.......#oooo####oooo#.......
+.......#ooo##..##ooo#.......
+.......#ooo#....#ooo#.......
+.......#ooo#....#ooo#.......
+.......#ooo#....#ooo#.......
+.......#ooo######ooo#.......
+.......#oooooooooooo#.......
+.......#oooooooooooo#.......
+.......#oooooooooooo#.......
+.......#oooo####oooo#.......
+.......#ooo##..##ooo#.......
+.......#ooo#....#ooo#.......
+.......#ooo#....#ooo#.......
+.......#ooo#....#ooo#.......
+.......#ooo#....#ooo#.......
+......######....######......

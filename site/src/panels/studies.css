@@ -1,0 +1,2 @@
+.example { display: grid; text-align: start }
+.example small { color: var(--muted-foreground) }
