@@ -1,6 +1,7 @@
 import widgets/tabs
 import widgets/toasts
 import widgets/tooltips
+import ./state/commands
 import ./state/desk
 import ./drawing/masonry { Textures }
 import ./drawing/stage { Stage }
@@ -8,20 +9,21 @@ import ./panels/comparison { Comparison }
 import ./panels/designs { DesignTabs }
 import ./panels/inspector { Inspector }
 import ./panels/joint_table { JointTable }
+import ./panels/keys { KeysButton }
 import ./panels/studies { StudyButtons }
 import ./panels/toolbox { Toolbox }
 import ./panels/verdict { Verdict }
 import ./panels/weather { Weather }
 
 view Page() {
-  <div class="page">
+  <div class="page" on.keydown={commands.hear(event)}>
     <Textures/>
     <header class="masthead">
       <hgroup>
         <h1>"Leaning Tower Joints"</h1>
         <p>"Paint a tower in section, and see where its weight passes through each course."</p>
       </hgroup>
-      <div class="row"><StudyButtons/></div>
+      <div class="row"><StudyButtons/><KeysButton/></div>
     </header>
     <main>
       <div class="workbench" id="workbench">

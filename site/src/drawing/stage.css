@@ -22,3 +22,6 @@
 @media (width >= 78rem) {
   .hint { position: absolute; inset: auto 0.75rem 0.25rem; pointer-events: none }
 }
+
+#drawing:focus { outline: none }
+.stage:has(#drawing:focus-visible) { outline: 2px solid var(--ring); outline-offset: 1px }

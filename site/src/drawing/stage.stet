@@ -2,6 +2,7 @@
 import ../model/painting { Place }
 import ../state/desk
 import ../state/hand
+import ../words { height_of }
 import ./forces { Core, FlaggedJoints, ThrustLine }
 import ./gauge { Gauge }
 import ./geometry { frame_height, frame_left, frame_top, frame_width, lean_transform, place_at }
@@ -17,6 +18,7 @@ pub view Stage() {
   <div class="frame">
     <div class="stage"><Easel/><Gauge/></div>
     <p class="hint">{hand.hint}</p>
+    <CursorReport/>
   </div>
   <Legend colouring={edit @colouring} is_repair={desk.study.shown > 0}/>
 }
@@ -32,7 +34,9 @@ view Easel() {
   }
 
   fn move(event: PointerEvent) {
-    if (@held_pointer else event.id) == event.id { hand.move_to(place_of(event)) }
+    // A stroke that no pointer holds is the keyboard's, and a passing mouse mustn't drag it.
+    is_hovering = @held_pointer is none and desk.stroke is none
+    if is_hovering or @held_pointer == event.id { hand.move_to(place_of(event)) }
   }
 
   fn release(event: PointerEvent, is_canceled: Bool = false) {
@@ -46,16 +50,44 @@ view Easel() {
     id="drawing"
     class.painting={hand.tool != :inspect}
     viewBox="{frame_left} {frame_top} {frame_width} {frame_height}"
-    role="img"
-    aria-label="The tower in section"
+    role="application"
+    aria-label="The tower in section. The arrows move, and Space puts the tool down or lifts it."
+    tabindex="0"
+    on.keydown={steer(event)}
+    on.blur={
+      hand.lift()
+      hand.leave()
+    }
     on.pointerdown={press(event)}
     on.pointermove={move(event)}
     on.pointerup={release(event)}
     on.pointercancel={release(event, is_canceled: true)}
-    on.pointerleave={hand.leave()}
+    on.pointerleave={if desk.stroke is none { hand.leave() }}
   >
     <Scene/>
   </svg>
+}
+
+fn steer(event: KeyEvent) {
+  match event.key {
+    "ArrowUp" => hand.step(1, 0)
+    "ArrowDown" => hand.step(-1, 0)
+    "ArrowLeft" => hand.step(0, -1)
+    "ArrowRight" => hand.step(0, 1)
+    " " | "Enter" => if not event.repeat { hand.tap() }
+    else => return
+  }
+
+  event.prevent_default()
+}
+
+// A screen reader can't see the cursor, so it's told what's under it.
+view CursorReport() {
+  <p class="sr-only" aria-live="polite">
+    if hand.cursor?.spot() is some(spot) {
+      "{desk.tower.at(spot).material.label}, column {spot.column + 1}, {height_of(spot.level)} up"
+    }
+  </p>
 }
 
 fn place_of(event: PointerEvent) -> Place {

@@ -2,7 +2,7 @@
 import widgets/toasts
 import ../model/hanging { hook_for, toggled }
 import ../model/painting { Place, Shape, Stroke }
-import ../model/tower { Bell, Material }
+import ../model/tower { Bell, Material, column_count, level_count }
 import ./desk
 
 pub type Tool = inspect | paint(Material) | hang(Bell)
@@ -83,3 +83,21 @@ pub fn lift() {
 }
 
 pub fn leave() { @cursor = none }
+
+// The keyboard's cursor starts on the ground, in the middle of the grid.
+const home = Place { level: 0, column: column_count / 2 }
+
+pub fn step(up: Int, across: Int) {
+  from = @cursor else return move_to(home)
+  level = (from.level + up).clamp(0, level_count - 1)
+  move_to(Place { level, column: (from.column + across).clamp(0, column_count - 1) })
+  if @tool == :inspect { pick_joint(level) }
+}
+
+// A key can't be held while the arrows are worked, so one press begins a stroke and the next ends
+// it.
+pub fn tap() {
+  if desk.stroke is not none { return lift() }
+  press(@cursor else home)
+  if @tool is not :paint(_) or @shape == :fill { lift() }
+}

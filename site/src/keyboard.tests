@@ -1,0 +1,75 @@
+import test_tabs { BrowserTab, css, role }
+import ./app
+import ./steps { open_tower, pier, point_at_cell, verdict, weights }
+
+with test_tabs
+
+fn press_all(tab: BrowserTab, keys: Str) {
+  for key in keys.words() { tab.press(key) }
+}
+
+fn at_the_drawing(lines: [Str]) -> BrowserTab {
+  tab = open_tower(lines)
+  tab.focus(css("#drawing"))
+  tab
+}
+
+test "a tower is painted, opened and hung with a bell by the keys alone" {
+  tab = at_the_drawing([])
+  press_all(tab, "1 k space up up right right space")
+  expect weights(tab)[2] == "5.40 t"
+  press_all(tab, "4 p left down space down space 5 space")
+  expect weights(tab) == ["4.20 t", "0.50 t", "4.70 t"]
+  expect tab.texts(css(".frame .sr-only")) == ["Opening, column 16, 0.0 m up"]
+  press_all(tab, "ctrl+z ctrl+z ctrl+shift+z")
+  expect weights(tab)[2] == "4.20 t"
+}
+
+test "Escape or Undo abandons a stroke, and leaves the steps before it" {
+  tab = at_the_drawing([])
+  press_all(tab, "1 space space space up up")
+  expect weights(tab)[2] == "1.80 t"
+  tab.press(each("escape", "ctrl+z"))
+  press_all(tab, "up")
+  expect weights(tab)[2] == "0.60 t"
+}
+
+test "a stroke that's left open stays in the design that it began in" {
+  tab = at_the_drawing([])
+  tab.click("New repair")
+  tab.focus(css("#drawing"))
+  press_all(tab, "1 space up")
+  tab.click(role(:tab, "As found"))
+  expect verdict(tab) == "There's no tower yet"
+  tab.click(role(:tab, "Repair 1"))
+  expect weights(tab)[2] == "1.20 t"
+}
+
+test "a mouse that passes over doesn't drag the keyboard's stroke" {
+  tab = at_the_drawing([])
+  press_all(tab, "1 space")
+  point_at_cell(tab, 20, 3)
+  press_all(tab, "up space")
+  expect weights(tab)[2] == "1.20 t"
+}
+
+test "the arrows walk up the joints" {
+  tab = at_the_drawing(pier)
+  press_all(tab, "up up up")
+  expect tab.texts(css(".inspector h2")) == ["Joint 1.0 m up"]
+}
+
+test "typing a repair's name picks no tool" {
+  tab = at_the_drawing(pier)
+  tab.click("New repair")
+  tab.press_in("Name of this repair", "1")
+  expect tab.attribute("Inspect", "aria-pressed") == "true"
+}
+
+test "the keys are listed" {
+  tab = at_the_drawing(pier)
+  tab.click("Keys")
+  expect tab.has_text(role(:dialog), "Abandon a stroke")
+  tab.press("escape")
+  expect tab.count(role(:dialog)) == 0
+}
