@@ -5,6 +5,7 @@ import ./state/commands
 import ./state/desk
 import ./drawing/masonry { Textures }
 import ./drawing/stage { Stage }
+import ./panels/about { About }
 import ./panels/comparison { Comparison }
 import ./panels/designs { DesignTabs }
 import ./panels/inspector { Inspector }
@@ -40,6 +41,7 @@ view Page() {
       </div>
       <Comparison/>
       <JointTable/>
+      <About/>
     </main>
     <toasts.ToastList/>
     <tooltips.Tooltips/>
