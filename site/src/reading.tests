@@ -145,3 +145,9 @@ test "the table lists each joint, sorts by its figures and leads to the inspecto
   tab.click("7.0 m")
   expect inspected(tab)[0] == "Joint 7.0 m up"
 }
+
+test "a piece that only opens isn't marked as tipping with its neighbour" {
+  tab = open_tower(["####..###", "##....#.."])
+  expect attribute(tab, "#drawing .flag.outside:last-of-type", "d") == "M60.0,-10.0H70.0"
+  expect tab.count(css("#drawing .flag.opening")) == 1
+}

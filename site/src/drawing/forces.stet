@@ -27,10 +27,8 @@ fn core_limits(part: PartReading) -> Text {
 
 // Marks the stretches of each joint that open, and the whole of one whose force is outside it.
 pub view FlaggedJoints(findings: Findings) {
-  for reading in findings.readings if reading.state != :closed key reading.level() {
-    <path class="flag {reading.state.name}" d={reading.parts.map(part => gaps_in(part)).join("")}/>
-  }
   for part in parts_of(findings) key (part.bed.level, part.bed.bearing.first) {
+    if part.state != :closed { <path class="flag {part.state.name}" d={gaps_in(part)}/> }
     for contact in part.contacts if contact.strength_used() > 1.0 key contact.column {
       middle = units((contact.closed.left + contact.closed.right) / 2.0)
       <path class="crush" d="M{point(middle, y_of(part.bed.level))}m-3,-3l6,6m0,-6l-6,6"/>
