@@ -47,3 +47,24 @@
 .chapter > hgroup { margin-block-end: 0.9rem }
 .chapter h2 { font: 700 1.5rem var(--font-heading) }
 .chapter > hgroup p { margin: 0.2rem 0 0; color: var(--muted-foreground) }
+
+/* With less room, the tools go in a bar over the drawing. */
+@media (width < 78rem) {
+  :root { --stage-height: clamp(30rem, 100dvh - 16rem, 62rem) }
+  .workbench { grid-template-columns: minmax(0, 1fr) 24rem; row-gap: 0.5rem }
+  .workbench > .toolbox { grid-column: 1 / -1 }
+}
+
+@media (width < 56rem) {
+  .page { padding-inline: 0.6rem }
+  .masthead { gap: 0.1rem; margin-block-end: 0.25rem }
+  .masthead h1 { font-size: 1.5rem }
+  .workbench { grid-template-columns: minmax(0, 1fr) }
+}
+
+/* On paper, the page is a handout for the committee. */
+@media print {
+  :root { --stage-height: 30rem; print-color-adjust: exact }
+  .page :is(.toolbox, .masthead .row, .hint, .segmented, button.ghost, .chapter > button) { display: none }
+  .workbench { grid-template-columns: minmax(0, 1fr) 24rem }
+}

@@ -22,3 +22,15 @@ test "straightening the tower closes its joints" with test_tabs {
   expect tab.texts(css(".verdict h2")) == ["Every joint stays closed"]
   expect tab.count(css("#drawing .flag.opening")) == 0
 }
+
+test "the page fits a phone, a tablet and a laptop" with test_tabs {
+  tab = open_tab("/")
+  tab.resize(each(360, 800, 1100, 1280), 800)
+  tab.click("New repair")
+  tab.click("Show the table")
+  expect not tab.overflows_horizontally(css("html"))
+
+  // The pointer is only placed rightly if the drawing fills its box.
+  drawing = tab.bounding_box(css("#drawing"))
+  expect (drawing.width / drawing.height - 420.0 / 520.0).abs() < 0.002
+}

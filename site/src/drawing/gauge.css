@@ -6,3 +6,7 @@
 .before { fill: none; stroke: var(--foreground); stroke-width: 0.8; stroke-dasharray: 2 1.5 }
 .limit { stroke: var(--pencil); stroke-width: 0.7 }
 text { font-size: 9px; fill: var(--pencil) }
+
+@media (width < 34rem) {
+  #gauge { display: none }
+}

@@ -12,12 +12,12 @@ const limit = 2.6
 
 fn length_for(reading: Reading) -> F64 { full_core * min(reading.core_used(), limit) }
 
+// The inspector and the table give the same figures, and pick a joint without a pointer.
 pub view Gauge() {
   <svg
     id="gauge"
     viewBox="0 {frame_top} {width} {frame_height}"
-    role="img"
-    aria-label="How much of each joint's core is used"
+    role="presentation"
     on.click={hand.pick_joint(place_at(0.0, event.y / event.height, 0).level)}
   >
     if desk.findings is some(findings) {

@@ -25,3 +25,8 @@
 
 #drawing:focus { outline: none }
 .stage:has(#drawing:focus-visible) { outline: 2px solid var(--ring); outline-offset: 1px }
+
+/* A phone has no room for the gauge, so the drawing takes the whole width. */
+@media (width < 34rem) {
+  #drawing { width: 100% }
+}

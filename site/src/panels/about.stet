@@ -5,14 +5,16 @@ pub view About() {
   <section class="chapter">
     <hgroup>
       <h2>"What the engineer is looking at"</h2>
-      <p>"This is a simplified model for understanding a report. It can't tell you that a real tower is safe."</p>
+      <p>
+        "This is a simplified model for understanding a report. It can't tell you that a real tower is safe."
+      </p>
     </hgroup>
     <div class="notes">
       <div>
         <h3>"The line of force"</h3>
         <p>
           "At each joint, the weight of everything above and the push of the wind add up to one force. "
-          "The dark line joins the places where it crosses. It can cross a doorway, since the stone on each side shares it."
+          "The line of dots joins the places where it crosses. It can cross a doorway, since the stone on each side shares it."
         </p>
         <p>
           "Pieces that stand apart, such as two pinnacles, can't help each other. Each is also checked alone, and has a hollow dot."
@@ -32,7 +34,7 @@ pub view About() {
       <div>
         <h3>"Why decay matters"</h3>
         <p>
-          "Soft masonry gives way and leaves its load to what's stiffer. So decay on one side moves the core to the other, away from a force that hasn't moved."
+          "Soft masonry gives way and leaves its load to what's stiffer. So decay on one side moves the core to the other, though the force has hardly moved."
         </p>
         <ul>
           for material in Material.all if material != :opening {

@@ -5,3 +5,8 @@
 
 .repair { display: flex; gap: 0.25rem }
 .repair input { flex: 1; width: 6rem }
+
+@media (width < 34rem) {
+  .bar :global([role=tablist]) { flex-wrap: wrap; row-gap: 0 }
+  .bar > button span { position: absolute; clip-path: inset(50%); width: 1px; overflow: hidden }
+}

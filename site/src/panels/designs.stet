@@ -17,7 +17,7 @@ pub view DesignTabs() {
     </tabs.Tabs>
     if desk.study.has_room() {
       <button class="ghost small" on.click={desk.add_repair()}>
-        <Icon name={icons.plus}/>"New repair"
+        <Icon name={icons.plus}/><span>"New repair"</span>
       </button>
     }
   </div>

@@ -23,3 +23,16 @@ h2 { margin: 0 0.5rem 0.1rem; font: 600 0.72rem var(--font-sans); letter-spacing
 
 .steps { display: flex; gap: 2px }
 .steps button { flex: 1 }
+
+@media (width < 78rem) {
+  .toolbox { flex-flow: row wrap; gap: 0.25rem 0.75rem; align-items: center }
+  .tools { display: flex }
+  h2, .tool small { display: none }
+  .tool { flex-direction: column; gap: 1px; padding: 0.25rem 0.4rem; font-size: 0.75rem; white-space: nowrap }
+  .picture { width: 1.5rem; height: 1.5rem }
+  .shapes button { padding-inline: 0.3rem }
+}
+
+@media (width < 30rem) {
+  .toolbox { column-gap: 2px; justify-content: space-between }
+}
