@@ -1,0 +1,60 @@
+// Proves that the moment on a bed, which is worked out from running totals, is what a sum over the
+// courses above it gives. Nothing here runs.
+import ./bed { Bed }
+import ./conditions { Conditions, Lean, Wind, push_of }
+import ./loads { is_load_above, moment_across, moment_up, weight_above, weight_of_course }
+import ./tower { Tower, level_count }
+
+// How far the middle of one course is above the joint under another.
+spec fn height_over(level: Int, above: Int) -> Int { (above - level) * 500 + 250 }
+
+// The moment of a course's weights, each of which the lean has carried sideways.
+spec fn leaning_moment(tower: Tower, level: Int, above: Int, lean: Int) -> Int {
+  course = tower.courses.get(above) else return 0
+  1000 * moment_across(course) + lean * (weight_of_course(course) * height_over(level, above))
+}
+
+pub proof fn moment_totals_each_course(tower: Tower, bed: Bed, conditions: Conditions) {
+  require is_load_above(tower, bed.level, bed.load) and bed.courses >= 0
+
+  spec of_weights = range_list(bed.level, level_count)
+    .sum(above => leaning_moment(tower, bed.level, above, conditions.lean))
+  spec wind_heights = range_list(0, bed.courses).sum(above => height_over(0, above))
+  claim if bed.moment(conditions) returns moment {
+    moment == of_weights + 1000 * push_of(conditions.wind) * wind_heights
+  }
+
+  weights_add_up(tower, bed.level, level_count, conditions.lean)
+  heights_add_up(bed.courses)
+}
+
+proof fn weights_add_up(tower: Tower, level: Int, top: Int, lean: Int) {
+  require 0 <= level <= top <= level_count
+
+  spec weight = tower.courses[level..top].sum(course => weight_of_course(course))
+  spec across = tower.courses[level..top].sum(course => moment_across(course))
+  spec up = range_list(level, top).sum(above => moment_up(tower, above))
+  claim range_list(level, top).sum(above => leaning_moment(tower, level, above, lean))
+    == 1000 * across + lean * (up - weight * level * 500)
+
+  decreases top
+
+  if top > level { weights_add_up(tower, level, top - 1, lean) }
+}
+
+proof fn heights_add_up(courses: Int) {
+  require courses >= 0
+  claim range_list(0, courses).sum(above => height_over(0, above)) == courses * courses * 250
+  decreases courses
+
+  if courses > 0 { heights_add_up(courses - 1) }
+}
+
+// A stronger wind never draws the force towards itself, so it can't appear to right a tower that
+// it's blowing over.
+pub proof fn wind_only_pushes(bed: Bed, lean: Lean, wind: Wind, stronger: Wind) {
+  require wind <= stronger and bed.courses >= 0
+  claim if bed.moment(Conditions { lean, wind }) returns before {
+    if bed.moment(Conditions { lean, wind: stronger }) returns after { before <= after }
+  }
+}
