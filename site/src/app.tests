@@ -34,3 +34,10 @@ test "the page fits a phone, a tablet and a laptop" with test_tabs {
   drawing = tab.bounding_box(css("#drawing"))
   expect (drawing.width / drawing.height - 420.0 / 520.0).abs() < 0.002
 }
+
+test "random clicks, typing and reloads never break the page" with test_tabs {
+  set_time_limit(120s)
+  tab = open_tab("/")
+  tab.run_random_steps(120)
+  expect tab.count(css("#drawing")) == 1
+}
