@@ -32,7 +32,6 @@ pub fn loose_spots(tower: Tower) -> List<Spot> {
   var loose = List<Spot>()
   var is_firm = List.filled(column_count, true)
   for level, course in tower.courses {
-    invariant is_firm.size == column_count
     invariant every column in 0..column_count {
       is_firm[column] == (level == 0 or is_grounded(tower, level - 1, column))
     }
@@ -110,7 +109,6 @@ pub proof fn islands_are_not_grounded(
   prove every other in 0..column_count {
     if is_unbroken(course, column, other) { not is_grounded(tower, level - 1, other) }
   } by {
-    prove is_unbroken(course, column, column - (column - other))
     if island.has((level - 1, other)) { islands_are_not_grounded(tower, island, level - 1, other) }
   }
 }
