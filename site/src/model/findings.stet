@@ -54,13 +54,18 @@ pub fn PartReading.most_stressed(self) -> Contact? {
   @contacts.max_by(contact => contact.strength_used())
 }
 
+fn PartReading.is_crushing(self) -> Bool { @contacts.any(contact => contact.strength_used() > 1.0) }
+
 pub fn Reading.level(self) -> Level { @joint.level() }
 
 pub fn Reading.worst_part(self) -> read PartReading {
-  @parts.max_by(part => (Int(part.state), part.core_used)) else panic("a joint has a part")
+  @parts.max_by(part => severity(part.state, part.is_crushing(), part.core_used))
+    else panic("a joint has a part")
 }
 
-pub fn Reading.core_used(self) -> F64 { @worst_part().core_used }
+pub fn Reading.core_used(self) -> F64 {
+  @parts.map(part => part.core_used).max() else panic("a joint has a part")
+}
 
 // There's none if the force is outside the stone.
 pub fn Reading.strength_used(self) -> F64? {
@@ -68,7 +73,7 @@ pub fn Reading.strength_used(self) -> F64? {
   @parts.filter_map(part => part.most_stressed()?.strength_used()).max()
 }
 
-pub fn Reading.is_crushing(self) -> Bool { (@strength_used() else 0.0) > 1.0 }
+pub fn Reading.is_crushing(self) -> Bool { @parts.any(part => part.is_crushing()) }
 
 pub fn Findings.base(self) -> read Reading { @readings[0] }
 
@@ -85,10 +90,11 @@ pub fn Findings.strength_used(self) -> F64? {
 }
 
 pub fn Findings.worst(self) -> read Reading {
-  @readings.max_by(reading => reading.severity()) else panic("a standing tower has a joint")
+  @readings.max_by(reading => severity(reading.state, reading.is_crushing(), reading.core_used()))
+    else panic("a standing tower has a joint")
 }
 
-// A joint that's crushing is worse than one that only opens.
-fn Reading.severity(self) -> (Bool, Bool, Int, F64) {
-  (@state == :outside, @is_crushing(), Int(@state), @core_used())
+// Tipping is the worst, then crushing, then opening.
+fn severity(state: State, is_crushing: Bool, core_used: F64) -> (Bool, Bool, Int, F64) {
+  (state == :outside, is_crushing, Int(state), core_used)
 }

@@ -32,3 +32,9 @@ test "weak mortar crushes under a load that sound stone carries" {
   expect heavier.crushing_count() == 2 and heavier.count(:closed) == 19
   expect heavier.worst().is_crushing()
 }
+
+test "a piece that crushes is worse than its neighbour that only opens" {
+  reading = findings_of(List<Str>.filled(17, "###") + ["###.####", ".~..##.."]).base()
+  expect reading.is_crushing() and reading.state == :opening
+  expect reading.worst_part().bed.bearing.first == 1 and reading.core_used() > 1.0
+}

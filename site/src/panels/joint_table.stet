@@ -28,7 +28,7 @@ fn row_for(reading: Reading) -> JointRow {
     load: reading.joint.whole.load.weight,
     width: part.bed.bearing.right() - part.bed.bearing.left(),
     offset: part.force_at - F64(part.bed.bearing.centre),
-    core_used: part.core_used,
+    core_used: reading.core_used(),
     strength_used: reading.strength_used(),
     state: Int(reading.state),
   }
