@@ -62,6 +62,7 @@ test "a deleted repair comes back with Undo" {
   tab.click(role(:tab, "Buttress"))
   tab.click("Delete this repair")
   expect names(tab) == ["As found", "New stone", "Spire off"]
+  expect tab.count("Delete this repair") == 0
   tab.click("Undo")
   expect names(tab) == ["As found", "New stone", "Buttress", "Spire off"]
 }

@@ -64,11 +64,12 @@ pub fn Study.add_repair(edit self) {
   @shown = @designs.size - 1
 }
 
+// Shows the tower as found afterwards, so that a double click can't remove a second repair.
 pub fn Study.remove_repair(edit self) {
   require @shown > 0
 
-  @shown -= 1
-  _ = @designs.remove(@shown + 1)
+  removed = replace(edit @shown, 0)
+  _ = @designs.remove(removed)
 }
 
 // The cells whose material a repair has changed.
