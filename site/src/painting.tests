@@ -94,3 +94,14 @@ test "rubbing out a bell's stone leaves the bell loose" {
   press_cell(tab, 35, 11, lean: 70)
   expect tab.has_text(css(".verdict p"), "Nothing holds up 1 bell,")
 }
+
+test "a second finger neither paints nor ends the first one's stroke" {
+  tab = open_tab("/")
+  tab.click("Sound stone")
+  tab.finger_down(css("#drawing"), 25.0, -5.0)
+  tab.finger_down(css("#drawing"), 45.0, -205.0, finger: 2)
+  tab.finger_up(finger: 2)
+  tab.finger_move(css("#drawing"), 35.0, -5.0)
+  tab.finger_up()
+  expect weights(tab)[2] == "210.25 t"
+}

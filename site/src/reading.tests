@@ -56,6 +56,8 @@ test "the sliders show what the tower can take" {
   expect attribute(tab, ".slider:first-child .closed", "x") == "-49.5"
   expect attribute(tab, ".slider:first-child .closed", "width") == "66"
   expect attribute(tab, ".slider:first-child .opening", "width") == "200"
+  expect attribute(tab, ".slider:last-child .closed", "x") == "-142.5"
+  expect attribute(tab, ".slider:last-child .closed", "width") == "213"
 }
 
 test "a force outside the stone is flagged in the verdict, the drawing and the inspector" {
@@ -150,4 +152,32 @@ test "a piece that only opens isn't marked as tipping with its neighbour" {
   tab = open_tower(["####..###", "##....#.."])
   expect attribute(tab, "#drawing .flag.outside:last-of-type", "d") == "M60.0,-10.0H70.0"
   expect tab.count(css("#drawing .flag.opening")) == 1
+}
+
+test "the masonry and the forces lean together, and the arrows come from the windward side" {
+  tab = open_tower(pier, gusty)
+  expect tab.count(css(`#drawing .leaning[transform="matrix(1 0 -0.05 1 0 0)"]`)) == 2
+  expect tab.bounding_box(css(".breeze")).x < tab.bounding_box(css(".grid")).x
+  tab.type("Wind", "-80")
+  expect tab.bounding_box(css(".breeze")).x > tab.bounding_box(css(".person")).x + 200.0
+}
+
+test "the drawing points at the inspected joint" {
+  tab = open_tower(pier, gusty)
+  tab.click("Joint above")
+  expect attribute(tab, "#drawing .inspected", "transform") == "translate(0 -10)"
+}
+
+test "each piece's dot is where its own force falls" {
+  tab = open_tower(["#..##"])
+  expect attribute(tab, "#drawing .crossing", "cx") == "28.3"
+  expect tab.count(css(`#drawing .own[cx="5.0"]`)) == 1
+    and tab.count(css(`#drawing .own[cx="40.0"]`)) == 1
+}
+
+test "the inspector gives the core's end on the side that the force is on" {
+  // The centre is at 295 mm, the core runs from 237 to 435, and the force falls at 450.
+  tab = open_tower(["#~"])
+  expect tab.texts(css(".inspector dd small"))[2] == "core ends at 0.14 m"
+  expect tab.texts(css(".inspector .tag")) == ["Starts to open"]
 }

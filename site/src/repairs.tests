@@ -111,3 +111,14 @@ test "a repair with loose stone has no figures in the comparison" {
   expect tab.texts(css(".design:nth-child(2) dd")) == ["0.25 m³ built"]
   expect tab.count(css(".design .thrust")) == 1
 }
+
+test "a repair is drawn with its own masonry, and its changes are outlined" {
+  tab = open_tower(["##"])
+  tab.click("New repair")
+  tab.click("Rubble")
+  press_cell(tab, 0, 1)
+  cell = "M10.0,0.0H20.0v-10H10.0z"
+  expect tab.attribute(css("#drawing .changed"), "d") == cell
+  expect tab.attribute(css(".design:nth-child(2) .rubble"), "d") == cell
+  expect tab.attribute(css(".design:nth-child(1) .rubble"), "d") == ""
+}
