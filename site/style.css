@@ -66,5 +66,8 @@
 @media print {
   :root { --stage-height: 30rem; print-color-adjust: exact }
   .page :is(.toolbox, .masthead .row, .hint, .segmented, button.ghost, .chapter > button) { display: none }
-  .workbench { grid-template-columns: minmax(0, 1fr) 24rem }
+  .chapter:has(> [aria-expanded=false]) { display: none }
+  .workbench { grid-template-columns: minmax(0, 1fr) }
+  .readout { display: grid; grid-template-columns: 1fr 1fr; break-inside: avoid }
+  .readout > .inspector { grid-area: 1 / 2 / 3; border: 0 }
 }

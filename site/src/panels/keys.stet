@@ -13,7 +13,7 @@ pub view KeysButton() {
   if @is_open {
     <dialog.Dialog aria-label="Keys" on.close={@is_open = false}>
       <h2>"Keys"</h2>
-      <p>
+      <p style.margin-block-end="0.75rem">
         "Tab to the drawing, and move with the arrows. Space puts the tool down, and Space again lifts it."
       </p>
       <shortcuts.Sheet commands={commands}/>
