@@ -1,7 +1,7 @@
 // All that a committee is working on: the tower as it was found, and the repairs painted over it.
 import json { Json }
 import ./conditions { Conditions }
-import ./tower { Spot, Tower, column_count, level_count }
+import ./tower { Cell, Spot, Tower, column_count, comes_before, level_count }
 
 pub const max_repairs = 4
 pub const max_name_length = 24
@@ -34,6 +34,30 @@ pub fn Study.repaint(edit self, tower: Tower) {
     if @shown > 0 and index != @shown { @designs[index] == design }
   }
 
+  claim every index, design in old @designs {
+    if @shown == 0 and index > 0 {
+      every spot: Spot {
+        (before, after) = ((old @designs)[0].tower.at(spot), tower.at(spot))
+        is_carried_over(before, after, design.tower.at(spot), @designs[index].tower.at(spot))
+      }
+    }
+  }
+
+  // Correcting the tower as found never makes a repair propose work on a cell that it had left
+  // alone.
+  claim every index, design in old @designs {
+    if @shown == 0 {
+      every spot: Spot {
+        if design.tower.at(spot) == (old @designs)[0].tower.at(spot) {
+          @designs[index].tower.at(spot) == @designs[0].tower.at(spot)
+        }
+      }
+    }
+  }
+
+  claim @shown == old @shown and @conditions == old @conditions
+  claim every index, design in old @designs { @designs[index].name == design.name }
+
   if @shown == 0 {
     was = copy @found()
     for index in 1..@designs.size { carry_over(edit @designs[index].tower, was, tower) }
@@ -42,10 +66,37 @@ pub fn Study.repaint(edit self, tower: Tower) {
   @designs[@shown].tower = tower
 }
 
-// A repair keeps what it has changed, and follows the tower as found everywhere else.
+// A cell as found has gone from `before` to `after`. A repair keeps what it had changed there, and
+// follows in the rest. The material and the bell each go by themselves.
+pub spec fn is_carried_over(before: Cell, after: Cell, repaired: Cell, carried: Cell) -> Bool {
+  material = if repaired.material != before.material { repaired.material } else { after.material }
+  bell = if repaired.bell != before.bell { repaired.bell } else { after.bell }
+  carried.material == material and carried.bell == bell
+}
+
 fn carry_over(edit repair: Tower, was: Tower, now: Tower) {
+  claim every spot: Spot {
+    is_carried_over(was.at(spot), now.at(spot), (old repair).at(spot), repair.at(spot))
+  }
+
   for level in 0..level_count {
+    invariant every spot: Spot {
+      if spot.level < level {
+        is_carried_over(was.at(spot), now.at(spot), (old repair).at(spot), repair.at(spot))
+      } else {
+        repair.at(spot) == (old repair).at(spot)
+      }
+    }
+
     for column in 0..column_count {
+      invariant every spot: Spot {
+        if comes_before(spot, level, column) {
+          is_carried_over(was.at(spot), now.at(spot), (old repair).at(spot), repair.at(spot))
+        } else {
+          repair.at(spot) == (old repair).at(spot)
+        }
+      }
+
       (before, after) = (was.courses[level][column], now.courses[level][column])
       edit cell = repair.courses[level][column]
       if cell.material == before.material { cell.material = after.material }
@@ -57,6 +108,9 @@ fn carry_over(edit repair: Tower, was: Tower, now: Tower) {
 // Starts a repair from the tower as found, and shows it.
 pub fn Study.add_repair(edit self) {
   require @has_room()
+  claim @shown == old @designs.size and @designs.size == @shown + 1
+  claim @designs[..@shown] == old @designs and @designs[@shown].tower == @designs[0].tower
+  claim @conditions == old @conditions
 
   var number = 1
   while @designs.any(design => design.name == "Repair {number}") { number += 1 }
@@ -67,6 +121,7 @@ pub fn Study.add_repair(edit self) {
 // Shows the tower as found afterwards, so that a double click can't remove a second repair.
 pub fn Study.remove_repair(edit self) {
   require @shown > 0
+  claim @designs == (old @designs).without(old @shown) and @conditions == old @conditions
 
   removed = replace(edit @shown, 0)
   _ = @designs.remove(removed)
@@ -74,5 +129,9 @@ pub fn Study.remove_repair(edit self) {
 
 // The cells whose material a repair has changed.
 pub fn changed_spots(found: Tower, repair: Tower) -> List<Spot> {
+  claim every spot: Spot {
+    result.has(spot) == (repair.at(spot).material != found.at(spot).material)
+  }
+
   repair.spots_where(_ => true).filter(spot => repair.at(spot).material != found.at(spot).material)
 }

@@ -24,6 +24,13 @@ test "a change to the tower as found shows through, except where it's repaired" 
   expect study.designs[1].tower == expected
 }
 
+test "once the tower as found matches a repaired cell, that cell follows it again" {
+  var study = Study { ..with_a_repair("~", "#"), shown: 0 }
+  study.repaint(pictured(["#"]))
+  study.repaint(pictured(["o"]))
+  expect study.designs[1].tower == pictured(["o"])
+}
+
 test "a bell that a repair has taken down stays down" {
   var found = pictured(["##"])
   found.courses[0][0].bell = :tenor

@@ -54,11 +54,26 @@ pub fn Tower.bell_weight(self) -> Int {
   @courses.sum(course => course.sum(cell => Int(cell.bell?.weight else 0)))
 }
 
+// Whether a loop over each course, from the ground up, has already passed a spot.
+pub spec fn comes_before(spot: Spot, level: Int, column: Int) -> Bool {
+  spot.level < level or (spot.level == level and spot.column < column)
+}
+
 // The cells that pass a test, from the ground up.
 pub fn Tower.spots_where(self, is_wanted: fn(Cell) -> Bool) -> List<Spot> {
+  claim every spot: Spot { result.has(spot) == is_wanted(@at(spot)) }
+
   var spots = List<Spot>()
   for level, course in @courses {
+    invariant every spot: Spot {
+      spots.has(spot) == (spot.level < level and is_wanted(@at(spot)))
+    }
+
     for column, cell in course {
+      invariant every spot: Spot {
+        spots.has(spot) == (comes_before(spot, level, column) and is_wanted(@at(spot)))
+      }
+
       if is_wanted(cell) { spots.push(Spot { level, column }) }
     }
   }
