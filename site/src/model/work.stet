@@ -1,5 +1,5 @@
 // Measures how much a repair changes.
-import ./tower { Tower }
+import ./tower { Cell, Spot, Tower, column_count, level_count }
 
 // The work that a repair takes, in cells of masonry and in bells.
 pub data Work {
@@ -10,7 +10,45 @@ pub data Work {
   bells_taken_down: Int = 0,
 }
 
+// What a repair does to a cell, given what was found there and what the repair has.
+pub spec fn is_added(was: Cell, now: Cell) -> Bool {
+  was.material == :opening and now.material != :opening
+}
+
+pub spec fn is_removed(was: Cell, now: Cell) -> Bool { is_added(now, was) }
+
+pub spec fn is_replaced(was: Cell, now: Cell) -> Bool {
+  was.material != :opening and now.material != :opening and was.material != now.material
+}
+
+pub spec fn is_hung(was: Cell, now: Cell) -> Bool { now.bell is not none and now.bell != was.bell }
+pub spec fn is_taken_down(was: Cell, now: Cell) -> Bool { is_hung(now, was) }
+
+// How many of the grid's cells pass such a test.
+pub spec fn cells_where(found: Tower, repair: Tower, is_counted: fn(Cell, Cell) -> Bool) -> Int {
+  range_list(0, level_count).sum(level => in_course(found, repair, level, is_counted))
+}
+
+pub spec fn in_course(
+  found: Tower,
+  repair: Tower,
+  level: Int,
+  is_counted: fn(Cell, Cell) -> Bool,
+) -> Int {
+  claim result >= 0
+
+  if not 0 <= level < level_count { return 0 }
+  range_list(0, column_count)
+    .count(column => is_counted(found.courses[level][column], repair.courses[level][column]))
+}
+
 pub fn work_for(found: Tower, repair: Tower) -> Work {
+  claim result.added == cells_where(found, repair, is_added)
+  claim result.replaced == cells_where(found, repair, is_replaced)
+  claim result.removed == cells_where(found, repair, is_removed)
+  claim result.bells_hung == cells_where(found, repair, is_hung)
+  claim result.bells_taken_down == cells_where(found, repair, is_taken_down)
+
   var work = Work {}
   for level, course in repair.courses {
     for column, after in course {
@@ -33,4 +71,36 @@ pub fn work_for(found: Tower, repair: Tower) -> Work {
   }
 
   work
+}
+
+// No change goes unlisted, so "nothing painted yet" is only said of a tower that's as it was found.
+pub proof fn every_change_is_work(found: Tower, repair: Tower, spot: Spot) {
+  claim if work_for(found, repair) returns work {
+    if work == Work {} { repair.at(spot) == found.at(spot) }
+  }
+
+  each_cell_counts(found, repair, spot, is_added)
+  each_cell_counts(found, repair, spot, is_replaced)
+  each_cell_counts(found, repair, spot, is_removed)
+  each_cell_counts(found, repair, spot, is_hung)
+  each_cell_counts(found, repair, spot, is_taken_down)
+}
+
+proof fn each_cell_counts(
+  found: Tower,
+  repair: Tower,
+  spot: Spot,
+  is_counted: fn(Cell, Cell) -> Bool,
+) {
+  claim if is_counted(found.at(spot), repair.at(spot)) {
+    cells_where(found, repair, is_counted) > 0
+  }
+
+  prove if is_counted(found.at(spot), repair.at(spot)) {
+    in_course(found, repair, spot.level, is_counted) > 0
+  } by {
+    prove range_list(0, column_count)[spot.column] == spot.column
+  }
+
+  prove range_list(0, level_count)[spot.level] == spot.level
 }
