@@ -2,6 +2,8 @@
 import ./loads { middle_of }
 import ./tower { Cell, Course, Material, cell_size, column_count }
 
+part proofs/bearing
+
 // For each column of a joint, the material that governs there. It's an opening unless there's
 // masonry on both sides of the joint.
 pub type Contacts = List<Material> where it.size == column_count
@@ -24,6 +26,10 @@ pub type Bearing {
   claim @contacts[@first] != :opening and @contacts[@last] != :opening
   claim every column, material in @contacts { material == :opening or @first <= column <= @last }
 
+  // The core is inside the bearing width, and has some width on each side of the centre.
+  claim @first * 500 < @core_left < @centre < @core_right < @last * 500 + 500
+  claim is_true_core(@contacts, @first * 500, @last * 500 + 500, @core_left, @core_right)
+
 // The ground bears as sound stone does.
 pub const ground: Course = List.filled(column_count, Cell { material: :stone })
 
@@ -40,32 +46,72 @@ pub fn contacts_between(upper: Course, lower: Course) -> Contacts {
     (material != :opening) == (upper[column].is_masonry() and lower[column].is_masonry())
   }
 
+  claim every column, material in result { is_weaker_of(material, upper[column], lower[column]) }
+
   List.filled_by(column_count, column => weaker(upper[column].material, lower[column].material))
+}
+
+pub spec fn is_weaker_of(material: Material, upper: Cell, lower: Cell) -> Bool {
+  material.strength == min(upper.material.strength, lower.material.strength)
 }
 
 fn weaker(one: Material, other: Material) -> Material {
   if one.strength <= other.strength { one } else { other }
 }
 
+// How hard a joint that could pull as well as push is squeezed at one place by a force at another.
+// It's the beam formula N/A + My/I, times a number that's positive, so below 0 the joint opens.
+pub spec fn squeeze(contacts: Contacts, force_at: Int, place: Int) -> Int {
+  opaque
+
+  range_list(0, column_count).sum(column => squeeze_term(contacts, column, force_at, place))
+}
+
+pub spec fn squeeze_term(contacts: Contacts, column: Int, force_at: Int, place: Int) -> Int {
+  material = contacts.get(column) else return 0
+  middle = column * 500 + 250
+  material.stiffness * (12 * (middle - force_at) * (middle - place) + 500 * 500)
+}
+
+// The right end of the bearing width opens just when the force is to the left of the core, and the
+// left end just when it's to the right.
+pub spec fn is_true_core(contacts: Contacts, left: Int, right: Int, from: Int, to: Int) -> Bool {
+  opaque
+
+  every force_at: Int {
+    (squeeze(contacts, force_at, right) >= 0) == (from <= force_at)
+      and (squeeze(contacts, force_at, left) >= 0) == (force_at <= to)
+  }
+}
+
 pub fn Bearing.on(contacts: Contacts) -> Bearing? {
+  claim never panics
   claim (result is none) == contacts.all(material => material == :opening)
   claim if result is some(bearing) { bearing.contacts == contacts }
 
   first = try contacts.find_where(material => material != :opening)
   last = try contacts.find_last_where(material => material != :opening)
   section = section_of(contacts)
+  proof wedges_bound_the_core(contacts, section, first, last)
 
   // The core is rounded inwards, which errs on the side of flagging a joint.
   (left_moment, left_force) = section.wedge_from((last + 1) * cell_size)
   (right_moment, right_force) = section.wedge_from(first * cell_size)
-  Bearing {
-    contacts,
-    first,
-    last,
-    centre: section.moment / section.area,
-    core_left: left_moment.ceil_div(left_force),
-    core_right: right_moment.floor_div(right_force),
+  (core_left, core_right) = (left_moment.ceil_div(left_force), right_moment.floor_div(right_force))
+  prove left_moment == 12 * (last * 500 + 500) * section.moment - section.second_moment
+  prove left_force == 12 * ((last * 500 + 500) * section.area - section.moment)
+  prove core_left == (12 * (last * 500 + 500) * section.moment - section.second_moment).ceil_div(
+    12 * ((last * 500 + 500) * section.area - section.moment)
+  )
+  prove every force_at: Int {
+    (squeeze(contacts, force_at, last * 500 + 500) >= 0) == (core_left <= force_at)
   }
+
+  prove every force_at: Int {
+    (squeeze(contacts, force_at, first * 500) >= 0) == (force_at <= core_right)
+  }
+
+  Bearing { contacts, first, last, centre: section.moment / section.area, core_left, core_right }
 }
 
 // The area of the contacts and its first two moments, with each contact weighted by its stiffness.
@@ -73,8 +119,12 @@ pub fn Bearing.on(contacts: Contacts) -> Bearing? {
 data Section { area: Int = 0, moment: Int = 0, second_moment: Int = 0 }
 
 fn section_of(contacts: Contacts) -> Section {
+  claim is_section_of(contacts, column_count, result)
+
   var section = Section {}
   for column, material in contacts {
+    invariant is_section_of(contacts, column, section)
+
     (stiffness, middle) = (Int(material.stiffness), middle_of(column))
     section.area += stiffness
     section.moment += stiffness * middle
