@@ -1,5 +1,6 @@
 import ./conditions { push_of }
-import ./tower { Bell, Cell, Material, pictured }
+import ./sketches { Plan, Sketch, extreme_towers }
+import ./tower { pictured }
 
 pub fn joints_in(tower: Tower) -> List<Joint> {
   survey(tower).joints() else panic("the tower doesn't stand")
@@ -37,21 +38,6 @@ test "a pier opens from the base up as it leans" {
   expect states[14..].all(state => state == :closed)
 }
 
-// Generated towers are small, so that their cells often meet.
-pub data Sketch { materials: [[Material; 7]; 6], bells: [(u8, u8, Bell); 2] }
-
-// The part of the sketch that stands.
-pub fn Sketch.tower(self) -> Tower {
-  var tower = Tower.empty()
-  for level, row in @materials {
-    for column, material in row { tower.courses[level][column].material = material }
-  }
-
-  for (level, column, bell) in @bells { tower.courses[level % 6][column % 7].bell = bell }
-  for spot in loose_spots(tower) { tower.courses[spot.level][spot.column] = Cell {} }
-  tower
-}
-
 // Works out where the force falls one cell at a time, in the leaning tower's real positions.
 fn slow_force_at(tower: Tower, level: Int, conditions: Conditions) -> F64 {
   var weight = 0.0, moment = 0.0
@@ -68,12 +54,19 @@ fn slow_force_at(tower: Tower, level: Int, conditions: Conditions) -> F64 {
   moment / weight
 }
 
-test "the force falls where a cell-by-cell sum puts it" (sketch: Sketch, conditions: Conditions) {
-  tower = sketch.tower()
+fn check_forces(tower: Tower, conditions: Conditions) {
   if tower == Tower.empty() { return }
   for level, joint in joints_in(tower) {
     expect (joint.whole.force_at(conditions) - slow_force_at(tower, level, conditions)).abs() < 1e-6
   }
+}
+
+test "the force falls where a cell-by-cell sum puts it" (sketch: Sketch, conditions: Conditions) {
+  check_forces(sketch.tower(), conditions)
+}
+
+test "the force falls there in a tower of any size" (plan: Plan, conditions: Conditions) {
+  check_forces(plan.tower(), conditions)
 }
 
 test "a stone that lies beside a pier isn't its buttress" {
@@ -115,8 +108,7 @@ fn piece_at(tower: Tower, start: Spot) -> Tower {
   piece
 }
 
-test "the parts are the pieces that a flood finds" (sketch: Sketch) {
-  tower = sketch.tower()
+fn check_parts(tower: Tower) {
   if tower == Tower.empty() { return }
   for level, joint in joints_in(tower) {
     expect joint.parts.sum(part => part.load.weight) == joint.whole.load.weight
@@ -128,5 +120,29 @@ test "the parts are the pieces that a flood finds" (sketch: Sketch) {
       expect part.bearing.contacts
         == contacts_between(piece.courses[level], course_under(tower, level))
     }
+  }
+}
+
+test "the parts are the pieces that a flood finds" (sketch: Sketch) { check_parts(sketch.tower()) }
+test "the parts are those pieces in a tower of any size" (plan: Plan) { check_parts(plan.tower()) }
+
+test "the towers that fill the grid have the right forces and pieces" {
+  for tower in extreme_towers() {
+    check_forces(tower, Conditions { lean: 120, wind: 200 })
+    check_forces(tower, Conditions { lean: -120, wind: -200 })
+    check_parts(tower)
+  }
+}
+
+test "the plans reach the top and both edges, and have many pieces and every state" {
+  towers =
+    List.filled_by(20, seed => Plan { seed: u32(seed), height: 48, left: 0, width: 28 }.tower())
+  expect towers.any(tower => tower.at(Spot { level: 47, column: 0 }).is_masonry())
+  expect towers.any(tower => tower.at(Spot { level: 47, column: 27 }).is_masonry())
+
+  joints = towers.flat_map(tower => joints_in(tower))
+  expect joints.any(joint => joint.parts.size >= 5 and joint.whole.courses >= 20)
+  for state in State.all {
+    expect joints.count(joint => joint.state(Conditions {}) == state) >= 50
   }
 }

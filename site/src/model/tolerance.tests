@@ -1,4 +1,5 @@
-import ./survey { Sketch, joints_in }
+import ./sketches { Plan, Sketch, extreme_towers }
+import ./survey { joints_in }
 import ./tower { Tower, pictured }
 
 fn pier() -> List<Joint> { joints_in(pictured(List<Str>.filled(20, "##"))) }
@@ -27,11 +28,7 @@ fn is_within(range: Range?, setting: Int) -> Bool {
   range is some(within) and within.from <= setting <= within.to
 }
 
-test "a setting is in a range just when the joints say so" (
-  sketch: Sketch,
-  conditions: Conditions,
-) {
-  tower = sketch.tower()
+fn check_ranges(tower: Tower, conditions: Conditions) {
   if tower == Tower.empty() { return }
   joints = joints_in(tower)
   states = joints.map(joint => joint.state(conditions))
@@ -40,4 +37,20 @@ test "a setting is in a range just when the joints say so" (
   expect is_within(winds.closed, conditions.wind) == states.all(state => state == :closed)
   expect is_within(leans.on_stone, conditions.lean) == not states.has(:outside)
   expect is_within(winds.on_stone, conditions.wind) == not states.has(:outside)
+}
+
+test "a setting is in a range just when the joints say so" (
+  sketch: Sketch,
+  conditions: Conditions,
+) {
+  check_ranges(sketch.tower(), conditions)
+}
+
+test "the ranges are right for a tower of any size" (plan: Plan, conditions: Conditions) {
+  check_ranges(plan.tower(), conditions)
+}
+
+test "the ranges are right for the towers that fill the grid" {
+  conditions = Conditions { lean: each(-120, 0, 5), wind: each(0, 30, 200) }
+  for tower in extreme_towers() { check_ranges(tower, conditions) }
 }
