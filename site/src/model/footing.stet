@@ -26,6 +26,10 @@ pub spec fn is_loose(tower: Tower, spot: Spot) -> Bool {
   tower.at(spot) != Cell {} and not is_grounded(tower, spot.level, spot.column)
 }
 
+pub spec fn is_standing(tower: Tower) -> Bool {
+  every spot: Spot { not is_loose(tower, spot) }
+}
+
 pub fn loose_spots(tower: Tower) -> List<Spot> {
   claim every spot: Spot { result.has(spot) == is_loose(tower, spot) }
 

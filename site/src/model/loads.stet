@@ -27,7 +27,7 @@ pub spec fn moment_across(course: Course) -> Int {
   range_list(0, column_count).sum(column => weight_at(course, column) * (column * 500 + 250))
 }
 
-spec fn weight_at(course: Course, column: Int) -> Int {
+pub spec fn weight_at(course: Course, column: Int) -> Int {
   cell = course.get(column) else return 0
   cell.material.weight + (cell.bell?.weight else 0)
 }
@@ -37,13 +37,34 @@ pub spec fn moment_up(tower: Tower, level: Int) -> Int {
   weight_of_course(course) * (level * 500 + 250)
 }
 
+// A load as a proof adds it up, with no limit on its size.
+pub spec data Total { weight: Int = 0, across: Int = 0, up: Int = 0 }
+
+pub spec fn Total.plus(self, other: Total) -> Total {
+  Total { weight: @weight + other.weight, across: @across + other.across, up: @up + other.up }
+}
+
+pub spec fn Load.total(self) -> Total { Total { weight: @weight, across: @across, up: @up } }
+
+pub spec fn course_total(course: Course, level: Int) -> Total {
+  weight = weight_of_course(course)
+  Total { weight, across: moment_across(course), up: weight * (level * 500 + 250) }
+}
+
+pub spec fn total_above(tower: Tower, level: Int) -> Total {
+  require 0 <= level <= level_count
+
+  Total {
+    weight: weight_above(tower, level),
+    across: tower.courses[level..].sum(course => moment_across(course)),
+    up: range_list(level, level_count).sum(above => moment_up(tower, above)),
+  }
+}
+
 pub spec fn is_load_above(tower: Tower, level: Int, load: Load) -> Bool {
   opaque
 
-  0 <= level <= level_count
-    and load.weight == weight_above(tower, level)
-    and load.across == tower.courses[level..].sum(course => moment_across(course))
-    and load.up == range_list(level, level_count).sum(above => moment_up(tower, above))
+  0 <= level <= level_count and load.total() == total_above(tower, level)
 }
 
 // The load on the joint under each course.

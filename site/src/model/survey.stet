@@ -3,9 +3,9 @@
 import ./bearing { Bearing, contacts_between, ground }
 import ./bed { Bed, State, falls_between }
 import ./conditions { Conditions }
-import ./footing { is_loose, loose_spots }
-import ./loads { is_load_above, loads_above, weight_above }
-import ./parts { Part, extended_down }
+import ./footing { is_loose, is_standing, loose_spots }
+import ./loads { Total, is_load_above, loads_above, total_above, weight_above }
+import ./parts { Part, extended_down, total_of }
 import ./tower { Course, Level, Spot, Tower, column_count, level_count }
 
 pub type Survey = empty | loose(List<Spot>) | standing(List<Joint>)
@@ -18,6 +18,16 @@ pub fn Survey.joints(self) -> List<Joint>? {
 // The joint under one course. `whole` has all that's above it. `parts` has the same masonry as the
 // pieces that stand by themselves, from left to right, of which there's usually one.
 pub type Joint { pub readonly whole: Bed, pub readonly parts: List<Bed> }
+  // No piece is lost, since together they carry the whole load.
+  claim @parts.size > 0 and total_on(@parts) == @whole.load.total()
+
+pub spec fn total_on(beds: [Bed]) -> Total {
+  Total {
+    weight: beds.sum(bed => bed.load.weight),
+    across: beds.sum(bed => bed.load.across),
+    up: beds.sum(bed => bed.load.up),
+  }
+}
 
 pub fn Joint.level(self) -> Level { @whole.level }
 
@@ -85,6 +95,7 @@ fn has_masonry(course: Course) -> Bool { course.any(cell => cell.is_masonry()) }
 
 fn joints_of(tower: Tower, height: Int) -> List<Joint> {
   require 0 < height <= level_count
+  proved require is_standing(tower)
   claim result.size == height
   claim every level, joint in result {
     is_bed_of(tower, level, joint.whole) and joint.whole.courses == height - level
@@ -104,15 +115,29 @@ fn joints_of(tower: Tower, height: Int) -> List<Joint> {
 }
 
 fn parts_on_each_joint(tower: Tower) -> List<List<Bed>> {
+  proved require is_standing(tower)
+  claim result.size == level_count
+  claim every level, beds in result { total_on(beds) == total_above(tower, level) }
+
   var beds = List.filled(level_count, List<Bed>())
   var parts = List<Part>()
   for level in reverse 0..level_count {
-    parts = extended_down(parts, tower.courses[level], level)
-    below = course_under(tower, level)
-    beds[level] = parts.map(part => part.bed_on(below, level) else panic("the part is loose"))
-    beds[level].sort_by(bed => bed.bearing.first)
+    invariant beds.size == level_count and total_of(parts) == total_above(tower, level)
+    invariant every done in level..level_count { total_on(beds[done]) == total_above(tower, done) }
+
+    parts = extended_down(parts, tower, level)
+    beds[level] = beds_for(parts, tower, level)
   }
 
+  beds
+}
+
+fn beds_for(parts: [Part], tower: Tower, level: Level) -> List<Bed> {
+  claim total_on(result) == total_of(parts)
+
+  below = course_under(tower, level)
+  var beds = parts.map(part => part.bed_on(below, level) else panic("the part is loose"))
+  beds.sort_by(bed => bed.bearing.first)
   beds
 }
 
