@@ -1,6 +1,6 @@
 // Works out what a joint has to bear on, and where a force can fall without opening it.
 import ./loads { middle_of }
-import ./tower { Cell, Course, Material, cell_size, column_count }
+import ./tower { Cell, Column, Course, Level, Material, Tower, cell_size, column_count }
 
 part proofs/bearing
 
@@ -53,6 +53,13 @@ pub fn contacts_between(upper: Course, lower: Course) -> Contacts {
 
 pub spec fn is_weaker_of(material: Material, upper: Cell, lower: Cell) -> Bool {
   material.strength == min(upper.material.strength, lower.material.strength)
+}
+
+// The material that governs one column of the joint under a course.
+pub spec fn contact_at(tower: Tower, level: Level, column: Column) -> Material {
+  over = tower.courses[level][column].material
+  under = if level == 0 { Material.stone } else { tower.courses[level - 1][column].material }
+  if under.strength < over.strength { under } else { over }
 }
 
 fn weaker(one: Material, other: Material) -> Material {

@@ -8,12 +8,44 @@ import ./footing { is_loose, is_standing }
 import ./loads {
   Load, Total, course_total, load_of, moment_across, total_above, weight_at, weight_of_course,
 }
-import ./tower { Cell, Course, Level, Spot, Tower, column_count, level_count }
+import ./pieces { is_masonry_from, rises_to, total_in, weight_in }
+import ./tower { Cell, Column, Course, Level, Spot, Tower, column_count, level_count }
 
 part proofs/parts
 
 // Masonry that's all joined together. `foot` is its lowest course, without the other parts' cells.
-pub data Part { foot: Course, courses: Int, load: Load }
+pub data Part { foot: Course, courses: Int, load: Load, cells: ProofOnly<List<Spot>> }
+
+// The part's figures are those of its cells.
+pub spec fn is_true_to(tower: Tower, level: Int, part: Part) -> Bool {
+  opaque
+
+  (every spot in part.cells { is_masonry_from(tower, level, spot) })
+    and part.load.total() == total_in(tower, part.cells)
+    and rises_to(part.cells, level + part.courses)
+    and every spot: Spot {
+      if spot.level == level {
+        part.foot[spot.column] == if part.cells.has(spot) { tower.at(spot) } else { Cell {} }
+      }
+    }
+}
+
+// How many times the parts list a cell.
+pub spec fn listings(parts: [Part], spot: Spot) -> Int {
+  parts.sum(part => part.cells.count_of(spot))
+}
+
+// The parts have all the masonry from a level up, and have each cell once.
+pub spec fn are_parts_of(tower: Tower, level: Int, parts: [Part]) -> Bool {
+  opaque
+
+  0 <= level <= level_count
+    and total_of(parts) == total_above(tower, level)
+    and (every part in parts { is_true_to(tower, level, part) })
+    and every spot: Spot {
+      listings(parts, spot) == Int(is_masonry_from(tower, level, spot))
+    }
+}
 
 pub spec fn total_of(parts: [Part]) -> Total {
   Total {
@@ -25,50 +57,63 @@ pub spec fn total_of(parts: [Part]) -> Total {
 
 // Given the parts that stand on a course, returns those that stand on the joint under it.
 pub fn extended_down(parts_above: [Part], tower: Tower, level: Level) -> List<Part> {
-  proved require is_standing(tower) and total_of(parts_above) == total_above(tower, level + 1)
-  claim total_of(result) == total_above(tower, level)
+  proved require is_standing(tower) and are_parts_of(tower, level + 1, parts_above)
+  claim are_parts_of(tower, level, result)
 
   var parts = parts_in_course(tower, level)
   for done, upper in parts_above {
-    invariant total_of(parts)
-      == total_of(parts_above[..done]).plus(course_total(tower.courses[level], level))
+    invariant have_taken_on(tower, level, parts, parts_above[..done])
 
-    set_down(edit parts, upper)
+    joined = joined_to(upper, parts)
+    proof takes_on_another(tower, level, parts, parts_above, done, joined)
+    parts.retain(part => not rests_on(upper, part))
+    parts.push(joined)
   }
 
+  proof have_taken_on_all(tower, level, parts, parts_above)
   parts
 }
 
 fn parts_in_course(tower: Tower, level: Level) -> List<Part> {
   proved require is_standing(tower)
-  claim total_of(result) == course_total(tower.courses[level], level)
+  claim have_taken_on(tower, level, result, [])
 
   proof bells_have_stone(tower, level)
   runs = runs_in(tower.courses[level])
-  parts = runs.map(run => Part { foot: run, courses: 1, load: load_of(run, level) })
-  proof rise_alike(parts, level * 500 + 250)
+  parts = runs.map(run => part_for(run, level))
+  proof runs_make_parts(tower, level, runs, parts)
   parts
 }
 
-// Joins a part from the course above to all those that it rests on.
-fn set_down(edit parts: List<Part>, upper: Part) {
-  claim total_of(parts) == total_of(old parts).plus(upper.load.total())
+fn part_for(run: Course, level: Level) -> Part {
+  claim is_part_for(run, level, result)
 
-  var joined = Part { foot: nothing, courses: upper.courses + 1, load: upper.load }
+  spec cells = cells_of(run, level, column_count)
+  Part { foot: run, courses: 1, load: load_of(run, level), cells: proof_only(cells) }
+}
+
+// A part from the course above, together with all those that it rests on.
+fn joined_to(upper: Part, parts: [Part]) -> Part {
+  claim is_joined(result, upper, under(upper, parts))
+
+  var joined = Part { ..upper, foot: nothing, courses: upper.courses + 1 }
   for done, part in parts {
-    invariant joined.load.total() == upper.load.total().plus(total_of(under(upper, parts[..done])))
+    invariant is_joined(joined, upper, under(upper, parts[..done]))
 
     if rests_on(upper, part) { joined.absorb(part) }
   }
 
-  proof totals_divide(parts, upper)
-  parts.retain(part => not rests_on(upper, part))
-  parts.push(joined)
+  joined
 }
 
 // Returns none if nothing is under the part.
 pub fn Part.bed_on(self, below: Course, level: Level) -> Bed? {
-  claim if result is some(bed) { bed.load == @load }
+  claim if result is some(bed) {
+    bed.level == level
+      and bed.courses == @courses
+      and bed.load == @load
+      and bed.bearing.contacts == contacts_between(@foot, below)
+  }
 
   bearing = try Bearing.on(contacts_between(@foot, below))
   Bed { level, courses: @courses, load: @load, bearing }
@@ -79,7 +124,7 @@ const nothing: Course = List.filled(column_count, Cell {})
 // Each unbroken stretch of masonry, as a course of its own.
 fn runs_in(course: Course) -> List<Course> {
   proved require has_no_stray_bell(course)
-  claim weigh_as_much(result, course, column_count)
+  claim are_runs_of(course, result, column_count)
 
   var runs = List<Course>()
   for column, cell in course {
@@ -87,7 +132,7 @@ fn runs_in(course: Course) -> List<Course> {
       every later in column..column_count { run[later] == Cell {} }
     }
 
-    invariant weigh_as_much(runs, course, column)
+    invariant are_runs_of(course, runs, column)
 
     if not cell.is_masonry() { continue }
     if column == 0 or not course[column - 1].is_masonry() { runs.push(nothing) }
@@ -105,6 +150,10 @@ fn rests_on(upper: Part, lower: Part) -> Bool {
 
 fn Part.absorb(edit self, other: Part) {
   claim @load.total() == (old @load).total().plus(other.load.total())
+  claim @courses == max(old @courses, other.courses) and @cells == old @cells + other.cells
+  claim every column, cell in other.foot {
+    @foot[column] == if cell.is_masonry() { cell } else { (old @foot)[column] }
+  }
 
   for column, cell in other.foot {
     if cell.is_masonry() { @foot[column] = cell }
@@ -112,4 +161,5 @@ fn Part.absorb(edit self, other: Part) {
 
   @courses = max(@courses, other.courses)
   @load = @load.plus(other.load)
+  @cells = proof_only(@cells + other.cells)
 }

@@ -1,12 +1,15 @@
 // Takes a painted tower apart into its joints. This is the only way to get a Joint, so nothing can
 // be said about a tower that has loose stone.
-import ./bearing { Bearing, contacts_between, ground }
+import ./bearing { Bearing, contact_at, contacts_between, ground }
 import ./bed { Bed, State, falls_between }
 import ./conditions { Conditions }
 import ./footing { is_loose, is_standing, loose_spots }
 import ./loads { Total, is_load_above, loads_above, total_above, weight_above }
-import ./parts { Part, extended_down, total_of }
-import ./tower { Course, Level, Spot, Tower, column_count, level_count }
+import ./parts { Part, are_parts_of, extended_down, is_true_to, listings, total_of }
+import ./pieces { Piece, is_bed_of_piece, is_under_a_piece }
+import ./tower { Cell, Column, Course, Level, Spot, Tower, column_count, level_count }
+
+part proofs/survey
 
 pub type Survey = empty | loose(List<Spot>) | standing(List<Joint>)
 
@@ -20,6 +23,15 @@ pub fn Survey.joints(self) -> List<Joint>? {
 pub type Joint { pub readonly whole: Bed, pub readonly parts: List<Bed> }
   // No piece is lost, since together they carry the whole load.
   claim @parts.size > 0 and total_on(@parts) == @whole.load.total()
+
+  // Each of the joint's contacts is under just one piece.
+  claim every column, material in @whole.bearing.contacts {
+    beds_at(@parts, column) == Int(material != :opening)
+  }
+
+pub spec fn beds_at(beds: [Bed], column: Column) -> Int {
+  beds.count(bed => bed.bearing.contacts[column] != :opening)
+}
 
 pub spec fn total_on(beds: [Bed]) -> Total {
   Total {
@@ -57,6 +69,7 @@ pub spec fn is_bed_of(tower: Tower, level: Int, bed: Bed) -> Bool {
     is_under = level == 0 or tower.courses[level - 1][column].is_masonry()
     is_over = tower.courses[level][column].is_masonry()
     (bed.bearing.contacts[column] != :opening) == (is_under and is_over)
+      and bed.bearing.contacts[column] == contact_at(tower, bed.level, column)
   }
 }
 
@@ -76,6 +89,13 @@ pub fn survey(tower: Tower) -> Survey {
   claim if result is :standing(joints) {
     every level, joint in joints {
       is_bed_of(tower, level, joint.whole) and joint.whole.courses == joints.size - level
+    }
+  }
+
+  // Each of a joint's parts has the load and the bearing of one piece.
+  claim if result is :standing(joints) {
+    every joint in joints {
+      every part in joint.parts { is_under_a_piece(tower, joint.whole.level, part) }
     }
   }
 
@@ -101,6 +121,10 @@ fn joints_of(tower: Tower, height: Int) -> List<Joint> {
     is_bed_of(tower, level, joint.whole) and joint.whole.courses == height - level
   }
 
+  claim every joint in result {
+    every part in joint.parts { is_under_a_piece(tower, joint.whole.level, part) }
+  }
+
   loads = loads_above(tower)
   parts = parts_on_each_joint(tower)
   var joints = List<Joint>()
@@ -117,13 +141,13 @@ fn joints_of(tower: Tower, height: Int) -> List<Joint> {
 fn parts_on_each_joint(tower: Tower) -> List<List<Bed>> {
   proved require is_standing(tower)
   claim result.size == level_count
-  claim every level, beds in result { total_on(beds) == total_above(tower, level) }
+  claim every level, beds in result { are_beds_of(tower, level, beds) }
 
   var beds = List.filled(level_count, List<Bed>())
   var parts = List<Part>()
   for level in reverse 0..level_count {
-    invariant beds.size == level_count and total_of(parts) == total_above(tower, level)
-    invariant every done in level..level_count { total_on(beds[done]) == total_above(tower, done) }
+    invariant beds.size == level_count and are_parts_of(tower, level, parts)
+    invariant every done in level..level_count { are_beds_of(tower, done, beds[done]) }
 
     parts = extended_down(parts, tower, level)
     beds[level] = beds_for(parts, tower, level)
@@ -133,12 +157,25 @@ fn parts_on_each_joint(tower: Tower) -> List<List<Bed>> {
 }
 
 fn beds_for(parts: [Part], tower: Tower, level: Level) -> List<Bed> {
-  claim total_on(result) == total_of(parts)
+  proved require are_parts_of(tower, level, parts)
+  claim are_beds_of(tower, level, result)
 
-  below = course_under(tower, level)
-  var beds = parts.map(part => part.bed_on(below, level) else panic("the part is loose"))
+  var beds = parts.map(part => bed_for(part, tower, level))
+  proof parts_make_beds(tower, level, parts, beds)
   beds.sort_by(bed => bed.bearing.first)
   beds
+}
+
+fn bed_for(part: Part, tower: Tower, level: Level) -> Bed {
+  proved require is_true_to(tower, level, part)
+  claim is_bed_for(tower, level, part, result)
+
+  prove every column in 0..column_count {
+    spot = Spot { level, column }
+    part.foot[column] == if part.cells.has(spot) { tower.at(spot) } else { Cell {} }
+  }
+
+  part.bed_on(course_under(tower, level), level) else panic("the part is loose")
 }
 
 fn course_under(tower: Tower, level: Level) -> Course {

@@ -18,23 +18,24 @@ proof fn bells_have_stone(tower: Tower, level: Level) {
   prove every column in 0..column_count { not is_loose(tower, Spot { level, column }) }
 }
 
-// The runs have the weight and the moment of the course's columns before `end`.
-spec fn weigh_as_much(runs: [Course], course: Course, end: Int) -> Bool {
+// The runs share out the course's masonry in the columns before `end`, and its weight.
+spec fn are_runs_of(course: Course, runs: [Course], end: Int) -> Bool {
   0 <= end <= column_count
+    and (every run in runs { is_run_of(course, run) })
+    and (every column in 0..column_count {
+      runs_at(runs, column) == Int(column < end and course[column].is_masonry())
+    })
     and runs.sum(run => weight_of_course(run)) == weight_of_course(course[..end])
     and runs.sum(run => moment_across(run))
       == range_list(0, end).sum(at => weight_at(course, at) * (at * 500 + 250))
 }
 
-proof fn rise_alike(parts: [Part], height: Int) {
-  require every part in parts { part.load.up == part.load.weight * height }
-  claim total_of(parts).up == total_of(parts).weight * height
-
-  sum_scaled(parts, height, part => part.load.weight, part => part.load.up)
-}
-
 proof fn totals_divide(parts: [Part], upper: Part) {
   claim total_of(parts) == total_of(under(upper, parts)).plus(total_of(beside(upper, parts)))
+  claim every spot: Spot {
+    listings(parts, spot)
+      == listings(under(upper, parts), spot) + listings(beside(upper, parts), spot)
+  }
 }
 
 proof fn adds_a_cell(before: Course, after: Course, column: Int) {
@@ -50,4 +51,197 @@ proof fn adds_a_cell(before: Course, after: Course, column: Int) {
     at => weight_at(after, at) * (at * 500 + 250),
     at => weight_at(before, at) * (at * 500 + 250),
   )
+}
+
+spec fn is_run_of(course: Course, run: Course) -> Bool {
+  (any column in 0..column_count { run[column].is_masonry() }) and every column in 0..column_count {
+    run[column] == if run[column].is_masonry() { course[column] } else { Cell {} }
+  }
+}
+
+spec fn runs_at(runs: [Course], column: Column) -> Int {
+  runs.count(run => run[column].is_masonry())
+}
+
+// The masonry in a run's columns before `end`.
+spec fn cells_of(run: Course, level: Level, end: Int) -> List<Spot> {
+  require 0 <= end <= column_count
+  claim every spot: Spot {
+    result.count_of(spot)
+      == Int(spot.level == level and spot.column < end and run[spot.column].is_masonry())
+  }
+
+  if end == 0 { return [] }
+  before = cells_of(run, level, end - 1)
+  if run[end - 1].is_masonry() { before + [Spot { level, column: end - 1 }] } else { before }
+}
+
+proof fn run_adds_up(tower: Tower, level: Level, run: Course, end: Int) {
+  require 0 <= end <= column_count and is_run_of(tower.courses[level], run)
+
+  spec total = total_in(tower, cells_of(run, level, end))
+  claim total.weight == weight_of_course(run[..end])
+    and total.up == total.weight * (level * 500 + 250)
+  claim total.across == range_list(0, end).sum(at => weight_at(run, at) * (at * 500 + 250))
+
+  decreases end
+
+  if end > 0 { run_adds_up(tower, level, run, end - 1) }
+}
+
+proof fn runs_are_listed(runs: [Course], parts: [Part], level: Level, spot: Spot) {
+  require parts.size == runs.size
+    and every at, part in parts { part.cells == cells_of(runs[at], level, column_count) }
+  claim listings(parts, spot) == if spot.level == level { runs_at(runs, spot.column) } else { 0 }
+  decreases runs.size
+
+  if runs.size > 0 {
+    runs_are_listed(runs[..runs.size - 1], parts[..runs.size - 1], level, spot)
+  }
+}
+
+spec fn is_part_for(run: Course, level: Level, part: Part) -> Bool {
+  part.foot == run
+    and part.courses == 1
+    and part.load.total() == course_total(run, level)
+    and part.cells == cells_of(run, level, column_count)
+}
+
+// The parts have the masonry of one course, and that of the parts above which are done.
+spec fn have_taken_on(tower: Tower, level: Level, parts: [Part], done: [Part]) -> Bool {
+  opaque
+
+  total_of(parts) == total_of(done).plus(course_total(tower.courses[level], level))
+    and (every part in parts { is_true_to(tower, level, part) })
+    and every spot: Spot {
+      listings(parts, spot)
+        == listings(done, spot) + Int(spot.level == level and tower.at(spot).is_masonry())
+    }
+}
+
+proof fn run_makes_a_part(tower: Tower, level: Level, run: Course, part: Part) {
+  require is_run_of(tower.courses[level], run) and is_part_for(run, level, part)
+  claim is_true_to(tower, level, part)
+
+  run_adds_up(tower, level, run, column_count)
+  prove every spot: Spot {
+    part.cells.has(spot) == (spot.level == level and run[spot.column].is_masonry())
+  }
+
+  prove every column in 0..column_count {
+    part.cells.has(Spot { level, column }) == run[column].is_masonry()
+  }
+}
+
+proof fn runs_make_parts(tower: Tower, level: Level, runs: [Course], parts: [Part]) {
+  require are_runs_of(tower.courses[level], runs, column_count)
+  require parts.size == runs.size and every at, part in parts { is_part_for(runs[at], level, part) }
+  claim have_taken_on(tower, level, parts, [])
+
+  runs_are_weighed(runs, parts, level)
+  prove every at, part in parts { is_true_to(tower, level, part) } by {
+    run_makes_a_part(tower, level, runs[at], part)
+  }
+
+  prove every spot: Spot {
+    listings(parts, spot) == Int(spot.level == level and tower.at(spot).is_masonry())
+  } by {
+    runs_are_listed(runs, parts, level, spot)
+  }
+}
+
+proof fn runs_are_weighed(runs: [Course], parts: [Part], level: Level) {
+  require parts.size == runs.size
+    and every at, part in parts { part.load.total() == course_total(runs[at], level) }
+  claim total_of(parts).weight == runs.sum(run => weight_of_course(run))
+  claim total_of(parts).across == runs.sum(run => moment_across(run))
+  claim total_of(parts).up == total_of(parts).weight * (level * 500 + 250)
+  decreases runs.size
+
+  if runs.size > 0 {
+    runs_are_weighed(runs[..runs.size - 1], parts[..runs.size - 1], level)
+  }
+}
+
+spec fn is_joined(joined: Part, upper: Part, lowers: [Part]) -> Bool {
+  joined.load.total() == upper.load.total().plus(total_of(lowers))
+    and joined.cells == upper.cells + lowers.flat_map(lower => lower.cells)
+    and joined.courses == courses_with(upper, lowers)
+    and every column in 0..column_count { joined.foot[column] == foot_of(lowers, column) }
+}
+
+spec fn courses_with(upper: Part, lowers: [Part]) -> Int {
+  last = lowers.last() else return upper.courses + 1
+  max(courses_with(upper, lowers[..lowers.size - 1]), last.courses)
+}
+
+spec fn foot_of(lowers: [Part], column: Column) -> Cell {
+  last = lowers.last() else return Cell {}
+  if last.foot[column].is_masonry() {
+    last.foot[column]
+  } else {
+    foot_of(lowers[..lowers.size - 1], column)
+  }
+}
+
+proof fn lowers_add_up(tower: Tower, level: Level, upper: Part, lowers: [Part]) {
+  require is_true_to(tower, level + 1, upper)
+    and every lower in lowers { is_true_to(tower, level, lower) }
+
+  spec cells = upper.cells + lowers.flat_map(lower => lower.cells)
+  claim every spot in cells { is_masonry_from(tower, level, spot) }
+  claim total_in(tower, cells) == upper.load.total().plus(total_of(lowers))
+  claim rises_to(cells, level + courses_with(upper, lowers))
+  claim every spot: Spot {
+    cells.count_of(spot) == upper.cells.count_of(spot) + listings(lowers, spot)
+  }
+
+  claim every spot: Spot {
+    if spot.level == level {
+      foot_of(lowers, spot.column) == if cells.has(spot) { tower.at(spot) } else { Cell {} }
+    }
+  }
+
+  decreases lowers.size
+
+  if lowers.last() is some(last) {
+    spec rest = lowers[..lowers.size - 1]
+    lowers_add_up(tower, level, upper, rest)
+    prove is_true_to(tower, level, last)
+    prove cells == (upper.cells + rest.flat_map(lower => lower.cells)) + last.cells
+  }
+}
+
+proof fn takes_on_another(
+  tower: Tower,
+  level: Level,
+  parts: [Part],
+  above: [Part],
+  done: Int,
+  joined: Part,
+) {
+  require 0 <= done < above.size and are_parts_of(tower, level + 1, above)
+  require have_taken_on(tower, level, parts, above[..done])
+  require is_joined(joined, above[done], under(above[done], parts))
+  claim have_taken_on(tower, level, beside(above[done], parts) + [joined], above[..done + 1])
+
+  spec upper = above[done]
+  spec after = beside(upper, parts) + [joined]
+  totals_divide(parts, upper)
+  lowers_add_up(tower, level, upper, under(upper, parts))
+  prove is_true_to(tower, level, joined)
+  prove every part in after { is_true_to(tower, level, part) }
+  prove total_of(after) == total_of(parts).plus(upper.load.total())
+  prove every spot: Spot {
+    listings(after, spot) == listings(parts, spot) + upper.cells.count_of(spot)
+  }
+
+  prove every spot: Spot {
+    listings(above[..done + 1], spot) == listings(above[..done], spot) + upper.cells.count_of(spot)
+  }
+}
+
+proof fn have_taken_on_all(tower: Tower, level: Level, parts: [Part], above: [Part]) {
+  require are_parts_of(tower, level + 1, above) and have_taken_on(tower, level, parts, above)
+  claim are_parts_of(tower, level, parts)
 }
