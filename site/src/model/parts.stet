@@ -8,10 +8,14 @@ import ./footing { is_loose, is_standing }
 import ./loads {
   Load, Total, course_total, load_of, moment_across, total_above, weight_at, weight_of_course,
 }
-import ./pieces { is_masonry_from, rises_to, total_in, weight_in }
+import ./pieces {
+  has_all_or_none, holds_together, parts_no_neighbours, share_a_side, stands_apart, is_masonry_from,
+  rises_to, total_in, weight_in,
+}
 import ./tower { Cell, Column, Course, Level, Spot, Tower, column_count, level_count }
 
 part proofs/parts
+part proofs/separation
 
 // Masonry that's all joined together. `foot` is its lowest course, without the other parts' cells.
 pub data Part { foot: Course, courses: Int, load: Load, cells: ProofOnly<List<Spot>> }
@@ -55,33 +59,44 @@ pub spec fn total_of(parts: [Part]) -> Total {
   }
 }
 
+pub spec fn are_separate(tower: Tower, level: Int, parts: [Part]) -> Bool {
+  every part in parts {
+    holds_together(part.cells) and stands_apart(tower, level, part.cells)
+  }
+}
+
 // Given the parts that stand on a course, returns those that stand on the joint under it.
 pub fn extended_down(parts_above: [Part], tower: Tower, level: Level) -> List<Part> {
   proved require is_standing(tower) and are_parts_of(tower, level + 1, parts_above)
-  claim are_parts_of(tower, level, result)
+  proved require are_separate(tower, level + 1, parts_above)
+  claim are_parts_of(tower, level, result) and are_separate(tower, level, result)
 
   var parts = parts_in_course(tower, level)
   for done, upper in parts_above {
     invariant have_taken_on(tower, level, parts, parts_above[..done])
+    invariant are_separate_so_far(tower, level, parts, parts_above[..done])
 
     joined = joined_to(upper, parts)
     proof takes_on_another(tower, level, parts, parts_above, done, joined)
+    proof stay_separate(tower, level, parts, parts_above, done, joined)
     parts.retain(part => not rests_on(upper, part))
     parts.push(joined)
   }
 
   proof have_taken_on_all(tower, level, parts, parts_above)
+  proof end_up_separate(tower, level, parts, parts_above)
   parts
 }
 
 fn parts_in_course(tower: Tower, level: Level) -> List<Part> {
   proved require is_standing(tower)
-  claim have_taken_on(tower, level, result, [])
+  claim have_taken_on(tower, level, result, []) and are_separate_so_far(tower, level, result, [])
 
   proof bells_have_stone(tower, level)
   runs = runs_in(tower.courses[level])
   parts = runs.map(run => part_for(run, level))
   proof runs_make_parts(tower, level, runs, parts)
+  proof runs_are_separate(tower, level, runs, parts)
   parts
 }
 
@@ -125,6 +140,7 @@ const nothing: Course = List.filled(column_count, Cell {})
 fn runs_in(course: Course) -> List<Course> {
   proved require has_no_stray_bell(course)
   claim are_runs_of(course, result, column_count)
+  claim every run in result { is_whole_run(course, run, column_count) }
 
   var runs = List<Course>()
   for column, cell in course {
@@ -133,6 +149,11 @@ fn runs_in(course: Course) -> List<Course> {
     }
 
     invariant are_runs_of(course, runs, column)
+    invariant every run in runs { is_whole_run(course, run, column) }
+    invariant if column > 0 and course[column - 1].is_masonry() {
+      runs.size > 0
+        and every at, run in runs { run[column - 1].is_masonry() == (at == runs.size - 1) }
+    }
 
     if not cell.is_masonry() { continue }
     if column == 0 or not course[column - 1].is_masonry() { runs.push(nothing) }

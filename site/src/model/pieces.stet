@@ -11,10 +11,50 @@ pub spec fn is_masonry_from(tower: Tower, level: Int, spot: Spot) -> Bool {
   spot.level >= level and tower.at(spot).is_masonry()
 }
 
-// Some masonry from a level up, with no cell listed twice.
+// A piece is masonry from a level up that's all joined together, and is joined to no more.
 pub spec fn is_piece(tower: Tower, level: Int, cells: [Spot]) -> Bool {
-  every spot in cells {
+  (every spot in cells {
     is_masonry_from(tower, level, spot) and cells.count_of(spot) == 1
+  })
+    and holds_together(cells)
+    and stands_apart(tower, level, cells)
+}
+
+pub spec fn share_a_side(one: Spot, other: Spot) -> Bool {
+  (one.level - other.level).abs() + (one.column - other.column).abs() == 1
+}
+
+// The cells can't be sorted into two groups without parting two that share a side.
+pub spec fn holds_together(cells: [Spot]) -> Bool {
+  opaque
+
+  every group: Set<Spot> {
+    if parts_no_neighbours(group, cells) { has_all_or_none(group, cells) }
+  }
+}
+
+pub spec fn parts_no_neighbours(group: Set<Spot>, cells: [Spot]) -> Bool {
+  every one in cells {
+    every other in cells {
+      if share_a_side(one, other) { group.has(one) == group.has(other) }
+    }
+  }
+}
+
+pub spec fn has_all_or_none(group: Set<Spot>, cells: [Spot]) -> Bool {
+  every one in cells {
+    every other in cells { group.has(one) == group.has(other) }
+  }
+}
+
+// No other masonry from the level up shares a side with one of the cells.
+pub spec fn stands_apart(tower: Tower, level: Int, cells: [Spot]) -> Bool {
+  opaque
+
+  every own in cells {
+    every next: Spot {
+      if share_a_side(own, next) and is_masonry_from(tower, level, next) { cells.has(next) }
+    }
   }
 }
 

@@ -5,7 +5,7 @@ import ./bed { Bed, State, falls_between }
 import ./conditions { Conditions }
 import ./footing { is_loose, is_standing, loose_spots }
 import ./loads { Total, is_load_above, loads_above, total_above, weight_above }
-import ./parts { Part, are_parts_of, extended_down, is_true_to, listings, total_of }
+import ./parts { Part, are_parts_of, are_separate, extended_down, is_true_to, listings, total_of }
 import ./pieces { Piece, is_bed_of_piece, is_under_a_piece }
 import ./tower { Cell, Column, Course, Level, Spot, Tower, column_count, level_count }
 
@@ -147,6 +147,7 @@ fn parts_on_each_joint(tower: Tower) -> List<List<Bed>> {
   var parts = List<Part>()
   for level in reverse 0..level_count {
     invariant beds.size == level_count and are_parts_of(tower, level, parts)
+    invariant are_separate(tower, level, parts)
     invariant every done in level..level_count { are_beds_of(tower, done, beds[done]) }
 
     parts = extended_down(parts, tower, level)
@@ -157,7 +158,7 @@ fn parts_on_each_joint(tower: Tower) -> List<List<Bed>> {
 }
 
 fn beds_for(parts: [Part], tower: Tower, level: Level) -> List<Bed> {
-  proved require are_parts_of(tower, level, parts)
+  proved require are_parts_of(tower, level, parts) and are_separate(tower, level, parts)
   claim are_beds_of(tower, level, result)
 
   var beds = parts.map(part => bed_for(part, tower, level))

@@ -24,7 +24,9 @@ spec fn is_bed_for(tower: Tower, level: Level, part: Part, bed: Bed) -> Bool {
 }
 
 proof fn parts_make_beds(tower: Tower, level: Level, parts: [Part], beds: [Bed]) {
-  require are_parts_of(tower, level, parts) and beds.size == parts.size
+  require are_parts_of(tower, level, parts)
+    and are_separate(tower, level, parts)
+    and beds.size == parts.size
   require every at, bed in beds { is_bed_for(tower, level, parts[at], bed) }
   claim are_beds_of(tower, level, beds)
 

@@ -1,0 +1,226 @@
+// The steps by which each part is proved to hold together, and to stand apart from the others.
+part of parts
+
+// The run has no gap, and before `end` it only stops where the course's masonry does.
+spec fn is_whole_run(course: Course, run: Course, end: Int) -> Bool {
+  every column in 1..column_count {
+    (if column < end and course[column - 1].is_masonry() and course[column].is_masonry() {
+      run[column - 1].is_masonry() == run[column].is_masonry()
+    })
+      and every earlier in 0..column {
+        if run[earlier].is_masonry() and run[column].is_masonry() { run[column - 1].is_masonry() }
+      }
+  }
+}
+
+// The only other masonry that the cells touch rests on their foot, and isn't yet taken on.
+spec fn stands_apart_so_far(tower: Tower, level: Level, cells: [Spot], done: [Part]) -> Bool {
+  every own in cells {
+    every next: Spot {
+      if share_a_side(own, next) and is_masonry_from(tower, level, next) {
+        cells.has(next)
+          or (own.level == level and next.level == level + 1 and listings(done, next) == 0)
+      }
+    }
+  }
+}
+
+spec fn are_separate_so_far(tower: Tower, level: Level, parts: [Part], done: [Part]) -> Bool {
+  opaque
+
+  every part in parts {
+    holds_together(part.cells) and stands_apart_so_far(tower, level, part.cells, done)
+  }
+}
+
+proof fn neighbours_hold_together(these: [Spot], those: [Spot]) {
+  require holds_together(these) and holds_together(those)
+  require any one in these {
+    any other in those { share_a_side(one, other) }
+  }
+
+  claim holds_together(these + those)
+
+  prove every group: Set<Spot> {
+    if parts_no_neighbours(group, these + those) { has_all_or_none(group, these + those) }
+  } by {
+    prove parts_no_neighbours(group, these) and parts_no_neighbours(group, those)
+    prove has_all_or_none(group, these) and has_all_or_none(group, those)
+  }
+}
+
+proof fn run_holds_together(course: Course, run: Course, level: Level, end: Int) {
+  require 0 <= end <= column_count and is_whole_run(course, run, column_count)
+  claim holds_together(cells_of(run, level, end))
+  decreases end
+
+  if end > 0 {
+    run_holds_together(course, run, level, end - 1)
+    spec (before, spot) = (cells_of(run, level, end - 1), Spot { level, column: end - 1 })
+    prove holds_together([spot])
+    if before.size > 0 and run[end - 1].is_masonry() {
+      prove before.count_of(before[0]) > 0
+      prove before.count_of(Spot { level, column: end - 2 }) > 0
+      neighbours_hold_together(before, [spot])
+    }
+  }
+}
+
+proof fn run_stands_apart(tower: Tower, level: Level, run: Course) {
+  require is_run_of(tower.courses[level], run)
+    and is_whole_run(tower.courses[level], run, column_count)
+  claim stands_apart_so_far(tower, level, cells_of(run, level, column_count), [])
+
+  spec cells = cells_of(run, level, column_count)
+  prove every spot: Spot {
+    cells.has(spot) == (spot.level == level and run[spot.column].is_masonry())
+  }
+}
+
+proof fn runs_are_separate(tower: Tower, level: Level, runs: [Course], parts: [Part]) {
+  require every run in runs {
+    is_run_of(tower.courses[level], run) and is_whole_run(tower.courses[level], run, column_count)
+  }
+
+  require parts.size == runs.size and every at, part in parts { is_part_for(runs[at], level, part) }
+  claim are_separate_so_far(tower, level, parts, [])
+
+  prove every at, part in parts {
+    holds_together(part.cells) and stands_apart_so_far(tower, level, part.cells, [])
+  } by {
+    run_holds_together(tower.courses[level], runs[at], level, column_count)
+    run_stands_apart(tower, level, runs[at])
+  }
+}
+
+// One part rests on another just when they have cells that share a side.
+proof fn resting_is_touching(tower: Tower, level: Level, upper: Part, lower: Part) {
+  require is_true_to(tower, level + 1, upper) and is_true_to(tower, level, lower)
+  claim rests_on(upper, lower) == any over in upper.cells {
+    any own in lower.cells { own.level == level and share_a_side(over, own) }
+  }
+
+  prove level + 1 < level_count
+  prove every column in 0..column_count {
+    upper.foot[column].is_masonry() == upper.cells.has(Spot { level: level + 1, column })
+      and lower.foot[column].is_masonry() == lower.cells.has(Spot { level, column })
+  }
+}
+
+proof fn lowers_hold_together(tower: Tower, level: Level, upper: Part, lowers: [Part]) {
+  require is_true_to(tower, level + 1, upper) and holds_together(upper.cells)
+  require every lower in lowers {
+    is_true_to(tower, level, lower) and holds_together(lower.cells) and rests_on(upper, lower)
+  }
+
+  claim holds_together(upper.cells + lowers.flat_map(lower => lower.cells))
+  decreases lowers.size
+
+  if lowers.last() is some(last) {
+    spec rest = lowers[..lowers.size - 1]
+    spec before = upper.cells + rest.flat_map(lower => lower.cells)
+    lowers_hold_together(tower, level, upper, rest)
+    resting_is_touching(tower, level, upper, last)
+    neighbours_hold_together(before, last.cells)
+    prove upper.cells + lowers.flat_map(lower => lower.cells) == before + last.cells
+  }
+}
+
+proof fn listed_if_had(parts: [Part], spot: Spot) {
+  claim listings(parts, spot) >= 0
+  claim (listings(parts, spot) > 0) == any part in parts { part.cells.has(spot) }
+}
+
+proof fn stay_separate(
+  tower: Tower,
+  level: Level,
+  parts: [Part],
+  above: [Part],
+  done: Int,
+  joined: Part,
+) {
+  require 0 <= done < above.size
+    and are_parts_of(tower, level + 1, above)
+    and are_separate(tower, level + 1, above)
+  require have_taken_on(tower, level, parts, above[..done])
+    and are_separate_so_far(tower, level, parts, above[..done])
+  require is_joined(joined, above[done], under(above[done], parts))
+  claim are_separate_so_far(tower, level, beside(above[done], parts) + [joined], above[..done + 1])
+
+  spec upper = above[done]
+  prove every spot: Spot {
+    listings(above[..done + 1], spot) == listings(above[..done], spot) + upper.cells.count_of(spot)
+  }
+
+  prove every part in beside(upper, parts) {
+    holds_together(part.cells) and stands_apart_so_far(tower, level, part.cells, above[..done + 1])
+  } by {
+    resting_is_touching(tower, level, upper, part)
+    prove stands_apart_so_far(tower, level, part.cells, above[..done])
+  }
+
+  lowers_hold_together(tower, level, upper, under(upper, parts))
+  prove every spot: Spot {
+    if spot.level == level and tower.at(spot).is_masonry() {
+      any part in parts { part.cells.has(spot) }
+    }
+  } by {
+    listed_if_had(above[..done], spot)
+    listed_if_had(parts, spot)
+  }
+
+  joined_stands_apart(tower, level, parts, upper, joined.cells, above[..done], above[..done + 1])
+}
+
+proof fn joined_stands_apart(
+  tower: Tower,
+  level: Level,
+  parts: [Part],
+  upper: Part,
+  cells: [Spot],
+  before: [Part],
+  after: [Part],
+) {
+  require is_true_to(tower, level + 1, upper) and stands_apart(tower, level + 1, upper.cells)
+  require every part in parts {
+    is_true_to(tower, level, part) and stands_apart_so_far(tower, level, part.cells, before)
+  }
+
+  require every spot: Spot {
+    if spot.level == level and tower.at(spot).is_masonry() {
+      any part in parts { part.cells.has(spot) }
+    }
+  }
+
+  require every spot: Spot {
+    listings(after, spot) == listings(before, spot) + upper.cells.count_of(spot)
+  }
+
+  require cells == upper.cells + under(upper, parts).flat_map(lower => lower.cells)
+  claim stands_apart_so_far(tower, level, cells, after)
+
+  prove every spot: Spot {
+    cells.has(spot)
+      == (upper.cells.has(spot)
+        or any part in parts { rests_on(upper, part) and part.cells.has(spot) })
+  }
+
+  prove every own in upper.cells {
+    every next: Spot {
+      if share_a_side(own, next) and is_masonry_from(tower, level, next) { cells.has(next) }
+    }
+  } by {
+    if next.level == level and parts.first_where(part => part.cells.has(next)) is some(lower) {
+      resting_is_touching(tower, level, upper, lower)
+    }
+  }
+}
+
+proof fn end_up_separate(tower: Tower, level: Level, parts: [Part], above: [Part]) {
+  require are_parts_of(tower, level + 1, above) and are_separate_so_far(tower, level, parts, above)
+  claim are_separate(tower, level, parts)
+
+  prove every part in parts { stands_apart(tower, level, part.cells) } by {
+    prove stands_apart_so_far(tower, level, part.cells, above)
+  }
+}
