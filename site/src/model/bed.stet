@@ -1,8 +1,8 @@
 // Sets a load against its bearing, and says whether the joint between them stays closed.
 import ./bearing { Bearing }
 import ./conditions { Conditions, push_of }
-import ./loads { Load }
-import ./tower { Level, cell_size }
+import ./loads { Load, moment_limit, weight_limit }
+import ./tower { Level, cell_size, level_count }
 
 // These are in order, from the best to the worst.
 pub table State | label: Str {
@@ -11,8 +11,13 @@ pub table State | label: Str {
   outside       | "Force outside the stone"
 }
 
-// Some masonry, a number of courses high, and what it sits on.
-pub data Bed { level: Level, courses: Int, load: Load, bearing: Bearing } where load.weight > 0
+// Some masonry, a number of courses high, and what it sits on. Its limits keep its moments from
+// overflowing.
+pub data Bed { level: Level, courses: Int, load: Load, bearing: Bearing }
+  where 0 < courses <= level_count
+    and 0 < load.weight <= weight_limit
+    and -moment_limit <= load.across <= moment_limit
+    and -moment_limit <= load.up <= moment_limit
 
 // A lean is in thousandths, so moments are in kilograms times thousandths of a millimetre. Then
 // nothing is rounded before it's compared.
@@ -20,6 +25,8 @@ const fine = 1000
 
 // The moment of all the forces on the bed, about its end at the left edge of the grid.
 pub fn Bed.moment(self, conditions: Conditions) -> Int {
+  claim never panics
+
   fine * @load.across + @lean_moment(conditions) + @wind_moment(conditions)
 }
 
@@ -46,6 +53,7 @@ pub fn Bed.state(self, conditions: Conditions) -> State {
     falls_between(self, conditions, @bearing.first * 500, @bearing.last * 500 + 500)
   spec is_in_core = @bearing.core_left * 1000 * @load.weight <= @moment(conditions)
     and @moment(conditions) <= @bearing.core_right * 1000 * @load.weight
+  claim never panics
   claim (result == :outside) == not is_on_stone
   claim (result == :closed) == (is_on_stone and is_in_core)
 

@@ -1,5 +1,5 @@
 // Totals the weight above each joint.
-import ./tower { Cell, Course, Tower, cell_size, column_count, level_count }
+import ./tower { Cell, Course, Level, Tower, cell_size, column_count, level_count }
 
 // A weight, with its moments about the left edge of the grid and about the ground. Those place its
 // centre of gravity in a tower that stands upright.
@@ -61,6 +61,57 @@ pub spec fn total_above(tower: Tower, level: Int) -> Total {
   }
 }
 
+// No grid of cells and bells weighs this much, and no place on it is this far from its corner. They
+// only show that the sums can't overflow.
+pub const weight_limit = 10_000_000
+const reach_limit = 25_000
+pub const moment_limit = weight_limit * reach_limit
+
+pub spec fn Total.is_in_range(self) -> Bool {
+  0 <= @weight <= weight_limit and 0 <= @across <= moment_limit and 0 <= @up <= moment_limit
+}
+
+pub spec fn Total.is_part_of(self, all: Total) -> Bool {
+  0 <= @weight <= all.weight and 0 <= @across <= all.across and 0 <= @up <= all.up
+}
+
+pub proof fn course_is_in_range(course: Course, level: Level) {
+  spec total = course_total(course, level)
+  claim 0 <= total.weight <= 200_000
+    and 0 <= total.across <= 200_000 * reach_limit
+    and 0 <= total.up <= 200_000 * reach_limit
+  claim every cell in course {
+    if cell.is_masonry() { total.weight > 0 }
+  }
+
+  sum_bounds(course, cell => cell.material.weight, 0, 1000)
+  sum_bounds(course, cell => cell.bell?.weight else 0, 0, 6000)
+  sum_bounds(
+    range_list(0, column_count),
+    column => weight_at(course, column) * (column * 500 + 250),
+    0,
+    7000 * reach_limit,
+  )
+}
+
+pub proof fn tower_is_in_range(tower: Tower, level: Int) {
+  require 0 <= level <= level_count
+
+  spec (total, limit) = (total_above(tower, level), 200_000 * (level_count - level))
+  claim 0 <= total.weight <= limit
+    and 0 <= total.across <= limit * reach_limit
+    and 0 <= total.up <= limit * reach_limit
+  claim every above in level..level_count { weight_of_course(tower.courses[above]) <= total.weight }
+
+  decreases level_count - level
+
+  if level < level_count {
+    tower_is_in_range(tower, level + 1)
+    course_is_in_range(tower.courses[level], level)
+    prove total == total_above(tower, level + 1).plus(course_total(tower.courses[level], level))
+  }
+}
+
 pub spec fn is_load_above(tower: Tower, level: Int, load: Load) -> Bool {
   opaque
 
@@ -69,6 +120,7 @@ pub spec fn is_load_above(tower: Tower, level: Int, load: Load) -> Bool {
 
 // The load on the joint under each course.
 pub fn loads_above(tower: Tower) -> List<Load> {
+  claim never panics
   claim result.size == level_count
   claim every level, load in result { is_load_above(tower, level, load) }
 
@@ -78,6 +130,8 @@ pub fn loads_above(tower: Tower) -> List<Load> {
     invariant loads.size == level_count and is_load_above(tower, level, total)
     invariant every done in level..level_count { is_load_above(tower, done, loads[done]) }
 
+    proof tower_is_in_range(tower, level + 1)
+    proof course_is_in_range(tower.courses[level], level)
     total = total.plus(load_of(tower.courses[level], level))
     prove is_load_above(tower, level, total)
     loads[level] = total
@@ -86,7 +140,8 @@ pub fn loads_above(tower: Tower) -> List<Load> {
   loads
 }
 
-pub fn load_of(course: Course, level: Int) -> Load {
+pub fn load_of(course: Course, level: Level) -> Load {
+  claim never panics
   claim result.weight == weight_of_course(course)
   claim result.across == moment_across(course)
   claim result.up == weight_of_course(course) * (level * 500 + 250)

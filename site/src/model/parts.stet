@@ -6,7 +6,8 @@ import ./bearing { Bearing, contacts_between }
 import ./bed { Bed }
 import ./footing { is_loose, is_standing }
 import ./loads {
-  Load, Total, course_total, load_of, moment_across, total_above, weight_at, weight_of_course,
+  Load, Total, course_is_in_range, tower_is_in_range, course_total, load_of, moment_across,
+  total_above, weight_at, weight_of_course,
 }
 import ./pieces {
   has_all_or_none, holds_together, parts_no_neighbours, share_a_side, stands_apart, is_masonry_from,
@@ -76,6 +77,7 @@ pub fn extended_down(parts_above: [Part], tower: Tower, level: Level) -> List<Pa
     invariant have_taken_on(tower, level, parts, parts_above[..done])
     invariant are_separate_so_far(tower, level, parts, parts_above[..done])
 
+    proof has_room_for_another(tower, level, parts, parts_above, done)
     joined = joined_to(upper, parts)
     proof takes_on_another(tower, level, parts, parts_above, done, joined)
     proof stay_separate(tower, level, parts, parts_above, done, joined)
@@ -109,12 +111,14 @@ fn part_for(run: Course, level: Level) -> Part {
 
 // A part from the course above, together with all those that it rests on.
 fn joined_to(upper: Part, parts: [Part]) -> Part {
+  proved require can_join(upper, parts)
   claim is_joined(result, upper, under(upper, parts))
 
   var joined = Part { ..upper, foot: nothing, courses: upper.courses + 1 }
   for done, part in parts {
     invariant is_joined(joined, upper, under(upper, parts[..done]))
 
+    proof joining_stays_in_range(upper, parts, done + 1)
     if rests_on(upper, part) { joined.absorb(part) }
   }
 
@@ -123,6 +127,8 @@ fn joined_to(upper: Part, parts: [Part]) -> Part {
 
 // Returns none if nothing is under the part.
 pub fn Part.bed_on(self, below: Course, level: Level) -> Bed? {
+  proved require @load.total().is_in_range() and @load.weight > 0 and 0 < @courses <= level_count
+  claim (result is none) == contacts_between(@foot, below).all(material => material == :opening)
   claim if result is some(bed) {
     bed.level == level
       and bed.courses == @courses

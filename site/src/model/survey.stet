@@ -3,10 +3,16 @@
 import ./bearing { Bearing, contact_at, contacts_between, ground }
 import ./bed { Bed, State, falls_between }
 import ./conditions { Conditions }
-import ./footing { is_loose, is_standing, loose_spots }
-import ./loads { Total, is_load_above, loads_above, total_above, weight_above }
-import ./parts { Part, are_parts_of, are_separate, extended_down, is_true_to, listings, total_of }
-import ./pieces { Piece, is_bed_of_piece, is_under_a_piece }
+import ./footing { is_grounded, is_unbroken, is_loose, is_standing, loose_spots }
+import ./loads {
+  Total, is_load_above, loads_above, total_above, tower_is_in_range, course_is_in_range,
+  weight_of_course, weight_above,
+}
+import ./parts {
+  Part, are_parts_of, are_separate, extended_down, is_true_to, parts_are_in_range,
+  cells_have_weight, listings, total_of,
+}
+import ./pieces { Piece, is_bed_of_piece, is_under_a_piece, stands_apart }
 import ./tower { Cell, Column, Course, Level, Spot, Tower, column_count, level_count }
 
 part proofs/survey
@@ -47,6 +53,7 @@ pub fn Joint.level(self) -> Level { @whole.level }
 // aren't joined don't share one.
 pub fn Joint.state(self, conditions: Conditions) -> State {
   spec bearing = @whole.bearing
+  claim never panics
   claim if not falls_between(@whole, conditions, bearing.first * 500, bearing.last * 500 + 500) {
     result == :outside
   }
@@ -74,6 +81,9 @@ pub spec fn is_bed_of(tower: Tower, level: Int, bed: Bed) -> Bool {
 }
 
 pub fn survey(tower: Tower) -> Survey {
+  claim never panics
+  claim terminates
+
   // Loose stone is reported, all of it, in place of any result.
   claim (result is :loose(_)) == any spot: Spot { is_loose(tower, spot) }
   claim if result is :loose(spots) {
@@ -115,7 +125,7 @@ fn has_masonry(course: Course) -> Bool { course.any(cell => cell.is_masonry()) }
 
 fn joints_of(tower: Tower, height: Int) -> List<Joint> {
   require 0 < height <= level_count
-  proved require is_standing(tower)
+  proved require is_standing(tower) and has_masonry(tower.courses[height - 1])
   claim result.size == height
   claim every level, joint in result {
     is_bed_of(tower, level, joint.whole) and joint.whole.courses == height - level
@@ -129,6 +139,7 @@ fn joints_of(tower: Tower, height: Int) -> List<Joint> {
   parts = parts_on_each_joint(tower)
   var joints = List<Joint>()
   for level in 0..height {
+    proof joint_bears(tower, level, height, parts[level])
     contacts = contacts_between(tower.courses[level], course_under(tower, level))
     bearing = Bearing.on(contacts) else panic("a course with no bearing is loose")
     whole = Bed { level, courses: height - level, load: loads[level], bearing }
@@ -158,9 +169,12 @@ fn parts_on_each_joint(tower: Tower) -> List<List<Bed>> {
 }
 
 fn beds_for(parts: [Part], tower: Tower, level: Level) -> List<Bed> {
-  proved require are_parts_of(tower, level, parts) and are_separate(tower, level, parts)
+  proved require is_standing(tower)
+    and are_parts_of(tower, level, parts)
+    and are_separate(tower, level, parts)
   claim are_beds_of(tower, level, result)
 
+  proof parts_are_in_range(tower, level, parts)
   var beds = parts.map(part => bed_for(part, tower, level))
   proof parts_make_beds(tower, level, parts, beds)
   beds.sort_by(bed => bed.bearing.first)
@@ -168,7 +182,10 @@ fn beds_for(parts: [Part], tower: Tower, level: Level) -> List<Bed> {
 }
 
 fn bed_for(part: Part, tower: Tower, level: Level) -> Bed {
-  proved require is_true_to(tower, level, part)
+  proved require is_standing(tower)
+    and is_true_to(tower, level, part)
+    and stands_apart(tower, level, part.cells)
+    and part.load.total().is_in_range()
   claim is_bed_for(tower, level, part, result)
 
   prove every column in 0..column_count {
@@ -176,6 +193,7 @@ fn bed_for(part: Part, tower: Tower, level: Level) -> Bed {
     part.foot[column] == if part.cells.has(spot) { tower.at(spot) } else { Cell {} }
   }
 
+  proof part_bears(tower, level, part)
   part.bed_on(course_under(tower, level), level) else panic("the part is loose")
 }
 

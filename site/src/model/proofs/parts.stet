@@ -245,3 +245,79 @@ proof fn have_taken_on_all(tower: Tower, level: Level, parts: [Part], above: [Pa
   require are_parts_of(tower, level + 1, above) and have_taken_on(tower, level, parts, above)
   claim are_parts_of(tower, level, parts)
 }
+
+pub proof fn cells_have_weight(tower: Tower, level: Int, part: Part) {
+  require is_true_to(tower, level, part)
+  claim part.load.weight > 0 and part.load.across >= 0 and part.load.up >= 0
+  claim 0 < part.courses <= level_count - level
+
+  prove part.cells.size > 0
+
+  sum_bounds(part.cells, spot => weight_in(tower, spot), 1, 7000)
+  prove every spot in part.cells {
+    weight_in(tower, spot) * (spot.column * 500 + 250) >= 0
+      and weight_in(tower, spot) * (spot.level * 500 + 250) >= 0
+  }
+}
+
+spec fn have_weight(parts: [Part]) -> Bool {
+  every part in parts {
+    part.load.weight >= 0 and part.load.across >= 0 and part.load.up >= 0
+  }
+}
+
+pub proof fn parts_are_in_range(tower: Tower, level: Int, parts: [Part]) {
+  require are_parts_of(tower, level, parts)
+  claim every part in parts { part.load.total().is_in_range() }
+
+  tower_is_in_range(tower, level)
+  prove every part in parts {
+    part.load.weight >= 0 and part.load.across >= 0 and part.load.up >= 0
+  } by {
+    cells_have_weight(tower, level, part)
+  }
+}
+
+spec fn can_join(upper: Part, parts: [Part]) -> Bool {
+  0 < upper.courses <= level_count
+    and upper.load.total().is_in_range()
+    and have_weight(parts)
+    and total_of(parts).is_in_range()
+}
+
+proof fn has_room_for_another(tower: Tower, level: Level, parts: [Part], above: [Part], done: Int) {
+  require 0 <= done < above.size
+    and are_parts_of(tower, level + 1, above)
+    and have_taken_on(tower, level, parts, above[..done])
+  claim can_join(above[done], parts)
+
+  parts_are_in_range(tower, level + 1, above)
+  cells_have_weight(tower, level + 1, above[done])
+  prove every part in parts {
+    part.load.weight >= 0 and part.load.across >= 0 and part.load.up >= 0
+  } by {
+    cells_have_weight(tower, level, part)
+  }
+
+  tower_is_in_range(tower, level + 1)
+  course_is_in_range(tower.courses[level], level)
+  prefix_is_less(above, done)
+}
+
+proof fn prefix_is_less(parts: [Part], end: Int) {
+  require have_weight(parts) and 0 <= end <= parts.size
+  claim total_of(parts[..end]).is_part_of(total_of(parts))
+}
+
+proof fn joining_stays_in_range(upper: Part, parts: [Part], end: Int) {
+  require can_join(upper, parts) and 0 <= end <= parts.size
+  claim total_of(under(upper, parts[..end])).is_in_range()
+
+  prefix_is_less(parts, end)
+  under_is_less(upper, parts[..end])
+}
+
+proof fn under_is_less(upper: Part, parts: [Part]) {
+  require have_weight(parts)
+  claim total_of(under(upper, parts)).is_part_of(total_of(parts))
+}

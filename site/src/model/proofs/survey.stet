@@ -74,3 +74,74 @@ proof fn beds_share_a_contact(
     beds_share_a_contact(tower, level, parts[..beds.size - 1], beds[..beds.size - 1], column)
   }
 }
+
+// A cell's route to the ground stays within its piece until it crosses the joint.
+proof fn route_crosses_the_joint(tower: Tower, level: Level, cells: [Spot], from: Spot) {
+  require stands_apart(tower, level, cells) and cells.has(from) and from.level >= level
+  require is_grounded(tower, from.level, from.column)
+  claim any column in 0..column_count {
+    cells.has(Spot { level, column }) and contact_at(tower, level, column) != :opening
+  }
+
+  decreases from.level
+
+  spec course = tower.courses[from.level]
+  prove every step_down in 0..column_count {
+    if is_unbroken(course, from.column, step_down)
+        and (from.level == 0 or is_grounded(tower, from.level - 1, step_down)) {
+      any column in 0..column_count {
+        cells.has(Spot { level, column }) and contact_at(tower, level, column) != :opening
+      }
+    }
+  } by {
+    run_stays_within(tower, level, cells, from, step_down)
+    if from.level > 0 { prove tower.courses[from.level - 1][step_down].is_masonry() }
+    if from.level > level {
+      spec next = Spot { level: from.level - 1, column: step_down }
+      prove cells.has(next)
+      route_crosses_the_joint(tower, level, cells, next)
+    }
+  }
+}
+
+proof fn run_stays_within(tower: Tower, level: Level, cells: [Spot], from: Spot, column: Column) {
+  require stands_apart(tower, level, cells) and cells.has(from) and from.level >= level
+  require is_unbroken(tower.courses[from.level], from.column, column)
+  claim cells.has(Spot { level: from.level, column })
+  decreases (column - from.column).abs()
+
+  if column > from.column { run_stays_within(tower, level, cells, from, column - 1) }
+  if column < from.column { run_stays_within(tower, level, cells, from, column + 1) }
+}
+
+proof fn part_bears(tower: Tower, level: Level, part: Part) {
+  require is_standing(tower)
+    and is_true_to(tower, level, part)
+    and stands_apart(tower, level, part.cells)
+  claim any column in 0..column_count {
+    part.cells.has(Spot { level, column }) and contact_at(tower, level, column) != :opening
+  }
+
+  claim part.load.weight > 0 and 0 < part.courses <= level_count
+
+  prove part.cells.size > 0
+  prove not is_loose(tower, part.cells[0])
+
+  route_crosses_the_joint(tower, level, part.cells, part.cells[0])
+  cells_have_weight(tower, level, part)
+}
+
+proof fn joint_bears(tower: Tower, level: Level, height: Int, beds: [Bed]) {
+  require level < height <= level_count
+    and has_masonry(tower.courses[height - 1])
+    and are_beds_of(tower, level, beds)
+  claim total_above(tower, level).is_in_range() and total_above(tower, level).weight > 0
+  claim any column in 0..column_count { contact_at(tower, level, column) != :opening }
+
+  tower_is_in_range(tower, level)
+  course_is_in_range(tower.courses[height - 1], height - 1)
+  prove weight_of_course(tower.courses[height - 1]) > 0
+
+  prove beds.size > 0
+  prove beds_at(beds, beds[0].bearing.first) > 0
+}
