@@ -5,6 +5,16 @@ import ./pressure { Contact, pressure_on }
 import ./survey { Joint }
 import ./tower { Level }
 
+// What's wrong with a joint, or with one piece on it, from the best to the worst.
+pub type Trouble = sound | opening | crushing | tipping
+
+table trouble_for(state: State, is_crushing: Bool) -> Trouble {
+  :outside | _     => :tipping
+  _        | true  => :crushing
+  :opening | false => :opening
+  :closed  | false => :sound
+}
+
 pub data PartReading {
   bed: Bed,
   state: State,
@@ -56,11 +66,23 @@ pub fn PartReading.most_stressed(self) -> Contact? {
 
 fn PartReading.is_crushing(self) -> Bool { @contacts.any(contact => contact.strength_used() > 1.0) }
 
+// The most of a contact's strength that's used, among those that crush.
+fn PartReading.overload(self) -> F64 {
+  @contacts.map(contact => contact.strength_used()).filter(used => used > 1.0).max() else 0.0
+}
+
+fn PartReading.trouble(self) -> Trouble { trouble_for(@state, @is_crushing()) }
+
+// The trouble comes first. Crushing is then measured by the pressure, and the rest by the core.
+fn PartReading.severity(self) -> (Int, F64) {
+  trouble = @trouble()
+  (Int(trouble), if trouble == :crushing { @overload() } else { @core_used })
+}
+
 pub fn Reading.level(self) -> Level { @joint.level() }
 
 pub fn Reading.worst_part(self) -> read PartReading {
-  @parts.max_by(part => severity(part.state, part.is_crushing(), part.core_used))
-    else panic("a joint has a part")
+  @parts.max_by(part => part.severity()) else panic("a joint has a part")
 }
 
 pub fn Reading.core_used(self) -> F64 {
@@ -74,6 +96,10 @@ pub fn Reading.strength_used(self) -> F64? {
 }
 
 pub fn Reading.is_crushing(self) -> Bool { @parts.any(part => part.is_crushing()) }
+
+pub fn Reading.trouble(self) -> Trouble { trouble_for(@state, @is_crushing()) }
+
+fn Reading.severity(self) -> (Int, F64) { (Int(@trouble()), @worst_part().severity().1) }
 
 pub fn Findings.base(self) -> read Reading { @readings[0] }
 
@@ -90,11 +116,5 @@ pub fn Findings.strength_used(self) -> F64? {
 }
 
 pub fn Findings.worst(self) -> read Reading {
-  @readings.max_by(reading => severity(reading.state, reading.is_crushing(), reading.core_used()))
-    else panic("a standing tower has a joint")
-}
-
-// Tipping is the worst, then crushing, then opening.
-fn severity(state: State, is_crushing: Bool, core_used: F64) -> (Bool, Bool, Int, F64) {
-  (state == :outside, is_crushing, Int(state), core_used)
+  @readings.max_by(reading => reading.severity()) else panic("a standing tower has a joint")
 }

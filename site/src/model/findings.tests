@@ -38,3 +38,20 @@ test "a piece that crushes is worse than its neighbour that only opens" {
   expect reading.is_crushing() and reading.state == :opening
   expect reading.worst_part().bed.bearing.first == 1 and reading.core_used() > 1.0
 }
+
+test "of the joints that crush, the worst is the most overloaded" {
+  // The neck has 75.4 t on half a square metre, and the base has 100.6 t on one and a half.
+  lines = List<Str>.filled(25, "#####") + ["..~.."] + List<Str>.filled(8, "#####")
+  findings = findings_of(lines + [".~~~."])
+  expect findings.base().is_crushing()
+  expect findings.worst().strength_used() == findings.strength_used()
+  expect findings.worst().level() == 9
+}
+
+test "of the pieces that crush, the worst is the most overloaded" {
+  // The left one has 31.0 t on its foot, and the right one has 45.4 t.
+  lines = List<Str>.filled(8, "....###") + List<Str>.filled(17, "###.###") + [".~...~."]
+  reading = findings_of(lines).base()
+  expect reading.parts.all(part => part.is_crushing())
+  expect reading.worst_part().bed.bearing.first == 5
+}
