@@ -87,6 +87,8 @@ fn Bed.distance_for(self, moment: Int) -> F64 { F64(moment) / F64(fine * @load.w
 
 // How far the force has gone from the centre towards the edge of the core. The joint opens past 1.
 pub fn Bed.core_used(self, conditions: Conditions) -> F64 {
+  claim result >= 0.0
+
   offset = @force_at(conditions) - F64(@bearing.centre)
   edge = if offset < 0.0 { @bearing.core_left } else { @bearing.core_right }
   (offset / F64(edge - @bearing.centre)).abs()

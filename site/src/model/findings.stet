@@ -15,22 +15,37 @@ table trouble_for(state: State, is_crushing: Bool) -> Trouble {
   :closed  | false => :sound
 }
 
-pub data PartReading {
-  bed: Bed,
-  state: State,
-  force_at: F64,
-  core_used: F64,
-  contacts: List<Contact>,
+pub type PartReading {
+  pub readonly bed: Bed,
+  pub readonly state: State,
+  pub readonly force_at: F64,
+  pub readonly core_used: F64,
+  pub readonly contacts: List<Contact>,
 }
+  // A figure that wasn't a number would be passed over in the search for the worst.
+  claim @core_used >= 0.0
 
 // `force_at` is for the combined force of all that's above the joint.
-pub data Reading { joint: Joint, state: State, force_at: F64, parts: List<PartReading> }
+pub type Reading {
+  pub readonly joint: Joint,
+  pub readonly state: State,
+  pub readonly force_at: F64,
+  pub readonly parts: List<PartReading>,
+}
+  claim @parts.size == @joint.parts.size
+    and every at, part in @parts { part.bed == @joint.parts[at] }
 
 // There's a reading for each level, from the ground up.
-pub data Findings { conditions: Conditions, readings: List<Reading> }
+pub type Findings { pub readonly conditions: Conditions, pub readonly readings: List<Reading> }
+  claim every reading in @readings { is_read_under(@conditions, reading) }
+
+pub spec fn is_read_under(conditions: Conditions, reading: Reading) -> Bool {
+  reading.state == reading.joint.state(conditions)
+    and every part in reading.parts { part.state == part.bed.state(conditions) }
+}
 
 pub fn findings_for(joints: [Joint], conditions: Conditions) -> Findings {
-  claim result.readings.size == joints.size
+  claim result.conditions == conditions and result.readings.size == joints.size
   claim every level, reading in result.readings {
     reading.joint == joints[level] and reading.state == joints[level].state(conditions)
   }
@@ -39,6 +54,8 @@ pub fn findings_for(joints: [Joint], conditions: Conditions) -> Findings {
 }
 
 fn read_joint(joint: Joint, conditions: Conditions) -> Reading {
+  claim result.joint == joint and is_read_under(conditions, result)
+
   Reading {
     joint,
     state: joint.state(conditions),
@@ -48,6 +65,8 @@ fn read_joint(joint: Joint, conditions: Conditions) -> Reading {
 }
 
 fn read_part(bed: Bed, conditions: Conditions) -> PartReading {
+  claim result.bed == bed and result.state == bed.state(conditions)
+
   PartReading {
     bed,
     state: bed.state(conditions),
@@ -64,17 +83,23 @@ pub fn PartReading.most_stressed(self) -> Contact? {
   @contacts.max_by(contact => contact.strength_used())
 }
 
-fn PartReading.is_crushing(self) -> Bool { @contacts.any(contact => contact.strength_used() > 1.0) }
+pub fn PartReading.is_crushing(self) -> Bool {
+  @contacts.any(contact => contact.strength_used() > 1.0)
+}
 
 // The most of a contact's strength that's used, among those that crush.
 fn PartReading.overload(self) -> F64 {
+  claim result >= 0.0
+
   @contacts.map(contact => contact.strength_used()).filter(used => used > 1.0).max() else 0.0
 }
 
-fn PartReading.trouble(self) -> Trouble { trouble_for(@state, @is_crushing()) }
+pub fn PartReading.trouble(self) -> Trouble { trouble_for(@state, @is_crushing()) }
 
 // The trouble comes first. Crushing is then measured by the pressure, and the rest by the core.
 fn PartReading.severity(self) -> (Int, F64) {
+  claim result.0 == Int(@trouble()) and result.1 >= 0.0
+
   trouble = @trouble()
   (Int(trouble), if trouble == :crushing { @overload() } else { @core_used })
 }
@@ -82,6 +107,9 @@ fn PartReading.severity(self) -> (Int, F64) {
 pub fn Reading.level(self) -> Level { @joint.level() }
 
 pub fn Reading.worst_part(self) -> read PartReading {
+  claim any part in @parts { identical(part, result) }
+  claim every part in @parts { Int(part.trouble()) <= Int(result.trouble()) }
+
   @parts.max_by(part => part.severity()) else panic("a joint has a part")
 }
 
@@ -97,17 +125,35 @@ pub fn Reading.strength_used(self) -> F64? {
 
 pub fn Reading.is_crushing(self) -> Bool { @parts.any(part => part.is_crushing()) }
 
-pub fn Reading.trouble(self) -> Trouble { trouble_for(@state, @is_crushing()) }
+pub fn Reading.trouble(self) -> Trouble {
+  claim (result == :tipping) == (@state == :outside)
+  claim (result == :crushing) == (@state != :outside and @is_crushing())
+  claim (result == :sound) == (@state == :closed and not @is_crushing())
 
-fn Reading.severity(self) -> (Int, F64) { (Int(@trouble()), @worst_part().severity().1) }
+  trouble_for(@state, @is_crushing())
+}
+
+fn Reading.severity(self) -> (Int, F64) {
+  claim result.0 == Int(@trouble()) and result.1 >= 0.0
+
+  (Int(@trouble()), @worst_part().severity().1)
+}
 
 pub fn Findings.base(self) -> read Reading { @readings[0] }
 
 pub fn Findings.count(self, state: State) -> Int {
+  claim result == @readings.count(reading => reading.joint.state(@conditions) == state)
+
   @readings.count(reading => reading.state == state)
 }
 
-pub fn Findings.crushing_count(self) -> Int { @readings.count(reading => reading.is_crushing()) }
+pub fn Findings.crushing_count(self) -> Int {
+  claim result == @readings.count(reading => any part in reading.parts {
+    any contact in part.contacts { contact.strength_used() > 1.0 }
+  })
+
+  @readings.count(reading => reading.is_crushing())
+}
 
 // There's none if any force is outside the stone.
 pub fn Findings.strength_used(self) -> F64? {
@@ -116,5 +162,8 @@ pub fn Findings.strength_used(self) -> F64? {
 }
 
 pub fn Findings.worst(self) -> read Reading {
+  claim any reading in @readings { identical(reading, result) }
+  claim every reading in @readings { Int(reading.trouble()) <= Int(result.trouble()) }
+
   @readings.max_by(reading => reading.severity()) else panic("a standing tower has a joint")
 }

@@ -1,5 +1,6 @@
+import ./sketches { Plan, extreme_towers }
 import ./survey { joints_in }
-import ./tower { pictured }
+import ./tower { Tower, pictured }
 
 fn findings_of(lines: [Str], conditions: Conditions = Conditions {}) -> Findings {
   findings_for(joints_in(pictured(lines)), conditions)
@@ -54,4 +55,42 @@ test "of the pieces that crush, the worst is the most overloaded" {
   reading = findings_of(lines).base()
   expect reading.parts.all(part => part.is_crushing())
   expect reading.worst_part().bed.bearing.first == 5
+}
+
+fn check_worst(tower: Tower, conditions: Conditions) {
+  if tower == Tower.empty() { return }
+  findings = findings_for(joints_in(tower), conditions)
+  worst = findings.worst()
+  match worst.trouble() {
+    :sound | :opening =>
+      expect findings.readings.all(reading => reading.core_used() <= worst.core_used())
+    :crushing => expect worst.strength_used() == findings.strength_used()
+    :tipping => expect findings.strength_used() is none
+  }
+
+  // A pressure that wasn't a number would never be taken for crushing.
+  for part in findings.readings.flat_map(reading => reading.parts) {
+    expect part.contacts.is_empty() == (part.state == :outside)
+    expect part.contacts.all(
+      contact => contact.at_left.is_finite() and contact.at_right.is_finite()
+    )
+    if part.state != :outside {
+      force = part.contacts.sum(
+        contact => contact.closed.width() * (contact.at_left + contact.at_right) / 2.0
+      )
+      expect (force / (F64(part.bed.load.weight) * 9.81) - 1.0).abs() < 1e-6
+    }
+  }
+}
+
+test "the worst joint has the highest figure, and each pressure carries its load" (
+  plan: Plan,
+  conditions: Conditions,
+) {
+  check_worst(plan.tower(), conditions)
+}
+
+test "the towers that fill the grid can be read in any weather" {
+  conditions = Conditions { lean: each(-120, 0, 5), wind: each(0, 30, 200) }
+  for tower in extreme_towers() { check_worst(tower, conditions) }
 }
