@@ -47,15 +47,18 @@ pub spec fn falls_between(bed: Bed, conditions: Conditions, left: Int, right: In
   left * 1000 * bed.load.weight < bed.moment(conditions) < right * 1000 * bed.load.weight
 }
 
+pub spec fn falls_in_core(bed: Bed, conditions: Conditions) -> Bool {
+  (left, right) = (bed.bearing.core_left, bed.bearing.core_right)
+  left * 1000 * bed.load.weight <= bed.moment(conditions) <= right * 1000 * bed.load.weight
+}
+
 // A force on the very edge counts as outside, since it would have no width of stone under it.
 pub fn Bed.state(self, conditions: Conditions) -> State {
   spec is_on_stone =
     falls_between(self, conditions, @bearing.first * 500, @bearing.last * 500 + 500)
-  spec is_in_core = @bearing.core_left * 1000 * @load.weight <= @moment(conditions)
-    and @moment(conditions) <= @bearing.core_right * 1000 * @load.weight
   claim never panics
   claim (result == :outside) == not is_on_stone
-  claim (result == :closed) == (is_on_stone and is_in_core)
+  claim (result == :closed) == (is_on_stone and falls_in_core(self, conditions))
 
   (moment, weight) = (@moment(conditions), fine * @load.weight)
   if moment <= @bearing.left() * weight or moment >= @bearing.right() * weight {

@@ -5,7 +5,8 @@ import ../model/painting { cleared }
 import ../model/survey { Survey }
 import ../model/tower { Spot, Tower }
 import ../state/desk
-import ../words { place_of, tonnes }
+import ../wording { explanation, headline }
+import ../words { tonnes }
 
 pub view Verdict() {
   <section class="verdict" aria-label="Verdict">
@@ -32,21 +33,12 @@ pub view Verdict() {
 // Names the worst thing that's wrong.
 pub view Headline(surveyed: Survey, findings: Findings?) {
   if findings is some(known) {
-    (opening, crushing) = (known.count(:opening), known.crushing_count())
-    if known.count(:outside) > 0 {
-      <span class="headline outside"><Icon name={icons.octagon_alert}/>"It would tip over"</span>
-    } else if crushing > 0 {
-      <span class="headline crushing">
-        <Icon name={icons.octagon_alert}/>"{joints(crushing)} would crush"
-      </span>
-    } else if opening > 0 {
-      <span class="headline opening">
-        <Icon name={icons.triangle_alert}/>"{joints(opening)} would start to open"
-      </span>
-    } else {
-      <span class="headline closed">
-        <Icon name={icons.circle_check}/>"Every joint stays closed"
-      </span>
+    words = headline(known)
+    match known.worst().trouble() {
+      :tipping => <span class="headline outside"><Icon name={icons.octagon_alert}/>{words}</span>
+      :crushing => <span class="headline crushing"><Icon name={icons.octagon_alert}/>{words}</span>
+      :opening => <span class="headline opening"><Icon name={icons.triangle_alert}/>{words}</span>
+      :sound => <span class="headline closed"><Icon name={icons.circle_check}/>{words}</span>
     }
   } else if surveyed is :loose(_) {
     <span class="headline outside"><Icon name={icons.unlink}/>"Not connected to the ground"</span>
@@ -54,26 +46,6 @@ pub view Headline(surveyed: Survey, findings: Findings?) {
     <span class="headline">"There's no tower yet"</span>
   }
 }
-
-fn explanation(findings: Findings) -> Text {
-  place = place_of(findings.worst().level())
-  (outside, opening, crushing) =
-    (findings.count(:outside), findings.count(:opening), findings.crushing_count())
-  also_opening = if opening > 0 { " {joints(opening)} would start to open." } else { "" }
-  also_crushing = if crushing > 0 { " {joints(crushing)} would crush." } else { "" }
-
-  if outside > 0 {
-    "The force falls outside the stone at {joints(outside)}. The worst is {place}.{also_opening}{also_crushing}"
-  } else if crushing > 0 {
-    "The pressure is more than the masonry can bear. The worst is {place}.{also_opening}"
-  } else if opening > 0 {
-    "The force is still on the stone, but has left the core that keeps a joint shut. The worst is {place}."
-  } else {
-    "The force is within the core all the way down. It comes nearest to the core's edge {place}."
-  }
-}
-
-fn joints(count: Int) -> Text { count.with_noun("joint", "joints") }
 
 fn loose_things(spots: [Spot], tower: Tower) -> Text {
   cells = spots.count(spot => tower.at(spot).is_masonry())

@@ -1,0 +1,70 @@
+// These read back each kind of verdict, with its colour, against sums done by hand.
+import test_tabs { BrowserTab, css }
+import ./app
+import ./model/conditions { Conditions }
+import ./model/sketches { heaviest_tower }
+import ./model/study { Study }
+import ./steps { open_study, open_tower, pier, weights }
+
+with test_tabs
+
+// The headline, if it has the given class, and then the explanation.
+fn said(tab: BrowserTab, class: Str) -> List<Text> {
+  tab.texts(css(".verdict .headline.{class}, .verdict [role=status] p"))
+}
+
+test "a closed tower says where the force comes nearest to the core's edge" {
+  // The top course sits on five cells, a quarter of a metre off their centre.
+  expect said(open_tower(["######..", "#####...", "########"]), "closed") == [
+    "Every joint stays closed",
+    "The force is within the core all the way down. It comes nearest to the core's edge 1.0 m up.",
+  ]
+}
+
+test "one joint that opens is enough to change the verdict" {
+  // The base's force is 170 mm off centre and the next one's is 161.5, where the core ends at 166.
+  expect said(open_tower(pier, Conditions { lean: 34 }), "opening") == [
+    "1 joint would start to open",
+    "The force is still on the stone, but has left the core that keeps a joint shut. The worst is at the base.",
+  ]
+}
+
+test "crushing is placed at the most overloaded joint, and comes before opening" {
+  // The joints at the neck have 2.5 times what they can bear, and those at the base 1.1 times. The
+  // top two forces are 500 and 312 mm off centre, where the core ends at 250.
+  lines =
+    ["#####", "###.."] + List<Str>.filled(24, "#####") + ["..~.."] + List<Str>.filled(8, "#####")
+  expect said(open_tower(lines + [".~~~."]), "crushing") == [
+    "4 joints would crush",
+    "The pressure is more than the masonry can bear. The worst is 4.5 m up. 2 joints would start to open.",
+  ]
+}
+
+test "tipping comes first, and the rest is still told" {
+  // The third joint's force is 5 mm from the edge, so all its load is on 15 mm of stone.
+  expect said(open_tower(pier, Conditions { lean: 110 }), "outside") == [
+    "It would tip over",
+    "The force falls outside the stone at 2 joints. The worst is at the base. 12 joints would start to open. 1 joint would crush.",
+  ]
+}
+
+test "one small piece that tips is the verdict on a sound tower" {
+  // Its force is 500 mm off its foot's centre under the top course, and 375 mm at the base.
+  tab = open_tower(["######.###", "######.#.."])
+  expect said(tab, "outside") == [
+    "It would tip over",
+    "The force falls outside the stone at 2 joints. The worst is 0.5 m up.",
+  ]
+}
+
+test "the heaviest tower that can be painted is read in the strongest wind" {
+  // Its 1,344 cells weigh 600 kg each, and their bells 4 t.
+  tab = open_study(Study.of(heaviest_tower(), Conditions { lean: 120, wind: 200 }))
+  expect weights(tab) == ["806.40 t", "5376.00 t", "6182.40 t"]
+
+  // Under n courses the peak is 90.25 n × (1 + 0.01296 n) kPa, which passes 6,000 from 43 on.
+  expect said(tab, "crushing") == [
+    "6 joints would crush",
+    "The pressure is more than the masonry can bear. The worst is at the base.",
+  ]
+}

@@ -1,0 +1,62 @@
+// The verdict's words. They're kept out of its view, so that claims can be about what's read.
+import ./model/bed { falls_in_core }
+import ./model/conditions { Conditions }
+import ./model/findings { Findings, findings_for }
+import ./model/survey { survey }
+import ./model/tower { Spot, Tower }
+import ./words { place_of }
+
+pub fn headline(findings: Findings) -> Text {
+  spec states = findings.readings.map(reading => reading.joint.state(findings.conditions))
+  spec is_crushing = any reading in findings.readings { reading.is_crushing() }
+  claim (result == "It would tip over") == states.has(:outside)
+  claim (result == "Every joint stays closed")
+    == (states.all(state => state == :closed) and not is_crushing)
+  claim if is_crushing and not states.has(:outside) {
+    result == "{joints(findings.crushing_count())} would crush"
+  }
+
+  claim if states.has(:opening) and not is_crushing and not states.has(:outside) {
+    result == "{joints(states.count(state => state == :opening))} would start to open"
+  }
+
+  match findings.worst().trouble() {
+    :tipping => "It would tip over"
+    :crushing => "{joints(findings.crushing_count())} would crush"
+    :opening => "{joints(findings.count(:opening))} would start to open"
+    :sound => "Every joint stays closed"
+  }
+}
+
+// A committee is never told that all is well while any course has a piece whose force has left its
+// core.
+pub proof fn never_reassures_falsely(tower: Tower, conditions: Conditions, spot: Spot) {
+  require tower.at(spot).is_masonry()
+  claim if survey(tower) returns :standing(found)
+      and findings_for(found, conditions) returns findings {
+    if headline(findings) returns words and words == "Every joint stays closed" {
+      spot.level < found.size
+        and every part in found[spot.level].parts { falls_in_core(part, conditions) }
+    }
+  }
+}
+
+pub fn explanation(findings: Findings) -> Text {
+  worst = findings.worst()
+  place = place_of(worst.level())
+  (outside, opening, crushing) =
+    (findings.count(:outside), findings.count(:opening), findings.crushing_count())
+  also_opening = if opening > 0 { " {joints(opening)} would start to open." } else { "" }
+  also_crushing = if crushing > 0 { " {joints(crushing)} would crush." } else { "" }
+
+  match worst.trouble() {
+    :tipping => "The force falls outside the stone at {joints(outside)}. The worst is {place}.{also_opening}{also_crushing}"
+    :crushing =>
+      "The pressure is more than the masonry can bear. The worst is {place}.{also_opening}"
+    :opening => "The force is still on the stone, but has left the core that keeps a joint shut. The worst is {place}."
+    :sound =>
+      "The force is within the core all the way down. It comes nearest to the core's edge {place}."
+  }
+}
+
+pub fn joints(count: Int) -> Text { count.with_noun("joint", "joints") }
