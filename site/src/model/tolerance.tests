@@ -24,7 +24,7 @@ test "an overhang that's outside at every setting has no range" {
   expect lean_tolerance(joints, Conditions {}) == Tolerance { closed: none, on_stone: none }
 }
 
-fn is_within(range: Range?, setting: Int) -> Bool {
+fn is_in(range: Range?, setting: Int) -> Bool {
   range is some(within) and within.from <= setting <= within.to
 }
 
@@ -33,10 +33,10 @@ fn check_ranges(tower: Tower, conditions: Conditions) {
   joints = joints_in(tower)
   states = joints.map(joint => joint.state(conditions))
   (leans, winds) = (lean_tolerance(joints, conditions), wind_tolerance(joints, conditions))
-  expect is_within(leans.closed, conditions.lean) == states.all(state => state == :closed)
-  expect is_within(winds.closed, conditions.wind) == states.all(state => state == :closed)
-  expect is_within(leans.on_stone, conditions.lean) == not states.has(:outside)
-  expect is_within(winds.on_stone, conditions.wind) == not states.has(:outside)
+  expect is_in(leans.closed, conditions.lean) == states.all(state => state == :closed)
+  expect is_in(winds.closed, conditions.wind) == states.all(state => state == :closed)
+  expect is_in(leans.on_stone, conditions.lean) == not states.has(:outside)
+  expect is_in(winds.on_stone, conditions.wind) == not states.has(:outside)
 }
 
 test "a setting is in a range just when the joints say so" (

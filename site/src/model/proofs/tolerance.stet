@@ -1,0 +1,163 @@
+// Proves that neither range has a gap: between two settings that are safe, so is every other.
+part of tolerance
+
+type Slider = lean | wind
+
+spec fn limit_of(slider: Slider) -> Int {
+  if slider == :lean { max_lean } else { max_wind }
+}
+
+spec fn slid(conditions: Conditions, slider: Slider, setting: Int) -> Conditions {
+  require -limit_of(slider) <= setting <= limit_of(slider)
+
+  if slider == :lean {
+    Conditions { ..conditions, lean: setting }
+  } else {
+    Conditions { ..conditions, wind: setting }
+  }
+}
+
+spec fn with_setting(
+  tolerance: Tolerance,
+  setting: Int,
+  joints: [Joint],
+  conditions: Conditions,
+) -> Tolerance {
+  require Int.min_value() <= setting <= Int.max_value()
+
+  Tolerance {
+    closed: if are_closed(joints, conditions) {
+      some(Range { from: tolerance.closed?.from else setting, to: setting })
+    } else {
+      tolerance.closed
+    },
+    on_stone: if are_on_stone(joints, conditions) {
+      some(Range { from: tolerance.on_stone?.from else setting, to: setting })
+    } else {
+      tolerance.on_stone
+    },
+  }
+}
+
+// The tolerance has just the safe settings before `next`.
+spec fn is_right_before(
+  tolerance: Tolerance,
+  joints: [Joint],
+  conditions: Conditions,
+  slider: Slider,
+  next: Int,
+) -> Bool {
+  opaque
+
+  first = -limit_of(slider)
+  first <= next <= limit_of(slider) + 1
+    and (if tolerance.closed is some(range) { first <= range.from <= range.to < next })
+    and (if tolerance.on_stone is some(range) { first <= range.from <= range.to < next })
+    and every setting in first..next {
+      is_right_about(tolerance, setting, joints, slid(conditions, slider, setting))
+    }
+}
+
+proof fn adds_a_setting(
+  tolerance: Tolerance,
+  joints: [Joint],
+  conditions: Conditions,
+  slider: Slider,
+  next: Int,
+) {
+  require is_right_before(tolerance, joints, conditions, slider, next)
+    and -limit_of(slider) <= next <= limit_of(slider)
+
+  spec after = with_setting(tolerance, next, joints, slid(conditions, slider, next))
+  claim is_right_before(after, joints, conditions, slider, next + 1)
+
+  prove every setting in -limit_of(slider)..next {
+    is_right_about(after, setting, joints, slid(conditions, slider, setting))
+  } by {
+    prove is_right_about(tolerance, setting, joints, slid(conditions, slider, setting))
+    if tolerance.closed is some(range) and range.to < setting {
+      prove is_right_about(tolerance, range.to, joints, slid(conditions, slider, range.to))
+      settings_have_no_gap(joints, conditions, slider, range.to, setting, next)
+    }
+
+    if tolerance.on_stone is some(range) and range.to < setting {
+      prove is_right_about(tolerance, range.to, joints, slid(conditions, slider, range.to))
+      settings_have_no_gap(joints, conditions, slider, range.to, setting, next)
+    }
+  }
+}
+
+// Every force under the middle conditions falls between where it does under the other two.
+spec fn is_between(one: Conditions, middle: Conditions, other: Conditions) -> Bool {
+  every bed: Bed {
+    bed.moment(one) <= bed.moment(middle) <= bed.moment(other)
+      or bed.moment(other) <= bed.moment(middle) <= bed.moment(one)
+  }
+}
+
+spec fn has_no_gap(
+  joints: [Joint],
+  one: Conditions,
+  middle: Conditions,
+  other: Conditions,
+) -> Bool {
+  (if are_closed(joints, one) and are_closed(joints, other) { are_closed(joints, middle) })
+    and if are_on_stone(joints, one) and are_on_stone(joints, other) {
+      are_on_stone(joints, middle)
+    }
+}
+
+proof fn between_has_no_gap(
+  joints: [Joint],
+  one: Conditions,
+  middle: Conditions,
+  other: Conditions,
+) {
+  require is_between(one, middle, other)
+  claim has_no_gap(joints, one, middle, other)
+
+  prove every bed: Bed {
+    (if bed.state(one) == :closed and bed.state(other) == :closed { bed.state(middle) == :closed })
+      and if bed.state(one) != :outside and bed.state(other) != :outside {
+        bed.state(middle) != :outside
+      }
+  }
+}
+
+proof fn settings_have_no_gap(
+  joints: [Joint],
+  conditions: Conditions,
+  slider: Slider,
+  first: Int,
+  setting: Int,
+  last: Int,
+) {
+  require -limit_of(slider) <= first <= setting <= last <= limit_of(slider)
+
+  spec (one, middle, other) = (
+    slid(conditions, slider, first),
+    slid(conditions, slider, setting),
+    slid(conditions, slider, last),
+  )
+  claim has_no_gap(joints, one, middle, other)
+
+  if slider == :wind {
+    prove every bed: Bed { bed.moment(one) <= bed.moment(middle) <= bed.moment(other) } by {
+      wind_only_pushes(bed, conditions.lean, first, setting)
+      wind_only_pushes(bed, conditions.lean, setting, last)
+    }
+  } else {
+    leans_are_between(conditions.wind, first, setting, last)
+  }
+
+  between_has_no_gap(joints, one, middle, other)
+}
+
+proof fn leans_are_between(wind: Wind, first: Lean, lean: Lean, last: Lean) {
+  require first <= lean <= last
+  claim is_between(
+    Conditions { lean: first, wind },
+    Conditions { lean, wind },
+    Conditions { lean: last, wind },
+  )
+}
