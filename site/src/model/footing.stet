@@ -2,6 +2,7 @@
 //
 // A route to the ground runs along a course or down to the next one. It never runs up, since mortar
 // can't carry stone that hangs from it, and never through a corner.
+import ./painting { cleared }
 import ./tower { Cell, Course, Spot, Tower, column_count, level_count }
 
 // Both columns, and all between them, are masonry.
@@ -122,5 +123,47 @@ spec fn is_air_or_within(tower: Tower, island: Set<(Int, Int)>, level: Int, colu
     island.has((level, column)) or not tower.courses[level][column].is_masonry()
   } else {
     true
+  }
+}
+
+// Removing what's loose leaves nothing loose, so one press of its button is enough.
+pub proof fn clearing_leaves_it_standing(tower: Tower, spots: [Spot]) {
+  require every spot: Spot { spots.has(spot) == is_loose(tower, spot) }
+  claim is_standing(cleared(tower, spots))
+
+  spec after = cleared(tower, spots)
+  prove every spot: Spot {
+    if is_grounded(tower, spot.level, spot.column) { is_grounded(after, spot.level, spot.column) }
+  } by {
+    routes_are_kept(tower, after, spot)
+  }
+}
+
+proof fn routes_are_kept(tower: Tower, after: Tower, from: Spot) {
+  require every spot: Spot { is_loose(tower, spot) or after.at(spot) == tower.at(spot) }
+  require is_grounded(tower, from.level, from.column)
+  claim is_grounded(after, from.level, from.column)
+  decreases from.level
+
+  spec level = from.level
+  prove every step_down in 0..column_count {
+    if is_unbroken(tower.courses[level], from.column, step_down)
+        and (level == 0 or is_grounded(tower, level - 1, step_down)) {
+      is_unbroken(after.courses[level], from.column, step_down)
+        and (level == 0 or is_grounded(after, level - 1, step_down))
+    }
+  } by {
+    if level > 0 {
+      routes_are_kept(tower, after, Spot { level: level - 1, column: step_down })
+    }
+
+    prove every column in 0..column_count {
+      if from.column <= column <= step_down or step_down <= column <= from.column {
+        after.at(Spot { level, column }).is_masonry()
+      }
+    } by {
+      prove is_unbroken(tower.courses[level], column, step_down)
+      prove not is_loose(tower, Spot { level, column })
+    }
   }
 }

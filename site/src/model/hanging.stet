@@ -12,6 +12,10 @@ pub fn hook_for(tower: Tower, place: Place) -> Spot? {
 
 // Pressing a bell with its own kind takes it down, and with another kind swaps it.
 pub fn toggled(take tower: Tower, hook: Spot, bell: Bell) -> Tower {
+  claim result.at(hook).bell == if (old tower).at(hook).bell == bell { none } else { some(bell) }
+  claim result.at(hook).material == (old tower).at(hook).material
+  claim every spot: Spot { spot == hook or result.at(spot) == (old tower).at(spot) }
+
   edit cell = tower.courses[hook.level][hook.column]
   cell.bell = if cell.bell == bell { none } else { bell }
   tower

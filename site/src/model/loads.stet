@@ -154,3 +154,10 @@ pub fn load_of(course: Course, level: Level) -> Load {
 
   Load { weight, across, up: weight * middle_of(level) }
 }
+
+// The page lists the masonry and the bells above the load at the base, and they add up to it.
+pub proof fn listed_weights_add_up(tower: Tower) {
+  claim if tower.masonry_weight() returns masonry and tower.bell_weight() returns bells {
+    masonry + bells == weight_above(tower, 0)
+  }
+}

@@ -102,6 +102,10 @@ fn patch_at(tower: Tower, start: Place) -> List<Place> {
 }
 
 pub fn cleared(take tower: Tower, spots: [Spot]) -> Tower {
+  claim every spot: Spot {
+    result.at(spot) == if spots.has(spot) { Cell {} } else { (old tower).at(spot) }
+  }
+
   for spot in spots { tower.courses[spot.level][spot.column] = Cell {} }
   tower
 }
