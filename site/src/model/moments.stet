@@ -3,7 +3,8 @@
 import ./bed { Bed }
 import ./conditions { Conditions, Lean, Wind, push_of }
 import ./loads { is_load_above, moment_across, moment_up, weight_above, weight_of_course }
-import ./tower { Tower, level_count }
+import ./pieces { total_in, weight_in }
+import ./tower { Spot, Tower, level_count }
 
 // How far the middle of one course is above the joint under another.
 spec fn height_over(level: Int, above: Int) -> Int { (above - level) * 500 + 250 }
@@ -26,6 +27,39 @@ pub proof fn moment_totals_each_course(tower: Tower, bed: Bed, conditions: Condi
 
   weights_add_up(tower, bed.level, level_count, conditions.lean)
   heights_add_up(bed.courses)
+}
+
+// The moment of one cell and its bell, which the lean has carried sideways.
+spec fn cell_moment(tower: Tower, level: Int, spot: Spot, lean: Int) -> Int {
+  weight_in(tower, spot)
+    * (1000 * (spot.column * 500 + 250) + lean * height_over(level, spot.level))
+}
+
+// So too for a separate piece, which takes the full wind on each of its own courses.
+pub proof fn moment_totals_each_cell(
+  tower: Tower,
+  cells: [Spot],
+  bed: Bed,
+  conditions: Conditions,
+) {
+  require bed.load.total() == total_in(tower, cells)
+
+  spec of_weights = cells.sum(spot => cell_moment(tower, bed.level, spot, conditions.lean))
+  spec wind_heights = range_list(0, bed.courses).sum(above => height_over(0, above))
+  claim bed.moment(conditions) == of_weights + 1000 * push_of(conditions.wind) * wind_heights
+
+  cells_add_up(tower, bed.level, cells, conditions.lean)
+  heights_add_up(bed.courses)
+}
+
+proof fn cells_add_up(tower: Tower, level: Int, cells: [Spot], lean: Int) {
+  spec total = total_in(tower, cells)
+  claim cells.sum(spot => cell_moment(tower, level, spot, lean))
+    == 1000 * total.across + lean * (total.up - total.weight * level * 500)
+
+  decreases cells.size
+
+  if cells.size > 0 { cells_add_up(tower, level, cells[..cells.size - 1], lean) }
 }
 
 proof fn weights_add_up(tower: Tower, level: Int, top: Int, lean: Int) {
