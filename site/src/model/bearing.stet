@@ -105,18 +105,9 @@ pub fn Bearing.on(contacts: Contacts) -> Bearing? {
   (left_moment, left_force) = section.wedge_from((last + 1) * cell_size)
   (right_moment, right_force) = section.wedge_from(first * cell_size)
   (core_left, core_right) = (left_moment.ceil_div(left_force), right_moment.floor_div(right_force))
-  prove left_moment == 12 * (last * 500 + 500) * section.moment - section.second_moment
-  prove left_force == 12 * ((last * 500 + 500) * section.area - section.moment)
   prove core_left == (12 * (last * 500 + 500) * section.moment - section.second_moment).ceil_div(
     12 * ((last * 500 + 500) * section.area - section.moment)
   )
-  prove every force_at: Int {
-    (squeeze(contacts, force_at, last * 500 + 500) >= 0) == (core_left <= force_at)
-  }
-
-  prove every force_at: Int {
-    (squeeze(contacts, force_at, first * 500) >= 0) == (force_at <= core_right)
-  }
 
   Bearing { contacts, first, last, centre: section.moment / section.area, core_left, core_right }
 }

@@ -162,7 +162,6 @@ proof fn routes_are_kept(tower: Tower, after: Tower, from: Spot) {
         after.at(Spot { level, column }).is_masonry()
       }
     } by {
-      prove is_unbroken(tower.courses[level], column, step_down)
       prove not is_loose(tower, Spot { level, column })
     }
   }

@@ -85,13 +85,6 @@ pub proof fn course_is_in_range(course: Course, level: Level) {
   }
 
   sum_bounds(course, cell => cell.material.weight, 0, 1000)
-  sum_bounds(course, cell => cell.bell?.weight else 0, 0, 6000)
-  sum_bounds(
-    range_list(0, column_count),
-    column => weight_at(course, column) * (column * 500 + 250),
-    0,
-    7000 * reach_limit,
-  )
 }
 
 pub proof fn tower_is_in_range(tower: Tower, level: Int) {

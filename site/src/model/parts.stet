@@ -162,10 +162,11 @@ fn runs_in(course: Course) -> List<Course> {
     }
 
     if not cell.is_masonry() { continue }
+    spec before = runs
     if column == 0 or not course[column - 1].is_masonry() { runs.push(nothing) }
-    spec before = runs[runs.size - 1]
+    spec started = runs
     runs[runs.size - 1][column] = cell
-    proof adds_a_cell(before, runs[runs.size - 1], column)
+    proof last_run_grows(course, before, started, runs, column)
   }
 
   runs

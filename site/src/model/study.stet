@@ -80,14 +80,6 @@ fn carry_over(edit repair: Tower, was: Tower, now: Tower) {
   }
 
   for level in 0..level_count {
-    invariant every spot: Spot {
-      if spot.level < level {
-        is_carried_over(was.at(spot), now.at(spot), (old repair).at(spot), repair.at(spot))
-      } else {
-        repair.at(spot) == (old repair).at(spot)
-      }
-    }
-
     for column in 0..column_count {
       invariant every spot: Spot {
         if comes_before(spot, level, column) {

@@ -157,9 +157,8 @@ fn parts_on_each_joint(tower: Tower) -> List<List<Bed>> {
   var beds = List.filled(level_count, List<Bed>())
   var parts = List<Part>()
   for level in reverse 0..level_count {
-    invariant beds.size == level_count and are_parts_of(tower, level, parts)
-    invariant are_separate(tower, level, parts)
-    invariant every done in level..level_count { are_beds_of(tower, done, beds[done]) }
+    // The parts are the separate pieces of all the courses done so far.
+    invariant are_parts_of(tower, level, parts) and are_separate(tower, level, parts)
 
     parts = extended_down(parts, tower, level)
     beds[level] = beds_for(parts, tower, level)
@@ -187,11 +186,6 @@ fn bed_for(part: Part, tower: Tower, level: Level) -> Bed {
     and stands_apart(tower, level, part.cells)
     and part.load.total().is_in_range()
   claim is_bed_for(tower, level, part, result)
-
-  prove every column in 0..column_count {
-    spot = Spot { level, column }
-    part.foot[column] == if part.cells.has(spot) { tower.at(spot) } else { Cell {} }
-  }
 
   proof part_bears(tower, level, part)
   part.bed_on(course_under(tower, level), level) else panic("the part is loose")

@@ -48,6 +48,7 @@ pub fn lean_tolerance(joints: [Joint], conditions: Conditions) -> Tolerance {
 
   var tolerance = Tolerance { closed: none, on_stone: none }
   for lean in -max_lean..max_lean + 1 {
+    // The ranges have just the safe leans among those tried so far.
     invariant is_right_before(tolerance, joints, conditions, :lean, lean)
 
     proof adds_a_setting(tolerance, joints, conditions, :lean, lean)
@@ -65,6 +66,7 @@ pub fn wind_tolerance(joints: [Joint], conditions: Conditions) -> Tolerance {
 
   var tolerance = Tolerance { closed: none, on_stone: none }
   for wind in -max_wind..max_wind + 1 {
+    // The ranges have just the safe winds among those tried so far.
     invariant is_right_before(tolerance, joints, conditions, :wind, wind)
 
     proof adds_a_setting(tolerance, joints, conditions, :wind, wind)

@@ -65,10 +65,6 @@ pub fn Tower.spots_where(self, is_wanted: fn(Cell) -> Bool) -> List<Spot> {
 
   var spots = List<Spot>()
   for level, course in @courses {
-    invariant every spot: Spot {
-      spots.has(spot) == (spot.level < level and is_wanted(@at(spot)))
-    }
-
     for column, cell in course {
       invariant every spot: Spot {
         spots.has(spot) == (comes_before(spot, level, column) and is_wanted(@at(spot)))

@@ -101,6 +101,4 @@ proof fn each_cell_counts(
   } by {
     prove range_list(0, column_count)[spot.column] == spot.column
   }
-
-  prove range_list(0, level_count)[spot.level] == spot.level
 }

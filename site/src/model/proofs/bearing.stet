@@ -43,13 +43,6 @@ spec fn squeeze_to(contacts: Contacts, end: Int, force_at: Int, place: Int) -> I
     + 12 * force_at * place * area_to(contacts, end)
 }
 
-proof fn squeeze_grows(contacts: Contacts, end: Int, force_at: Int, place: Int) {
-  require 0 < end <= column_count
-  claim squeeze_to(contacts, end, force_at, place)
-    == squeeze_to(contacts, end - 1, force_at, place)
-      + squeeze_term(contacts, end - 1, force_at, place)
-}
-
 proof fn squeeze_adds_up(contacts: Contacts, end: Int, force_at: Int, place: Int) {
   require 0 <= end <= column_count
   claim range_list(0, end).sum(column => squeeze_term(contacts, column, force_at, place))
@@ -79,7 +72,6 @@ proof fn contacts_are_within(contacts: Contacts, end: Int, first: Int, last: Int
 
   if end > 0 {
     contacts_are_within(contacts, end - 1, first, last)
-    squeeze_grows(contacts, end, first * 500, last * 500 + 500)
     if contacts[end - 1] != :opening {
       prove (end * 500 - 250 - first * 500) * (last * 500 + 500 - (end * 500 - 250)) >= 62_500
     }
@@ -127,8 +119,6 @@ proof fn wedges_bound_the_core(contacts: Contacts, section: Section, first: Int,
   contacts_are_spread(contacts, column_count, last, moment / area)
   core_has_width(section, left, right, moment / area)
   rounds_inwards(left_moment, left_force, left)
-  rounds_inwards(left_moment, left_force, moment / area - 1)
-  rounds_inwards(right_moment, right_force, moment / area + 1)
   rounds_inwards(right_moment, right_force, right)
 }
 
@@ -150,10 +140,7 @@ proof fn core_has_width(section: Section, left: Int, right: Int, centre: Int) {
   claim 12 * right * moment - second_moment <= (centre - 1) * 12 * (right * area - moment)
   claim (centre + 1) * 12 * (moment - left * area) <= second_moment - 12 * left * moment
 
-  spec over = moment - centre * area
-  prove (right - centre) * over <= (right - centre) * area
   prove spread >= 24 * (right - centre) * area by { cases arm <= 10_000 }
-  prove (centre - left) * over >= 0 and (centre - left) * area <= 14_000 * area
 }
 
 // A solid wall of one material has the middle third as its core, rounded inwards.
@@ -201,7 +188,6 @@ proof fn wall_squeeze(
     == scale * (3 * force_at - 2 * left - right)
   prove squeeze_to(contacts, column_count, force_at, left)
     == scale * (left + 2 * right - 3 * force_at)
-  prove scale > 0
   keeps_sign(scale, 3 * force_at - 2 * left - right)
   keeps_sign(scale, left + 2 * right - 3 * force_at)
 }

@@ -38,6 +38,40 @@ proof fn totals_divide(parts: [Part], upper: Part) {
   }
 }
 
+// `started` is `before` with a new run if one was needed, and its last run then gains a cell.
+proof fn last_run_grows(
+  course: Course,
+  before: [Course],
+  started: [Course],
+  after: [Course],
+  column: Column,
+) {
+  require are_runs_of(course, before, column) and course[column].is_masonry()
+  require started.size > 0 and (started == before or started == before + [nothing])
+
+  spec last = started.size - 1
+
+  require started[last][column] == Cell {} and after.size == started.size
+  require after[last] == started[last].with_item_at(column, course[column])
+    and after == started.with_item_at(last, after[last])
+
+  claim are_runs_of(course, after, column + 1)
+
+  prove weight_of_course(nothing) == 0 and moment_across(nothing) == 0
+  adds_a_cell(started[last], after[last], column)
+  prove started.sum(run => moment_across(run)) == before.sum(run => moment_across(run))
+  sum_with(started, last, after[last], run => moment_across(run))
+  prove weight_at(after[last], column) == weight_at(course, column)
+  prove after.sum(run => moment_across(run))
+    == before.sum(run => moment_across(run)) + weight_at(course, column) * (column * 500 + 250)
+  prove is_run_of(course, after[last])
+  prove every at in 0..column_count {
+    runs_at(after, at) == runs_at(before, at) + Int(at == column)
+  } by {
+    prove runs_at(started, at) == runs_at(before, at)
+  }
+}
+
 proof fn adds_a_cell(before: Course, after: Course, column: Int) {
   require 0 <= column < column_count and before[column] == Cell {}
   require after == before.with_item_at(column, after[column])
@@ -250,14 +284,6 @@ pub proof fn cells_have_weight(tower: Tower, level: Int, part: Part) {
   require is_true_to(tower, level, part)
   claim part.load.weight > 0 and part.load.across >= 0 and part.load.up >= 0
   claim 0 < part.courses <= level_count - level
-
-  prove part.cells.size > 0
-
-  sum_bounds(part.cells, spot => weight_in(tower, spot), 1, 7000)
-  prove every spot in part.cells {
-    weight_in(tower, spot) * (spot.column * 500 + 250) >= 0
-      and weight_in(tower, spot) * (spot.level * 500 + 250) >= 0
-  }
 }
 
 spec fn have_weight(parts: [Part]) -> Bool {
@@ -313,7 +339,6 @@ proof fn joining_stays_in_range(upper: Part, parts: [Part], end: Int) {
   require can_join(upper, parts) and 0 <= end <= parts.size
   claim total_of(under(upper, parts[..end])).is_in_range()
 
-  prefix_is_less(parts, end)
   under_is_less(upper, parts[..end])
 }
 

@@ -40,13 +40,6 @@ proof fn neighbours_hold_together(these: [Spot], those: [Spot]) {
   }
 
   claim holds_together(these + those)
-
-  prove every group: Set<Spot> {
-    if parts_no_neighbours(group, these + those) { has_all_or_none(group, these + those) }
-  } by {
-    prove parts_no_neighbours(group, these) and parts_no_neighbours(group, those)
-    prove has_all_or_none(group, these) and has_all_or_none(group, those)
-  }
 }
 
 proof fn run_holds_together(course: Course, run: Course, level: Level, end: Int) {
@@ -57,10 +50,8 @@ proof fn run_holds_together(course: Course, run: Course, level: Level, end: Int)
   if end > 0 {
     run_holds_together(course, run, level, end - 1)
     spec (before, spot) = (cells_of(run, level, end - 1), Spot { level, column: end - 1 })
-    prove holds_together([spot])
     if before.size > 0 and run[end - 1].is_masonry() {
       prove before.count_of(before[0]) > 0
-      prove before.count_of(Spot { level, column: end - 2 }) > 0
       neighbours_hold_together(before, [spot])
     }
   }
@@ -100,7 +91,6 @@ proof fn resting_is_touching(tower: Tower, level: Level, upper: Part, lower: Par
     any own in lower.cells { own.level == level and share_a_side(over, own) }
   }
 
-  prove level + 1 < level_count
   prove every column in 0..column_count {
     upper.foot[column].is_masonry() == upper.cells.has(Spot { level: level + 1, column })
       and lower.foot[column].is_masonry() == lower.cells.has(Spot { level, column })
@@ -122,7 +112,6 @@ proof fn lowers_hold_together(tower: Tower, level: Level, upper: Part, lowers: [
     lowers_hold_together(tower, level, upper, rest)
     resting_is_touching(tower, level, upper, last)
     neighbours_hold_together(before, last.cells)
-    prove upper.cells + lowers.flat_map(lower => lower.cells) == before + last.cells
   }
 }
 
@@ -219,8 +208,4 @@ proof fn joined_stands_apart(
 proof fn end_up_separate(tower: Tower, level: Level, parts: [Part], above: [Part]) {
   require are_parts_of(tower, level + 1, above) and are_separate_so_far(tower, level, parts, above)
   claim are_separate(tower, level, parts)
-
-  prove every part in parts { stands_apart(tower, level, part.cells) } by {
-    prove stands_apart_so_far(tower, level, part.cells, above)
-  }
 }

@@ -95,10 +95,8 @@ proof fn route_crosses_the_joint(tower: Tower, level: Level, cells: [Spot], from
     }
   } by {
     run_stays_within(tower, level, cells, from, step_down)
-    if from.level > 0 { prove tower.courses[from.level - 1][step_down].is_masonry() }
     if from.level > level {
       spec next = Spot { level: from.level - 1, column: step_down }
-      prove cells.has(next)
       route_crosses_the_joint(tower, level, cells, next)
     }
   }
@@ -124,11 +122,7 @@ proof fn part_bears(tower: Tower, level: Level, part: Part) {
 
   claim part.load.weight > 0 and 0 < part.courses <= level_count
 
-  prove part.cells.size > 0
-  prove not is_loose(tower, part.cells[0])
-
   route_crosses_the_joint(tower, level, part.cells, part.cells[0])
-  cells_have_weight(tower, level, part)
 }
 
 proof fn joint_bears(tower: Tower, level: Level, height: Int, beds: [Bed]) {
@@ -140,8 +134,6 @@ proof fn joint_bears(tower: Tower, level: Level, height: Int, beds: [Bed]) {
 
   tower_is_in_range(tower, level)
   course_is_in_range(tower.courses[height - 1], height - 1)
-  prove weight_of_course(tower.courses[height - 1]) > 0
 
-  prove beds.size > 0
   prove beds_at(beds, beds[0].bearing.first) > 0
 }

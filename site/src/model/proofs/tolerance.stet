@@ -74,14 +74,11 @@ proof fn adds_a_setting(
   prove every setting in -limit_of(slider)..next {
     is_right_about(after, setting, joints, slid(conditions, slider, setting))
   } by {
-    prove is_right_about(tolerance, setting, joints, slid(conditions, slider, setting))
     if tolerance.closed is some(range) and range.to < setting {
-      prove is_right_about(tolerance, range.to, joints, slid(conditions, slider, range.to))
       settings_have_no_gap(joints, conditions, slider, range.to, setting, next)
     }
 
     if tolerance.on_stone is some(range) and range.to < setting {
-      prove is_right_about(tolerance, range.to, joints, slid(conditions, slider, range.to))
       settings_have_no_gap(joints, conditions, slider, range.to, setting, next)
     }
   }
