@@ -1,6 +1,8 @@
 // Totals the weight above each joint.
 import ./tower { Cell, Course, Level, Tower, cell_size, column_count, level_count }
 
+part proofs/loads
+
 // A weight, with its moments about the left edge of the grid and about the ground. Those place its
 // centre of gravity in a tower that stands upright.
 pub data Load { weight: Int = 0, across: Int = 0, up: Int = 0 }
@@ -73,36 +75,6 @@ pub spec fn Total.is_in_range(self) -> Bool {
 
 pub spec fn Total.is_part_of(self, all: Total) -> Bool {
   0 <= @weight <= all.weight and 0 <= @across <= all.across and 0 <= @up <= all.up
-}
-
-pub proof fn course_is_in_range(course: Course, level: Level) {
-  spec total = course_total(course, level)
-  claim 0 <= total.weight <= 200_000
-    and 0 <= total.across <= 200_000 * reach_limit
-    and 0 <= total.up <= 200_000 * reach_limit
-  claim every cell in course {
-    if cell.is_masonry() { total.weight > 0 }
-  }
-
-  sum_bounds(course, cell => cell.material.weight, 0, 1000)
-}
-
-pub proof fn tower_is_in_range(tower: Tower, level: Int) {
-  require 0 <= level <= level_count
-
-  spec (total, limit) = (total_above(tower, level), 200_000 * (level_count - level))
-  claim 0 <= total.weight <= limit
-    and 0 <= total.across <= limit * reach_limit
-    and 0 <= total.up <= limit * reach_limit
-  claim every above in level..level_count { weight_of_course(tower.courses[above]) <= total.weight }
-
-  decreases level_count - level
-
-  if level < level_count {
-    tower_is_in_range(tower, level + 1)
-    course_is_in_range(tower.courses[level], level)
-    prove total == total_above(tower, level + 1).plus(course_total(tower.courses[level], level))
-  }
 }
 
 pub spec fn is_load_above(tower: Tower, level: Int, load: Load) -> Bool {

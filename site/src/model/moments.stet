@@ -1,5 +1,5 @@
 // Proves that the moment on a bed, which is worked out from running totals, is what a sum over the
-// courses above it gives. Nothing here runs.
+// courses or the cells above it gives. Nothing here runs.
 import ./bed { Bed }
 import ./conditions { Conditions, Lean, Wind, push_of }
 import ./loads { is_load_above, moment_across, moment_up, weight_above, weight_of_course }

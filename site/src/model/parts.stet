@@ -6,19 +6,21 @@ import ./bearing { Bearing, contacts_between }
 import ./bed { Bed }
 import ./footing { is_loose, is_standing }
 import ./loads {
-  Load, Total, course_is_in_range, tower_is_in_range, course_total, load_of, moment_across,
-  total_above, weight_at, weight_of_course,
+  Load, Total, course_is_in_range, course_total, load_of, moment_across, total_above,
+  tower_is_in_range, weight_at, weight_of_course,
 }
 import ./pieces {
-  has_all_or_none, holds_together, parts_no_neighbours, share_a_side, stands_apart, is_masonry_from,
-  rises_to, total_in, weight_in,
+  has_all_or_none, holds_together, is_masonry_from, parts_no_neighbours, rises_to, share_a_side,
+  stands_apart, total_in, weight_in,
 }
 import ./tower { Cell, Column, Course, Level, Spot, Tower, column_count, level_count }
 
+part proofs/limits
 part proofs/parts
 part proofs/separation
 
 // Masonry that's all joined together. `foot` is its lowest course, without the other parts' cells.
+// `cells` is only there for the claims, and is never worked out.
 pub data Part { foot: Course, courses: Int, load: Load, cells: ProofOnly<List<Spot>> }
 
 // The part's figures are those of its cells.

@@ -3,17 +3,17 @@
 import ./bearing { Bearing, contact_at, contacts_between, ground }
 import ./bed { Bed, State, falls_between }
 import ./conditions { Conditions }
-import ./footing { is_grounded, is_unbroken, is_loose, is_standing, loose_spots }
+import ./footing { is_grounded, is_loose, is_standing, is_unbroken, loose_spots }
 import ./loads {
-  Total, is_load_above, loads_above, total_above, tower_is_in_range, course_is_in_range,
-  weight_of_course, weight_above,
+  Total, course_is_in_range, is_load_above, loads_above, total_above, tower_is_in_range,
+  weight_above, weight_of_course,
 }
 import ./parts {
-  Part, are_parts_of, are_separate, extended_down, is_true_to, parts_are_in_range,
-  cells_have_weight, listings, total_of,
+  Part, are_parts_of, are_separate, extended_down, is_true_to, listings, parts_are_in_range,
+  total_of,
 }
 import ./pieces { Piece, is_bed_of_piece, is_under_a_piece, stands_apart }
-import ./tower { Cell, Column, Course, Level, Spot, Tower, column_count, level_count }
+import ./tower { Column, Course, Level, Spot, Tower, column_count, level_count }
 
 part proofs/survey
 
@@ -102,7 +102,8 @@ pub fn survey(tower: Tower) -> Survey {
     }
   }
 
-  // Each of a joint's parts has the load and the bearing of one piece.
+  // Each of a joint's parts has the load and the bearing of one whole piece. Since every contact is
+  // under just one part, no piece is left out or listed twice.
   claim if result is :standing(joints) {
     every joint in joints {
       every part in joint.parts { is_under_a_piece(tower, joint.whole.level, part) }

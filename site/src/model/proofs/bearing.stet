@@ -35,6 +35,7 @@ spec fn second_moment_to(contacts: Contacts, end: Int) -> Int {
     + contacts[end - 1].stiffness * (12 * middle * middle + 250_000)
 }
 
+// The squeeze, worked out from the section of the columns before `end`.
 spec fn squeeze_to(contacts: Contacts, end: Int, force_at: Int, place: Int) -> Int {
   require 0 <= end <= column_count
 
@@ -128,6 +129,7 @@ proof fn rounds_inwards(moment: Int, force: Int, place: Int) {
   claim (place <= moment.floor_div(force)) == (place * force <= moment)
 }
 
+// A force a millimetre to either side of the centre still leaves the joint shut.
 proof fn core_has_width(section: Section, left: Int, right: Int, centre: Int) {
   spec (area, moment, second_moment) = (section.area, section.moment, section.second_moment)
   spec arm = right - 250 - centre

@@ -1,6 +1,7 @@
 // The steps by which parts.stet is proved to lose nothing.
 part of parts
 
+// The parts that an upper one rests on, and then those that it doesn't.
 spec fn under(upper: Part, parts: [Part]) -> [Part] { parts.filter(part => rests_on(upper, part)) }
 
 spec fn beside(upper: Part, parts: [Part]) -> [Part] {
@@ -87,6 +88,7 @@ proof fn adds_a_cell(before: Course, after: Course, column: Int) {
   )
 }
 
+// The run has some of the course's masonry, and nothing else.
 spec fn is_run_of(course: Course, run: Course) -> Bool {
   (any column in 0..column_count { run[column].is_masonry() }) and every column in 0..column_count {
     run[column] == if run[column].is_masonry() { course[column] } else { Cell {} }
@@ -197,6 +199,7 @@ proof fn runs_are_weighed(runs: [Course], parts: [Part], level: Level) {
   }
 }
 
+// The part has the cells and the loads of an upper one and of those under it.
 spec fn is_joined(joined: Part, upper: Part, lowers: [Part]) -> Bool {
   joined.load.total() == upper.load.total().plus(total_of(lowers))
     and joined.cells == upper.cells + lowers.flat_map(lower => lower.cells)
@@ -278,71 +281,4 @@ proof fn takes_on_another(
 proof fn have_taken_on_all(tower: Tower, level: Level, parts: [Part], above: [Part]) {
   require are_parts_of(tower, level + 1, above) and have_taken_on(tower, level, parts, above)
   claim are_parts_of(tower, level, parts)
-}
-
-pub proof fn cells_have_weight(tower: Tower, level: Int, part: Part) {
-  require is_true_to(tower, level, part)
-  claim part.load.weight > 0 and part.load.across >= 0 and part.load.up >= 0
-  claim 0 < part.courses <= level_count - level
-}
-
-spec fn have_weight(parts: [Part]) -> Bool {
-  every part in parts {
-    part.load.weight >= 0 and part.load.across >= 0 and part.load.up >= 0
-  }
-}
-
-pub proof fn parts_are_in_range(tower: Tower, level: Int, parts: [Part]) {
-  require are_parts_of(tower, level, parts)
-  claim every part in parts { part.load.total().is_in_range() }
-
-  tower_is_in_range(tower, level)
-  prove every part in parts {
-    part.load.weight >= 0 and part.load.across >= 0 and part.load.up >= 0
-  } by {
-    cells_have_weight(tower, level, part)
-  }
-}
-
-spec fn can_join(upper: Part, parts: [Part]) -> Bool {
-  0 < upper.courses <= level_count
-    and upper.load.total().is_in_range()
-    and have_weight(parts)
-    and total_of(parts).is_in_range()
-}
-
-proof fn has_room_for_another(tower: Tower, level: Level, parts: [Part], above: [Part], done: Int) {
-  require 0 <= done < above.size
-    and are_parts_of(tower, level + 1, above)
-    and have_taken_on(tower, level, parts, above[..done])
-  claim can_join(above[done], parts)
-
-  parts_are_in_range(tower, level + 1, above)
-  cells_have_weight(tower, level + 1, above[done])
-  prove every part in parts {
-    part.load.weight >= 0 and part.load.across >= 0 and part.load.up >= 0
-  } by {
-    cells_have_weight(tower, level, part)
-  }
-
-  tower_is_in_range(tower, level + 1)
-  course_is_in_range(tower.courses[level], level)
-  prefix_is_less(above, done)
-}
-
-proof fn prefix_is_less(parts: [Part], end: Int) {
-  require have_weight(parts) and 0 <= end <= parts.size
-  claim total_of(parts[..end]).is_part_of(total_of(parts))
-}
-
-proof fn joining_stays_in_range(upper: Part, parts: [Part], end: Int) {
-  require can_join(upper, parts) and 0 <= end <= parts.size
-  claim total_of(under(upper, parts[..end])).is_in_range()
-
-  under_is_less(upper, parts[..end])
-}
-
-proof fn under_is_less(upper: Part, parts: [Part]) {
-  require have_weight(parts)
-  claim total_of(under(upper, parts)).is_part_of(total_of(parts))
 }
