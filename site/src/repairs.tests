@@ -7,6 +7,7 @@ import ./steps { open_tower, pier, point_at_cell, press_cell, verdict, weights }
 with test_tabs
 
 fn names(tab: BrowserTab) -> List<Text> { tab.texts(role(:tab)) }
+fn work(tab: BrowserTab) -> Text? { tab.texts(css(".design:nth-child(2) dd")).last() }
 
 test "each tab shows its own design" {
   tab = open_tab("/")
@@ -121,4 +122,19 @@ test "a repair is drawn with its own masonry, and its changes are outlined" {
   expect tab.attribute(css("#drawing .changed"), "d") == cell
   expect tab.attribute(css(".design:nth-child(2) .rubble"), "d") == cell
   expect tab.attribute(css(".design:nth-child(1) .rubble"), "d") == ""
+}
+
+test "a repair's work follows a correction to the tower as found" {
+  tab = open_tower(["~~~"])
+  tab.click("New repair")
+  tab.click("Sound stone")
+  for column in 0..4 { press_cell(tab, 0, column) }
+  expect work(tab) == "0.25 m³ built, 0.75 m³ replaced"
+
+  // One of those cells turns out to be sound already, and another to be missing.
+  tab.click(role(:tab, "As found"))
+  press_cell(tab, 0, 0)
+  tab.click("Opening")
+  press_cell(tab, 0, 2)
+  expect work(tab) == "0.50 m³ built, 0.25 m³ replaced"
 }

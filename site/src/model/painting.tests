@@ -20,6 +20,16 @@ test "a stroke that rises from the ground holds together" (
   expect tower.at(Spot { level, column: end }).is_masonry()
 }
 
+test "a stroke that comes down to the ground holds together too" (
+  level: Level,
+  start: Column,
+  end: Column,
+) {
+  tower = stroke(:pen, [(level, start), (0, end)]).applied_to(Tower.empty())
+  expect loose_spots(tower) == []
+  expect tower.spots_where(cell => cell.is_masonry()).size == level + (end - start).abs() + 1
+}
+
 test "paint that falls off the grid is left out" {
   expect stroke(:brush, [(0, 0)]).applied_to(Tower.empty()) == pictured(["##", "##"])
   expect stroke(:pen, [(0, -3), (5, -3)]).applied_to(Tower.empty()) == Tower.empty()
