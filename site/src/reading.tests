@@ -181,3 +181,16 @@ test "the inspector gives the core's end on the side that the force is on" {
   expect tab.texts(css(".inspector dd small"))[2] == "core ends at 0.14 m"
   expect tab.texts(css(".inspector .tag")) == ["Starts to open"]
 }
+
+test "a combined force outside the stone is marked, though each piece is closed by itself" {
+  // The lean moves every force 1,440 mm left. The wind brings each post's own back by 1,360, but
+  // the combined force by only half that, which leaves it 10 mm outside the 1.5 m that they span.
+  tab = open_tower(List<Str>.filled(48, "#.#"), Conditions { lean: -120, wind: 147 })
+  expect verdict(tab) == "It would tip over"
+  expect tab.count(css("#drawing .flag")) == 1
+  expect attribute(tab, "#drawing .flag.outside", "d") == "M0.0,0.0H30.0"
+  expect inspected(tab) == ["Joint at the base", "Force outside the stone"]
+  expect figures(tab)
+    == ["57.60 t", "1.50 m", "0.76 m left", "0.00 m", "1.44 m left", "0.68 m right"]
+  expect tab.has_text(css(".inspector .note"), "These figures are for them together.")
+}
