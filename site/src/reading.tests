@@ -2,7 +2,11 @@
 import test_tabs { BrowserTab, css }
 import ./app
 import ./model/conditions { Conditions }
-import ./steps { open_tower, pier, press_cell, verdict }
+import ./model/sketches { Sketch }
+import ./model/study { Study }
+import ./model/survey { survey }
+import ./model/tower { Tower, pictured }
+import ./steps { open_study, open_tower, pier, press_cell, verdict }
 
 with test_tabs
 
@@ -193,4 +197,24 @@ test "a combined force outside the stone is marked, though each piece is closed 
   expect figures(tab)
     == ["57.60 t", "1.50 m", "0.76 m left", "0.00 m", "1.44 m left", "0.68 m right"]
   expect tab.has_text(css(".inspector .note"), "These figures are for them together.")
+}
+
+// The drawing has a red mark on just the joints that are flagged.
+fn check_red_marks(tower: Tower, conditions: Conditions) {
+  joints = survey(tower).joints() else return
+  tab = open_study(Study.of(tower, conditions))
+  for level, joint in joints {
+    marks = tab.count(css("#drawing .flag.outside[d*=',{-10 * level}.0H']"))
+    expect (marks > 0) == (joint.state(conditions) == :outside)
+  }
+}
+
+test "every flagged joint is marked in red" (sketch: Sketch, conditions: Conditions) {
+  set_time_limit(120s)
+  check_red_marks(sketch.tower(), conditions)
+}
+
+test "every flagged joint is marked where the wind holds separate posts up against their lean" {
+  posts = pictured(List<Str>.filled(48, each("#.#", "o.o", "~.~")))
+  check_red_marks(posts, Conditions { lean: -120, wind: each(116, 124, 147) })
 }

@@ -107,6 +107,8 @@ fn PartReading.severity(self) -> (Int, F64) {
 pub fn Reading.level(self) -> Level { @joint.level() }
 
 pub fn Reading.worst_part(self) -> read PartReading {
+  // The figures that are shown for a joint always account for what's said of it.
+  claim result.trouble() == @trouble()
   claim any part in @parts { identical(part, result) }
   claim every part in @parts { Int(part.trouble()) <= Int(result.trouble()) }
 
