@@ -34,6 +34,9 @@ pub view FlaggedJoints(findings: Findings) {
       <path class="crush" d="M{point(middle, y_of(part.bed.level))}m-3,-3l6,6m0,-6l-6,6"/>
     }
   }
+  for reading in findings.readings key reading.level() {
+    if reading.together is some(whole) { <path class="flag outside" d={gaps_in(whole)}/> }
+  }
 }
 
 fn gaps_in(part: PartReading) -> Text {

@@ -31,9 +31,20 @@ pub type Reading {
   pub readonly state: State,
   pub readonly force_at: F64,
   pub readonly parts: List<PartReading>,
+
+  // The pieces taken as one, if the combined force is outside the stone and none of their own is.
+  // That can happen since each takes the full wind, while the combined force has it only once.
+  pub readonly together: PartReading?,
 }
   claim @parts.size == @joint.parts.size
     and every at, part in @parts { part.bed == @joint.parts[at] }
+  claim if @together is some(whole) { whole.bed == @joint.whole and whole.state == :outside }
+
+  // Whatever is wrong with the joint is wrong with something that can be drawn.
+  claim (@state == :outside)
+    == (@together is not none or any part in @parts { part.state == :outside })
+  claim (@state == :closed)
+    == (@together is none and every part in @parts { part.state == :closed })
 
 // There's a reading for each level, from the ground up.
 pub type Findings { pub readonly conditions: Conditions, pub readonly readings: List<Reading> }
@@ -56,12 +67,11 @@ pub fn findings_for(joints: [Joint], conditions: Conditions) -> Findings {
 fn read_joint(joint: Joint, conditions: Conditions) -> Reading {
   claim result.joint == joint and is_read_under(conditions, result)
 
-  Reading {
-    joint,
-    state: joint.state(conditions),
-    force_at: joint.whole.force_at(conditions),
-    parts: joint.parts.map(bed => read_part(bed, conditions)),
-  }
+  state = joint.state(conditions)
+  parts = joint.parts.map(bed => read_part(bed, conditions))
+  tips_only_as_one = state == :outside and parts.all(part => part.state != :outside)
+  together = if tips_only_as_one { some(read_part(joint.whole, conditions)) } else { none }
+  Reading { joint, state, force_at: joint.whole.force_at(conditions), parts, together }
 }
 
 fn read_part(bed: Bed, conditions: Conditions) -> PartReading {
@@ -109,14 +119,21 @@ pub fn Reading.level(self) -> Level { @joint.level() }
 pub fn Reading.worst_part(self) -> read PartReading {
   // The figures that are shown for a joint always account for what's said of it.
   claim result.trouble() == @trouble()
-  claim any part in @parts { identical(part, result) }
+  claim if @together is some(whole) {
+    identical(whole, result)
+  } else {
+    any part in @parts { identical(part, result) }
+  }
+
   claim every part in @parts { Int(part.trouble()) <= Int(result.trouble()) }
 
+  if @together is some(whole) { return whole }
   @parts.max_by(part => part.severity()) else panic("a joint has a part")
 }
 
 pub fn Reading.core_used(self) -> F64 {
-  @parts.map(part => part.core_used).max() else panic("a joint has a part")
+  highest = @parts.map(part => part.core_used).max() else panic("a joint has a part")
+  max(highest, @together?.core_used else 0.0)
 }
 
 // There's none if the force is outside the stone.

@@ -44,7 +44,12 @@ pub view Inspector(findings: Findings) {
     if reading.parts.size > 1 {
       <p class="note">
         "{reading.parts.size} separate pieces stand on this joint, and weigh "
-        "{tonnes(reading.joint.whole.load.weight)} in all. These figures are for the worst."
+        "{tonnes(reading.joint.whole.load.weight)} in all. "
+        if reading.together is none {
+          "These figures are for the worst."
+        } else {
+          "None would tip in the full wind by itself, but their combined force is outside the stone. These figures are for them together."
+        }
       </p>
     }
     <Figures part={part} conditions={findings.conditions}/>
