@@ -138,3 +138,32 @@ test "a repair's work follows a correction to the tower as found" {
   press_cell(tab, 0, 2)
   expect work(tab) == "0.50 m³ built, 0.25 m³ replaced"
 }
+
+test "a repair survives the tower as found being painted like it, and then painted back" {
+  tab = open_tower(["~~~"])
+  tab.click("New repair")
+  tab.click("Fill")
+  press_cell(tab, 0, 0)
+  expect work(tab) == "0.75 m³ replaced"
+
+  tab.click(role(:tab, "As found"))
+  press_cell(tab, 0, 0)
+  tab.reload()
+  tab.click("Weak mortar")
+  tab.click("Fill")
+  press_cell(tab, 0, 0)
+  expect weights(tab)[2] == "1.20 t" and work(tab) == "0.75 m³ replaced"
+}
+
+test "a repair's lighter bell survives that bell being tried in the tower as found" {
+  tab = open_tab("/")
+  tab.click("Start from")
+  tab.click("Twin bell posts")
+  for bell in ["Treble", "Bourdon"] {
+    tab.click(bell)
+    press_cell(tab, 25, 15)
+  }
+
+  tab.click(role(:tab, "Lighter bell"))
+  expect weights(tab)[1] == "1.00 t"
+}
