@@ -66,6 +66,26 @@ pub fn Study.repaint(edit self, tower: Tower) {
   @designs[@shown].tower = tower
 }
 
+// A repair ends up the same, whatever the tower as found was painted as on the way. So no painting
+// of that tower can lose a repair's work.
+pub proof fn detours_leave_no_trace(study: Study, detour: Tower, end: Tower) {
+  require study.shown == 0
+  claim if repainted(repainted(study, detour), end) returns roundabout
+      and repainted(study, end) returns direct {
+    every index, design in direct.designs {
+      every spot: Spot {
+        roundabout.designs[index].tower.at(spot) == design.tower.at(spot)
+      }
+    }
+  }
+}
+
+spec fn repainted(study: Study, tower: Tower) -> Study {
+  var next = study
+  next.repaint(tower)
+  next
+}
+
 // A cell as found has gone from `before` to `after`. A repair keeps what it had changed there, and
 // follows in the rest. The material and the bell each go by themselves.
 pub spec fn is_carried_over(before: Cell, after: Cell, repaired: Cell, carried: Cell) -> Bool {
