@@ -8,7 +8,22 @@ pub const max_name_length = 24
 
 pub type Name = Text where not it.is_blank() and it.char_count() <= max_name_length
 
-pub data Design { name: Name, tower: Tower }
+// A repair's material or bell is its own wherever it differs from the tower as found. It stays so
+// if that tower is then painted to match, and `matched` remembers where that has happened.
+pub data Design { name: Name, tower: Tower, matched: Matched = Matched {} }
+pub data Matched { materials: Set<Spot> = Set(), bells: Set<Spot> = Set() }
+
+pub fn Design.owns_material(self, found: Tower, spot: Spot) -> Bool {
+  claim result or @tower.at(spot).material == found.at(spot).material
+
+  @tower.at(spot).material != found.at(spot).material or @matched.materials.has(spot)
+}
+
+pub fn Design.owns_bell(self, found: Tower, spot: Spot) -> Bool {
+  claim result or @tower.at(spot).bell == found.at(spot).bell
+
+  @tower.at(spot).bell != found.at(spot).bell or @matched.bells.has(spot)
+}
 
 // The first design is the tower as found, and the rest are repairs. All share one lean and wind, so
 // that they can be compared.
@@ -37,8 +52,7 @@ pub fn Study.repaint(edit self, tower: Tower) {
   claim every index, design in old @designs {
     if @shown == 0 and index > 0 {
       every spot: Spot {
-        (before, after) = ((old @designs)[0].tower.at(spot), tower.at(spot))
-        is_carried_over(before, after, design.tower.at(spot), @designs[index].tower.at(spot))
+        is_carried_over((old @designs)[0].tower, tower, design, @designs[index], spot)
       }
     }
   }
@@ -48,10 +62,18 @@ pub fn Study.repaint(edit self, tower: Tower) {
   claim every index, design in old @designs {
     if @shown == 0 {
       every spot: Spot {
-        if design.tower.at(spot) == (old @designs)[0].tower.at(spot) {
+        was = (old @designs)[0].tower
+        if not design.owns_material(was, spot) and not design.owns_bell(was, spot) {
           @designs[index].tower.at(spot) == @designs[0].tower.at(spot)
         }
       }
+    }
+  }
+
+  // What's painted in a repair is its own, unless it's painted back to how it was found.
+  claim if @shown > 0 {
+    every spot: Spot {
+      is_painted_over(@designs[0].tower, (old @designs)[@shown], @designs[@shown], spot)
     }
   }
 
@@ -60,17 +82,42 @@ pub fn Study.repaint(edit self, tower: Tower) {
 
   if @shown == 0 {
     was = copy @found()
-    for index in 1..@designs.size { carry_over(edit @designs[index].tower, was, tower) }
+    for index in 1..@designs.size { @designs[index].carry_over(was, tower) }
   }
 
-  @designs[@shown].tower = tower
+  @designs[@shown].repaint(tower)
+}
+
+fn Design.repaint(edit self, tower: Tower) {
+  was = @tower
+  @matched.materials.retain(spot => tower.at(spot).material == was.at(spot).material)
+  @matched.bells.retain(spot => tower.at(spot).bell == was.at(spot).bell)
+  @tower = tower
+}
+
+pub spec fn is_painted_over(found: Tower, before: Design, after: Design, spot: Spot) -> Bool {
+  (was, now) = (before.tower.at(spot), after.tower.at(spot))
+  owns_material = if now.material == was.material {
+    before.owns_material(found, spot)
+  } else {
+    now.material != found.at(spot).material
+  }
+
+  owns_bell = if now.bell == was.bell {
+    before.owns_bell(found, spot)
+  } else {
+    now.bell != found.at(spot).bell
+  }
+
+  after.owns_material(found, spot) == owns_material and after.owns_bell(found, spot) == owns_bell
 }
 
 // A repair ends up the same, whatever the tower as found was painted as on the way. So no painting
 // of that tower can lose a repair's work.
 pub proof fn detours_leave_no_trace(study: Study, detour: Tower, end: Tower) {
   require study.shown == 0
-  claim if repainted(repainted(study, detour), end) returns roundabout
+  claim if repainted(study, detour) returns halfway
+      and repainted(halfway, end) returns roundabout
       and repainted(study, end) returns direct {
     every index, design in direct.designs {
       every spot: Spot {
@@ -80,41 +127,62 @@ pub proof fn detours_leave_no_trace(study: Study, detour: Tower, end: Tower) {
   }
 }
 
-spec fn repainted(study: Study, tower: Tower) -> Study {
-  var next = study
-  next.repaint(tower)
-  next
+// This is only for the claim above, which can't make a call that edits.
+fn repainted(take study: Study, tower: Tower) -> Study {
+  study.repaint(tower)
+  study
 }
 
-// A cell as found has gone from `before` to `after`. A repair keeps what it had changed there, and
-// follows in the rest. The material and the bell each go by themselves.
-pub spec fn is_carried_over(before: Cell, after: Cell, repaired: Cell, carried: Cell) -> Bool {
-  material = if repaired.material != before.material { repaired.material } else { after.material }
-  bell = if repaired.bell != before.bell { repaired.bell } else { after.bell }
-  carried.material == material and carried.bell == bell
+// The tower as found has gone from `was` to `now`. A repair keeps what's its own, which stays its
+// own, and follows in the rest. The material and the bell each go by themselves.
+pub spec fn is_carried_over(
+  was: Tower,
+  now: Tower,
+  repair: Design,
+  carried: Design,
+  spot: Spot,
+) -> Bool {
+  (owns_material, owns_bell) = (repair.owns_material(was, spot), repair.owns_bell(was, spot))
+  material = if owns_material { repair.tower.at(spot).material } else { now.at(spot).material }
+  bell = if owns_bell { repair.tower.at(spot).bell } else { now.at(spot).bell }
+  carried.tower.at(spot) == Cell { material, bell }
+    and carried.owns_material(now, spot) == owns_material
+    and carried.owns_bell(now, spot) == owns_bell
 }
 
-fn carry_over(edit repair: Tower, was: Tower, now: Tower) {
-  claim every spot: Spot {
-    is_carried_over(was.at(spot), now.at(spot), (old repair).at(spot), repair.at(spot))
-  }
+fn Design.carry_over(edit self, was: Tower, now: Tower) {
+  claim @name == old @name
+  claim every spot: Spot { is_carried_over(was, now, old self, self, spot) }
 
+  var carried = Design { name: @name, tower: now, matched: Matched {} }
   for level in 0..level_count {
     for column in 0..column_count {
+      invariant carried.name == @name
       invariant every spot: Spot {
         if comes_before(spot, level, column) {
-          is_carried_over(was.at(spot), now.at(spot), (old repair).at(spot), repair.at(spot))
+          is_carried_over(was, now, self, carried, spot)
         } else {
-          repair.at(spot) == (old repair).at(spot)
+          carried.tower.at(spot) == now.at(spot)
+            and not carried.matched.materials.has(spot)
+            and not carried.matched.bells.has(spot)
         }
       }
 
-      (before, after) = (was.courses[level][column], now.courses[level][column])
-      edit cell = repair.courses[level][column]
-      if cell.material == before.material { cell.material = after.material }
-      if cell.bell == before.bell { cell.bell = after.bell }
+      here = Spot { level, column }
+      (own, found) = (@tower.at(here), now.at(here))
+      if @owns_material(was, here) {
+        carried.tower.courses[level][column].material = own.material
+        if own.material == found.material { carried.matched.materials.add(here) }
+      }
+
+      if @owns_bell(was, here) {
+        carried.tower.courses[level][column].bell = own.bell
+        if own.bell == found.bell { carried.matched.bells.add(here) }
+      }
     }
   }
+
+  self = carried
 }
 
 // Starts a repair from the tower as found, and shows it.
@@ -123,6 +191,10 @@ pub fn Study.add_repair(edit self) {
   claim @shown == old @designs.size and @designs.size == @shown + 1
   claim @designs[..@shown] == old @designs and @designs[@shown].tower == @designs[0].tower
   claim @conditions == old @conditions
+  claim every spot: Spot {
+    (found, repair) = (@designs[0].tower, @designs[@shown])
+    not repair.owns_material(found, spot) and not repair.owns_bell(found, spot)
+  }
 
   var number = 1
   while @designs.any(design => design.name == "Repair {number}") { number += 1 }

@@ -24,11 +24,25 @@ test "a change to the tower as found shows through, except where it's repaired" 
   expect study.designs[1].tower == expected
 }
 
-test "once the tower as found matches a repaired cell, that cell follows it again" {
+test "a repaired cell stays repaired once the tower as found has matched it" {
   var study = Study { ..with_a_repair("~", "#"), shown: 0 }
+  before = study
   study.repaint(pictured(["#"]))
   study.repaint(pictured(["o"]))
-  expect study.designs[1].tower == pictured(["o"])
+  expect study.designs[1].tower == pictured(["#"])
+  study.repaint(pictured(["~"]))
+  expect study == before
+}
+
+test "a repair's cell follows the tower as found again once it's painted back" {
+  var study = Study { ..with_a_repair("~~", "##"), shown: 0 }
+  study.repaint(pictured(["##"]))
+  study.shown = 1
+  study.repaint(pictured(["o#"]))
+  study.repaint(pictured(["##"]))
+  study.shown = 0
+  study.repaint(pictured(["~~"]))
+  expect study.designs[1].tower == pictured(["~#"])
 }
 
 test "a bell that a repair has taken down stays down" {
@@ -51,4 +65,15 @@ test "a new repair starts from the tower as found, with the first free name" {
   study.remove_repair()
   study.add_repair()
   expect study.designs.map(design => "{design.name}") == ["As found", "Repair 2", "Repair 1"]
+}
+
+test "a study that was saved with no matched cells still opens, and keeps its repairs" {
+  saved = `{"designs":[{"name":"As found","tower":{"picture":["~~"],"bells":[]}},`
+    + `{"name":"Repair 1","tower":{"picture":["#~"],"bells":[]}}],"shown":0,"conditions":{}}`
+  var study = json.decode<Study>(saved)
+  expect study == Study { ..with_a_repair("~~", "#~"), shown: 0 }
+  study.repaint(pictured(["##"]))
+  study = json.decode<Study>(json.encode(study))
+  study.repaint(pictured(["oo"]))
+  expect study.designs[1].tower == pictured(["#o"])
 }

@@ -10,7 +10,7 @@ import ../model/study { Study }
 import ../state/desk
 import ../state/hand
 
-// The largest study is under a megabyte, so anything far larger was chosen by mistake.
+// The largest study is under two megabytes, so anything far larger was chosen by mistake.
 const max_file_size = 4_000_000
 
 pub view StudyButtons() {
