@@ -73,3 +73,16 @@ test "the keys are listed" {
   tab.press("escape")
   expect tab.count(role(:dialog)) == 0
 }
+
+test "Redo doesn't throw away a stroke that's still open" {
+  tab = at_the_drawing([])
+  press_all(tab, "1 space up up ctrl+shift+z")
+  expect weights(tab) == ["1.80 t", "0.00 t", "1.80 t"]
+}
+
+test "a stroke that's still open is there after a reload" {
+  tab = at_the_drawing([])
+  press_all(tab, "1 space up up")
+  tab.reload()
+  expect weights(tab) == ["1.80 t", "0.00 t", "1.80 t"]
+}
