@@ -1,5 +1,8 @@
-import test_tabs { BrowserTab, css, role }
+import json
+import test_tabs { BrowserTab, css, open_tab, role }
 import ./app
+import ./examples/examples { Example }
+import ./state/commands { commands }
 import ./steps { open_tower, pier, point_at_cell, verdict, weights }
 
 with test_tabs
@@ -85,4 +88,35 @@ test "a stroke that's still open is there after a reload" {
   press_all(tab, "1 space up up")
   tab.reload()
   expect weights(tab) == ["1.80 t", "0.00 t", "1.80 t"]
+}
+
+// Paints 1.8 t and leaves the stroke open, with a step to redo.
+fn with_an_open_stroke() -> BrowserTab {
+  tab = at_the_drawing([])
+  tab.click("New repair")
+  tab.focus(css("#drawing"))
+  press_all(tab, "1 space space ctrl+z space up up")
+  tab
+}
+
+test "no shortcut but Escape and Undo takes away the paint of an open stroke" {
+  command = commands[each(0..commands.size)]
+  tab = with_an_open_stroke()
+  tab.press(command.keys.replace("mod", "ctrl"))
+  tab.reload()
+  expect weights(tab).last() == if command.id is :cancel | :undo { none } else { some("1.80 t") }
+}
+
+test "an open stroke is kept when its study is replaced, or its page is closed" {
+  tab = with_an_open_stroke()
+  if each(true, false) {
+    tab.close()
+    expect weights(open_tab("/")).last() == "1.80 t"
+  } else {
+    tab.add_file("pier.json", "application/json", json.encode(Example.pier.study()).bytes)
+    tab.drop_files(css("input[type=file]"), ["pier.json"])
+    expect weights(tab).last() == "144.00 t"
+    tab.click("Undo")
+    expect weights(tab).last() == "1.80 t"
+  }
 }
