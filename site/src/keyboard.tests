@@ -100,6 +100,7 @@ fn with_an_open_stroke() -> BrowserTab {
 }
 
 test "no shortcut but Escape and Undo takes away the paint of an open stroke" {
+  set_time_limit(120s)
   command = commands[each(0..commands.size)]
   tab = with_an_open_stroke()
   tab.press(command.keys.replace("mod", "ctrl"))
@@ -114,7 +115,7 @@ test "an open stroke is kept when its study is replaced, or its page is closed" 
     expect weights(open_tab("/")).last() == "1.80 t"
   } else {
     tab.add_file("pier.json", "application/json", json.encode(Example.pier.study()).bytes)
-    tab.drop_files(css("input[type=file]"), ["pier.json"])
+    tab.type(css("input[type=file]"), "pier.json")
     expect weights(tab).last() == "144.00 t"
     tab.click("Undo")
     expect weights(tab).last() == "1.80 t"

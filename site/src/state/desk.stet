@@ -65,7 +65,7 @@ fn forget_steps() {
 }
 
 pub fn open_study(study: Study) {
-  cancel_stroke()
+  end_stroke()
   change_to(study)
 }
 
@@ -107,7 +107,7 @@ pub fn rename_repair(typed: Str) {
 }
 
 pub fn remove_repair() {
-  cancel_stroke()
+  end_stroke()
   var next = copy @study
   next.remove_repair()
   change_to(next)
@@ -125,6 +125,14 @@ pub fn end_stroke() {
 
 pub fn cancel_stroke() { @stroke = none }
 
+// The keyboard can leave a stroke open for any length of time, and it looks like finished paint.
+task keep_open_stroke {
+  loop {
+    await Window.wait_for(["pagehide"])
+    end_stroke()
+  }
+}
+
 // In the middle of a stroke, this takes back just that stroke.
 pub fn undo_step() {
   if @stroke is not none { return cancel_stroke() }
@@ -133,8 +141,9 @@ pub fn undo_step() {
   if @history.undo(edit earlier) { @saved.set(earlier) }
 }
 
+// A stroke is a new step, so there's nothing to redo in the middle of one.
 pub fn redo_step() {
-  cancel_stroke()
+  if @stroke is not none { return }
   @last_slider = none
   var later = copy @study
   if @history.redo(edit later) { @saved.set(later) }
