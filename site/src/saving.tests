@@ -72,3 +72,13 @@ test "a file that isn't a study changes nothing" {
   expect tab.is_visible("notes.json isn't a study from this page, so nothing has changed.")
   expect weights(tab)[2] == "209.05 t"
 }
+
+test "looking at a repair in another tab leaves Undo able to bring a study back" {
+  first = open_tower(["#"])
+  first.click("Start from")
+  first.click("Slender campanile")
+  open_tab("/").click(role(:tab, "Bell out"))
+  expect first.is_enabled("Undo")
+  first.click("Undo")
+  expect weights(first)[2] == "0.60 t"
+}
