@@ -1,6 +1,9 @@
 import test_tabs { css, open_tab, role }
 import ./app
-import ./steps { open_tower, press_cell, verdict, weights }
+import ./model/conditions { Conditions }
+import ./model/study { Study }
+import ./model/tower { pictured }
+import ./steps { open_study, open_tower, press_cell, verdict, weights }
 
 with test_tabs
 
@@ -81,4 +84,36 @@ test "looking at a repair in another tab leaves Undo able to bring a study back"
   expect first.is_enabled("Undo")
   first.click("Undo")
   expect weights(first)[2] == "0.60 t"
+}
+
+type Step = slide | look | undo
+type Turns = List<(Bool, Step)> where it.size <= 6
+
+test "a tab can undo just the changes that it has made since the other tab's last" (turns: Turns) {
+  set_time_limit(120s)
+  var study = Study.of(pictured(["#"]), Conditions {})
+  study.add_repair()
+  tabs = [open_study(study), open_tab("/")]
+
+  // Each change is to the other slider from the last, so that it's a step of its own.
+  var (owner, changes) = (0, 0)
+  for turn, (is_second, step) in turns {
+    (index, tab) = (Int(is_second), tabs[Int(is_second)])
+    match step {
+      :slide => {
+        if index != owner { (owner, changes) = (index, 0) }
+        tab.type(if changes % 2 == 0 { "Lean" } else { "Wind" }, "{turn + 1}")
+        changes += 1
+      }
+      :look => tab.click(css("[role=tab][aria-selected=false]"))
+      :undo => if index == owner and changes > 0 {
+        tab.click("Undo")
+        changes -= 1
+      }
+    }
+
+    for at, other in tabs {
+      expect other.is_enabled("Undo") == (at == owner and changes > 0)
+    }
+  }
 }
