@@ -40,6 +40,10 @@ pub fn Study.found(self) -> read Tower { @designs[0].tower }
 pub fn Study.tower(self) -> read Tower { @designs[@shown].tower }
 pub fn Study.has_room(self) -> Bool { @designs.size <= max_repairs }
 
+pub fn Study.has_same_work_as(self, other: Study) -> Bool {
+  @designs == other.designs and @conditions == other.conditions
+}
+
 // Replaces the tower that's shown. A change to the tower as found shows through in each repair.
 pub fn Study.repaint(edit self, tower: Tower) {
   claim @designs.size == old @designs.size and @designs[@shown].tower == tower

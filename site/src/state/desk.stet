@@ -11,7 +11,10 @@ import ../model/tower { Tower }
 
 var history = undo.History<Study>.new(max_steps: 200)
 
-live saved = storage.slot("study", Example.st_aldhelm.study(), on.outside_change: forget_steps())
+// The study as this tab last saved it, which is where its steps lead back from.
+var last_saved: Study? = none
+
+live saved = storage.slot("study", Example.st_aldhelm.study(), on.outside_change: hear_other_tab())
 pub live study = @saved.value
 
 // A run of changes by one slider is one step to undo.
@@ -54,12 +57,19 @@ fn change_to(next: Study, slider: Slider? = none) {
   if next == @study { return }
   if slider is none or slider != @last_slider { @history.record(@study) }
   @last_slider = slider
-  @saved.set(next)
+  save(next)
 }
 
-// Undoing after another tab has changed the study would erase that tab's work.
-fn forget_steps() {
+fn save(study: Study) {
+  @last_saved = study
+  @saved.set(study)
+}
+
+// Undoing after another tab has changed the study would erase that tab's work. If that tab has only
+// looked at another design, there's none to erase.
+fn hear_other_tab() {
   cancel_stroke()
+  if @last_saved is some(own) and own.has_same_work_as(@study) { return }
   @last_slider = none
   @history.clear()
 }
@@ -89,7 +99,7 @@ pub fn set_tower(tower: Tower) {
 // Looking at another design isn't a step to undo.
 pub fn show_design(index: Int) {
   end_stroke()
-  @saved.set(Study { ..@study, shown: index })
+  save(Study { ..@study, shown: index })
 }
 
 pub fn add_repair() {
@@ -138,7 +148,7 @@ pub fn undo_step() {
   if @stroke is not none { return cancel_stroke() }
   @last_slider = none
   var earlier = copy @study
-  if @history.undo(edit earlier) { @saved.set(earlier) }
+  if @history.undo(edit earlier) { save(earlier) }
 }
 
 // A stroke is a new step, so there's nothing to redo in the middle of one.
@@ -146,5 +156,5 @@ pub fn redo_step() {
   if @stroke is not none { return }
   @last_slider = none
   var later = copy @study
-  if @history.redo(edit later) { @saved.set(later) }
+  if @history.redo(edit later) { save(later) }
 }
