@@ -1,4 +1,4 @@
-import test_tabs { css, open_tab, role }
+import test_tabs { BrowserTab, css, open_tab, role }
 import ./app
 import ./model/conditions { Conditions }
 import ./model/study { Study }
@@ -116,4 +116,22 @@ test "a tab can undo just the changes that it has made since the other tab's las
       expect other.is_enabled("Undo") == (at == owner and changes > 0)
     }
   }
+}
+
+fn opened_with(tower: Str) -> BrowserTab {
+  tab = open_tab("/")
+  text = `{"designs":[{"name":"As found","tower":` + tower + `}],"conditions":{}}`
+  tab.add_file("edited.json", "application/json", text.bytes)
+  tab.type(css("input[type=file]"), "edited.json")
+  tab
+}
+
+test "stone over an empty ground course in a file is reported as loose" {
+  expect verdict(opened_with(`{"picture":["##",""],"bells":[]}`)) == "Not connected to the ground"
+}
+
+test "a file that hangs two bells from one cell is refused" {
+  bells = `{"level":1,"column":1,"bell":"bourdon"},{"level":1,"column":1,"bell":"treble"}`
+  tab = opened_with(`{"picture":["###","#.#"],"bells":[` + bells + `]}`)
+  expect tab.is_visible("edited.json isn't a study from this page, so nothing has changed.")
 }
