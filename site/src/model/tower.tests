@@ -28,3 +28,26 @@ test "a saved tower reads back as it was" (cells: List<(Spot, Cell)>) {
   for (spot, cell) in cells { tower.courses[spot.level][spot.column] = cell }
   expect Tower.from_stand_in(tower.stand_in()) == tower
 }
+
+// A file may be edited by hand, so its rows can be any length, and its bells can be anywhere.
+type Rows = List<Row> where it.size <= 4
+type Row = List<Material> where it.size <= 3
+
+test "a saved tower is read with each cell and bell where it says, or not at all" (
+  rows: Rows,
+  hung: List<(Bool, Bool, Bell)>,
+) {
+  picture = rows.map(row => row.map(material => "{material.letter}").join(""))
+  bells = hung.map(((up, across, bell)) => SavedBell { level: Int(up), column: Int(across), bell })
+  read_back = Tower.from_stand_in(SavedTower { picture, bells })
+  expect (read_back is none) == (Set.of(hung.map(it => (it.0, it.1))).size < hung.size)
+
+  tower = read_back else return
+  for level, row in rows.reversed() {
+    for column, material in row { expect tower.courses[level][column].material == material }
+  }
+
+  expect tower.masonry_weight() == rows.sum(row => row.sum(material => Int(material.weight)))
+  expect tower.bell_weight() == bells.sum(saved => Int(saved.bell.weight))
+  expect bells.all(saved => tower.courses[saved.level][saved.column].bell == saved.bell)
+}
