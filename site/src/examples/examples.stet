@@ -72,7 +72,7 @@ fn with_block(tower: Tower, material: Material, from: (Int, Int), to: (Int, Int)
 
 // Each bell comes with the level and the column that it hangs from.
 fn built(picture: [u8], bells: [(Int, Int, Bell)]) -> Tower {
-  var tower = Tower.from_picture(picture.utf8_lossy()) else panic("an example doesn't read")
+  var tower = Tower.from_picture(picture.utf8_lossy().lines()) else panic("an example doesn't read")
   for (level, column, bell) in bells { tower.courses[level][column].bell = bell }
   tower
 }

@@ -79,9 +79,8 @@ pub fn Tower.spots_where(self, is_wanted: fn(Cell) -> Bool) -> List<Spot> {
 
 // Reads a picture that has a letter for each cell, with the top course first. It's set on the
 // ground, at the left of the grid. Returns none if it doesn't fit, or has an unknown letter.
-pub fn Tower.from_picture(picture: Str) -> Tower? {
+pub fn Tower.from_picture(lines: [Str]) -> Tower? {
   var tower = Tower.empty()
-  lines = picture.lines()
   if lines.size > level_count { return none }
 
   for level, line in lines.reversed() {
@@ -115,9 +114,11 @@ pub Tower is StandIn {
   }
 
   fn from_stand_in(take saved: SavedTower) -> Tower? {
-    var tower = try Tower.from_picture(saved.picture.join("\n"))
+    var tower = try Tower.from_picture(saved.picture.map(line => line[..]))
     for SavedBell { level, column, bell } in saved.bells {
-      tower.courses[level][column].bell = bell
+      edit cell = tower.courses[level][column]
+      if cell.bell is not none { return none }
+      cell.bell = bell
     }
 
     tower

@@ -1,6 +1,6 @@
 // Builds a tower for a test from a picture, with the top course first.
 pub fn pictured(lines: [Str]) -> Tower {
-  Tower.from_picture(lines.join("\n")) else panic("the picture doesn't read")
+  Tower.from_picture(lines) else panic("the picture doesn't read")
 }
 
 test "a picture is set on the ground, at the left" {
@@ -12,12 +12,12 @@ test "a picture is set on the ground, at the left" {
 }
 
 test "a picture that doesn't fit the grid, or has an unknown letter, is refused" {
-  expect Tower.from_picture("#".repeat(28)) is not none
-  expect Tower.from_picture("#".repeat(29)) is none
-  expect Tower.from_picture("#\n".repeat(48)) is not none
-  expect Tower.from_picture("#\n".repeat(49)) is none
-  expect Tower.from_picture("#x") is none
-  expect Tower.from_picture("é") is none
+  expect Tower.from_picture(["#".repeat(28)]) is not none
+  expect Tower.from_picture(["#".repeat(29)]) is none
+  expect Tower.from_picture(List<Str>.filled(48, "#")) is not none
+  expect Tower.from_picture(List<Str>.filled(49, "#")) is none
+  expect Tower.from_picture([each("#x", "#\n#")]) is none
+  expect Tower.from_picture(["é"]) is none
 }
 
 expect Cell { material: :rubble, bell: :tenor }.weight() == 1950
