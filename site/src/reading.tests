@@ -218,3 +218,14 @@ test "every flagged joint is marked where the wind holds separate posts up again
   posts = pictured(List<Str>.filled(48, each("#.#", "o.o", "~.~")))
   check_red_marks(posts, Conditions { lean: -120, wind: each(116, 124, 147) })
 }
+
+test "sorting the table by state brings the joints that crush to the top" {
+  lines =
+    ["#####", "###.."] + List<Str>.filled(24, "#####") + ["..~.."] + List<Str>.filled(8, "#####")
+  tab = open_tower(lines + [".~~~."])
+  tab.click("Show the table")
+  tab.click("State")
+  tab.click("State")
+  expect tab.texts(css(".joints tbody td:last-child"))[..7]
+    == List<Text>.filled(4, "ClosedCrushes") + ["Starts to open", "Starts to open", "Closed"]
+}
