@@ -1,0 +1,18 @@
+import ../model/conditions { Conditions }
+import ../model/findings { findings_for }
+import ../model/sketches { Plan }
+import ../model/survey { survey }
+
+test "by state, the worst joint sorts last, and the sound ones before all the rest" (
+  plan: Plan,
+  conditions: Conditions,
+) {
+  findings = findings_for(survey(plan.tower()).joints() else return, conditions)
+  sound =
+    findings.readings.filter(reading => reading.state == :closed and not reading.is_crushing())
+  for reading in findings.readings {
+    rank = row_for(reading).state
+    expect rank <= row_for(findings.worst()).state
+    if not sound.has(reading) { expect sound.all(other => row_for(other).state < rank) }
+  }
+}
