@@ -30,7 +30,7 @@ fn row_for(reading: Reading) -> JointRow {
     offset: part.force_at - F64(part.bed.bearing.centre),
     core_used: reading.core_used(),
     strength_used: reading.strength_used(),
-    state: Int(reading.state),
+    state: Int(reading.trouble()),
   }
 }
 
