@@ -229,3 +229,11 @@ test "sorting the table by state brings the joints that crush to the top" {
   expect tab.texts(css(".joints tbody td:last-child"))[..7]
     == List<Text>.filled(4, "ClosedCrushes") + ["Starts to open", "Starts to open", "Closed"]
 }
+
+test "the table says which piece each of a shared joint's figures is for" {
+  // The left piece is the worst, since it crushes. Its force is central, and the right one's isn't.
+  tab = open_tower(List<Str>.filled(17, "###") + ["###.####", ".~..##.."])
+  tab.click("Show the table")
+  expect table_row(tab, 0)[1..6] == ["36.40 t", "0.50 m", "0.00 m", "201%", "107%"]
+  expect tab.has_text(css(".chapter .muted"), "the core and the strength used are the highest")
+}
