@@ -16,3 +16,18 @@ test "by state, the worst joint sorts last, and the sound ones before all the re
     if not sound.has(reading) { expect sound.all(other => row_for(other).state < rank) }
   }
 }
+
+test "a row never understates how much core or strength a piece uses" (
+  plan: Plan,
+  conditions: Conditions,
+) {
+  findings = findings_for(survey(plan.tower()).joints() else return, conditions)
+  for reading in findings.readings {
+    row = row_for(reading)
+    expect reading.parts.all(part => part.core_used <= row.core_used)
+    expect (row.strength_used is none) == (reading.state == :outside)
+    highest = row.strength_used else continue
+    contacts = reading.parts.flat_map(part => part.contacts)
+    expect contacts.map(contact => contact.strength_used()).max() == highest
+  }
+}
