@@ -20,7 +20,7 @@ data JointRow {
 
 JointRow is fields.Fields
 
-// Where separate pieces stand on a joint, the load is their total and the rest is for the worst.
+// The note under the table says what each figure is for, where separate pieces stand on a joint.
 fn row_for(reading: Reading) -> JointRow {
   part = reading.worst_part()
   JointRow {
@@ -84,7 +84,8 @@ view Rows(findings: Findings) {
   </data_table.Table>
   if findings.readings.any(reading => reading.parts.size > 1) {
     <p class="muted">
-      "Where separate pieces stand on a joint, the load is their total and the other figures are for the worst."
+      "Where separate pieces stand on a joint, the load is their total, and the core and the strength used are the highest among them. "
+      "The width and the force are for the worst, or for them together if only their combined force is outside the stone."
     </p>
   }
 }
