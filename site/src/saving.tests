@@ -135,3 +135,14 @@ test "a file that hangs two bells from one cell is refused" {
   tab = opened_with(`{"picture":["###","#.#"],"bells":[` + bells + `]}`)
   expect tab.is_visible("edited.json isn't a study from this page, so nothing has changed.")
 }
+
+test "the page says so when it shows the example in place of a study that it can't read" {
+  tab = open_tower(["#"])
+  expect tab.texts(role(:alert)) == []
+  tab.store(:local, "study", "nonsense")
+  tab.reload()
+  expect tab.texts(role(:alert))
+    == ["The study that this browser had saved couldn't be read, so this is an example."]
+  tab.type("Lean", "0")
+  expect tab.texts(role(:alert)) == [] and tab.stored(:local, "study.unread") == "nonsense"
+}
