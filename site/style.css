@@ -35,6 +35,7 @@
 .masthead { display: flex; flex-wrap: wrap; gap: 0.5rem 1rem; align-items: center; justify-content: space-between; margin-block-end: 0.75rem }
 .masthead h1 { font-size: 1.75rem; line-height: 1.15 }
 .masthead p { margin: 0; color: var(--muted-foreground) }
+main > .alert { margin-block: 0 0.75rem }
 
 .workbench { display: grid; grid-template-columns: 11.5rem minmax(0, 1fr) 25rem; gap: 1rem; align-items: start }
 

@@ -27,6 +27,11 @@ view Page() {
       <div class="row"><StudyButtons/><KeysButton/></div>
     </header>
     <main>
+      if desk.is_unreadable {
+        <p class="alert warning" role="alert">
+          "The study that this browser had saved couldn't be read, so this is an example."
+        </p>
+      }
       <div class="workbench" id="workbench">
         <Toolbox/>
         <div class="board">

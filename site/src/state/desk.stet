@@ -16,6 +16,7 @@ var last_saved: Study? = none
 
 live saved = storage.slot("study", Example.st_aldhelm.study(), on.outside_change: hear_other_tab())
 pub live study = @saved.value
+pub live is_unreadable = @saved.is_unreadable
 
 // A run of changes by one slider is one step to undo.
 pub type Slider = lean | wind
