@@ -68,3 +68,13 @@ test "the heaviest tower that can be painted is read in the strongest wind" {
     "The pressure is more than the masonry can bear. The worst is at the base.",
   ]
 }
+
+test "the ranges warn that masonry can crush within them" {
+  // The weak course has 94% of what it can bear in still air.
+  tab = open_tower(List<Str>.filled(47, "#########") + ["~~~~~~~~~"], Conditions { wind: 100 })
+  expect tab.texts(css(".verdict h2")) == ["2 joints would crush"]
+  expect tab.texts(css(".limits"))[1] == "Stays closed: in every wind tried"
+  warning = "Masonry can still crush where the joints stay closed."
+  expect tab.has_text(css(".readout"), warning)
+    and tab.has_text(css(".chapter:has(.designs)"), warning)
+}

@@ -9,7 +9,7 @@ import ../model/tower { Tower }
 import ../model/work { Work, work_for }
 import ../state/desk
 import ../words {
-  lean_range, lean_text, percent, percent_or_dash, tonnes, volume, wind_range, wind_text,
+  lean_range, lean_text, percent, percent_or_dash, range_warning, tonnes, volume, wind_range, wind_text,
 }
 import ./verdict { Headline }
 
@@ -20,7 +20,8 @@ pub view Comparison() {
     <hgroup>
       <h2>"Compare the repairs"</h2>
       <p>
-        "Each has the same lean ({lean_text(conditions.lean)}) and wind ({wind_text(conditions.wind)})."
+        "Each has the same lean ({lean_text(conditions.lean)}) and wind ({wind_text(conditions.wind)}). "
+        {range_warning}
       </p>
     </hgroup>
     <div class="designs">
