@@ -100,7 +100,6 @@ fn with_an_open_stroke() -> BrowserTab {
 }
 
 test "no shortcut but Escape and Undo takes away the paint of an open stroke" {
-  set_time_limit(120s)
   command = commands[each(0..commands.size)]
   tab = with_an_open_stroke()
   tab.press(command.keys.replace("mod", "ctrl"))

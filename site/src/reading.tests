@@ -210,7 +210,6 @@ fn check_red_marks(tower: Tower, conditions: Conditions) {
 }
 
 test "every flagged joint is marked in red" (sketch: Sketch, conditions: Conditions) {
-  set_time_limit(120s)
   check_red_marks(sketch.tower(), conditions)
 }
 

@@ -90,7 +90,6 @@ type Step = slide | look | undo
 type Turns = List<(Bool, Step)> where it.size <= 6
 
 test "a tab can undo just the changes that it has made since the other tab's last" (turns: Turns) {
-  set_time_limit(120s)
   var study = Study.of(pictured(["#"]), Conditions {})
   study.add_repair()
   tabs = [open_study(study), open_tab("/")]

@@ -161,7 +161,6 @@ fn Design.carry_over(edit self, was: Tower, now: Tower) {
   var carried = Design { name: @name, tower: now, matched: Matched {} }
   for level in 0..level_count {
     for column in 0..column_count {
-      invariant carried.name == @name
       invariant every spot: Spot {
         if comes_before(spot, level, column) {
           is_carried_over(was, now, self, carried, spot)

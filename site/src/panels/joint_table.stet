@@ -84,7 +84,7 @@ view Rows(findings: Findings) {
   </data_table.Table>
   if findings.readings.any(reading => reading.parts.size > 1) {
     <p class="muted">
-      "Where separate pieces stand on a joint, the load is their total, and the core and the strength used are the highest among them. "
+      "Where separate pieces stand on a joint, the load is their total, and the core and the strength used are the highest found there. "
       "The width and the force are for the worst, or for them together if only their combined force is outside the stone."
     </p>
   }

@@ -47,7 +47,6 @@ pub live found = copy @study.found()
 live found_joints = survey.survey(@found).joints()
 
 // While a repair is shown, these are the findings for the tower as found.
-
 pub live findings_before = if @study.shown > 0 {
   @found_joints.map(joints => findings_for(joints, @conditions))
 } else {
