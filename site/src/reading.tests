@@ -60,8 +60,8 @@ test "the sliders show what the tower can take" {
   expect attribute(tab, ".slider:first-child .closed", "x") == "-49.5"
   expect attribute(tab, ".slider:first-child .closed", "width") == "66"
   expect attribute(tab, ".slider:first-child .opening", "width") == "200"
-  expect attribute(tab, ".slider:last-child .closed", "x") == "-142.5"
-  expect attribute(tab, ".slider:last-child .closed", "width") == "213"
+  expect attribute(tab, ".slider:last-of-type .closed", "x") == "-142.5"
+  expect attribute(tab, ".slider:last-of-type .closed", "width") == "213"
 }
 
 test "a force outside the stone is flagged in the verdict, the drawing and the inspector" {
