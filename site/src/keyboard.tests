@@ -1,7 +1,9 @@
 import json
 import test_tabs { BrowserTab, css, open_tab, role }
 import ./app
+import ./drawing/geometry { outline }
 import ./examples/examples { Example }
+import ./model/tower { Spot }
 import ./state/commands { commands }
 import ./steps { open_tower, pier, point_at_cell, verdict, weights }
 
@@ -119,4 +121,13 @@ test "an open stroke is kept when its study is replaced, or its page is closed" 
     tab.click("Undo")
     expect weights(tab).last() == "1.80 t"
   }
+}
+
+// The outline of one cell.
+fn square(level: Int, column: Int) -> Text { outline([Spot { level, column }]) }
+
+test "the cursor shows under open sky with a bell in hand" {
+  tab = at_the_drawing(pier)
+  press_all(tab, "6 up up")
+  expect tab.attribute(css("#drawing .cursor"), "d") == square(1, 14)
 }
