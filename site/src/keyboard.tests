@@ -131,3 +131,29 @@ test "the cursor shows under open sky with a bell in hand" {
   press_all(tab, "6 up up")
   expect tab.attribute(css("#drawing .cursor"), "d") == square(1, 14)
 }
+
+// The cursor starts in this doorway, whose lintel is three cells up.
+const gateway = ["###", "#.#", "#.#", "#.#"].map(line => ".".repeat(13) + line)
+
+fn at_the_gateway() -> BrowserTab { at_the_drawing(gateway.map(line => line[..])) }
+
+test "the cursor outlines the cell that the arrows have reached, whatever is in hand" {
+  tab = at_the_gateway()
+  tab.press(commands[each(0..commands.size)].keys.replace("mod", "ctrl"))
+  tab.press("down")
+
+  // The walk is through the doorway, the stone and the sky, and then into a corner of the grid.
+  var (level, column) = (0, 14)
+  for (key, up, across, times) in [
+    ("up", 1, 0, 5),
+    ("right", 0, 1, 1),
+    ("down", -1, 0, 6),
+    ("right", 0, 1, 13),
+  ] {
+    for _ in 0..times {
+      tab.press(key)
+      (level, column) = (max(level + up, 0), min(column + across, 27))
+      expect tab.attribute(css("#drawing .cursor"), "d") == square(level, column)
+    }
+  }
+}
