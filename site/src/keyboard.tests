@@ -1,7 +1,7 @@
 import json
 import test_tabs { BrowserTab, css, open_tab, role }
 import ./app
-import ./drawing/geometry { outline }
+import ./drawing/geometry { cover, outline }
 import ./examples/examples { Example }
 import ./model/tower { Spot }
 import ./state/commands { commands }
@@ -123,8 +123,8 @@ test "an open stroke is kept when its study is replaced, or its page is closed" 
   }
 }
 
-// The outline of one cell.
-fn square(level: Int, column: Int) -> Text { outline([Spot { level, column }]) }
+// The path that shades one cell.
+fn square(level: Int, column: Int) -> Text { cover([Spot { level, column }]) }
 
 test "the cursor shows under open sky with a bell in hand" {
   tab = at_the_drawing(pier)
@@ -137,7 +137,7 @@ const gateway = ["###", "#.#", "#.#", "#.#"].map(line => ".".repeat(13) + line)
 
 fn at_the_gateway() -> BrowserTab { at_the_drawing(gateway.map(line => line[..])) }
 
-test "the cursor outlines the cell that the arrows have reached, whatever is in hand" {
+test "the cursor marks the cell that the arrows have reached, whatever is in hand" {
   tab = at_the_gateway()
   tab.press(commands[each(0..commands.size)].keys.replace("mod", "ctrl"))
   tab.press("down")
@@ -156,4 +156,12 @@ test "the cursor outlines the cell that the arrows have reached, whatever is in 
       expect tab.attribute(css("#drawing .cursor"), "d") == square(level, column)
     }
   }
+}
+
+test "the cursor points out the cell that a bell would hang from, where there is one" {
+  tab = at_the_gateway()
+  press_all(tab, "6 up up")
+  expect tab.attribute(css("#drawing .reach"), "d") == outline([Spot { level: 3, column: 14 }])
+  press_all(tab, "up up up")
+  expect tab.attribute(css("#drawing .reach"), "d") == ""
 }

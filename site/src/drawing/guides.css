@@ -3,7 +3,8 @@
 .loose { fill: #d92b3a; opacity: 0.6 }
 .loose-edge { fill: none; stroke: #d92b3a; stroke-width: 2; stroke-linecap: square }
 
-.cursor { fill: none; stroke: light-dark(#0b57d0, #5ea2ff); stroke-width: 1.5; stroke-linecap: square }
+.cursor, .reach { fill: none; stroke: light-dark(#0b57d0, #5ea2ff); stroke-width: 1.5; stroke-linecap: square }
+.cursor { fill: light-dark(#0b57d0, #5ea2ff); fill-opacity: 0.35 }
 
 .inspected { fill: var(--pencil) }
 .inspected .rule { stroke: var(--pencil); stroke-width: 0.7; stroke-dasharray: 3 2 }

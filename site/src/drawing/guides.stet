@@ -15,16 +15,17 @@ pub view LooseCells(spots: [Spot]) {
   <path class="loose-edge" d={outline(spots)}/>
 }
 
-// Outlines the cells that a press would act on.
+// Marks the cell that the tool is on, and outlines those that a press would act on.
 pub view Cursor() {
   place = hand.cursor else return
-  spots: List<Spot> = match hand.tool {
-    :inspect => if place.spot() is some(spot) { [spot] } else { [] }
+  reach: List<Spot> = match hand.tool {
+    :inspect => []
     :paint(material) => Stroke { material, shape: hand.shape, path: [place] }.spots_on(desk.tower)
     :hang(_) => if hook_for(desk.tower, place) is some(hook) { [hook] } else { [] }
   }
 
-  <path class="cursor" d={outline(spots)}/>
+  <path class="reach" d={outline(reach)}/>
+  if place.spot() is some(spot) { <path class="cursor" d={cover([spot])}/> }
 }
 
 // Points out the joint that's being inspected.
