@@ -21,6 +21,8 @@ pub type Bearing {
   pub readonly centre: Int,
   pub readonly core_left: Int,
   pub readonly core_right: Int,
+
+  pub readonly section: Section,
 }
   claim 0 <= @first <= @last < column_count
   claim @contacts[@first] != :opening and @contacts[@last] != :opening
@@ -109,12 +111,13 @@ pub fn Bearing.on(contacts: Contacts) -> Bearing? {
     12 * ((last * 500 + 500) * section.area - section.moment)
   )
 
-  Bearing { contacts, first, last, centre: section.moment / section.area, core_left, core_right }
+  centre = section.moment / section.area
+  Bearing { contacts, first, last, centre, core_left, core_right, section }
 }
 
 // The area of the contacts and its first two moments, with each contact weighted by its stiffness.
 // The second moment is multiplied by 12, which keeps it whole.
-data Section { area: Int = 0, moment: Int = 0, second_moment: Int = 0 }
+pub data Section { area: Int = 0, moment: Int = 0, second_moment: Int = 0 }
 
 fn section_of(contacts: Contacts) -> Section {
   claim is_section_of(contacts, column_count, result)
@@ -137,3 +140,13 @@ fn section_of(contacts: Contacts) -> Section {
 fn Section.wedge_from(self, edge: Int) -> (Int, Int) {
   ((@second_moment - 12 * edge * @moment).abs(), (12 * (@moment - edge * @area)).abs())
 }
+
+// The beam formula: the pressure at one place on a closed joint, for each unit of stiffness, under
+// a force of 1 at another.
+pub fn Section.squeeze_at(self, place: Int, force_at: F64) -> F64 {
+  (fixed, rate) = (@second_moment - 12 * place * @moment, 12 * (place * @area - @moment))
+  (F64(fixed) + F64(rate) * force_at) / (F64(cell_size) * F64(@spread()))
+}
+
+// The second moment about the centre, times the area.
+pub fn Section.spread(self) -> Int { @area * @second_moment - 12 * @moment * @moment }

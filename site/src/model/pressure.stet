@@ -38,8 +38,42 @@ pub fn Contact.open(self) -> Span {
 
 // The list is empty if the force is outside the stone, where no pressure could balance it.
 pub fn pressure_on(bed: Bed, conditions: Conditions) -> List<Contact> {
-  if bed.state(conditions) == :outside { return [] }
-  squeeze = settled_squeeze(bed, bed.force_at(conditions))
+  match bed.state(conditions) {
+    :closed => closed_pressure_on(bed, bed.force_at(conditions))
+    :opening => settled_pressure_on(bed, bed.force_at(conditions))
+    :outside => []
+  }
+}
+
+// A closed joint needs no search. Each of its pressures moves steadily with the force, even as
+// it's rounded, so a force can't crush it between two places where it doesn't.
+fn closed_pressure_on(bed: Bed, force_at: F64) -> List<Contact> {
+  var contacts = List<Contact>()
+  for column, material in bed.bearing.contacts {
+    if material != :opening { contacts.push(closed_contact(bed, column, force_at)) }
+  }
+
+  contacts
+}
+
+fn closed_contact(bed: Bed, column: Column, force_at: F64) -> Contact {
+  material = bed.bearing.contacts[column]
+  Contact {
+    column,
+    material,
+    closed: span_of(column),
+    at_left: closed_pressure(bed, material, column * cell_size, force_at),
+    at_right: closed_pressure(bed, material, (column + 1) * cell_size, force_at),
+  }
+}
+
+fn closed_pressure(bed: Bed, material: Material, place: Int, force_at: F64) -> F64 {
+  scale = F64(material.stiffness) * F64(bed.load.weight) * gravity
+  max(scale * bed.bearing.section.squeeze_at(place, force_at), 0.0)
+}
+
+fn settled_pressure_on(bed: Bed, force_at: F64) -> List<Contact> {
+  squeeze = settled_squeeze(bed, force_at)
 
   var contacts = List<Contact>()
   for column, material in bed.bearing.contacts {

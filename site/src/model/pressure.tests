@@ -62,3 +62,18 @@ test "the pressure balances the force, and leaves a gap just when the joint is s
   is_open = contacts.any(contact => contact.open().width() > 1e-6)
   expect is_open == (bed.state(Conditions {}) == :opening)
 }
+
+test "on a closed joint, the beam formula gives what the search would settle on" (
+  materials: [Material; 28],
+  place: u16,
+) {
+  bearing = Bearing.on(List.filled_by(28, column => materials[column])) else return
+  across = bearing.core_left + Int(place) % (bearing.core_right - bearing.core_left + 1)
+  bed = Bed { ..tonne_on("#", across), bearing }
+  (direct, settled) = (pressure_on(bed, Conditions {}), settled_pressure_on(bed, F64(across)))
+  expect direct.map(contact => contact.column) == settled.map(contact => contact.column)
+  for at, contact in direct {
+    expect is_near(contact.at_left, settled[at].at_left)
+      and is_near(contact.at_right, settled[at].at_right)
+  }
+}
