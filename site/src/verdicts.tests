@@ -4,7 +4,7 @@ import ./app
 import ./model/conditions { Conditions }
 import ./model/sketches { heaviest_tower }
 import ./model/study { Study }
-import ./steps { open_study, open_tower, pier, weights }
+import ./steps { open_study, open_tower, pier, verdict, weights }
 
 with test_tabs
 
@@ -69,12 +69,37 @@ test "the heaviest tower that can be painted is read in the strongest wind" {
   ]
 }
 
-test "the ranges warn that masonry can crush within them" {
+// Where a band of one slider's track starts, and how many settings it covers.
+fn band(tab: BrowserTab, slider: Int, class: Str) -> (Text?, Text?) {
+  rect = css(".slider:nth-child({slider}) .{class}")
+  (tab.attribute(rect, "x"), tab.attribute(rect, "width"))
+}
+
+test "the ranges stop where masonry would crush" {
   // The weak course has 94% of what it can bear in still air.
-  tab = open_tower(List<Str>.filled(47, "#########") + ["~~~~~~~~~"], Conditions { wind: 100 })
-  expect tab.texts(css(".verdict h2")) == ["2 joints would crush"]
-  expect tab.texts(css(".limits"))[1] == "Stays closed: in every wind tried"
-  warning = "Masonry can still crush where the joints stay closed."
-  expect tab.has_text(css(".readout"), warning)
-    and tab.has_text(css(".chapter:has(.designs)"), warning)
+  tab = open_tower(List<Str>.filled(47, "#########") + ["~~~~~~~~~"])
+  ranges: List<Text> = [
+    "0.23° left to 0.23° right",
+    "up to 86 km/h from the left, 86 from the right",
+  ]
+  expect verdict(tab) == "Every joint stays closed"
+  expect tab.texts(css(".limits")) == ranges.map(range => "Stays closed: {range}")
+  expect tab.texts(css(".design dd"))[3..] == ranges
+  expect band(tab, 1, "closed") == ("-4.5", "9")
+  expect not tab.has_text(css("main"), "can still crush")
+
+  tab.type("Wind", "86")
+  expect verdict(tab) == "Every joint stays closed"
+  tab.type("Wind", "87")
+  expect verdict(tab) == "1 joint would crush"
+  expect band(tab, 2, "closed") == ("-86.5", "173") and band(tab, 2, "opening") == ("-200.5", "401")
+}
+
+test "a tower that crushes at every setting has no range, and no green" {
+  tab = open_tower(List<Str>.filled(18, "###") + [".~."])
+  ranges: List<Text> = ["never in this wind", "never at this lean"]
+  expect verdict(tab) == "2 joints would crush"
+  expect tab.texts(css(".limits")) == ranges.map(range => "Stays closed: {range}")
+  expect tab.texts(css(".design dd"))[3..] == ranges
+  expect tab.count(css(".track .closed")) == 0 and tab.count(css(".track .opening")) == 2
 }

@@ -40,9 +40,6 @@ pub fn wind_text(wind: Wind) -> Text {
   "{wind.abs()} km/h from the {if wind < 0 { "right" } else { "left" }}"
 }
 
-// The ranges leave crushing out, so this goes wherever they're shown.
-pub const range_warning = "Masonry can still crush where the joints stay closed."
-
 pub fn lean_range(range: Range?) -> Text {
   Range { from, to } = range else return "never in this wind"
   if from == -max_lean and to == max_lean { return "at every lean tried" }

@@ -45,6 +45,10 @@ pub fn pressure_on(bed: Bed, conditions: Conditions) -> List<Contact> {
   }
 }
 
+pub fn is_crushed(bed: Bed, conditions: Conditions) -> Bool {
+  pressure_on(bed, conditions).any(contact => contact.strength_used() > 1.0)
+}
+
 // A closed joint needs no search. Each of its pressures moves steadily with the force, even as
 // it's rounded, so a force can't crush it between two places where it doesn't.
 fn closed_pressure_on(bed: Bed, force_at: F64) -> List<Contact> {

@@ -2,6 +2,7 @@
 import ./bed { Bed }
 import ./conditions { Conditions, Lean, Wind, max_lean, max_wind }
 import ./moments { wind_only_pushes }
+import ./pressure { is_crushed }
 import ./survey { Joint }
 
 part proofs/tolerance
@@ -9,8 +10,8 @@ part proofs/tolerance
 // Both ends are included.
 pub data Range { from: Int, to: Int }
 
-// The settings at which every joint is closed, and at which every force is on the stone. A force
-// moves steadily with either setting, so neither range has a gap.
+// The settings at which every joint is closed and nothing crushes, and those at which every force
+// is on the stone. A force moves steadily with either setting, so neither range has a gap.
 pub data Tolerance { closed: Range?, on_stone: Range? }
 
 pub spec fn is_within(range: Range?, setting: Int) -> Bool {
@@ -24,7 +25,8 @@ pub spec fn is_right_about(
   joints: [Joint],
   conditions: Conditions,
 ) -> Bool {
-  is_within(tolerance.closed, setting) == are_closed(joints, conditions)
+  is_within(tolerance.closed, setting)
+      == (are_closed(joints, conditions) and are_uncrushed(joints, conditions))
     and is_within(tolerance.on_stone, setting) == are_on_stone(joints, conditions)
 }
 
@@ -32,6 +34,14 @@ pub spec fn are_closed(joints: [Joint], conditions: Conditions) -> Bool {
   opaque
 
   every joint in joints { joint.state(conditions) == :closed }
+}
+
+pub spec fn are_uncrushed(joints: [Joint], conditions: Conditions) -> Bool {
+  opaque
+
+  every joint in joints {
+    every bed in joint.parts { not is_crushed(bed, conditions) }
+  }
 }
 
 pub spec fn are_on_stone(joints: [Joint], conditions: Conditions) -> Bool {
@@ -46,16 +56,7 @@ pub fn lean_tolerance(joints: [Joint], conditions: Conditions) -> Tolerance {
     is_right_about(result, lean, joints, Conditions { ..conditions, lean })
   }
 
-  var tolerance = Tolerance { closed: none, on_stone: none }
-  for lean in -max_lean..max_lean + 1 {
-    // The ranges have just the safe leans among those tried so far.
-    invariant is_right_before(tolerance, joints, conditions, :lean, lean)
-
-    proof adds_a_setting(tolerance, joints, conditions, :lean, lean)
-    tolerance.add(lean, joints, Conditions { ..conditions, lean })
-  }
-
-  tolerance
+  tolerance_along(:lean, joints, conditions)
 }
 
 // The winds that the tower can take at a given lean.
@@ -64,16 +65,59 @@ pub fn wind_tolerance(joints: [Joint], conditions: Conditions) -> Tolerance {
     is_right_about(result, wind, joints, Conditions { ..conditions, wind })
   }
 
-  var tolerance = Tolerance { closed: none, on_stone: none }
-  for wind in -max_wind..max_wind + 1 {
-    // The ranges have just the safe winds among those tried so far.
-    invariant is_right_before(tolerance, joints, conditions, :wind, wind)
+  tolerance_along(:wind, joints, conditions)
+}
 
-    proof adds_a_setting(tolerance, joints, conditions, :wind, wind)
-    tolerance.add(wind, joints, Conditions { ..conditions, wind })
+type Slider = lean | wind
+
+fn limit_of(slider: Slider) -> Int {
+  if slider == :lean { max_lean } else { max_wind }
+}
+
+fn slid(conditions: Conditions, slider: Slider, setting: Int) -> Conditions {
+  require -limit_of(slider) <= setting <= limit_of(slider)
+
+  if slider == :lean {
+    Conditions { ..conditions, lean: setting }
+  } else {
+    Conditions { ..conditions, wind: setting }
+  }
+}
+
+fn tolerance_along(slider: Slider, joints: [Joint], conditions: Conditions) -> Tolerance {
+  claim every setting in -limit_of(slider)..limit_of(slider) + 1 {
+    is_right_about(result, setting, joints, slid(conditions, slider, setting))
+  }
+
+  var tolerance = Tolerance { closed: none, on_stone: none }
+  for setting in -limit_of(slider)..limit_of(slider) + 1 {
+    // The ranges have just the safe settings among those tried so far, leaving crushing aside.
+    invariant is_right_before(tolerance, joints, conditions, slider, setting)
+
+    proof adds_a_setting(tolerance, joints, conditions, slider, setting)
+    tolerance.add(setting, joints, slid(conditions, slider, setting))
+  }
+
+  for joint in joints {
+    for bed in joint.parts {
+      tolerance.closed = short_of_crushing(tolerance.closed, bed, conditions, slider)
+    }
   }
 
   tolerance
+}
+
+// Pressures take too long to work out at every setting. But they're highest at the ends of a range
+// in which the bed is closed, so it's enough to move each end in until the bed doesn't crush there.
+fn short_of_crushing(closed: Range?, bed: Bed, conditions: Conditions, slider: Slider) -> Range? {
+  var range = try closed
+  while is_crushed(bed, slid(conditions, slider, range.from)) {
+    if range.from == range.to { return none }
+    range.from += 1
+  }
+
+  while is_crushed(bed, slid(conditions, slider, range.to)) { range.to -= 1 }
+  range
 }
 
 fn Tolerance.add(edit self, setting: Int, joints: [Joint], conditions: Conditions) {

@@ -1,3 +1,4 @@
+import ./findings { findings_for }
 import ./sketches { Plan, Sketch, extreme_towers }
 import ./survey { joints_in }
 import ./tower { Tower, pictured }
@@ -33,8 +34,10 @@ fn check_ranges(tower: Tower, conditions: Conditions) {
   joints = joints_in(tower)
   states = joints.map(joint => joint.state(conditions))
   (leans, winds) = (lean_tolerance(joints, conditions), wind_tolerance(joints, conditions))
-  expect is_in(leans.closed, conditions.lean) == states.all(state => state == :closed)
-  expect is_in(winds.closed, conditions.wind) == states.all(state => state == :closed)
+  is_sound =
+    states.all(state => state == :closed) and findings_for(joints, conditions).crushing_count() == 0
+  expect is_in(leans.closed, conditions.lean) == is_sound
+  expect is_in(winds.closed, conditions.wind) == is_sound
   expect is_in(leans.on_stone, conditions.lean) == not states.has(:outside)
   expect is_in(winds.on_stone, conditions.wind) == not states.has(:outside)
 }
@@ -53,4 +56,35 @@ test "the ranges are right for a tower of any size" (plan: Plan, conditions: Con
 test "the ranges are right for the towers that fill the grid" {
   conditions = Conditions { lean: each(-120, 0, 5), wind: each(0, 30, 200) }
   for tower in extreme_towers() { check_ranges(tower, conditions) }
+}
+
+fn sound_settings(joints: [Joint], limit: Int, at: fn(Int) -> Conditions) -> List<Int> {
+  List
+    .filled_by(2 * limit + 1, index => index - limit)
+    .filter(setting => findings_for(joints, at(setting)).worst().trouble() == :sound)
+}
+
+fn settings_in(range: Range?) -> List<Int> {
+  Range { from, to } = range else return []
+  List.filled_by(to - from + 1, index => from + index)
+}
+
+// Few generated towers come near to crushing while they're closed, and all of these do.
+test "every setting is tried on towers whose ranges end at crushing" {
+  foot = each("~~~~~~~~~", "#~~~~~~~~", "~~~~o~~~~", "~~~~.~~~~", "oo.....oo", "~~~~~~~~#")
+  joints = joints_in(pictured(List<Str>.filled(each(36, 47), "#########") + [foot]))
+  (lean, wind) = each((0, 0), (12, -150))
+  expect settings_in(lean_tolerance(joints, Conditions { lean, wind }).closed)
+    == sound_settings(joints, max_lean, tried => Conditions { lean: tried, wind })
+  expect settings_in(wind_tolerance(joints, Conditions { lean, wind }).closed)
+    == sound_settings(joints, max_wind, tried => Conditions { lean, wind: tried })
+}
+
+test "the weaker of two separate pieces ends the range" {
+  (wall, weak) = (
+    List<Str>.filled(47, "#########.#########"),
+    each("~~~~~~~~~.#########", "#########.~~~~~~~~~"),
+  )
+  expect wind_tolerance(joints_in(pictured(wall + [weak])), Conditions {}).closed
+    == Range { from: -86, to: 86 }
 }

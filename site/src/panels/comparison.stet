@@ -9,7 +9,7 @@ import ../model/tower { Tower }
 import ../model/work { Work, work_for }
 import ../state/desk
 import ../words {
-  lean_range, lean_text, percent, percent_or_dash, range_warning, tonnes, volume, wind_range,
+  lean_range, lean_text, percent, percent_or_dash, tonnes, volume, wind_range,
   wind_text,
 }
 import ./verdict { Headline }
@@ -21,8 +21,7 @@ pub view Comparison() {
     <hgroup>
       <h2>"Compare the repairs"</h2>
       <p>
-        "Each has the same lean ({lean_text(conditions.lean)}) and wind ({wind_text(conditions.wind)}). "
-        {range_warning}
+        "Each has the same lean ({lean_text(conditions.lean)}) and wind ({wind_text(conditions.wind)})."
       </p>
     </hgroup>
     <div class="designs">

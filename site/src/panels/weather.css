@@ -3,7 +3,7 @@
 p { margin: 0 }
 .heading { display: flex; gap: 0.5rem; align-items: baseline; font-variant-numeric: tabular-nums }
 .heading small { margin-inline-start: auto; color: var(--muted-foreground) }
-.limits, .caveat { min-height: 1lh; font-size: 0.8rem; color: var(--muted-foreground) }
+.limits { min-height: 1lh; font-size: 0.8rem; color: var(--muted-foreground) }
 
 /* The bands stop half a thumb short of each end, so that they line up with the thumb's middle. */
 .track { --thumb: 18px; position: relative; display: grid; align-items: center; height: 24px }

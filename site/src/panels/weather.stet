@@ -2,7 +2,7 @@
 import ../model/conditions { max_lean, max_wind }
 import ../model/tolerance { Range, Tolerance }
 import ../state/desk
-import ../words { lean_range, lean_text, range_warning, wind_name, wind_range, wind_text }
+import ../words { lean_range, lean_text, wind_name, wind_range, wind_text }
 
 pub view Weather() {
   (lean, wind) = (desk.conditions.lean, desk.conditions.wind)
@@ -30,7 +30,6 @@ pub view Weather() {
     >
       if desk.wind_tolerance is some(winds) { "Stays closed: {wind_range(winds.closed)}" }
     </Slider>
-    if desk.findings is not none { <p class="caveat">{range_warning}</p> }
   </section>
 }
 

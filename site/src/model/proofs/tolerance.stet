@@ -1,20 +1,15 @@
 // Proves that neither range has a gap: between two settings that are safe, so is every other.
 part of tolerance
 
-type Slider = lean | wind
-
-spec fn limit_of(slider: Slider) -> Int {
-  if slider == :lean { max_lean } else { max_wind }
-}
-
-spec fn slid(conditions: Conditions, slider: Slider, setting: Int) -> Conditions {
-  require -limit_of(slider) <= setting <= limit_of(slider)
-
-  if slider == :lean {
-    Conditions { ..conditions, lean: setting }
-  } else {
-    Conditions { ..conditions, wind: setting }
-  }
+// This is `is_right_about`, leaving crushing aside.
+spec fn has_right_states(
+  tolerance: Tolerance,
+  setting: Int,
+  joints: [Joint],
+  conditions: Conditions,
+) -> Bool {
+  is_within(tolerance.closed, setting) == are_closed(joints, conditions)
+    and is_within(tolerance.on_stone, setting) == are_on_stone(joints, conditions)
 }
 
 spec fn with_setting(
@@ -54,7 +49,7 @@ spec fn is_right_before(
     and (if tolerance.closed is some(range) { first <= range.from <= range.to < next })
     and (if tolerance.on_stone is some(range) { first <= range.from <= range.to < next })
     and every setting in first..next {
-      is_right_about(tolerance, setting, joints, slid(conditions, slider, setting))
+      has_right_states(tolerance, setting, joints, slid(conditions, slider, setting))
     }
 }
 
@@ -72,7 +67,7 @@ proof fn adds_a_setting(
   claim is_right_before(after, joints, conditions, slider, next + 1)
 
   prove every setting in -limit_of(slider)..next {
-    is_right_about(after, setting, joints, slid(conditions, slider, setting))
+    has_right_states(after, setting, joints, slid(conditions, slider, setting))
   } by {
     if tolerance.closed is some(range) and range.to < setting {
       settings_have_no_gap(joints, conditions, slider, range.to, setting, next)
