@@ -41,6 +41,19 @@ pub proof fn never_reassures_falsely(tower: Tower, conditions: Conditions, spot:
   }
 }
 
+// Winds drop, so a verdict that's of a better kind than in still air has this beside it.
+pub fn wind_caution(findings: Findings) -> Text? {
+  claim if findings.in_still_air() returns still {
+    (result is not none) == any calm in still.readings {
+      every reading in findings.readings { Int(calm.trouble()) > Int(reading.trouble()) }
+    }
+  }
+
+  still = findings.in_still_air()
+  if Int(still.worst().trouble()) <= Int(findings.worst().trouble()) { return none }
+  "The wind is holding something up. In still air {headline(still).lower_ascii()}."
+}
+
 pub fn explanation(findings: Findings) -> Text {
   worst = findings.worst()
   place = place_of(worst.level())

@@ -64,6 +64,16 @@ pub fn findings_for(joints: [Joint], conditions: Conditions) -> Findings {
   Findings { conditions, readings: joints.map(joint => read_joint(joint, conditions)) }
 }
 
+// The same joints at the same lean, once the wind has dropped.
+pub fn Findings.in_still_air(self) -> Findings {
+  claim result.conditions == Conditions { lean: @conditions.lean, wind: 0 }
+  claim result.readings.size == @readings.size
+  claim every level, reading in result.readings { reading.joint == @readings[level].joint }
+
+  calm = Conditions { ..@conditions, wind: 0 }
+  Findings { conditions: calm, readings: @readings.map(reading => read_joint(reading.joint, calm)) }
+}
+
 fn read_joint(joint: Joint, conditions: Conditions) -> Reading {
   claim result.joint == joint and is_read_under(conditions, result)
 

@@ -10,6 +10,7 @@
 header { display: flex; justify-content: space-between; align-items: center; margin-block-start: 0.5rem }
 h3 { margin: 0; font-size: 1.1rem; overflow-wrap: anywhere }
 .outcome { margin-block: 0 0.5rem; font-weight: 600 }
+.design > :global(.caution) { margin: 0 0.8rem 0.5rem }
 
 dl { display: block; margin-block: 0 0.7rem; font-variant-numeric: tabular-nums }
 dl > div { display: flex; justify-content: space-between; padding-block: 0.2rem; border-block-start: 1px solid var(--border) }

@@ -12,7 +12,7 @@ import ../words {
   lean_range, lean_text, percent, percent_or_dash, tonnes, volume, wind_range,
   wind_text,
 }
-import ./verdict { Headline }
+import ./verdict { Cautions, Headline }
 
 pub view Comparison() {
   conditions = desk.conditions
@@ -79,6 +79,7 @@ view DesignCard(index: Int, name: Str, tower: Tower, conditions: Conditions) {
       </button>
     </header>
     <p class="outcome"><Headline surveyed={@surveyed} findings={@findings}/></p>
+    if @findings is some(findings) { <Cautions findings={findings}/> }
     <dl>
       if @joints is some(joints) and @findings is some(findings) {
         <Results joints={joints} findings={findings}/>

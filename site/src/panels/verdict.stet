@@ -5,7 +5,7 @@ import ../model/painting { cleared }
 import ../model/survey { Survey }
 import ../model/tower { Spot, Tower }
 import ../state/desk
-import ../wording { explanation, headline }
+import ../wording { explanation, headline, wind_caution }
 import ../words { tonnes }
 
 pub view Verdict() {
@@ -22,6 +22,7 @@ pub view Verdict() {
           "Choose a material, and paint from the ground up."
         }
       </p>
+      if desk.findings is some(findings) { <Cautions findings={findings}/> }
     </div>
     if desk.surveyed is :loose(spots) {
       <button on.click={desk.set_tower(cleared(desk.tower, spots))}>"Remove what's loose"</button>
@@ -44,6 +45,13 @@ pub view Headline(surveyed: Survey, findings: Findings?) {
     <span class="headline outside"><Icon name={icons.unlink}/>"Not connected to the ground"</span>
   } else {
     <span class="headline">"There's no tower yet"</span>
+  }
+}
+
+// What a headline doesn't tell. This goes wherever one is shown.
+pub view Cautions(findings: Findings) {
+  if wind_caution(findings) is some(words) {
+    <p class="caution wind"><Icon name={icons.wind}/>{words}</p>
   }
 }
 
