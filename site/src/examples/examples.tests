@@ -1,10 +1,17 @@
 import ../model/bed { State }
 import ../model/findings { findings_for }
+import ../model/overhangs { overhanging_spots }
 import ../model/survey { joints_in, survey }
 
 test "no design in any example has anything loose" {
   for design in Example.all.flat_map(example => example.study().designs) {
     expect survey(design.tower) is not :loose(_)
+  }
+}
+
+test "no design in any example has a cell that overhangs" {
+  for design in Example.all.flat_map(example => example.study().designs) {
+    expect overhanging_spots(design.tower) == []
   }
 }
 
