@@ -73,3 +73,61 @@ test "the wind's slider stays where it is as the caution comes" {
   tab.type("Wind", "-100")
   expect cautions(tab).size == 1 and (tab.bounding_box("Wind").y - before).abs() < 1.0
 }
+
+// One course of weak mortar, centred on a post that's 2 cells wide and 4 high.
+fn tee(length: Int) -> List<Str> {
+  (course, post) = ("~~~~~~~~~~~~~~~~~~~~~~~~~~~~", ".............##")
+  [course[..length]] + List<Str>.filled(4, post[14 - length / 2..])
+}
+
+// What's hatched on the drawing, which has to be so on the card too.
+fn hatched(tab: BrowserTab) -> Text? {
+  path = tab.attribute(css("#drawing .overhang"), "d")
+  expect tab.attribute(css(".design .overhang"), "d") == path
+  path
+}
+
+fn overhanging(cells: Int) -> List<Text> {
+  ["{cells} cells overhang by more than 2 m. The model doesn't check whether they would snap."]
+}
+
+test "long overhangs are hatched and counted, and leave the headline alone" {
+  (length, said, marks) = each(
+    (28, overhanging(18), "M0.0,-40.0H90.0v-10H0.0zM190.0,-40.0H280.0v-10H190.0z"),
+    (12, overhanging(2), "M0.0,-40.0H10.0v-10H0.0zM110.0,-40.0H120.0v-10H110.0z"),
+    (10, List<Text>(), ""),
+  )
+  tab = open_tower(tee(length))
+  expect verdict(tab) == "Every joint stays closed"
+  expect cautions(tab) == said and hatched(tab) == marks
+  tab.click("Pressure")
+  expect hatched(tab) == marks
+}
+
+test "a lintel is counted too" {
+  expect cautions(open_tower(["###########", "#.........#"]))
+    == ["1 cell overhangs by more than 2 m. The model doesn't check whether it would snap."]
+}
+
+test "a repair that props an overhang clears its own caution, and no other" {
+  tab = open_tower(["###########", "#.........#"])
+  tab.click("New repair")
+  tab.click("Rubble")
+  press_cell(tab, 0, 5)
+  expect tab.texts(css(".verdict .caution, .design:nth-child(2) .caution")) == []
+  expect tab.attribute(css("#drawing .overhang"), "d") == ""
+  expect tab.count(css(".design:nth-child(1) .caution")) == 1
+}
+
+test "both cautions are given together, and neither while anything is loose" {
+  lines = List<Str>.filled(19, "#..############") + ["#..#..........#"]
+  tab = open_tower(lines, Conditions { lean: 60, wind: -100 })
+  expect cautions(tab) == in_still_air("it would tip over") + overhanging(2)
+
+  tab.click("Rubble")
+  press_cell(tab, 30, 20, lean: 60)
+  expect verdict(tab) == "Not connected to the ground"
+  expect cautions(tab) == [] and tab.count(css(".overhang")) == 0
+  tab.click("Remove what's loose")
+  expect cautions(tab).size == 2 and tab.count(css(".overhang")) == 2
+}

@@ -54,6 +54,12 @@ pub fn wind_caution(findings: Findings) -> Text? {
   "The wind is holding something up. In still air {headline(still).lower_ascii()}."
 }
 
+pub fn overhang_caution(cells: Int) -> Text? {
+  if cells == 0 { return none }
+  (verb, they) = if cells == 1 { ("overhangs", "it") } else { ("overhang", "they") }
+  "{cells.with_noun("cell", "cells")} {verb} by more than 2 m. The model doesn't check whether {they} would snap."
+}
+
 pub fn explanation(findings: Findings) -> Text {
   worst = findings.worst()
   place = place_of(worst.level())

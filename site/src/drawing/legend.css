@@ -11,3 +11,4 @@ b { font-size: 1.1rem; line-height: 1; color: var(--state) }
 .mark { height: 4px; background: var(--state) }
 .changed { border: 1.5px dashed var(--repair) }
 .before { height: 0; border-block-start: 1.5px dashed var(--foreground) }
+.hatched { border: 1px solid #1c1917; background: repeating-linear-gradient(135deg, #1c1917 0 1px, #e2cda2 1px 4px) }

@@ -21,6 +21,7 @@ pub view Legend(edit colouring: Colouring, is_repair: Bool) {
       <li><i class="mark opening"></i>"Opens"</li>
       <li><i class="mark outside"></i>"Tips"</li>
       <li><b class="crushing">"×"</b>"Crushes"</li>
+      <li><i class="hatched"></i>"Overhangs"</li>
       if is_repair {
         if @colouring == :materials { <li><i class="changed"></i>"Repair"</li> }
         <li class="wide-only"><i class="before"></i>"As found"</li>

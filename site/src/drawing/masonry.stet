@@ -1,7 +1,7 @@
 // Draws what has been painted.
 import ../model/conditions { Lean }
 import ../model/study { changed_spots }
-import ../model/tower { Material, Tower }
+import ../model/tower { Material, Spot, Tower }
 import ./geometry { cell, cover, outline, shift_at, units, x_of, y_of }
 
 // The page draws these once, and every drawing's materials refer to them.
@@ -44,6 +44,9 @@ pub view Textures() {
           stroke-linecap="round"
         />
       </pattern>
+      <pattern id="hatch" width="5" height="5" patternUnits="userSpaceOnUse">
+        <path d="M-1,1l2,-2M0,5l5,-5M4,6l2,-2" stroke="#1c1917" stroke-width="1.1"/>
+      </pattern>
       <pattern id="grid" width="10" height="10" patternUnits="userSpaceOnUse">
         <path d="M0,0H10V10H0z" fill="none" stroke="#7c8a99" stroke-width="0.8"/>
       </pattern>
@@ -69,6 +72,11 @@ pub view Changes(found: Tower, repair: Tower) {
 
   <path class="changed" d={cover(spots)}/>
   <path class="changed-edge" d={outline(spots)}/>
+}
+
+// Hatching leaves the material or the pressure to be seen through it.
+pub view Overhangs(spots: [Spot]) {
+  <path class="overhang" d={cover(spots)}/>
 }
 
 // Bells hang plumb, so this goes outside the group that leans.

@@ -9,7 +9,7 @@ import ./geometry { frame_height, frame_left, frame_top, frame_width, lean_trans
 import ./guides { Cursor, Grid, InspectedJoint, LooseCells }
 import ./heat { Heat }
 import ./legend { Colouring, Legend }
-import ./masonry { Bells, Changes, Masonry }
+import ./masonry { Bells, Changes, Masonry, Overhangs }
 import ./setting { Breeze, Ground, HeightScale }
 
 var colouring = Colouring.materials
@@ -109,6 +109,7 @@ view Scene() {
     <InspectedJoint/>
     if desk.surveyed is :loose(spots) { <LooseCells spots={spots}/> }
     if desk.findings is some(findings) {
+      <Overhangs spots={desk.overhangs}/>
       <FlaggedJoints findings={findings}/>
       <ThrustLine findings={findings}/>
     }

@@ -1,13 +1,13 @@
 // A small drawing of one design.
 import ../model/conditions { Lean }
 import ../model/findings { Findings }
-import ../model/tower { Tower }
+import ../model/tower { Spot, Tower }
 import ./forces { FlaggedJoints, ThrustLine }
 import ./geometry { frame_height, frame_left, frame_top, frame_width, lean_transform }
-import ./masonry { Bells, Changes, Masonry }
+import ./masonry { Bells, Changes, Masonry, Overhangs }
 import ./setting { Ground }
 
-pub view Thumbnail(tower: Tower, found: Tower, lean: Lean, findings: Findings?, ...svg) {
+pub view Thumbnail(tower: Tower, found: Tower, lean: Lean, findings: Findings?, overhangs: [Spot], ...svg) {
   <svg ... viewBox="{frame_left} {frame_top} {frame_width} {frame_height}" aria-hidden="true">
     <Ground/>
     <g transform={lean_transform(lean)}>
@@ -16,6 +16,7 @@ pub view Thumbnail(tower: Tower, found: Tower, lean: Lean, findings: Findings?, 
     <Bells tower={tower} lean={lean}/>
     if findings is some(known) {
       <g transform={lean_transform(lean)}>
+        <Overhangs spots={overhangs}/>
         <FlaggedJoints findings={known}/><ThrustLine findings={known}/>
       </g>
     }

@@ -53,7 +53,8 @@ pub view About() {
         </p>
         <p>
           "The ground is firm, the wind is steady and the bells hang still. "
-          "Nothing slides, arches don't spread, and an overhang or a lintel never snaps, however thin."
+          "Nothing slides, arches don't spread, and an overhang or a lintel never snaps, however thin. "
+          "One that reaches more than 2 m is hatched, as a caution."
         </p>
       </div>
     </div>

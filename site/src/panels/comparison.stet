@@ -3,6 +3,7 @@ import icons { Icon }
 import ../drawing/thumbnail { Thumbnail }
 import ../model/conditions { Conditions }
 import ../model/findings { Findings, findings_for }
+import ../model/overhangs { overhanging_spots }
 import ../model/survey { Joint, survey }
 import ../model/tolerance { lean_tolerance, wind_tolerance }
 import ../model/tower { Tower }
@@ -53,6 +54,7 @@ view DesignCard(index: Int, name: Str, tower: Tower, conditions: Conditions) {
   live surveyed = survey(tower)
   live joints = @surveyed.joints()
   live findings = @joints.map(joints => findings_for(joints, conditions))
+  live overhangs = overhanging_spots(tower)
   live work = work_for(desk.found, tower)
 
   <article class="design" class.chosen={index == desk.study.shown}>
@@ -63,6 +65,7 @@ view DesignCard(index: Int, name: Str, tower: Tower, conditions: Conditions) {
         found={desk.found}
         lean={conditions.lean}
         findings={@findings}
+        overhangs={@overhangs}
       />
     </div>
     <header>
@@ -79,7 +82,7 @@ view DesignCard(index: Int, name: Str, tower: Tower, conditions: Conditions) {
       </button>
     </header>
     <p class="outcome"><Headline surveyed={@surveyed} findings={@findings}/></p>
-    if @findings is some(findings) { <Cautions findings={findings}/> }
+    if @findings is some(findings) { <Cautions findings={findings} overhangs={@overhangs}/> }
     <dl>
       if @joints is some(joints) and @findings is some(findings) {
         <Results joints={joints} findings={findings}/>

@@ -5,7 +5,7 @@ import ../model/painting { cleared }
 import ../model/survey { Survey }
 import ../model/tower { Spot, Tower }
 import ../state/desk
-import ../wording { explanation, headline, wind_caution }
+import ../wording { explanation, headline, overhang_caution, wind_caution }
 import ../words { tonnes }
 
 pub view Verdict() {
@@ -22,7 +22,7 @@ pub view Verdict() {
           "Choose a material, and paint from the ground up."
         }
       </p>
-      if desk.findings is some(findings) { <Cautions findings={findings}/> }
+      if desk.findings is some(findings) { <Cautions findings={findings} overhangs={desk.overhangs}/> }
     </div>
     if desk.surveyed is :loose(spots) {
       <button on.click={desk.set_tower(cleared(desk.tower, spots))}>"Remove what's loose"</button>
@@ -49,9 +49,12 @@ pub view Headline(surveyed: Survey, findings: Findings?) {
 }
 
 // What a headline doesn't tell. This goes wherever one is shown.
-pub view Cautions(findings: Findings) {
+pub view Cautions(findings: Findings, overhangs: [Spot]) {
   if wind_caution(findings) is some(words) {
     <p class="caution wind"><Icon name={icons.wind}/>{words}</p>
+  }
+  if overhang_caution(overhangs.size) is some(words) {
+    <p class="caution"><Icon name={icons.ruler}/>{words}</p>
   }
 }
 

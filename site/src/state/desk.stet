@@ -3,6 +3,7 @@ import storage
 import extra/undo
 import ../examples/examples { Example }
 import ../model/findings { findings_for }
+import ../model/overhangs { overhanging_spots }
 import ../model/painting { Place, Stroke }
 import ../model/study { Name, Study }
 import ../model/survey
@@ -38,6 +39,8 @@ pub live can_redo = @history.can_redo()
 pub live surveyed = survey.survey(@tower)
 
 live joints = @surveyed.joints()
+
+pub live overhangs = overhanging_spots(@tower)
 
 pub live findings = @joints.map(joints => findings_for(joints, @conditions))
 pub live lean_tolerance = @joints.map(joints => tolerance.lean_tolerance(joints, @conditions))
