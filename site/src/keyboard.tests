@@ -117,6 +117,7 @@ test "an open stroke is kept when its study is replaced, or its page is closed" 
   } else {
     tab.add_file("pier.json", "application/json", json.encode(Example.pier.study()).bytes)
     tab.type(css("input[type=file]"), "pier.json")
+    tab.click("Replace")
     expect weights(tab).last() == "144.00 t"
     tab.click("Undo")
     expect weights(tab).last() == "1.80 t"

@@ -45,6 +45,7 @@ test "an example replaces the study, and Undo brings that back" {
   tab = open_tower(["#"])
   tab.click("Start from")
   tab.click("Plain pier")
+  tab.click("Replace")
   expect weights(tab)[2] == "144.00 t" and tab.value("Lean") == "30"
   tab.click("Undo")
   expect weights(tab)[2] == "0.60 t" and tab.value("Lean") == "0"
@@ -80,6 +81,7 @@ test "looking at a repair in another tab leaves Undo able to bring a study back"
   first = open_tower(["#"])
   first.click("Start from")
   first.click("Slender campanile")
+  first.click("Replace")
   open_tab("/").click(role(:tab, "Bell out"))
   expect first.is_enabled("Undo")
   first.click("Undo")

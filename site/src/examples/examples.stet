@@ -27,6 +27,12 @@ pub fn Example.study(self) -> Study {
   }
 }
 
+// Whether a study has no work that starting from an example couldn't bring back. The lean, the wind
+// and the design that's shown don't count.
+pub fn is_example(study: Study) -> Bool {
+  Example.all.any(example => example.study().designs == study.designs)
+}
+
 fn st_aldhelm() -> Study {
   found = built(st_aldhelm_picture, [(35, 11, :tenor), (35, 15, :tenor)])
   buttressed = with_block(with_block(found, :stone, (0, 19), (12, 19)), :stone, (0, 20), (6, 20))

@@ -3,9 +3,10 @@ import browser
 import icons { Icon }
 import json
 import uploads
+import widgets/dialog
 import widgets/menus
 import widgets/toasts
-import ../examples/examples { Example }
+import ../examples/examples { Example, is_example }
 import ../model/study { Study }
 import ../state/desk
 import ../state/hand
@@ -33,9 +34,24 @@ pub view StudyButtons() {
   <button class="ghost" on.click={download()}><Icon name={icons.download}/>"Download"</button>
 }
 
-fn open_example(example: Example) {
+action open_example(example: Example) {
+  skip if running
+
+  if not await may_replace() { return }
   open(example.study())
   if example == :empty { hand.pick_tool(:paint(:stone)) }
+}
+
+fn may_replace() -> Bool {
+  // A stroke that's still open is work too.
+  desk.end_stroke()
+  if is_example(desk.study) { return true }
+  await dialog.confirm(
+    "Replace this study?",
+    detail: "The study that you have now will be replaced. To keep a copy, cancel and press Download first.",
+    accept: "Replace",
+    is_destructive: true,
+  )
 }
 
 fn open(study: Study) {
@@ -52,7 +68,7 @@ action open_file(file: File) {
 
   text = if Files.size(file) <= max_file_size { await Files.read_text(file) } else { none }
   if text is some(saved) and json.try_decode<Study>(saved) is some(study) {
-    open(study)
+    if await may_replace() { open(study) }
   } else {
     toasts.show(
       "{Files.name(file)} isn't a study from this page, so nothing has changed.",
