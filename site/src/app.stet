@@ -6,6 +6,7 @@ import ./state/commands
 import ./state/desk
 import ./drawing/masonry { Textures }
 import ./drawing/stage { Stage }
+import ./examples/examples { is_example }
 import ./panels/about { About }
 import ./panels/comparison { Comparison }
 import ./panels/designs { DesignTabs }
@@ -16,6 +17,9 @@ import ./panels/studies { StudyButtons }
 import ./panels/toolbox { Toolbox }
 import ./panels/verdict { Verdict }
 import ./panels/weather { Weather }
+
+// No study is replaced unless it was just an example, or someone has agreed.
+claim before desk.open_study(_) { is_example returned true or dialog.confirm returned true }
 
 view Page() {
   <div class="page" on.keydown={commands.hear(event)}>

@@ -1,8 +1,10 @@
 // The verdict's words. They're kept out of its view, so that claims can be about what's read.
 import ./model/bed { falls_in_core }
-import ./model/conditions { Conditions }
+import ./model/conditions { Conditions, Lean, Wind }
 import ./model/findings { Findings, findings_for }
-import ./model/survey { survey }
+import ./model/pressure { is_crushed }
+import ./model/survey { Joint, survey }
+import ./model/tolerance { are_closed, are_uncrushed, is_within, lean_tolerance, wind_tolerance }
 import ./model/tower { Spot, Tower }
 import ./words { place_of }
 
@@ -41,6 +43,37 @@ pub proof fn never_reassures_falsely(tower: Tower, conditions: Conditions, spot:
   }
 }
 
+// Each slider's setting is in its green range just when the verdict says that all is well.
+pub proof fn green_agrees_with_the_verdict(
+  found: [Joint],
+  conditions: Conditions,
+  lean: Lean,
+  wind: Wind,
+) {
+  claim if lean_tolerance(found, conditions) returns leans
+      and findings_for(found, Conditions { ..conditions, lean }) returns findings
+      and headline(findings) returns words {
+    is_within(leans.closed, lean) == (words == "Every joint stays closed")
+  } by {
+    headline_is_for_every_joint(found, Conditions { ..conditions, lean })
+  }
+
+  claim if wind_tolerance(found, conditions) returns winds
+      and findings_for(found, Conditions { ..conditions, wind }) returns findings
+      and headline(findings) returns words {
+    is_within(winds.closed, wind) == (words == "Every joint stays closed")
+  } by {
+    headline_is_for_every_joint(found, Conditions { ..conditions, wind })
+  }
+}
+
+proof fn headline_is_for_every_joint(found: [Joint], conditions: Conditions) {
+  claim if findings_for(found, conditions) returns findings and headline(findings) returns words {
+    (words == "Every joint stays closed")
+      == (are_closed(found, conditions) and are_uncrushed(found, conditions))
+  }
+}
+
 // Winds drop, so a verdict that's of a better kind than in still air has this beside it.
 pub fn wind_caution(findings: Findings) -> Text? {
   claim if findings.in_still_air() returns still {
@@ -52,6 +85,23 @@ pub fn wind_caution(findings: Findings) -> Text? {
   still = findings.in_still_air()
   if Int(still.worst().trouble()) <= Int(findings.worst().trouble()) { return none }
   "The wind is holding something up. In still air {headline(still).lower_ascii()}."
+}
+
+// If there's no such caution, the wind can drop without anything tipping that the headline didn't
+// tell of, and without anything opening or crushing if it said that all is well.
+pub proof fn never_leans_on_the_wind_unsaid(findings: Findings, level: Int) {
+  require 0 <= level < findings.readings.size
+
+  spec joint = findings.readings[level].joint
+  spec calm = Conditions { lean: findings.conditions.lean, wind: 0 }
+  claim if wind_caution(findings) returns caution
+      and caution is none
+      and headline(findings) returns words {
+    (words == "It would tip over" or joint.state(calm) != :outside)
+      and if words == "Every joint stays closed" {
+        joint.state(calm) == :closed and every bed in joint.parts { not is_crushed(bed, calm) }
+      }
+  }
 }
 
 pub fn overhang_caution(cells: Int) -> Text? {

@@ -7,7 +7,14 @@ import ./geometry { frame_height, frame_left, frame_top, frame_width, lean_trans
 import ./masonry { Bells, Changes, Masonry, Overhangs }
 import ./setting { Ground }
 
-pub view Thumbnail(tower: Tower, found: Tower, lean: Lean, findings: Findings?, overhangs: [Spot], ...svg) {
+pub view Thumbnail(
+  tower: Tower,
+  found: Tower,
+  lean: Lean,
+  findings: Findings?,
+  overhangs: [Spot],
+  ...svg,
+) {
   <svg ... viewBox="{frame_left} {frame_top} {frame_width} {frame_height}" aria-hidden="true">
     <Ground/>
     <g transform={lean_transform(lean)}>

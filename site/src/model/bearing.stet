@@ -32,6 +32,12 @@ pub type Bearing {
   claim @first * 500 < @core_left < @centre < @core_right < @last * 500 + 500
   claim is_true_core(@contacts, @first * 500, @last * 500 + 500, @core_left, @core_right)
 
+  // The beam formula neither overflows nor divides by nothing.
+  claim 0 < @section.area <= 280
+    and 0 <= @section.moment <= 4_000_000
+    and 0 <= @section.second_moment <= 1_000_000_000_000
+    and @section.area * @section.second_moment > 12 * @section.moment * @section.moment
+
 // The ground bears as sound stone does.
 pub const ground: Course = List.filled(column_count, Cell { material: :stone })
 

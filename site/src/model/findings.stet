@@ -1,7 +1,7 @@
 // Reads every joint of a tower under one lean and wind.
 import ./bed { Bed, State }
 import ./conditions { Conditions }
-import ./pressure { Contact, pressure_on }
+import ./pressure { Contact, is_crushed, pressure_on }
 import ./survey { Joint }
 import ./tower { Level }
 
@@ -51,8 +51,10 @@ pub type Findings { pub readonly conditions: Conditions, pub readonly readings: 
   claim every reading in @readings { is_read_under(@conditions, reading) }
 
 pub spec fn is_read_under(conditions: Conditions, reading: Reading) -> Bool {
-  reading.state == reading.joint.state(conditions)
-    and every part in reading.parts { part.state == part.bed.state(conditions) }
+  reading.state == reading.joint.state(conditions) and every part in reading.parts {
+    part.state == part.bed.state(conditions)
+      and part.is_crushing() == is_crushed(part.bed, conditions)
+  }
 }
 
 pub fn findings_for(joints: [Joint], conditions: Conditions) -> Findings {
@@ -86,6 +88,7 @@ fn read_joint(joint: Joint, conditions: Conditions) -> Reading {
 
 fn read_part(bed: Bed, conditions: Conditions) -> PartReading {
   claim result.bed == bed and result.state == bed.state(conditions)
+  claim result.is_crushing() == is_crushed(bed, conditions)
 
   PartReading {
     bed,

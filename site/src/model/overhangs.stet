@@ -24,6 +24,8 @@ pub fn overhanging_spots(tower: Tower) -> List<Spot> {
 }
 
 fn is_near_support(tower: Tower, spot: Spot) -> Bool {
+  claim if tower.at(spot).is_masonry() { result == not is_overhanging(tower, spot) }
+
   if spot.level == 0 { return true }
   (course, under) = (tower.courses[spot.level], tower.courses[spot.level - 1])
   for column in spot.column..min(spot.column + max_reach + 1, column_count) {

@@ -8,6 +8,8 @@ import ./bed { Bed }
 import ./conditions { Conditions }
 import ./tower { Column, Material, cell_size }
 
+part proofs/pressure
+
 // A kilogram on a millimetre of joint, which is a metre deep, makes this many kilopascals.
 const gravity = 9.81
 
@@ -52,6 +54,9 @@ pub fn is_crushed(bed: Bed, conditions: Conditions) -> Bool {
 // A closed joint needs no search. Each of its pressures moves steadily with the force, even as
 // it's rounded, so a force can't crush it between two places where it doesn't.
 fn closed_pressure_on(bed: Bed, force_at: F64) -> List<Contact> {
+  claim result.any(contact => contact.strength_used() > 1.0)
+    == any column: Column { crushes_at(bed, column, force_at) }
+
   var contacts = List<Contact>()
   for column, material in bed.bearing.contacts {
     if material != :opening { contacts.push(closed_contact(bed, column, force_at)) }

@@ -2,7 +2,7 @@
 import ./bed { Bed }
 import ./conditions { Conditions, Lean, Wind, max_lean, max_wind }
 import ./moments { wind_only_pushes }
-import ./pressure { is_crushed }
+import ./pressure { crushing_has_no_gap, is_crushed }
 import ./survey { Joint }
 
 part proofs/tolerance
@@ -98,25 +98,57 @@ fn tolerance_along(slider: Slider, joints: [Joint], conditions: Conditions) -> T
     tolerance.add(setting, joints, slid(conditions, slider, setting))
   }
 
-  for joint in joints {
-    for bed in joint.parts {
-      tolerance.closed = short_of_crushing(tolerance.closed, bed, conditions, slider)
+  var closed = tolerance.closed
+  for done, joint in joints {
+    invariant is_cut_back(tolerance.closed, closed, joints[..done], [], conditions, slider)
+
+    for piece, bed in joint.parts {
+      invariant is_cut_back(
+        tolerance.closed,
+        closed,
+        joints[..done],
+        joint.parts[..piece],
+        conditions,
+        slider,
+      )
+
+      closed = short_of_crushing(closed, bed, conditions, slider)
     }
   }
 
-  tolerance
+  Tolerance { ..tolerance, closed }
 }
 
 // Pressures take too long to work out at every setting. But they're highest at the ends of a range
 // in which the bed is closed, so it's enough to move each end in until the bed doesn't crush there.
 fn short_of_crushing(closed: Range?, bed: Bed, conditions: Conditions, slider: Slider) -> Range? {
+  proved require is_on_track(closed, slider)
+    and every setting in -limit_of(slider)..limit_of(slider) + 1 {
+      if is_within(closed, setting) { bed.state(slid(conditions, slider, setting)) == :closed }
+    }
+
+  claim is_on_track(result, slider)
+  claim every setting in -limit_of(slider)..limit_of(slider) + 1 {
+    is_within(result, setting)
+      == (is_within(closed, setting) and not is_crushed(bed, slid(conditions, slider, setting)))
+  }
+
   var range = try closed
   while is_crushed(bed, slid(conditions, slider, range.from)) {
+    invariant is_trimmed(closed, range, bed, conditions, slider)
+
     if range.from == range.to { return none }
     range.from += 1
   }
 
-  while is_crushed(bed, slid(conditions, slider, range.to)) { range.to -= 1 }
+  while is_crushed(bed, slid(conditions, slider, range.to)) {
+    invariant is_trimmed(closed, range, bed, conditions, slider)
+    invariant not is_crushed(bed, slid(conditions, slider, range.from))
+
+    range.to -= 1
+  }
+
+  proof is_uncrushed_between(bed, conditions, slider, range)
   range
 }
 

@@ -10,8 +10,7 @@ import ../model/tower { Tower }
 import ../model/work { Work, work_for }
 import ../state/desk
 import ../words {
-  lean_range, lean_text, percent, percent_or_dash, tonnes, volume, wind_range,
-  wind_text,
+  lean_range, lean_text, percent, percent_or_dash, tonnes, volume, wind_range, wind_text,
 }
 import ./verdict { Cautions, Headline }
 

@@ -22,7 +22,9 @@ pub view Verdict() {
           "Choose a material, and paint from the ground up."
         }
       </p>
-      if desk.findings is some(findings) { <Cautions findings={findings} overhangs={desk.overhangs}/> }
+      if desk.findings is some(findings) {
+        <Cautions findings={findings} overhangs={desk.overhangs}/>
+      }
     </div>
     if desk.surveyed is :loose(spots) {
       <button on.click={desk.set_tower(cleared(desk.tower, spots))}>"Remove what's loose"</button>

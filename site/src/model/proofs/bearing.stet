@@ -103,6 +103,7 @@ proof fn wedges_bound_the_core(contacts: Contacts, section: Section, first: Int,
   spec right_moment = second_moment - 12 * left * moment
   spec right_force = 12 * (moment - left * area)
   claim area > 0 and left_force > 0 and right_force > 0 and left_moment > 0 and right_moment > 0
+  claim area * second_moment > 12 * moment * moment
   claim left < left_moment.ceil_div(left_force) < moment / area
   claim moment / area < right_moment.floor_div(right_force) < right
   claim every force_at: Int {

@@ -132,6 +132,7 @@ proof fn settings_have_no_gap(
     slid(conditions, slider, last),
   )
   claim has_no_gap(joints, one, middle, other)
+  claim is_between(one, middle, other)
 
   if slider == :wind {
     prove every bed: Bed { bed.moment(one) <= bed.moment(middle) <= bed.moment(other) } by {
@@ -152,4 +153,66 @@ proof fn leans_are_between(wind: Wind, first: Lean, lean: Lean, last: Lean) {
     Conditions { lean, wind },
     Conditions { lean: last, wind },
   )
+}
+
+spec fn is_on_track(range: Range?, slider: Slider) -> Bool {
+  if range is some(within) {
+    -limit_of(slider) <= within.from <= within.to <= limit_of(slider)
+  }
+}
+
+// What's left of the closed range is just where none of some joints and beds crushes.
+spec fn is_cut_back(
+  closed: Range?,
+  left: Range?,
+  joints: [Joint],
+  beds: [Bed],
+  conditions: Conditions,
+  slider: Slider,
+) -> Bool {
+  is_on_track(left, slider) and every setting in -limit_of(slider)..limit_of(slider) + 1 {
+    there = slid(conditions, slider, setting)
+    is_within(left, setting)
+      == (is_within(closed, setting)
+        and are_uncrushed(joints, there)
+        and every bed in beds { not is_crushed(bed, there) })
+  }
+}
+
+// The range is part of the closed one, and the bed crushes in all the rest of that.
+spec fn is_trimmed(
+  closed: Range?,
+  range: Range,
+  bed: Bed,
+  conditions: Conditions,
+  slider: Slider,
+) -> Bool {
+  is_within(closed, range.from)
+    and is_within(closed, range.to)
+    and is_on_track(range, slider)
+    and every setting in -limit_of(slider)..limit_of(slider) + 1 {
+      if is_within(closed, setting) and not is_within(range, setting) {
+        is_crushed(bed, slid(conditions, slider, setting))
+      }
+    }
+}
+
+proof fn is_uncrushed_between(bed: Bed, conditions: Conditions, slider: Slider, range: Range) {
+  require is_on_track(range, slider)
+
+  spec (first, last) = (slid(conditions, slider, range.from), slid(conditions, slider, range.to))
+
+  require bed.state(first) == :closed and bed.state(last) == :closed
+  require not is_crushed(bed, first) and not is_crushed(bed, last)
+
+  claim every setting in range.from..range.to + 1 {
+    not is_crushed(bed, slid(conditions, slider, setting))
+  } by {
+    settings_have_no_gap([], conditions, slider, range.from, setting, range.to)
+    if bed.moment(first) <= bed.moment(last) {
+      crushing_has_no_gap(bed, first, slid(conditions, slider, setting), last)
+    } else {
+      crushing_has_no_gap(bed, last, slid(conditions, slider, setting), first)
+    }
+  }
 }
