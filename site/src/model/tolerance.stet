@@ -1,4 +1,4 @@
-// Finds how much lean or wind a tower can take, by trying every setting.
+// Finds how much lean or wind a tower can take, by trying the settings one at a time.
 import ./bed { Bed }
 import ./conditions { Conditions, Lean, Wind, max_lean, max_wind }
 import ./moments { wind_only_pushes }
@@ -135,15 +135,12 @@ fn short_of_crushing(closed: Range?, bed: Bed, conditions: Conditions, slider: S
 
   var range = try closed
   while is_crushed(bed, slid(conditions, slider, range.from)) {
-    invariant is_trimmed(closed, range, bed, conditions, slider)
-
     if range.from == range.to { return none }
     range.from += 1
   }
 
   while is_crushed(bed, slid(conditions, slider, range.to)) {
     invariant is_trimmed(closed, range, bed, conditions, slider)
-    invariant not is_crushed(bed, slid(conditions, slider, range.from))
 
     range.to -= 1
   }

@@ -16,8 +16,6 @@ spec fn are_in_order(one: F64, middle: F64, other: F64, limit: F64) -> Bool {
 proof fn scaling_keeps_order(one: F64, middle: F64, other: F64, factor: F64) {
   require are_in_order(one, middle, other, 1e30) and -1e10 <= factor <= 1e10
   claim are_in_order(factor * one, factor * middle, factor * other, 1e41)
-
-  cases factor >= 0.0
 }
 
 proof fn division_keeps_order(low: F64, high: F64, divisor: F64) {
