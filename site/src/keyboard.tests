@@ -166,3 +166,14 @@ test "the cursor points out the cell that a bell would hang from, where there is
   press_all(tab, "up up up")
   expect tab.attribute(css("#drawing .reach"), "d") == ""
 }
+
+test "the cursor shows as soon as the keys reach the drawing, and goes when they leave" {
+  tab = open_tower(pier)
+  expect not tab.is_visible(css("#drawing .cursor"))
+  tab.press_in(role(:tab, "As found"), "6")
+  while not tab.is_focused(css("#drawing")) { tab.press("tab") }
+  expect tab.is_visible(css("#drawing .cursor"))
+  expect tab.attribute(css("#drawing .cursor"), "d") == square(0, 14)
+  tab.press("tab")
+  expect not tab.is_visible(css("#drawing .cursor"))
+}
