@@ -6,5 +6,8 @@
 .cursor, .reach { fill: none; stroke: light-dark(#0b57d0, #5ea2ff); stroke-width: 1.5; stroke-linecap: square }
 .cursor { fill: light-dark(#0b57d0, #5ea2ff); fill-opacity: 0.35 }
 
+/* Until it has been moved, the cursor is only shown to someone who's using the keys. */
+:global(#drawing:not(:focus-visible)) .waiting { visibility: hidden }
+
 .inspected { fill: var(--pencil) }
 .inspected .rule { stroke: var(--pencil); stroke-width: 0.7; stroke-dasharray: 3 2 }

@@ -17,15 +17,17 @@ pub view LooseCells(spots: [Spot]) {
 
 // Marks the cell that the tool is on, and outlines those that a press would act on.
 pub view Cursor() {
-  place = hand.cursor else return
+  place = hand.cursor else hand.home
   reach: List<Spot> = match hand.tool {
     :inspect => []
     :paint(material) => Stroke { material, shape: hand.shape, path: [place] }.spots_on(desk.tower)
     :hang(_) => if hook_for(desk.tower, place) is some(hook) { [hook] } else { [] }
   }
 
-  <path class="reach" d={outline(reach)}/>
-  if place.spot() is some(spot) { <path class="cursor" d={cover([spot])}/> }
+  <g class.waiting={hand.cursor is none}>
+    <path class="reach" d={outline(reach)}/>
+    if place.spot() is some(spot) { <path class="cursor" d={cover([spot])}/> }
+  </g>
 }
 
 // Points out the joint that's being inspected.

@@ -85,7 +85,7 @@ pub fn lift() {
 pub fn leave() { @cursor = none }
 
 // The keyboard's cursor starts on the ground, in the middle of the grid.
-const home = Place { level: 0, column: column_count / 2 }
+pub const home = Place { level: 0, column: column_count / 2 }
 
 pub fn step(up: Int, across: Int) {
   from = @cursor else return move_to(home)
