@@ -103,13 +103,13 @@ view Scene() {
   <g class="leaning" transform={lean_transform(lean)}>
     <Grid/>
     <Masonry tower={desk.tower}><Overlay/></Masonry>
+    if desk.findings is not none { <Overhangs spots={desk.overhangs}/> }
   </g>
   <Bells tower={desk.tower} lean={lean}/>
   <g class="leaning" transform={lean_transform(lean)}>
     <InspectedJoint/>
     if desk.surveyed is :loose(spots) { <LooseCells spots={spots}/> }
     if desk.findings is some(findings) {
-      <Overhangs spots={desk.overhangs}/>
       <FlaggedJoints findings={findings}/>
       <ThrustLine findings={findings}/>
     }

@@ -19,11 +19,11 @@ pub view Thumbnail(
     <Ground/>
     <g transform={lean_transform(lean)}>
       <Masonry tower={tower}><Changes found={found} repair={tower}/></Masonry>
+      if findings is not none { <Overhangs spots={overhangs}/> }
     </g>
     <Bells tower={tower} lean={lean}/>
     if findings is some(known) {
       <g transform={lean_transform(lean)}>
-        <Overhangs spots={overhangs}/>
         <FlaggedJoints findings={known}/><ThrustLine findings={known}/>
       </g>
     }
