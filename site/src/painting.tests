@@ -72,7 +72,7 @@ test "a bell is hung, swapped and taken down, and the base carries it" {
   tab.click("Treble")
   press_cell(tab, 2, 13, lean: 70)
   expect weights(tab) == ["206.05 t", "3.50 t", "209.55 t"]
-  expect tab.attribute(css("#drawing .treble"), "transform") == "translate(139.9 -70) scale(0.9)"
+  expect tab.count(css(`#drawing .bell[transform="translate(139.9 -70) scale(0.9)"]`)) == 1
   tab.click("Bourdon")
   press_cell(tab, 6, 13, lean: 70)
   expect weights(tab) == ["206.05 t", "7.00 t", "213.05 t"]

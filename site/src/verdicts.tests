@@ -4,6 +4,7 @@ import ./app
 import ./model/conditions { Conditions }
 import ./model/sketches { heaviest_tower }
 import ./model/study { Study }
+import ./model/tower { BellSize, Cell }
 import ./steps { open_study, open_tower, pier, verdict, weights }
 
 with test_tabs
@@ -58,8 +59,21 @@ test "one small piece that tips is the verdict on a sound tower" {
 }
 
 test "the heaviest tower that can be painted is read in the strongest wind" {
-  // Its 1,344 cells weigh 600 kg each, and their bells 4 t.
+  // Its 1,344 cells weigh 600 kg each, and their bells 10 t.
   tab = open_study(Study.of(heaviest_tower(), Conditions { lean: 120, wind: 200 }))
+  expect weights(tab) == ["806.40 t", "13440.00 t", "14246.40 t"]
+
+  // Under n courses the peak is 207.97 n × (1 + 0.0129 n) kPa, which passes 6,000 from 23 on.
+  expect verdict(tab) == "26 joints would crush"
+}
+
+test "a grid that's full of stone and bourdons crushes at its foot in the strongest wind" {
+  var tower = heaviest_tower()
+  for edit course in tower.courses {
+    course.fill(Cell { material: :stone, bell: BellSize.bourdon.bell() })
+  }
+
+  tab = open_study(Study.of(tower, Conditions { lean: 120, wind: 200 }))
   expect weights(tab) == ["806.40 t", "5376.00 t", "6182.40 t"]
 
   // Under n courses the peak is 90.25 n × (1 + 0.01296 n) kPa, which passes 6,000 from 43 on.

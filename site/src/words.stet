@@ -4,8 +4,11 @@ import ./model/conditions { Lean, Wind, max_lean, max_wind }
 import ./model/tolerance { Range }
 import ./model/tower { cell_size }
 
-// Every cell and bell weighs a multiple of 10 kg, so this rounds no weight.
-pub fn tonnes(kilograms: Int) -> Text { "{(F64(kilograms) / 1000.0).to_fixed(2)} t" }
+// Masonry weighs a multiple of 10 kg, and 5 kg always rounds up. So the masonry and the bells that
+// are shown add up to the load that's shown.
+pub fn tonnes(kilograms: Int) -> Text { tonnes_of_force(F64((kilograms + 5) / 10 * 10)) }
+
+pub fn tonnes_of_force(kilograms: F64) -> Text { "{(kilograms / 1000.0).to_fixed(2)} t" }
 
 pub fn metres(millimetres: F64) -> Text { "{(millimetres / 1000.0).to_fixed(2)} m" }
 
@@ -71,7 +74,7 @@ pub table wind_name(speed: Int) -> Str {
   else     => "A hurricane"
 }
 
-expect tonnes(183_250) == "183.25 t"
+expect tonnes(183_250) == "183.25 t" and tonnes(1004) == "1.00 t" and tonnes(1005) == "1.01 t"
 expect sideways(-254.0) == "0.25 m left" and sideways(-4.0) == "0.00 m"
 expect lean_text(70) == "4.00° right" and lean_text(-120) == "6.84° left"
 expect wind_text(-80) == "80 km/h from the right"

@@ -85,10 +85,7 @@ pub view Bells(tower: Tower, lean: Lean) {
     bell = tower.at(hook).bell else continue
     y = y_of(hook.level)
     x = x_of(hook.column) + cell / 2.0 + shift_at(y, lean)
-    <g
-      class="bell {bell.name}"
-      transform="translate({x} {y}) scale({units(F64(bell.diameter)) / 20.0})"
-    >
+    <g class="bell" transform="translate({x} {y}) scale({units(F64(bell.diameter())) / 20.0})">
       <BellShape/>
     </g>
   }

@@ -3,7 +3,7 @@ import ../model/conditions { Conditions }
 import ../model/hanging { toggled }
 import ../model/painting { Place, Stroke, painted }
 import ../model/study { Design, Study }
-import ../model/tower { Bell, Material, Spot, Tower }
+import ../model/tower { BellSize, Material, Spot, Tower }
 
 const st_aldhelm_picture: [u8] = embed "st_aldhelm.txt"
 const campanile_picture: [u8] = embed "campanile.txt"
@@ -77,8 +77,8 @@ fn with_block(tower: Tower, material: Material, from: (Int, Int), to: (Int, Int)
 }
 
 // Each bell comes with the level and the column that it hangs from.
-fn built(picture: [u8], bells: [(Int, Int, Bell)]) -> Tower {
+fn built(picture: [u8], bells: [(Int, Int, BellSize)]) -> Tower {
   var tower = Tower.from_picture(picture.utf8_lossy().lines()) else panic("an example doesn't read")
-  for (level, column, bell) in bells { tower.courses[level][column].bell = bell }
+  for (level, column, size) in bells { tower.courses[level][column].bell = size.bell() }
   tower
 }

@@ -1,4 +1,4 @@
-import ./tower { pictured }
+import ./tower { Bell, pictured }
 
 fn loose_in(lines: [Str]) -> List<(Int, Int)> {
   loose_spots(pictured(lines)).map(spot => (Int(spot.level), Int(spot.column)))
@@ -20,8 +20,8 @@ test "stone can't hang from the course above" { expect loose_in(["###", "#.#", "
 
 test "a bell is loose if what it hangs from is gone or loose" {
   var tower = pictured(["##.#", "#..."])
-  tower.courses[1][1].bell = :tenor
-  tower.courses[1][2].bell = :tenor
+  tower.courses[1][1].bell = Bell { weight: 1500 }
+  tower.courses[1][2].bell = Bell { weight: 1500 }
   expect loose_spots(tower) == [Spot { level: 1, column: 2 }, Spot { level: 1, column: 3 }]
 }
 

@@ -1,6 +1,6 @@
 // Hangs bells, and takes them down.
 import ./painting { Place }
-import ./tower { Bell, Spot, Tower, cell_size, level_count }
+import ./tower { BellSize, Spot, Tower, cell_size, level_count }
 
 // Where a press with a bell would act: at the bell that's there, or else at the stone overhead.
 pub fn hook_for(tower: Tower, place: Place) -> Spot? {
@@ -10,20 +10,22 @@ pub fn hook_for(tower: Tower, place: Place) -> Spot? {
   stone_over(tower, spot)
 }
 
-// Pressing a bell with its own kind takes it down, and with another kind swaps it.
-pub fn toggled(take tower: Tower, hook: Spot, bell: Bell) -> Tower {
-  claim result.at(hook).bell == if (old tower).at(hook).bell == bell { none } else { some(bell) }
+// Pressing a bell with a tool of its own weight takes it down, and any other swaps it for a new
+// one.
+pub fn toggled(take tower: Tower, hook: Spot, size: BellSize) -> Tower {
+  claim result.at(hook).bell
+    == if (old tower).at(hook).bell?.weight == size.weight { none } else { some(size.bell()) }
   claim result.at(hook).material == (old tower).at(hook).material
   claim every spot: Spot { spot == hook or result.at(spot) == (old tower).at(spot) }
 
   edit cell = tower.courses[hook.level][hook.column]
-  cell.bell = if cell.bell == bell { none } else { bell }
+  cell.bell = if cell.bell?.weight == size.weight { none } else { size.bell() }
   tower
 }
 
 // Whether a spot is the hook of a bell, or has its middle in the square that the bell fills.
 fn covers(tower: Tower, hook: Spot, spot: Spot) -> Bool {
-  diameter = Int((tower.at(hook).bell else return false).diameter)
+  diameter = (tower.at(hook).bell else return false).diameter()
   down = (hook.level - spot.level) * cell_size - cell_size / 2
   across = (spot.column - hook.column).abs() * cell_size
   spot == hook or (0 < down <= diameter and across <= diameter / 2)

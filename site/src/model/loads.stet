@@ -65,7 +65,7 @@ pub spec fn total_above(tower: Tower, level: Int) -> Total {
 
 // No grid of cells and bells weighs this much, and no place on it is this far from its corner. They
 // only show that the sums can't overflow.
-pub const weight_limit = 10_000_000
+pub const weight_limit = 25_000_000
 const reach_limit = 25_000
 pub const moment_limit = weight_limit * reach_limit
 

@@ -1,8 +1,8 @@
-import ./tower { pictured }
+import ./tower { Bell, pictured }
 
 test "each joint carries the cells and bells above it" {
   var tower = pictured(["o~", "#."])
-  tower.courses[1][1].bell = :treble
+  tower.courses[1][1].bell = Bell { weight: 500 }
   loads = loads_above(tower)
 
   // The top course has 450 kg at 250 mm from the left, and 400 + 500 kg at 750 mm.
@@ -12,8 +12,8 @@ test "each joint carries the cells and bells above it" {
 }
 
 test "the heaviest tower that can be painted adds up" {
-  course = List.filled(column_count, Cell { material: :stone, bell: :bourdon })
+  course = List.filled(column_count, Cell { material: :stone, bell: Bell { weight: 10_000 } })
   tower = Tower { courses: List.filled(level_count, course) }
-  weight = 28 * 48 * 4600
+  weight = 28 * 48 * 10_600
   expect loads_above(tower)[0] == Load { weight, across: weight * 7000, up: weight * 12_000 }
 }

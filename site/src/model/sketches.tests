@@ -38,7 +38,7 @@ pub fn Plan.tower(self) -> Tower {
     }
 
     for at, material in materials {
-      bell = if rng.below(40) == 0 { some(Bell.all[rng.below(3)]) } else { none }
+      bell = if rng.below(40) == 0 { some(Bell { weight: 50 + rng.below(9951) }) } else { none }
       tower.courses[level][left + at] = Cell { material, bell }
     }
   }
@@ -46,9 +46,9 @@ pub fn Plan.tower(self) -> Tower {
   standing(tower)
 }
 
-// Every cell is sound stone, and has the largest bell.
+// Every cell is sound stone, and has the heaviest bell.
 pub fn heaviest_tower() -> Tower {
-  course = List.filled(column_count, Cell { material: :stone, bell: :bourdon })
+  course = List.filled(column_count, Cell { material: :stone, bell: Bell { weight: 10_000 } })
   Tower { courses: List.filled(level_count, course) }
 }
 

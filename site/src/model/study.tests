@@ -1,4 +1,4 @@
-import ./tower { pictured }
+import ./tower { Bell, pictured }
 
 fn with_a_repair(found: Str, repair: Str) -> Study {
   var study = Study.of(pictured([found]), Conditions {})
@@ -16,11 +16,11 @@ test "a repair is painted over the tower as found, and leaves it alone" {
 test "a change to the tower as found shows through, except where it's repaired" {
   var study = Study { ..with_a_repair("~~~", "~#~#"), shown: 0 }
   var found = pictured(["oo."])
-  found.courses[0][1].bell = :tenor
+  found.courses[0][1].bell = Bell { weight: 1500 }
   study.repaint(found)
 
   var expected = pictured(["o#.#"])
-  expected.courses[0][1].bell = :tenor
+  expected.courses[0][1].bell = Bell { weight: 1500 }
   expect study.designs[1].tower == expected
 }
 
@@ -47,7 +47,7 @@ test "a repair's cell follows the tower as found again once it's painted back" {
 
 test "a bell that a repair has taken down stays down" {
   var found = pictured(["##"])
-  found.courses[0][0].bell = :tenor
+  found.courses[0][0].bell = Bell { weight: 1500 }
   var study = Study.of(found, Conditions {})
   study.add_repair()
   study.repaint(pictured(["##"]))

@@ -1,6 +1,6 @@
 import ./conditions { push_of }
 import ./sketches { Plan, Sketch, extreme_towers }
-import ./tower { pictured }
+import ./tower { Bell, pictured }
 
 pub fn joints_in(tower: Tower) -> List<Joint> {
   survey(tower).joints() else panic("the tower doesn't stand")
@@ -18,7 +18,7 @@ test "one loose stone is reported in place of every result" {
 
 test "a bell with no tower is loose" {
   var tower = Tower.empty()
-  tower.courses[0][0].bell = :treble
+  tower.courses[0][0].bell = Bell { weight: 500 }
   expect survey(tower) == :loose([Spot { level: 0, column: 0 }])
 }
 

@@ -18,11 +18,27 @@ pub table Material | label: Str    | letter: Char | weight: u16 | stiffness: u8 
   opening          | "Opening"     | '.'          | 0           | 0             | 0
 }
 
-pub table Bell | label: Str | weight: u16 | diameter: u16 {
-  treble       | "Treble"   | 500         | 900
-  tenor        | "Tenor"    | 1500        | 1300
-  bourdon      | "Bourdon"  | 4000        | 1800
+pub const min_bell_weight = 50
+pub const max_bell_weight = 10_000
+
+pub type BellWeight = Int where min_bell_weight <= it <= max_bell_weight
+
+pub data Bell { weight: BellWeight }
+
+// Bells are all one shape, so one of 500 kg is 900 mm across, and one of eight times that is twice
+// as wide. This is to the nearest 10 mm.
+pub fn Bell.diameter(self) -> Int {
+  10 * ((90.0 * (F64(@weight) / 500.0).cbrt()).round().to_int() else panic("a bell has a weight"))
 }
+
+// There's a tool for hanging each of these.
+pub table BellSize | label: Str | weight: BellWeight {
+  treble           | "Treble"   | 500
+  tenor            | "Tenor"    | 1500
+  bourdon          | "Bourdon"  | 4000
+}
+
+pub fn BellSize.bell(self) -> Bell { Bell { weight: @weight } }
 
 // A bell belongs to the cell that it hangs from, which is where its weight enters the masonry.
 pub data Cell { material: Material = :opening, bell: Bell? = none }
@@ -37,7 +53,7 @@ pub data Tower { courses: Courses }
 pub fn Cell.is_masonry(self) -> Bool { @material != :opening }
 
 pub fn Cell.weight(self) -> Int {
-  Int(@material.weight) + (if @bell is some(bell) { Int(bell.weight) } else { 0 })
+  Int(@material.weight) + (if @bell is some(bell) { bell.weight } else { 0 })
 }
 
 pub fn Tower.empty() -> Tower {
@@ -51,7 +67,7 @@ pub fn Tower.masonry_weight(self) -> Int {
 }
 
 pub fn Tower.bell_weight(self) -> Int {
-  @courses.sum(course => course.sum(cell => Int(cell.bell?.weight else 0)))
+  @courses.sum(course => course.sum(cell => cell.bell?.weight else 0))
 }
 
 // Whether a loop over each course, from the ground up, has already passed a spot.
@@ -102,12 +118,19 @@ pub fn Tower.picture(self) -> List<Text> {
 
 // A tower is saved as its picture and a list of its bells, which a person can read.
 pub data SavedTower { picture: List<Text>, bells: List<SavedBell> }
-pub data SavedBell { level: Level, column: Column, bell: Bell }
+
+// Older studies have no `weight`, and give one of the three sizes as `bell`.
+pub data SavedBell {
+  level: Level,
+  column: Column,
+  weight: BellWeight? = none,
+  bell: BellSize? = none,
+}
 
 pub Tower is StandIn {
   fn stand_in(self) -> SavedTower {
     bells = @spots_where(_ => true).filter_map(spot => {
-      SavedBell { level: spot.level, column: spot.column, bell: try @at(spot).bell }
+      SavedBell { level: spot.level, column: spot.column, weight: (try @at(spot).bell).weight }
     })
 
     SavedTower { picture: @picture(), bells }
@@ -115,10 +138,10 @@ pub Tower is StandIn {
 
   fn from_stand_in(take saved: SavedTower) -> Tower? {
     var tower = try Tower.from_picture(saved.picture.map(line => line[..]))
-    for SavedBell { level, column, bell } in saved.bells {
+    for SavedBell { level, column, weight, bell } in saved.bells {
       edit cell = tower.courses[level][column]
       if cell.bell is not none { return none }
-      cell.bell = bell
+      cell.bell = Bell { weight: weight else try bell?.weight }
     }
 
     tower

@@ -20,7 +20,7 @@ test "a picture that doesn't fit the grid, or has an unknown letter, is refused"
   expect Tower.from_picture(["é"]) is none
 }
 
-expect Cell { material: :rubble, bell: :tenor }.weight() == 1950
+expect Cell { material: :rubble, bell: Bell { weight: 1500 } }.weight() == 1950
 expect Cell {}.weight() == 0
 
 test "a saved tower reads back as it was" (cells: List<(Spot, Cell)>) {
@@ -38,7 +38,12 @@ test "a saved tower is read with each cell and bell where it says, or not at all
   hung: List<(Bool, Bool, Bell)>,
 ) {
   picture = rows.map(row => row.map(material => "{material.letter}").join(""))
-  bells = hung.map(((up, across, bell)) => SavedBell { level: Int(up), column: Int(across), bell })
+  bells = hung.map(((up, across, bell)) => SavedBell {
+    level: Int(up),
+    column: Int(across),
+    weight: bell.weight,
+  })
+
   read_back = Tower.from_stand_in(SavedTower { picture, bells })
   expect (read_back is none) == (Set.of(hung.map(it => (it.0, it.1))).size < hung.size)
 
@@ -48,6 +53,15 @@ test "a saved tower is read with each cell and bell where it says, or not at all
   }
 
   expect tower.masonry_weight() == rows.sum(row => row.sum(material => Int(material.weight)))
-  expect tower.bell_weight() == bells.sum(saved => Int(saved.bell.weight))
-  expect bells.all(saved => tower.courses[saved.level][saved.column].bell == saved.bell)
+  expect tower.bell_weight() == hung.sum(it => it.2.weight)
+  expect hung.all(((up, across, bell)) => tower.courses[Int(up)][Int(across)].bell == bell)
 }
+
+test "a bell that was saved by its size has that size's weight, and one with neither is refused" {
+  (size, weight) =
+    each((some(BellSize.treble), some(500)), (some(BellSize.bourdon), some(4000)), (none, none))
+  saved = SavedTower { picture: ["#"], bells: [SavedBell { level: 0, column: 0, bell: size }] }
+  expect Tower.from_stand_in(saved)?.bell_weight() == weight
+}
+
+expect BellSize.all.map(size => size.bell().diameter()) == [900, 1300, 1800]

@@ -4,7 +4,7 @@ import ../drawing/joint_diagram { JointDiagram }
 import ../model/conditions { Conditions }
 import ../model/findings { Findings, PartReading, Reading }
 import ../state/hand
-import ../words { metres, percent, place_of, sideways, tonnes }
+import ../words { metres, percent, place_of, sideways, tonnes, tonnes_of_force }
 
 pub view Inspector(findings: Findings) {
   reading = findings.readings.get(hand.inspected_level else return) else return
@@ -67,7 +67,10 @@ view Figures(part: PartReading, conditions: Conditions) {
   core_edge = if offset.total() < 0.0 { bearing.core_left } else { bearing.core_right }
 
   <dl>
-    <Figure name="Load above" detail="wind {tonnes(bed.wind_force(conditions).abs())}">
+    <Figure
+      name="Load above"
+      detail="wind {tonnes_of_force(F64(bed.wind_force(conditions).abs()))}"
+    >
       {tonnes(bed.load.weight)}
     </Figure>
     <Figure name="Bearing width" detail="{metres(F64(bearing.solid_width()))} of it solid">

@@ -4,7 +4,7 @@ import ./designs { RepairControls }
 import ../words { tonnes }
 import ../drawing/masonry { BellShape }
 import ../model/painting { Shape }
-import ../model/tower { Bell, Material }
+import ../model/tower { BellSize, Material }
 import ../state/desk
 import ../state/hand { Tool }
 
@@ -26,9 +26,9 @@ pub view Toolbox() {
     <Shapes/>
     <div class="tools" role="group" aria-label="Bells">
       <h2>"Hang a bell"</h2>
-      for bell in Bell.all {
-        <ToolButton tool={:hang(bell)} label={bell.label} note={tonnes(bell.weight)}>
-          <svg viewBox="-11 0 22 23" style.width="{(Int(bell.diameter) + 600) / 24}%">
+      for size in BellSize.all {
+        <ToolButton tool={:hang(size)} label={size.label} note={tonnes(size.weight)}>
+          <svg viewBox="-11 0 22 23" style.width="{(size.bell().diameter() + 600) / 24}%">
             <BellShape/>
           </svg>
         </ToolButton>

@@ -2,10 +2,10 @@
 import widgets/toasts
 import ../model/hanging { hook_for, toggled }
 import ../model/painting { Place, Shape, Stroke }
-import ../model/tower { Bell, Material, column_count, level_count }
+import ../model/tower { BellSize, Material, column_count, level_count }
 import ./desk
 
-pub type Tool = inspect | paint(Material) | hang(Bell)
+pub type Tool = inspect | paint(Material) | hang(BellSize)
 
 pub var tool = Tool.inspect
 pub var shape = Shape.pen
@@ -58,13 +58,13 @@ pub fn press(place: Place) {
   match @tool {
     :inspect => pick_joint(place.level)
     :paint(material) => desk.begin_stroke(Stroke { material, shape: @shape, path: [place] })
-    :hang(bell) => hang(bell, place)
+    :hang(size) => hang(size, place)
   }
 }
 
-fn hang(bell: Bell, place: Place) {
+fn hang(size: BellSize, place: Place) {
   if hook_for(desk.tower, place) is some(hook) {
-    desk.set_tower(toggled(desk.tower, hook, bell))
+    desk.set_tower(toggled(desk.tower, hook, size))
   } else {
     toasts.show("A bell needs an opening to hang in, with stone overhead.")
   }
