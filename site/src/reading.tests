@@ -201,7 +201,7 @@ test "a combined force outside the stone is marked, though each piece is closed 
 
 // The drawing has a red mark on just the joints that are flagged.
 fn check_red_marks(tower: Tower, conditions: Conditions) {
-  joints = survey(tower).joints() else return
+  joints = survey(tower, 1).joints() else return
   tab = open_study(Study.of(tower, conditions))
   for level, joint in joints {
     marks = tab.count(css("#drawing .flag.outside[d*=',{-10 * level}.0H']"))

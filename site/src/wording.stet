@@ -5,7 +5,7 @@ import ./model/findings { Findings, findings_for }
 import ./model/pressure { is_crushed }
 import ./model/survey { Joint, survey }
 import ./model/tolerance { are_closed, are_uncrushed, is_within, lean_tolerance, wind_tolerance }
-import ./model/tower { Spot, Tower }
+import ./model/tower { Depth, Spot, Tower }
 import ./words { place_of }
 
 pub fn headline(findings: Findings) -> Text {
@@ -32,9 +32,14 @@ pub fn headline(findings: Findings) -> Text {
 
 // A committee is never told that all is well while any course has a piece whose force has left its
 // core.
-pub proof fn never_reassures_falsely(tower: Tower, conditions: Conditions, spot: Spot) {
+pub proof fn never_reassures_falsely(
+  tower: Tower,
+  depth: Depth,
+  conditions: Conditions,
+  spot: Spot,
+) {
   require tower.at(spot).is_masonry()
-  claim if survey(tower) returns :standing(found)
+  claim if survey(tower, depth) returns :standing(found)
       and findings_for(found, conditions) returns findings {
     if headline(findings) returns words and words == "Every joint stays closed" {
       spot.level < found.size

@@ -2,7 +2,7 @@
 import math { pi }
 import ./model/conditions { Lean, Wind, max_lean, max_wind }
 import ./model/tolerance { Range }
-import ./model/tower { cell_size }
+import ./model/tower { Depth, cell_size }
 
 // Masonry weighs a multiple of 10 kg, and 5 kg always rounds up. So the masonry and the bells that
 // are shown add up to the load that's shown.
@@ -12,8 +12,8 @@ pub fn tonnes_of_force(kilograms: F64) -> Text { "{(kilograms / 1000.0).to_fixed
 
 pub fn metres(millimetres: F64) -> Text { "{(millimetres / 1000.0).to_fixed(2)} m" }
 
-// A cell is half a metre square and a metre deep.
-pub fn volume(cells: Int) -> Text { "{(F64(cells) / 4.0).to_fixed(2)} m³" }
+// A cell is half a metre square.
+pub fn volume(cells: Int, depth: Depth) -> Text { "{(F64(cells * depth) / 4.0).to_fixed(2)} m³" }
 
 pub fn height_of(level: Int) -> Text { "{(F64(level * cell_size) / 1000.0).to_fixed(1)} m" }
 

@@ -30,7 +30,10 @@ pub fn Example.study(self) -> Study {
 // Whether a study has no work that starting from an example couldn't bring back. The lean, the wind
 // and the design that's shown don't count.
 pub fn is_example(study: Study) -> Bool {
-  Example.all.any(example => example.study().designs == study.designs)
+  Example.all.any(example => {
+    start = example.study()
+    start.designs == study.designs and start.depth == study.depth
+  })
 }
 
 fn st_aldhelm() -> Study {

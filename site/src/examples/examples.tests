@@ -5,7 +5,7 @@ import ../model/survey { joints_in, survey }
 
 test "no design in any example has anything loose" {
   for design in Example.all.flat_map(example => example.study().designs) {
-    expect survey(design.tower) is not :loose(_)
+    expect survey(design.tower, 1) is not :loose(_)
   }
 }
 
@@ -16,7 +16,10 @@ test "no design in any example has a cell that overhangs" {
 }
 
 fn worst_states(study: Study) -> List<State> {
-  study.designs.map(design => findings_for(joints_in(design.tower), study.conditions).worst().state)
+  study.designs.map(
+    design => findings_for(joints_in(design.tower, depth: study.depth), study.conditions)
+      .worst().state
+  )
 }
 
 test "each example shows what its note says" {

@@ -2,7 +2,7 @@
 import ./bearing { Bearing }
 import ./conditions { Conditions, push_of }
 import ./loads { Load, moment_limit, weight_limit }
-import ./tower { Level, cell_size, level_count }
+import ./tower { Depth, Level, cell_size, level_count }
 
 // These are in order, from the best to the worst.
 pub table State | label: Str {
@@ -13,7 +13,7 @@ pub table State | label: Str {
 
 // Some masonry, a number of courses high, and what it sits on. Its limits keep its moments from
 // overflowing.
-pub data Bed { level: Level, courses: Int, load: Load, bearing: Bearing }
+pub data Bed { level: Level, courses: Int, depth: Depth, load: Load, bearing: Bearing }
   where 0 < courses <= level_count
     and 0 < load.weight <= weight_limit
     and -moment_limit <= load.across <= moment_limit
@@ -40,7 +40,9 @@ fn Bed.wind_moment(self, conditions: Conditions) -> Int {
   fine * @wind_force(conditions) * (@courses * cell_size / 2)
 }
 
-pub fn Bed.wind_force(self, conditions: Conditions) -> Int { push_of(conditions.wind) * @courses }
+pub fn Bed.wind_force(self, conditions: Conditions) -> Int {
+  push_of(conditions.wind) * @depth * @courses
+}
 
 // Whether the combined force crosses the bed strictly between two places.
 pub spec fn falls_between(bed: Bed, conditions: Conditions, left: Int, right: Int) -> Bool {

@@ -3,7 +3,7 @@ import ./bearing { bearing_of }
 // One tonne on a course that's given as a picture, with its centre of gravity at a place.
 pub fn tonne_on(line: Str, across: Int, up: Int = 0) -> Bed {
   load = Load { weight: 1000, across: 1000 * across, up: 1000 * up }
-  Bed { level: 0, courses: 4, load, bearing: bearing_of(line) }
+  Bed { level: 0, courses: 4, depth: 1, load, bearing: bearing_of(line) }
 }
 
 fn state_at(line: Str, across: Int) -> State { tonne_on(line, across).state(Conditions {}) }
@@ -44,4 +44,10 @@ test "the offset is told apart by its causes" {
 test "the core that's used is measured on the side that the force is on" {
   // This core runs from 237 to 435, with its centre at 295.
   expect tonne_on("#~", each(266, 365)).core_used(Conditions {}) == 0.5
+}
+
+test "the wind's push is rounded for one metre, and then multiplied by the depth" {
+  // At 100 km/h that's 31 kg on a course, from 31.25.
+  expect Bed { ..tonne_on("######", 1500), depth: 12 }.wind_force(Conditions { wind: 100 })
+    == 31 * 12 * 4
 }

@@ -9,8 +9,9 @@ pub type Wind = Int where -max_wind <= it <= max_wind
 
 pub data Conditions { lean: Lean = 0, wind: Wind = 0 }
 
-// The wind's push on one course, to the nearest kilogram of force. It's ½ρv² on half a square
-// metre, for air of 1.225 kg/m³ and a drag coefficient of 1.3, which comes to v² / 320.
+// The wind's push on one course, for each metre of depth, to the nearest kilogram of force. It's
+// ½ρv² on half a square metre, for air of 1.225 kg/m³ and a drag coefficient of 1.3, which comes to
+// v² / 320.
 pub fn push_of(wind: Wind) -> Int {
   claim (result * 320 - wind * wind.abs()).abs() <= 160
 

@@ -1,6 +1,6 @@
 import ./sketches { Plan, extreme_towers }
 import ./survey { joints_in }
-import ./tower { Tower, pictured }
+import ./tower { Depth, Tower, pictured }
 
 fn findings_of(lines: [Str], conditions: Conditions = Conditions {}) -> Findings {
   findings_for(joints_in(pictured(lines)), conditions)
@@ -57,9 +57,9 @@ test "of the pieces that crush, the worst is the most overloaded" {
   expect reading.worst_part().bed.bearing.first == 5
 }
 
-fn check_worst(tower: Tower, conditions: Conditions) {
+fn check_worst(tower: Tower, depth: Depth, conditions: Conditions) {
   if tower == Tower.empty() { return }
-  findings = findings_for(joints_in(tower), conditions)
+  findings = findings_for(joints_in(tower, depth: depth), conditions)
   worst = findings.worst()
   match worst.trouble() {
     :sound | :opening =>
@@ -78,19 +78,21 @@ fn check_worst(tower: Tower, conditions: Conditions) {
       force = part.contacts.sum(
         contact => contact.closed.width() * (contact.at_left + contact.at_right) / 2.0
       )
-      expect (force / (F64(part.bed.load.weight) * 9.81) - 1.0).abs() < 1e-6
+      expect (force * F64(depth) / (F64(part.bed.load.weight) * 9.81) - 1.0).abs() < 1e-6
     }
   }
 }
 
 test "the worst joint has the highest figure, and each pressure carries its load" (
   plan: Plan,
+  depth: Depth,
   conditions: Conditions,
 ) {
-  check_worst(plan.tower(), conditions)
+  check_worst(plan.tower(), depth, conditions)
 }
 
 test "the towers that fill the grid can be read in any weather" {
   conditions = Conditions { lean: each(-120, 0, 5), wind: each(0, 30, 200) }
-  for tower in extreme_towers() { check_worst(tower, conditions) }
+  depth = each(1, 12)
+  for tower in extreme_towers() { check_worst(tower, depth, conditions) }
 }

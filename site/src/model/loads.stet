@@ -1,5 +1,5 @@
 // Totals the weight above each joint.
-import ./tower { Cell, Course, Level, Tower, cell_size, column_count, level_count }
+import ./tower { Cell, Course, Depth, Level, Tower, cell_size, column_count, level_count }
 
 part proofs/loads
 
@@ -14,29 +14,29 @@ pub fn Load.plus(self, other: Load) -> Load {
 // How far the middle of a column is from the left, or the middle of a course from the ground.
 pub fn middle_of(index: Int) -> Int { index * cell_size + cell_size / 2 }
 
-pub spec fn weight_of_course(course: [Cell]) -> Int {
-  course.sum(cell => cell.material.weight) + course.sum(cell => cell.bell?.weight else 0)
+pub spec fn weight_of_course(course: [Cell], depth: Depth) -> Int {
+  course.sum(cell => cell.material.weight * depth) + course.sum(cell => cell.bell?.weight else 0)
 }
 
 // The weight of every cell and bell from a level up.
-pub spec fn weight_above(tower: Tower, level: Int) -> Int {
+pub spec fn weight_above(tower: Tower, depth: Depth, level: Int) -> Int {
   require 0 <= level <= level_count
 
-  tower.courses[level..].sum(course => weight_of_course(course))
+  tower.courses[level..].sum(course => weight_of_course(course, depth))
 }
 
-pub spec fn moment_across(course: Course) -> Int {
-  range_list(0, column_count).sum(column => weight_at(course, column) * (column * 500 + 250))
+pub spec fn moment_across(course: Course, depth: Depth) -> Int {
+  range_list(0, column_count).sum(column => weight_at(course, depth, column) * (column * 500 + 250))
 }
 
-pub spec fn weight_at(course: Course, column: Int) -> Int {
+pub spec fn weight_at(course: Course, depth: Depth, column: Int) -> Int {
   cell = course.get(column) else return 0
-  cell.material.weight + (cell.bell?.weight else 0)
+  cell.material.weight * depth + (cell.bell?.weight else 0)
 }
 
-pub spec fn moment_up(tower: Tower, level: Int) -> Int {
+pub spec fn moment_up(tower: Tower, depth: Depth, level: Int) -> Int {
   course = tower.courses.get(level) else return 0
-  weight_of_course(course) * (level * 500 + 250)
+  weight_of_course(course, depth) * (level * 500 + 250)
 }
 
 // A load as a proof adds it up, with no limit on its size.
@@ -48,18 +48,18 @@ pub spec fn Total.plus(self, other: Total) -> Total {
 
 pub spec fn Load.total(self) -> Total { Total { weight: @weight, across: @across, up: @up } }
 
-pub spec fn course_total(course: Course, level: Int) -> Total {
-  weight = weight_of_course(course)
-  Total { weight, across: moment_across(course), up: weight * (level * 500 + 250) }
+pub spec fn course_total(course: Course, depth: Depth, level: Int) -> Total {
+  weight = weight_of_course(course, depth)
+  Total { weight, across: moment_across(course, depth), up: weight * (level * 500 + 250) }
 }
 
-pub spec fn total_above(tower: Tower, level: Int) -> Total {
+pub spec fn total_above(tower: Tower, depth: Depth, level: Int) -> Total {
   require 0 <= level <= level_count
 
   Total {
-    weight: weight_above(tower, level),
-    across: tower.courses[level..].sum(course => moment_across(course)),
-    up: range_list(level, level_count).sum(above => moment_up(tower, above)),
+    weight: weight_above(tower, depth, level),
+    across: tower.courses[level..].sum(course => moment_across(course, depth)),
+    up: range_list(level, level_count).sum(above => moment_up(tower, depth, above)),
   }
 }
 
@@ -77,52 +77,52 @@ pub spec fn Total.is_part_of(self, all: Total) -> Bool {
   0 <= @weight <= all.weight and 0 <= @across <= all.across and 0 <= @up <= all.up
 }
 
-pub spec fn is_load_above(tower: Tower, level: Int, load: Load) -> Bool {
+pub spec fn is_load_above(tower: Tower, depth: Depth, level: Int, load: Load) -> Bool {
   opaque
 
-  0 <= level <= level_count and load.total() == total_above(tower, level)
+  0 <= level <= level_count and load.total() == total_above(tower, depth, level)
 }
 
 // The load on the joint under each course.
-pub fn loads_above(tower: Tower) -> List<Load> {
+pub fn loads_above(tower: Tower, depth: Depth) -> List<Load> {
   claim never panics
   claim result.size == level_count
-  claim every level, load in result { is_load_above(tower, level, load) }
+  claim every level, load in result { is_load_above(tower, depth, level, load) }
 
   var loads = List.filled(level_count, Load {})
   var total = Load {}
   for level in reverse 0..level_count {
-    invariant loads.size == level_count and is_load_above(tower, level, total)
-    invariant every done in level..level_count { is_load_above(tower, done, loads[done]) }
+    invariant loads.size == level_count and is_load_above(tower, depth, level, total)
+    invariant every done in level..level_count { is_load_above(tower, depth, done, loads[done]) }
 
-    proof tower_is_in_range(tower, level + 1)
-    proof course_is_in_range(tower.courses[level], level)
-    total = total.plus(load_of(tower.courses[level], level))
-    prove is_load_above(tower, level, total)
+    proof tower_is_in_range(tower, depth, level + 1)
+    proof course_is_in_range(tower.courses[level], depth, level)
+    total = total.plus(load_of(tower.courses[level], depth, level))
+    prove is_load_above(tower, depth, level, total)
     loads[level] = total
   }
 
   loads
 }
 
-pub fn load_of(course: Course, level: Level) -> Load {
+pub fn load_of(course: Course, depth: Depth, level: Level) -> Load {
   claim never panics
-  claim result.weight == weight_of_course(course)
-  claim result.across == moment_across(course)
-  claim result.up == weight_of_course(course) * (level * 500 + 250)
+  claim result.weight == weight_of_course(course, depth)
+  claim result.across == moment_across(course, depth)
+  claim result.up == weight_of_course(course, depth) * (level * 500 + 250)
 
   var weight = 0, across = 0
   for column, cell in course {
-    weight += cell.weight()
-    across += cell.weight() * middle_of(column)
+    weight += cell.weight(depth)
+    across += cell.weight(depth) * middle_of(column)
   }
 
   Load { weight, across, up: weight * middle_of(level) }
 }
 
 // The page lists the masonry and the bells above the load at the base, and they add up to it.
-pub proof fn listed_weights_add_up(tower: Tower) {
-  claim if tower.masonry_weight() returns masonry and tower.bell_weight() returns bells {
-    masonry + bells == weight_above(tower, 0)
+pub proof fn listed_weights_add_up(tower: Tower, depth: Depth) {
+  claim if tower.masonry_weight(depth) returns masonry and tower.bell_weight() returns bells {
+    masonry + bells == weight_above(tower, depth, 0)
   }
 }

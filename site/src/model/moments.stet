@@ -4,76 +4,88 @@ import ./bed { Bed }
 import ./conditions { Conditions, Lean, Wind, push_of }
 import ./loads { is_load_above, moment_across, moment_up, weight_above, weight_of_course }
 import ./pieces { total_in, weight_in }
-import ./tower { Spot, Tower, level_count }
+import ./tower { Depth, Spot, Tower, level_count }
 
 // How far the middle of one course is above the joint under another.
 spec fn height_over(level: Int, above: Int) -> Int { (above - level) * 500 + 250 }
 
 // The moment of a course's weights, each of which the lean has carried sideways.
-spec fn leaning_moment(tower: Tower, level: Int, above: Int, lean: Int) -> Int {
+spec fn leaning_moment(tower: Tower, depth: Depth, level: Int, above: Int, lean: Int) -> Int {
   course = tower.courses.get(above) else return 0
-  1000 * moment_across(course) + lean * (weight_of_course(course) * height_over(level, above))
+  1000 * moment_across(course, depth)
+    + lean * (weight_of_course(course, depth) * height_over(level, above))
 }
 
-pub proof fn moment_totals_each_course(tower: Tower, bed: Bed, conditions: Conditions) {
-  require is_load_above(tower, bed.level, bed.load) and bed.courses >= 0
+pub proof fn moment_totals_each_course(
+  tower: Tower,
+  depth: Depth,
+  bed: Bed,
+  conditions: Conditions,
+) {
+  require is_load_above(tower, depth, bed.level, bed.load)
+    and bed.depth == depth
+    and bed.courses >= 0
 
   spec of_weights = range_list(bed.level, level_count)
-    .sum(above => leaning_moment(tower, bed.level, above, conditions.lean))
+    .sum(above => leaning_moment(tower, depth, bed.level, above, conditions.lean))
   spec wind_heights = range_list(0, bed.courses).sum(above => height_over(0, above))
   claim if bed.moment(conditions) returns moment {
-    moment == of_weights + 1000 * push_of(conditions.wind) * wind_heights
+    moment == of_weights + 1000 * push_of(conditions.wind) * depth * wind_heights
   }
 
-  weights_add_up(tower, bed.level, level_count, conditions.lean)
+  weights_add_up(tower, depth, bed.level, level_count, conditions.lean)
   heights_add_up(bed.courses)
 }
 
 // The moment of one cell and its bell, which the lean has carried sideways.
-spec fn cell_moment(tower: Tower, level: Int, spot: Spot, lean: Int) -> Int {
-  weight_in(tower, spot)
+spec fn cell_moment(tower: Tower, depth: Depth, level: Int, spot: Spot, lean: Int) -> Int {
+  weight_in(tower, depth, spot)
     * (1000 * (spot.column * 500 + 250) + lean * height_over(level, spot.level))
 }
 
 // So too for a separate piece, which takes the full wind on each of its own courses.
 pub proof fn moment_totals_each_cell(
   tower: Tower,
+  depth: Depth,
   cells: [Spot],
   bed: Bed,
   conditions: Conditions,
 ) {
-  require bed.load.total() == total_in(tower, cells)
+  require bed.load.total() == total_in(tower, depth, cells) and bed.depth == depth
 
-  spec of_weights = cells.sum(spot => cell_moment(tower, bed.level, spot, conditions.lean))
+  spec of_weights = cells.sum(spot => cell_moment(tower, depth, bed.level, spot, conditions.lean))
   spec wind_heights = range_list(0, bed.courses).sum(above => height_over(0, above))
-  claim bed.moment(conditions) == of_weights + 1000 * push_of(conditions.wind) * wind_heights
+  claim bed.moment(conditions)
+    == of_weights + 1000 * push_of(conditions.wind) * depth * wind_heights
 
-  cells_add_up(tower, bed.level, cells, conditions.lean)
+  cells_add_up(tower, depth, bed.level, cells, conditions.lean)
   heights_add_up(bed.courses)
 }
 
-proof fn cells_add_up(tower: Tower, level: Int, cells: [Spot], lean: Int) {
-  spec total = total_in(tower, cells)
-  claim cells.sum(spot => cell_moment(tower, level, spot, lean))
+proof fn cells_add_up(tower: Tower, depth: Depth, level: Int, cells: [Spot], lean: Int) {
+  spec total = total_in(tower, depth, cells)
+  claim cells.sum(spot => cell_moment(tower, depth, level, spot, lean))
     == 1000 * total.across + lean * (total.up - total.weight * level * 500)
 
   decreases cells.size
 
-  if cells.size > 0 { cells_add_up(tower, level, cells[..cells.size - 1], lean) }
+  if cells.size > 0 {
+    cells_add_up(tower, depth, level, cells[..cells.size - 1], lean)
+  }
 }
 
-proof fn weights_add_up(tower: Tower, level: Int, top: Int, lean: Int) {
+proof fn weights_add_up(tower: Tower, depth: Depth, level: Int, top: Int, lean: Int) {
   require 0 <= level <= top <= level_count
 
-  spec weight = tower.courses[level..top].sum(course => weight_of_course(course))
-  spec across = tower.courses[level..top].sum(course => moment_across(course))
-  spec up = range_list(level, top).sum(above => moment_up(tower, above))
-  claim range_list(level, top).sum(above => leaning_moment(tower, level, above, lean))
+  spec weight = tower.courses[level..top].sum(course => weight_of_course(course, depth))
+  spec across = tower.courses[level..top].sum(course => moment_across(course, depth))
+  spec up = range_list(level, top).sum(above => moment_up(tower, depth, above))
+  claim range_list(level, top).sum(above => leaning_moment(tower, depth, level, above, lean))
     == 1000 * across + lean * (up - weight * level * 500)
 
   decreases top
 
-  if top > level { weights_add_up(tower, level, top - 1, lean) }
+  if top > level { weights_add_up(tower, depth, level, top - 1, lean) }
 }
 
 proof fn heights_add_up(courses: Int) {

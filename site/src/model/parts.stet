@@ -13,7 +13,7 @@ import ./pieces {
   has_all_or_none, holds_together, is_masonry_from, parts_no_neighbours, rises_to, share_a_side,
   stands_apart, total_in, weight_in,
 }
-import ./tower { Cell, Column, Course, Level, Spot, Tower, column_count, level_count }
+import ./tower { Cell, Column, Course, Depth, Level, Spot, Tower, column_count, level_count }
 
 part proofs/limits
 part proofs/parts
@@ -24,11 +24,11 @@ part proofs/separation
 pub data Part { foot: Course, courses: Int, load: Load, cells: ProofOnly<List<Spot>> }
 
 // The part's figures are those of its cells.
-pub spec fn is_true_to(tower: Tower, level: Int, part: Part) -> Bool {
+pub spec fn is_true_to(tower: Tower, depth: Depth, level: Int, part: Part) -> Bool {
   opaque
 
   (every spot in part.cells { is_masonry_from(tower, level, spot) })
-    and part.load.total() == total_in(tower, part.cells)
+    and part.load.total() == total_in(tower, depth, part.cells)
     and rises_to(part.cells, level + part.courses)
     and every spot: Spot {
       if spot.level == level {
@@ -43,12 +43,12 @@ pub spec fn listings(parts: [Part], spot: Spot) -> Int {
 }
 
 // The parts have all the masonry from a level up, and have each cell once.
-pub spec fn are_parts_of(tower: Tower, level: Int, parts: [Part]) -> Bool {
+pub spec fn are_parts_of(tower: Tower, depth: Depth, level: Int, parts: [Part]) -> Bool {
   opaque
 
   0 <= level <= level_count
-    and total_of(parts) == total_above(tower, level)
-    and (every part in parts { is_true_to(tower, level, part) })
+    and total_of(parts) == total_above(tower, depth, level)
+    and (every part in parts { is_true_to(tower, depth, level, part) })
     and every spot: Spot {
       listings(parts, spot) == Int(is_masonry_from(tower, level, spot))
     }
@@ -69,46 +69,47 @@ pub spec fn are_separate(tower: Tower, level: Int, parts: [Part]) -> Bool {
 }
 
 // Given the parts that stand on a course, returns those that stand on the joint under it.
-pub fn extended_down(parts_above: [Part], tower: Tower, level: Level) -> List<Part> {
-  proved require is_standing(tower) and are_parts_of(tower, level + 1, parts_above)
+pub fn extended_down(parts_above: [Part], tower: Tower, depth: Depth, level: Level) -> List<Part> {
+  proved require is_standing(tower) and are_parts_of(tower, depth, level + 1, parts_above)
   proved require are_separate(tower, level + 1, parts_above)
-  claim are_parts_of(tower, level, result) and are_separate(tower, level, result)
+  claim are_parts_of(tower, depth, level, result) and are_separate(tower, level, result)
 
-  var parts = parts_in_course(tower, level)
+  var parts = parts_in_course(tower, depth, level)
   for done, upper in parts_above {
-    invariant have_taken_on(tower, level, parts, parts_above[..done])
+    invariant have_taken_on(tower, depth, level, parts, parts_above[..done])
     invariant are_separate_so_far(tower, level, parts, parts_above[..done])
 
-    proof has_room_for_another(tower, level, parts, parts_above, done)
+    proof has_room_for_another(tower, depth, level, parts, parts_above, done)
     joined = joined_to(upper, parts)
-    proof takes_on_another(tower, level, parts, parts_above, done, joined)
-    proof stay_separate(tower, level, parts, parts_above, done, joined)
+    proof takes_on_another(tower, depth, level, parts, parts_above, done, joined)
+    proof stay_separate(tower, depth, level, parts, parts_above, done, joined)
     parts.retain(part => not rests_on(upper, part))
     parts.push(joined)
   }
 
-  proof have_taken_on_all(tower, level, parts, parts_above)
-  proof end_up_separate(tower, level, parts, parts_above)
+  proof have_taken_on_all(tower, depth, level, parts, parts_above)
+  proof end_up_separate(tower, depth, level, parts, parts_above)
   parts
 }
 
-fn parts_in_course(tower: Tower, level: Level) -> List<Part> {
+fn parts_in_course(tower: Tower, depth: Depth, level: Level) -> List<Part> {
   proved require is_standing(tower)
-  claim have_taken_on(tower, level, result, []) and are_separate_so_far(tower, level, result, [])
+  claim have_taken_on(tower, depth, level, result, [])
+    and are_separate_so_far(tower, level, result, [])
 
   proof bells_have_stone(tower, level)
   runs = runs_in(tower.courses[level])
-  parts = runs.map(run => part_for(run, level))
-  proof runs_make_parts(tower, level, runs, parts)
-  proof runs_are_separate(tower, level, runs, parts)
+  parts = runs.map(run => part_for(run, depth, level))
+  proof runs_make_parts(tower, depth, level, runs, parts)
+  proof runs_are_separate(tower, depth, level, runs, parts)
   parts
 }
 
-fn part_for(run: Course, level: Level) -> Part {
-  claim is_part_for(run, level, result)
+fn part_for(run: Course, depth: Depth, level: Level) -> Part {
+  claim is_part_for(run, depth, level, result)
 
   spec cells = cells_of(run, level, column_count)
-  Part { foot: run, courses: 1, load: load_of(run, level), cells: proof_only(cells) }
+  Part { foot: run, courses: 1, load: load_of(run, depth, level), cells: proof_only(cells) }
 }
 
 // A part from the course above, together with all those that it rests on.
@@ -128,18 +129,19 @@ fn joined_to(upper: Part, parts: [Part]) -> Part {
 }
 
 // Returns none if nothing is under the part.
-pub fn Part.bed_on(self, below: Course, level: Level) -> Bed? {
+pub fn Part.bed_on(self, below: Course, level: Level, depth: Depth) -> Bed? {
   proved require @load.total().is_in_range() and @load.weight > 0 and 0 < @courses <= level_count
   claim (result is none) == contacts_between(@foot, below).all(material => material == :opening)
   claim if result is some(bed) {
     bed.level == level
       and bed.courses == @courses
+      and bed.depth == depth
       and bed.load == @load
       and bed.bearing.contacts == contacts_between(@foot, below)
   }
 
   bearing = try Bearing.on(contacts_between(@foot, below))
-  Bed { level, courses: @courses, load: @load, bearing }
+  Bed { level, courses: @courses, depth, load: @load, bearing }
 }
 
 const nothing: Course = List.filled(column_count, Cell {})

@@ -3,7 +3,7 @@
 import ./bearing { contact_at }
 import ./bed { Bed }
 import ./loads { Total }
-import ./tower { Level, Spot, Tower, column_count }
+import ./tower { Depth, Level, Spot, Tower, column_count }
 
 pub spec data Piece { cells: List<Spot> }
 
@@ -58,16 +58,16 @@ pub spec fn stands_apart(tower: Tower, level: Int, cells: [Spot]) -> Bool {
   }
 }
 
-pub spec fn total_in(tower: Tower, cells: [Spot]) -> Total {
+pub spec fn total_in(tower: Tower, depth: Depth, cells: [Spot]) -> Total {
   Total {
-    weight: cells.sum(spot => weight_in(tower, spot)),
-    across: cells.sum(spot => weight_in(tower, spot) * (spot.column * 500 + 250)),
-    up: cells.sum(spot => weight_in(tower, spot) * (spot.level * 500 + 250)),
+    weight: cells.sum(spot => weight_in(tower, depth, spot)),
+    across: cells.sum(spot => weight_in(tower, depth, spot) * (spot.column * 500 + 250)),
+    up: cells.sum(spot => weight_in(tower, depth, spot) * (spot.level * 500 + 250)),
   }
 }
 
-pub spec fn weight_in(tower: Tower, spot: Spot) -> Int {
-  tower.at(spot).material.weight + (tower.at(spot).bell?.weight else 0)
+pub spec fn weight_in(tower: Tower, depth: Depth, spot: Spot) -> Int {
+  tower.at(spot).material.weight * depth + (tower.at(spot).bell?.weight else 0)
 }
 
 // The highest of the cells is in the course under `top`.
@@ -76,10 +76,17 @@ pub spec fn rises_to(cells: [Spot], top: Int) -> Bool {
 }
 
 // The bed has the weight and the height of one piece, and bears only where that piece does.
-pub spec fn is_bed_of_piece(tower: Tower, level: Level, bed: Bed, cells: [Spot]) -> Bool {
+pub spec fn is_bed_of_piece(
+  tower: Tower,
+  depth: Depth,
+  level: Level,
+  bed: Bed,
+  cells: [Spot],
+) -> Bool {
   is_piece(tower, level, cells)
     and bed.level == level
-    and bed.load.total() == total_in(tower, cells)
+    and bed.depth == depth
+    and bed.load.total() == total_in(tower, depth, cells)
     and rises_to(cells, level + bed.courses)
     and every column in 0..column_count {
       is_own = cells.has(Spot { level, column })
@@ -88,8 +95,8 @@ pub spec fn is_bed_of_piece(tower: Tower, level: Level, bed: Bed, cells: [Spot])
     }
 }
 
-pub spec fn is_under_a_piece(tower: Tower, level: Level, bed: Bed) -> Bool {
+pub spec fn is_under_a_piece(tower: Tower, depth: Depth, level: Level, bed: Bed) -> Bool {
   opaque
 
-  any piece: Piece { is_bed_of_piece(tower, level, bed, piece.cells) }
+  any piece: Piece { is_bed_of_piece(tower, depth, level, bed, piece.cells) }
 }

@@ -10,7 +10,7 @@ import ./tower { Column, Material, cell_size }
 
 part proofs/pressure
 
-// A kilogram on a millimetre of joint, which is a metre deep, makes this many kilopascals.
+// A kilogram on a millimetre of joint, for each metre of depth, makes this many kilopascals.
 const gravity = 9.81
 
 // The search for the closed stretch takes a few rounds, or about 70 for a force at the very edge.
@@ -77,7 +77,7 @@ fn closed_contact(bed: Bed, column: Column, force_at: F64) -> Contact {
 }
 
 fn closed_pressure(bed: Bed, material: Material, place: Int, force_at: F64) -> F64 {
-  scale = F64(material.stiffness) * F64(bed.load.weight) * gravity
+  scale = F64(material.stiffness) * weight_per_metre(bed) * gravity
   max(scale * bed.bearing.section.squeeze_at(place, force_at), 0.0)
 }
 
@@ -96,6 +96,8 @@ fn settled_pressure_on(bed: Bed, force_at: F64) -> List<Contact> {
 
   contacts
 }
+
+fn weight_per_metre(bed: Bed) -> F64 { F64(bed.load.weight) / F64(bed.depth) }
 
 fn span_of(column: Int) -> Span {
   Span { left: F64(column * cell_size), right: F64((column + 1) * cell_size) }
@@ -119,7 +121,7 @@ fn settled_squeeze(bed: Bed, force_at: F64) -> Squeeze {
   var squeeze = Squeeze { force_at }
   for _ in 0..max_rounds {
     before = squeeze.closed_part_of(width).width()
-    squeeze = squeeze.balanced(bed.bearing.contacts, F64(bed.load.weight) * gravity)
+    squeeze = squeeze.balanced(bed.bearing.contacts, weight_per_metre(bed) * gravity)
     if squeeze.closed_part_of(width).width() >= before * (1.0 - 1e-9) { break }
   }
 

@@ -77,3 +77,9 @@ test "on a closed joint, the beam formula gives what the search would settle on"
       and is_near(contact.at_right, settled[at].at_right)
   }
 }
+
+test "a deeper joint spreads the same load over more stone, whether it's closed or open" {
+  across = each(1700, 2600)
+  deep = pressure_on(Bed { ..tonne_on("######", across), depth: 4 }, Conditions {})
+  expect is_near(4.0 * deep[5].peak(), pressure_at("######", across)[5].peak())
+}

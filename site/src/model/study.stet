@@ -1,7 +1,7 @@
 // All that a committee is working on: the tower as it was found, and the repairs painted over it.
 import json { Json }
 import ./conditions { Conditions }
-import ./tower { Cell, Spot, Tower, column_count, comes_before, level_count }
+import ./tower { Cell, Depth, Spot, Tower, column_count, comes_before, level_count }
 
 pub const max_repairs = 4
 pub const max_name_length = 24
@@ -25,15 +25,15 @@ pub fn Design.owns_bell(self, found: Tower, spot: Spot) -> Bool {
   @tower.at(spot).bell != found.at(spot).bell or @matched.bells.has(spot)
 }
 
-// The first design is the tower as found, and the rest are repairs. All share one lean and wind, so
-// that they can be compared.
-pub data Study { designs: List<Design>, shown: Int = 0, conditions: Conditions }
+// The first design is the tower as found, and the rest are repairs. All share one depth, lean and
+// wind, so that they can be compared.
+pub data Study { designs: List<Design>, shown: Int = 0, conditions: Conditions, depth: Depth = 1 }
   where 0 <= shown < designs.size <= 1 + max_repairs
 
 pub Study is Json
 
-pub fn Study.of(tower: Tower, conditions: Conditions) -> Study {
-  Study { designs: [Design { name: "As found", tower }], conditions }
+pub fn Study.of(tower: Tower, conditions: Conditions, depth: Depth = 1) -> Study {
+  Study { designs: [Design { name: "As found", tower }], conditions, depth }
 }
 
 pub fn Study.found(self) -> read Tower { @designs[0].tower }
@@ -41,7 +41,7 @@ pub fn Study.tower(self) -> read Tower { @designs[@shown].tower }
 pub fn Study.has_room(self) -> Bool { @designs.size <= max_repairs }
 
 pub fn Study.has_same_work_as(self, other: Study) -> Bool {
-  @designs == other.designs and @conditions == other.conditions
+  @designs == other.designs and @conditions == other.conditions and @depth == other.depth
 }
 
 // Replaces the tower that's shown. A change to the tower as found shows through in each repair.
@@ -81,7 +81,7 @@ pub fn Study.repaint(edit self, tower: Tower) {
     }
   }
 
-  claim @shown == old @shown and @conditions == old @conditions
+  claim @shown == old @shown and @conditions == old @conditions and @depth == old @depth
   claim every index, design in old @designs { @designs[index].name == design.name }
 
   if @shown == 0 {
@@ -193,7 +193,7 @@ pub fn Study.add_repair(edit self) {
   require @has_room()
   claim @shown == old @designs.size and @designs.size == @shown + 1
   claim @designs[..@shown] == old @designs and @designs[@shown].tower == @designs[0].tower
-  claim @conditions == old @conditions
+  claim @conditions == old @conditions and @depth == old @depth
   claim every spot: Spot {
     (found, repair) = (@designs[0].tower, @designs[@shown])
     not repair.owns_material(found, spot) and not repair.owns_bell(found, spot)
@@ -208,7 +208,9 @@ pub fn Study.add_repair(edit self) {
 // Shows the tower as found afterwards, so that a double click can't remove a second repair.
 pub fn Study.remove_repair(edit self) {
   require @shown > 0
-  claim @designs == (old @designs).without(old @shown) and @conditions == old @conditions
+  claim @designs == (old @designs).without(old @shown)
+    and @conditions == old @conditions
+    and @depth == old @depth
 
   removed = replace(edit @shown, 0)
   _ = @designs.remove(removed)

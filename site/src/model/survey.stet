@@ -13,7 +13,7 @@ import ./parts {
   total_of,
 }
 import ./pieces { Piece, is_bed_of_piece, is_under_a_piece, stands_apart }
-import ./tower { Column, Course, Level, Spot, Tower, column_count, level_count }
+import ./tower { Column, Course, Depth, Level, Spot, Tower, column_count, level_count }
 
 part proofs/survey
 
@@ -71,16 +71,19 @@ pub fn Joint.state(self, conditions: Conditions) -> State {
 }
 
 // The bed carries all that's above its level, and bears wherever masonry meets masonry or ground.
-pub spec fn is_bed_of(tower: Tower, level: Int, bed: Bed) -> Bool {
-  bed.level == level and is_load_above(tower, level, bed.load) and every column in 0..column_count {
-    is_under = level == 0 or tower.courses[level - 1][column].is_masonry()
-    is_over = tower.courses[level][column].is_masonry()
-    (bed.bearing.contacts[column] != :opening) == (is_under and is_over)
-      and bed.bearing.contacts[column] == contact_at(tower, bed.level, column)
-  }
+pub spec fn is_bed_of(tower: Tower, depth: Depth, level: Int, bed: Bed) -> Bool {
+  bed.level == level
+    and bed.depth == depth
+    and is_load_above(tower, depth, level, bed.load)
+    and every column in 0..column_count {
+      is_under = level == 0 or tower.courses[level - 1][column].is_masonry()
+      is_over = tower.courses[level][column].is_masonry()
+      (bed.bearing.contacts[column] != :opening) == (is_under and is_over)
+        and bed.bearing.contacts[column] == contact_at(tower, bed.level, column)
+    }
 }
 
-pub fn survey(tower: Tower) -> Survey {
+pub fn survey(tower: Tower, depth: Depth) -> Survey {
   claim never panics
   claim terminates
 
@@ -92,13 +95,13 @@ pub fn survey(tower: Tower) -> Survey {
 
   // The load at the base is the weight of every cell and bell.
   claim if result is :standing(joints) {
-    joints.size > 0 and joints[0].whole.load.weight == weight_above(tower, 0)
+    joints.size > 0 and joints[0].whole.load.weight == weight_above(tower, depth, 0)
   }
 
   // Each course of masonry has a joint under it, with its own load and bearing.
   claim if result is :standing(joints) {
     every level, joint in joints {
-      is_bed_of(tower, level, joint.whole) and joint.whole.courses == joints.size - level
+      is_bed_of(tower, depth, level, joint.whole) and joint.whole.courses == joints.size - level
     }
   }
 
@@ -106,7 +109,7 @@ pub fn survey(tower: Tower) -> Survey {
   // under just one part, no piece is left out or listed twice.
   claim if result is :standing(joints) {
     every joint in joints {
-      every part in joint.parts { is_under_a_piece(tower, joint.whole.level, part) }
+      every part in joint.parts { is_under_a_piece(tower, depth, joint.whole.level, part) }
     }
   }
 
@@ -119,77 +122,77 @@ pub fn survey(tower: Tower) -> Survey {
   loose = loose_spots(tower)
   if not loose.is_empty() { return :loose(loose) }
   top = tower.courses.find_last_where(course => has_masonry(course)) else return :empty
-  :standing(joints_of(tower, top + 1))
+  :standing(joints_of(tower, depth, top + 1))
 }
 
 fn has_masonry(course: Course) -> Bool { course.any(cell => cell.is_masonry()) }
 
-fn joints_of(tower: Tower, height: Int) -> List<Joint> {
+fn joints_of(tower: Tower, depth: Depth, height: Int) -> List<Joint> {
   require 0 < height <= level_count
   proved require is_standing(tower) and has_masonry(tower.courses[height - 1])
   claim result.size == height
   claim every level, joint in result {
-    is_bed_of(tower, level, joint.whole) and joint.whole.courses == height - level
+    is_bed_of(tower, depth, level, joint.whole) and joint.whole.courses == height - level
   }
 
   claim every joint in result {
-    every part in joint.parts { is_under_a_piece(tower, joint.whole.level, part) }
+    every part in joint.parts { is_under_a_piece(tower, depth, joint.whole.level, part) }
   }
 
-  loads = loads_above(tower)
-  parts = parts_on_each_joint(tower)
+  loads = loads_above(tower, depth)
+  parts = parts_on_each_joint(tower, depth)
   var joints = List<Joint>()
   for level in 0..height {
-    proof joint_bears(tower, level, height, parts[level])
+    proof joint_bears(tower, depth, level, height, parts[level])
     contacts = contacts_between(tower.courses[level], course_under(tower, level))
     bearing = Bearing.on(contacts) else panic("a course with no bearing is loose")
-    whole = Bed { level, courses: height - level, load: loads[level], bearing }
+    whole = Bed { level, courses: height - level, depth, load: loads[level], bearing }
     joints.push(Joint { whole, parts: parts[level] })
   }
 
   joints
 }
 
-fn parts_on_each_joint(tower: Tower) -> List<List<Bed>> {
+fn parts_on_each_joint(tower: Tower, depth: Depth) -> List<List<Bed>> {
   proved require is_standing(tower)
   claim result.size == level_count
-  claim every level, beds in result { are_beds_of(tower, level, beds) }
+  claim every level, beds in result { are_beds_of(tower, depth, level, beds) }
 
   var beds = List.filled(level_count, List<Bed>())
   var parts = List<Part>()
   for level in reverse 0..level_count {
     // The parts are the separate pieces of all the courses done so far.
-    invariant are_parts_of(tower, level, parts) and are_separate(tower, level, parts)
+    invariant are_parts_of(tower, depth, level, parts) and are_separate(tower, level, parts)
 
-    parts = extended_down(parts, tower, level)
-    beds[level] = beds_for(parts, tower, level)
+    parts = extended_down(parts, tower, depth, level)
+    beds[level] = beds_for(parts, tower, depth, level)
   }
 
   beds
 }
 
-fn beds_for(parts: [Part], tower: Tower, level: Level) -> List<Bed> {
+fn beds_for(parts: [Part], tower: Tower, depth: Depth, level: Level) -> List<Bed> {
   proved require is_standing(tower)
-    and are_parts_of(tower, level, parts)
+    and are_parts_of(tower, depth, level, parts)
     and are_separate(tower, level, parts)
-  claim are_beds_of(tower, level, result)
+  claim are_beds_of(tower, depth, level, result)
 
-  proof parts_are_in_range(tower, level, parts)
-  var beds = parts.map(part => bed_for(part, tower, level))
-  proof parts_make_beds(tower, level, parts, beds)
+  proof parts_are_in_range(tower, depth, level, parts)
+  var beds = parts.map(part => bed_for(part, tower, depth, level))
+  proof parts_make_beds(tower, depth, level, parts, beds)
   beds.sort_by(bed => bed.bearing.first)
   beds
 }
 
-fn bed_for(part: Part, tower: Tower, level: Level) -> Bed {
+fn bed_for(part: Part, tower: Tower, depth: Depth, level: Level) -> Bed {
   proved require is_standing(tower)
-    and is_true_to(tower, level, part)
+    and is_true_to(tower, depth, level, part)
     and stands_apart(tower, level, part.cells)
     and part.load.total().is_in_range()
-  claim is_bed_for(tower, level, part, result)
+  claim is_bed_for(tower, depth, level, part, result)
 
-  proof part_bears(tower, level, part)
-  part.bed_on(course_under(tower, level), level) else panic("the part is loose")
+  proof part_bears(tower, depth, level, part)
+  part.bed_on(course_under(tower, level), level, depth) else panic("the part is loose")
 }
 
 fn course_under(tower: Tower, level: Level) -> Course {

@@ -2,24 +2,24 @@ import ./conditions { push_of }
 import ./sketches { Plan, Sketch, extreme_towers }
 import ./tower { Bell, pictured }
 
-pub fn joints_in(tower: Tower) -> List<Joint> {
-  survey(tower).joints() else panic("the tower doesn't stand")
+pub fn joints_in(tower: Tower, depth: Depth = 1) -> List<Joint> {
+  survey(tower, depth).joints() else panic("the tower doesn't stand")
 }
 
 fn states_of(lines: [Str], conditions: Conditions = Conditions {}) -> List<State> {
   joints_in(pictured(lines)).map(joint => joint.state(conditions))
 }
 
-expect survey(Tower.empty()) == :empty
+expect survey(Tower.empty(), 1) == :empty
 
 test "one loose stone is reported in place of every result" {
-  expect survey(pictured(["##.#", "##.."])) == :loose([Spot { level: 1, column: 3 }])
+  expect survey(pictured(["##.#", "##.."]), 1) == :loose([Spot { level: 1, column: 3 }])
 }
 
 test "a bell with no tower is loose" {
   var tower = Tower.empty()
   tower.courses[0][0].bell = Bell { weight: 500 }
-  expect survey(tower) == :loose([Spot { level: 0, column: 0 }])
+  expect survey(tower, 1) == :loose([Spot { level: 0, column: 0 }])
 }
 
 test "an overhang is flagged at its own joint, though the base is sound" {
@@ -39,34 +39,47 @@ test "a pier opens from the base up as it leans" {
 }
 
 // Works out where the force falls one cell at a time, in the leaning tower's real positions.
-fn slow_force_at(tower: Tower, level: Int, conditions: Conditions) -> F64 {
+fn slow_force_at(tower: Tower, depth: Depth, level: Int, conditions: Conditions) -> F64 {
   var weight = 0.0, moment = 0.0
   for above in level..level_count {
     height = (F64(above - level) + 0.5) * 500.0
-    if has_masonry(tower.courses[above]) { moment += F64(push_of(conditions.wind)) * height }
+    if has_masonry(tower.courses[above]) {
+      moment += F64(push_of(conditions.wind) * depth) * height
+    }
+
     for column, cell in tower.courses[above] {
       across = (F64(column) + 0.5) * 500.0 + height * F64(conditions.lean) / 1000.0
-      weight += F64(cell.weight())
-      moment += F64(cell.weight()) * across
+      own = F64(Int(cell.material.weight) * depth + (cell.bell?.weight else 0))
+      weight += own
+      moment += own * across
     }
   }
 
   moment / weight
 }
 
-fn check_forces(tower: Tower, conditions: Conditions) {
+fn check_forces(tower: Tower, depth: Depth, conditions: Conditions) {
   if tower == Tower.empty() { return }
-  for level, joint in joints_in(tower) {
-    expect (joint.whole.force_at(conditions) - slow_force_at(tower, level, conditions)).abs() < 1e-6
+  for level, joint in joints_in(tower, depth: depth) {
+    expect (joint.whole.force_at(conditions) - slow_force_at(tower, depth, level, conditions)).abs()
+      < 1e-6
   }
 }
 
-test "the force falls where a cell-by-cell sum puts it" (sketch: Sketch, conditions: Conditions) {
-  check_forces(sketch.tower(), conditions)
+test "the force falls where a cell-by-cell sum puts it" (
+  sketch: Sketch,
+  depth: Depth,
+  conditions: Conditions,
+) {
+  check_forces(sketch.tower(), depth, conditions)
 }
 
-test "the force falls there in a tower of any size" (plan: Plan, conditions: Conditions) {
-  check_forces(plan.tower(), conditions)
+test "the force falls there in a tower of any size" (
+  plan: Plan,
+  depth: Depth,
+  conditions: Conditions,
+) {
+  check_forces(plan.tower(), depth, conditions)
 }
 
 test "a stone that lies beside a pier isn't its buttress" {
@@ -108,14 +121,14 @@ fn piece_at(tower: Tower, start: Spot) -> Tower {
   piece
 }
 
-fn check_parts(tower: Tower) {
+fn check_parts(tower: Tower, depth: Depth) {
   if tower == Tower.empty() { return }
-  for level, joint in joints_in(tower) {
+  for level, joint in joints_in(tower, depth: depth) {
     expect joint.parts.sum(part => part.load.weight) == joint.whole.load.weight
     if joint.parts.size == 1 { expect joint.parts[0] == joint.whole }
     for part in joint.parts {
       piece = piece_at(tower, Spot { level, column: part.bearing.first })
-      expect part.load == loads_above(piece)[level]
+      expect part.load == loads_above(piece, depth)[level]
       expect part.courses == piece.courses.count(course => has_masonry(course))
       expect part.bearing.contacts
         == contacts_between(piece.courses[level], course_under(tower, level))
@@ -123,14 +136,20 @@ fn check_parts(tower: Tower) {
   }
 }
 
-test "the parts are the pieces that a flood finds" (sketch: Sketch) { check_parts(sketch.tower()) }
-test "the parts are those pieces in a tower of any size" (plan: Plan) { check_parts(plan.tower()) }
+test "the parts are the pieces that a flood finds" (sketch: Sketch, depth: Depth) {
+  check_parts(sketch.tower(), depth)
+}
+
+test "the parts are those pieces in a tower of any size" (plan: Plan, depth: Depth) {
+  check_parts(plan.tower(), depth)
+}
 
 test "the towers that fill the grid have the right forces and pieces" {
+  depth = each(1, 12)
   for tower in extreme_towers() {
-    check_forces(tower, Conditions { lean: 120, wind: 200 })
-    check_forces(tower, Conditions { lean: -120, wind: -200 })
-    check_parts(tower)
+    check_forces(tower, depth, Conditions { lean: 120, wind: 200 })
+    check_forces(tower, depth, Conditions { lean: -120, wind: -200 })
+    check_parts(tower, depth)
   }
 }
 

@@ -1,7 +1,7 @@
 import ./findings { findings_for }
 import ./sketches { Plan, Sketch, extreme_towers }
 import ./survey { joints_in }
-import ./tower { Tower, pictured }
+import ./tower { Depth, Tower, pictured }
 
 fn pier() -> List<Joint> { joints_in(pictured(List<Str>.filled(20, "##"))) }
 
@@ -29,9 +29,9 @@ fn is_in(range: Range?, setting: Int) -> Bool {
   range is some(within) and within.from <= setting <= within.to
 }
 
-fn check_ranges(tower: Tower, conditions: Conditions) {
+fn check_ranges(tower: Tower, depth: Depth, conditions: Conditions) {
   if tower == Tower.empty() { return }
-  joints = joints_in(tower)
+  joints = joints_in(tower, depth: depth)
   states = joints.map(joint => joint.state(conditions))
   (leans, winds) = (lean_tolerance(joints, conditions), wind_tolerance(joints, conditions))
   is_sound =
@@ -44,18 +44,24 @@ fn check_ranges(tower: Tower, conditions: Conditions) {
 
 test "a setting is in a range just when the joints say so" (
   sketch: Sketch,
+  depth: Depth,
   conditions: Conditions,
 ) {
-  check_ranges(sketch.tower(), conditions)
+  check_ranges(sketch.tower(), depth, conditions)
 }
 
-test "the ranges are right for a tower of any size" (plan: Plan, conditions: Conditions) {
-  check_ranges(plan.tower(), conditions)
+test "the ranges are right for a tower of any size" (
+  plan: Plan,
+  depth: Depth,
+  conditions: Conditions,
+) {
+  check_ranges(plan.tower(), depth, conditions)
 }
 
 test "the ranges are right for the towers that fill the grid" {
   conditions = Conditions { lean: each(-120, 0, 5), wind: each(0, 30, 200) }
-  for tower in extreme_towers() { check_ranges(tower, conditions) }
+  depth = each(1, 12)
+  for tower in extreme_towers() { check_ranges(tower, depth, conditions) }
 }
 
 fn sound_settings(joints: [Joint], limit: Int, at: fn(Int) -> Conditions) -> List<Int> {

@@ -1,4 +1,4 @@
-// A tower is painted on a grid of square cells, each of which stands for a block 1 m deep.
+// A tower is painted on a grid of square cells, each of which runs through its whole depth.
 // Lengths are in millimetres and weights in kilograms, so that every total is exact.
 
 pub const cell_size = 500
@@ -9,8 +9,12 @@ pub const level_count = 48
 pub type Level = Int where 0 <= it < level_count
 pub type Column = Int where 0 <= it < column_count
 
-// The weight is that of one cell. Stiffness only matters beside another material's, and strength
-// is the pressure at which the material crushes, in kilopascals.
+// From front to back, in metres.
+pub const max_depth = 12
+pub type Depth = Int where 1 <= it <= max_depth
+
+// The weight is that of one cell, for each metre of depth. Stiffness only matters beside another
+// material's, and strength is the pressure at which the material crushes, in kilopascals.
 pub table Material | label: Str    | letter: Char | weight: u16 | stiffness: u8 | strength: u16 {
   stone            | "Sound stone" | '#'          | 600         | 10            | 6000
   rubble           | "Rubble"      | 'o'          | 450         | 4             | 1500
@@ -52,8 +56,8 @@ pub data Tower { courses: Courses }
 
 pub fn Cell.is_masonry(self) -> Bool { @material != :opening }
 
-pub fn Cell.weight(self) -> Int {
-  Int(@material.weight) + (if @bell is some(bell) { bell.weight } else { 0 })
+pub fn Cell.weight(self, depth: Depth) -> Int {
+  Int(@material.weight) * depth + (if @bell is some(bell) { bell.weight } else { 0 })
 }
 
 pub fn Tower.empty() -> Tower {
@@ -62,8 +66,8 @@ pub fn Tower.empty() -> Tower {
 
 pub fn Tower.at(self, spot: Spot) -> Cell { @courses[spot.level][spot.column] }
 
-pub fn Tower.masonry_weight(self) -> Int {
-  @courses.sum(course => course.sum(cell => Int(cell.material.weight)))
+pub fn Tower.masonry_weight(self, depth: Depth) -> Int {
+  @courses.sum(course => course.sum(cell => Int(cell.material.weight) * depth))
 }
 
 pub fn Tower.bell_weight(self) -> Int {

@@ -20,8 +20,8 @@ test "a picture that doesn't fit the grid, or has an unknown letter, is refused"
   expect Tower.from_picture(["é"]) is none
 }
 
-expect Cell { material: :rubble, bell: Bell { weight: 1500 } }.weight() == 1950
-expect Cell {}.weight() == 0
+expect Cell { material: :rubble, bell: Bell { weight: 1500 } }.weight(2) == 2400
+expect Cell {}.weight(2) == 0
 
 test "a saved tower reads back as it was" (cells: List<(Spot, Cell)>) {
   var tower = Tower.empty()
@@ -52,7 +52,7 @@ test "a saved tower is read with each cell and bell where it says, or not at all
     for column, material in row { expect tower.courses[level][column].material == material }
   }
 
-  expect tower.masonry_weight() == rows.sum(row => row.sum(material => Int(material.weight)))
+  expect tower.masonry_weight(1) == rows.sum(row => row.sum(material => Int(material.weight)))
   expect tower.bell_weight() == hung.sum(it => it.2.weight)
   expect hung.all(((up, across, bell)) => tower.courses[Int(up)][Int(across)].bell == bell)
 }

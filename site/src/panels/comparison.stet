@@ -6,7 +6,7 @@ import ../model/findings { Findings, findings_for }
 import ../model/overhangs { overhanging_spots }
 import ../model/survey { Joint, survey }
 import ../model/tolerance { lean_tolerance, wind_tolerance }
-import ../model/tower { Tower }
+import ../model/tower { Depth, Tower }
 import ../model/work { Work, work_for }
 import ../state/desk
 import ../words {
@@ -21,7 +21,7 @@ pub view Comparison() {
     <hgroup>
       <h2>"Compare the repairs"</h2>
       <p>
-        "Each has the same lean ({lean_text(conditions.lean)}) and wind ({wind_text(conditions.wind)})."
+        "Each has the same depth ({desk.depth} m), lean ({lean_text(conditions.lean)}) and wind ({wind_text(conditions.wind)})."
       </p>
     </hgroup>
     <div class="designs">
@@ -50,7 +50,7 @@ pub view Comparison() {
 fn go_to_drawing() { Window.scroll_to("workbench") }
 
 view DesignCard(index: Int, name: Str, tower: Tower, conditions: Conditions) {
-  live surveyed = survey(tower)
+  live surveyed = survey(tower, desk.depth)
   live joints = @surveyed.joints()
   live findings = @joints.map(joints => findings_for(joints, conditions))
   live overhangs = overhanging_spots(tower)
@@ -87,7 +87,7 @@ view DesignCard(index: Int, name: Str, tower: Tower, conditions: Conditions) {
         <Results joints={joints} findings={findings}/>
       }
       if index > 0 {
-        <div class="long"><dt>"Work"</dt><dd>{work_text(@work)}</dd></div>
+        <div class="long"><dt>"Work"</dt><dd>{work_text(@work, desk.depth)}</dd></div>
       }
     </dl>
   </article>
@@ -112,11 +112,11 @@ view Results(joints: [Joint], findings: Findings) {
   </div>
 }
 
-fn work_text(work: Work) -> Text {
+fn work_text(work: Work, depth: Depth) -> Text {
   var items = List<Text>()
-  if work.added > 0 { items.push("{volume(work.added)} built") }
-  if work.replaced > 0 { items.push("{volume(work.replaced)} replaced") }
-  if work.removed > 0 { items.push("{volume(work.removed)} removed") }
+  if work.added > 0 { items.push("{volume(work.added, depth)} built") }
+  if work.replaced > 0 { items.push("{volume(work.replaced, depth)} replaced") }
+  if work.removed > 0 { items.push("{volume(work.removed, depth)} removed") }
   if work.bells_hung > 0 {
     items.push("{work.bells_hung.with_noun("bell", "bells")} hung")
   }
@@ -128,5 +128,5 @@ fn work_text(work: Work) -> Text {
   if items.is_empty() { "nothing painted yet" } else { items.join(", ") }
 }
 
-expect work_text(Work { added: 1, removed: 4, bells_hung: 1, bells_taken_down: 2 })
+expect work_text(Work { added: 1, removed: 4, bells_hung: 1, bells_taken_down: 2 }, 1)
   == "0.25 m³ built, 1.00 m³ removed, 1 bell hung, 2 bells taken down"

@@ -2,12 +2,14 @@ import ../model/conditions { Conditions }
 import ../model/findings { findings_for }
 import ../model/sketches { Plan }
 import ../model/survey { survey }
+import ../model/tower { Depth }
 
 test "by state, the worst joint sorts last, and the sound ones before all the rest" (
   plan: Plan,
+  depth: Depth,
   conditions: Conditions,
 ) {
-  findings = findings_for(survey(plan.tower()).joints() else return, conditions)
+  findings = findings_for(survey(plan.tower(), depth).joints() else return, conditions)
   sound =
     findings.readings.filter(reading => reading.state == :closed and not reading.is_crushing())
   for reading in findings.readings {
@@ -19,9 +21,10 @@ test "by state, the worst joint sorts last, and the sound ones before all the re
 
 test "a row never understates how much core or strength a piece uses" (
   plan: Plan,
+  depth: Depth,
   conditions: Conditions,
 ) {
-  findings = findings_for(survey(plan.tower()).joints() else return, conditions)
+  findings = findings_for(survey(plan.tower(), depth).joints() else return, conditions)
   for reading in findings.readings {
     row = row_for(reading)
     expect reading.parts.all(part => part.core_used <= row.core_used)

@@ -73,7 +73,7 @@ fn loose_things(spots: [Spot], tower: Tower) -> Text {
 // reader can check one against the others.
 view BaseLoad(findings: Findings, tower: Tower) {
   <dl class="sum">
-    <div><dt>"Masonry"</dt><dd>{tonnes(tower.masonry_weight())}</dd></div>
+    <div><dt>"Masonry"</dt><dd>{tonnes(tower.masonry_weight(desk.depth))}</dd></div>
     <div><dt>"Bells"</dt><dd>{tonnes(tower.bell_weight())}</dd></div>
     <div><dt>"Load at the base"</dt><dd>{tonnes(findings.base().joint.whole.load.weight)}</dd></div>
   </dl>

@@ -32,11 +32,12 @@ pub live tower = if @stroke is some(stroke) {
   @study.tower()
 }
 
+pub live depth = @study.depth
 pub live conditions = @study.conditions
 pub live can_undo = @history.can_undo()
 pub live can_redo = @history.can_redo()
 
-pub live surveyed = survey.survey(@tower)
+pub live surveyed = survey.survey(@tower, @depth)
 
 live joints = @surveyed.joints()
 
@@ -47,7 +48,7 @@ pub live lean_tolerance = @joints.map(joints => tolerance.lean_tolerance(joints,
 pub live wind_tolerance = @joints.map(joints => tolerance.wind_tolerance(joints, @conditions))
 
 pub live found = copy @study.found()
-live found_joints = survey.survey(@found).joints()
+live found_joints = survey.survey(@found, @depth).joints()
 
 // While a repair is shown, these are the findings for the tower as found.
 pub live findings_before = if @study.shown > 0 {

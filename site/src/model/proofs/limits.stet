@@ -1,8 +1,8 @@
 // The steps by which joining parts is proved not to overflow: no part outweighs the whole tower.
 part of parts
 
-proof fn cells_have_weight(tower: Tower, level: Int, part: Part) {
-  require is_true_to(tower, level, part)
+proof fn cells_have_weight(tower: Tower, depth: Depth, level: Int, part: Part) {
+  require is_true_to(tower, depth, level, part)
   claim part.load.weight > 0 and part.load.across >= 0 and part.load.up >= 0
   claim 0 < part.courses <= level_count - level
 }
@@ -13,15 +13,15 @@ spec fn have_weight(parts: [Part]) -> Bool {
   }
 }
 
-pub proof fn parts_are_in_range(tower: Tower, level: Int, parts: [Part]) {
-  require are_parts_of(tower, level, parts)
+pub proof fn parts_are_in_range(tower: Tower, depth: Depth, level: Int, parts: [Part]) {
+  require are_parts_of(tower, depth, level, parts)
   claim every part in parts { part.load.total().is_in_range() }
 
-  tower_is_in_range(tower, level)
+  tower_is_in_range(tower, depth, level)
   prove every part in parts {
     part.load.weight >= 0 and part.load.across >= 0 and part.load.up >= 0
   } by {
-    cells_have_weight(tower, level, part)
+    cells_have_weight(tower, depth, level, part)
   }
 }
 
@@ -32,22 +32,29 @@ spec fn can_join(upper: Part, parts: [Part]) -> Bool {
     and total_of(parts).is_in_range()
 }
 
-proof fn has_room_for_another(tower: Tower, level: Level, parts: [Part], above: [Part], done: Int) {
+proof fn has_room_for_another(
+  tower: Tower,
+  depth: Depth,
+  level: Level,
+  parts: [Part],
+  above: [Part],
+  done: Int,
+) {
   require 0 <= done < above.size
-    and are_parts_of(tower, level + 1, above)
-    and have_taken_on(tower, level, parts, above[..done])
+    and are_parts_of(tower, depth, level + 1, above)
+    and have_taken_on(tower, depth, level, parts, above[..done])
   claim can_join(above[done], parts)
 
-  parts_are_in_range(tower, level + 1, above)
-  cells_have_weight(tower, level + 1, above[done])
+  parts_are_in_range(tower, depth, level + 1, above)
+  cells_have_weight(tower, depth, level + 1, above[done])
   prove every part in parts {
     part.load.weight >= 0 and part.load.across >= 0 and part.load.up >= 0
   } by {
-    cells_have_weight(tower, level, part)
+    cells_have_weight(tower, depth, level, part)
   }
 
-  tower_is_in_range(tower, level + 1)
-  course_is_in_range(tower.courses[level], level)
+  tower_is_in_range(tower, depth, level + 1)
+  course_is_in_range(tower.courses[level], depth, level)
   prefix_is_less(above, done)
 }
 

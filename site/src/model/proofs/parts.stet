@@ -19,16 +19,13 @@ proof fn bells_have_stone(tower: Tower, level: Level) {
   prove every column in 0..column_count { not is_loose(tower, Spot { level, column }) }
 }
 
-// The runs share out the course's masonry in the columns before `end`, and its weight.
+// The runs share out the course's masonry in the columns before `end`.
 spec fn are_runs_of(course: Course, runs: [Course], end: Int) -> Bool {
   0 <= end <= column_count
     and (every run in runs { is_run_of(course, run) })
     and (every column in 0..column_count {
       runs_at(runs, column) == Int(column < end and course[column].is_masonry())
     })
-    and runs.sum(run => weight_of_course(run)) == weight_of_course(course[..end])
-    and runs.sum(run => moment_across(run))
-      == range_list(0, end).sum(at => weight_at(course, at) * (at * 500 + 250))
 }
 
 proof fn totals_divide(parts: [Part], upper: Part) {
@@ -58,13 +55,6 @@ proof fn last_run_grows(
 
   claim are_runs_of(course, after, column + 1)
 
-  prove weight_of_course(nothing) == 0 and moment_across(nothing) == 0
-  adds_a_cell(started[last], after[last], column)
-  prove started.sum(run => moment_across(run)) == before.sum(run => moment_across(run))
-  sum_with(started, last, after[last], run => moment_across(run))
-  prove weight_at(after[last], column) == weight_at(course, column)
-  prove after.sum(run => moment_across(run))
-    == before.sum(run => moment_across(run)) + weight_at(course, column) * (column * 500 + 250)
   prove is_run_of(course, after[last])
   prove every at in 0..column_count {
     runs_at(after, at) == runs_at(before, at) + Int(at == column)
@@ -73,19 +63,41 @@ proof fn last_run_grows(
   }
 }
 
-proof fn adds_a_cell(before: Course, after: Course, column: Int) {
-  require 0 <= column < column_count and before[column] == Cell {}
-  require after == before.with_item_at(column, after[column])
-  claim weight_of_course(after) == weight_of_course(before) + weight_at(after, column)
-  claim moment_across(after)
-    == moment_across(before) + weight_at(after, column) * (column * 500 + 250)
+// Each column adds its own cell to the one run that has it, so the runs share out the course's
+// load.
+proof fn runs_share_the_load(course: Course, depth: Depth, runs: [Course], end: Int) {
+  require 0 <= end <= column_count
+    and are_runs_of(course, runs, column_count)
+    and has_no_stray_bell(course)
+  claim runs.sum(run => weight_of_course(run[..end], depth))
+    == weight_of_course(course[..end], depth)
+  claim runs.sum(run => moment_before(run, depth, end)) == moment_before(course, depth, end)
+  decreases end
 
-  sum_differs_at(
-    range_list(0, column_count),
-    column,
-    at => weight_at(after, at) * (at * 500 + 250),
-    at => weight_at(before, at) * (at * 500 + 250),
-  )
+  if end > 0 {
+    runs_share_the_load(course, depth, runs, end - 1)
+    runs_gain_a_column(course, depth, runs, end - 1)
+  }
+}
+
+spec fn moment_before(course: Course, depth: Depth, end: Int) -> Int {
+  range_list(0, end).sum(at => weight_at(course, depth, at) * (at * 500 + 250))
+}
+
+proof fn runs_gain_a_column(course: Course, depth: Depth, runs: [Course], column: Column) {
+  require every run in runs { is_run_of(course, run) }
+
+  spec gained = runs_at(runs, column) * weight_at(course, depth, column)
+  claim runs.sum(run => weight_of_course(run[..column + 1], depth))
+    == runs.sum(run => weight_of_course(run[..column], depth)) + gained
+  claim runs.sum(run => moment_before(run, depth, column + 1))
+    == runs.sum(run => moment_before(run, depth, column)) + gained * (column * 500 + 250)
+
+  decreases runs.size
+
+  if runs.size > 0 {
+    runs_gain_a_column(course, depth, runs[..runs.size - 1], column)
+  }
 }
 
 // The run has some of the course's masonry, and nothing else.
@@ -112,17 +124,17 @@ spec fn cells_of(run: Course, level: Level, end: Int) -> List<Spot> {
   if run[end - 1].is_masonry() { before + [Spot { level, column: end - 1 }] } else { before }
 }
 
-proof fn run_adds_up(tower: Tower, level: Level, run: Course, end: Int) {
+proof fn run_adds_up(tower: Tower, depth: Depth, level: Level, run: Course, end: Int) {
   require 0 <= end <= column_count and is_run_of(tower.courses[level], run)
 
-  spec total = total_in(tower, cells_of(run, level, end))
-  claim total.weight == weight_of_course(run[..end])
+  spec total = total_in(tower, depth, cells_of(run, level, end))
+  claim total.weight == weight_of_course(run[..end], depth)
     and total.up == total.weight * (level * 500 + 250)
-  claim total.across == range_list(0, end).sum(at => weight_at(run, at) * (at * 500 + 250))
+  claim total.across == range_list(0, end).sum(at => weight_at(run, depth, at) * (at * 500 + 250))
 
   decreases end
 
-  if end > 0 { run_adds_up(tower, level, run, end - 1) }
+  if end > 0 { run_adds_up(tower, depth, level, run, end - 1) }
 }
 
 proof fn runs_are_listed(runs: [Course], parts: [Part], level: Level, spot: Spot) {
@@ -136,30 +148,36 @@ proof fn runs_are_listed(runs: [Course], parts: [Part], level: Level, spot: Spot
   }
 }
 
-spec fn is_part_for(run: Course, level: Level, part: Part) -> Bool {
+spec fn is_part_for(run: Course, depth: Depth, level: Level, part: Part) -> Bool {
   part.foot == run
     and part.courses == 1
-    and part.load.total() == course_total(run, level)
+    and part.load.total() == course_total(run, depth, level)
     and part.cells == cells_of(run, level, column_count)
 }
 
 // The parts have the masonry of one course, and that of the parts above which are done.
-spec fn have_taken_on(tower: Tower, level: Level, parts: [Part], done: [Part]) -> Bool {
+spec fn have_taken_on(
+  tower: Tower,
+  depth: Depth,
+  level: Level,
+  parts: [Part],
+  done: [Part],
+) -> Bool {
   opaque
 
-  total_of(parts) == total_of(done).plus(course_total(tower.courses[level], level))
-    and (every part in parts { is_true_to(tower, level, part) })
+  total_of(parts) == total_of(done).plus(course_total(tower.courses[level], depth, level))
+    and (every part in parts { is_true_to(tower, depth, level, part) })
     and every spot: Spot {
       listings(parts, spot)
         == listings(done, spot) + Int(spot.level == level and tower.at(spot).is_masonry())
     }
 }
 
-proof fn run_makes_a_part(tower: Tower, level: Level, run: Course, part: Part) {
-  require is_run_of(tower.courses[level], run) and is_part_for(run, level, part)
-  claim is_true_to(tower, level, part)
+proof fn run_makes_a_part(tower: Tower, depth: Depth, level: Level, run: Course, part: Part) {
+  require is_run_of(tower.courses[level], run) and is_part_for(run, depth, level, part)
+  claim is_true_to(tower, depth, level, part)
 
-  run_adds_up(tower, level, run, column_count)
+  run_adds_up(tower, depth, level, run, column_count)
   prove every spot: Spot {
     part.cells.has(spot) == (spot.level == level and run[spot.column].is_masonry())
   }
@@ -169,14 +187,17 @@ proof fn run_makes_a_part(tower: Tower, level: Level, run: Course, part: Part) {
   }
 }
 
-proof fn runs_make_parts(tower: Tower, level: Level, runs: [Course], parts: [Part]) {
+proof fn runs_make_parts(tower: Tower, depth: Depth, level: Level, runs: [Course], parts: [Part]) {
   require are_runs_of(tower.courses[level], runs, column_count)
-  require parts.size == runs.size and every at, part in parts { is_part_for(runs[at], level, part) }
-  claim have_taken_on(tower, level, parts, [])
+    and has_no_stray_bell(tower.courses[level])
+  require parts.size == runs.size
+    and every at, part in parts { is_part_for(runs[at], depth, level, part) }
+  claim have_taken_on(tower, depth, level, parts, [])
 
-  runs_are_weighed(runs, parts, level)
-  prove every at, part in parts { is_true_to(tower, level, part) } by {
-    run_makes_a_part(tower, level, runs[at], part)
+  runs_share_the_load(tower.courses[level], depth, runs, column_count)
+  runs_are_weighed(runs, parts, level, depth)
+  prove every at, part in parts { is_true_to(tower, depth, level, part) } by {
+    run_makes_a_part(tower, depth, level, runs[at], part)
   }
 
   prove every spot: Spot {
@@ -186,16 +207,16 @@ proof fn runs_make_parts(tower: Tower, level: Level, runs: [Course], parts: [Par
   }
 }
 
-proof fn runs_are_weighed(runs: [Course], parts: [Part], level: Level) {
+proof fn runs_are_weighed(runs: [Course], parts: [Part], level: Level, depth: Depth) {
   require parts.size == runs.size
-    and every at, part in parts { part.load.total() == course_total(runs[at], level) }
-  claim total_of(parts).weight == runs.sum(run => weight_of_course(run))
-  claim total_of(parts).across == runs.sum(run => moment_across(run))
+    and every at, part in parts { part.load.total() == course_total(runs[at], depth, level) }
+  claim total_of(parts).weight == runs.sum(run => weight_of_course(run, depth))
+  claim total_of(parts).across == runs.sum(run => moment_across(run, depth))
   claim total_of(parts).up == total_of(parts).weight * (level * 500 + 250)
   decreases runs.size
 
   if runs.size > 0 {
-    runs_are_weighed(runs[..runs.size - 1], parts[..runs.size - 1], level)
+    runs_are_weighed(runs[..runs.size - 1], parts[..runs.size - 1], level, depth)
   }
 }
 
@@ -221,13 +242,13 @@ spec fn foot_of(lowers: [Part], column: Column) -> Cell {
   }
 }
 
-proof fn lowers_add_up(tower: Tower, level: Level, upper: Part, lowers: [Part]) {
-  require is_true_to(tower, level + 1, upper)
-    and every lower in lowers { is_true_to(tower, level, lower) }
+proof fn lowers_add_up(tower: Tower, depth: Depth, level: Level, upper: Part, lowers: [Part]) {
+  require is_true_to(tower, depth, level + 1, upper)
+    and every lower in lowers { is_true_to(tower, depth, level, lower) }
 
   spec cells = upper.cells + lowers.flat_map(lower => lower.cells)
   claim every spot in cells { is_masonry_from(tower, level, spot) }
-  claim total_in(tower, cells) == upper.load.total().plus(total_of(lowers))
+  claim total_in(tower, depth, cells) == upper.load.total().plus(total_of(lowers))
   claim rises_to(cells, level + courses_with(upper, lowers))
   claim every spot: Spot {
     cells.count_of(spot) == upper.cells.count_of(spot) + listings(lowers, spot)
@@ -243,31 +264,32 @@ proof fn lowers_add_up(tower: Tower, level: Level, upper: Part, lowers: [Part]) 
 
   if lowers.last() is some(last) {
     spec rest = lowers[..lowers.size - 1]
-    lowers_add_up(tower, level, upper, rest)
-    prove is_true_to(tower, level, last)
+    lowers_add_up(tower, depth, level, upper, rest)
+    prove is_true_to(tower, depth, level, last)
     prove cells == (upper.cells + rest.flat_map(lower => lower.cells)) + last.cells
   }
 }
 
 proof fn takes_on_another(
   tower: Tower,
+  depth: Depth,
   level: Level,
   parts: [Part],
   above: [Part],
   done: Int,
   joined: Part,
 ) {
-  require 0 <= done < above.size and are_parts_of(tower, level + 1, above)
-  require have_taken_on(tower, level, parts, above[..done])
+  require 0 <= done < above.size and are_parts_of(tower, depth, level + 1, above)
+  require have_taken_on(tower, depth, level, parts, above[..done])
   require is_joined(joined, above[done], under(above[done], parts))
-  claim have_taken_on(tower, level, beside(above[done], parts) + [joined], above[..done + 1])
+  claim have_taken_on(tower, depth, level, beside(above[done], parts) + [joined], above[..done + 1])
 
   spec upper = above[done]
   spec after = beside(upper, parts) + [joined]
   totals_divide(parts, upper)
-  lowers_add_up(tower, level, upper, under(upper, parts))
-  prove is_true_to(tower, level, joined)
-  prove every part in after { is_true_to(tower, level, part) }
+  lowers_add_up(tower, depth, level, upper, under(upper, parts))
+  prove is_true_to(tower, depth, level, joined)
+  prove every part in after { is_true_to(tower, depth, level, part) }
   prove total_of(after) == total_of(parts).plus(upper.load.total())
   prove every spot: Spot {
     listings(after, spot) == listings(parts, spot) + upper.cells.count_of(spot)
@@ -278,7 +300,8 @@ proof fn takes_on_another(
   }
 }
 
-proof fn have_taken_on_all(tower: Tower, level: Level, parts: [Part], above: [Part]) {
-  require are_parts_of(tower, level + 1, above) and have_taken_on(tower, level, parts, above)
-  claim are_parts_of(tower, level, parts)
+proof fn have_taken_on_all(tower: Tower, depth: Depth, level: Level, parts: [Part], above: [Part]) {
+  require are_parts_of(tower, depth, level + 1, above)
+    and have_taken_on(tower, depth, level, parts, above)
+  claim are_parts_of(tower, depth, level, parts)
 }

@@ -83,7 +83,7 @@ proof fn pressure_has_no_hump(
     F64(cell_size) * F64(section.spread()),
   )
   prove are_in_order(low, mid, high, 1e30)
-  scaling_keeps_order(low, mid, high, F64(material.stiffness) * F64(bed.load.weight) * gravity)
+  scaling_keeps_order(low, mid, high, F64(material.stiffness) * weight_per_metre(bed) * gravity)
 }
 
 proof fn contact_has_no_hump(bed: Bed, column: Column, one: F64, middle: F64, other: F64) {

@@ -68,12 +68,19 @@ proof fn run_stands_apart(tower: Tower, level: Level, run: Course) {
   }
 }
 
-proof fn runs_are_separate(tower: Tower, level: Level, runs: [Course], parts: [Part]) {
+proof fn runs_are_separate(
+  tower: Tower,
+  depth: Depth,
+  level: Level,
+  runs: [Course],
+  parts: [Part],
+) {
   require every run in runs {
     is_run_of(tower.courses[level], run) and is_whole_run(tower.courses[level], run, column_count)
   }
 
-  require parts.size == runs.size and every at, part in parts { is_part_for(runs[at], level, part) }
+  require parts.size == runs.size
+    and every at, part in parts { is_part_for(runs[at], depth, level, part) }
   claim are_separate_so_far(tower, level, parts, [])
 
   prove every at, part in parts {
@@ -85,8 +92,8 @@ proof fn runs_are_separate(tower: Tower, level: Level, runs: [Course], parts: [P
 }
 
 // One part rests on another just when they have cells that share a side.
-proof fn resting_is_touching(tower: Tower, level: Level, upper: Part, lower: Part) {
-  require is_true_to(tower, level + 1, upper) and is_true_to(tower, level, lower)
+proof fn resting_is_touching(tower: Tower, depth: Depth, level: Level, upper: Part, lower: Part) {
+  require is_true_to(tower, depth, level + 1, upper) and is_true_to(tower, depth, level, lower)
   claim rests_on(upper, lower) == any over in upper.cells {
     any own in lower.cells { own.level == level and share_a_side(over, own) }
   }
@@ -97,10 +104,18 @@ proof fn resting_is_touching(tower: Tower, level: Level, upper: Part, lower: Par
   }
 }
 
-proof fn lowers_hold_together(tower: Tower, level: Level, upper: Part, lowers: [Part]) {
-  require is_true_to(tower, level + 1, upper) and holds_together(upper.cells)
+proof fn lowers_hold_together(
+  tower: Tower,
+  depth: Depth,
+  level: Level,
+  upper: Part,
+  lowers: [Part],
+) {
+  require is_true_to(tower, depth, level + 1, upper) and holds_together(upper.cells)
   require every lower in lowers {
-    is_true_to(tower, level, lower) and holds_together(lower.cells) and rests_on(upper, lower)
+    is_true_to(tower, depth, level, lower)
+      and holds_together(lower.cells)
+      and rests_on(upper, lower)
   }
 
   claim holds_together(upper.cells + lowers.flat_map(lower => lower.cells))
@@ -109,8 +124,8 @@ proof fn lowers_hold_together(tower: Tower, level: Level, upper: Part, lowers: [
   if lowers.last() is some(last) {
     spec rest = lowers[..lowers.size - 1]
     spec before = upper.cells + rest.flat_map(lower => lower.cells)
-    lowers_hold_together(tower, level, upper, rest)
-    resting_is_touching(tower, level, upper, last)
+    lowers_hold_together(tower, depth, level, upper, rest)
+    resting_is_touching(tower, depth, level, upper, last)
     neighbours_hold_together(before, last.cells)
   }
 }
@@ -122,6 +137,7 @@ proof fn listed_if_had(parts: [Part], spot: Spot) {
 
 proof fn stay_separate(
   tower: Tower,
+  depth: Depth,
   level: Level,
   parts: [Part],
   above: [Part],
@@ -129,9 +145,9 @@ proof fn stay_separate(
   joined: Part,
 ) {
   require 0 <= done < above.size
-    and are_parts_of(tower, level + 1, above)
+    and are_parts_of(tower, depth, level + 1, above)
     and are_separate(tower, level + 1, above)
-  require have_taken_on(tower, level, parts, above[..done])
+  require have_taken_on(tower, depth, level, parts, above[..done])
     and are_separate_so_far(tower, level, parts, above[..done])
   require is_joined(joined, above[done], under(above[done], parts))
   claim are_separate_so_far(tower, level, beside(above[done], parts) + [joined], above[..done + 1])
@@ -144,11 +160,11 @@ proof fn stay_separate(
   prove every part in beside(upper, parts) {
     holds_together(part.cells) and stands_apart_so_far(tower, level, part.cells, above[..done + 1])
   } by {
-    resting_is_touching(tower, level, upper, part)
+    resting_is_touching(tower, depth, level, upper, part)
     prove stands_apart_so_far(tower, level, part.cells, above[..done])
   }
 
-  lowers_hold_together(tower, level, upper, under(upper, parts))
+  lowers_hold_together(tower, depth, level, upper, under(upper, parts))
   prove every spot: Spot {
     if spot.level == level and tower.at(spot).is_masonry() {
       any part in parts { part.cells.has(spot) }
@@ -158,11 +174,21 @@ proof fn stay_separate(
     listed_if_had(parts, spot)
   }
 
-  joined_stands_apart(tower, level, parts, upper, joined.cells, above[..done], above[..done + 1])
+  joined_stands_apart(
+    tower,
+    depth,
+    level,
+    parts,
+    upper,
+    joined.cells,
+    above[..done],
+    above[..done + 1],
+  )
 }
 
 proof fn joined_stands_apart(
   tower: Tower,
+  depth: Depth,
   level: Level,
   parts: [Part],
   upper: Part,
@@ -170,9 +196,9 @@ proof fn joined_stands_apart(
   before: [Part],
   after: [Part],
 ) {
-  require is_true_to(tower, level + 1, upper) and stands_apart(tower, level + 1, upper.cells)
+  require is_true_to(tower, depth, level + 1, upper) and stands_apart(tower, level + 1, upper.cells)
   require every part in parts {
-    is_true_to(tower, level, part) and stands_apart_so_far(tower, level, part.cells, before)
+    is_true_to(tower, depth, level, part) and stands_apart_so_far(tower, level, part.cells, before)
   }
 
   require every spot: Spot {
@@ -200,12 +226,13 @@ proof fn joined_stands_apart(
     }
   } by {
     if next.level == level and parts.first_where(part => part.cells.has(next)) is some(lower) {
-      resting_is_touching(tower, level, upper, lower)
+      resting_is_touching(tower, depth, level, upper, lower)
     }
   }
 }
 
-proof fn end_up_separate(tower: Tower, level: Level, parts: [Part], above: [Part]) {
-  require are_parts_of(tower, level + 1, above) and are_separate_so_far(tower, level, parts, above)
+proof fn end_up_separate(tower: Tower, depth: Depth, level: Level, parts: [Part], above: [Part]) {
+  require are_parts_of(tower, depth, level + 1, above)
+    and are_separate_so_far(tower, level, parts, above)
   claim are_separate(tower, level, parts)
 }

@@ -1,16 +1,17 @@
 // The steps from the parts above a joint to the beds that a Joint lists.
 part of survey
 
-spec fn are_beds_of(tower: Tower, level: Level, beds: [Bed]) -> Bool {
-  total_on(beds) == total_above(tower, level)
-    and (every bed in beds { is_under_a_piece(tower, level, bed) })
+spec fn are_beds_of(tower: Tower, depth: Depth, level: Level, beds: [Bed]) -> Bool {
+  total_on(beds) == total_above(tower, depth, level)
+    and (every bed in beds { is_under_a_piece(tower, depth, level, bed) })
     and every column in 0..column_count {
       beds_at(beds, column) == Int(contact_at(tower, level, column) != :opening)
     }
 }
 
-spec fn is_bed_for(tower: Tower, level: Level, part: Part, bed: Bed) -> Bool {
+spec fn is_bed_for(tower: Tower, depth: Depth, level: Level, part: Part, bed: Bed) -> Bool {
   bed.level == level
+    and bed.depth == depth
     and bed.courses == part.courses
     and bed.load == part.load
     and every column in 0..column_count {
@@ -23,12 +24,12 @@ spec fn is_bed_for(tower: Tower, level: Level, part: Part, bed: Bed) -> Bool {
     }
 }
 
-proof fn parts_make_beds(tower: Tower, level: Level, parts: [Part], beds: [Bed]) {
-  require are_parts_of(tower, level, parts)
+proof fn parts_make_beds(tower: Tower, depth: Depth, level: Level, parts: [Part], beds: [Bed]) {
+  require are_parts_of(tower, depth, level, parts)
     and are_separate(tower, level, parts)
     and beds.size == parts.size
-  require every at, bed in beds { is_bed_for(tower, level, parts[at], bed) }
-  claim are_beds_of(tower, level, beds)
+  require every at, bed in beds { is_bed_for(tower, depth, level, parts[at], bed) }
+  claim are_beds_of(tower, depth, level, beds)
 
   prove every part in parts {
     every spot: Spot { part.cells.count_of(spot) <= 1 }
@@ -36,28 +37,29 @@ proof fn parts_make_beds(tower: Tower, level: Level, parts: [Part], beds: [Bed])
     prove part.cells.count_of(spot) <= listings(parts, spot)
   }
 
-  prove every at, bed in beds { is_under_a_piece(tower, level, bed) } by {
-    prove is_true_to(tower, level, parts[at])
+  prove every at, bed in beds { is_under_a_piece(tower, depth, level, bed) } by {
+    prove is_true_to(tower, depth, level, parts[at])
     spec piece = Piece { cells: parts[at].cells }
-    prove is_bed_of_piece(tower, level, bed, piece.cells)
+    prove is_bed_of_piece(tower, depth, level, bed, piece.cells)
   }
 
   prove every column in 0..column_count {
     beds_at(beds, column) == Int(contact_at(tower, level, column) != :opening)
   } by {
-    beds_share_a_contact(tower, level, parts, beds, column)
+    beds_share_a_contact(tower, depth, level, parts, beds, column)
   }
 }
 
 proof fn beds_share_a_contact(
   tower: Tower,
+  depth: Depth,
   level: Level,
   parts: [Part],
   beds: [Bed],
   column: Column,
 ) {
   require beds.size == parts.size and every at, bed in beds {
-    is_bed_for(tower, level, parts[at], bed)
+    is_bed_for(tower, depth, level, parts[at], bed)
       and parts[at].cells.count_of(Spot { level, column }) <= 1
   }
 
@@ -71,7 +73,7 @@ proof fn beds_share_a_contact(
   decreases beds.size
 
   if beds.size > 0 {
-    beds_share_a_contact(tower, level, parts[..beds.size - 1], beds[..beds.size - 1], column)
+    beds_share_a_contact(tower, depth, level, parts[..beds.size - 1], beds[..beds.size - 1], column)
   }
 }
 
@@ -112,9 +114,9 @@ proof fn run_stays_within(tower: Tower, level: Level, cells: [Spot], from: Spot,
   if column < from.column { run_stays_within(tower, level, cells, from, column + 1) }
 }
 
-proof fn part_bears(tower: Tower, level: Level, part: Part) {
+proof fn part_bears(tower: Tower, depth: Depth, level: Level, part: Part) {
   require is_standing(tower)
-    and is_true_to(tower, level, part)
+    and is_true_to(tower, depth, level, part)
     and stands_apart(tower, level, part.cells)
   claim any column in 0..column_count {
     part.cells.has(Spot { level, column }) and contact_at(tower, level, column) != :opening
@@ -125,15 +127,16 @@ proof fn part_bears(tower: Tower, level: Level, part: Part) {
   route_crosses_the_joint(tower, level, part.cells, part.cells[0])
 }
 
-proof fn joint_bears(tower: Tower, level: Level, height: Int, beds: [Bed]) {
+proof fn joint_bears(tower: Tower, depth: Depth, level: Level, height: Int, beds: [Bed]) {
   require level < height <= level_count
     and has_masonry(tower.courses[height - 1])
-    and are_beds_of(tower, level, beds)
-  claim total_above(tower, level).is_in_range() and total_above(tower, level).weight > 0
+    and are_beds_of(tower, depth, level, beds)
+  claim total_above(tower, depth, level).is_in_range()
+    and total_above(tower, depth, level).weight > 0
   claim any column in 0..column_count { contact_at(tower, level, column) != :opening }
 
-  tower_is_in_range(tower, level)
-  course_is_in_range(tower.courses[height - 1], height - 1)
+  tower_is_in_range(tower, depth, level)
+  course_is_in_range(tower.courses[height - 1], depth, height - 1)
 
   prove beds_at(beds, beds[0].bearing.first) > 0
 }
