@@ -70,5 +70,5 @@ main > .alert { margin-block: 0 0.75rem }
   .chapter:has(> [aria-expanded=false]) { display: none }
   .workbench { grid-template-columns: minmax(0, 1fr) }
   .readout { display: grid; grid-template-columns: 1fr 1fr; break-inside: avoid }
-  .readout > .inspector { grid-area: 1 / 2 / 3; border: 0 }
+  .readout > .inspector { grid-area: 1 / 2 / 4; border: 0 }
 }

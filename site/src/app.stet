@@ -8,6 +8,7 @@ import ./drawing/masonry { Textures }
 import ./drawing/stage { Stage }
 import ./examples/examples { is_example }
 import ./panels/about { About }
+import ./panels/belfry { Belfry }
 import ./panels/comparison { Comparison }
 import ./panels/designs { DesignTabs }
 import ./panels/inspector { Inspector }
@@ -46,6 +47,7 @@ view Page() {
         <div class="readout">
           <Verdict/>
           <Weather/>
+          <Belfry/>
           if desk.findings is some(findings) { <Inspector findings={findings}/> }
         </div>
       </div>

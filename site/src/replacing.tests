@@ -3,7 +3,7 @@ import json
 import test_tabs { BrowserTab, css, open_tab, role }
 import ./app
 import ./examples/examples { Example }
-import ./steps { open_study, open_tower, press_cell, weights }
+import ./steps { enter, open_study, open_tower, press_cell, weights }
 
 with test_tabs
 
@@ -54,7 +54,7 @@ test "no example is asked about, whatever its lean, its wind and the design that
   expect not is_asking(tab) and weights(tab)[2] == "209.05 t" and tab.value("Lean") == "70"
 }
 
-type Work = paint | bell | add | rename | delete
+type Work = paint | bell | weight | depth | add | rename | delete
 
 test "any work on a repair is asked about, though another design is shown" {
   tab = open_tab("/")
@@ -62,6 +62,8 @@ test "any work on a repair is asked about, though another design is shown" {
   match Work.all[each(0..Work.all.size)] {
     :paint => for key in ["2", "space", "space"] { tab.press_in(css("#drawing"), key) }
     :bell => for key in ["5", "down", "left", "space"] { tab.press_in(css("#drawing"), key) }
+    :weight => enter(tab, "Weight of bell 1", "1501")
+    :depth => enter(tab, "Depth", "2")
     :add => tab.click("New repair")
     :rename => tab.type("Name of this repair", "Prop")
     :delete => tab.click("Delete this repair")

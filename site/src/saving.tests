@@ -70,6 +70,9 @@ test "a file that isn't a study changes nothing" {
     "Minutes of the last meeting",
     `{"designs":[DESIGN],"conditions":{"lean":500}}`,
     `{"designs":[DESIGN],"conditions":{},"shown":1}`,
+    `{"designs":[DESIGN],"conditions":{},"depth":0}`,
+    `{"designs":[DESIGN],"conditions":{},"depth":13}`,
+    `{"designs":[DESIGN],"conditions":{},"depth":1.5}`,
   )
   tab.add_file("notes.json", "application/json", text.replace("DESIGN", design).bytes)
   tab.type(css("input[type=file]"), "notes.json")
@@ -135,6 +138,15 @@ test "a file that hangs two bells from one cell is refused" {
   bells = `{"level":1,"column":1,"bell":"bourdon"},{"level":1,"column":1,"bell":"treble"}`
   tab = opened_with(`{"picture":["###","#.#"],"bells":[` + bells + `]}`)
   expect tab.is_visible("edited.json isn't a study from this page, so nothing has changed.")
+}
+
+test "a file is refused if a bell's weight is out of range, or isn't whole" {
+  (weight, load) =
+    each(("50", "0.65 t"), ("49", "209.05 t"), ("10001", "209.05 t"), ("62.5", "209.05 t"))
+  tab = opened_with(`{"picture":["#"],"bells":[{"level":0,"column":0,"weight":` + weight + `}]}`)
+  expect weights(tab)[2] == load
+  expect tab.is_visible("edited.json isn't a study from this page, so nothing has changed.")
+    == (weight != "50")
 }
 
 test "the page says so when it shows the example in place of a study that it can't read" {

@@ -3,7 +3,7 @@ import json
 import test_tabs { BrowserTab, css, open_tab }
 import ./model/conditions { Conditions }
 import ./model/study { Study }
-import ./model/tower { pictured }
+import ./model/tower { Bell, Tower, pictured }
 
 pub fn open_study(study: Study) -> BrowserTab {
   tab = open_tab("/")
@@ -30,6 +30,25 @@ pub fn press_cell(tab: BrowserTab, level: Int, column: Int, lean: Int = 0) {
   point_at_cell(tab, level, column, lean)
   tab.pointer_down()
   tab.pointer_up()
+}
+
+// The bell is walled up in the top course of a tower that's 10 m high.
+pub fn with_a_bell(lines: [Str], bell: Bell, column: Int = 1) -> Tower {
+  var tower = pictured(lines)
+  tower.courses[19][column].bell = bell
+  tower
+}
+
+// A pier of sound stone, 1.5 m wide and 10 m high, which weighs 36 t.
+pub const bell_pier = List<Str>.filled(20, "###")
+
+pub fn open_bell_pier(bell: Bell, conditions: Conditions = Conditions {}) -> BrowserTab {
+  open_study(Study.of(with_a_bell(bell_pier, bell), conditions))
+}
+
+pub fn enter(tab: BrowserTab, field: Str, text: Str) {
+  tab.type(field, text)
+  tab.press("enter")
 }
 
 pub fn verdict(tab: BrowserTab) -> Text { tab.texts(css(".verdict h2")).join("") }

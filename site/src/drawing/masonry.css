@@ -8,6 +8,7 @@
 .bronze { fill: #b9862f; stroke: #5a3d0e; stroke-width: 0.7; stroke-linejoin: round }
 .shine { fill: none; stroke: #f2d58f; stroke-width: 1; stroke-linecap: round }
 .clapper, .headstock { fill: #6b4a26 }
+.bell-number { font: 700 8px var(--font-sans); text-anchor: middle; fill: #2b1c05; stroke: #f2d58f; stroke-width: 1.6; paint-order: stroke }
 
 .changed { fill: var(--repair); opacity: 0.18 }
 .changed-edge { fill: none; stroke: var(--repair); stroke-width: 1.3; stroke-dasharray: 3 2 }

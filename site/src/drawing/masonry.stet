@@ -80,14 +80,17 @@ pub view Overhangs(spots: [Spot]) {
 }
 
 // Bells hang plumb, so this goes outside the group that leans.
-pub view Bells(tower: Tower, lean: Lean) {
-  for hook in tower.spots_where(it => it.bell is not none) key hook {
+pub view Bells(tower: Tower, lean: Lean, are_numbered: Bool = false) {
+  for index, hook in tower.hooks() key hook {
     bell = tower.at(hook).bell else continue
     y = y_of(hook.level)
     x = x_of(hook.column) + cell / 2.0 + shift_at(y, lean)
     <g class="bell" transform="translate({x} {y}) scale({units(F64(bell.diameter())) / 20.0})">
       <BellShape/>
     </g>
+    if are_numbered {
+      <text class="bell-number" x={x} y={y + 0.65 * units(F64(bell.diameter())) + 3.0}>"{index + 1}"</text>
+    }
   }
 }
 

@@ -105,7 +105,7 @@ view Scene() {
     <Masonry tower={desk.tower}><Overlay/></Masonry>
     if desk.findings is not none { <Overhangs spots={desk.overhangs}/> }
   </g>
-  <Bells tower={desk.tower} lean={lean}/>
+  <Bells tower={desk.tower} lean={lean} are_numbered={true}/>
   <g class="leaning" transform={lean_transform(lean)}>
     <InspectedJoint/>
     if desk.surveyed is :loose(spots) { <LooseCells spots={spots}/> }

@@ -1,12 +1,11 @@
-// Hangs bells, and takes them down.
+// Hangs bells, changes them, and takes them down.
 import ./painting { Place }
-import ./tower { BellSize, Spot, Tower, cell_size, level_count }
+import ./tower { Bell, BellSize, Cell, Spot, Tower, cell_size, level_count }
 
 // Where a press with a bell would act: at the bell that's there, or else at the stone overhead.
 pub fn hook_for(tower: Tower, place: Place) -> Spot? {
   spot = try place.spot()
-  hooks = tower.spots_where(cell => cell.bell is not none)
-  if hooks.last_where(hook => covers(tower, hook, spot)) is some(hook) { return hook }
+  if tower.hooks().last_where(hook => covers(tower, hook, spot)) is some(hook) { return hook }
   stone_over(tower, spot)
 }
 
@@ -18,8 +17,15 @@ pub fn toggled(take tower: Tower, hook: Spot, size: BellSize) -> Tower {
   claim result.at(hook).material == (old tower).at(hook).material
   claim every spot: Spot { spot == hook or result.at(spot) == (old tower).at(spot) }
 
-  edit cell = tower.courses[hook.level][hook.column]
-  cell.bell = if cell.bell?.weight == size.weight { none } else { size.bell() }
+  is_same = tower.at(hook).bell?.weight == size.weight
+  with_bell(tower, hook, if is_same { none } else { size.bell() })
+}
+
+pub fn with_bell(take tower: Tower, hook: Spot, bell: Bell?) -> Tower {
+  claim result.at(hook) == Cell { material: (old tower).at(hook).material, bell }
+  claim every spot: Spot { spot == hook or result.at(spot) == (old tower).at(spot) }
+
+  tower.courses[hook.level][hook.column].bell = bell
   tower
 }
 

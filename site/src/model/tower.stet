@@ -97,6 +97,9 @@ pub fn Tower.spots_where(self, is_wanted: fn(Cell) -> Bool) -> List<Spot> {
   spots
 }
 
+// The cells that bells hang from, from the ground up. The page numbers the bells in this order.
+pub fn Tower.hooks(self) -> List<Spot> { @spots_where(cell => cell.bell is not none) }
+
 // Reads a picture that has a letter for each cell, with the top course first. It's set on the
 // ground, at the left of the grid. Returns none if it doesn't fit, or has an unknown letter.
 pub fn Tower.from_picture(lines: [Str]) -> Tower? {

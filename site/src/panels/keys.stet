@@ -14,7 +14,8 @@ pub view KeysButton() {
     <dialog.Dialog aria-label="Keys" on.close={@is_open = false}>
       <h2>"Keys"</h2>
       <p style.margin-block-end="0.75rem">
-        "Tab to the drawing, and move with the arrows. Space puts the tool down, and Space again lifts it."
+        "Tab to the drawing, and move with the arrows. Space puts the tool down, and Space again lifts it. "
+        "The depth, and each bell's weight and way, are in the fields under the sliders."
       </p>
       <shortcuts.Sheet commands={commands}/>
       <footer><button on.click={@is_open = false}>"Close"</button></footer>

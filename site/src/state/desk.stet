@@ -3,12 +3,13 @@ import storage
 import extra/undo
 import ../examples/examples { Example }
 import ../model/findings { findings_for }
+import ../model/hanging { with_bell }
 import ../model/overhangs { overhanging_spots }
 import ../model/painting { Place, Stroke }
 import ../model/study { Name, Study }
 import ../model/survey
 import ../model/tolerance
-import ../model/tower { Tower }
+import ../model/tower { Bell, Depth, Spot, Tower }
 
 var history = undo.History<Study>.new(max_steps: 200)
 
@@ -98,6 +99,16 @@ pub fn set_tower(tower: Tower) {
   var next = copy @study
   next.repaint(tower)
   change_to(next)
+}
+
+pub fn set_bell(hook: Spot, bell: Bell?) {
+  end_stroke()
+  set_tower(with_bell(@tower, hook, bell))
+}
+
+pub fn set_depth(depth: Depth) {
+  end_stroke()
+  change_to(Study { ..@study, depth })
 }
 
 // Looking at another design isn't a step to undo.
