@@ -89,7 +89,9 @@ pub view Bells(tower: Tower, lean: Lean, are_numbered: Bool = false) {
       <BellShape/>
     </g>
     if are_numbered {
-      <text class="bell-number" x={x} y={y + 0.65 * units(F64(bell.diameter())) + 3.0}>"{index + 1}"</text>
+      <text class="bell-number" x={x} y={y + 0.65 * units(F64(bell.diameter())) + 3.0}>
+        "{index + 1}"
+      </text>
     }
   }
 }

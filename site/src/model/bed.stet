@@ -18,6 +18,8 @@ pub data Bed { level: Level, courses: Int, depth: Depth, load: Load, bearing: Be
     and 0 < load.weight <= weight_limit
     and -moment_limit <= load.across <= moment_limit
     and -moment_limit <= load.up <= moment_limit
+    and 0 <= load.push <= weight_limit
+    and 0 <= load.push_up <= moment_limit
 
 // A lean is in thousandths, so moments are in kilograms times thousandths of a millimetre. Then
 // nothing is rounded before it's compared.

@@ -15,8 +15,25 @@ test "each joint carries the cells and bells above it" {
 }
 
 test "the heaviest tower that can be painted adds up" {
-  course = List.filled(column_count, Cell { material: :stone, bell: Bell { weight: 10_000 } })
+  course = List.filled(column_count, Cell {
+    material: :stone,
+    bell: Bell { weight: 10_000, way: :full_circle },
+  })
+
   tower = Tower { courses: List.filled(level_count, course) }
-  weight = 28 * 48 * (600 * 12 + 10_000)
-  expect loads_above(tower, 12)[0] == Load { weight, across: weight * 7000, up: weight * 12_000 }
+  (weight, push) = (28 * 48 * (600 * 12 + 10_000), 28 * 48 * 40_000)
+  expect loads_above(tower, 12)[0]
+    == Load { weight, across: weight * 7000, up: weight * 12_000, push, push_up: push * 12_000 }
+}
+
+test "ringing pushes on the joints under the bell, unrounded, and adds no weight" {
+  var tower = pictured(["##", "##"])
+  tower.courses[1][0].bell = Bell { weight: 501, way: :swung }
+  tower.courses[0][1].bell = Bell { weight: 100, way: :full_circle }
+  (upper, base) = (loads_above(tower, 3)[1], loads_above(tower, 3)[0])
+
+  // The pushes are 250.5 and 200 kg, whatever the depth.
+  expect (upper.push, upper.push_up) == (501, 501 * 750)
+  expect (base.push, base.push_up) == (901, 501 * 750 + 400 * 250)
+  expect base.weight == 7200 + 601
 }

@@ -6,8 +6,8 @@ import ./bearing { Bearing, contacts_between }
 import ./bed { Bed }
 import ./footing { is_loose, is_standing }
 import ./loads {
-  Load, Total, course_is_in_range, course_total, load_of, moment_across, total_above,
-  tower_is_in_range, weight_at, weight_of_course,
+  Load, Total, course_is_in_range, course_total, load_of, moment_across, push_of_cell,
+  push_of_course, total_above, tower_is_in_range, weight_at, weight_of_course,
 }
 import ./pieces {
   has_all_or_none, holds_together, is_masonry_from, parts_no_neighbours, rises_to, share_a_side,
@@ -59,6 +59,8 @@ pub spec fn total_of(parts: [Part]) -> Total {
     weight: parts.sum(part => part.load.weight),
     across: parts.sum(part => part.load.across),
     up: parts.sum(part => part.load.up),
+    push: parts.sum(part => part.load.push),
+    push_up: parts.sum(part => part.load.push_up),
   }
 }
 

@@ -2,7 +2,7 @@
 // runs.
 import ./bearing { contact_at }
 import ./bed { Bed }
-import ./loads { Total }
+import ./loads { Total, push_of_cell }
 import ./tower { Depth, Level, Spot, Tower, column_count }
 
 pub spec data Piece { cells: List<Spot> }
@@ -63,6 +63,8 @@ pub spec fn total_in(tower: Tower, depth: Depth, cells: [Spot]) -> Total {
     weight: cells.sum(spot => weight_in(tower, depth, spot)),
     across: cells.sum(spot => weight_in(tower, depth, spot) * (spot.column * 500 + 250)),
     up: cells.sum(spot => weight_in(tower, depth, spot) * (spot.level * 500 + 250)),
+    push: cells.sum(spot => push_of_cell(tower.at(spot))),
+    push_up: cells.sum(spot => push_of_cell(tower.at(spot)) * (spot.level * 500 + 250)),
   }
 }
 
@@ -75,7 +77,8 @@ pub spec fn rises_to(cells: [Spot], top: Int) -> Bool {
   (every spot in cells { spot.level < top }) and any spot in cells { spot.level == top - 1 }
 }
 
-// The bed has the weight and the height of one piece, and bears only where that piece does.
+// The bed has the weight, the push and the height of one piece, and bears only where that piece
+// does.
 pub spec fn is_bed_of_piece(
   tower: Tower,
   depth: Depth,

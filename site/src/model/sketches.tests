@@ -2,7 +2,7 @@
 import random
 import ./footing { loose_spots }
 import ./painting { cleared }
-import ./tower { Bell, Cell, Column, Material, Tower, column_count, level_count, pictured }
+import ./tower { Bell, Cell, Column, Material, Tower, Way, column_count, level_count, pictured }
 
 fn standing(tower: Tower) -> Tower { cleared(tower, loose_spots(tower)) }
 
@@ -38,7 +38,12 @@ pub fn Plan.tower(self) -> Tower {
     }
 
     for at, material in materials {
-      bell = if rng.below(40) == 0 { some(Bell { weight: 50 + rng.below(9951) }) } else { none }
+      bell = if rng.below(40) == 0 {
+        some(Bell { weight: 50 + rng.below(9951), way: Way.all[rng.below(3)] })
+      } else {
+        none
+      }
+
       tower.courses[level][left + at] = Cell { material, bell }
     }
   }
@@ -47,8 +52,8 @@ pub fn Plan.tower(self) -> Tower {
 }
 
 // Every cell is sound stone, and has the heaviest bell.
-pub fn heaviest_tower() -> Tower {
-  course = List.filled(column_count, Cell { material: :stone, bell: Bell { weight: 10_000 } })
+pub fn heaviest_tower(way: Way = :fixed) -> Tower {
+  course = List.filled(column_count, Cell { material: :stone, bell: Bell { weight: 10_000, way } })
   Tower { courses: List.filled(level_count, course) }
 }
 
@@ -57,6 +62,7 @@ pub fn extreme_towers() -> List<Tower> {
   (wall, piers, post) = ("#".repeat(28), ".#".repeat(14), ".".repeat(27) + "~")
   [
     heaviest_tower(),
+    heaviest_tower(way: :full_circle),
     pictured(List<Str>.filled(48, post)),
     pictured(List<Str>.filled(48, piers)),
     pictured(List<Str>.filled(47, piers) + [wall]),

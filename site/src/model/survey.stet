@@ -44,6 +44,8 @@ pub spec fn total_on(beds: [Bed]) -> Total {
     weight: beds.sum(bed => bed.load.weight),
     across: beds.sum(bed => bed.load.across),
     up: beds.sum(bed => bed.load.up),
+    push: beds.sum(bed => bed.load.push),
+    push_up: beds.sum(bed => bed.load.push_up),
   }
 }
 

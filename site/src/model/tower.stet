@@ -27,7 +27,14 @@ pub const max_bell_weight = 10_000
 
 pub type BellWeight = Int where min_bell_weight <= it <= max_bell_weight
 
-pub data Bell { weight: BellWeight }
+// A way of ringing pushes sideways with so many halves of the bell's weight.
+pub table Way | label: Str    | halves: u8 {
+  fixed       | "Fixed"       | 0
+  swung       | "Swung"       | 1
+  full_circle | "Full circle" | 4
+}
+
+pub data Bell { weight: BellWeight, way: Way = :fixed }
 
 // Bells are all one shape, so one of 500 kg is 900 mm across, and one of eight times that is twice
 // as wide. This is to the nearest 10 mm.
@@ -58,6 +65,11 @@ pub fn Cell.is_masonry(self) -> Bool { @material != :opening }
 
 pub fn Cell.weight(self, depth: Depth) -> Int {
   Int(@material.weight) * depth + (if @bell is some(bell) { bell.weight } else { 0 })
+}
+
+// The sideways push of the cell's bell. It's in half kilograms, so that nothing is rounded.
+pub fn Cell.push(self) -> Int {
+  if @bell is some(bell) { bell.weight * Int(bell.way.halves) } else { 0 }
 }
 
 pub fn Tower.empty() -> Tower {
@@ -131,13 +143,15 @@ pub data SavedBell {
   level: Level,
   column: Column,
   weight: BellWeight? = none,
+  way: Way = :fixed,
   bell: BellSize? = none,
 }
 
 pub Tower is StandIn {
   fn stand_in(self) -> SavedTower {
     bells = @spots_where(_ => true).filter_map(spot => {
-      SavedBell { level: spot.level, column: spot.column, weight: (try @at(spot).bell).weight }
+      Bell { weight, way } = try @at(spot).bell
+      SavedBell { level: spot.level, column: spot.column, weight, way }
     })
 
     SavedTower { picture: @picture(), bells }
@@ -145,10 +159,10 @@ pub Tower is StandIn {
 
   fn from_stand_in(take saved: SavedTower) -> Tower? {
     var tower = try Tower.from_picture(saved.picture.map(line => line[..]))
-    for SavedBell { level, column, weight, bell } in saved.bells {
+    for SavedBell { level, column, weight, way, bell } in saved.bells {
       edit cell = tower.courses[level][column]
       if cell.bell is not none { return none }
-      cell.bell = Bell { weight: weight else try bell?.weight }
+      cell.bell = Bell { weight: weight else try bell?.weight, way }
     }
 
     tower

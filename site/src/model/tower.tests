@@ -42,6 +42,7 @@ test "a saved tower is read with each cell and bell where it says, or not at all
     level: Int(up),
     column: Int(across),
     weight: bell.weight,
+    way: bell.way,
   })
 
   read_back = Tower.from_stand_in(SavedTower { picture, bells })

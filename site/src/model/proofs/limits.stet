@@ -1,16 +1,18 @@
 // The steps by which joining parts is proved not to overflow: no part outweighs the whole tower.
 part of parts
 
+spec fn is_not_negative(load: Load) -> Bool {
+  load.weight >= 0 and load.across >= 0 and load.up >= 0 and load.push >= 0 and load.push_up >= 0
+}
+
 proof fn cells_have_weight(tower: Tower, depth: Depth, level: Int, part: Part) {
   require is_true_to(tower, depth, level, part)
-  claim part.load.weight > 0 and part.load.across >= 0 and part.load.up >= 0
+  claim part.load.weight > 0 and is_not_negative(part.load)
   claim 0 < part.courses <= level_count - level
 }
 
 spec fn have_weight(parts: [Part]) -> Bool {
-  every part in parts {
-    part.load.weight >= 0 and part.load.across >= 0 and part.load.up >= 0
-  }
+  every part in parts { is_not_negative(part.load) }
 }
 
 pub proof fn parts_are_in_range(tower: Tower, depth: Depth, level: Int, parts: [Part]) {
@@ -18,9 +20,7 @@ pub proof fn parts_are_in_range(tower: Tower, depth: Depth, level: Int, parts: [
   claim every part in parts { part.load.total().is_in_range() }
 
   tower_is_in_range(tower, depth, level)
-  prove every part in parts {
-    part.load.weight >= 0 and part.load.across >= 0 and part.load.up >= 0
-  } by {
+  prove every part in parts { is_not_negative(part.load) } by {
     cells_have_weight(tower, depth, level, part)
   }
 }
@@ -47,9 +47,7 @@ proof fn has_room_for_another(
 
   parts_are_in_range(tower, depth, level + 1, above)
   cells_have_weight(tower, depth, level + 1, above[done])
-  prove every part in parts {
-    part.load.weight >= 0 and part.load.across >= 0 and part.load.up >= 0
-  } by {
+  prove every part in parts { is_not_negative(part.load) } by {
     cells_have_weight(tower, depth, level, part)
   }
 

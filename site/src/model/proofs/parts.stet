@@ -72,6 +72,7 @@ proof fn runs_share_the_load(course: Course, depth: Depth, runs: [Course], end: 
   claim runs.sum(run => weight_of_course(run[..end], depth))
     == weight_of_course(course[..end], depth)
   claim runs.sum(run => moment_before(run, depth, end)) == moment_before(course, depth, end)
+  claim runs.sum(run => push_of_course(run[..end])) == push_of_course(course[..end])
   decreases end
 
   if end > 0 {
@@ -92,6 +93,9 @@ proof fn runs_gain_a_column(course: Course, depth: Depth, runs: [Course], column
     == runs.sum(run => weight_of_course(run[..column], depth)) + gained
   claim runs.sum(run => moment_before(run, depth, column + 1))
     == runs.sum(run => moment_before(run, depth, column)) + gained * (column * 500 + 250)
+  claim runs.sum(run => push_of_course(run[..column + 1]))
+    == runs.sum(run => push_of_course(run[..column]))
+      + runs_at(runs, column) * push_of_cell(course[column])
 
   decreases runs.size
 
@@ -130,6 +134,8 @@ proof fn run_adds_up(tower: Tower, depth: Depth, level: Level, run: Course, end:
   spec total = total_in(tower, depth, cells_of(run, level, end))
   claim total.weight == weight_of_course(run[..end], depth)
     and total.up == total.weight * (level * 500 + 250)
+  claim total.push == push_of_course(run[..end])
+    and total.push_up == total.push * (level * 500 + 250)
   claim total.across == range_list(0, end).sum(at => weight_at(run, depth, at) * (at * 500 + 250))
 
   decreases end
@@ -213,6 +219,8 @@ proof fn runs_are_weighed(runs: [Course], parts: [Part], level: Level, depth: De
   claim total_of(parts).weight == runs.sum(run => weight_of_course(run, depth))
   claim total_of(parts).across == runs.sum(run => moment_across(run, depth))
   claim total_of(parts).up == total_of(parts).weight * (level * 500 + 250)
+  claim total_of(parts).push == runs.sum(run => push_of_course(run))
+  claim total_of(parts).push_up == total_of(parts).push * (level * 500 + 250)
   decreases runs.size
 
   if runs.size > 0 {
