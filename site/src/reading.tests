@@ -25,7 +25,8 @@ test "the inspector gives the worst joint's figures" {
   tab = open_tower(pier, gusty)
   expect inspected(tab) == ["Joint at the base", "Starts to open"]
   expect figures(tab) == [
-    "24.00 t", "1.00 m", "0.33 m right", "0.00 m", "0.25 m right", "0.08 m right", "0.50 m", "16%",
+    "24.00 t", "1.00 m", "0.33 m right", "0.00 m", "0.25 m right", "0.08 m right", "0.00 m",
+    "0.50 m", "16%",
   ]
   expect tab.texts(css(".inspector dd small"))
     == ["wind 0.40 t", "1.00 m of it solid", "core ends at 0.17 m", "sound stone, 942 kPa"]
@@ -70,7 +71,8 @@ test "a force outside the stone is flagged in the verdict, the drawing and the i
   expect tab.has_text(css(".verdict p"), "outside the stone at 2 joints. The worst is at the base.")
   expect tab.count(css("#drawing .flag.outside")) == 2
   expect inspected(tab) == ["Joint at the base", "Force outside the stone"]
-  expect figures(tab) == ["24.00 t", "1.00 m", "0.55 m left", "0.00 m", "0.55 m left", "0.00 m"]
+  expect figures(tab)
+    == ["24.00 t", "1.00 m", "0.55 m left", "0.00 m", "0.55 m left", "0.00 m", "0.00 m"]
 }
 
 test "masonry that would crush is flagged, though its joints are closed" {
@@ -195,7 +197,7 @@ test "a combined force outside the stone is marked, though each piece is closed 
   expect attribute(tab, "#drawing .flag.outside", "d") == "M0.0,0.0H30.0"
   expect inspected(tab) == ["Joint at the base", "Force outside the stone"]
   expect figures(tab)
-    == ["57.60 t", "1.50 m", "0.76 m left", "0.00 m", "1.44 m left", "0.68 m right"]
+    == ["57.60 t", "1.50 m", "0.76 m left", "0.00 m", "1.44 m left", "0.68 m right", "0.00 m"]
   expect tab.has_text(css(".inspector .note"), "These figures are for them together.")
 }
 

@@ -1,5 +1,5 @@
 // The verdict's words. They're kept out of its view, so that claims can be about what's read.
-import ./model/bed { falls_in_core }
+import ./model/bed { Position, falls_in_core }
 import ./model/conditions { Conditions, Lean, Wind }
 import ./model/findings { Findings, findings_for }
 import ./model/pressure { is_crushed }
@@ -31,7 +31,7 @@ pub fn headline(findings: Findings) -> Text {
 }
 
 // A committee is never told that all is well while any course has a piece whose force has left its
-// core.
+// core, in any position.
 pub proof fn never_reassures_falsely(
   tower: Tower,
   depth: Depth,
@@ -42,8 +42,9 @@ pub proof fn never_reassures_falsely(
   claim if survey(tower, depth) returns :standing(found)
       and findings_for(found, conditions) returns findings {
     if headline(findings) returns words and words == "Every joint stays closed" {
-      spot.level < found.size
-        and every part in found[spot.level].parts { falls_in_core(part, conditions) }
+      spot.level < found.size and every part in found[spot.level].parts {
+        every position: Position { falls_in_core(part, conditions, position) }
+      }
     }
   }
 }

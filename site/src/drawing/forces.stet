@@ -1,59 +1,66 @@
 // Draws the findings. All of these go inside the group that leans.
-import ../model/findings { Findings, PartReading }
+import ../model/bed { Bed }
+import ../model/findings { Findings, Reading }
 import ./geometry { course_box, point, units, y_of }
 
 // The band in which the force keeps each joint closed.
 pub view Core(findings: Findings) {
-  parts = parts_of(findings)
+  beds = findings.readings.flat_map(reading => reading.joint.parts)
 
-  <path class="core" d={parts.map(part => core_box(part)).join("")}/>
-  <path class="core-limits" d={parts.map(part => core_limits(part)).join("")}/>
+  <path class="core" d={beds.map(bed => core_box(bed)).join("")}/>
+  <path class="core-limits" d={beds.map(bed => core_limits(bed)).join("")}/>
 }
 
-fn parts_of(findings: Findings) -> List<PartReading> {
-  findings.readings.flat_map(reading => reading.parts)
+fn core_box(bed: Bed) -> Text {
+  bearing = bed.bearing
+  course_box(bed.level, units(F64(bearing.core_left)), units(F64(bearing.core_right)))
 }
 
-fn core_box(part: PartReading) -> Text {
-  bearing = part.bed.bearing
-  course_box(part.bed.level, units(F64(bearing.core_left)), units(F64(bearing.core_right)))
-}
-
-fn core_limits(part: PartReading) -> Text {
-  (y, bearing) = (y_of(part.bed.level), part.bed.bearing)
+fn core_limits(bed: Bed) -> Text {
+  (y, bearing) = (y_of(bed.level), bed.bearing)
   (left, right) = (units(F64(bearing.core_left)), units(F64(bearing.core_right)))
   "M{point(left, y)}v-10M{point(right, y)}v-10"
 }
 
-// Marks the stretches of each joint that open, and the whole of one whose force is outside it.
+// Marks the stretches of each joint that open in any position, and the whole of one whose force is
+// outside it.
 pub view FlaggedJoints(findings: Findings) {
-  for part in parts_of(findings) key (part.bed.level, part.bed.bearing.first) {
-    if part.state != :closed { <path class="flag {part.state.name}" d={gaps_in(part)}/> }
-    for contact in part.contacts if contact.strength_used() > 1.0 key contact.column {
-      middle = units((contact.closed.left + contact.closed.right) / 2.0)
-      <path class="crush" d="M{point(middle, y_of(part.bed.level))}m-3,-3l6,6m0,-6l-6,6"/>
-    }
-  }
   for reading in findings.readings key reading.level() {
-    if reading.together is some(whole) { <path class="flag outside" d={gaps_in(whole)}/> }
+    for piece, bed in reading.joint.parts key bed.bearing.first {
+      match reading.state_of(piece) {
+        :closed => {}
+        :opening => <path class="flag opening" d={gaps_in(reading, piece)}/>
+        :outside => <path class="flag outside" d={across(bed)}/>
+      }
+    }
+    if reading.is_crushing() {
+      for contact in reading.hardest_pressed() if contact.strength_used() > 1.0 key contact.column {
+        middle = units((contact.closed.left + contact.closed.right) / 2.0)
+        <path class="crush" d="M{point(middle, y_of(reading.level()))}m-3,-3l6,6m0,-6l-6,6"/>
+      }
+    }
+    if reading.stances.any(stance => stance.together is not none) {
+      <path class="flag outside" d={across(reading.joint.whole)}/>
+    }
   }
 }
 
-fn gaps_in(part: PartReading) -> Text {
-  (level, bearing) = (part.bed.level, part.bed.bearing)
-  if part.state == :outside {
-    return along(level, F64(bearing.left()), F64(bearing.right()))
-  }
+fn gaps_in(reading: Reading, piece: Int) -> Text {
+  contacts = reading.stances.flat_map(stance => stance.parts[piece].contacts)
+  gaps = contacts.map(contact => contact.open()).filter(gap => gap.width() > 0.0)
+  gaps.map(gap => along(reading.level(), gap.left, gap.right)).join("")
+}
 
-  gaps = part.contacts.map(contact => contact.open()).filter(gap => gap.width() > 0.0)
-  gaps.map(gap => along(level, gap.left, gap.right)).join("")
+fn across(bed: Bed) -> Text {
+  along(bed.level, F64(bed.bearing.left()), F64(bed.bearing.right()))
 }
 
 fn along(level: Int, left: F64, right: F64) -> Text {
   "M{point(units(left), y_of(level))}H{units(right).to_fixed(1)}"
 }
 
-// The line of thrust, which joins the places where the combined force crosses each joint.
+// The line of thrust, which joins the places where the combined force crosses each joint at
+// rest.
 pub view ThrustLine(findings: Findings) {
   points = thrust_points(findings)
 
@@ -63,16 +70,25 @@ pub view ThrustLine(findings: Findings) {
     y = y_of(reading.level())
     <circle
       class="crossing {reading.state.name}"
-      cx={units(reading.force_at).to_fixed(1)}
+      cx={units(reading.at_rest().force_at).to_fixed(1)}
       cy={y}
       r="2.2"
     />
-    for part in reading.parts if reading.parts.size > 1 key part.bed.bearing.first {
-      <circle class="own {part.state.name}" cx={units(part.force_at).to_fixed(1)} cy={y} r="1.8"/>
+    for piece, part in reading.at_rest().parts
+        if reading.joint.parts.size > 1
+        key part.bed.bearing.first {
+      <circle
+        class="own {reading.state_of(piece).name}"
+        cx={units(part.force_at).to_fixed(1)}
+        cy={y}
+        r="1.8"
+      />
     }
   }
 }
 
 fn thrust_points(findings: Findings) -> Text {
-  findings.readings.map(reading => point(units(reading.force_at), y_of(reading.level()))).join(" ")
+  findings.readings
+    .map(reading => point(units(reading.at_rest().force_at), y_of(reading.level())))
+    .join(" ")
 }

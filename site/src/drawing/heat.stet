@@ -1,4 +1,4 @@
-// Colours each cell by the pressure on the joint under it.
+// Colours each cell by the highest pressure on the joint under it.
 import ../model/findings { Findings }
 import ../model/tower { Spot, Tower }
 import ./geometry { cover }
@@ -31,7 +31,7 @@ pub view Heat(tower: Tower, findings: Findings) {
 fn pressed_cells(findings: Findings) -> Map<Band, List<Spot>> {
   var cells = Map<Band, List<Spot>>()
   for reading in findings.readings {
-    for contact in reading.parts.flat_map(part => part.contacts) {
+    for contact in reading.hardest_pressed() {
       if contact.closed.width() == 0.0 { continue }
       spot = Spot { level: reading.level(), column: contact.column }
       cells.get_or_insert(band_of(contact.peak()), []).push(spot)

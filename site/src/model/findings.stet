@@ -1,9 +1,9 @@
-// Reads every joint of a tower under one lean and wind.
-import ./bed { Bed, State }
+// Reads every joint of a tower under one lean and wind, in each position of the bells.
+import ./bed { Bed, Position, State }
 import ./conditions { Conditions }
-import ./pressure { Contact, is_crushed, pressure_on }
+import ./pressure { Contact, is_crushed, is_crushed_in, pressure_on }
 import ./survey { Joint }
-import ./tower { Level }
+import ./tower { Column, Level }
 
 // What's wrong with a joint, or with one piece on it, from the best to the worst.
 pub type Trouble = sound | opening | crushing | tipping
@@ -17,6 +17,7 @@ table trouble_for(state: State, is_crushing: Bool) -> Trouble {
 
 pub type PartReading {
   pub readonly bed: Bed,
+  pub readonly position: Position,
   pub readonly state: State,
   pub readonly force_at: F64,
   pub readonly core_used: F64,
@@ -25,9 +26,9 @@ pub type PartReading {
   // A figure that wasn't a number would be passed over in the search for the worst.
   claim @core_used >= 0.0
 
-// `force_at` is for the combined force of all that's above the joint.
-pub type Reading {
-  pub readonly joint: Joint,
+// A joint in one position. `force_at` is for the combined force of all that's above it.
+pub type Stance {
+  pub readonly position: Position,
   pub readonly state: State,
   pub readonly force_at: F64,
   pub readonly parts: List<PartReading>,
@@ -36,9 +37,8 @@ pub type Reading {
   // That can happen since each takes the full wind, while the combined force has it only once.
   pub readonly together: PartReading?,
 }
-  claim @parts.size == @joint.parts.size
-    and every at, part in @parts { part.bed == @joint.parts[at] }
-  claim if @together is some(whole) { whole.bed == @joint.whole and whole.state == :outside }
+  claim @parts.size > 0 and every part in @parts { part.position == @position }
+  claim if @together is some(whole) { whole.position == @position and whole.state == :outside }
 
   // Whatever is wrong with the joint is wrong with something that can be drawn.
   claim (@state == :outside)
@@ -46,14 +46,39 @@ pub type Reading {
   claim (@state == :closed)
     == (@together is none and every part in @parts { part.state == :closed })
 
+// The first stance is at rest. It's the only one if no bell rings above the joint.
+pub type Reading {
+  pub readonly joint: Joint,
+  pub readonly state: State,
+  pub readonly stances: List<Stance>,
+}
+  claim @stances.size == (if @joint.is_rung() { 3 } else { 1 })
+  claim every at, stance in @stances { Int(stance.position) == at and is_stance_of(@joint, stance) }
+
+  // A joint takes its worst state.
+  claim (@state == :outside) == any stance in @stances { stance.state == :outside }
+  claim (@state == :closed) == every stance in @stances { stance.state == :closed }
+
+pub spec fn is_stance_of(joint: Joint, stance: Stance) -> Bool {
+  stance.parts.size == joint.parts.size
+    and (every at, part in stance.parts { part.bed == joint.parts[at] })
+    and if stance.together is some(whole) { whole.bed == joint.whole }
+}
+
 // There's a reading for each level, from the ground up.
 pub type Findings { pub readonly conditions: Conditions, pub readonly readings: List<Reading> }
   claim every reading in @readings { is_read_under(@conditions, reading) }
 
 pub spec fn is_read_under(conditions: Conditions, reading: Reading) -> Bool {
-  reading.state == reading.joint.state(conditions) and every part in reading.parts {
-    part.state == part.bed.state(conditions)
-      and part.is_crushing() == is_crushed(part.bed, conditions)
+  reading.state == reading.joint.state(conditions)
+    and reading.is_crushing() == (any bed in reading.joint.parts { is_crushed(bed, conditions) })
+    and every stance in reading.stances { is_judged_under(conditions, reading.joint, stance) }
+}
+
+pub spec fn is_judged_under(conditions: Conditions, joint: Joint, stance: Stance) -> Bool {
+  stance.state == joint.state_in(conditions, stance.position) and every part in stance.parts {
+    part.state == part.bed.state_in(conditions, stance.position)
+      and part.is_crushing() == is_crushed_in(part.bed, conditions, stance.position)
   }
 }
 
@@ -79,23 +104,44 @@ pub fn Findings.in_still_air(self) -> Findings {
 fn read_joint(joint: Joint, conditions: Conditions) -> Reading {
   claim result.joint == joint and is_read_under(conditions, result)
 
-  state = joint.state(conditions)
-  parts = joint.parts.map(bed => read_part(bed, conditions))
-  tips_only_as_one = state == :outside and parts.all(part => part.state != :outside)
-  together = if tips_only_as_one { some(read_part(joint.whole, conditions)) } else { none }
-  Reading { joint, state, force_at: joint.whole.force_at(conditions), parts, together }
+  var stances: List<Stance> = [read_stance(joint, conditions, :rest)]
+  if joint.is_rung() {
+    stances.push(read_stance(joint, conditions, :right))
+    stances.push(read_stance(joint, conditions, :left))
+  }
+
+  Reading { joint, state: joint.state(conditions), stances }
 }
 
-fn read_part(bed: Bed, conditions: Conditions) -> PartReading {
-  claim result.bed == bed and result.state == bed.state(conditions)
-  claim result.is_crushing() == is_crushed(bed, conditions)
+fn read_stance(joint: Joint, conditions: Conditions, position: Position) -> Stance {
+  claim result.position == position and is_stance_of(joint, result)
+  claim is_judged_under(conditions, joint, result)
+
+  state = joint.state_in(conditions, position)
+  parts = joint.parts.map(bed => read_part(bed, conditions, position))
+  tips_only_as_one = state == :outside and parts.all(part => part.state != :outside)
+  together = if tips_only_as_one {
+    some(read_part(joint.whole, conditions, position))
+  } else {
+    none
+  }
+
+  Stance { position, state, force_at: joint.whole.force_at(conditions, position), parts, together }
+}
+
+fn read_part(bed: Bed, conditions: Conditions, position: Position) -> PartReading {
+  claim result.bed == bed
+    and result.position == position
+    and result.state == bed.state_in(conditions, position)
+  claim result.is_crushing() == is_crushed_in(bed, conditions, position)
 
   PartReading {
     bed,
-    state: bed.state(conditions),
-    force_at: bed.force_at(conditions),
-    core_used: bed.core_used(conditions),
-    contacts: pressure_on(bed, conditions),
+    position,
+    state: bed.state_in(conditions, position),
+    force_at: bed.force_at(conditions, position),
+    core_used: bed.core_used(conditions, position),
+    contacts: pressure_on(bed, conditions, position),
   }
 }
 
@@ -127,10 +173,7 @@ fn PartReading.severity(self) -> (Int, F64) {
   (Int(trouble), if trouble == :crushing { @overload() } else { @core_used })
 }
 
-pub fn Reading.level(self) -> Level { @joint.level() }
-
-pub fn Reading.worst_part(self) -> read PartReading {
-  // The figures that are shown for a joint always account for what's said of it.
+fn Stance.worst_part(self) -> read PartReading {
   claim result.trouble() == @trouble()
   claim if @together is some(whole) {
     identical(whole, result)
@@ -144,23 +187,92 @@ pub fn Reading.worst_part(self) -> read PartReading {
   @parts.max_by(part => part.severity()) else panic("a joint has a part")
 }
 
-pub fn Reading.core_used(self) -> F64 {
+fn Stance.core_used(self) -> F64 {
   highest = @parts.map(part => part.core_used).max() else panic("a joint has a part")
   max(highest, @together?.core_used else 0.0)
+}
+
+fn Stance.strength_used(self) -> F64? {
+  @parts.filter_map(part => part.most_stressed()?.strength_used()).max()
+}
+
+pub fn Stance.is_crushing(self) -> Bool { @parts.any(part => part.is_crushing()) }
+
+pub fn Stance.trouble(self) -> Trouble { trouble_for(@state, @is_crushing()) }
+
+fn Stance.severity(self) -> (Int, F64) {
+  claim result.0 == Int(@trouble()) and result.1 >= 0.0
+
+  @worst_part().severity()
+}
+
+pub fn Reading.level(self) -> Level { @joint.level() }
+
+pub fn Reading.at_rest(self) -> read Stance { @stances[0] }
+
+// Mirror images tie, but rounding leaves their figures up to this share apart.
+const rounding = 1e-9
+
+// The worst piece, in the worst position.
+pub fn Reading.worst_part(self) -> read PartReading {
+  // The figures that are shown for a joint always account for what's said of it.
+  claim result.trouble() == @trouble()
+  claim any stance in @stances { identical(stance.worst_part(), result) }
+  claim every stance in @stances {
+    every part in stance.parts { Int(part.trouble()) <= Int(result.trouble()) }
+  }
+
+  (trouble, figure) = @severity()
+  worst = @stances.find_where(stance => {
+    own = stance.severity()
+    own.0 == trouble and own.1 >= figure * (1.0 - rounding)
+  })
+
+  @stances[worst else panic("one position is the worst")].worst_part()
+}
+
+pub fn Reading.core_used(self) -> F64 {
+  @stances.map(stance => stance.core_used()).max() else panic("a joint has a position")
 }
 
 // There's none if the force is outside the stone.
 pub fn Reading.strength_used(self) -> F64? {
   if @state == :outside { return none }
-  @parts.filter_map(part => part.most_stressed()?.strength_used()).max()
+  @stances.filter_map(stance => stance.strength_used()).max()
 }
 
-pub fn Reading.is_crushing(self) -> Bool { @parts.any(part => part.is_crushing()) }
+// Each contact, in the position that presses it hardest.
+pub fn Reading.hardest_pressed(self) -> List<Contact> {
+  var hardest = Map<Column, Contact>()
+  for stance in @stances {
+    for part in stance.parts {
+      for contact in part.contacts {
+        if hardest.get(contact.column) is some(other) and other.peak() >= contact.peak() {
+          continue
+        }
+
+        hardest[contact.column] = contact
+      }
+    }
+  }
+
+  hardest.values()
+}
+
+// The worst state of one of the joint's pieces, which are counted from the left.
+pub fn Reading.state_of(self, piece: Int) -> State {
+  @stances.map(stance => stance.parts[piece].state).max_by(state => Int(state))
+    else panic("a joint has a position")
+}
+
+pub fn Reading.is_crushing(self) -> Bool { @stances.any(stance => stance.is_crushing()) }
 
 pub fn Reading.trouble(self) -> Trouble {
   claim (result == :tipping) == (@state == :outside)
   claim (result == :crushing) == (@state != :outside and @is_crushing())
   claim (result == :sound) == (@state == :closed and not @is_crushing())
+  claim every stance in @stances { Int(stance.trouble()) <= Int(result) }
+  claim any stance in @stances { stance.trouble() == result }
 
   trouble_for(@state, @is_crushing())
 }
@@ -168,7 +280,7 @@ pub fn Reading.trouble(self) -> Trouble {
 fn Reading.severity(self) -> (Int, F64) {
   claim result.0 == Int(@trouble()) and result.1 >= 0.0
 
-  (Int(@trouble()), @worst_part().severity().1)
+  @stances.map(stance => stance.severity()).max() else panic("a joint has a position")
 }
 
 pub fn Findings.base(self) -> read Reading { @readings[0] }
@@ -180,8 +292,10 @@ pub fn Findings.count(self, state: State) -> Int {
 }
 
 pub fn Findings.crushing_count(self) -> Int {
-  claim result == @readings.count(reading => any part in reading.parts {
-    any contact in part.contacts { contact.strength_used() > 1.0 }
+  claim result == @readings.count(reading => any stance in reading.stances {
+    any part in stance.parts {
+      any contact in part.contacts { contact.strength_used() > 1.0 }
+    }
   })
 
   @readings.count(reading => reading.is_crushing())

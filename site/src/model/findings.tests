@@ -1,6 +1,6 @@
 import ./sketches { Plan, extreme_towers }
 import ./survey { joints_in }
-import ./tower { Depth, Tower, pictured }
+import ./tower { Bell, Depth, Material, Tower, pictured }
 
 fn findings_of(lines: [Str], conditions: Conditions = Conditions {}) -> Findings {
   findings_for(joints_in(pictured(lines)), conditions)
@@ -53,7 +53,7 @@ test "of the pieces that crush, the worst is the most overloaded" {
   // The left one has 31.0 t on its foot, and the right one has 45.4 t.
   lines = List<Str>.filled(8, "....###") + List<Str>.filled(17, "###.###") + [".~...~."]
   reading = findings_of(lines).base()
-  expect reading.parts.all(part => part.is_crushing())
+  expect reading.at_rest().parts.all(part => part.is_crushing())
   expect reading.worst_part().bed.bearing.first == 5
 }
 
@@ -69,7 +69,9 @@ fn check_worst(tower: Tower, depth: Depth, conditions: Conditions) {
   }
 
   // A pressure that wasn't a number would never be taken for crushing.
-  for part in findings.readings.flat_map(reading => reading.parts) {
+  for part in findings.readings.flat_map(
+    reading => reading.stances.flat_map(stance => stance.parts)
+  ) {
     expect part.contacts.is_empty() == (part.state == :outside)
     expect part.contacts.all(
       contact => contact.at_left.is_finite() and contact.at_right.is_finite()
@@ -95,4 +97,30 @@ test "the towers that fill the grid can be read in any weather" {
   conditions = Conditions { lean: each(-120, 0, 5), wind: each(0, 30, 200) }
   depth = each(1, 12)
   for tower in extreme_towers() { check_worst(tower, depth, conditions) }
+}
+
+test "between mirror images the tie goes to the right, and without ringing to rest" (
+  half: [Material; 3],
+  bell: Bell,
+  depth: Depth,
+  indent: u8,
+) {
+  left = half.map(material => "{material.letter}")
+  margin = ".".repeat(indent % 20)
+  foot = margin + left.join("") + "~" + left.reversed().join("")
+  var tower = pictured(List<Str>.filled(19, margin + "#######") + [foot[..]])
+  tower.courses[19][indent % 20 + 3].bell = bell
+  for reading in findings_for(joints_in(tower, depth: depth), Conditions {}).readings {
+    bearing = reading.joint.whole.bearing
+    if bearing.centre - bearing.core_left != bearing.core_right - bearing.centre { continue }
+    expect reading.worst_part().position == if bell.way == :fixed { :rest } else { :right }
+  }
+}
+
+test "a bell pushes only its own piece, so a worse piece beside it is shown at rest" {
+  var tower = pictured(["##..####", "##..##.."])
+  tower.courses[1][0].bell = Bell { weight: 100, way: :swung }
+  base = findings_for(joints_in(tower), Conditions {}).base()
+  expect base.joint.parts.map(bed => bed.is_rung()) == [true, false]
+  expect (base.worst_part().bed.bearing.first, base.worst_part().position) == (4, :rest)
 }

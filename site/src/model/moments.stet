@@ -1,8 +1,11 @@
 // Proves that the moment on a bed, which is worked out from running totals, is what a sum over the
 // courses or the cells above it gives. Nothing here runs.
-import ./bed { Bed }
+import ./bed { Bed, Position }
 import ./conditions { Conditions, Lean, Wind, push_of }
-import ./loads { is_load_above, moment_across, moment_up, weight_above, weight_of_course }
+import ./loads {
+  is_load_above, moment_across, moment_up, push_moment_up, push_of_cell, push_of_course,
+  weight_above, weight_of_course,
+}
 import ./pieces { total_in, weight_in }
 import ./tower { Depth, Spot, Tower, level_count }
 
@@ -16,11 +19,27 @@ spec fn leaning_moment(tower: Tower, depth: Depth, level: Int, above: Int, lean:
     + lean * (weight_of_course(course, depth) * height_over(level, above))
 }
 
+// Which way the bells push.
+spec fn side_of(position: Position) -> Int {
+  match position {
+    :rest => 0
+    :right => 1
+    :left => -1
+  }
+}
+
+// The moment of the push of a course's bells, each of which acts at the middle of its cell.
+spec fn ringing_moment(tower: Tower, level: Int, above: Int) -> Int {
+  course = tower.courses.get(above) else return 0
+  500 * (push_of_course(course) * height_over(level, above))
+}
+
 pub proof fn moment_totals_each_course(
   tower: Tower,
   depth: Depth,
   bed: Bed,
   conditions: Conditions,
+  position: Position,
 ) {
   require is_load_above(tower, depth, bed.level, bed.load)
     and bed.depth == depth
@@ -28,9 +47,14 @@ pub proof fn moment_totals_each_course(
 
   spec of_weights = range_list(bed.level, level_count)
     .sum(above => leaning_moment(tower, depth, bed.level, above, conditions.lean))
+  spec of_ringing =
+    range_list(bed.level, level_count).sum(above => ringing_moment(tower, bed.level, above))
   spec wind_heights = range_list(0, bed.courses).sum(above => height_over(0, above))
-  claim if bed.moment(conditions) returns moment {
-    moment == of_weights + 1000 * push_of(conditions.wind) * depth * wind_heights
+  claim if bed.moment(conditions, position) returns moment {
+    moment
+      == of_weights
+        + 1000 * push_of(conditions.wind) * depth * wind_heights
+        + side_of(position) * of_ringing
   }
 
   weights_add_up(tower, depth, bed.level, level_count, conditions.lean)
@@ -43,20 +67,29 @@ spec fn cell_moment(tower: Tower, depth: Depth, level: Int, spot: Spot, lean: In
     * (1000 * (spot.column * 500 + 250) + lean * height_over(level, spot.level))
 }
 
-// So too for a separate piece, which takes the full wind on each of its own courses.
+spec fn bell_moment(tower: Tower, level: Int, spot: Spot) -> Int {
+  500 * (push_of_cell(tower.at(spot)) * height_over(level, spot.level))
+}
+
+// So too for a separate piece, which takes the full wind on each of its own courses, and the push
+// of its own bells only.
 pub proof fn moment_totals_each_cell(
   tower: Tower,
   depth: Depth,
   cells: [Spot],
   bed: Bed,
   conditions: Conditions,
+  position: Position,
 ) {
   require bed.load.total() == total_in(tower, depth, cells) and bed.depth == depth
 
   spec of_weights = cells.sum(spot => cell_moment(tower, depth, bed.level, spot, conditions.lean))
+  spec of_ringing = cells.sum(spot => bell_moment(tower, bed.level, spot))
   spec wind_heights = range_list(0, bed.courses).sum(above => height_over(0, above))
-  claim bed.moment(conditions)
-    == of_weights + 1000 * push_of(conditions.wind) * depth * wind_heights
+  claim bed.moment(conditions, position)
+    == of_weights
+      + 1000 * push_of(conditions.wind) * depth * wind_heights
+      + side_of(position) * of_ringing
 
   cells_add_up(tower, depth, bed.level, cells, conditions.lean)
   heights_add_up(bed.courses)
@@ -66,6 +99,8 @@ proof fn cells_add_up(tower: Tower, depth: Depth, level: Int, cells: [Spot], lea
   spec total = total_in(tower, depth, cells)
   claim cells.sum(spot => cell_moment(tower, depth, level, spot, lean))
     == 1000 * total.across + lean * (total.up - total.weight * level * 500)
+  claim cells.sum(spot => bell_moment(tower, level, spot))
+    == 500 * (total.push_up - total.push * level * 500)
 
   decreases cells.size
 
@@ -83,6 +118,11 @@ proof fn weights_add_up(tower: Tower, depth: Depth, level: Int, top: Int, lean: 
   claim range_list(level, top).sum(above => leaning_moment(tower, depth, level, above, lean))
     == 1000 * across + lean * (up - weight * level * 500)
 
+  spec push = tower.courses[level..top].sum(course => push_of_course(course))
+  spec push_up = range_list(level, top).sum(above => push_moment_up(tower, above))
+  claim range_list(level, top).sum(above => ringing_moment(tower, level, above))
+    == 500 * (push_up - push * level * 500)
+
   decreases top
 
   if top > level { weights_add_up(tower, depth, level, top - 1, lean) }
@@ -98,9 +138,15 @@ proof fn heights_add_up(courses: Int) {
 
 // A stronger wind never draws the force towards itself, so it can't appear to right a tower that
 // it's blowing over.
-pub proof fn wind_only_pushes(bed: Bed, lean: Lean, wind: Wind, stronger: Wind) {
+pub proof fn wind_only_pushes(
+  bed: Bed,
+  position: Position,
+  lean: Lean,
+  wind: Wind,
+  stronger: Wind,
+) {
   require wind <= stronger and bed.courses >= 0
-  claim if bed.moment(Conditions { lean, wind }) returns before {
-    if bed.moment(Conditions { lean, wind: stronger }) returns after { before <= after }
+  claim if bed.moment(Conditions { lean, wind }, position) returns before {
+    if bed.moment(Conditions { lean, wind: stronger }, position) returns after { before <= after }
   }
 }

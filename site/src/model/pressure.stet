@@ -4,7 +4,7 @@
 // varies in a straight line until it comes to nothing, and past there the joint is open. A stiff
 // material pushes back harder for the same squeeze.
 import ./bearing { Contacts }
-import ./bed { Bed }
+import ./bed { Bed, Position }
 import ./conditions { Conditions }
 import ./tower { Column, Material, cell_size }
 
@@ -39,16 +39,23 @@ pub fn Contact.open(self) -> Span {
 }
 
 // The list is empty if the force is outside the stone, where no pressure could balance it.
-pub fn pressure_on(bed: Bed, conditions: Conditions) -> List<Contact> {
-  match bed.state(conditions) {
-    :closed => closed_pressure_on(bed, bed.force_at(conditions))
-    :opening => settled_pressure_on(bed, bed.force_at(conditions))
+pub fn pressure_on(bed: Bed, conditions: Conditions, position: Position) -> List<Contact> {
+  match bed.state_in(conditions, position) {
+    :closed => closed_pressure_on(bed, bed.force_at(conditions, position))
+    :opening => settled_pressure_on(bed, bed.force_at(conditions, position))
     :outside => []
   }
 }
 
+pub fn is_crushed_in(bed: Bed, conditions: Conditions, position: Position) -> Bool {
+  pressure_on(bed, conditions, position).any(contact => contact.strength_used() > 1.0)
+}
+
 pub fn is_crushed(bed: Bed, conditions: Conditions) -> Bool {
-  pressure_on(bed, conditions).any(contact => contact.strength_used() > 1.0)
+  claim result == any position: Position { is_crushed_in(bed, conditions, position) }
+
+  if not bed.is_rung() { return is_crushed_in(bed, conditions, :rest) }
+  Position.all.any(position => is_crushed_in(bed, conditions, position))
 }
 
 // A closed joint needs no search. Each of its pressures moves steadily with the force, even as

@@ -5,7 +5,7 @@ import ./loads { Load }
 fn is_near(found: F64, expected: F64) -> Bool { (found - expected).abs() < 1e-4 }
 
 fn pressure_at(line: Str, across: Int) -> List<Contact> {
-  pressure_on(tonne_on(line, across), Conditions {})
+  pressure_on(tonne_on(line, across), Conditions {}, :rest)
 }
 
 test "a central force presses evenly" {
@@ -35,7 +35,7 @@ test "sound facings draw the load from a soft core" {
 
 test "a force a hair from the edge still has a pressure" {
   load = Load { weight: 6_000_000, across: 6_000_000 * 14_000 - 1 }
-  contacts = pressure_on(Bed { ..tonne_on("#".repeat(28), 0), load }, Conditions {})
+  contacts = pressure_on(Bed { ..tonne_on("#".repeat(28), 0), load }, Conditions {}, :rest)
   expect contacts[27].strength_used() > 1.0 and contacts[26].peak() == 0.0
 }
 
@@ -48,7 +48,7 @@ test "the pressure balances the force, and leaves a gap just when the joint is s
   bearing = Bearing.on(List.filled_by(28, column => materials[column])) else return
   across = bearing.left() + 1 + Int(place) % (bearing.right() - bearing.left() - 1)
   bed = Bed { ..tonne_on("#", across), bearing }
-  contacts = pressure_on(bed, Conditions {})
+  contacts = pressure_on(bed, Conditions {}, :rest)
 
   var force = 0.0, moment = 0.0
   for Contact { closed, at_left, at_right, .. } in contacts {
@@ -70,7 +70,8 @@ test "on a closed joint, the beam formula gives what the search would settle on"
   bearing = Bearing.on(List.filled_by(28, column => materials[column])) else return
   across = bearing.core_left + Int(place) % (bearing.core_right - bearing.core_left + 1)
   bed = Bed { ..tonne_on("#", across), bearing }
-  (direct, settled) = (pressure_on(bed, Conditions {}), settled_pressure_on(bed, F64(across)))
+  (direct, settled) =
+    (pressure_on(bed, Conditions {}, :rest), settled_pressure_on(bed, F64(across)))
   expect direct.map(contact => contact.column) == settled.map(contact => contact.column)
   for at, contact in direct {
     expect is_near(contact.at_left, settled[at].at_left)
@@ -80,6 +81,6 @@ test "on a closed joint, the beam formula gives what the search would settle on"
 
 test "a deeper joint spreads the same load over more stone, whether it's closed or open" {
   across = each(1700, 2600)
-  deep = pressure_on(Bed { ..tonne_on("######", across), depth: 4 }, Conditions {})
+  deep = pressure_on(Bed { ..tonne_on("######", across), depth: 4 }, Conditions {}, :rest)
   expect is_near(4.0 * deep[5].peak(), pressure_at("######", across)[5].peak())
 }

@@ -1,7 +1,7 @@
 // Takes a painted tower apart into its joints. This is the only way to get a Joint, so nothing can
 // be said about a tower that has loose stone.
 import ./bearing { Bearing, contact_at, contacts_between, ground }
-import ./bed { Bed, State, falls_between }
+import ./bed { Bed, Position, State, falls_between }
 import ./conditions { Conditions }
 import ./footing { is_grounded, is_loose, is_standing, is_unbroken, loose_spots }
 import ./loads {
@@ -53,24 +53,55 @@ pub fn Joint.level(self) -> Level { @whole.level }
 
 // A joint is as bad as its worst part. The core of the whole isn't asked about, since pieces that
 // aren't joined don't share one.
-pub fn Joint.state(self, conditions: Conditions) -> State {
+pub fn Joint.state_in(self, conditions: Conditions, position: Position) -> State {
   spec bearing = @whole.bearing
   claim never panics
-  claim if not falls_between(@whole, conditions, bearing.first * 500, bearing.last * 500 + 500) {
+  claim if not falls_between(
+    @whole,
+    conditions,
+    position,
+    bearing.first * 500,
+    bearing.last * 500 + 500,
+  ) {
     result == :outside
   }
 
   claim (result == :outside)
-    == (@whole.state(conditions) == :outside
-      or any part in @parts { part.state(conditions) == :outside })
+    == (@whole.state_in(conditions, position) == :outside
+      or any part in @parts { part.state_in(conditions, position) == :outside })
   claim (result == :closed)
-    == (@whole.state(conditions) != :outside
-      and every part in @parts { part.state(conditions) == :closed })
+    == (@whole.state_in(conditions, position) != :outside
+      and every part in @parts { part.state_in(conditions, position) == :closed })
+
+  if @whole.state_in(conditions, position) == :outside { return :outside }
+  if @parts.any(part => part.state_in(conditions, position) == :outside) { return :outside }
+  if @parts.all(part => part.state_in(conditions, position) == :closed) {
+    :closed
+  } else {
+    :opening
+  }
+}
+
+// The worst state of the three positions.
+pub fn Joint.state(self, conditions: Conditions) -> State {
+  spec left = @whole.bearing.first * 500
+  spec right = @whole.bearing.last * 500 + 500
+  claim never panics
+  claim every position: Position {
+    if not falls_between(@whole, conditions, position, left, right) { result == :outside }
+  }
+
+  claim (result == :outside)
+    == any position: Position { @state_in(conditions, position) == :outside }
+  claim (result == :closed)
+    == every position: Position { @state_in(conditions, position) == :closed }
 
   if @whole.state(conditions) == :outside { return :outside }
   if @parts.any(part => part.state(conditions) == :outside) { return :outside }
   if @parts.all(part => part.state(conditions) == :closed) { :closed } else { :opening }
 }
+
+pub fn Joint.is_rung(self) -> Bool { @whole.is_rung() or @parts.any(part => part.is_rung()) }
 
 // The bed carries all that's above its level, and bears wherever masonry meets masonry or ground.
 pub spec fn is_bed_of(tower: Tower, depth: Depth, level: Int, bed: Bed) -> Bool {

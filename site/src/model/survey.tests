@@ -39,7 +39,7 @@ test "a pier opens from the base up as it leans" {
 }
 
 // Works out where the force falls one cell at a time, in the leaning tower's real positions.
-fn slow_force_at(tower: Tower, depth: Depth, level: Int, conditions: Conditions) -> F64 {
+fn slow_force_at(tower: Tower, depth: Depth, level: Int, conditions: Conditions, side: F64) -> F64 {
   var weight = 0.0, moment = 0.0
   for above in level..level_count {
     height = (F64(above - level) + 0.5) * 500.0
@@ -52,6 +52,9 @@ fn slow_force_at(tower: Tower, depth: Depth, level: Int, conditions: Conditions)
       own = F64(Int(cell.material.weight) * depth + (cell.bell?.weight else 0))
       weight += own
       moment += own * across
+      bell = cell.bell else continue
+      if bell.way == :swung { moment += side * F64(bell.weight) / 2.0 * height }
+      if bell.way == :full_circle { moment += side * F64(bell.weight) * 2.0 * height }
     }
   }
 
@@ -61,8 +64,10 @@ fn slow_force_at(tower: Tower, depth: Depth, level: Int, conditions: Conditions)
 fn check_forces(tower: Tower, depth: Depth, conditions: Conditions) {
   if tower == Tower.empty() { return }
   for level, joint in joints_in(tower, depth: depth) {
-    expect (joint.whole.force_at(conditions) - slow_force_at(tower, depth, level, conditions)).abs()
-      < 1e-6
+    for (position, side) in [(Position.rest, 0.0), (Position.right, 1.0), (Position.left, -1.0)] {
+      slow = slow_force_at(tower, depth, level, conditions, side)
+      expect (joint.whole.force_at(conditions, position) - slow).abs() < 1e-6
+    }
   }
 }
 

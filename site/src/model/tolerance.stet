@@ -1,8 +1,8 @@
 // Finds how much lean or wind a tower can take, by trying the settings one at a time.
-import ./bed { Bed }
+import ./bed { Bed, Position }
 import ./conditions { Conditions, Lean, Wind, max_lean, max_wind }
 import ./moments { wind_only_pushes }
-import ./pressure { crushing_has_no_gap, is_crushed }
+import ./pressure { crushing_has_no_gap, is_crushed, is_crushed_in }
 import ./survey { Joint }
 
 part proofs/tolerance

@@ -1,7 +1,8 @@
 header { display: flex; gap: 2px; align-items: center }
 h2 { flex: 1; margin: 0; font-size: 1.05rem }
 
-.state { margin: 0 }
+.state { display: flex; flex-wrap: wrap; margin: 0 }
+.position { margin-inline-start: auto; color: var(--muted-foreground) }
 .tag + .tag { margin-inline-start: 0.75rem }
 .tag { white-space: nowrap }
 .tag::before { content: ""; display: inline-block; width: 0.6em; height: 0.6em; margin-inline-end: 0.4em; border-radius: 50%; background: var(--state) }

@@ -39,16 +39,19 @@ pub view Inspector(findings: Findings) {
         <Icon name={icons.chevron_up}/>
       </button>
     </header>
-    <p class="state"><StateTags reading={reading}/></p>
+    <p class="state">
+      <StateTags reading={reading}/><span class="position">{part.position.label}</span>
+    </p>
     <JointDiagram part={part}/>
-    if reading.parts.size > 1 {
+    if reading.joint.parts.size > 1 {
       <p class="note">
-        "{reading.parts.size} separate pieces stand on this joint, and weigh "
+        "{reading.joint.parts.size} separate pieces stand on this joint, and weigh "
         "{tonnes(reading.joint.whole.load.weight)} in all. "
-        if reading.together is none {
+        if part.bed != reading.joint.whole {
           "These figures are for the worst."
         } else {
-          "None would tip in the full wind by itself, but their combined force is outside the stone. These figures are for them together."
+          if reading.joint.is_rung() { "In this position, none" } else { "None" }
+          " would tip in the full wind by itself, but their combined force is outside the stone. These figures are for them together."
         }
       </p>
     }
@@ -63,8 +66,13 @@ pub view StateTags(reading: Reading) {
 
 view Figures(part: PartReading, conditions: Conditions) {
   (bed, bearing) = (part.bed, part.bed.bearing)
-  offset = bed.offset(conditions)
+  offset = bed.offset(conditions, part.position)
   core_edge = if offset.total() < 0.0 { bearing.core_left } else { bearing.core_right }
+  push = if part.position != :rest and bed.is_rung() {
+    "a push of {tonnes_of_force(F64(bed.load.push) / 2.0)}"
+  } else {
+    ""
+  }
 
   <dl>
     <Figure
@@ -85,6 +93,7 @@ view Figures(part: PartReading, conditions: Conditions) {
     <Figure name="from shape and decay" class="cause">{sideways(offset.shape)}</Figure>
     <Figure name="from the lean" class="cause">{sideways(offset.lean)}</Figure>
     <Figure name="from the wind" class="cause">{sideways(offset.wind)}</Figure>
+    <Figure name="from the ringing" detail={push} class="cause">{sideways(offset.ringing)}</Figure>
     if part.most_stressed() is some(contact) {
       <Figure name="Open along">{metres(part.open_width())}</Figure>
       <Figure

@@ -20,7 +20,7 @@ data JointRow {
 
 JointRow is fields.Fields
 
-// The note under the table says what each figure is for, where separate pieces stand on a joint.
+// The note under the table says what each figure is for, where bells ring or pieces stand apart.
 fn row_for(reading: Reading) -> JointRow {
   part = reading.worst_part()
   JointRow {
@@ -82,7 +82,12 @@ view Rows(findings: Findings) {
       }
     }
   </data_table.Table>
-  if findings.readings.any(reading => reading.parts.size > 1) {
+  if findings.base().joint.is_rung() {
+    <p class="muted">
+      "Where bells ring above a joint, the force is for its worst position, and the core and the strength used are the highest of the three."
+    </p>
+  }
+  if findings.readings.any(reading => reading.joint.parts.size > 1) {
     <p class="muted">
       "Where separate pieces stand on a joint, the load is their total, and the core and the strength used are the highest found there. "
       "The width and the force are for the worst, or for them together if only their combined force is outside the stone."

@@ -27,10 +27,11 @@ test "a row never understates how much core or strength a piece uses" (
   findings = findings_for(survey(plan.tower(), depth).joints() else return, conditions)
   for reading in findings.readings {
     row = row_for(reading)
-    expect reading.parts.all(part => part.core_used <= row.core_used)
+    parts = reading.stances.flat_map(stance => stance.parts)
+    expect parts.all(part => part.core_used <= row.core_used)
     expect (row.strength_used is none) == (reading.state == :outside)
     highest = row.strength_used else continue
-    contacts = reading.parts.flat_map(part => part.contacts)
+    contacts = parts.flat_map(part => part.contacts)
     expect contacts.map(contact => contact.strength_used()).max() == highest
   }
 }

@@ -29,15 +29,26 @@ proof fn quotients_are_in_order(one: F64, middle: F64, other: F64, divisor: F64)
 }
 
 proof fn conversion_keeps_order(low: Int, high: Int) {
-  require -1_000_000_000_000_000 <= low <= high <= 1_000_000_000_000_000
-  claim -1e15 <= F64(low) <= F64(high) <= 1e15
+  require -9_000_000_000_000_000 <= low <= high <= 9_000_000_000_000_000
+  claim -9e15 <= F64(low) <= F64(high) <= 9e15
 }
 
-proof fn force_keeps_order(bed: Bed, one: Conditions, middle: Conditions, other: Conditions) {
-  require bed.moment(one) <= bed.moment(middle) <= bed.moment(other)
-  claim -1e19 <= bed.force_at(one) <= bed.force_at(middle) <= bed.force_at(other) <= 1e19
+proof fn force_keeps_order(
+  bed: Bed,
+  position: Position,
+  one: Conditions,
+  middle: Conditions,
+  other: Conditions,
+) {
+  require bed.moment(one, position) <= bed.moment(middle, position) <= bed.moment(other, position)
+  claim -1e19
+    <= bed.force_at(one, position)
+    <= bed.force_at(middle, position)
+    <= bed.force_at(other, position)
+    <= 1e19
 
-  spec (low, mid, high) = (bed.moment(one), bed.moment(middle), bed.moment(other))
+  spec (low, mid, high) =
+    (bed.moment(one, position), bed.moment(middle, position), bed.moment(other, position))
   spec weight = F64(1000 * bed.load.weight)
   conversion_keeps_order(low, mid)
   conversion_keeps_order(mid, high)
@@ -107,19 +118,34 @@ proof fn contact_has_no_hump(bed: Bed, column: Column, one: F64, middle: F64, ot
   }
 }
 
-pub proof fn crushing_has_no_gap(bed: Bed, one: Conditions, middle: Conditions, other: Conditions) {
-  require bed.state(one) == :closed and bed.state(other) == :closed
-  require bed.moment(one) <= bed.moment(middle) <= bed.moment(other)
-  claim if is_crushed(bed, middle) { is_crushed(bed, one) or is_crushed(bed, other) }
+pub proof fn crushing_has_no_gap(
+  bed: Bed,
+  position: Position,
+  one: Conditions,
+  middle: Conditions,
+  other: Conditions,
+) {
+  require bed.state_in(one, position) == :closed and bed.state_in(other, position) == :closed
+  require bed.moment(one, position) <= bed.moment(middle, position) <= bed.moment(other, position)
+  claim if is_crushed_in(bed, middle, position) {
+    is_crushed_in(bed, one, position) or is_crushed_in(bed, other, position)
+  }
 
-  prove bed.state(middle) == :closed
+  prove bed.state_in(middle, position) == :closed
 
-  force_keeps_order(bed, one, middle, other)
+  force_keeps_order(bed, position, one, middle, other)
   prove every column: Column {
-    if crushes_at(bed, column, bed.force_at(middle)) {
-      crushes_at(bed, column, bed.force_at(one)) or crushes_at(bed, column, bed.force_at(other))
+    if crushes_at(bed, column, bed.force_at(middle, position)) {
+      crushes_at(bed, column, bed.force_at(one, position))
+        or crushes_at(bed, column, bed.force_at(other, position))
     }
   } by {
-    contact_has_no_hump(bed, column, bed.force_at(one), bed.force_at(middle), bed.force_at(other))
+    contact_has_no_hump(
+      bed,
+      column,
+      bed.force_at(one, position),
+      bed.force_at(middle, position),
+      bed.force_at(other, position),
+    )
   }
 }

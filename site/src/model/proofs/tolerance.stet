@@ -82,8 +82,10 @@ proof fn adds_a_setting(
 // Every force under the middle conditions falls between where it does under the other two.
 spec fn is_between(one: Conditions, middle: Conditions, other: Conditions) -> Bool {
   every bed: Bed {
-    bed.moment(one) <= bed.moment(middle) <= bed.moment(other)
-      or bed.moment(other) <= bed.moment(middle) <= bed.moment(one)
+    every position: Position {
+      bed.moment(one, position) <= bed.moment(middle, position) <= bed.moment(other, position)
+        or bed.moment(other, position) <= bed.moment(middle, position) <= bed.moment(one, position)
+    }
   }
 }
 
@@ -135,9 +137,11 @@ proof fn settings_have_no_gap(
   claim is_between(one, middle, other)
 
   if slider == :wind {
-    prove every bed: Bed { bed.moment(one) <= bed.moment(middle) <= bed.moment(other) } by {
-      wind_only_pushes(bed, conditions.lean, first, setting)
-      wind_only_pushes(bed, conditions.lean, setting, last)
+    prove every bed: Bed {
+      bed.moment(one, :rest) <= bed.moment(middle, :rest) <= bed.moment(other, :rest)
+    } by {
+      wind_only_pushes(bed, :rest, conditions.lean, first, setting)
+      wind_only_pushes(bed, :rest, conditions.lean, setting, last)
     }
   } else {
     leans_are_between(conditions.wind, first, setting, last)
@@ -209,10 +213,13 @@ proof fn is_uncrushed_between(bed: Bed, conditions: Conditions, slider: Slider, 
     not is_crushed(bed, slid(conditions, slider, setting))
   } by {
     settings_have_no_gap([], conditions, slider, range.from, setting, range.to)
-    if bed.moment(first) <= bed.moment(last) {
-      crushing_has_no_gap(bed, first, slid(conditions, slider, setting), last)
-    } else {
-      crushing_has_no_gap(bed, last, slid(conditions, slider, setting), first)
+    spec middle = slid(conditions, slider, setting)
+    prove every position: Position { not is_crushed_in(bed, middle, position) } by {
+      if bed.moment(first, position) <= bed.moment(last, position) {
+        crushing_has_no_gap(bed, position, first, middle, last)
+      } else {
+        crushing_has_no_gap(bed, position, last, middle, first)
+      }
     }
   }
 }
