@@ -1,17 +1,28 @@
 // All that a committee is working on: the tower as it was found, and the repairs painted over it.
 import json { Json }
 import ./conditions { Conditions }
-import ./tower { Cell, Depth, Spot, Tower, column_count, comes_before, level_count }
+import ./tower { Bell, Cell, Depth, Spot, Tower, Way, column_count, comes_before, level_count }
 
 pub const max_repairs = 4
 pub const max_name_length = 24
 
 pub type Name = Text where not it.is_blank() and it.char_count() <= max_name_length
 
-// A repair's material or bell is its own wherever it differs from the tower as found. It stays so
-// if that tower is then painted to match, and `matched` remembers where that has happened.
+// A repair's material, bell or way of ringing is its own wherever it differs from the tower as
+// found. It stays so if that tower is then painted to match, and `matched` remembers what the two
+// towers can no longer show.
 pub data Design { name: Name, tower: Tower, matched: Matched = Matched {} }
-pub data Matched { materials: Set<Spot> = Set(), bells: Set<Spot> = Set() }
+
+pub data Matched {
+  materials: Set<Spot> = Set(),
+  bells: Set<Spot> = Set(),
+
+  // The repair's own ways, where the tower as found rings alike, or has taken the bell away.
+  ways: Map<Spot, Way> = Map(),
+
+  // See `spare_way`. It's left out while the tower as found still rings that way.
+  spare_ways: Map<Spot, Way> = Map(),
+}
 
 pub fn Design.owns_material(self, found: Tower, spot: Spot) -> Bool {
   claim result or @tower.at(spot).material == found.at(spot).material
@@ -19,10 +30,37 @@ pub fn Design.owns_material(self, found: Tower, spot: Spot) -> Bool {
   @tower.at(spot).material != found.at(spot).material or @matched.materials.has(spot)
 }
 
+// This is about whether there's a bell, and what it weighs. Its way goes by itself.
 pub fn Design.owns_bell(self, found: Tower, spot: Spot) -> Bool {
-  claim result or @tower.at(spot).bell == found.at(spot).bell
+  claim result or @tower.at(spot).bell?.weight == found.at(spot).bell?.weight
 
-  @tower.at(spot).bell != found.at(spot).bell or @matched.bells.has(spot)
+  @tower.at(spot).bell?.weight != found.at(spot).bell?.weight or @matched.bells.has(spot)
+}
+
+// There's none where the repair follows the tower as found.
+pub fn Design.own_way(self, found: Tower, spot: Spot) -> Way? {
+  claim if @tower.at(spot).bell is some(bell) {
+    if result is some(way) {
+      bell.way == way
+    } else {
+      (found.at(spot).bell?.way else bell.way) == bell.way
+    }
+  }
+
+  bell = @tower.at(spot).bell else return @matched.ways.get(spot)
+  is_own = if found.at(spot).bell is some(other) {
+    bell.way != other.way or @matched.ways.has(spot)
+  } else {
+    not @matched.spare_ways.has(spot)
+  }
+
+  if is_own { bell.way } else { none }
+}
+
+// A repair that changed only a bell's weight keeps that bell when the tower as found has none to
+// follow. It then rings as it did when its weight was changed, whatever has been tried since.
+pub fn Design.spare_way(self, spot: Spot) -> Way {
+  @matched.spare_ways.get(spot) else @tower.at(spot).bell?.way else :fixed
 }
 
 // The first design is the tower as found, and the rest are repairs. All share one depth, lean and
@@ -67,7 +105,9 @@ pub fn Study.repaint(edit self, tower: Tower) {
     if @shown == 0 {
       every spot: Spot {
         was = (old @designs)[0].tower
-        if not design.owns_material(was, spot) and not design.owns_bell(was, spot) {
+        if not design.owns_material(was, spot)
+            and not design.owns_bell(was, spot)
+            and design.own_way(was, spot) is none {
           @designs[index].tower.at(spot) == @designs[0].tower.at(spot)
         }
       }
@@ -95,7 +135,9 @@ pub fn Study.repaint(edit self, tower: Tower) {
 fn Design.repaint(edit self, tower: Tower) {
   was = @tower
   @matched.materials.retain(spot => tower.at(spot).material == was.at(spot).material)
-  @matched.bells.retain(spot => tower.at(spot).bell == was.at(spot).bell)
+  @matched.bells.retain(spot => tower.at(spot).bell?.weight == was.at(spot).bell?.weight)
+  @matched.ways.retain((spot, _) => tower.at(spot).bell?.way == was.at(spot).bell?.way)
+  @matched.spare_ways.retain((spot, _) => tower.at(spot).bell == was.at(spot).bell)
   @tower = tower
 }
 
@@ -107,13 +149,26 @@ pub spec fn is_painted_over(found: Tower, before: Design, after: Design, spot: S
     now.material != found.at(spot).material
   }
 
-  owns_bell = if now.bell == was.bell {
+  owns_bell = if now.bell?.weight == was.bell?.weight {
     before.owns_bell(found, spot)
   } else {
-    now.bell != found.at(spot).bell
+    now.bell?.weight != found.at(spot).bell?.weight
   }
 
-  after.owns_material(found, spot) == owns_material and after.owns_bell(found, spot) == owns_bell
+  // A bell that's hung where the tower as found has none differs in its way too, so it's wholly the
+  // repair's own.
+  keeps_own_way = now.bell?.way == was.bell?.way and before.own_way(found, spot) is not none
+  own_way = if now.bell == was.bell or keeps_own_way {
+    before.own_way(found, spot)
+  } else if now.bell?.way != found.at(spot).bell?.way {
+    now.bell?.way
+  } else {
+    none
+  }
+
+  after.owns_material(found, spot) == owns_material
+    and after.owns_bell(found, spot) == owns_bell
+    and after.own_way(found, spot) == own_way
 }
 
 // A repair ends up the same, whatever the tower as found was painted as on the way. So no painting
@@ -138,7 +193,7 @@ fn repainted(take study: Study, tower: Tower) -> Study {
 }
 
 // The tower as found has gone from `was` to `now`. A repair keeps what's its own, which stays its
-// own, and follows in the rest. The material and the bell each go by themselves.
+// own, and follows in the rest. The material, the weight and the way each go by themselves.
 pub spec fn is_carried_over(
   was: Tower,
   now: Tower,
@@ -148,10 +203,17 @@ pub spec fn is_carried_over(
 ) -> Bool {
   (owns_material, owns_bell) = (repair.owns_material(was, spot), repair.owns_bell(was, spot))
   material = if owns_material { repair.tower.at(spot).material } else { now.at(spot).material }
-  bell = if owns_bell { repair.tower.at(spot).bell } else { now.at(spot).bell }
+  weight = if owns_bell { repair.tower.at(spot).bell?.weight } else { now.at(spot).bell?.weight }
+  own_way = repair.own_way(was, spot)
+  way = own_way else now.at(spot).bell?.way else repair.spare_way(spot)
+  bell = if weight is some(kilograms) { some(Bell { weight: kilograms, way }) } else { none }
   carried.tower.at(spot) == Cell { material, bell }
     and carried.owns_material(now, spot) == owns_material
     and carried.owns_bell(now, spot) == owns_bell
+    and carried.own_way(now, spot) == own_way
+    and if owns_bell and bell is not none and own_way is none {
+      carried.spare_way(spot) == repair.spare_way(spot)
+    }
 }
 
 fn Design.carry_over(edit self, was: Tower, now: Tower) {
@@ -168,6 +230,8 @@ fn Design.carry_over(edit self, was: Tower, now: Tower) {
           carried.tower.at(spot) == now.at(spot)
             and not carried.matched.materials.has(spot)
             and not carried.matched.bells.has(spot)
+            and not carried.matched.ways.has(spot)
+            and not carried.matched.spare_ways.has(spot)
         }
       }
 
@@ -178,9 +242,18 @@ fn Design.carry_over(edit self, was: Tower, now: Tower) {
         if own.material == found.material { carried.matched.materials.add(here) }
       }
 
-      if @owns_bell(was, here) {
-        carried.tower.courses[level][column].bell = own.bell
-        if own.bell == found.bell { carried.matched.bells.add(here) }
+      (owns_bell, own_way) = (@owns_bell(was, here), @own_way(was, here))
+      if not owns_bell and own_way is none { continue }
+      weight = if owns_bell { own.bell?.weight } else { found.bell?.weight }
+      way = own_way else found.bell?.way else @spare_way(here)
+      carried.tower.courses[level][column].bell =
+        weight.map(kilograms => Bell { weight: kilograms, way })
+
+      if owns_bell and weight == found.bell?.weight { carried.matched.bells.add(here) }
+      if own_way is not none {
+        if weight is none or found.bell?.way == way { carried.matched.ways[here] = way }
+      } else if weight is not none and found.bell?.way != @spare_way(here) {
+        carried.matched.spare_ways[here] = @spare_way(here)
       }
     }
   }
@@ -196,7 +269,9 @@ pub fn Study.add_repair(edit self) {
   claim @conditions == old @conditions and @depth == old @depth
   claim every spot: Spot {
     (found, repair) = (@designs[0].tower, @designs[@shown])
-    not repair.owns_material(found, spot) and not repair.owns_bell(found, spot)
+    not repair.owns_material(found, spot)
+      and not repair.owns_bell(found, spot)
+      and repair.own_way(found, spot) is none
   }
 
   var number = 1

@@ -1,4 +1,4 @@
-import ./tower { Bell, pictured }
+import ./tower { BellWeight, pictured }
 
 fn with_a_repair(found: Str, repair: Str) -> Study {
   var study = Study.of(pictured([found]), Conditions {})
@@ -76,4 +76,62 @@ test "a study that was saved with no matched cells still opens, and keeps its re
   study = json.decode<Study>(json.encode(study))
   study.repaint(pictured(["oo"]))
   expect study.designs[1].tower == pictured(["#o"])
+}
+
+fn stone_with(bell: Bell?) -> Tower {
+  var tower = pictured(["#"])
+  tower.courses[0][0].bell = bell
+  tower
+}
+
+// The repair's bell after each correction to the tower as found, with the study saved in between.
+fn bells_after(found: Bell?, repaired: Bell?, corrections: [Bell?]) -> List<Bell?> {
+  var study = Study.of(stone_with(found), Conditions {})
+  study.add_repair()
+  study.repaint(stone_with(repaired))
+  study.shown = 0
+  var bells = List<Bell?>()
+  for bell in corrections {
+    study.repaint(stone_with(bell))
+    study = json.decode<Study>(json.encode(study))
+    bells.push(study.designs[1].tower.courses[0][0].bell)
+  }
+
+  bells
+}
+
+fn fixed(weight: BellWeight) -> Bell? { Bell { weight } }
+fn swung(weight: BellWeight) -> Bell? { Bell { weight, way: :swung } }
+fn rung(weight: BellWeight) -> Bell? { Bell { weight, way: :full_circle } }
+
+test "a repair that changed only the way follows the weight, and has its way when a bell returns" {
+  expect bells_after(rung(1000), swung(1000), [
+    rung(1234), swung(900), none, none, fixed(500), rung(500),
+  ]) == [swung(1234), swung(900), none, none, swung(500), swung(500)]
+}
+
+test "a repair that changed only the weight follows the way, and goes on ringing without one" {
+  expect bells_after(rung(1000), rung(600), [none, fixed(500), swung(600), none, fixed(1000)])
+    == [rung(600), fixed(600), swung(600), rung(600), fixed(600)]
+}
+
+test "a bell that a repair adds is wholly its own" {
+  expect bells_after(none, fixed(500), [fixed(500), rung(700), none]) == List.filled(3, fixed(500))
+}
+
+type Choices = List<(u8, Way)> where it.size <= 5
+
+test "no corrections to a bell as found leave a trace once it's put back" (choices: Choices) {
+  towers = choices.map(((kind, way)) => {
+    stone_with(if kind % 3 == 0 { none } else { Bell { weight: 500 * Int(kind % 3), way } })
+  })
+
+  [found, repaired, ..] = towers else return
+  var study = Study.of(found, Conditions {})
+  study.add_repair()
+  study.repaint(repaired)
+  study.shown = 0
+  before = study
+  for tower in towers[2..] + [found] { study.repaint(tower) }
+  expect study == before
 }

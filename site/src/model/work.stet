@@ -8,6 +8,7 @@ pub data Work {
   removed: Int = 0,
   bells_hung: Int = 0,
   bells_taken_down: Int = 0,
+  bells_rehung: Int = 0,
 }
 
 // What a repair does to a cell, given what was found there and what the repair has.
@@ -21,8 +22,15 @@ pub spec fn is_replaced(was: Cell, now: Cell) -> Bool {
   was.material != :opening and now.material != :opening and was.material != now.material
 }
 
-pub spec fn is_hung(was: Cell, now: Cell) -> Bool { now.bell is not none and now.bell != was.bell }
+pub spec fn is_hung(was: Cell, now: Cell) -> Bool {
+  now.bell is not none and now.bell?.weight != was.bell?.weight
+}
+
 pub spec fn is_taken_down(was: Cell, now: Cell) -> Bool { is_hung(now, was) }
+
+pub spec fn is_rehung(was: Cell, now: Cell) -> Bool {
+  now.bell?.weight == was.bell?.weight and now.bell?.way != was.bell?.way
+}
 
 // How many of the grid's cells pass such a test.
 pub spec fn cells_where(found: Tower, repair: Tower, is_counted: fn(Cell, Cell) -> Bool) -> Int {
@@ -48,6 +56,7 @@ pub fn work_for(found: Tower, repair: Tower) -> Work {
   claim result.removed == cells_where(found, repair, is_removed)
   claim result.bells_hung == cells_where(found, repair, is_hung)
   claim result.bells_taken_down == cells_where(found, repair, is_taken_down)
+  claim result.bells_rehung == cells_where(found, repair, is_rehung)
 
   var work = Work {}
   for level, course in repair.courses {
@@ -63,9 +72,11 @@ pub fn work_for(found: Tower, repair: Tower) -> Work {
         }
       }
 
-      if before.bell != after.bell {
+      if before.bell?.weight != after.bell?.weight {
         if after.bell is not none { work.bells_hung += 1 }
         if before.bell is not none { work.bells_taken_down += 1 }
+      } else if before.bell != after.bell {
+        work.bells_rehung += 1
       }
     }
   }
@@ -84,6 +95,7 @@ pub proof fn every_change_is_work(found: Tower, repair: Tower, spot: Spot) {
   each_cell_counts(found, repair, spot, is_removed)
   each_cell_counts(found, repair, spot, is_hung)
   each_cell_counts(found, repair, spot, is_taken_down)
+  each_cell_counts(found, repair, spot, is_rehung)
 }
 
 proof fn each_cell_counts(

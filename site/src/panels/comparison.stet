@@ -125,6 +125,10 @@ fn work_text(work: Work, depth: Depth) -> Text {
     items.push("{work.bells_taken_down.with_noun("bell", "bells")} taken down")
   }
 
+  if work.bells_rehung > 0 {
+    items.push("{work.bells_rehung.with_noun("bell", "bells")} rehung")
+  }
+
   if items.is_empty() { "nothing painted yet" } else { items.join(", ") }
 }
 

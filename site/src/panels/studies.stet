@@ -11,8 +11,8 @@ import ../model/study { Study }
 import ../state/desk
 import ../state/hand
 
-// The largest study is under two megabytes, so anything far larger was chosen by mistake.
-const max_file_size = 4_000_000
+// The largest study is under three megabytes, so anything far larger was chosen by mistake.
+const max_file_size = 6_000_000
 
 pub view StudyButtons() {
   <menus.Menu class="ghost">
