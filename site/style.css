@@ -18,6 +18,7 @@
   --core: #07806f;
   --repair: #2f7de1;
   --crushing: #9127b5;
+  --ringing: #b0205f;
 
   --stage-height: clamp(30rem, 100dvh - 11.5rem, 62rem);
 }

@@ -93,3 +93,90 @@ test "another tab's change of depth clears Undo, which would erase it" {
   enter(second, "Depth", "2")
   expect first.is_disabled("Undo") and first.value("Depth") == "2"
 }
+
+fn ring_all(tab: BrowserTab, way: Str) { tab.click(role(:button, way)) }
+
+fn card(tab: BrowserTab, number: Int) -> List<Text> {
+  tab.texts(css(".design:nth-child({number}) :is(.outcome, dd)"))
+}
+
+test "St Aldhelm's is rung at its full depth, and its repairs ring with it" {
+  tab = open_tab("/")
+  enter(tab, "Depth", "5")
+  ring_all(tab, "Full circle")
+  expect card(tab, 1)[..3] == ["10 joints would start to open", "1033.25 t", "155%"]
+  (new_stone, buttress) = (card(tab, 2), card(tab, 3))
+  expect (new_stone[0], new_stone[2], new_stone[6])
+    == ("Every joint stays closed", "68%", "23.75 m³ replaced")
+  expect (buttress[0], buttress[2]) == ("Every joint stays closed", "64%")
+}
+
+test "one way is set for all of a design's bells, as one step, and leaves the other designs" {
+  tab = open_tab("/")
+  tab.click(role(:tab, "Buttress"))
+  tab.type("Ringing of bell 2", "Full circle")
+  expect tab.count(css(`[aria-label="Ring all bells"] [aria-pressed=true]`)) == 0
+  ring_all(tab, "Swung")
+  ring_all(tab, "Swung")
+  expect tab.count(css("#drawing .swung")) == 2 and tab.count(css(".design .swung")) == 2
+  expect card(tab, 3).last() == "4.25 m³ built, 0.25 m³ replaced, 2 bells rehung"
+  tab.click("Undo")
+  expect (tab.value("Ringing of bell 1"), tab.value("Ringing of bell 2"))
+    == ("fixed", "full_circle")
+  tab.click("Undo")
+  expect tab.is_disabled("Undo") and tab.count(css("#drawing .fixed")) == 2
+}
+
+test "a repair that fixes a bell keeps it fixed, through each correction to the tower as found" {
+  tab = open_bell_pier(Bell { weight: 1000, way: :full_circle })
+  tab.click("New repair")
+  tab.type("Ringing of bell 1", "Fixed")
+  expect card(tab, 2).last() == "1 bell rehung"
+
+  tab.click(role(:tab, "As found"))
+  enter(tab, "Weight of bell 1", "1234")
+  expect card(tab, 1)[1] == "37.23 t" and card(tab, 2)[1] == "37.23 t"
+  expect card(tab, 2).last() == "1 bell rehung"
+    and tab.count(css(".design:nth-child(2) .fixed")) == 1
+
+  tab.click("Take down bell 1")
+  expect tab.count(css(".design .bell")) == 0
+  tab.reload()
+  for tool in ["Opening", "Treble", "Sound stone"] {
+    tab.click(tool)
+    press_cell(tab, 18, 1)
+  }
+
+  expect tab.value("Ringing of bell 1") == "fixed"
+  tab.type("Ringing of bell 1", "Swung")
+  tab.click(role(:tab, "Repair 1"))
+  expect (tab.value("Weight of bell 1"), tab.value("Ringing of bell 1")) == ("500", "fixed")
+  expect weights(tab) == ["36.00 t", "0.50 t", "36.50 t"]
+}
+
+test "a bell's weight and way are set by the keys, which pick no tool meanwhile" {
+  tab = open_bell_pier(tonne)
+  tab.resize(1400, 900)
+  expect tab.bounding_box("Weight of bell 1").width > 0.0
+  tab.focus("Weight of bell 1")
+  for key in ["up", "tab", "down", "f"] { tab.press(key) }
+  expect (tab.value("Weight of bell 1"), tab.value("Ringing of bell 1")) == ("1001", "full_circle")
+  expect verdict(tab) == "19 joints would start to open"
+  expect tab.attribute("Inspect", "aria-pressed") == "true"
+}
+
+test "the depth, the weights and the ways are saved, and downloaded" {
+  tab = open_bell_pier(tonne)
+  enter(tab, "Depth", "2")
+  enter(tab, "Weight of bell 1", "1001")
+  ring_all(tab, "Full circle")
+  tab.reload()
+  tab.click("Download")
+
+  other = open_tab("/", browser: "other")
+  other.add_file("study.json", "application/json", tab.downloads()[0].body)
+  other.type(css("input[type=file]"), "study.json")
+  expect ["Depth", "Weight of bell 1", "Ringing of bell 1"].map(field => other.value(field))
+    == ["2", "1001", "full_circle"]
+  expect verdict(other) == "13 joints would start to open"
+}

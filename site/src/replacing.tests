@@ -54,7 +54,7 @@ test "no example is asked about, whatever its lean, its wind and the design that
   expect not is_asking(tab) and weights(tab)[2] == "209.05 t" and tab.value("Lean") == "70"
 }
 
-type Work = paint | bell | weight | depth | add | rename | delete
+type Work = paint | bell | weight | way | all_ways | depth | add | rename | delete
 
 test "any work on a repair is asked about, though another design is shown" {
   tab = open_tab("/")
@@ -63,6 +63,8 @@ test "any work on a repair is asked about, though another design is shown" {
     :paint => for key in ["2", "space", "space"] { tab.press_in(css("#drawing"), key) }
     :bell => for key in ["5", "down", "left", "space"] { tab.press_in(css("#drawing"), key) }
     :weight => enter(tab, "Weight of bell 1", "1501")
+    :way => tab.type("Ringing of bell 1", "Swung")
+    :all_ways => tab.click(role(:button, "Full circle"))
     :depth => enter(tab, "Depth", "2")
     :add => tab.click("New repair")
     :rename => tab.type("Name of this repair", "Prop")

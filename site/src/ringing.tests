@@ -122,3 +122,23 @@ test "each cell is coloured by its highest pressure" {
     expect (tab.attribute(css(".heat-{band}"), "d") else "").contains(cell)
   }
 }
+
+test "the line stays at rest, inside the band that the force sweeps" {
+  (way, right, left) = each((Way.swung, "17.6", "12.4"), (Way.full_circle, "25.5", "4.5"))
+  tab = open_bell_pier(tonne(way))
+  band = tab.attribute(css("#drawing .sweep"), "points") else ""
+  expect band.starts_with("{right},0.0 ") and band.ends_with(" {left},0.0")
+  expect (tab.attribute(css("#drawing .thrust"), "points") else "").starts_with(
+    "15.0,0.0 15.0,-10.0"
+  )
+  expect tab.count(css("#drawing .bell.{way.name} .swing")) == 1 and tab.is_visible("Sweep")
+
+  tab.type("Ringing of bell 1", "Fixed")
+  expect tab.count(css(".sweep, .swing")) == 0 and not tab.is_visible("Sweep")
+}
+
+test "a separate piece shows its own sweep, if a bell rings on it" {
+  tab = open_with(List<Str>.filled(20, "###...######"), :full_circle)
+  expect tab.count(css("#drawing .own-sweep")) == 20
+  expect tab.count(css(`#drawing .own-sweep[d="M4.5,0.0H25.5"]`)) == 1
+}

@@ -4,6 +4,9 @@
 .flag { fill: none; stroke: var(--state); stroke-width: var(--flag-width, 2.8) }
 .crush { fill: none; stroke: var(--crushing); stroke-width: 2; stroke-linecap: round }
 
+.sweep { fill: var(--ringing); fill-opacity: 0.22; stroke: var(--ringing); stroke-width: 0.8; stroke-linejoin: round }
+.own-sweep { stroke: var(--ringing); stroke-width: 1.2 }
+
 .halo, .thrust { fill: none; stroke-linejoin: round; stroke-linecap: round }
 .halo { stroke: #fff; stroke-width: 4.5; opacity: 0.75 }
 .thrust { stroke: var(--thrust); stroke-width: 2 }

@@ -1,5 +1,5 @@
 // Draws the findings. All of these go inside the group that leans.
-import ../model/bed { Bed }
+import ../model/bed { Bed, Position }
 import ../model/findings { Findings, Reading }
 import ./geometry { course_box, point, units, y_of }
 
@@ -60,23 +60,28 @@ fn along(level: Int, left: F64, right: F64) -> Text {
 }
 
 // The line of thrust, which joins the places where the combined force crosses each joint at
-// rest.
+// rest. The band around it is what that force sweeps as the bells ring.
 pub view ThrustLine(findings: Findings) {
-  points = thrust_points(findings)
+  points = thrust_points(findings, :rest).join(" ")
 
+  if findings.base().joint.is_rung() { <polygon class="sweep" points={sweep_points(findings)}/> }
   <polyline class="halo" points={points}/>
   <polyline class="thrust" points={points}/>
   for reading in findings.readings key reading.level() {
     y = y_of(reading.level())
     <circle
       class="crossing {reading.state.name}"
-      cx={units(reading.at_rest().force_at).to_fixed(1)}
+      cx={units(reading.stance(:rest).force_at).to_fixed(1)}
       cy={y}
       r="2.2"
     />
-    for piece, part in reading.at_rest().parts
+    for piece, part in reading.stance(:rest).parts
         if reading.joint.parts.size > 1
         key part.bed.bearing.first {
+      if part.bed.is_rung() {
+        (left, right) = (reading.stance(:left).parts[piece], reading.stance(:right).parts[piece])
+        <path class="own-sweep" d={along(reading.level(), left.force_at, right.force_at)}/>
+      }
       <circle
         class="own {reading.state_of(piece).name}"
         cx={units(part.force_at).to_fixed(1)}
@@ -87,8 +92,13 @@ pub view ThrustLine(findings: Findings) {
   }
 }
 
-fn thrust_points(findings: Findings) -> Text {
-  findings.readings
-    .map(reading => point(units(reading.at_rest().force_at), y_of(reading.level())))
-    .join(" ")
+fn thrust_points(findings: Findings, position: Position) -> List<Text> {
+  findings.readings.map(
+    reading => point(units(reading.stance(position).force_at), y_of(reading.level()))
+  )
+}
+
+// Up the right side, and down the left.
+fn sweep_points(findings: Findings) -> Text {
+  (thrust_points(findings, :right) + thrust_points(findings, :left).reversed()).join(" ")
 }

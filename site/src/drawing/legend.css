@@ -8,6 +8,8 @@ i { width: 0.9rem; height: 0.7rem }
 b { font-size: 1.1rem; line-height: 1; color: var(--state) }
 .line { height: 3px; background: light-dark(var(--thrust), #9dc1ea) }
 .band { border-inline: 2px solid var(--core); background: color-mix(in srgb, var(--core) 20%, transparent) }
+.swept { border-inline: 1px solid var(--ringing); background: color-mix(in srgb, var(--ringing) 30%, transparent) }
+svg { width: 1.2rem; height: 1.2rem }
 .mark { height: 4px; background: var(--state) }
 .changed { border: 1.5px dashed var(--repair) }
 .before { height: 0; border-block-start: 1.5px dashed var(--foreground) }

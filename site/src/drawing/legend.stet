@@ -1,12 +1,14 @@
 // Says what the drawing's marks mean, and switches between its two colourings.
+import ../model/tower { Way }
 import ./heat { Band }
+import ./masonry { BellShape, Swing }
 
 pub table Colouring | label: Str {
   materials         | "Materials"
   pressure          | "Pressure"
 }
 
-pub view Legend(edit colouring: Colouring, is_repair: Bool) {
+pub view Legend(edit colouring: Colouring, is_repair: Bool, is_ringing: Bool) {
   <div class="legend">
     <div class="segmented" role="group" aria-label="Colour the tower by">
       for choice in Colouring.all {
@@ -22,6 +24,15 @@ pub view Legend(edit colouring: Colouring, is_repair: Bool) {
       <li><i class="mark outside"></i>"Tips"</li>
       <li><b class="crushing">"×"</b>"Crushes"</li>
       <li><i class="hatched"></i>"Overhangs"</li>
+      if is_ringing {
+        <li><i class="swept"></i>"Sweep"</li>
+        for way in Way.all if way != :fixed {
+          <li>
+            <svg viewBox="-16 -3 32 32" aria-hidden="true"><Swing way={way}/><BellShape/></svg>
+            {way.label}
+          </li>
+        }
+      }
       if is_repair {
         if @colouring == :materials { <li><i class="changed"></i>"Repair"</li> }
         <li class="wide-only"><i class="before"></i>"As found"</li>

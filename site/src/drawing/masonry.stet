@@ -1,7 +1,7 @@
 // Draws what has been painted.
 import ../model/conditions { Lean }
 import ../model/study { changed_spots }
-import ../model/tower { Material, Spot, Tower }
+import ../model/tower { Material, Spot, Tower, Way }
 import ./geometry { cell, cover, outline, shift_at, units, x_of, y_of }
 
 // The page draws these once, and every drawing's materials refer to them.
@@ -85,8 +85,11 @@ pub view Bells(tower: Tower, lean: Lean, are_numbered: Bool = false) {
     bell = tower.at(hook).bell else continue
     y = y_of(hook.level)
     x = x_of(hook.column) + cell / 2.0 + shift_at(y, lean)
-    <g class="bell" transform="translate({x} {y}) scale({units(F64(bell.diameter())) / 20.0})">
-      <BellShape/>
+    <g
+      class="bell {bell.way.name}"
+      transform="translate({x} {y}) scale({units(F64(bell.diameter())) / 20.0})"
+    >
+      <Swing way={bell.way}/><BellShape/>
     </g>
     if are_numbered {
       <text class="bell-number" x={x} y={y + 0.65 * units(F64(bell.diameter())) + 3.0}>
@@ -94,6 +97,18 @@ pub view Bells(tower: Tower, lean: Lean, are_numbered: Bool = false) {
       </text>
     }
   }
+}
+
+// An arc under a bell that's swung, and a ring round one that goes full circle.
+pub view Swing(way: Way) {
+  path = match way {
+    :fixed => return
+    :swung => "M-12,21.5Q0,29.5 12,21.5M-10.6,25.5L-12,21.5H-7.8M10.6,25.5L12,21.5H7.8"
+    :full_circle => "M-7,0A14,14 0 1 0 7,0M8.4,4.2L7,0L11.4,-0.2M-8.4,4.2L-7,0L-11.4,-0.2"
+  }
+
+  <path class="swing-halo" d={path}/>
+  <path class="swing" d={path}/>
 }
 
 // A bell that's 20 units wide, and hangs from the origin.

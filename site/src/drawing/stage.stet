@@ -15,12 +15,14 @@ import ./setting { Breeze, Ground, HeightScale }
 var colouring = Colouring.materials
 
 pub view Stage() {
+  live is_ringing = desk.tower.courses.any(course => course.any(cell => cell.push() > 0))
+
   <div class="frame">
     <div class="stage"><Easel/><Gauge/></div>
     <p class="hint">{hand.hint}</p>
     <CursorReport/>
   </div>
-  <Legend colouring={edit @colouring} is_repair={desk.study.shown > 0}/>
+  <Legend colouring={edit @colouring} is_repair={desk.study.shown > 0} is_ringing={@is_ringing}/>
 }
 
 view Easel() {

@@ -208,7 +208,9 @@ fn Stance.severity(self) -> (Int, F64) {
 
 pub fn Reading.level(self) -> Level { @joint.level() }
 
-pub fn Reading.at_rest(self) -> read Stance { @stances[0] }
+pub fn Reading.stance(self, position: Position) -> read Stance {
+  @stances[if @stances.size == 1 { 0 } else { Int(position) }]
+}
 
 // Mirror images tie, but rounding leaves their figures up to this share apart.
 const rounding = 1e-9

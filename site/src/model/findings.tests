@@ -53,7 +53,7 @@ test "of the pieces that crush, the worst is the most overloaded" {
   // The left one has 31.0 t on its foot, and the right one has 45.4 t.
   lines = List<Str>.filled(8, "....###") + List<Str>.filled(17, "###.###") + [".~...~."]
   reading = findings_of(lines).base()
-  expect reading.at_rest().parts.all(part => part.is_crushing())
+  expect reading.stance(:rest).parts.all(part => part.is_crushing())
   expect reading.worst_part().bed.bearing.first == 5
 }
 

@@ -1,6 +1,8 @@
 // Hangs bells, changes them, and takes them down.
 import ./painting { Place }
-import ./tower { Bell, BellSize, Cell, Spot, Tower, cell_size, level_count }
+import ./tower {
+  Bell, BellSize, Cell, Spot, Tower, Way, cell_size, column_count, comes_before, level_count,
+}
 
 // Where a press with a bell would act: at the bell that's there, or else at the stone overhead.
 pub fn hook_for(tower: Tower, place: Place) -> Spot? {
@@ -27,6 +29,29 @@ pub fn with_bell(take tower: Tower, hook: Spot, bell: Bell?) -> Tower {
 
   tower.courses[hook.level][hook.column].bell = bell
   tower
+}
+
+// Every bell rings the one way, and nothing else changes.
+pub fn all_rung(take tower: Tower, way: Way) -> Tower {
+  claim every spot: Spot { result.at(spot) == rung((old tower).at(spot), way) }
+
+  for level in 0..level_count {
+    for column in 0..column_count {
+      invariant every spot: Spot {
+        was = (old tower).at(spot)
+        tower.at(spot) == if comes_before(spot, level, column) { rung(was, way) } else { was }
+      }
+
+      if edit tower.courses[level][column].bell is some(bell) { bell.way = way }
+    }
+  }
+
+  tower
+}
+
+spec fn rung(cell: Cell, way: Way) -> Cell {
+  bell = cell.bell else return cell
+  Cell { material: cell.material, bell: Bell { weight: bell.weight, way } }
 }
 
 // Whether a spot is the hook of a bell, or has its middle in the square that the bell fills.

@@ -1,7 +1,9 @@
 // The tower's depth, and the bells of the design that's shown.
 import icons { Icon }
 import widgets/toasts
-import ../model/tower { Bell, BellWeight, Depth, Spot, max_bell_weight, max_depth, min_bell_weight }
+import ../model/tower {
+  Bell, BellWeight, Depth, Spot, Way, max_bell_weight, max_depth, min_bell_weight,
+}
 import ../state/desk
 import ../words { height_of }
 
@@ -22,6 +24,7 @@ pub view Belfry() {
       <span>"m, front to back"</span>
       <small>"for every design"</small>
     </div>
+    if not @hooks.is_empty() { <AllBells hooks={@hooks}/> }
     <ul aria-label="Bells">
       for index, hook in @hooks key (desk.study.shown, hook) row_height 34 {
         bell = desk.tower.at(hook).bell else continue
@@ -29,6 +32,23 @@ pub view Belfry() {
       }
     </ul>
   </section>
+}
+
+view AllBells(hooks: [Spot]) {
+  <div class="line">
+    <b>"All bells"</b>
+    <div class="segmented" role="group" aria-label="Ring all bells">
+      for way in Way.all {
+        <button
+          class="small"
+          aria-pressed={hooks.all(hook => desk.tower.at(hook).bell?.way == way)}
+          on.click={desk.ring_all(way)}
+        >
+          {way.label}
+        </button>
+      }
+    </div>
+  </div>
 }
 
 view BellRow(number: Int, hook: Spot, bell: Bell) {
@@ -43,6 +63,13 @@ view BellRow(number: Int, hook: Spot, bell: Bell) {
       on.change={set_weight(hook, bell, value)}
     />
     <span>"kg"</span>
+    <select
+      aria-label="Ringing of bell {number}"
+      value={bell.way}
+      on.change={desk.set_bell(hook, Bell { ..bell, way: value })}
+    >
+      for way in Way.all { <option value={way.name}>{way.label}</option> }
+    </select>
     <button
       class="ghost small icon"
       aria-label="Take down bell {number}"

@@ -3,13 +3,13 @@ import storage
 import extra/undo
 import ../examples/examples { Example }
 import ../model/findings { findings_for }
-import ../model/hanging { with_bell }
+import ../model/hanging { all_rung, with_bell }
 import ../model/overhangs { overhanging_spots }
 import ../model/painting { Place, Stroke }
 import ../model/study { Name, Study }
 import ../model/survey
 import ../model/tolerance
-import ../model/tower { Bell, Depth, Spot, Tower }
+import ../model/tower { Bell, Depth, Spot, Tower, Way }
 
 var history = undo.History<Study>.new(max_steps: 200)
 
@@ -104,6 +104,11 @@ pub fn set_tower(tower: Tower) {
 pub fn set_bell(hook: Spot, bell: Bell?) {
   end_stroke()
   set_tower(with_bell(@tower, hook, bell))
+}
+
+pub fn ring_all(way: Way) {
+  end_stroke()
+  set_tower(all_rung(@tower, way))
 }
 
 pub fn set_depth(depth: Depth) {
