@@ -1,18 +1,20 @@
 // Towers to start from. They're all invented.
 import ../model/conditions { Conditions }
-import ../model/hanging { toggled }
+import ../model/hanging { all_rung, toggled, with_bell }
 import ../model/painting { Place, Stroke, painted }
 import ../model/study { Design, Study }
-import ../model/tower { BellSize, Material, Spot, Tower }
+import ../model/tower { Bell, BellSize, Material, Spot, Tower }
 
 const st_aldhelm_picture: [u8] = embed "st_aldhelm.txt"
 const campanile_picture: [u8] = embed "campanile.txt"
 const twin_gable_picture: [u8] = embed "twin_gable.txt"
+const ringing_tower_picture: [u8] = embed "ringing_tower.txt"
 
 pub table Example | label: Str          | note: Str {
   st_aldhelm      | "St Aldhelm's"      | "A lean, and decay on the low side"
   campanile       | "Slender campanile" | "Sound, until the wind gets up"
   twin_gable      | "Twin bell posts"   | "One bell too heavy for its bracket"
+  ringing_tower   | "Ring of four"      | "Sound, until its bells are rung"
   pier            | "Plain pier"        | "The middle third, and nothing else"
   empty           | "Empty ground"      | "Paint your own"
 }
@@ -22,6 +24,7 @@ pub fn Example.study(self) -> Study {
     :st_aldhelm => st_aldhelm()
     :campanile => campanile()
     :twin_gable => twin_gable()
+    :ringing_tower => ringing_tower()
     :pier => Study.of(with_block(Tower.empty(), :stone, (0, 11), (39, 16)), Conditions { lean: 30 })
     :empty => Study.of(Tower.empty(), Conditions {})
   }
@@ -65,6 +68,21 @@ fn twin_gable() -> Study {
   study.designs.extend([
     Design { name: "Join the posts", tower: with_block(found, :stone, (25, 12), (25, 14)) },
     Design { name: "Lighter bell", tower: toggled(found, Spot { level: 25, column: 15 }, :treble) },
+  ])
+  study
+}
+
+fn ringing_tower() -> Study {
+  var found = built(ringing_tower_picture, [])
+  for (level, column, weight) in [(33, 11, 1420), (33, 15, 1960), (39, 11, 760), (39, 15, 1030)] {
+    found = with_bell(found, Spot { level, column }, Bell { weight, way: :full_circle })
+  }
+
+  buttressed = with_block(with_block(found, :stone, (0, 9), (16, 9)), :stone, (0, 17), (16, 17))
+  var study = Study.of(found, Conditions { lean: 35, wind: 40 }, depth: 3)
+  study.designs.extend([
+    Design { name: "Swing them", tower: all_rung(found, :swung) },
+    Design { name: "Thicker walls", tower: buttressed },
   ])
   study
 }

@@ -1,7 +1,9 @@
 import ../model/bed { State }
 import ../model/findings { findings_for }
+import ../model/hanging { all_rung }
 import ../model/overhangs { overhanging_spots }
 import ../model/survey { joints_in, survey }
+import ../model/work { Work, work_for }
 
 test "no design in any example has anything loose" {
   for design in Example.all.flat_map(example => example.study().designs) {
@@ -29,4 +31,19 @@ test "each example shows what its note says" {
   var calm = campanile()
   calm.conditions.wind = 0
   expect worst_states(calm)[0] == :closed
+}
+
+test "the ring of four opens only because it rings, and either bells or masonry can cure it" {
+  study = ringing_tower()
+  found = study.found()
+  expect study.depth == 3
+    and Set.of(found.hooks().map(hook => found.at(hook).bell?.weight)).size == 4
+
+  troubles = (study.designs.map(design => design.tower) + [all_rung(found, :fixed)]).map(tower => {
+    findings_for(joints_in(tower, depth: study.depth), study.conditions).worst().trouble()
+  })
+
+  expect troubles == [:opening, :sound, :sound, :sound]
+  expect work_for(found, study.designs[1].tower) == Work { bells_rehung: 4 }
+  expect work_for(found, study.designs[2].tower) == Work { added: 34 }
 }
