@@ -7,4 +7,4 @@ ul { padding: 0; list-style: none }
 li + li { margin-block-start: 0.3rem }
 
 @media (width >= 40rem) { .notes { --across: 2 } }
-@media (width >= 78rem) { .notes { --across: 4 } }
+@media (width >= 78rem) { .notes { --across: 3 } }

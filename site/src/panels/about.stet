@@ -40,19 +40,40 @@ pub view About() {
           for material in Material.all if material != :opening {
             <li>
               <b>{material.label}</b>
-              ": {material.weight} kg a cell, stiffness {material.stiffness}, crushes at {Int(material.strength).with_commas()} kPa"
+              ": {material.weight} kg a cell for each metre of depth, stiffness {material.stiffness}, crushes at {Int(material.strength).with_commas()} kPa"
             </li>
           }
         </ul>
       </div>
       <div>
-        <h3>"What's left out"</h3>
+        <h3>"Ringing"</h3>
         <p>
-          "The drawing stands for a slice 1 m deep, in cells of half a metre, so a real tower weighs several times as much. "
-          "Give the slice only its share of the bells."
+          "A swung bell pushes sideways with half its weight, and one that's rung full circle with twice its weight. "
+          "It pushes where it hangs, and only on its own piece. High in a tower, that can do more than a storm."
         </p>
         <p>
-          "The ground is firm, the wind is steady and the bells hang still. "
+          "Each joint is judged at rest, with all bells pushing right and with all pushing left, and takes the worst of the three. "
+          "The line of dots is the force at rest, and the band around it is what the force sweeps."
+        </p>
+      </div>
+      <div>
+        <h3>"Depth"</h3>
+        <p>
+          "A cell is half a metre square, and runs the tower's whole depth from front to back. "
+          "The masonry's weight, the wind's push, the bearing and the work all multiply by that depth."
+        </p>
+        <p>
+          "The bells don't, so give each its full weight. The deeper the tower, the less their ringing moves the force."
+        </p>
+      </div>
+      <div>
+        <h3>"What's left out"</h3>
+        <p>
+          "All bells swing together, in the plane of the drawing. Resonance and a swing's downward pull are left out. "
+          "An opening runs through the whole depth, so no front or back wall closes it."
+        </p>
+        <p>
+          "The ground is firm and the wind is steady. "
           "Nothing slides, arches don't spread, and an overhang or a lintel never snaps, however thin. "
           "One that reaches more than 2 m is hatched, as a caution."
         </p>

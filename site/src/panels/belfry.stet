@@ -21,8 +21,8 @@ pub view Belfry() {
         value="{desk.depth}"
         on.change={set_depth(value)}
       />
-      <span>"m, front to back"</span>
-      <small>"for every design"</small>
+      <span>"m"</span>
+      <small>"front to back, in all designs"</small>
     </div>
     if not @hooks.is_empty() { <AllBells hooks={@hooks}/> }
     <ul aria-label="Bells">
