@@ -1,5 +1,7 @@
+import json
 import test_tabs { BrowserTab, css, open_tab, role }
 import ./app
+import ./examples/examples { Example }
 import ./model/conditions { Conditions }
 import ./model/study { Study }
 import ./model/tower { pictured }
@@ -158,4 +160,24 @@ test "the page says so when it shows the example in place of a study that it can
     == ["The study that this browser had saved couldn't be read, so this is an example."]
   tab.type("Lean", "0")
   expect tab.texts(role(:alert)) == [] and tab.stored(:local, "study.unread") == "nonsense"
+}
+
+// The page downloaded this before a study had a depth, or a bell a weight and a way of its own.
+const older_study: [u8] = embed "st_aldhelm_before_ringing.json"
+
+test "an older study opens 1 m deep with fixed bells, from a file or from the browser" {
+  expect json.decode<Study>(older_study) == Example.st_aldhelm.study()
+  tab = open_tower(["#"])
+  if each(true, false) {
+    tab.add_file("tower-study.json", "application/json", older_study)
+    tab.type(css("input[type=file]"), "tower-study.json")
+    tab.click("Replace")
+  } else {
+    tab.store(:local, "study", older_study.utf8_lossy())
+    tab.reload()
+  }
+
+  expect weights(tab)[2] == "209.05 t" and verdict(tab) == "8 joints would start to open"
+  expect (tab.value("Depth"), tab.value("Ringing of bell 1")) == ("1", "fixed")
+  expect tab.texts(role(:alert)) == []
 }
