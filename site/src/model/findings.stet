@@ -37,7 +37,7 @@ pub type Stance {
   // That can happen since each takes the full wind, while the combined force has it only once.
   pub readonly together: PartReading?,
 }
-  claim @parts.size > 0 and every part in @parts { part.position == @position }
+  claim every part in @parts { part.position == @position }
   claim if @together is some(whole) { whole.position == @position and whole.state == :outside }
 
   // Whatever is wrong with the joint is wrong with something that can be drawn.
@@ -110,7 +110,30 @@ fn read_joint(joint: Joint, conditions: Conditions) -> Reading {
     stances.push(read_stance(joint, conditions, :left))
   }
 
+  proof crushes_in_some_stance(joint, conditions, stances)
   Reading { joint, state: joint.state(conditions), stances }
+}
+
+proof fn crushes_in_some_stance(joint: Joint, conditions: Conditions, stances: [Stance]) {
+  require stances.size == (if joint.is_rung() { 3 } else { 1 })
+  require every at, stance in stances {
+    Int(stance.position) == at
+      and is_stance_of(joint, stance)
+      and is_judged_under(conditions, joint, stance)
+  }
+
+  claim (any stance in stances { stance.is_crushing() })
+    == any bed in joint.parts { is_crushed(bed, conditions) }
+
+  prove every at, bed in joint.parts {
+    is_crushed(bed, conditions) == any stance in stances { stance.parts[at].is_crushing() }
+  } by {
+    prove stances[0].parts[at].is_crushing() == is_crushed_in(bed, conditions, :rest)
+    if joint.is_rung() {
+      prove stances[1].parts[at].is_crushing() == is_crushed_in(bed, conditions, :right)
+      prove stances[2].parts[at].is_crushing() == is_crushed_in(bed, conditions, :left)
+    }
+  }
 }
 
 fn read_stance(joint: Joint, conditions: Conditions, position: Position) -> Stance {

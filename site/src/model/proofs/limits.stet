@@ -9,6 +9,13 @@ proof fn cells_have_weight(tower: Tower, depth: Depth, level: Int, part: Part) {
   require is_true_to(tower, depth, level, part)
   claim part.load.weight > 0 and is_not_negative(part.load)
   claim 0 < part.courses <= level_count - level
+
+  prove every spot in part.cells {
+    weight_in(tower, depth, spot) > 0 and push_of_cell(tower.at(spot)) >= 0
+  }
+
+  prove part.load.across >= 0 and part.load.up >= 0
+  prove part.load.push >= 0
 }
 
 spec fn have_weight(parts: [Part]) -> Bool {

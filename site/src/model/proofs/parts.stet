@@ -34,6 +34,10 @@ proof fn totals_divide(parts: [Part], upper: Part) {
     listings(parts, spot)
       == listings(under(upper, parts), spot) + listings(beside(upper, parts), spot)
   }
+
+  decreases parts.size
+
+  if parts.size > 0 { totals_divide(parts[..parts.size - 1], upper) }
 }
 
 // `started` is `before` with a new run if one was needed, and its last run then gains a cell.
@@ -140,7 +144,15 @@ proof fn run_adds_up(tower: Tower, depth: Depth, level: Level, run: Course, end:
 
   decreases end
 
-  if end > 0 { run_adds_up(tower, depth, level, run, end - 1) }
+  if end > 0 {
+    run_adds_up(tower, depth, level, run, end - 1)
+    spec spot = Spot { level, column: end - 1 }
+    if run[end - 1].is_masonry() {
+      prove total
+        == total_in(tower, depth, cells_of(run, level, end - 1))
+          .plus(total_in(tower, depth, [spot]))
+    }
+  }
 }
 
 proof fn runs_are_listed(runs: [Course], parts: [Part], level: Level, spot: Spot) {
@@ -202,6 +214,13 @@ proof fn runs_make_parts(tower: Tower, depth: Depth, level: Level, runs: [Course
 
   runs_share_the_load(tower.courses[level], depth, runs, column_count)
   runs_are_weighed(runs, parts, level, depth)
+  sum_same(
+    runs,
+    run => weight_of_course(run[..column_count], depth),
+    run => weight_of_course(run, depth),
+  )
+  sum_same(runs, run => moment_before(run, depth, column_count), run => moment_across(run, depth))
+  sum_same(runs, run => push_of_course(run[..column_count]), run => push_of_course(run))
   prove every at, part in parts { is_true_to(tower, depth, level, part) } by {
     run_makes_a_part(tower, depth, level, runs[at], part)
   }

@@ -157,6 +157,13 @@ proof fn leans_are_between(wind: Wind, first: Lean, lean: Lean, last: Lean) {
     Conditions { lean, wind },
     Conditions { lean: last, wind },
   )
+
+  prove every bed: Bed {
+    low = bed.moment(Conditions { lean: first, wind }, :rest)
+    middle = bed.moment(Conditions { lean, wind }, :rest)
+    high = bed.moment(Conditions { lean: last, wind }, :rest)
+    low <= middle <= high or high <= middle <= low
+  }
 }
 
 spec fn is_on_track(range: Range?, slider: Slider) -> Bool {
