@@ -32,6 +32,9 @@ pub type Bearing {
   claim @first * 500 < @core_left < @centre < @core_right < @last * 500 + 500
   claim is_true_core(@contacts, @first * 500, @last * 500 + 500, @core_left, @core_right)
 
+  claim is_section_of(@contacts, column_count, @section)
+    and @centre == @section.moment / @section.area
+
   // The beam formula neither overflows nor divides by nothing.
   claim 0 < @section.area <= 280
     and 0 <= @section.moment <= 4_000_000

@@ -49,7 +49,7 @@ pub fn all_rung(take tower: Tower, way: Way) -> Tower {
   tower
 }
 
-spec fn rung(cell: Cell, way: Way) -> Cell {
+pub spec fn rung(cell: Cell, way: Way) -> Cell {
   bell = cell.bell else return cell
   Cell { material: cell.material, bell: Bell { weight: bell.weight, way } }
 }

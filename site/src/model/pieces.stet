@@ -28,12 +28,12 @@ pub spec fn share_a_side(one: Spot, other: Spot) -> Bool {
 pub spec fn holds_together(cells: [Spot]) -> Bool {
   opaque
 
-  every group: Set<Spot> {
-    if parts_no_neighbours(group, cells) { has_all_or_none(group, cells) }
+  every group: Piece {
+    if parts_no_neighbours(group.cells, cells) { has_all_or_none(group.cells, cells) }
   }
 }
 
-pub spec fn parts_no_neighbours(group: Set<Spot>, cells: [Spot]) -> Bool {
+pub spec fn parts_no_neighbours(group: [Spot], cells: [Spot]) -> Bool {
   every one in cells {
     every other in cells {
       if share_a_side(one, other) { group.has(one) == group.has(other) }
@@ -41,7 +41,7 @@ pub spec fn parts_no_neighbours(group: Set<Spot>, cells: [Spot]) -> Bool {
   }
 }
 
-pub spec fn has_all_or_none(group: Set<Spot>, cells: [Spot]) -> Bool {
+pub spec fn has_all_or_none(group: [Spot], cells: [Spot]) -> Bool {
   every one in cells {
     every other in cells { group.has(one) == group.has(other) }
   }

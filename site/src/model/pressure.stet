@@ -3,7 +3,7 @@
 // The masonry above is rigid, and tilts on a joint that can push but not pull. So the squeeze
 // varies in a straight line until it comes to nothing, and past there the joint is open. A stiff
 // material pushes back harder for the same squeeze.
-import ./bearing { Contacts }
+import ./bearing { Bearing, Contacts }
 import ./bed { Bed, Position }
 import ./conditions { Conditions }
 import ./tower { Column, Material, cell_size }
@@ -42,7 +42,8 @@ pub fn Contact.open(self) -> Span {
 pub fn pressure_on(bed: Bed, conditions: Conditions, position: Position) -> List<Contact> {
   match bed.state_in(conditions, position) {
     :closed => closed_pressure_on(bed, bed.force_at(conditions, position))
-    :opening => settled_pressure_on(bed, bed.force_at(conditions, position))
+    :opening =>
+      settled_pressure_on(bed.bearing, weight_per_metre(bed), bed.force_at(conditions, position))
     :outside => []
   }
 }
@@ -88,11 +89,11 @@ fn closed_pressure(bed: Bed, material: Material, place: Int, force_at: F64) -> F
   max(scale * bed.bearing.section.squeeze_at(place, force_at), 0.0)
 }
 
-fn settled_pressure_on(bed: Bed, force_at: F64) -> List<Contact> {
-  squeeze = settled_squeeze(bed, force_at)
+fn settled_pressure_on(bearing: Bearing, weight: F64, force_at: F64) -> List<Contact> {
+  squeeze = settled_squeeze(bearing, weight, force_at)
 
   var contacts = List<Contact>()
-  for column, material in bed.bearing.contacts {
+  for column, material in bearing.contacts {
     if material == :opening { continue }
     closed = squeeze.closed_part_of(span_of(column))
     stiffness = F64(material.stiffness)
@@ -123,12 +124,12 @@ fn Squeeze.closed_part_of(self, span: Span) -> Span {
 
 // Starts with the whole joint closed, and lets go of whatever would have to pull, until nothing
 // does.
-fn settled_squeeze(bed: Bed, force_at: F64) -> Squeeze {
-  width = Span { left: F64(bed.bearing.left()), right: F64(bed.bearing.right()) }
+fn settled_squeeze(bearing: Bearing, weight: F64, force_at: F64) -> Squeeze {
+  width = Span { left: F64(bearing.left()), right: F64(bearing.right()) }
   var squeeze = Squeeze { force_at }
   for _ in 0..max_rounds {
     before = squeeze.closed_part_of(width).width()
-    squeeze = squeeze.balanced(bed.bearing.contacts, weight_per_metre(bed) * gravity)
+    squeeze = squeeze.balanced(bearing.contacts, weight * gravity)
     if squeeze.closed_part_of(width).width() >= before * (1.0 - 1e-9) { break }
   }
 

@@ -71,7 +71,7 @@ test "on a closed joint, the beam formula gives what the search would settle on"
   across = bearing.core_left + Int(place) % (bearing.core_right - bearing.core_left + 1)
   bed = Bed { ..tonne_on("#", across), bearing }
   (direct, settled) =
-    (pressure_on(bed, Conditions {}, :rest), settled_pressure_on(bed, F64(across)))
+    (pressure_on(bed, Conditions {}, :rest), settled_pressure_on(bearing, 1000.0, F64(across)))
   expect direct.map(contact => contact.column) == settled.map(contact => contact.column)
   for at, contact in direct {
     expect is_near(contact.at_left, settled[at].at_left)

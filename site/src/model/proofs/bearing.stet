@@ -214,3 +214,18 @@ proof fn wall_adds_up(contacts: Contacts, material: Material, first: Int, last: 
 
   if end > 0 { wall_adds_up(contacts, material, first, last, end - 1) }
 }
+
+// All of a bearing follows from its contacts.
+pub proof fn contacts_settle_the_bearing(one: Bearing, other: Bearing) {
+  require every column in 0..column_count { one.contacts[column] == other.contacts[column] }
+  claim identical(one, other)
+
+  prove identical(one.contacts, other.contacts)
+  prove one.first == other.first and one.last == other.last and one.section == other.section
+
+  spec (left, right) = (one.first * 500, one.last * 500 + 500)
+  prove squeeze(one.contacts, one.core_left, right) >= 0
+    and squeeze(one.contacts, other.core_left, right) >= 0
+  prove squeeze(one.contacts, one.core_right, left) >= 0
+    and squeeze(one.contacts, other.core_right, left) >= 0
+}
