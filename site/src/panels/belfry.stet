@@ -25,7 +25,7 @@ pub view Belfry() {
       <small>"front to back, in all designs"</small>
     </div>
     if not @hooks.is_empty() { <AllBells hooks={@hooks}/> }
-    <ul aria-label="Bells">
+    <ul aria-label="Bells" tabindex="-1">
       for index, hook in @hooks key (desk.study.shown, hook) row_height 34 {
         bell = desk.tower.at(hook).bell else continue
         <BellRow number={index + 1} hook={hook} bell={bell}/>
