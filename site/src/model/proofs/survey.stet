@@ -31,6 +31,7 @@ proof fn parts_make_beds(tower: Tower, depth: Depth, level: Level, parts: [Part]
   require every at, bed in beds { is_bed_for(tower, depth, level, parts[at], bed) }
   claim are_beds_of(tower, depth, level, beds)
 
+  beds_carry_the_parts(parts, beds)
   prove every part in parts {
     every spot: Spot { part.cells.count_of(spot) <= 1 }
   } by {
@@ -47,6 +48,16 @@ proof fn parts_make_beds(tower: Tower, depth: Depth, level: Level, parts: [Part]
     beds_at(beds, column) == Int(contact_at(tower, level, column) != :opening)
   } by {
     beds_share_a_contact(tower, depth, level, parts, beds, column)
+  }
+}
+
+proof fn beds_carry_the_parts(parts: [Part], beds: [Bed]) {
+  require beds.size == parts.size and every at, bed in beds { bed.load == parts[at].load }
+  claim total_on(beds) == total_of(parts)
+  decreases beds.size
+
+  if beds.size > 0 {
+    beds_carry_the_parts(parts[..beds.size - 1], beds[..beds.size - 1])
   }
 }
 
