@@ -160,7 +160,6 @@ fn runs_in(course: Course) -> List<Course> {
       every later in column..column_count { run[later] == Cell {} }
     }
 
-    invariant are_runs_of(course, runs, column)
     invariant every run in runs { is_whole_run(course, run, column) }
     invariant if column > 0 and course[column - 1].is_masonry() {
       runs.size > 0

@@ -112,7 +112,6 @@ proof fn wedges_bound_the_core(contacts: Contacts, section: Section, first: Int,
         == (force_at <= right_moment.floor_div(right_force))
   } by {
     squeeze_adds_up(contacts, column_count, force_at, left)
-    squeeze_adds_up(contacts, column_count, force_at, right)
     rounds_inwards(left_moment, left_force, force_at)
     rounds_inwards(right_moment, right_force, force_at)
   }
@@ -221,7 +220,6 @@ pub proof fn contacts_settle_the_bearing(one: Bearing, other: Bearing) {
   claim identical(one, other)
 
   prove identical(one.contacts, other.contacts)
-  prove one.first == other.first and one.last == other.last and one.section == other.section
 
   spec (left, right) = (one.first * 500, one.last * 500 + 500)
   prove squeeze(one.contacts, one.core_left, right) >= 0

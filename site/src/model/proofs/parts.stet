@@ -58,13 +58,6 @@ proof fn last_run_grows(
     and after == started.with_item_at(last, after[last])
 
   claim are_runs_of(course, after, column + 1)
-
-  prove is_run_of(course, after[last])
-  prove every at in 0..column_count {
-    runs_at(after, at) == runs_at(before, at) + Int(at == column)
-  } by {
-    prove runs_at(started, at) == runs_at(before, at)
-  }
 }
 
 // Each column adds its own cell to the one run that has it, so the runs share out the course's

@@ -58,7 +58,6 @@ proof fn surveys_are_no_better(
   spec (top, fixed_top) = (top_stone(tower, depth, ringing), top_stone(silent, depth, fixed))
   cell_is_silenced(tower, silent, top)
   cell_is_silenced(tower, silent, fixed_top)
-  prove ringing.size == fixed.size
   prove every level, joint in ringing { is_no_better(joint, fixed[level], conditions) } by {
     wholes_match(tower, silent, depth, joint.whole, fixed[level].whole)
     prove every still in fixed[level].parts {
@@ -172,7 +171,6 @@ proof fn piece_has_a_match(tower: Tower, silent: Tower, depth: Depth, joint: Joi
 
   spec column = still.bearing.first
   contacts_match(tower, silent, level)
-  prove contact_at(silent, level, column) != :opening
   prove beds_at(joint.parts, column) == 1
   prove every bed in joint.parts {
     if bed.bearing.contacts[column] != :opening { is_at_rest(bed, still) }
@@ -205,13 +203,9 @@ proof fn pieces_match(
   claim is_at_rest(bed, still)
 
   spec shared = Spot { level: bed.level, column: still.bearing.first }
-  prove every spot: Spot {
-    is_masonry_from(tower, bed.level, spot) == is_masonry_from(silent, bed.level, spot)
-  }
 
   piece_is_within(tower, bed.level, others, cells, shared)
   piece_is_within(silent, bed.level, cells, others, shared)
-  prove every spot: Spot { cells.count_of(spot) == others.count_of(spot) }
   order_leaves_the_total(tower, depth, cells, others)
   cells_match(tower, silent, depth, others)
   contacts_match(tower, silent, bed.level)
@@ -224,6 +218,7 @@ proof fn piece_is_within(tower: Tower, level: Level, cells: [Spot], piece: [Spot
   require stands_apart(tower, level, piece) and cells.has(shared) and piece.has(shared)
   claim every spot in cells { piece.has(spot) }
 
+  // Sorting the cells by whether they're in the piece parts no neighbours, since it stands apart.
   spec group = Piece { cells: piece }
   prove parts_no_neighbours(group.cells, cells)
 }

@@ -39,7 +39,6 @@ proof fn parts_make_beds(tower: Tower, depth: Depth, level: Level, parts: [Part]
   }
 
   prove every at, bed in beds { is_under_a_piece(tower, depth, level, bed) } by {
-    prove is_true_to(tower, depth, level, parts[at])
     spec piece = Piece { cells: parts[at].cells }
     prove is_bed_of_piece(tower, depth, level, bed, piece.cells)
   }
