@@ -36,10 +36,11 @@ const fine = 1000
 pub fn Bed.moment(self, conditions: Conditions, position: Position) -> Int {
   claim never panics
 
-  fine * @load.across
-    + @lean_moment(conditions)
-    + @wind_moment(conditions)
-    + position.side * @ringing_moment()
+  @moment_at_rest(conditions) + position.side * @ringing_moment()
+}
+
+fn Bed.moment_at_rest(self, conditions: Conditions) -> Int {
+  fine * @load.across + @lean_moment(conditions) + @wind_moment(conditions)
 }
 
 // Each weight is carried sideways in proportion to its height above the bed.
@@ -100,7 +101,7 @@ pub fn Bed.state(self, conditions: Conditions) -> State {
   claim (result == :closed)
     == every position: Position { @state_in(conditions, position) == :closed }
 
-  (at_rest, sweep) = (@moment(conditions, :rest), @ringing_moment().abs())
+  (at_rest, sweep) = (@moment_at_rest(conditions), @ringing_moment().abs())
   @state_between(at_rest - sweep, at_rest + sweep)
 }
 

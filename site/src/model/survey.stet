@@ -97,8 +97,14 @@ pub fn Joint.state(self, conditions: Conditions) -> State {
     == every position: Position { @state_in(conditions, position) == :closed }
 
   if @whole.state(conditions) == :outside { return :outside }
-  if @parts.any(part => part.state(conditions) == :outside) { return :outside }
-  if @parts.all(part => part.state(conditions) == :closed) { :closed } else { :opening }
+  var worst = State.closed
+  for part in @parts {
+    state = part.state(conditions)
+    if state == :outside { return :outside }
+    if state == :opening { worst = :opening }
+  }
+
+  worst
 }
 
 pub fn Joint.is_rung(self) -> Bool { @whole.is_rung() or @parts.any(part => part.is_rung()) }
