@@ -59,6 +59,9 @@ pub proof fn moment_totals_each_course(
 
   weights_add_up(tower, depth, bed.level, level_count, conditions.lean)
   heights_add_up(bed.courses)
+  prove of_ringing == 500 * (bed.load.push_up - bed.load.push * bed.level * 500)
+  prove bed.moment(conditions, :rest)
+    == of_weights + 1000 * push_of(conditions.wind) * depth * wind_heights
 }
 
 // The moment of one cell and its bell, which the lean has carried sideways.

@@ -92,13 +92,26 @@ pub fn Joint.state(self, conditions: Conditions) -> State {
   }
 
   claim (result == :outside)
+    == (@whole.state(conditions) == :outside
+      or any part in @parts { part.state(conditions) == :outside })
+  claim (result == :closed)
+    == (@whole.state(conditions) != :outside
+      and every part in @parts { part.state(conditions) == :closed })
+
+  claim (result == :outside)
     == any position: Position { @state_in(conditions, position) == :outside }
   claim (result == :closed)
     == every position: Position { @state_in(conditions, position) == :closed }
 
+  proof worst_piece_is_worst_position(self, conditions)
   if @whole.state(conditions) == :outside { return :outside }
   var worst = State.closed
-  for part in @parts {
+  for done, part in @parts {
+    invariant every earlier in @parts[..done] { earlier.state(conditions) != :outside }
+    invariant worst != :outside
+      and (worst == :closed)
+        == every earlier in @parts[..done] { earlier.state(conditions) == :closed }
+
     state = part.state(conditions)
     if state == :outside { return :outside }
     if state == :opening { worst = :opening }

@@ -150,3 +150,12 @@ proof fn joint_bears(tower: Tower, depth: Depth, level: Level, height: Int, beds
 
   prove beds_at(beds, beds[0].bearing.first) > 0
 }
+
+// It's all the same whether the worst is taken over the pieces first, or over the positions.
+proof fn worst_piece_is_worst_position(joint: Joint, conditions: Conditions) {
+  spec is_whole_outside = joint.whole.state(conditions) == :outside
+  claim (is_whole_outside or any part in joint.parts { part.state(conditions) == :outside })
+    == any position: Position { joint.state_in(conditions, position) == :outside }
+  claim (not is_whole_outside and every part in joint.parts { part.state(conditions) == :closed })
+    == every position: Position { joint.state_in(conditions, position) == :closed }
+}
