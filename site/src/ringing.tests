@@ -115,7 +115,9 @@ test "a bell pushes only the piece that it hangs from" {
 test "each cell is coloured by its highest pressure" {
   // The base has 242 kPa at rest. Pushed, it has 1,085 at the near edge, and 274 half a metre in.
   tab = open_bell_pier(tonne(:full_circle))
+  expect tab.count(css("#drawing .sweep.tinted")) == 1
   tab.click("Pressure")
+  expect tab.count(css("#drawing .sweep")) == 1 and tab.count(css("#drawing .sweep.tinted")) == 0
   for (band, cell) in [
     ("severe", "M0.0,0.0H10.0"), ("fair", "M10.0,0.0H20.0"), ("severe", "M20.0,0.0H30.0"),
   ] {

@@ -4,7 +4,8 @@
 .flag { fill: none; stroke: var(--state); stroke-width: var(--flag-width, 2.8) }
 .crush { fill: none; stroke: var(--crushing); stroke-width: 2; stroke-linecap: round }
 
-.sweep { fill: var(--ringing); fill-opacity: 0.22; stroke: var(--ringing); stroke-width: 0.8; stroke-linejoin: round }
+.sweep { fill: none; stroke: var(--ringing); stroke-width: 1; stroke-linejoin: round }
+.sweep.tinted { fill: var(--ringing); fill-opacity: 0.22 }
 .own-sweep { stroke: var(--ringing); stroke-width: 1.2 }
 
 .halo, .thrust { fill: none; stroke-linejoin: round; stroke-linecap: round }

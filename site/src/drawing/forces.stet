@@ -61,10 +61,10 @@ fn along(level: Int, left: F64, right: F64) -> Text {
 
 // The line of thrust, which joins the places where the combined force crosses each joint at
 // rest. The band around it is what that force sweeps as the bells ring.
-pub view ThrustLine(findings: Findings) {
+pub view ThrustLine(findings: Findings, is_tinted: Bool = true) {
   points = thrust_points(findings, :rest).join(" ")
 
-  if findings.base().joint.is_rung() { <polygon class="sweep" points={sweep_points(findings)}/> }
+  if findings.base().joint.is_rung() { <polygon class="sweep" class.tinted={is_tinted} points={sweep_points(findings)}/> }
   <polyline class="halo" points={points}/>
   <polyline class="thrust" points={points}/>
   for reading in findings.readings key reading.level() {

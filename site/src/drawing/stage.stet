@@ -113,7 +113,7 @@ view Scene() {
     if desk.surveyed is :loose(spots) { <LooseCells spots={spots}/> }
     if desk.findings is some(findings) {
       <FlaggedJoints findings={findings}/>
-      <ThrustLine findings={findings}/>
+      <ThrustLine findings={findings} is_tinted={@colouring == :materials}/>
     }
     <Cursor/>
   </g>
