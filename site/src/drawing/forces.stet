@@ -64,7 +64,9 @@ fn along(level: Int, left: F64, right: F64) -> Text {
 pub view ThrustLine(findings: Findings, is_tinted: Bool = true) {
   points = thrust_points(findings, :rest).join(" ")
 
-  if findings.base().joint.is_rung() { <polygon class="sweep" class.tinted={is_tinted} points={sweep_points(findings)}/> }
+  if findings.base().joint.is_rung() {
+    <polygon class="sweep" class.tinted={is_tinted} points={sweep_points(findings)}/>
+  }
   <polyline class="halo" points={points}/>
   <polyline class="thrust" points={points}/>
   for reading in findings.readings key reading.level() {
