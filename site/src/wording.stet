@@ -110,6 +110,13 @@ pub proof fn never_leans_on_the_wind_unsaid(findings: Findings, level: Int) {
   }
 }
 
+// Says whether it would help to stop ringing, given the design's `silent_joints`.
+pub fn silence_line(findings: Findings, silent: List<Joint>?) -> Text? {
+  found = try silent
+  if findings.worst().trouble() == :sound { return none }
+  "With the bells silent, {headline(findings_for(found, findings.conditions)).lower_ascii()}."
+}
+
 pub fn overhang_caution(cells: Int) -> Text? {
   if cells == 0 { return none }
   (verb, they) = if cells == 1 { ("overhangs", "it") } else { ("overhang", "they") }

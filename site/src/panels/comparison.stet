@@ -12,7 +12,7 @@ import ../state/desk
 import ../words {
   lean_range, lean_text, percent, percent_or_dash, tonnes, volume, wind_range, wind_text,
 }
-import ./verdict { Cautions, Headline }
+import ./verdict { Cautions, Headline, Silence }
 
 pub view Comparison() {
   conditions = desk.conditions
@@ -81,7 +81,10 @@ view DesignCard(index: Int, name: Str, tower: Tower, conditions: Conditions) {
       </button>
     </header>
     <p class="outcome"><Headline surveyed={@surveyed} findings={@findings}/></p>
-    if @findings is some(findings) { <Cautions findings={findings} overhangs={@overhangs}/> }
+    if @findings is some(findings) {
+      <Cautions findings={findings} overhangs={@overhangs}/>
+      <Silence tower={tower} findings={findings}/>
+    }
     <dl>
       if @joints is some(joints) and @findings is some(findings) {
         <Results joints={joints} findings={findings}/>

@@ -2,10 +2,11 @@
 import icons { Icon }
 import ../model/findings { Findings }
 import ../model/painting { cleared }
+import ../model/silence { silent_joints }
 import ../model/survey { Survey }
 import ../model/tower { Spot, Tower }
 import ../state/desk
-import ../wording { explanation, headline, overhang_caution, wind_caution }
+import ../wording { explanation, headline, overhang_caution, silence_line, wind_caution }
 import ../words { tonnes }
 
 pub view Verdict() {
@@ -24,6 +25,7 @@ pub view Verdict() {
       </p>
       if desk.findings is some(findings) {
         <Cautions findings={findings} overhangs={desk.overhangs}/>
+        <Silence tower={desk.tower} findings={findings}/>
       }
     </div>
     if desk.surveyed is :loose(spots) {
@@ -57,6 +59,15 @@ pub view Cautions(findings: Findings, overhangs: [Spot]) {
   }
   if overhang_caution(overhangs.size) is some(words) {
     <p class="caution"><Icon name={icons.ruler}/>{words}</p>
+  }
+}
+
+// What the headline would be if no bell rang.
+pub view Silence(tower: Tower, findings: Findings) {
+  live silent = silent_joints(tower, desk.depth)
+
+  if silence_line(findings, @silent) is some(words) {
+    <p class="caution silence"><Icon name={icons.bell_off}/>{words}</p>
   }
 }
 

@@ -1,0 +1,156 @@
+// These read back what a headline would be with the bells silent, under the verdict and on the
+// cards.
+import json
+import test_tabs { BrowserTab, css, open_tab, role }
+import ./app
+import ./examples/examples { Example }
+import ./model/conditions { Conditions }
+import ./model/study { Study }
+import ./model/tower { Bell, pictured }
+import ./steps {
+  bell_pier, enter, open_bell_pier, open_study, point_at_cell, press_cell, with_a_bell,
+}
+
+with test_tabs
+
+const closed: List<Text> = ["Every joint stays closed"]
+
+fn if_silent(headline: Str, silent: Str) -> List<Text> {
+  [headline, "With the bells silent, {silent}."]
+}
+
+fn said(tab: BrowserTab) -> List<Text> { tab.texts(css(".verdict :is(h2, .silence)")) }
+
+fn cards(tab: BrowserTab) -> List<List<Text>> {
+  List.filled_by(
+    tab.count(css(".design")),
+    index => tab.texts(css(".design:nth-child({index + 1}) :is(.outcome, .silence)")),
+  )
+}
+
+// For a study of one design, whose card has to say just what the verdict does.
+fn said_twice(tab: BrowserTab) -> List<Text> {
+  expect cards(tab) == [said(tab)]
+  said(tab)
+}
+
+test "silence would close the ring of four, and its repairs need none" {
+  tab = open_tab("/")
+  tab.click("Start from")
+  tab.click("Ring of four")
+  as_found = if_silent("5 joints would start to open", "every joint stays closed")
+  expect said(tab) == as_found and cards(tab) == [as_found, closed, closed]
+  for bell in 1..=4 { expect tab.value("Ringing of bell {bell}") == "full_circle" }
+}
+
+test "each card speaks for its own design, whichever is shown" {
+  tab = open_study(Example.ringing_tower.study())
+  tab.type("Lean", "80")
+  expected = [
+    if_silent("25 joints would start to open", "5 joints would start to open"),
+    if_silent("7 joints would start to open", "5 joints would start to open"),
+    if_silent("18 joints would start to open", "every joint stays closed"),
+  ]
+
+  for index, name in ["As found", "Swing them", "Thicker walls"] {
+    tab.click(role(:tab, name))
+    expect said(tab) == expected[index] and cards(tab) == expected
+  }
+}
+
+test "St Aldhelm's has the line only while it rings, even where silence wouldn't help" {
+  tab = open_tab("/")
+  expect tab.count(css(".silence")) == 0
+  enter(tab, "Depth", "5")
+  tab.click(role(:button, "Full circle"))
+  as_found = if_silent("10 joints would start to open", "8 joints would start to open")
+  spire_off = if_silent("8 joints would start to open", "8 joints would start to open")
+  expect said(tab) == as_found and cards(tab) == [as_found, closed, closed, spire_off]
+  tab.click("Undo")
+  expect tab.count(css(".silence")) == 0 and tab.count(css("#drawing .fixed")) == 2
+}
+
+test "a pier that ringing would tip is told what silence would leave" {
+  tab = open_bell_pier(Bell { weight: 1500, way: :full_circle })
+  expect said_twice(tab) == if_silent("It would tip over", "every joint stays closed")
+  tab.type("Lean", "60")
+  expect said_twice(tab) == if_silent("It would tip over", "5 joints would start to open")
+}
+
+test "silence would keep a weak course from crushing" {
+  tower = with_a_bell(bell_pier[1..] + ["~~~"], Bell { weight: 1000, way: :full_circle })
+  expect said_twice(open_study(Study.of(tower, Conditions {})))
+    == if_silent("2 joints would crush", "every joint stays closed")
+}
+
+test "the line comes with the wind, and goes when the bell is fixed" {
+  tab = open_bell_pier(Bell { weight: 1000, way: :swung })
+  expect said_twice(tab) == closed
+  tab.type("Wind", "130")
+  expect said_twice(tab) == if_silent("4 joints would start to open", "every joint stays closed")
+  tab.type("Wind", "180")
+  expect said_twice(tab)
+    == if_silent("11 joints would start to open", "2 joints would start to open")
+  tab.type("Ringing of bell 1", "Fixed")
+  expect said_twice(tab) == ["2 joints would start to open"]
+}
+
+test "a silent bell hangs at its full weight, and the line follows the weight and the depth" {
+  // The weak cell can bear 30.6 t for each metre of depth, and has 23.4 t of stone on it. Its own
+  // 0.4 t is on the joint below.
+  lines = List<Str>.filled(13, "###")
+  var tower = pictured(lines + [".~."])
+  tower.courses[13][1].bell = Bell { weight: 6000, way: :full_circle }
+  tab = open_study(Study.of(tower, Conditions {}))
+  expect said_twice(tab) == if_silent("It would tip over", "every joint stays closed")
+  enter(tab, "Weight of bell 1", "7000")
+  expect said_twice(tab) == if_silent("It would tip over", "1 joint would crush")
+  enter(tab, "Weight of bell 1", "8000")
+  expect said_twice(tab) == if_silent("It would tip over", "2 joints would crush")
+  enter(tab, "Depth", "2")
+  expect said_twice(tab) == if_silent("It would tip over", "every joint stays closed")
+}
+
+test "the line follows a stroke as it's painted, and there's none while anything is loose" {
+  tab = open_bell_pier(Bell { weight: 1500, way: :full_circle })
+  before = if_silent("It would tip over", "every joint stays closed")
+
+  // On its left cell alone, the pier's weight is past the edge of what's under it.
+  tab.click("Opening")
+  point_at_cell(tab, 0, 2)
+  tab.pointer_down()
+  point_at_cell(tab, 0, 1)
+  after = if_silent("It would tip over", "it would tip over")
+  expect said(tab) == after and cards(tab) == [before]
+  tab.pointer_up()
+  expect said_twice(tab) == after
+
+  press_cell(tab, 0, 0)
+  expect said_twice(tab) == ["Not connected to the ground"]
+  tab.click("Undo")
+  tab.click("Undo")
+  expect said_twice(tab) == before
+}
+
+test "the line stands beside the caution about still air, and is for the wind that's blowing" {
+  tab = open_bell_pier(Bell { weight: 1000, way: :full_circle }, conditions: Conditions {
+    lean: 60,
+    wind: -180,
+  })
+
+  expect tab.texts(css(".verdict .caution")) == [
+    "The wind is holding something up. In still air it would tip over.",
+    "With the bells silent, every joint stays closed.",
+  ]
+}
+
+test "the line changes nothing in the study, counts no work and leaves nothing to undo" {
+  study = Study { ..Example.ringing_tower.study(), conditions: Conditions { lean: 80, wind: 40 } }
+  tab = open_study(study)
+  expect tab.count(css(".silence")) == 4 and tab.is_disabled("Undo")
+  expect tab.texts(css(".design:not(:first-child) dl > :last-child dd"))
+    == ["4 bells rehung", "25.50 m³ built"]
+  tab.click("Download")
+  expect json.decode<Study>(tab.downloads()[0].body.utf8_lossy()) == study
+  expect tab.stored(:local, "study") == json.encode(study)
+}
