@@ -154,3 +154,32 @@ test "the line changes nothing in the study, counts no work and leaves nothing t
   expect json.decode<Study>(tab.downloads()[0].body.utf8_lossy()) == study
   expect tab.stored(:local, "study") == json.encode(study)
 }
+
+// How far the sliders are below the top of the verdict, which doesn't depend on the scrolling.
+fn slider_drop(tab: BrowserTab) -> F64 {
+  tab.bounding_box("Lean").y - tab.bounding_box(css(".verdict")).y
+}
+
+test "the sliders stay where they are as the line comes and goes" {
+  set_time_limit(120s)
+
+  // The second pier has a shelf that overhangs, and so has that caution throughout.
+  (shelf, overhangs) = each((".....###", 0), ("#############", 1))
+  lines = List<Str>.filled(21, ".....###") + [shelf, ".....###"]
+  tower = with_a_bell(lines, Bell { weight: 1000, way: :swung }, column: 6)
+  tab = open_study(Study.of(tower, Conditions {}))
+  tab.resize(each(360, 390, 800, 1100, 1400), 900)
+  before = slider_drop(tab)
+  expect said(tab) == closed and tab.count(css(".verdict .overhangs")) == overhangs
+
+  // The second has the longest explanation, and the last has the wind's caution too.
+  for (lean, wind) in [("0", "150"), ("120", "30"), ("120", "-130")] {
+    tab.type("Lean", lean)
+    tab.type("Wind", wind)
+    expect said(tab).size == 2 and (slider_drop(tab) - before).abs() < 1.0
+  }
+
+  expect tab.count(css(".verdict .wind")) == 1
+  tab.type("Ringing of bell 1", "Fixed")
+  expect said(tab).size == 1 and (slider_drop(tab) - before).abs() < 1.0
+}

@@ -58,7 +58,7 @@ pub view Cautions(findings: Findings, overhangs: [Spot]) {
     <p class="caution wind"><Icon name={icons.wind}/>{words}</p>
   }
   if overhang_caution(overhangs.size) is some(words) {
-    <p class="caution"><Icon name={icons.ruler}/>{words}</p>
+    <p class="caution overhangs"><Icon name={icons.ruler}/>{words}</p>
   }
 }
 
