@@ -55,6 +55,10 @@ pub view About() {
           "Each joint is judged at rest, with all bells pushing right and with all pushing left, and takes the worst of the three. "
           "The line of dots is the force at rest, and the band around it is what the force sweeps."
         </p>
+        <p>
+          "If a ringing design would open, crush or tip, a line under its verdict and on its card says how it would stand “with the bells silent”. "
+          "That's with every bell fixed, and still hanging at its full weight. It changes nothing in your study."
+        </p>
       </div>
       <div>
         <h3>"Depth"</h3>
