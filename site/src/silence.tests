@@ -144,6 +144,18 @@ test "the line stands beside the caution about still air, and is for the wind th
   ]
 }
 
+test "the line has the headline that pressing Fixed gives, when only one of the bells rings" {
+  (example, lean) =
+    each((Example.st_aldhelm, "120"), (Example.twin_gable, "-20"), (Example.ringing_tower, "100"))
+  tab = open_study(example.study())
+  tab.type("Lean", lean)
+  tab.click(role(:button, "Fixed"))
+  tab.type("Ringing of bell 2", "Swung")
+  ringing = said(tab)
+  tab.click(role(:button, "Fixed"))
+  expect said(tab).size == 1 and ringing == if_silent(ringing[0], said(tab)[0].lower_ascii())
+}
+
 test "the line changes nothing in the study, counts no work and leaves nothing to undo" {
   study = Study { ..Example.ringing_tower.study(), conditions: Conditions { lean: 80, wind: 40 } }
   tab = open_study(study)
