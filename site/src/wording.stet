@@ -2,7 +2,9 @@
 import ./model/bed { Position, falls_in_core }
 import ./model/conditions { Conditions, Lean, Wind }
 import ./model/findings { Findings, findings_for }
+import ./model/hanging { all_rung }
 import ./model/pressure { is_crushed }
+import ./model/silence { has_a_ringing_bell, silent_joints }
 import ./model/survey { Joint, survey }
 import ./model/tolerance { are_closed, are_uncrushed, is_within, lean_tolerance, wind_tolerance }
 import ./model/tower { Depth, Spot, Tower }
@@ -115,6 +117,44 @@ pub fn silence_line(findings: Findings, silent: List<Joint>?) -> Text? {
   found = try silent
   if findings.worst().trouble() == :sound { return none }
   "With the bells silent, {headline(findings_for(found, findings.conditions)).lower_ascii()}."
+}
+
+// The line is there just when a bell rings and all isn't well, and it gives the headline that the
+// design gets once All bells is set to Fixed.
+pub proof fn silence_line_has_the_fixed_headline(
+  tower: Tower,
+  depth: Depth,
+  conditions: Conditions,
+) {
+  claim if survey(tower, depth) returns :standing(found)
+      and findings_for(found, conditions) returns findings
+      and headline(findings) returns words
+      and silent_joints(tower, depth) returns silent
+      and silence_line(findings, silent) returns line {
+    (line is not none) == (has_a_ringing_bell(tower) and words != "Every joint stays closed")
+      and if line is some(said) {
+        survey(all_rung(tower, :fixed), depth) is :standing(fixed)
+          and said
+            == "With the bells silent, {headline(findings_for(fixed, conditions)).lower_ascii()}."
+      }
+  }
+}
+
+// A committee is never told that silence would cure a tower that would still open, crush or tip.
+pub proof fn silence_is_no_false_cure(findings: Findings, silent: List<Joint>) {
+  claim if silence_line(findings, silent) returns line
+      and line == "With the bells silent, every joint stays closed." {
+    are_closed(silent, findings.conditions) and are_uncrushed(silent, findings.conditions)
+  } by {
+    headline_is_for_every_joint(silent, findings.conditions)
+    only_one_headline_ends_closed(findings_for(silent, findings.conditions))
+  }
+}
+
+proof fn only_one_headline_ends_closed(findings: Findings) {
+  claim if headline(findings) returns words and words.lower_ascii() == "every joint stays closed" {
+    words == "Every joint stays closed"
+  }
 }
 
 pub fn overhang_caution(cells: Int) -> Text? {

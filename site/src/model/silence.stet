@@ -1,11 +1,57 @@
 // Surveys a tower as it would be with its bells silent. That's the same at every lean and wind, so
 // the sliders needn't repeat it.
-import ./hanging { all_rung }
+import ./footing { is_grounded, is_loose }
+import ./hanging { all_rung, rung }
 import ./survey { Joint, survey }
-import ./tower { Depth, Tower }
+import ./tower { Depth, Level, Spot, Tower, column_count }
+
+pub spec fn has_a_ringing_bell(tower: Tower) -> Bool {
+  any spot: Spot { tower.at(spot).bell is some(bell) and bell.way != :fixed }
+}
 
 // There are none unless a bell rings.
 pub fn silent_joints(tower: Tower, depth: Depth) -> List<Joint>? {
-  if tower.spots_where(cell => cell.push() > 0).is_empty() { return none }
-  survey(all_rung(tower, :fixed), depth).joints()
+  claim if survey(tower, depth) returns :standing(_) {
+    (result is not none) == has_a_ringing_bell(tower)
+  }
+
+  claim if result is some(joints) {
+    survey(all_rung(tower, :fixed), depth) is :standing(fixed) and identical(fixed, joints)
+  }
+
+  ringing = tower.spots_where(cell => cell.bell is some(bell) and bell.way != :fixed)
+  if ringing.is_empty() { return none }
+  silent = all_rung(tower, :fixed)
+  prove ringing.has(ringing[0])
+  proof silence_loosens_nothing(tower, silent)
+  prove is_loose(tower, ringing[0]) or silent.at(ringing[0]).is_masonry()
+  survey(silent, depth).joints()
+}
+
+proof fn silence_loosens_nothing(tower: Tower, silent: Tower) {
+  require every spot: Spot { silent.at(spot) == rung(tower.at(spot), :fixed) }
+  claim every spot: Spot { is_loose(silent, spot) == is_loose(tower, spot) } by {
+    routes_match(tower, silent, spot.level)
+  }
+}
+
+proof fn routes_match(tower: Tower, other: Tower, level: Level) {
+  require every spot: Spot { other.at(spot).material == tower.at(spot).material }
+  claim every column in 0..column_count {
+    is_grounded(other, level, column) == is_grounded(tower, level, column)
+  }
+
+  decreases level
+
+  if level > 0 { routes_match(tower, other, level - 1) }
+  prove every column in 0..column_count {
+    other.courses[level][column].is_masonry() == tower.courses[level][column].is_masonry()
+  } by {
+    material_matches(tower, other, Spot { level, column })
+  }
+}
+
+proof fn material_matches(tower: Tower, other: Tower, here: Spot) {
+  require every spot: Spot { other.at(spot).material == tower.at(spot).material }
+  claim other.at(here).material == tower.at(here).material
 }
