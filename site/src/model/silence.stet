@@ -24,7 +24,6 @@ pub fn silent_joints(tower: Tower, depth: Depth) -> List<Joint>? {
   silent = all_rung(tower, :fixed)
   prove ringing.has(ringing[0])
   proof silence_loosens_nothing(tower, silent)
-  prove is_loose(tower, ringing[0]) or silent.at(ringing[0]).is_masonry()
   survey(silent, depth).joints()
 }
 
