@@ -31,3 +31,45 @@ Each of these follows the model as README.md gives it, and could still hurt some
 2. **Should ringing that could slide a joint get a caution?** A wall of sound stone, 9 cells wide, 10 high and 1 m deep, has a bourdon rung full circle on the middle of its top course. The inspector shows a push of 8.00 t on that course's joint, which carries 9.40 t. With 14 cells and a bell of 10,000 kg, it's 20.00 t on 18.40 t. Both get "Every joint stays closed". Sliding is left out, but only the notes at the foot of the page say so.
 3. **Steps escape the caution about overhangs.** On a post 3 cells wide and 4 high, centre courses of weak mortar that are 11, 19 and 27 cells long. They reach 6 m to each side, and get "Every joint stays closed", with no caution. Nor is there one for 2 m of weak mortar with a bourdon on its end.
 4. **A killed browser loses the latest change.** A depth that was entered just before the kill was back at its old value afterwards, and the page said nothing.
+
+## 2027-01-09, a second review, at 29c5da7
+
+Two more bugs were found, and there are three more questions for the owner. The bug above is still there.
+
+### What was tried
+
+All of it was on the release build, in Chromium, and where the first review didn't look. It was right except as listed below.
+
+- 145 generated towers, with 3,008 joints, against a separate model. That compared the table's widths, forces and shares, each cell's pressure colour, the number of crush marks, the choice of the worst joint, piece and position, and the inspector's figures.
+- 24 random sessions, of about 1,500 steps in all, of painting on a leaning tower, bells, repairs, Undo, Redo and reloads. After each step, the downloaded designs and each repair's work were compared with a model. That model took the first bug's case from the code, so that case was tried by hand.
+- Shortcuts and the mouse's wheel in each kind of field, shortcuts after the focused button has gone, held keys, double clicks, and half-typed names and weights on a touch screen.
+- Blocked storage, a saved study that was cut short, and a reload in the middle of a slider's drag.
+- Sorting the table, the gauge's aim in seven sizes of window, a list of 56 bells, and dark and forced colours. With five designs of 14 separate ringing posts, a slider's step takes under half a second.
+
+### Bug: a repair whose bell is reweighed twice can stop following the ringing, and look like a cure
+
+**Input.**
+
+1. Start from Ring of four, and set All bells to Fixed.
+2. Add a repair, and in it give bell 2 a weight of 1,900 kg.
+3. As found, take down bell 2.
+4. In the repair, correct that bell's weight to 1,800 kg.
+5. As found, hang a tenor where bell 2 was, give it 1,960 kg, and set All bells to Full circle.
+
+**What the page did.** The repair's bell 2 stayed Fixed, while its other three rang. Its card said "Every joint stays closed", against 5 joints as found, and gave its work as "1 bell hung, 1 bell taken down". So a bell that's 160 kg lighter seems to cure the tower.
+
+**The right answer.** The bell rings full circle, and "5 joints would start to open". The page says just that if step 4 comes before step 3. The repair has only ever changed the weight, and README.md says that such a bell rings as it did "until a bell returns for it to follow". The claim about painting a repair permits this, since it takes the bell for one that the repair added.
+
+### Bug: Ctrl+Z in a field puts the old figure back, and leaves the new verdict
+
+**Input.** Start from Ring of four. Type a depth of 5 and press Enter, and then press Ctrl+Z.
+
+**What the page did.** The field went back to 3 m, but the verdict stayed "Every joint stays closed", which is for 5 m. Nothing warned of it, and it lasted until the field was left. A reload then gave 5 m, and so did pressing the Undo button. A bell's weight does the same: change bell 2 to 500 kg, and after Ctrl+Z it shows 1,960 kg with "1 joint would start to open".
+
+**The right answer.** At 3 m, or with 1,960 kg, "5 joints would start to open". Keys gives Ctrl+Z as Undo, and README.md says that each change of a weight or the depth is one step to undo. The change had been entered, and seems to have been undone, so the figure and the verdict should agree.
+
+### For the owner to decide
+
+1. **Should a card follow a stroke that the keyboard has left open?** On Plain pier, rub out the second course by the keys, and leave out the Space that ends the stroke. The verdict says "Not connected to the ground". Press Page Down, and that design's card still has the whole pier, "Every joint stays closed" and all its figures. A test expects a card to wait for the end of a drag. But this stroke can stay open for any time, a reload keeps it, and README.md says that no result is given while stone is loose.
+2. **Should Undo's limit be told, or a held key be one step?** Undo keeps 200 steps, which neither the page nor README.md says. Delete Buttress from St Aldhelm's, which asks no question. Then hold the up arrow in a bell's weight, from 1,500 to 1,710 kg. Each kilogram is a step, so Undo stops at 1,510 kg, and the repair can't be brought back.
+3. **Should a decimal comma be refused?** Chromium in English drops the comma as it's typed. So on Ring of four, a depth of "0,5" is taken as 5 m and gets "Every joint stays closed", and a weight of "762,5" is taken as 7,625 kg. The field shows what was taken, but the page doesn't give its limits, as it does for 0.5.
