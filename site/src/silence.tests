@@ -8,7 +8,7 @@ import ./model/conditions { Conditions }
 import ./model/study { Study }
 import ./model/tower { Bell, pictured }
 import ./steps {
-  bell_pier, enter, open_bell_pier, open_study, point_at_cell, press_cell, with_a_bell,
+  bell_pier, enter, open_bell_pier, open_study, pier, point_at_cell, press_cell, with_a_bell,
 }
 
 with test_tabs
@@ -17,6 +17,14 @@ const closed: List<Text> = ["Every joint stays closed"]
 
 fn if_silent(headline: Str, silent: Str) -> List<Text> {
   [headline, "With the bells silent, {silent}."]
+}
+
+// The same, where the silent tower would have a worse kind of verdict in still air.
+fn if_silent_in_wind(headline: Str, silent: Str, still: Str) -> List<Text> {
+  [
+    headline,
+    "With the bells silent, {silent}. But the wind is holding the silent tower up. Silent in still air, {still}.",
+  ]
 }
 
 fn said(tab: BrowserTab) -> List<Text> { tab.texts(css(".verdict :is(h2, .silence)")) }
@@ -141,6 +149,33 @@ test "the line stands beside the caution about still air, and is for the wind th
   expect tab.texts(css(".verdict .caution")) == [
     "The wind is holding something up. In still air it would tip over.",
     "With the bells silent, every joint stays closed.",
+  ]
+}
+
+test "the line says when the wind is holding the silent tower up" {
+  tower = with_a_bell(pier, Bell { weight: 500, way: :full_circle })
+  tab = open_study(Study.of(tower, Conditions { lean: 100, wind: -180 }))
+  expect said_twice(tab)
+    == if_silent_in_wind("It would tip over", "every joint stays closed", "it would tip over")
+
+  // The ringing pier tips in any wind, so it has no caution of its own.
+  expect tab.count(css(".caution.wind")) == 0
+  tab.type("Wind", "-100")
+  expect said_twice(tab)
+    == if_silent_in_wind("It would tip over", "13 joints would start to open", "it would tip over")
+  tab.type("Wind", "0")
+  expect said_twice(tab) == if_silent("It would tip over", "it would tip over")
+}
+
+test "each card says whether the wind is holding up its own silent tower" {
+  tab = open_study(Example.ringing_tower.study())
+  tab.type("Lean", "70")
+  tab.type("Wind", "-100")
+  (silent, still) = ("every joint stays closed", "1 joint would start to open")
+  expect cards(tab) == [
+    if_silent_in_wind("16 joints would start to open", silent, still),
+    if_silent_in_wind("1 joint would start to open", silent, still),
+    if_silent("4 joints would start to open", silent),
   ]
 }
 
