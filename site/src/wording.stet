@@ -151,6 +151,21 @@ pub proof fn silence_is_no_false_cure(findings: Findings, silent: List<Joint>) {
   }
 }
 
+// If a joint of the silent tower would be in a worse kind of trouble in still air than any is in
+// this wind, the line ends by saying how that tower would stand then.
+pub proof fn silence_never_leans_on_the_wind_unsaid(findings: Findings, silent: List<Joint>) {
+  claim if silence_line(findings, silent) returns line
+      and line is some(said)
+      and findings_for(silent, findings.conditions) returns windy
+      and windy.in_still_air() returns still {
+    every calm in still.readings {
+      if windy.readings.all(reading => Int(calm.trouble()) > Int(reading.trouble())) {
+        said.ends_with("Silent in still air, {headline(still).lower_ascii()}.")
+      }
+    }
+  }
+}
+
 proof fn only_one_headline_ends_closed(findings: Findings) {
   claim if headline(findings) returns words and words.lower_ascii() == "every joint stays closed" {
     words == "Every joint stays closed"
