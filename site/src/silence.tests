@@ -148,7 +148,7 @@ test "the line stands beside the caution about still air, and is for the wind th
 
   expect tab.texts(css(".verdict .caution")) == [
     "The wind is holding something up. In still air it would tip over.",
-    "With the bells silent, every joint stays closed.",
+    "With the bells silent, every joint stays closed. But the wind is holding the silent tower up. Silent in still air, 4 joints would start to open.",
   ]
 }
 
@@ -229,4 +229,20 @@ test "the sliders stay where they are as the line comes and goes" {
   expect tab.count(css(".verdict .wind")) == 1
   tab.type("Ringing of bell 1", "Fixed")
   expect said(tab).size == 1 and (slider_drop(tab) - before).abs() < 1.0
+}
+
+test "the sliders stay where they are as the line goes on to speak of the wind" {
+  set_time_limit(120s)
+
+  // The first has the longest explanation, and the second has the ringing design's caution too.
+  (lines, weight, lean, wind, wind_cautions) =
+    each((pier, 500, "100", "-100", 0), (bell_pier, 1000, "90", "-190", 1))
+  tab = open_study(Study.of(with_a_bell(lines, Bell { weight, way: :full_circle }), Conditions {}))
+  tab.resize(each(360, 390, 800, 1100, 1400), 900)
+  before = slider_drop(tab)
+  tab.type("Lean", lean)
+  tab.type("Wind", wind)
+  expect said(tab)[1].contains("Silent in still air")
+  expect tab.count(css(".verdict .wind")) == wind_cautions
+  expect (slider_drop(tab) - before).abs() < 1.0
 }

@@ -90,9 +90,14 @@ pub fn wind_caution(findings: Findings) -> Text? {
     }
   }
 
-  still = findings.in_still_air()
-  if Int(still.worst().trouble()) <= Int(findings.worst().trouble()) { return none }
+  still = try worse_in_still_air(findings)
   "The wind is holding something up. In still air {headline(still).lower_ascii()}."
+}
+
+// The findings in still air, if their verdict is of a worse kind.
+fn worse_in_still_air(findings: Findings) -> Findings? {
+  still = findings.in_still_air()
+  if Int(still.worst().trouble()) > Int(findings.worst().trouble()) { still } else { none }
 }
 
 // If there's no such caution, the wind can drop without anything tipping that the headline didn't
@@ -116,11 +121,15 @@ pub proof fn never_leans_on_the_wind_unsaid(findings: Findings, level: Int) {
 pub fn silence_line(findings: Findings, silent: List<Joint>?) -> Text? {
   found = try silent
   if findings.worst().trouble() == :sound { return none }
-  "With the bells silent, {headline(findings_for(found, findings.conditions)).lower_ascii()}."
+  fixed = findings_for(found, findings.conditions)
+  line = "With the bells silent, {headline(fixed).lower_ascii()}."
+  still = worse_in_still_air(fixed) else return line
+  "{line} But the wind is holding the silent tower up. Silent in still air, {headline(still).lower_ascii()}."
 }
 
 // The line is there just when a bell rings and all isn't well, and it gives the headline that the
-// design gets once All bells is set to Fixed.
+// design gets once All bells is set to Fixed. It goes on just when that would bring the wind's
+// caution.
 pub proof fn silence_line_has_the_fixed_headline(
   tower: Tower,
   depth: Depth,
@@ -134,20 +143,29 @@ pub proof fn silence_line_has_the_fixed_headline(
     (line is not none) == (has_a_ringing_bell(tower) and words != "Every joint stays closed")
       and if line is some(said) {
         survey(all_rung(tower, :fixed), depth) is :standing(fixed)
-          and said
-            == "With the bells silent, {headline(findings_for(fixed, conditions)).lower_ascii()}."
+          and speaks_for(said, findings_for(fixed, conditions))
       }
+  }
+}
+
+spec fn speaks_for(line: Str, fixed: Findings) -> Bool {
+  (windy, still) = (headline(fixed).lower_ascii(), headline(fixed.in_still_air()).lower_ascii())
+  if wind_caution(fixed) is none {
+    line == "With the bells silent, {windy}."
+  } else {
+    line == "With the bells silent, {windy}. But the wind is holding the silent tower up. Silent in still air, {still}."
   }
 }
 
 // A committee is never told that silence would cure a tower that would still open, crush or tip.
 pub proof fn silence_is_no_false_cure(findings: Findings, silent: List<Joint>) {
   claim if silence_line(findings, silent) returns line
-      and line == "With the bells silent, every joint stays closed." {
+      and line is some(said)
+      and said.starts_with("With the bells silent, every joint stays closed.") {
     are_closed(silent, findings.conditions) and are_uncrushed(silent, findings.conditions)
   } by {
     headline_is_for_every_joint(silent, findings.conditions)
-    only_one_headline_ends_closed(findings_for(silent, findings.conditions))
+    only_one_headline_begins_with_e(findings_for(silent, findings.conditions))
   }
 }
 
@@ -166,9 +184,9 @@ pub proof fn silence_never_leans_on_the_wind_unsaid(findings: Findings, silent: 
   }
 }
 
-proof fn only_one_headline_ends_closed(findings: Findings) {
-  claim if headline(findings) returns words and words.lower_ascii() == "every joint stays closed" {
-    words == "Every joint stays closed"
+proof fn only_one_headline_begins_with_e(findings: Findings) {
+  claim if headline(findings) returns words and words != "Every joint stays closed" {
+    words.size > 0 and words.lower_ascii()[0] != 'e'
   }
 }
 

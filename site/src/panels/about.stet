@@ -57,7 +57,8 @@ pub view About() {
         </p>
         <p>
           "If a ringing design would open, crush or tip, a line under its verdict and on its card says how it would stand “with the bells silent”. "
-          "That's with every bell fixed, and still hanging at its full weight. It changes nothing in your study."
+          "That's with every bell fixed, and still hanging at its full weight. It changes nothing in your study. "
+          "If the wind is holding that silent tower up, the line says how it would stand in still air too."
         </p>
       </div>
       <div>
