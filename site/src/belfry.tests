@@ -1,8 +1,9 @@
 // These set the depth and the bells through their fields, and read back what's kept.
 import test_tabs { BrowserTab, css, open_tab, role }
 import ./app
+import ./examples/examples { Example }
 import ./model/tower { Bell }
-import ./steps { enter, open_bell_pier, press_cell, verdict, weights }
+import ./steps { enter, open_bell_pier, open_study, press_cell, verdict, weights }
 
 with test_tabs
 
@@ -152,6 +153,49 @@ test "a repair that fixes a bell keeps it fixed, through each correction to the 
   tab.click(role(:tab, "Repair 1"))
   expect (tab.value("Weight of bell 1"), tab.value("Ringing of bell 1")) == ("500", "fixed")
   expect weights(tab) == ["36.00 t", "0.50 t", "36.50 t"]
+}
+
+// Bell 2 of Ring of four is the lower right one, of 1,960 kg.
+fn press_bell_two(tab: BrowserTab, tool: Str) {
+  tab.click(tool)
+  press_cell(tab, 33, 15, lean: 35)
+}
+
+fn bell_two(tab: BrowserTab) -> (Text, Text) {
+  (tab.value("Weight of bell 2"), tab.value("Ringing of bell 2"))
+}
+
+test "a bell goes on ringing, whether its new weight is typed or comes from a tool" {
+  tab = open_study(Example.ringing_tower.study())
+  if each(true, false) {
+    enter(tab, "Weight of bell 2", "4000")
+  } else {
+    press_bell_two(tab, "Bourdon")
+  }
+
+  expect bell_two(tab) == ("4000", "full_circle")
+  expect verdict(tab) == "20 joints would start to open"
+}
+
+test "a bell that a repair swaps follows the ringing as found, but one that it hangs anew is fixed" {
+  tab = open_study(Example.ringing_tower.study())
+  tab.click("New repair")
+  press_bell_two(tab, "Treble")
+  expect bell_two(tab) == ("500", "full_circle")
+  swapped = card(tab, 4)
+  expect (swapped[0], swapped[2], swapped[6])
+    == ("1 joint would start to open", "103%", "1 bell hung, 1 bell taken down")
+
+  tab.click(role(:tab, "As found"))
+  ring_all(tab, "Swung")
+  tab.click(role(:tab, "Repair 1"))
+  expect bell_two(tab) == ("500", "swung")
+  expect (card(tab, 4)[0], card(tab, 4)[2]) == ("Every joint stays closed", "65%")
+
+  press_bell_two(tab, "Treble")
+  expect tab.count(css("#drawing .bell")) == 3
+  press_bell_two(tab, "Treble")
+  expect bell_two(tab) == ("500", "fixed")
 }
 
 test "a bell's weight and way are set by the keys, which pick no tool meanwhile" {
