@@ -19,6 +19,13 @@ pub fn toggled(take tower: Tower, hook: Spot, size: BellSize) -> Tower {
   claim result.at(hook).material == (old tower).at(hook).material
   claim every spot: Spot { spot == hook or result.at(spot) == (old tower).at(spot) }
 
+  // No press of any tool changes how a bell rings.
+  claim every spot: Spot {
+    if (old tower).at(spot).bell is some(was) and result.at(spot).bell is some(now) {
+      now.way == was.way
+    }
+  }
+
   is_same = tower.at(hook).bell?.weight == size.weight
   with_bell(tower, hook, if is_same { none } else { size.bell() })
 }
