@@ -153,7 +153,8 @@ spec fn speaks_for(line: Str, fixed: Findings) -> Bool {
   if wind_caution(fixed) is none {
     line == "With the bells silent, {windy}."
   } else {
-    line == "With the bells silent, {windy}. But the wind is holding the silent tower up. Silent in still air, {still}."
+    line
+      == "With the bells silent, {windy}. But the wind is holding the silent tower up. Silent in still air, {still}."
   }
 }
 
