@@ -11,11 +11,13 @@ pub fn hook_for(tower: Tower, place: Place) -> Spot? {
   stone_over(tower, spot)
 }
 
-// Pressing a bell with a tool of its own weight takes it down, and any other swaps it for a new
-// one.
+// Pressing a bell with a tool of its own weight takes it down, and any other changes just its
+// weight. A bell that's hung where there was none is fixed.
 pub fn toggled(take tower: Tower, hook: Spot, size: BellSize) -> Tower {
-  claim result.at(hook).bell
-    == if (old tower).at(hook).bell?.weight == size.weight { none } else { some(size.bell()) }
+  spec before = (old tower).at(hook).bell
+  claim result.at(hook).bell?.weight
+    == if before?.weight == size.weight { none } else { some(size.weight) }
+  claim if before is none { result.at(hook).bell?.way == Way.fixed }
   claim result.at(hook).material == (old tower).at(hook).material
   claim every spot: Spot { spot == hook or result.at(spot) == (old tower).at(spot) }
 
@@ -26,8 +28,9 @@ pub fn toggled(take tower: Tower, hook: Spot, size: BellSize) -> Tower {
     }
   }
 
-  is_same = tower.at(hook).bell?.weight == size.weight
-  with_bell(tower, hook, if is_same { none } else { size.bell() })
+  bell = tower.at(hook).bell else return with_bell(tower, hook, size.bell())
+  is_same = bell.weight == size.weight
+  with_bell(tower, hook, if is_same { none } else { Bell { ..bell, weight: size.weight } })
 }
 
 pub fn with_bell(take tower: Tower, hook: Spot, bell: Bell?) -> Tower {

@@ -32,9 +32,9 @@ test "the same kind takes a bell down, and another kind swaps it" {
   expect toggled(tower, hook, :treble).bell_weight() == 500
 }
 
-test "a tool takes down a bell of its own weight however it rings, and swaps any other for a fixed one" {
+test "a tool takes down a bell of its own weight however it rings, and changes just the weight of any other" {
   hook = Spot { level: 4, column: 3 }
-  (weight, left) = each((1500, none), (1499, some(Bell { weight: 1500 })))
+  (weight, left) = each((1500, none), (1499, some(Bell { weight: 1500, way: :swung })))
   tower = with_bell(belfry(), hook, Bell { weight, way: :swung })
   expect toggled(tower, hook, :tenor).at(hook).bell == left
 }
