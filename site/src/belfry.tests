@@ -198,6 +198,39 @@ test "a bell that a repair swaps follows the ringing as found, but one that it h
   expect bell_two(tab) == ("500", "fixed")
 }
 
+test "a repair's bell follows the ringing, though it's reweighed again while it's down as found" {
+  set_time_limit(120s)
+  is_reloading = each(false, true)
+  tab = open_study(Example.ringing_tower.study())
+  for step in 0..8 {
+    match step {
+      0 => ring_all(tab, "Fixed")
+      1 => tab.click("New repair")
+      2 => enter(tab, "Weight of bell 2", "1900")
+      3 => {
+        tab.click(role(:tab, "As found"))
+        tab.click("Take down bell 2")
+      }
+      4 => {
+        tab.click(role(:tab, "Repair 1"))
+        enter(tab, "Weight of bell 2", "1800")
+      }
+      5 => {
+        tab.click(role(:tab, "As found"))
+        press_bell_two(tab, "Tenor")
+      }
+      6 => enter(tab, "Weight of bell 2", "1960")
+      else => ring_all(tab, "Full circle")
+    }
+
+    if is_reloading { tab.reload() }
+  }
+
+  tab.click(role(:tab, "Repair 1"))
+  expect bell_two(tab) == ("1800", "full_circle")
+  expect (card(tab, 4)[0], card(tab, 4)[2]) == ("5 joints would start to open", "119%")
+}
+
 test "a bell's weight and way are set by the keys, which pick no tool meanwhile" {
   tab = open_bell_pier(tonne)
   tab.resize(1400, 900)
