@@ -186,7 +186,23 @@ pub proof fn detours_leave_no_trace(study: Study, detour: Tower, end: Tower) {
   }
 }
 
-// This is only for the claim above, which can't make a call that edits.
+// Changing only a bell's weight, in any design, changes its way in none of them, nor whether that
+// follows the tower as found.
+pub proof fn reweighing_leaves_the_way(study: Study, tower: Tower, spot: Spot) {
+  require study.tower().at(spot).bell is some(was)
+    and tower.at(spot).bell is some(now)
+    and now.way == was.way
+  claim if repainted(study, tower) returns after {
+    every index, design in study.designs {
+      after.designs[index].tower.at(spot).bell?.way == design.tower.at(spot).bell?.way
+        and if index > 0 {
+          after.designs[index].own_way(after.found(), spot) == design.own_way(study.found(), spot)
+        }
+    }
+  }
+}
+
+// This is only for the claims above, which can't make a call that edits.
 fn repainted(take study: Study, tower: Tower) -> Study {
   study.repaint(tower)
   study
