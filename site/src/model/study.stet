@@ -124,20 +124,27 @@ pub fn Study.repaint(edit self, tower: Tower) {
   claim @shown == old @shown and @conditions == old @conditions and @depth == old @depth
   claim every index, design in old @designs { @designs[index].name == design.name }
 
+  found = copy @found()
   if @shown == 0 {
-    was = copy @found()
-    for index in 1..@designs.size { @designs[index].carry_over(was, tower) }
+    for index in 1..@designs.size { @designs[index].carry_over(found, tower) }
   }
 
-  @designs[@shown].repaint(tower)
+  @designs[@shown].repaint(found, tower)
 }
 
-fn Design.repaint(edit self, tower: Tower) {
+fn Design.repaint(edit self, found: Tower, tower: Tower) {
   was = @tower
   @matched.materials.retain(spot => tower.at(spot).material == was.at(spot).material)
   @matched.bells.retain(spot => tower.at(spot).bell?.weight == was.at(spot).bell?.weight)
   @matched.ways.retain((spot, _) => tower.at(spot).bell?.way == was.at(spot).bell?.way)
-  @matched.spare_ways.retain((spot, _) => tower.at(spot).bell == was.at(spot).bell)
+
+  // A new weight makes the way as found the spare one. If there's no bell as found, the spare way
+  // has to stay, since it's all that tells this bell from one that the repair added.
+  @matched.spare_ways.retain((spot, _) => {
+    (before, after) = (was.at(spot).bell, tower.at(spot).bell)
+    after == before or (after?.way == before?.way and found.at(spot).bell is none)
+  })
+
   @tower = tower
 }
 
@@ -157,8 +164,7 @@ pub spec fn is_painted_over(found: Tower, before: Design, after: Design, spot: S
 
   // A bell that's hung where the tower as found has none differs in its way too, so it's wholly the
   // repair's own.
-  keeps_own_way = now.bell?.way == was.bell?.way and before.own_way(found, spot) is not none
-  own_way = if now.bell == was.bell or keeps_own_way {
+  own_way = if now.bell?.way == was.bell?.way {
     before.own_way(found, spot)
   } else if now.bell?.way != found.at(spot).bell?.way {
     now.bell?.way
