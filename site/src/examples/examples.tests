@@ -1,4 +1,5 @@
 import ../model/bed { State }
+import ../model/bridges { bridging_spots }
 import ../model/findings { findings_for }
 import ../model/hanging { all_rung }
 import ../model/overhangs { overhanging_spots }
@@ -14,6 +15,15 @@ test "no design in any example has anything loose" {
 test "no design in any example has a cell that overhangs" {
   for design in Example.all.flat_map(example => example.study().designs) {
     expect overhanging_spots(design.tower) == []
+  }
+}
+
+test "only the campanile bridges a gap, with the rubble over its two windows" {
+  windows: List<Spot> = [Spot { level: 20, column: 13 }, Spot { level: 34, column: 13 }]
+  for example in Example.all {
+    for design in example.study().designs {
+      expect bridging_spots(design.tower) == if example == :campanile { windows } else { [] }
+    }
   }
 }
 
