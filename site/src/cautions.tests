@@ -1,8 +1,9 @@
 // These read back what's said beside a headline, both under the verdict and on the cards.
 import test_tabs { BrowserTab, css, role }
 import ./app
+import ./examples/examples { Example }
 import ./model/conditions { Conditions }
-import ./steps { open_tower, pier, press_cell, verdict }
+import ./steps { open_study, open_tower, pier, press_cell, verdict }
 
 with test_tabs
 
@@ -130,4 +131,62 @@ test "both cautions are given together, and neither while anything is loose" {
   expect cautions(tab) == [] and tab.count(css(".overhang")) == 0
   tab.click("Remove what's loose")
   expect cautions(tab).size == 2 and tab.count(css(".overhang")) == 2
+}
+
+// What's marked as bridging a gap on the drawing, which has to be so on the card too.
+fn tied(tab: BrowserTab) -> Text? {
+  path = tab.attribute(css("#drawing .bridge"), "d")
+  expect tab.attribute(css(".design .bridge"), "d") == path
+  path
+}
+
+fn bridging(cells: Int) -> List<Text> {
+  [
+    "{cells} cells of rubble or weak mortar bridge a gap. The model takes them to hold firm, and doesn't check that they would.",
+  ]
+}
+
+test "a weak cell that ties a post to a wall is marked and counted, and a sound one isn't" {
+  tab = open_tower(List<Str>.filled(20, "#####.#"), Conditions { lean: 60 })
+  expect verdict(tab) == "It would tip over" and cautions(tab) == []
+  tab.click(each("Weak mortar", "Rubble"))
+  press_cell(tab, 19, 5, lean: 60)
+  expect verdict(tab) == "Every joint stays closed" and tied(tab) == "M50.0,-190.0H60.0v-10H50.0z"
+  expect cautions(tab) == [
+    "1 cell of rubble or weak mortar bridges a gap. The model takes it to hold firm, and doesn't check that it would.",
+  ]
+
+  tab.click("Sound stone")
+  press_cell(tab, 19, 5, lean: 60)
+  expect verdict(tab) == "Every joint stays closed" and cautions(tab) == [] and tied(tab) == ""
+}
+
+test "the rubble over a doorway bridges a gap, which isn't said while anything is loose" {
+  tab = open_tower(List<Str>.filled(6, "ooooooo") + List<Str>.filled(4, "oo...oo"))
+  expect verdict(tab) == "Every joint stays closed" and cautions(tab) == bridging(3)
+  tab.click("Pressure")
+  expect tied(tab) == "M20.0,-40.0H50.0v-10H20.0z"
+
+  tab.click("Rubble")
+  press_cell(tab, 30, 20)
+  expect cautions(tab) == [] and tab.count(css(".bridge")) == 0
+}
+
+test "a long, weak lintel has both the caution about overhangs and the one about bridges" {
+  expect cautions(open_tower(["~~~~~~~~~~~~", "#..........#"])) == overhanging(2) + bridging(10)
+}
+
+test "each card counts its own design's bridges" {
+  tab = open_study(Example.campanile.study())
+  expect tab.texts(css(".design .bridges")) == List.filled(3, bridging(2)[0])
+  tab.click(role(:tab, "Bell out"))
+  tab.click("Sound stone")
+  for level in [20, 34] { press_cell(tab, level, 13, lean: 35) }
+  expect tab.count(css(".verdict .bridges, .design:nth-child(2) .bridges")) == 0
+  expect tab.texts(css(".design .bridges")) == List.filled(2, bridging(2)[0])
+}
+
+test "the page's notes say that no tie's strength is checked" {
+  expect open_tower(pier)
+    .has_text(css(".notes"), "no tie's strength is checked, even in sound stone")
 }

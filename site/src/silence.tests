@@ -234,15 +234,17 @@ test "the sliders stay where they are as the line comes and goes" {
 test "the sliders stay where they are as the line goes on to speak of the wind" {
   set_time_limit(120s)
 
-  // The first has the longest explanation, and the second has the ringing design's caution too.
-  (lines, weight, lean, wind, wind_cautions) =
-    each((pier, 500, "100", "-100", 0), (bell_pier, 1000, "90", "-190", 1))
+  // The first has the longest explanation. The second has the ringing design's caution too, and a
+  // cell that bridges a gap throughout.
+  bridged = bell_pier[2..] + ["#o#", "#.#"]
+  (lines, weight, lean, wind, cautions) =
+    each((pier, 500, "100", "-100", 1), (bridged, 1000, "90", "-190", 3))
   tab = open_study(Study.of(with_a_bell(lines, Bell { weight, way: :full_circle }), Conditions {}))
   tab.resize(each(360, 390, 800, 1100, 1400), 900)
   before = slider_drop(tab)
   tab.type("Lean", lean)
   tab.type("Wind", wind)
   expect said(tab)[1].contains("Silent in still air")
-  expect tab.count(css(".verdict .wind")) == wind_cautions
+  expect tab.count(css(".verdict .caution")) == cautions
   expect (slider_drop(tab) - before).abs() < 1.0
 }

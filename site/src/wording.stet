@@ -197,6 +197,12 @@ pub fn overhang_caution(cells: Int) -> Text? {
   "{cells.with_noun("cell", "cells")} {verb} by more than 2 m. The model doesn't check whether {they} would snap."
 }
 
+pub fn bridge_caution(cells: Int) -> Text? {
+  if cells == 0 { return none }
+  (verb, them, they) = if cells == 1 { ("bridges", "it", "it") } else { ("bridge", "them", "they") }
+  "{cells.with_noun("cell", "cells")} of rubble or weak mortar {verb} a gap. The model takes {them} to hold firm, and doesn't check that {they} would."
+}
+
 pub fn explanation(findings: Findings) -> Text {
   worst = findings.worst()
   place = place_of(worst.level())

@@ -14,3 +14,4 @@ svg { width: 1.2rem; height: 1.2rem }
 .changed { border: 1.5px dashed var(--repair) }
 .before { height: 0; border-block-start: 1.5px dashed var(--foreground) }
 .hatched { border: 1px solid #1c1917; background: repeating-linear-gradient(135deg, #1c1917 0 1px, #e2cda2 1px 4px) }
+.tied { width: 0.9rem; height: 0.9rem; border: 1px solid #1c1917; background: #c28a68; fill: url(#tie) }

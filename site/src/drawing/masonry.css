@@ -17,3 +17,4 @@
 .changed-edge { fill: none; stroke: var(--repair); stroke-width: 1.3; stroke-dasharray: 3 2 }
 
 .overhang { fill: url(#hatch); stroke: #1c1917; stroke-width: 1.1 }
+.bridge { fill: url(#tie); stroke: #1c1917; stroke-width: 1.1 }

@@ -47,6 +47,10 @@ pub view Textures() {
       <pattern id="hatch" width="5" height="5" patternUnits="userSpaceOnUse">
         <path d="M-1,1l2,-2M0,5l5,-5M4,6l2,-2" stroke="#1c1917" stroke-width="1.1"/>
       </pattern>
+      <pattern id="tie" width="10" height="10" patternUnits="userSpaceOnUse">
+        <path d="M2.5,3v4M2.5,5h5M7.5,3v4" stroke="#fff" stroke-width="2.4" stroke-linecap="round"/>
+        <path d="M2.5,3v4M2.5,5h5M7.5,3v4" stroke="#1c1917" stroke-width="1.1"/>
+      </pattern>
       <pattern id="grid" width="10" height="10" patternUnits="userSpaceOnUse">
         <path d="M0,0H10V10H0z" fill="none" stroke="#7c8a99" stroke-width="0.8"/>
       </pattern>
@@ -77,6 +81,11 @@ pub view Changes(found: Tower, repair: Tower) {
 // Hatching leaves the material or the pressure to be seen through it.
 pub view Overhangs(spots: [Spot]) {
   <path class="overhang" d={cover(spots)}/>
+}
+
+// Each cell that bridges a gap has a tie drawn on it.
+pub view Bridges(spots: [Spot]) {
+  <path class="bridge" d={cover(spots)}/>
 }
 
 // Bells hang plumb, so this goes outside the group that leans.

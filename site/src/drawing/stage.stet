@@ -9,7 +9,7 @@ import ./geometry { frame_height, frame_left, frame_top, frame_width, lean_trans
 import ./guides { Cursor, Grid, InspectedJoint, LooseCells }
 import ./heat { Heat }
 import ./legend { Colouring, Legend }
-import ./masonry { Bells, Changes, Masonry, Overhangs }
+import ./masonry { Bells, Bridges, Changes, Masonry, Overhangs }
 import ./setting { Breeze, Ground, HeightScale }
 
 var colouring = Colouring.materials
@@ -105,7 +105,7 @@ view Scene() {
   <g class="leaning" transform={lean_transform(lean)}>
     <Grid/>
     <Masonry tower={desk.tower}><Overlay/></Masonry>
-    if desk.findings is not none { <Overhangs spots={desk.overhangs}/> }
+    if desk.findings is not none { <Overhangs spots={desk.overhangs}/><Bridges spots={desk.bridges}/> }
   </g>
   <Bells tower={desk.tower} lean={lean} are_numbered={true}/>
   <g class="leaning" transform={lean_transform(lean)}>

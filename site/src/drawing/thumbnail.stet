@@ -4,7 +4,7 @@ import ../model/findings { Findings }
 import ../model/tower { Spot, Tower }
 import ./forces { FlaggedJoints, ThrustLine }
 import ./geometry { frame_height, frame_left, frame_top, frame_width, lean_transform }
-import ./masonry { Bells, Changes, Masonry, Overhangs }
+import ./masonry { Bells, Bridges, Changes, Masonry, Overhangs }
 import ./setting { Ground }
 
 pub view Thumbnail(
@@ -13,13 +13,14 @@ pub view Thumbnail(
   lean: Lean,
   findings: Findings?,
   overhangs: [Spot],
+  bridges: [Spot],
   ...svg,
 ) {
   <svg ... viewBox="{frame_left} {frame_top} {frame_width} {frame_height}" aria-hidden="true">
     <Ground/>
     <g transform={lean_transform(lean)}>
       <Masonry tower={tower}><Changes found={found} repair={tower}/></Masonry>
-      if findings is not none { <Overhangs spots={overhangs}/> }
+      if findings is not none { <Overhangs spots={overhangs}/><Bridges spots={bridges}/> }
     </g>
     <Bells tower={tower} lean={lean}/>
     if findings is some(known) {

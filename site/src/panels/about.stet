@@ -82,6 +82,10 @@ pub view About() {
           "Nothing slides, arches don't spread, and an overhang or a lintel never snaps, however thin. "
           "One that reaches more than 2 m is hatched, as a caution."
         </p>
+        <p>
+          "Whatever is joined is taken as one firm piece, and no tie's strength is checked, even in sound stone. "
+          "Rubble or weak mortar that bridges a gap is marked, as a caution."
+        </p>
       </div>
     </div>
   </section>

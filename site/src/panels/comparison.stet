@@ -1,6 +1,7 @@
 // Sets the tower as found and its repairs side by side.
 import icons { Icon }
 import ../drawing/thumbnail { Thumbnail }
+import ../model/bridges { bridging_spots }
 import ../model/conditions { Conditions }
 import ../model/findings { Findings, findings_for }
 import ../model/overhangs { overhanging_spots }
@@ -54,6 +55,7 @@ view DesignCard(index: Int, name: Str, tower: Tower, conditions: Conditions) {
   live joints = @surveyed.joints()
   live findings = @joints.map(joints => findings_for(joints, conditions))
   live overhangs = overhanging_spots(tower)
+  live bridges = bridging_spots(tower)
   live work = work_for(desk.found, tower)
 
   <article class="design" class.chosen={index == desk.study.shown}>
@@ -65,6 +67,7 @@ view DesignCard(index: Int, name: Str, tower: Tower, conditions: Conditions) {
         lean={conditions.lean}
         findings={@findings}
         overhangs={@overhangs}
+        bridges={@bridges}
       />
     </div>
     <header>
@@ -82,7 +85,7 @@ view DesignCard(index: Int, name: Str, tower: Tower, conditions: Conditions) {
     </header>
     <p class="outcome"><Headline surveyed={@surveyed} findings={@findings}/></p>
     if @findings is some(findings) {
-      <Cautions findings={findings} overhangs={@overhangs}/>
+      <Cautions findings={findings} overhangs={@overhangs} bridges={@bridges}/>
       <Silence tower={tower} findings={findings}/>
     }
     <dl>

@@ -9,11 +9,13 @@ p { margin: 0.35rem 0 0; min-height: 2lh; color: var(--muted-foreground) }
 .caution :global(svg) { flex: none; margin-block-start: 0.2em }
 
 /* The lines about the wind and the bells come and go as a slider is dragged, and the words above
-   them wrap differently. So room is kept for all of them together, on top of any overhang's. */
+   them wrap differently. So room is kept for all of them together, on top of any overhang's
+   or bridge's. */
 .verdict { container-type: inline-size }
-[role=status] { --headline: calc(1.3rem * 1.2); --lines: 7; --gaps: calc(0.65rem + 2 * 0.35rem); --overhangs: 0rem }
+[role=status] { --headline: calc(1.3rem * 1.2); --lines: 7; --gaps: calc(0.65rem + 2 * 0.35rem); --overhangs: 0rem; --bridges: 0rem }
 [role=status]:has(.overhangs) { --overhangs: calc(2lh + 0.35rem) }
-.verdict:has(.sum) [role=status] { min-height: calc(var(--headline) + var(--lines) * 1lh + var(--gaps) + var(--overhangs)) }
+[role=status]:has(.bridges) { --bridges: calc(3lh + 0.35rem) }
+.verdict:has(.sum) [role=status] { min-height: calc(var(--headline) + var(--lines) * 1lh + var(--gaps) + var(--overhangs) + var(--bridges)) }
 
 @container (width < 22.5rem) { [role=status] { --lines: 8 } }
 @container (width < 21rem) {

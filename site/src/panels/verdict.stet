@@ -6,7 +6,7 @@ import ../model/silence { silent_joints }
 import ../model/survey { Survey }
 import ../model/tower { Spot, Tower }
 import ../state/desk
-import ../wording { explanation, headline, overhang_caution, silence_line, wind_caution }
+import ../wording { bridge_caution, explanation, headline, overhang_caution, silence_line, wind_caution }
 import ../words { tonnes }
 
 pub view Verdict() {
@@ -24,7 +24,7 @@ pub view Verdict() {
         }
       </p>
       if desk.findings is some(findings) {
-        <Cautions findings={findings} overhangs={desk.overhangs}/>
+        <Cautions findings={findings} overhangs={desk.overhangs} bridges={desk.bridges}/>
         <Silence tower={desk.tower} findings={findings}/>
       }
     </div>
@@ -53,12 +53,15 @@ pub view Headline(surveyed: Survey, findings: Findings?) {
 }
 
 // What a headline doesn't tell. This goes wherever one is shown.
-pub view Cautions(findings: Findings, overhangs: [Spot]) {
+pub view Cautions(findings: Findings, overhangs: [Spot], bridges: [Spot]) {
   if wind_caution(findings) is some(words) {
     <p class="caution wind"><Icon name={icons.wind}/>{words}</p>
   }
   if overhang_caution(overhangs.size) is some(words) {
     <p class="caution overhangs"><Icon name={icons.ruler}/>{words}</p>
+  }
+  if bridge_caution(bridges.size) is some(words) {
+    <p class="caution bridges"><Icon name={icons.link}/>{words}</p>
   }
 }
 

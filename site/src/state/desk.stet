@@ -2,6 +2,7 @@
 import storage
 import extra/undo
 import ../examples/examples { Example }
+import ../model/bridges { bridging_spots }
 import ../model/findings { findings_for }
 import ../model/hanging { all_rung, with_bell }
 import ../model/overhangs { overhanging_spots }
@@ -43,6 +44,7 @@ pub live surveyed = survey.survey(@tower, @depth)
 live joints = @surveyed.joints()
 
 pub live overhangs = overhanging_spots(@tower)
+pub live bridges = bridging_spots(@tower)
 
 pub live findings = @joints.map(joints => findings_for(joints, @conditions))
 pub live lean_tolerance = @joints.map(joints => tolerance.lean_tolerance(joints, @conditions))
