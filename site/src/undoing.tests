@@ -47,6 +47,38 @@ test "Ctrl+Z in a repair's name undoes the change that was entered" {
   expect tab.value("Name of this repair") == "Buttress" and tab.texts(role(:tab))[2] == "Buttress"
 }
 
+test "Ctrl+Z takes back the typing first, and a figure that's undone can be entered again" {
+  tab = open_study(Example.ringing_tower.study())
+  enter(tab, "Depth", "5")
+  tab.press("7")
+  tab.press("ctrl+z")
+  expect (tab.value("Depth"), verdict(tab)) == ("5", "Every joint stays closed")
+  tab.press("ctrl+z")
+  expect (tab.value("Depth"), verdict(tab)) == ("3", "5 joints would start to open")
+  expect tab.is_focused("Depth")
+  enter(tab, "Depth", "5")
+  expect (tab.value("Depth"), verdict(tab)) == ("5", "Every joint stays closed")
+}
+
+test "Ctrl+Z goes on working once it has undone the repair whose field it was pressed in" {
+  tab = open_study(Example.ringing_tower.study())
+  enter(tab, "Depth", "5")
+  tab.click("New repair")
+  enter(tab, each("Name of this repair", "Weight of bell 1"), "600")
+  for _ in 0..3 { tab.press("ctrl+z") }
+  expect tab.count(role(:tab)) == 3 and tab.is_disabled("Undo")
+  expect (tab.value("Depth"), verdict(tab)) == ("3", "5 joints would start to open")
+}
+
+test "Ctrl+Z in a dialog changes neither a field behind it nor the study" {
+  tab = open_study(Example.ringing_tower.study())
+  enter(tab, "Depth", "5")
+  tab.click("Keys")
+  tab.press("ctrl+z")
+  tab.press("escape")
+  expect (tab.value("Depth"), verdict(tab)) == ("5", "Every joint stays closed")
+}
+
 table Control | label: Str            | is_typed_in: Bool {
   depth       | "Depth"               | true
   weight      | "Weight of bell 1"    | true

@@ -6,13 +6,13 @@ small { color: var(--muted-foreground); line-height: 1.1 }
 .name { line-height: 1.1 }
 .name small { display: block; font-size: 0.72rem }
 
-input, select { min-height: 0; height: 30px; padding-block: 0; font-variant-numeric: tabular-nums }
-input { flex: none; width: 5.4rem; padding-inline: 0.5rem 0.25rem }
+.figure, select { min-height: 0; height: 30px; padding-block: 0; font-variant-numeric: tabular-nums }
+.figure { flex: none; width: 5.4rem; padding-inline: 0.5rem 0.25rem }
 select { flex: 0 1 7.2rem; min-width: 0 }
 
 @media (width < 26rem) {
   .line > :first-child { width: 3.7rem }
-  input { width: 4.6rem }
+  .figure { width: 4.6rem }
 }
 
 ul { margin: 0; padding: 0; list-style: none }

@@ -6,6 +6,7 @@ import ../model/tower {
 }
 import ../state/desk
 import ../words { height_of }
+import ./field { Field }
 
 pub view Belfry() {
   live hooks = desk.tower.hooks()
@@ -13,13 +14,14 @@ pub view Belfry() {
   <section aria-label="Depth and bells">
     <div class="line">
       <b>"Depth"</b>
-      <input
+      <Field
+        class="figure"
         type="number"
         aria-label="Depth"
         min="1"
         max={max_depth}
-        value="{desk.depth}"
-        on.change={set_depth(value)}
+        entered="{desk.depth}"
+        on.enter={set_depth(value)}
       />
       <span>"m"</span>
       <small>"front to back, in all designs"</small>
@@ -54,13 +56,14 @@ view AllBells(hooks: [Spot]) {
 view BellRow(number: Int, hook: Spot, bell: Bell) {
   <li class="line">
     <span class="name">"Bell {number}"<small>"{height_of(hook.level)} up"</small></span>
-    <input
+    <Field
+      class="figure"
       type="number"
       aria-label="Weight of bell {number}"
       min={min_bell_weight}
       max={max_bell_weight}
-      value="{bell.weight}"
-      on.change={set_weight(hook, bell, value)}
+      entered="{bell.weight}"
+      on.enter={set_weight(hook, bell, value)}
     />
     <span>"kg"</span>
     <select

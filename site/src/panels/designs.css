@@ -4,7 +4,7 @@
 .bar > button { flex: none }
 
 .repair { display: flex; gap: 0.25rem }
-.repair input { flex: 1; width: 6rem }
+.name { flex: 1; width: 6rem }
 
 @media (width < 34rem) {
   .bar :global([role=tablist]) { flex-wrap: wrap; row-gap: 0 }

@@ -3,6 +3,7 @@ import icons { Icon }
 import widgets/tabs
 import ../model/study { max_name_length }
 import ../state/desk
+import ./field { Field }
 
 pub view DesignTabs() {
   <div class="bar">
@@ -30,12 +31,13 @@ pub view RepairControls() {
   name: Text = desk.study.designs[desk.study.shown].name
 
   <div class="repair">
-    <input
+    <Field
+      class="name"
       key={desk.study.shown}
       aria-label="Name of this repair"
       maxlength={max_name_length}
-      value={name}
-      on.change={desk.rename_repair(value)}
+      entered={name}
+      on.enter={desk.rename_repair(value)}
     />
     <button
       class="ghost icon"
