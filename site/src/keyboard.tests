@@ -5,7 +5,7 @@ import ./drawing/geometry { cover, outline }
 import ./examples/examples { Example }
 import ./model/tower { Spot }
 import ./state/commands { commands }
-import ./steps { open_tower, pier, point_at_cell, verdict, weights }
+import ./steps { open_study, open_tower, pier, point_at_cell, verdict, weights }
 
 with test_tabs
 
@@ -122,6 +122,18 @@ test "an open stroke is kept when its study is replaced, or its page is closed" 
     tab.click("Undo")
     expect weights(tab).last() == "1.80 t"
   }
+}
+
+test "a card has no figures while an open stroke leaves stone loose" {
+  tab = open_study(Example.pier.study())
+  tab.focus(css("#drawing"))
+  press_all(tab, "4 up up left left left space right right right right right")
+  expect tab.texts(css(".verdict h2, .outcome")) == List.filled(2, "Not connected to the ground")
+  expect tab.count(css(".design dd")) == 0
+
+  tab.press("escape")
+  expect tab.texts(css(".verdict h2, .outcome")) == List.filled(2, "Every joint stays closed")
+  expect tab.count(css(".design dd")) == 5 and tab.is_disabled("Undo")
 }
 
 // The path that shades one cell.
