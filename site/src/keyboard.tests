@@ -1,8 +1,10 @@
 import json
+import random
 import test_tabs { BrowserTab, css, open_tab, role }
 import ./app
 import ./drawing/geometry { cover, outline }
 import ./examples/examples { Example }
+import ./model/study { Study }
 import ./model/tower { Spot }
 import ./state/commands { commands }
 import ./steps { open_study, open_tower, pier, point_at_cell, verdict, weights }
@@ -134,6 +136,40 @@ test "a card has no figures while an open stroke leaves stone loose" {
   tab.press("escape")
   expect tab.texts(css(".verdict h2, .outcome")) == List.filled(2, "Every joint stays closed")
   expect tab.count(css(".design dd")) == 5 and tab.is_disabled("Undo")
+}
+
+// All that the cards say, and the masonry and the changes that they draw.
+fn cards(tab: BrowserTab) -> (List<Text>, List<Text?>) {
+  var paths = List<Text?>()
+  for number in 1..=tab.count(css(".design")) {
+    for part in ["edge", "changed"] {
+      paths.push(tab.attribute(css(".design:nth-child({number}) .{part}"), "d"))
+    }
+  }
+
+  (tab.texts(css(".design")), paths)
+}
+
+test "while the keys hold any stroke open, every card is what it will be when that ends" {
+  set_time_limit(120s)
+
+  // A stroke in the tower as found shows through in the repairs, and changes their work.
+  shown = each(0, 1, 2)
+  var rng = random.new(shown)
+  tab = open_study(Study { ..Example.twin_gable.study(), shown })
+  tab.focus(css("#drawing"))
+  for _ in 0..8 {
+    press_all(tab, "{1 + rng.below(4)} {["p", "b", "k"][rng.below(3)]} space")
+    for _ in 0..rng.below(6) {
+      tab.press(["up", "up", "down", "left", "right"][rng.below(5)])
+    }
+
+    while_open = cards(tab)
+    expect tab.texts(css(".chosen :is(.outcome, .caution)"))
+      == tab.texts(css(".verdict :is(h2, .caution)"))
+    tab.press("space")
+    expect cards(tab) == while_open
+  }
 }
 
 // The path that shades one cell.
