@@ -24,7 +24,12 @@ pub view Legend(edit colouring: Colouring, is_repair: Bool, is_ringing: Bool) {
       <li><i class="mark outside"></i>"Tips"</li>
       <li><b class="crushing">"×"</b>"Crushes"</li>
       <li><i class="hatched"></i>"Overhangs"</li>
-      <li><svg class="tied" viewBox="0 0 10 10" aria-hidden="true"><rect width="10" height="10"/></svg>"Bridges a gap"</li>
+      <li>
+        <svg class="tied" viewBox="0 0 10 10" aria-hidden="true">
+          <rect width="10" height="10"/>
+        </svg>
+        "Bridges a gap"
+      </li>
       if is_ringing {
         <li><i class="swept"></i>"Sweep"</li>
         for way in Way.all if way != :fixed {

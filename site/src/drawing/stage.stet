@@ -32,7 +32,7 @@ view Easel() {
   fn press(event: PointerEvent) {
     if event.button != 0 or @held_pointer is not none { return }
     @held_pointer = event.id
-    hand.press(place_of(event))
+    hand.press(place_of(event), by_pointer: true)
   }
 
   fn move(event: PointerEvent) {
@@ -105,7 +105,9 @@ view Scene() {
   <g class="leaning" transform={lean_transform(lean)}>
     <Grid/>
     <Masonry tower={desk.tower}><Overlay/></Masonry>
-    if desk.findings is not none { <Overhangs spots={desk.overhangs}/><Bridges spots={desk.bridges}/> }
+    if desk.findings is not none {
+      <Overhangs spots={desk.overhangs}/><Bridges spots={desk.bridges}/>
+    }
   </g>
   <Bells tower={desk.tower} lean={lean} are_numbered={true}/>
   <g class="leaning" transform={lean_transform(lean)}>

@@ -208,8 +208,7 @@ pub proof fn reweighing_leaves_the_way(study: Study, tower: Tower, spot: Spot) {
   }
 }
 
-// This is only for the claims above, which can't make a call that edits.
-fn repainted(take study: Study, tower: Tower) -> Study {
+pub fn repainted(take study: Study, tower: Tower) -> Study {
   study.repaint(tower)
   study
 }

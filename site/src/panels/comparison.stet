@@ -26,10 +26,10 @@ pub view Comparison() {
       </p>
     </hgroup>
     <div class="designs">
-      for index, design in desk.study.designs key index {
+      for index, design in desk.designs key index {
         <DesignCard index={index} name={design.name} tower={design.tower} conditions={conditions}/>
       }
-      if desk.study.designs.size == 1 {
+      if desk.designs.size == 1 {
         <div class="invitation">
           <p>
             "Try a buttress, new stone or lighter bells. A repair is painted over the tower as found, and leaves that as it is."

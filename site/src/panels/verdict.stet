@@ -6,7 +6,9 @@ import ../model/silence { silent_joints }
 import ../model/survey { Survey }
 import ../model/tower { Spot, Tower }
 import ../state/desk
-import ../wording { bridge_caution, explanation, headline, overhang_caution, silence_line, wind_caution }
+import ../wording {
+  bridge_caution, explanation, headline, overhang_caution, silence_line, wind_caution,
+}
 import ../words { tonnes }
 
 pub view Verdict() {

@@ -7,7 +7,7 @@ import ../model/findings { findings_for }
 import ../model/hanging { all_rung, with_bell }
 import ../model/overhangs { overhanging_spots }
 import ../model/painting { Place, Stroke }
-import ../model/study { Name, Study }
+import ../model/study { Design, Name, Study, repainted }
 import ../model/survey
 import ../model/tolerance
 import ../model/tower { Bell, Depth, Spot, Tower, Way }
@@ -27,11 +27,20 @@ var last_slider: Slider? = none
 
 // A stroke is shown while it's being painted, but isn't part of the study until it ends.
 pub var stroke: Stroke? = none
+var is_dragged = false
 
 pub live tower = if @stroke is some(stroke) {
   stroke.applied_to(@study.tower())
 } else {
   @study.tower()
+}
+
+// The designs to compare. They wait for the end of a drag, but the keys can hold a stroke open for
+// any length of time, so they're then as they would be if it ended there.
+pub live designs: List<Design> = if @stroke is none or @is_dragged {
+  @study.designs
+} else {
+  repainted(@study, @tower).designs
 }
 
 pub live depth = @study.depth
@@ -50,7 +59,7 @@ pub live findings = @joints.map(joints => findings_for(joints, @conditions))
 pub live lean_tolerance = @joints.map(joints => tolerance.lean_tolerance(joints, @conditions))
 pub live wind_tolerance = @joints.map(joints => tolerance.wind_tolerance(joints, @conditions))
 
-pub live found = copy @study.found()
+pub live found = copy @designs[0].tower
 live found_joints = survey.survey(@found, @depth).joints()
 
 // While a repair is shown, these are the findings for the tower as found.
@@ -145,7 +154,10 @@ pub fn remove_repair() {
   change_to(next)
 }
 
-pub fn begin_stroke(stroke: Stroke) { @stroke = stroke }
+pub fn begin_stroke(stroke: Stroke, is_dragged: Bool) {
+  @stroke = stroke
+  @is_dragged = is_dragged
+}
 
 pub fn extend_stroke(place: Place) {
   if edit @stroke is some(stroke) { stroke.path.push(place) }

@@ -51,13 +51,14 @@ pub fn pick_shape(shape: Shape) {
   @shape = shape
 }
 
-pub fn press(place: Place) {
+pub fn press(place: Place, by_pointer: Bool) {
   desk.end_stroke()
   @cursor = place
   @is_pressed = true
   match @tool {
     :inspect => pick_joint(place.level)
-    :paint(material) => desk.begin_stroke(Stroke { material, shape: @shape, path: [place] })
+    :paint(material) =>
+      desk.begin_stroke(Stroke { material, shape: @shape, path: [place] }, is_dragged: by_pointer)
     :hang(size) => hang(size, place)
   }
 }
@@ -98,6 +99,6 @@ pub fn step(up: Int, across: Int) {
 // it.
 pub fn tap() {
   if desk.stroke is not none { return lift() }
-  press(@cursor else home)
+  press(@cursor else home, by_pointer: false)
   if @tool is not :paint(_) or @shape == :fill { lift() }
 }
