@@ -1,29 +1,32 @@
 import test_tabs { css, open_tab }
+import ./steps { verdict, weights }
 
-test "the page opens on a tower with its bells and its line of thrust" with test_tabs {
+with test_tabs
+
+test "the page opens on a tower with its bells and its line of thrust" {
   tab = open_tab("/")
   expect tab.count(css("#drawing .bell")) == 2
   expect tab.count(css("#drawing .crossing")) == 45
 }
 
-test "the load at the base is that of the example's cells and bells" with test_tabs {
+test "the load at the base is that of the example's cells and bells" {
   // It has 228 cells of stone, 137 of rubble and 19 of weak mortar, and two tenors.
   tab = open_tab("/")
-  expect tab.texts(css(".sum dd")) == ["206.05 t", "3.00 t", "209.05 t"]
+  expect weights(tab) == ["206.05 t", "3.00 t", "209.05 t"]
 }
 
-test "straightening the tower closes its joints" with test_tabs {
+test "straightening the tower closes its joints" {
   tab = open_tab("/")
-  expect tab.texts(css(".verdict h2")) == ["8 joints would start to open"]
+  expect verdict(tab) == "8 joints would start to open"
   expect tab.count(css("#drawing .flag.opening")) == 8
   tab.type("Lean", "0")
   tab.type("Wind", "-20")
   expect tab.texts(css(".shown")) == ["upright", "20 km/h from the right"]
-  expect tab.texts(css(".verdict h2")) == ["Every joint stays closed"]
+  expect verdict(tab) == "Every joint stays closed"
   expect tab.count(css("#drawing .flag.opening")) == 0
 }
 
-test "the page fits a phone, a tablet and a laptop" with test_tabs {
+test "the page fits a phone, a tablet and a laptop" {
   tab = open_tab("/")
   tab.resize(each(360, 800, 1100, 1280), 800)
   tab.click("New repair")
@@ -35,7 +38,7 @@ test "the page fits a phone, a tablet and a laptop" with test_tabs {
   expect (drawing.width / drawing.height - 420.0 / 520.0).abs() < 0.002
 }
 
-test "random clicks, typing and reloads never break the page" with test_tabs {
+test "random clicks, typing and reloads never break the page" {
   set_time_limit(120s)
   tab = open_tab("/")
   tab.run_random_steps(120)

@@ -3,7 +3,9 @@ import test_tabs { BrowserTab, css, open_tab, role }
 import ./app
 import ./examples/examples { Example }
 import ./model/tower { Bell }
-import ./steps { enter, open_bell_pier, open_study, press_cell, verdict, weights }
+import ./steps {
+  card, enter, open_bell_pier, open_file, open_study, press_cell, set_all_bells, verdict, weights,
+}
 
 with test_tabs
 
@@ -95,16 +97,10 @@ test "another tab's change of depth clears Undo, which would erase it" {
   expect first.is_disabled("Undo") and first.value("Depth") == "2"
 }
 
-fn ring_all(tab: BrowserTab, way: Str) { tab.click(role(:button, way)) }
-
-fn card(tab: BrowserTab, number: Int) -> List<Text> {
-  tab.texts(css(".design:nth-child({number}) :is(.outcome, dd)"))
-}
-
 test "St Aldhelm's is rung at its full depth, and its repairs ring with it" {
   tab = open_tab("/")
   enter(tab, "Depth", "5")
-  ring_all(tab, "Full circle")
+  set_all_bells(tab, "Full circle")
   expect card(tab, 1)[..3] == ["10 joints would start to open", "1033.25 t", "155%"]
   (new_stone, buttress) = (card(tab, 2), card(tab, 3))
   expect (new_stone[0], new_stone[2], new_stone[6])
@@ -117,8 +113,8 @@ test "one way is set for all of a design's bells, as one step, and leaves the ot
   tab.click(role(:tab, "Buttress"))
   tab.type("Ringing of bell 2", "Full circle")
   expect tab.count(css(`[aria-label="Ring all bells"] [aria-pressed=true]`)) == 0
-  ring_all(tab, "Swung")
-  ring_all(tab, "Swung")
+  set_all_bells(tab, "Swung")
+  set_all_bells(tab, "Swung")
   expect tab.count(css("#drawing .swung")) == 2 and tab.count(css(".design .swung")) == 2
   expect card(tab, 3).last() == "4.25 m³ built, 0.25 m³ replaced, 2 bells rehung"
   tab.click("Undo")
@@ -187,7 +183,7 @@ test "a bell that a repair swaps follows the ringing as found, but one that it h
     == ("1 joint would start to open", "103%", "1 bell hung, 1 bell taken down")
 
   tab.click(role(:tab, "As found"))
-  ring_all(tab, "Swung")
+  set_all_bells(tab, "Swung")
   tab.click(role(:tab, "Repair 1"))
   expect bell_two(tab) == ("500", "swung")
   expect (card(tab, 4)[0], card(tab, 4)[2]) == ("Every joint stays closed", "65%")
@@ -204,7 +200,7 @@ test "a repair's bell follows the ringing, though it's reweighed again while it'
   tab = open_study(Example.ringing_tower.study())
   for step in 0..8 {
     match step {
-      0 => ring_all(tab, "Fixed")
+      0 => set_all_bells(tab, "Fixed")
       1 => tab.click("New repair")
       2 => enter(tab, "Weight of bell 2", "1900")
       3 => {
@@ -220,7 +216,7 @@ test "a repair's bell follows the ringing, though it's reweighed again while it'
         press_bell_two(tab, "Tenor")
       }
       6 => enter(tab, "Weight of bell 2", "1960")
-      else => ring_all(tab, "Full circle")
+      else => set_all_bells(tab, "Full circle")
     }
 
     if is_reloading { tab.reload() }
@@ -246,13 +242,12 @@ test "the depth, the weights and the ways are saved, and downloaded" {
   tab = open_bell_pier(tonne)
   enter(tab, "Depth", "2")
   enter(tab, "Weight of bell 1", "1001")
-  ring_all(tab, "Full circle")
+  set_all_bells(tab, "Full circle")
   tab.reload()
   tab.click("Download")
 
   other = open_tab("/", browser: "other")
-  other.add_file("study.json", "application/json", tab.downloads()[0].body)
-  other.type(css("input[type=file]"), "study.json")
+  open_file(other, tab.downloads()[0].body)
   expect ["Depth", "Weight of bell 1", "Ringing of bell 1"].map(field => other.value(field))
     == ["2", "1001", "full_circle"]
   expect verdict(other) == "13 joints would start to open"

@@ -7,19 +7,12 @@ import ./examples/examples { Example }
 import ./model/study { Study }
 import ./model/tower { Spot }
 import ./state/commands { commands }
-import ./steps { open_study, open_tower, pier, point_at_cell, verdict, weights }
+import ./steps {
+  at_the_drawing, open_file, open_study, open_tower, pier, point_at_cell, press_all, verdict,
+  weights,
+}
 
 with test_tabs
-
-fn press_all(tab: BrowserTab, keys: Str) {
-  for key in keys.words() { tab.press(key) }
-}
-
-fn at_the_drawing(lines: [Str]) -> BrowserTab {
-  tab = open_tower(lines)
-  tab.focus(css("#drawing"))
-  tab
-}
 
 test "a tower is painted, opened and hung with a bell by the keys alone" {
   tab = at_the_drawing([])
@@ -117,8 +110,7 @@ test "an open stroke is kept when its study is replaced, or its page is closed" 
     tab.close()
     expect weights(open_tab("/")).last() == "1.80 t"
   } else {
-    tab.add_file("pier.json", "application/json", json.encode(Example.pier.study()).bytes)
-    tab.type(css("input[type=file]"), "pier.json")
+    open_file(tab, json.encode(Example.pier.study()))
     tab.click("Replace")
     expect weights(tab).last() == "144.00 t"
     tab.click("Undo")
@@ -139,7 +131,7 @@ test "a card has no figures while an open stroke leaves stone loose" {
 }
 
 // All that the cards say, and the masonry and the changes that they draw.
-fn cards(tab: BrowserTab) -> (List<Text>, List<Text?>) {
+fn cards_in_full(tab: BrowserTab) -> (List<Text>, List<Text?>) {
   var paths = List<Text?>()
   for number in 1..=tab.count(css(".design")) {
     for part in ["edge", "changed"] {
@@ -164,11 +156,11 @@ test "while the keys hold any stroke open, every card is what it will be when th
       tab.press(["up", "up", "down", "left", "right"][rng.below(5)])
     }
 
-    while_open = cards(tab)
+    while_open = cards_in_full(tab)
     expect tab.texts(css(".chosen :is(.outcome, .caution)"))
       == tab.texts(css(".verdict :is(h2, .caution)"))
     tab.press("space")
-    expect cards(tab) == while_open
+    expect cards_in_full(tab) == while_open
   }
 }
 

@@ -2,7 +2,7 @@
 import test_tabs { BrowserTab, css, open_tab, role }
 import ./app
 import ./model/conditions { Conditions }
-import ./steps { open_tower, pier, point_at_cell, press_cell, verdict, weights }
+import ./steps { open_tower, pier, point_at_cell, press_cell, start_from, verdict, weights }
 
 with test_tabs
 
@@ -157,8 +157,7 @@ test "a repair survives the tower as found being painted like it, and then paint
 
 test "a repair's lighter bell survives that bell being tried in the tower as found" {
   tab = open_tab("/")
-  tab.click("Start from")
-  tab.click("Twin bell posts")
+  start_from(tab, "Twin bell posts")
   for bell in ["Treble", "Bourdon"] {
     tab.click(bell)
     press_cell(tab, 25, 15)

@@ -3,19 +3,11 @@ import json
 import test_tabs { BrowserTab, css, open_tab, role }
 import ./app
 import ./examples/examples { Example }
-import ./steps { enter, open_study, open_tower, press_cell, weights }
+import ./steps {
+  enter, open_file, open_study, open_tower, pier, press_cell, set_all_bells, start_from, weights,
+}
 
 with test_tabs
-
-fn start_from(tab: BrowserTab, example: Str) {
-  tab.click("Start from")
-  tab.click(example)
-}
-
-fn open_file(tab: BrowserTab, text: Str) {
-  tab.add_file("study.json", "application/json", text.bytes)
-  tab.type(css("input[type=file]"), "study.json")
-}
 
 // Its load at the base is 209.05 t.
 fn good_file() -> Text { json.encode(Example.st_aldhelm.study()) }
@@ -64,7 +56,7 @@ test "any work on a repair is asked about, though another design is shown" {
     :bell => for key in ["5", "down", "left", "space"] { tab.press_in(css("#drawing"), key) }
     :weight => enter(tab, "Weight of bell 1", "1501")
     :way => tab.type("Ringing of bell 1", "Swung")
-    :all_ways => tab.click(role(:button, "Full circle"))
+    :all_ways => set_all_bells(tab, "Full circle")
     :depth => enter(tab, "Depth", "2")
     :add => tab.click("New repair")
     :rename => tab.type("Name of this repair", "Prop")

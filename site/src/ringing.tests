@@ -4,7 +4,7 @@ import ./app
 import ./model/conditions { Conditions }
 import ./model/study { Study }
 import ./model/tower { Bell, Way }
-import ./steps { bell_pier, enter, open_bell_pier, open_study, verdict, weights, with_a_bell }
+import ./steps { bell_pier, card, enter, open_bell_pier, open_study, verdict, weights, with_a_bell }
 
 with test_tabs
 
@@ -18,8 +18,6 @@ fn open_with(lines: [Str], way: Way, column: Int = 1) -> BrowserTab {
 fn offsets(tab: BrowserTab) -> List<Text> {
   tab.texts(css(".inspector .position")) + tab.texts(css(".inspector .value"))[2..7]
 }
-
-fn card(tab: BrowserTab) -> List<Text> { tab.texts(css(".design dd")) }
 
 test "a fixed bell leaves the pier at rest" {
   tab = open_bell_pier(tonne(:fixed))
@@ -45,7 +43,7 @@ test "a swung bell uses half of the pier's core, and narrows its ranges" {
     "up to 117 km/h from the left, 117 from the right",
   ]
   expect tab.texts(css(".limits")) == ranges.map(range => "Stays closed: {range}")
-  expect card(tab) == ["37.00 t", "53%", "6%"] + ranges
+  expect card(tab, 1)[1..] == ["37.00 t", "53%", "6%"] + ranges
 }
 
 test "a full-circle bell opens the pier's joints on both sides, and each is counted once" {
@@ -77,7 +75,7 @@ test "ringing presses a weak course harder, until it crushes" {
   lines = bell_pier[1..] + ["~~~"]
   if each(true, false) {
     (way, used) = each((Way.fixed, "40%"), (Way.swung, "61%"))
-    expect card(open_with(lines, way))[2] == used
+    expect card(open_with(lines, way), 1)[3] == used
   } else {
     tab = open_with(lines, :full_circle)
     expect verdict(tab) == "2 joints would crush" and offsets(tab)[0] == "Pushed right"

@@ -5,7 +5,7 @@ import ./examples/examples { Example }
 import ./model/conditions { Conditions }
 import ./model/study { Study }
 import ./model/tower { pictured }
-import ./steps { open_study, open_tower, press_cell, verdict, weights }
+import ./steps { open_file, open_study, open_tower, pier, press_cell, start_from, verdict, weights }
 
 with test_tabs
 
@@ -45,8 +45,7 @@ test "saved text that can't be read gives the first example" {
 
 test "an example replaces the study, and Undo brings that back" {
   tab = open_tower(["#"])
-  tab.click("Start from")
-  tab.click("Plain pier")
+  start_from(tab, "Plain pier")
   tab.click("Replace")
   expect weights(tab)[2] == "144.00 t" and tab.value("Lean") == "30"
   tab.click("Undo")
@@ -60,8 +59,7 @@ test "a downloaded study opens in someone else's browser" {
   tab.click("Download")
 
   other = open_tab("/", browser: "other")
-  other.add_file("study.json", "application/json", tab.downloads()[0].body)
-  other.type(css("input[type=file]"), "study.json")
+  open_file(other, tab.downloads()[0].body)
   expect weights(other) == ["216.45 t", "3.00 t", "219.45 t"] and other.value("Lean") == "12"
 }
 
@@ -76,16 +74,14 @@ test "a file that isn't a study changes nothing" {
     `{"designs":[DESIGN],"conditions":{},"depth":13}`,
     `{"designs":[DESIGN],"conditions":{},"depth":1.5}`,
   )
-  tab.add_file("notes.json", "application/json", text.replace("DESIGN", design).bytes)
-  tab.type(css("input[type=file]"), "notes.json")
+  open_file(tab, text.replace("DESIGN", design), name: "notes.json")
   expect tab.is_visible("notes.json isn't a study from this page, so nothing has changed.")
   expect weights(tab)[2] == "209.05 t"
 }
 
 test "looking at a repair in another tab leaves Undo able to bring a study back" {
   first = open_tower(["#"])
-  first.click("Start from")
-  first.click("Slender campanile")
+  start_from(first, "Slender campanile")
   first.click("Replace")
   open_tab("/").click(role(:tab, "Bell out"))
   expect first.is_enabled("Undo")
@@ -127,8 +123,7 @@ test "a tab can undo just the changes that it has made since the other tab's las
 fn opened_with(tower: Str) -> BrowserTab {
   tab = open_tab("/")
   text = `{"designs":[{"name":"As found","tower":` + tower + `}],"conditions":{}}`
-  tab.add_file("edited.json", "application/json", text.bytes)
-  tab.type(css("input[type=file]"), "edited.json")
+  open_file(tab, text, name: "edited.json")
   tab
 }
 
@@ -169,8 +164,7 @@ test "an older study opens 1 m deep with fixed bells, from a file or from the br
   expect json.decode<Study>(older_study) == Example.st_aldhelm.study()
   tab = open_tower(["#"])
   if each(true, false) {
-    tab.add_file("tower-study.json", "application/json", older_study)
-    tab.type(css("input[type=file]"), "tower-study.json")
+    open_file(tab, older_study)
     tab.click("Replace")
   } else {
     tab.store(:local, "study", older_study.utf8_lossy())

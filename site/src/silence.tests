@@ -8,7 +8,8 @@ import ./model/conditions { Conditions }
 import ./model/study { Study }
 import ./model/tower { Bell, pictured }
 import ./steps {
-  bell_pier, enter, open_bell_pier, open_study, pier, point_at_cell, press_cell, with_a_bell,
+  bell_pier, enter, open_bell_pier, open_study, pier, point_at_cell, press_cell, set_all_bells,
+  start_from, with_a_bell,
 }
 
 with test_tabs
@@ -27,9 +28,12 @@ fn if_silent_in_wind(headline: Str, silent: Str, still: Str) -> List<Text> {
   ]
 }
 
-fn said(tab: BrowserTab) -> List<Text> { tab.texts(css(".verdict :is(h2, .silence)")) }
+// The headline, and then the line about silent bells if there is one.
+fn silence_in_verdict(tab: BrowserTab) -> List<Text> {
+  tab.texts(css(".verdict :is(h2, .silence)"))
+}
 
-fn cards(tab: BrowserTab) -> List<List<Text>> {
+fn silence_on_cards(tab: BrowserTab) -> List<List<Text>> {
   List.filled_by(
     tab.count(css(".design")),
     index => tab.texts(css(".design:nth-child({index + 1}) :is(.outcome, .silence)")),
@@ -37,17 +41,16 @@ fn cards(tab: BrowserTab) -> List<List<Text>> {
 }
 
 // For a study of one design, whose card has to say just what the verdict does.
-fn said_twice(tab: BrowserTab) -> List<Text> {
-  expect cards(tab) == [said(tab)]
-  said(tab)
+fn silence_in_both(tab: BrowserTab) -> List<Text> {
+  expect silence_on_cards(tab) == [silence_in_verdict(tab)]
+  silence_in_verdict(tab)
 }
 
 test "silence would close the ring of four, and its repairs need none" {
   tab = open_tab("/")
-  tab.click("Start from")
-  tab.click("Ring of four")
+  start_from(tab, "Ring of four")
   as_found = if_silent("5 joints would start to open", "every joint stays closed")
-  expect said(tab) == as_found and cards(tab) == [as_found, closed, closed]
+  expect silence_in_verdict(tab) == as_found and silence_on_cards(tab) == [as_found, closed, closed]
   for bell in 1..=4 { expect tab.value("Ringing of bell {bell}") == "full_circle" }
 }
 
@@ -62,7 +65,7 @@ test "each card speaks for its own design, whichever is shown" {
 
   for index, name in ["As found", "Swing them", "Thicker walls"] {
     tab.click(role(:tab, name))
-    expect said(tab) == expected[index] and cards(tab) == expected
+    expect silence_in_verdict(tab) == expected[index] and silence_on_cards(tab) == expected
   }
 }
 
@@ -70,37 +73,39 @@ test "St Aldhelm's has the line only while it rings, even where silence wouldn't
   tab = open_tab("/")
   expect tab.count(css(".silence")) == 0
   enter(tab, "Depth", "5")
-  tab.click(role(:button, "Full circle"))
+  set_all_bells(tab, "Full circle")
   as_found = if_silent("10 joints would start to open", "8 joints would start to open")
   spire_off = if_silent("8 joints would start to open", "8 joints would start to open")
-  expect said(tab) == as_found and cards(tab) == [as_found, closed, closed, spire_off]
+  expect silence_in_verdict(tab) == as_found
+    and silence_on_cards(tab) == [as_found, closed, closed, spire_off]
   tab.click("Undo")
   expect tab.count(css(".silence")) == 0 and tab.count(css("#drawing .fixed")) == 2
 }
 
 test "a pier that ringing would tip is told what silence would leave" {
   tab = open_bell_pier(Bell { weight: 1500, way: :full_circle })
-  expect said_twice(tab) == if_silent("It would tip over", "every joint stays closed")
+  expect silence_in_both(tab) == if_silent("It would tip over", "every joint stays closed")
   tab.type("Lean", "60")
-  expect said_twice(tab) == if_silent("It would tip over", "5 joints would start to open")
+  expect silence_in_both(tab) == if_silent("It would tip over", "5 joints would start to open")
 }
 
 test "silence would keep a weak course from crushing" {
   tower = with_a_bell(bell_pier[1..] + ["~~~"], Bell { weight: 1000, way: :full_circle })
-  expect said_twice(open_study(Study.of(tower, Conditions {})))
+  expect silence_in_both(open_study(Study.of(tower, Conditions {})))
     == if_silent("2 joints would crush", "every joint stays closed")
 }
 
 test "the line comes with the wind, and goes when the bell is fixed" {
   tab = open_bell_pier(Bell { weight: 1000, way: :swung })
-  expect said_twice(tab) == closed
+  expect silence_in_both(tab) == closed
   tab.type("Wind", "130")
-  expect said_twice(tab) == if_silent("4 joints would start to open", "every joint stays closed")
+  expect silence_in_both(tab)
+    == if_silent("4 joints would start to open", "every joint stays closed")
   tab.type("Wind", "180")
-  expect said_twice(tab)
+  expect silence_in_both(tab)
     == if_silent("11 joints would start to open", "2 joints would start to open")
   tab.type("Ringing of bell 1", "Fixed")
-  expect said_twice(tab) == ["2 joints would start to open"]
+  expect silence_in_both(tab) == ["2 joints would start to open"]
 }
 
 test "a silent bell hangs at its full weight, and the line follows the weight and the depth" {
@@ -110,13 +115,13 @@ test "a silent bell hangs at its full weight, and the line follows the weight an
   var tower = pictured(lines + [".~."])
   tower.courses[13][1].bell = Bell { weight: 6000, way: :full_circle }
   tab = open_study(Study.of(tower, Conditions {}))
-  expect said_twice(tab) == if_silent("It would tip over", "every joint stays closed")
+  expect silence_in_both(tab) == if_silent("It would tip over", "every joint stays closed")
   enter(tab, "Weight of bell 1", "7000")
-  expect said_twice(tab) == if_silent("It would tip over", "1 joint would crush")
+  expect silence_in_both(tab) == if_silent("It would tip over", "1 joint would crush")
   enter(tab, "Weight of bell 1", "8000")
-  expect said_twice(tab) == if_silent("It would tip over", "2 joints would crush")
+  expect silence_in_both(tab) == if_silent("It would tip over", "2 joints would crush")
   enter(tab, "Depth", "2")
-  expect said_twice(tab) == if_silent("It would tip over", "every joint stays closed")
+  expect silence_in_both(tab) == if_silent("It would tip over", "every joint stays closed")
 }
 
 test "the line follows a stroke as it's painted, and there's none while anything is loose" {
@@ -129,15 +134,15 @@ test "the line follows a stroke as it's painted, and there's none while anything
   tab.pointer_down()
   point_at_cell(tab, 0, 1)
   after = if_silent("It would tip over", "it would tip over")
-  expect said(tab) == after and cards(tab) == [before]
+  expect silence_in_verdict(tab) == after and silence_on_cards(tab) == [before]
   tab.pointer_up()
-  expect said_twice(tab) == after
+  expect silence_in_both(tab) == after
 
   press_cell(tab, 0, 0)
-  expect said_twice(tab) == ["Not connected to the ground"]
+  expect silence_in_both(tab) == ["Not connected to the ground"]
   tab.click("Undo")
   tab.click("Undo")
-  expect said_twice(tab) == before
+  expect silence_in_both(tab) == before
 }
 
 test "the line stands beside the caution about still air, and is for the wind that's blowing" {
@@ -155,16 +160,16 @@ test "the line stands beside the caution about still air, and is for the wind th
 test "the line says when the wind is holding the silent tower up" {
   tower = with_a_bell(pier, Bell { weight: 500, way: :full_circle })
   tab = open_study(Study.of(tower, Conditions { lean: 100, wind: -180 }))
-  expect said_twice(tab)
+  expect silence_in_both(tab)
     == if_silent_in_wind("It would tip over", "every joint stays closed", "it would tip over")
 
   // The ringing pier tips in any wind, so it has no caution of its own.
   expect tab.count(css(".caution.wind")) == 0
   tab.type("Wind", "-100")
-  expect said_twice(tab)
+  expect silence_in_both(tab)
     == if_silent_in_wind("It would tip over", "13 joints would start to open", "it would tip over")
   tab.type("Wind", "0")
-  expect said_twice(tab) == if_silent("It would tip over", "it would tip over")
+  expect silence_in_both(tab) == if_silent("It would tip over", "it would tip over")
 }
 
 test "each card says whether the wind is holding up its own silent tower" {
@@ -172,7 +177,7 @@ test "each card says whether the wind is holding up its own silent tower" {
   tab.type("Lean", "70")
   tab.type("Wind", "-100")
   (silent, still) = ("every joint stays closed", "1 joint would start to open")
-  expect cards(tab) == [
+  expect silence_on_cards(tab) == [
     if_silent_in_wind("16 joints would start to open", silent, still),
     if_silent_in_wind("1 joint would start to open", silent, still),
     if_silent("4 joints would start to open", silent),
@@ -184,11 +189,12 @@ test "the line has the headline that pressing Fixed gives, when only one of the 
     each((Example.st_aldhelm, "120"), (Example.twin_gable, "-20"), (Example.ringing_tower, "100"))
   tab = open_study(example.study())
   tab.type("Lean", lean)
-  tab.click(role(:button, "Fixed"))
+  set_all_bells(tab, "Fixed")
   tab.type("Ringing of bell 2", "Swung")
-  ringing = said(tab)
-  tab.click(role(:button, "Fixed"))
-  expect said(tab).size == 1 and ringing == if_silent(ringing[0], said(tab)[0].lower_ascii())
+  ringing = silence_in_verdict(tab)
+  set_all_bells(tab, "Fixed")
+  expect silence_in_verdict(tab).size == 1
+    and ringing == if_silent(ringing[0], silence_in_verdict(tab)[0].lower_ascii())
 }
 
 test "the line changes nothing in the study, counts no work and leaves nothing to undo" {
@@ -217,18 +223,18 @@ test "the sliders stay where they are as the line comes and goes" {
   tab = open_study(Study.of(tower, Conditions {}))
   tab.resize(each(360, 390, 800, 1100, 1400), 900)
   before = slider_drop(tab)
-  expect said(tab) == closed and tab.count(css(".verdict .overhangs")) == overhangs
+  expect silence_in_verdict(tab) == closed and tab.count(css(".verdict .overhangs")) == overhangs
 
   // The second has the longest explanation, and the last has the wind's caution too.
   for (lean, wind) in [("0", "150"), ("120", "30"), ("120", "-130")] {
     tab.type("Lean", lean)
     tab.type("Wind", wind)
-    expect said(tab).size == 2 and (slider_drop(tab) - before).abs() < 1.0
+    expect silence_in_verdict(tab).size == 2 and (slider_drop(tab) - before).abs() < 1.0
   }
 
   expect tab.count(css(".verdict .wind")) == 1
   tab.type("Ringing of bell 1", "Fixed")
-  expect said(tab).size == 1 and (slider_drop(tab) - before).abs() < 1.0
+  expect silence_in_verdict(tab).size == 1 and (slider_drop(tab) - before).abs() < 1.0
 }
 
 test "the sliders stay where they are as the line goes on to speak of the wind" {
@@ -244,7 +250,7 @@ test "the sliders stay where they are as the line goes on to speak of the wind" 
   before = slider_drop(tab)
   tab.type("Lean", lean)
   tab.type("Wind", wind)
-  expect said(tab)[1].contains("Silent in still air")
+  expect silence_in_verdict(tab)[1].contains("Silent in still air")
   expect tab.count(css(".verdict .caution")) == cautions
   expect (slider_drop(tab) - before).abs() < 1.0
 }

@@ -1,6 +1,6 @@
 // Steps that the page's tests share.
 import json
-import test_tabs { BrowserTab, css, open_tab }
+import test_tabs { BrowserTab, css, open_tab, role }
 import ./model/conditions { Conditions }
 import ./model/study { Study }
 import ./model/tower { Bell, Tower, pictured }
@@ -51,7 +51,37 @@ pub fn enter(tab: BrowserTab, field: Str, text: Str) {
   tab.press("enter")
 }
 
+pub fn start_from(tab: BrowserTab, example: Str) {
+  tab.click("Start from")
+  tab.click(example)
+}
+
+// Chooses a file with the Open button. The page may then ask whether to replace the study.
+pub fn open_file(tab: BrowserTab, contents: [u8], name: Str = "study.json") {
+  tab.add_file(name, "application/json", contents)
+  tab.type(css("input[type=file]"), name)
+}
+
+pub fn set_all_bells(tab: BrowserTab, way: Str) { tab.click(role(:button, way)) }
+
+// Opens the page on a tower, with the keys' focus on the drawing.
+pub fn at_the_drawing(lines: [Str]) -> BrowserTab {
+  tab = open_tower(lines)
+  tab.focus(css("#drawing"))
+  tab
+}
+
+pub fn press_all(tab: BrowserTab, keys: Str) {
+  for key in keys.words() { tab.press(key) }
+}
+
 pub fn verdict(tab: BrowserTab) -> Text { tab.texts(css(".verdict h2")).join("") }
 
 // The weights of the masonry and the bells, and the load at the base.
 pub fn weights(tab: BrowserTab) -> List<Text> { tab.texts(css(".sum dd")) }
+
+// A card's headline, its load, core and strength, its two ranges, and then a repair's work. The
+// first card is the tower as found.
+pub fn card(tab: BrowserTab, number: Int) -> List<Text> {
+  tab.texts(css(".design:nth-child({number}) :is(.outcome, dd)"))
+}

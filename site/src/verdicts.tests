@@ -10,13 +10,13 @@ import ./steps { open_study, open_tower, pier, verdict, weights }
 with test_tabs
 
 // The headline, if it has the given class, and then the explanation.
-fn said(tab: BrowserTab, class: Str) -> List<Text> {
+fn explained_verdict(tab: BrowserTab, class: Str) -> List<Text> {
   tab.texts(css(".verdict .headline.{class}, .verdict [role=status] p"))
 }
 
 test "a closed tower says where the force comes nearest to the core's edge" {
   // The top course sits on five cells, a quarter of a metre off their centre.
-  expect said(open_tower(["######..", "#####...", "########"]), "closed") == [
+  expect explained_verdict(open_tower(["######..", "#####...", "########"]), "closed") == [
     "Every joint stays closed",
     "The force is within the core all the way down. It comes nearest to the core's edge 1.0 m up.",
   ]
@@ -24,7 +24,7 @@ test "a closed tower says where the force comes nearest to the core's edge" {
 
 test "one joint that opens is enough to change the verdict" {
   // The base's force is 170 mm off centre and the next one's is 161.5, where the core ends at 166.
-  expect said(open_tower(pier, Conditions { lean: 34 }), "opening") == [
+  expect explained_verdict(open_tower(pier, Conditions { lean: 34 }), "opening") == [
     "1 joint would start to open",
     "The force is still on the stone, but has left the core that keeps a joint shut. The worst is at the base.",
   ]
@@ -35,7 +35,7 @@ test "crushing is placed at the most overloaded joint, and comes before opening"
   // top two forces are 500 and 312 mm off centre, where the core ends at 250.
   lines =
     ["#####", "###.."] + List<Str>.filled(24, "#####") + ["..~.."] + List<Str>.filled(8, "#####")
-  expect said(open_tower(lines + [".~~~."]), "crushing") == [
+  expect explained_verdict(open_tower(lines + [".~~~."]), "crushing") == [
     "4 joints would crush",
     "The pressure is more than the masonry can bear. The worst is 4.5 m up. 2 joints would start to open.",
   ]
@@ -43,7 +43,7 @@ test "crushing is placed at the most overloaded joint, and comes before opening"
 
 test "tipping comes first, and the rest is still told" {
   // The third joint's force is 5 mm from the edge, so all its load is on 15 mm of stone.
-  expect said(open_tower(pier, Conditions { lean: 110 }), "outside") == [
+  expect explained_verdict(open_tower(pier, Conditions { lean: 110 }), "outside") == [
     "It would tip over",
     "The force falls outside the stone at 2 joints. The worst is at the base. 12 joints would start to open. 1 joint would crush.",
   ]
@@ -52,7 +52,7 @@ test "tipping comes first, and the rest is still told" {
 test "one small piece that tips is the verdict on a sound tower" {
   // Its force is 500 mm off its foot's centre under the top course, and 375 mm at the base.
   tab = open_tower(["######.###", "######.#.."])
-  expect said(tab, "outside") == [
+  expect explained_verdict(tab, "outside") == [
     "It would tip over",
     "The force falls outside the stone at 2 joints. The worst is 0.5 m up.",
   ]
@@ -77,7 +77,7 @@ test "a grid that's full of stone and bourdons crushes at its foot in the strong
   expect weights(tab) == ["806.40 t", "5376.00 t", "6182.40 t"]
 
   // Under n courses the peak is 90.25 n × (1 + 0.01296 n) kPa, which passes 6,000 from 43 on.
-  expect said(tab, "crushing") == [
+  expect explained_verdict(tab, "crushing") == [
     "6 joints would crush",
     "The pressure is more than the masonry can bear. The worst is at the base.",
   ]

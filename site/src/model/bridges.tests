@@ -1,29 +1,20 @@
-import ./tower { pictured }
+import ./tower { marked, pictured }
 
-// The top course of a picture, with an x for each cell that bridges a gap.
-fn marked(lines: [Str]) -> Text {
-  spots = bridging_spots(pictured(lines))
-  expect spots.all(spot => spot.level == lines.size - 1)
-  List
-    .filled_by(lines[0].size, column => {
-      if spots.any(spot => spot.column == column) { "x" } else { "-" }
-    })
-    .join("")
-}
+fn bridging(lines: [Str]) -> Text { marked(lines, bridging_spots) }
 
 test "rubble and weak mortar bridge a gap, and sound stone doesn't" {
-  expect marked(["#o#~#", "#...#"]) == "-x-x-"
-  expect marked(["ooo~~", "~...o"]) == "-xxx-"
+  expect bridging(["#o#~#", "#...#"]) == "-x-x-"
+  expect bridging(["ooo~~", "~...o"]) == "-xxx-"
 }
 
 test "a course that rests on one side only bridges nothing" {
-  expect marked(["~~~~~~~~~~", "....##"]) == "----------"
-  expect marked(["~~~~~~~", ".#..#"]) == "--xx---"
+  expect bridging(["~~~~~~~~~~", "....##"]) == "----------"
+  expect bridging(["~~~~~~~", ".#..#"]) == "--xx---"
 }
 
 test "a support across a break in the course doesn't count" {
-  expect marked(["#~.~#", "#...#"]) == "-----"
-  expect marked(["#~~.", "#..#"]) == "----"
+  expect bridging(["#~.~#", "#...#"]) == "-----"
+  expect bridging(["#~~.", "#..#"]) == "----"
 }
 
 test "only the lowest course of a thick lintel has an opening under it" {
@@ -32,9 +23,9 @@ test "only the lowest course of a thick lintel has an opening under it" {
 
 test "a bridge can reach from one edge of the grid to the other" {
   (course, gap) = ("~".repeat(28), ".".repeat(26))
-  expect marked([course, "#{gap}#"]) == "-{"x".repeat(26)}-"
-  expect marked([course, each("#{gap}.", ".{gap}#")]) == "-".repeat(28)
+  expect bridging([course, "#{gap}#"]) == "-{"x".repeat(26)}-"
+  expect bridging([course, each("#{gap}.", ".{gap}#")]) == "-".repeat(28)
 }
 
-expect marked(["o~o"]) == "---"
+expect bridging(["o~o"]) == "---"
 expect bridging_spots(Tower.empty()) == []

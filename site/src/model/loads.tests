@@ -1,3 +1,4 @@
+import ./sketches { heaviest_tower }
 import ./tower { Bell, pictured }
 
 test "each joint carries the cells and bells above it" {
@@ -15,12 +16,7 @@ test "each joint carries the cells and bells above it" {
 }
 
 test "the heaviest tower that can be painted adds up" {
-  course = List.filled(column_count, Cell {
-    material: :stone,
-    bell: Bell { weight: 10_000, way: :full_circle },
-  })
-
-  tower = Tower { courses: List.filled(level_count, course) }
+  tower = heaviest_tower(way: :full_circle)
   (weight, push) = (28 * 48 * (600 * 12 + 10_000), 28 * 48 * 40_000)
   expect loads_above(tower, 12)[0]
     == Load { weight, across: weight * 7000, up: weight * 12_000, push, push_up: push * 12_000 }

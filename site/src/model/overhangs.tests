@@ -1,29 +1,20 @@
 import ./sketches { Plan }
-import ./tower { pictured }
+import ./tower { marked, pictured }
 
-// The top course of a picture, with an x for each cell that overhangs.
-fn marked(lines: [Str]) -> Text {
-  spots = overhanging_spots(pictured(lines))
-  expect spots.all(spot => spot.level == lines.size - 1)
-  List
-    .filled_by(lines[0].size, column => {
-      if spots.any(spot => spot.column == column) { "x" } else { "-" }
-    })
-    .join("")
-}
+fn overhanging(lines: [Str]) -> Text { marked(lines, overhanging_spots) }
 
 test "masonry overhangs from the fifth cell out, on either side" {
-  expect marked(["~~~~~~~~~~~~~", ".....#"]) == "x---------xxx"
+  expect overhanging(["~~~~~~~~~~~~~", ".....#"]) == "x---------xxx"
 }
 
 test "a lintel overhangs where it's too far from both ends" {
-  expect marked(["##########", "#........#"]) == "----------"
-  expect marked(["###########", "#.........o"]) == "-----x-----"
+  expect overhanging(["##########", "#........#"]) == "----------"
+  expect overhanging(["###########", "#.........o"]) == "-----x-----"
 }
 
 test "a support across a gap doesn't count" {
-  expect marked(["#######.##", "#.......##"]) == "-----xx---"
-  expect marked(["##.#######", "##.......#"]) == "---xx-----"
+  expect overhanging(["#######.##", "#.......##"]) == "-----xx---"
+  expect overhanging(["##.#######", "##.......#"]) == "---xx-----"
 }
 
 test "only the lowest course of a thick overhang has nothing under it" {
@@ -31,7 +22,7 @@ test "only the lowest course of a thick overhang has nothing under it" {
   expect spots == [Spot { level: 1, column: 5 }]
 }
 
-expect marked(["#".repeat(28)]) == "-".repeat(28)
+expect overhanging(["#".repeat(28)]) == "-".repeat(28)
 expect overhanging_spots(Tower.empty()) == []
 
 // Spreads out from the cells that rest on something, by one cell four times over.

@@ -3,6 +3,17 @@ pub fn pictured(lines: [Str]) -> Tower {
   Tower.from_picture(lines) else panic("the picture doesn't read")
 }
 
+// The top course of a picture, with an x for each cell that's found. None may be found lower down.
+pub fn marked(lines: [Str], find: fn(Tower) -> List<Spot>) -> Text {
+  spots = find(pictured(lines))
+  expect spots.all(spot => spot.level == lines.size - 1)
+  List
+    .filled_by(lines[0].size, column => {
+      if spots.any(spot => spot.column == column) { "x" } else { "-" }
+    })
+    .join("")
+}
+
 test "a picture is set on the ground, at the left" {
   tower = pictured([".o", "#~"])
   expect tower.at(Spot { level: 0, column: 0 }).material == :stone
