@@ -25,15 +25,6 @@ test "a tower is painted, opened and hung with a bell by the keys alone" {
   expect weights(tab)[2] == "4.20 t"
 }
 
-test "Escape or Undo abandons a stroke, and leaves the steps before it" {
-  tab = at_the_drawing([])
-  press_all(tab, "1 space space space up up")
-  expect weights(tab)[2] == "1.80 t"
-  tab.press(each("escape", "ctrl+z"))
-  press_all(tab, "up")
-  expect weights(tab)[2] == "0.60 t"
-}
-
 test "a stroke that's left open stays in the design that it began in" {
   tab = at_the_drawing([])
   tab.click("New repair")
@@ -72,12 +63,6 @@ test "the keys are listed" {
   expect tab.has_text(role(:dialog), "Abandon a stroke")
   tab.press("escape")
   expect tab.count(role(:dialog)) == 0
-}
-
-test "Redo doesn't throw away a stroke that's still open" {
-  tab = at_the_drawing([])
-  press_all(tab, "1 space up up ctrl+shift+z")
-  expect weights(tab) == ["1.80 t", "0.00 t", "1.80 t"]
 }
 
 test "a stroke that's still open is there after a reload" {

@@ -56,17 +56,6 @@ test "a stroke that the browser interrupts leaves no paint" {
   expect weights(tab)[2] == "209.05 t" and tab.is_disabled("Undo")
 }
 
-test "a run of changes to one slider is one step to undo" {
-  tab = open_tab("/")
-  tab.type("Lean", "60")
-  tab.type("Lean", "50")
-  tab.type("Wind", "0")
-  tab.click("Undo")
-  expect tab.value("Lean") == "50" and tab.value("Wind") == "100"
-  tab.click("Undo")
-  expect tab.value("Lean") == "70" and tab.is_disabled("Undo")
-}
-
 test "a bell is hung, swapped and taken down, and the base carries it" {
   tab = open_tab("/")
   tab.click("Treble")

@@ -2,16 +2,17 @@
 import test_tabs { BrowserTab, css, open_tab, role }
 import ./app
 import ./model/conditions { Conditions }
-import ./steps { open_tower, pier, point_at_cell, press_cell, start_from, verdict, weights }
+import ./steps {
+  design_names, open_tower, pier, point_at_cell, press_cell, start_from, verdict, weights,
+}
 
 with test_tabs
 
-fn names(tab: BrowserTab) -> List<Text> { tab.texts(role(:tab)) }
 fn work(tab: BrowserTab) -> Text? { tab.texts(css(".design:nth-child(2) dd")).last() }
 
 test "each tab shows its own design" {
   tab = open_tab("/")
-  expect names(tab) == ["As found", "New stone", "Buttress", "Spire off"]
+  expect design_names(tab) == ["As found", "New stone", "Buttress", "Spire off"]
   expect tab.count(css("#drawing .changed")) == 0
 
   // Each of 19 cells of weak mortar gains 200 kg.
@@ -46,7 +47,7 @@ test "a repair is renamed, though not to nothing" {
   tab.press("enter")
   tab.type("Name of this repair", "  ")
   tab.press("enter")
-  expect names(tab)[2] == "Prop" and tab.value("Name of this repair") == "Prop"
+  expect design_names(tab)[2] == "Prop" and tab.value("Name of this repair") == "Prop"
 }
 
 test "a name that's half typed goes to its own repair when another tab is chosen" {
@@ -54,18 +55,7 @@ test "a name that's half typed goes to its own repair when another tab is chosen
   tab.click(role(:tab, "Buttress"))
   tab.type("Name of this repair", "Prop")
   tab.click(role(:tab, "Spire off"))
-  expect names(tab) == ["As found", "New stone", "Prop", "Spire off"]
-}
-
-test "a deleted repair comes back with Undo" {
-  tab = open_tab("/")
-  expect tab.count("Delete this repair") == 0
-  tab.click(role(:tab, "Buttress"))
-  tab.click("Delete this repair")
-  expect names(tab) == ["As found", "New stone", "Spire off"]
-  expect tab.count("Delete this repair") == 0
-  tab.click("Undo")
-  expect names(tab) == ["As found", "New stone", "Buttress", "Spire off"]
+  expect design_names(tab) == ["As found", "New stone", "Prop", "Spire off"]
 }
 
 test "the comparison gives each design its own figures" {

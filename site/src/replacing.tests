@@ -119,3 +119,12 @@ test "Undo brings back what another tab did while the question was open" {
   first.click("Undo")
   expect second.count(role(:tab)) == 2
 }
+
+test "an example replaces the study, and Undo brings that back" {
+  tab = open_tower(["#"])
+  start_from(tab, "Plain pier")
+  tab.click("Replace")
+  expect weights(tab)[2] == "144.00 t" and tab.value("Lean") == "30"
+  tab.click("Undo")
+  expect weights(tab)[2] == "0.60 t" and tab.value("Lean") == "0"
+}

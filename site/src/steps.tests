@@ -75,6 +75,8 @@ pub fn press_all(tab: BrowserTab, keys: Str) {
   for key in keys.words() { tab.press(key) }
 }
 
+pub fn design_names(tab: BrowserTab) -> List<Text> { tab.texts(role(:tab)) }
+
 pub fn verdict(tab: BrowserTab) -> Text { tab.texts(css(".verdict h2")).join("") }
 
 // The weights of the masonry and the bells, and the load at the base.

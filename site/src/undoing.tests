@@ -1,16 +1,148 @@
-// These press Ctrl+Z in the fields, where the browser has an Undo of its own.
+// These try Undo and Redo: what counts as a step, what another tab does to them, and Ctrl+Z in the
+// fields, where the browser has an Undo of its own.
 import json
 import random
 import test_tabs { BrowserTab, css, open_tab, role }
 import ./app
 import ./examples/examples { Example }
+import ./model/conditions { Conditions }
 import ./model/findings { findings_for }
 import ./model/study { Study }
 import ./model/survey { joints_in }
-import ./steps { enter, open_study, verdict, weights }
+import ./model/tower { Bell, pictured }
+import ./steps {
+  at_the_drawing, card, design_names, enter, open_bell_pier, open_study, open_tower, press_all,
+  set_all_bells, start_from, verdict, weights,
+}
 import ./wording { headline }
 
 with test_tabs
+
+test "a run of changes to one slider is one step to undo" {
+  tab = open_tab("/")
+  tab.type("Lean", "60")
+  tab.type("Lean", "50")
+  tab.type("Wind", "0")
+  tab.click("Undo")
+  expect tab.value("Lean") == "50" and tab.value("Wind") == "100"
+  tab.click("Undo")
+  expect tab.value("Lean") == "70" and tab.is_disabled("Undo")
+}
+
+test "each change of a weight or the depth is one step to undo" {
+  tab = open_bell_pier(Bell { weight: 1000 })
+  for (field, typed) in [
+    ("Depth", "2"), ("Depth", "3"), ("Weight of bell 1", "700"), ("Weight of bell 1", "800"),
+  ] {
+    enter(tab, field, typed)
+  }
+
+  for load in ["108.80 t", "108.70 t", "109.00 t", "73.00 t"] {
+    expect weights(tab)[2] == load
+    tab.click("Undo")
+  }
+
+  expect tab.is_disabled("Undo")
+    and (tab.value("Depth"), tab.value("Weight of bell 1")) == ("1", "1000")
+}
+
+test "one way is set for all of a design's bells, as one step, and leaves the other designs" {
+  tab = open_tab("/")
+  tab.click(role(:tab, "Buttress"))
+  tab.type("Ringing of bell 2", "Full circle")
+  expect tab.count(css(`[aria-label="Ring all bells"] [aria-pressed=true]`)) == 0
+  set_all_bells(tab, "Swung")
+  set_all_bells(tab, "Swung")
+  expect tab.count(css("#drawing .swung")) == 2 and tab.count(css(".design .swung")) == 2
+  expect card(tab, 3).last() == "4.25 m³ built, 0.25 m³ replaced, 2 bells rehung"
+  tab.click("Undo")
+  expect (tab.value("Ringing of bell 1"), tab.value("Ringing of bell 2"))
+    == ("fixed", "full_circle")
+  tab.click("Undo")
+  expect tab.is_disabled("Undo") and tab.count(css("#drawing .fixed")) == 2
+}
+
+test "a deleted repair comes back with Undo" {
+  tab = open_tab("/")
+  expect tab.count("Delete this repair") == 0
+  tab.click(role(:tab, "Buttress"))
+  tab.click("Delete this repair")
+  expect design_names(tab) == ["As found", "New stone", "Spire off"]
+  expect tab.count("Delete this repair") == 0
+  tab.click("Undo")
+  expect design_names(tab) == ["As found", "New stone", "Buttress", "Spire off"]
+}
+
+test "Escape or Undo abandons a stroke, and leaves the steps before it" {
+  tab = at_the_drawing([])
+  press_all(tab, "1 space space space up up")
+  expect weights(tab)[2] == "1.80 t"
+  tab.press(each("escape", "ctrl+z"))
+  press_all(tab, "up")
+  expect weights(tab)[2] == "0.60 t"
+}
+
+test "Redo doesn't throw away a stroke that's still open" {
+  tab = at_the_drawing([])
+  press_all(tab, "1 space up up ctrl+shift+z")
+  expect weights(tab) == ["1.80 t", "0.00 t", "1.80 t"]
+}
+
+test "two tabs share the study, and neither can undo the other's work" {
+  (first, second) = (open_tab("/"), open_tab("/"))
+  first.type("Lean", "10")
+  expect first.is_enabled("Undo") and second.value("Lean") == "10"
+  second.click("New repair")
+  expect first.is_disabled("Undo") and first.count(role(:tab)) == 5
+}
+
+test "another tab's change of depth clears Undo, which would erase it" {
+  (first, second) = (open_tab("/"), open_tab("/"))
+  first.type("Lean", "10")
+  enter(second, "Depth", "2")
+  expect first.is_disabled("Undo") and first.value("Depth") == "2"
+}
+
+test "looking at a repair in another tab leaves Undo able to bring a study back" {
+  first = open_tower(["#"])
+  start_from(first, "Slender campanile")
+  first.click("Replace")
+  open_tab("/").click(role(:tab, "Bell out"))
+  expect first.is_enabled("Undo")
+  first.click("Undo")
+  expect weights(first)[2] == "0.60 t"
+}
+
+type Turn = slide | look | undo
+type Turns = List<(Bool, Turn)> where it.size <= 6
+
+test "a tab can undo just the changes that it has made since the other tab's last" (turns: Turns) {
+  var study = Study.of(pictured(["#"]), Conditions {})
+  study.add_repair()
+  tabs = [open_study(study), open_tab("/")]
+
+  // Each change is to the other slider from the last, so that it's a step of its own.
+  var (owner, changes) = (0, 0)
+  for turn, (is_second, step) in turns {
+    (index, tab) = (Int(is_second), tabs[Int(is_second)])
+    match step {
+      :slide => {
+        if index != owner { (owner, changes) = (index, 0) }
+        tab.type(if changes % 2 == 0 { "Lean" } else { "Wind" }, "{turn + 1}")
+        changes += 1
+      }
+      :look => tab.click(css("[role=tab][aria-selected=false]"))
+      :undo => if index == owner and changes > 0 {
+        tab.click("Undo")
+        changes -= 1
+      }
+    }
+
+    for at, other in tabs {
+      expect other.is_enabled("Undo") == (at == owner and changes > 0)
+    }
+  }
+}
 
 test "Ctrl+Z in the depth undoes the change that was entered" {
   tab = open_study(Example.ringing_tower.study())

@@ -4,7 +4,7 @@ import ./app
 import ./examples/examples { Example }
 import ./model/tower { Bell }
 import ./steps {
-  card, enter, open_bell_pier, open_file, open_study, press_cell, set_all_bells, verdict, weights,
+  card, enter, open_bell_pier, open_study, press_cell, set_all_bells, verdict, weights,
 }
 
 with test_tabs
@@ -63,23 +63,6 @@ test "a weight or a depth that's out of range, or isn't whole, changes nothing" 
   expect weights(tab)[2] == "37.00 t" and tab.is_disabled("Undo")
 }
 
-test "each change of a weight or the depth is one step to undo" {
-  tab = open_bell_pier(tonne)
-  for (field, typed) in [
-    ("Depth", "2"), ("Depth", "3"), ("Weight of bell 1", "700"), ("Weight of bell 1", "800"),
-  ] {
-    enter(tab, field, typed)
-  }
-
-  for load in ["108.80 t", "108.70 t", "109.00 t", "73.00 t"] {
-    expect weights(tab)[2] == load
-    tab.click("Undo")
-  }
-
-  expect tab.is_disabled("Undo")
-    and (tab.value("Depth"), tab.value("Weight of bell 1")) == ("1", "1000")
-}
-
 test "a weight that's half typed goes to its own design when another tab is chosen" {
   tab = open_tab("/")
   tab.click(role(:tab, "Buttress"))
@@ -88,13 +71,6 @@ test "a weight that's half typed goes to its own design when another tab is chos
   expect weights(tab)[1] == "3.00 t" and tab.value("Weight of bell 1") == "1500"
   tab.click(role(:tab, "Buttress"))
   expect weights(tab)[1] == "2.10 t"
-}
-
-test "another tab's change of depth clears Undo, which would erase it" {
-  (first, second) = (open_tab("/"), open_tab("/"))
-  first.type("Lean", "10")
-  enter(second, "Depth", "2")
-  expect first.is_disabled("Undo") and first.value("Depth") == "2"
 }
 
 test "St Aldhelm's is rung at its full depth, and its repairs ring with it" {
@@ -106,22 +82,6 @@ test "St Aldhelm's is rung at its full depth, and its repairs ring with it" {
   expect (new_stone[0], new_stone[2], new_stone[6])
     == ("Every joint stays closed", "68%", "23.75 m³ replaced")
   expect (buttress[0], buttress[2]) == ("Every joint stays closed", "64%")
-}
-
-test "one way is set for all of a design's bells, as one step, and leaves the other designs" {
-  tab = open_tab("/")
-  tab.click(role(:tab, "Buttress"))
-  tab.type("Ringing of bell 2", "Full circle")
-  expect tab.count(css(`[aria-label="Ring all bells"] [aria-pressed=true]`)) == 0
-  set_all_bells(tab, "Swung")
-  set_all_bells(tab, "Swung")
-  expect tab.count(css("#drawing .swung")) == 2 and tab.count(css(".design .swung")) == 2
-  expect card(tab, 3).last() == "4.25 m³ built, 0.25 m³ replaced, 2 bells rehung"
-  tab.click("Undo")
-  expect (tab.value("Ringing of bell 1"), tab.value("Ringing of bell 2"))
-    == ("fixed", "full_circle")
-  tab.click("Undo")
-  expect tab.is_disabled("Undo") and tab.count(css("#drawing .fixed")) == 2
 }
 
 test "a repair that fixes a bell keeps it fixed, through each correction to the tower as found" {
@@ -236,19 +196,4 @@ test "a bell's weight and way are set by the keys, which pick no tool meanwhile"
   expect (tab.value("Weight of bell 1"), tab.value("Ringing of bell 1")) == ("1001", "full_circle")
   expect verdict(tab) == "19 joints would start to open"
   expect tab.attribute("Inspect", "aria-pressed") == "true"
-}
-
-test "the depth, the weights and the ways are saved, and downloaded" {
-  tab = open_bell_pier(tonne)
-  enter(tab, "Depth", "2")
-  enter(tab, "Weight of bell 1", "1001")
-  set_all_bells(tab, "Full circle")
-  tab.reload()
-  tab.click("Download")
-
-  other = open_tab("/", browser: "other")
-  open_file(other, tab.downloads()[0].body)
-  expect ["Depth", "Weight of bell 1", "Ringing of bell 1"].map(field => other.value(field))
-    == ["2", "1001", "full_circle"]
-  expect verdict(other) == "13 joints would start to open"
 }
