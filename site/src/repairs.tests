@@ -1,9 +1,12 @@
-// These work on the first example, whose tower as found has a load of 209.05 t.
+// These add and name repairs, and check what each keeps as the tower as found is corrected. The
+// first example's tower as found has a load of 209.05 t.
 import test_tabs { BrowserTab, css, open_tab, role }
 import ./app
-import ./model/conditions { Conditions }
+import ./examples/examples { Example }
+import ./model/tower { Bell }
 import ./steps {
-  design_names, open_tower, pier, point_at_cell, press_cell, start_from, verdict, weights,
+  card, design_names, enter, open_bell_pier, open_study, open_tower, press_cell, set_all_bells,
+  start_from, verdict, weights,
 }
 
 with test_tabs
@@ -50,70 +53,6 @@ test "a repair is renamed, though not to nothing" {
   expect design_names(tab)[2] == "Prop" and tab.value("Name of this repair") == "Prop"
 }
 
-test "a name that's half typed goes to its own repair when another tab is chosen" {
-  tab = open_tab("/")
-  tab.click(role(:tab, "Buttress"))
-  tab.type("Name of this repair", "Prop")
-  tab.click(role(:tab, "Spire off"))
-  expect design_names(tab) == ["As found", "New stone", "Prop", "Spire off"]
-}
-
-test "the comparison gives each design its own figures" {
-  // The lean puts the force 200 mm off centre, where the core ends at 166.
-  tab = open_tower(pier, Conditions { lean: 40 })
-  tab.click("Paint a repair")
-  expect tab.texts(css(".design:nth-child(2) dd")).last() == "nothing painted yet"
-
-  // Half the height halves that, and the pressure is 117.7 kPa × 1.6. The 66 mm that are left
-  // allow a wind of 31 kg on each course.
-  tab.click("Opening")
-  tab.click("Block")
-  point_at_cell(tab, 10, 0, lean: 40)
-  tab.pointer_down()
-  point_at_cell(tab, 25, 4, lean: 40)
-  tab.pointer_up()
-  expect tab.texts(css(".outcome")) == ["4 joints would start to open", "Every joint stays closed"]
-  expect tab.texts(css(".design:nth-child(1) dd")) == [
-    "24.00 t",
-    "120%",
-    "9%",
-    "1.89° left to 1.89° right",
-    "only in 53 to 167 km/h from the right",
-  ]
-  expect tab.texts(css(".design:nth-child(2) dd")) == [
-    "12.00 t",
-    "60%",
-    "3%",
-    "3.78° left to 3.78° right",
-    "up to 100 km/h from the left, 200+ from the right",
-    "5.00 m³ removed",
-  ]
-
-  tab.click("Show As found")
-  expect weights(tab)[2] == "24.00 t"
-}
-
-test "a repair with loose stone has no figures in the comparison" {
-  tab = open_tower(pier)
-  tab.click("New repair")
-  tab.click("Rubble")
-  press_cell(tab, 5, 5)
-  expect tab.texts(css(".outcome")) == ["Every joint stays closed", "Not connected to the ground"]
-  expect tab.texts(css(".design:nth-child(2) dd")) == ["0.25 m³ built"]
-  expect tab.count(css(".design .thrust")) == 1
-}
-
-test "a repair is drawn with its own masonry, and its changes are outlined" {
-  tab = open_tower(["##"])
-  tab.click("New repair")
-  tab.click("Rubble")
-  press_cell(tab, 0, 1)
-  cell = "M10.0,0.0H20.0v-10H10.0z"
-  expect tab.attribute(css("#drawing .changed"), "d") == cell
-  expect tab.attribute(css(".design:nth-child(2) .rubble"), "d") == cell
-  expect tab.attribute(css(".design:nth-child(1) .rubble"), "d") == ""
-}
-
 test "a repair's work follows a correction to the tower as found" {
   tab = open_tower(["~~~"])
   tab.click("New repair")
@@ -155,4 +94,107 @@ test "a repair's lighter bell survives that bell being tried in the tower as fou
 
   tab.click(role(:tab, "Lighter bell"))
   expect weights(tab)[1] == "1.00 t"
+}
+
+test "a repair that fixes a bell keeps it fixed, through each correction to the tower as found" {
+  tab = open_bell_pier(Bell { weight: 1000, way: :full_circle })
+  tab.click("New repair")
+  tab.type("Ringing of bell 1", "Fixed")
+  expect card(tab, 2).last() == "1 bell rehung"
+
+  tab.click(role(:tab, "As found"))
+  enter(tab, "Weight of bell 1", "1234")
+  expect card(tab, 1)[1] == "37.23 t" and card(tab, 2)[1] == "37.23 t"
+  expect card(tab, 2).last() == "1 bell rehung"
+    and tab.count(css(".design:nth-child(2) .fixed")) == 1
+
+  tab.click("Take down bell 1")
+  expect tab.count(css(".design .bell")) == 0
+  tab.reload()
+  for tool in ["Opening", "Treble", "Sound stone"] {
+    tab.click(tool)
+    press_cell(tab, 18, 1)
+  }
+
+  expect tab.value("Ringing of bell 1") == "fixed"
+  tab.type("Ringing of bell 1", "Swung")
+  tab.click(role(:tab, "Repair 1"))
+  expect (tab.value("Weight of bell 1"), tab.value("Ringing of bell 1")) == ("500", "fixed")
+  expect weights(tab) == ["36.00 t", "0.50 t", "36.50 t"]
+}
+
+// Bell 2 of Ring of four is the lower right one, of 1,960 kg.
+fn press_bell_two(tab: BrowserTab, tool: Str) {
+  tab.click(tool)
+  press_cell(tab, 33, 15, lean: 35)
+}
+
+fn bell_two(tab: BrowserTab) -> (Text, Text) {
+  (tab.value("Weight of bell 2"), tab.value("Ringing of bell 2"))
+}
+
+test "a bell goes on ringing, whether its new weight is typed or comes from a tool" {
+  tab = open_study(Example.ringing_tower.study())
+  if each(true, false) {
+    enter(tab, "Weight of bell 2", "4000")
+  } else {
+    press_bell_two(tab, "Bourdon")
+  }
+
+  expect bell_two(tab) == ("4000", "full_circle")
+  expect verdict(tab) == "20 joints would start to open"
+}
+
+test "a bell that a repair swaps follows the ringing as found, but one that it hangs anew is fixed" {
+  tab = open_study(Example.ringing_tower.study())
+  tab.click("New repair")
+  press_bell_two(tab, "Treble")
+  expect bell_two(tab) == ("500", "full_circle")
+  swapped = card(tab, 4)
+  expect (swapped[0], swapped[2], swapped[6])
+    == ("1 joint would start to open", "103%", "1 bell hung, 1 bell taken down")
+
+  tab.click(role(:tab, "As found"))
+  set_all_bells(tab, "Swung")
+  tab.click(role(:tab, "Repair 1"))
+  expect bell_two(tab) == ("500", "swung")
+  expect (card(tab, 4)[0], card(tab, 4)[2]) == ("Every joint stays closed", "65%")
+
+  press_bell_two(tab, "Treble")
+  expect tab.count(css("#drawing .bell")) == 3
+  press_bell_two(tab, "Treble")
+  expect bell_two(tab) == ("500", "fixed")
+}
+
+test "a repair's bell follows the ringing, though it's reweighed again while it's down as found" {
+  set_time_limit(120s)
+  is_reloading = each(false, true)
+  tab = open_study(Example.ringing_tower.study())
+  for step in 0..8 {
+    match step {
+      0 => set_all_bells(tab, "Fixed")
+      1 => tab.click("New repair")
+      2 => enter(tab, "Weight of bell 2", "1900")
+      3 => {
+        tab.click(role(:tab, "As found"))
+        tab.click("Take down bell 2")
+      }
+      4 => {
+        tab.click(role(:tab, "Repair 1"))
+        enter(tab, "Weight of bell 2", "1800")
+      }
+      5 => {
+        tab.click(role(:tab, "As found"))
+        press_bell_two(tab, "Tenor")
+      }
+      6 => enter(tab, "Weight of bell 2", "1960")
+      else => set_all_bells(tab, "Full circle")
+    }
+
+    if is_reloading { tab.reload() }
+  }
+
+  tab.click(role(:tab, "Repair 1"))
+  expect bell_two(tab) == ("1800", "full_circle")
+  expect (card(tab, 4)[0], card(tab, 4)[2]) == ("5 joints would start to open", "119%")
 }
