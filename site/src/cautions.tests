@@ -161,6 +161,15 @@ test "a weak cell that ties a post to a wall is marked and counted, and a sound 
   expect verdict(tab) == "Every joint stays closed" and cautions(tab) == [] and tied(tab) == ""
 }
 
+test "a weak tie that rests on a stub of stone isn't marked" {
+  lines: List<Str> = ["#####.##", "######.#"]
+  tab = open_tower(lines + List<Str>.filled(18, "#####..#"), Conditions { lean: 60 })
+  expect verdict(tab) == "It would tip over"
+  tab.click("Weak mortar")
+  press_cell(tab, 19, 5, lean: 60)
+  expect verdict(tab) == "Every joint stays closed" and cautions(tab) == [] and tied(tab) == ""
+}
+
 test "the rubble over a doorway bridges a gap, which isn't said while anything is loose" {
   tab = open_tower(List<Str>.filled(6, "ooooooo") + List<Str>.filled(4, "oo...oo"))
   expect verdict(tab) == "Every joint stays closed" and cautions(tab) == bridging(3)

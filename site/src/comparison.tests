@@ -2,7 +2,10 @@
 import test_tabs { css, open_tab }
 import ./app
 import ./model/conditions { Conditions }
-import ./steps { card, enter, open_tower, pier, point_at_cell, press_cell, set_all_bells, weights }
+import ./steps {
+  card, enter, open_tower, pier, point_at_cell, press_cell, set_all_bells, start_from, verdict,
+  weights,
+}
 
 with test_tabs
 
@@ -71,4 +74,15 @@ test "St Aldhelm's is rung at its full depth, and its repairs ring with it" {
   expect (new_stone[0], new_stone[2], new_stone[6])
     == ("Every joint stays closed", "68%", "23.75 m³ replaced")
   expect (buttress[0], buttress[2]) == ("Every joint stays closed", "64%")
+}
+
+test "the example in README.md runs as it's shown" {
+  tab = open_tab("/")
+  start_from(tab, "Ring of four")
+  expect verdict(tab) == "5 joints would start to open" and weights(tab)[2] == "402.52 t"
+  expect tab.texts(css(".verdict .caution")) == ["With the bells silent, every joint stays closed."]
+  expect card(tab, 1)[..3] == ["5 joints would start to open", "402.52 t", "121%"]
+  expect card(tab, 2)[..3] == ["Every joint stays closed", "402.52 t", "71%"]
+  expect card(tab, 3)[..3] == ["Every joint stays closed", "463.72 t", "87%"]
+  expect (card(tab, 2)[6], card(tab, 3)[6]) == ("4 bells rehung", "25.50 m³ built")
 }

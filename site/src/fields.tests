@@ -2,7 +2,7 @@
 import test_tabs { css, open_tab, role }
 import ./app
 import ./model/tower { Bell }
-import ./steps { design_names, enter, open_bell_pier, weights }
+import ./steps { design_names, enter, open_bell_pier, press_all, weights }
 
 with test_tabs
 
@@ -76,4 +76,12 @@ test "a name that's half typed goes to its own repair when another tab is chosen
   tab.type("Name of this repair", "Prop")
   tab.click(role(:tab, "Spire off"))
   expect design_names(tab) == ["As found", "New stone", "Prop", "Spire off"]
+}
+
+test "a repair's name takes no more than 24 characters" {
+  tab = open_tab("/")
+  tab.click(role(:tab, "Buttress"))
+  tab.type("Name of this repair", "Buttress on the low side")
+  press_all(tab, "s enter")
+  expect design_names(tab)[2] == "Buttress on the low side"
 }

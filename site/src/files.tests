@@ -3,9 +3,13 @@ import json
 import test_tabs { BrowserTab, open_tab, role }
 import ./app
 import ./examples/examples { Example }
+import ./model/conditions { Conditions }
 import ./model/study { Study }
-import ./model/tower { Bell }
-import ./steps { enter, open_bell_pier, open_file, open_tower, set_all_bells, verdict, weights }
+import ./model/tower { Bell, pictured }
+import ./steps {
+  card, enter, open_bell_pier, open_file, open_study, open_tower, press_cell, set_all_bells,
+  verdict, weights,
+}
 
 with test_tabs
 
@@ -94,4 +98,57 @@ test "an older study opens 1 m deep with fixed bells, from a file or from the br
   expect weights(tab)[2] == "209.05 t" and verdict(tab) == "8 joints would start to open"
   expect (tab.value("Depth"), tab.value("Ringing of bell 1")) == ("1", "fixed")
   expect tab.texts(role(:alert)) == []
+}
+
+// An earlier version of the page downloaded this after the next test's steps. Its last repair has
+// an entry of each kind in `matched`.
+const matched_study: [u8] = embed "ring_of_four_matched.json"
+
+test "a download records what a repair owns, where the tower as found has come to match it" {
+  set_time_limit(120s)
+  tab = open_study(Example.ringing_tower.study())
+  tab.click("New repair")
+  tab.click("Rubble")
+  for is_repair in [true, false] {
+    enter(tab, "Weight of bell 1", "1000")
+    tab.type("Ringing of bell 2", "Swung")
+    if is_repair { enter(tab, "Weight of bell 3", "600") } else { tab.click("Take down bell 3") }
+    press_cell(tab, 0, 10, lean: 35)
+    tab.click(role(:tab, "As found"))
+  }
+
+  expect card(tab, 4)[1..3] == ["401.49 t", "90%"] and card(tab, 4)[6] == "1 bell hung"
+  tab.click("Download")
+  expect tab.downloads()[0].text() == matched_study.utf8_lossy()
+}
+
+test "a repair from an earlier download keeps what it owns, and follows in the rest" {
+  set_time_limit(120s)
+  tab = open_tab("/")
+  open_file(tab, matched_study)
+  tab.click("Sound stone")
+  press_cell(tab, 0, 10, lean: 35)
+  tab.click("Treble")
+  press_cell(tab, 39, 11, lean: 35)
+  enter(tab, "Weight of bell 1", "1420")
+  set_all_bells(tab, "Fixed")
+
+  tab.click(role(:tab, "Repair 1"))
+  expect [1, 2, 3, 4].map(bell => tab.value("Weight of bell {bell}"))
+    == ["1000", "1960", "600", "1030"]
+  expect [1, 2, 3, 4].map(bell => tab.value("Ringing of bell {bell}"))
+    == ["fixed", "swung", "fixed", "fixed"]
+  expect card(tab, 4)[1..3] == ["401.49 t", "55%"]
+  expect card(tab, 4)[6] == "0.75 m³ replaced, 2 bells hung, 2 bells taken down, 1 bell rehung"
+}
+
+test "a file opens if it has 6,000,000 bytes, and is refused with one more" {
+  set_time_limit(120s)
+  (size, load, is_refused) = each((6_000_000, "0.60 t", false), (6_000_001, "144.00 t", true))
+  tab = open_study(Example.pier.study())
+  study = json.encode(Study.of(pictured(["#"]), Conditions {}))
+  open_file(tab, study + " ".repeat(size - study.size))
+  expect weights(tab)[2] == load
+  expect tab.is_visible("study.json isn't a study from this page, so nothing has changed.")
+    == is_refused
 }

@@ -1,7 +1,10 @@
-// These paint on the first example, which leans by 70 mm in each metre and weighs 209.05 t.
+// Most of these paint on the first example, which leans by 70 mm in each metre and weighs 209.05 t.
 import test_tabs { css, open_tab }
 import ./app
-import ./steps { point_at_cell, press_cell, verdict, weights }
+import ./model/conditions { Conditions }
+import ./model/study { Study }
+import ./model/tower { Bell, pictured }
+import ./steps { open_study, point_at_cell, press_cell, verdict, weights }
 
 with test_tabs
 
@@ -93,4 +96,17 @@ test "a second finger neither paints nor ends the first one's stroke" {
   tab.finger_move(css("#drawing"), 35.0, -5.0)
   tab.finger_up()
   expect weights(tab)[2] == "210.25 t"
+}
+
+test "loose cells and their bell are removed together, as one step to undo" {
+  var tower = pictured(["##..###", "##", "##", "##"])
+  tower.courses[3][5].bell = Bell { weight: 500 }
+  tab = open_study(Study.of(tower, Conditions {}))
+  expect verdict(tab) == "Not connected to the ground"
+  expect tab.has_text(css(".verdict p"), "Nothing holds up 3 cells and 1 bell,")
+
+  tab.click("Remove what's loose")
+  expect verdict(tab) == "Every joint stays closed" and weights(tab)[..2] == ["4.80 t", "0.00 t"]
+  tab.click("Undo")
+  expect tab.has_text(css(".verdict p"), "Nothing holds up 3 cells and 1 bell,")
 }

@@ -65,6 +65,19 @@ test "the sliders show what the tower can take" {
   expect attribute(tab, ".slider:last-of-type .closed", "width") == "213"
 }
 
+test "the wind is named by its speed, from either side" {
+  tab = open_tower(["#"])
+  for (speed, name) in [
+    (1, "A breeze"), (49, "A breeze"), (50, "A gale"), (88, "A gale"), (89, "A storm"),
+    (117, "A storm"), (118, "A hurricane"), (0, "Still air"),
+  ] {
+    for wind in [speed, -speed] {
+      tab.type("Wind", "{wind}")
+      expect tab.texts(css(".slider:last-of-type small")) == [name]
+    }
+  }
+}
+
 test "a force outside the stone is flagged in the verdict, the drawing and the inspector" {
   tab = open_tower(pier, Conditions { lean: -110 })
   expect verdict(tab) == "It would tip over"

@@ -62,6 +62,18 @@ test "one way is set for all of a design's bells, as one step, and leaves the ot
   expect tab.is_disabled("Undo") and tab.count(css("#drawing .fixed")) == 2
 }
 
+test "Undo keeps the last 200 steps" {
+  set_time_limit(300s)
+  var tower = pictured(["#"])
+  tower.courses[0][0].bell = Bell { weight: 1000 }
+  tab = open_study(Study.of(tower, Conditions {}))
+  tab.focus("Weight of bell 1")
+  for _ in 0..205 { tab.press("up") }
+  expect tab.value("Weight of bell 1") == "1205"
+  for _ in 0..200 { tab.click("Undo") }
+  expect tab.is_disabled("Undo") and tab.value("Weight of bell 1") == "1005"
+}
+
 test "a deleted repair comes back with Undo" {
   tab = open_tab("/")
   expect tab.count("Delete this repair") == 0
