@@ -1,7 +1,7 @@
 // Finds the weak masonry that bridges a gap. Whatever is joined is taken as one firm piece, so such
 // a cell can tie two pieces together, and the model can't tell whether it would hold.
-import ./footing { is_unbroken }
-import ./tower { Column, Course, Spot, Tower, column_count }
+import ./support { is_unbroken, reaches_support }
+import ./tower { Spot, Tower, column_count }
 
 // The cell is rubble or weak mortar with an opening directly under it, and its own course runs
 // unbroken from it, both left and right, to a cell that has masonry directly under it.
@@ -31,24 +31,6 @@ fn spans_a_gap(tower: Tower, spot: Spot) -> Bool {
   if spot.level == 0 { return false }
   (course, under) = (tower.courses[spot.level], tower.courses[spot.level - 1])
   not under[spot.column].is_masonry()
-    and rests_on_the_left(course, under, spot.column)
-    and rests_on_the_right(course, under, spot.column)
-}
-
-fn rests_on_the_left(course: Course, under: Course, from: Column) -> Bool {
-  for column in reverse 0..from {
-    if not course[column].is_masonry() { break }
-    if under[column].is_masonry() { return true }
-  }
-
-  false
-}
-
-fn rests_on_the_right(course: Course, under: Course, from: Column) -> Bool {
-  for column in from + 1..column_count {
-    if not course[column].is_masonry() { break }
-    if under[column].is_masonry() { return true }
-  }
-
-  false
+    and reaches_support(course, spot.column, column => under[column].is_masonry(), right: 0)
+    and reaches_support(course, spot.column, column => under[column].is_masonry(), left: 0)
 }

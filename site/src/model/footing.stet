@@ -3,14 +3,8 @@
 // A route to the ground runs along a course or down to the next one. It never runs up, since mortar
 // can't carry stone that hangs from it, and never through a corner.
 import ./painting { cleared }
-import ./tower { Cell, Course, Spot, Tower, column_count, level_count }
-
-// Both columns, and all between them, are masonry.
-pub spec fn is_unbroken(course: Course, from: Int, to: Int) -> Bool {
-  every column in 0..column_count {
-    if from <= column <= to or to <= column <= from { course[column].is_masonry() }
-  }
-}
+import ./support { is_unbroken, reaches_support }
+import ./tower { Cell, Spot, Tower, column_count, level_count }
 
 pub spec fn is_grounded(tower: Tower, level: Int, column: Int) -> Bool {
   require 0 <= level < level_count
@@ -45,7 +39,10 @@ pub fn loose_spots(tower: Tower) -> List<Spot> {
       loose.has(spot) == (spot.level < level and is_loose(tower, spot))
     }
 
-    is_firm = List.filled_by(column_count, column => reaches_support(course, column, is_firm))
+    is_firm = List.filled_by(
+      column_count,
+      column => reaches_support(course, column, below => is_firm[below]),
+    )
     for column, cell in course {
       invariant every spot: Spot {
         is_done = spot.level < level or (spot.level == level and spot.column < column)
@@ -57,26 +54,6 @@ pub fn loose_spots(tower: Tower) -> List<Spot> {
   }
 
   loose
-}
-
-// Whether the masonry at a column runs along its course to somewhere that's firm underneath.
-fn reaches_support(course: Course, column: Int, is_firm_below: [Bool]) -> Bool {
-  require 0 <= column < column_count and is_firm_below.size == column_count
-  claim result == any step_down in 0..column_count {
-    is_unbroken(course, column, step_down) and is_firm_below[step_down]
-  }
-
-  for at in column..column_count {
-    if not course[at].is_masonry() { break }
-    if is_firm_below[at] { return true }
-  }
-
-  for at in reverse 0..column + 1 {
-    if not course[at].is_masonry() { break }
-    if is_firm_below[at] { return true }
-  }
-
-  false
 }
 
 // However it's shaped, an island of cells that touches neither the ground nor any other masonry is

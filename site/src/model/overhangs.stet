@@ -1,6 +1,6 @@
 // Finds the masonry that's a long way from anything under it. Only level joints are checked, so
 // the model can't tell whether that would snap.
-import ./footing { is_unbroken }
+import ./support { is_unbroken, reaches_support }
 import ./tower { Spot, Tower, column_count }
 
 // This is in cells, and is the same whatever the material or its thickness.
@@ -28,15 +28,11 @@ fn is_near_support(tower: Tower, spot: Spot) -> Bool {
 
   if spot.level == 0 { return true }
   (course, under) = (tower.courses[spot.level], tower.courses[spot.level - 1])
-  for column in spot.column..min(spot.column + max_reach + 1, column_count) {
-    if not course[column].is_masonry() { break }
-    if under[column].is_masonry() { return true }
-  }
-
-  for column in reverse max(spot.column - max_reach, 0)..spot.column {
-    if not course[column].is_masonry() { break }
-    if under[column].is_masonry() { return true }
-  }
-
-  false
+  reaches_support(
+    course,
+    spot.column,
+    column => under[column].is_masonry(),
+    left: max_reach,
+    right: max_reach,
+  )
 }

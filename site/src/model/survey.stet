@@ -3,7 +3,7 @@
 import ./bearing { Bearing, contact_at, contacts_between, ground }
 import ./bed { Bed, Position, State, falls_between }
 import ./conditions { Conditions }
-import ./footing { is_grounded, is_loose, is_standing, is_unbroken, loose_spots }
+import ./footing { is_grounded, is_loose, is_standing, loose_spots }
 import ./loads {
   Total, course_is_in_range, is_load_above, loads_above, total_above, tower_is_in_range,
   weight_above, weight_of_course,
@@ -13,6 +13,7 @@ import ./parts {
   total_of,
 }
 import ./pieces { Piece, is_bed_of_piece, is_under_a_piece, stands_apart }
+import ./support { is_unbroken }
 import ./tower { Column, Course, Depth, Level, Spot, Tower, column_count, level_count }
 
 part proofs/survey
