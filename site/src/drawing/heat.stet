@@ -14,15 +14,22 @@ pub table Band | up_to: Int | color: Literal {
   extreme      | 3200       | "#2a1f5e"
 }
 
+// Masonry that nothing presses on is left bare.
+pub const unpressed_color: Literal = "#e4ddcf"
+
 fn band_of(pressure: F64) -> Band {
   Band.all.first_where(band => pressure <= F64(band.up_to)) else :extreme
 }
 
-// This goes inside the group that leans. Masonry that nothing presses on is left bare.
+// This goes inside the group that leans.
 pub view Heat(tower: Tower, findings: Findings) {
   cells = pressed_cells(findings)
 
-  <path class="unpressed" fill="#e4ddcf" d={cover(tower.spots_where(cell => cell.is_masonry()))}/>
+  <path
+    class="unpressed"
+    fill={unpressed_color}
+    d={cover(tower.spots_where(cell => cell.is_masonry()))}
+  />
   for band in Band.all {
     <path class="heat-{band.name}" fill={band.color} d={cover(cells.get(band) else [])}/>
   }

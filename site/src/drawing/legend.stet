@@ -1,6 +1,6 @@
 // Says what the drawing's marks mean, and switches between its two colourings.
 import ../model/tower { Way }
-import ./heat { Band }
+import ./heat { Band, unpressed_color }
 import ./masonry { BellShape, Swing }
 
 pub table Colouring | label: Str {
@@ -46,7 +46,7 @@ pub view Legend(edit colouring: Colouring, is_repair: Bool, is_ringing: Bool) {
     </ul>
     if @colouring == :pressure {
       <ul class="bands" aria-label="Pressure in kilopascals">
-        <li><i style.background-color="#e4ddcf"></i>"none"</li>
+        <li><i style.background-color={unpressed_color}></i>"none"</li>
         for band in Band.all {
           <li>
             <i style.background-color={band.color}></i>

@@ -15,7 +15,7 @@ import ./setting { Breeze, Ground, HeightScale }
 var colouring = Colouring.materials
 
 pub view Stage() {
-  live is_ringing = desk.tower.courses.any(course => course.any(cell => cell.push() > 0))
+  live is_ringing = desk.tower.is_ringing()
 
   <div class="frame">
     <div class="stage"><Easel/><Gauge/></div>

@@ -9,6 +9,23 @@ pub type Wind = Int where -max_wind <= it <= max_wind
 
 pub data Conditions { lean: Lean = 0, wind: Wind = 0 }
 
+// Each of the two is set by a slider, which goes as far to the left as to the right.
+pub type Slider = lean | wind
+
+pub fn limit_of(slider: Slider) -> Int {
+  if slider == :lean { max_lean } else { max_wind }
+}
+
+pub fn slid(conditions: Conditions, slider: Slider, setting: Int) -> Conditions {
+  require -limit_of(slider) <= setting <= limit_of(slider)
+
+  if slider == :lean {
+    Conditions { ..conditions, lean: setting }
+  } else {
+    Conditions { ..conditions, wind: setting }
+  }
+}
+
 // The wind's push on one course, for each metre of depth, to the nearest kilogram of force. It's
 // ½ρv² on half a square metre, for air of 1.225 kg/m³ and a drag coefficient of 1.3, which comes to
 // v² / 320.

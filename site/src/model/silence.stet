@@ -19,12 +19,25 @@ pub fn silent_joints(tower: Tower, depth: Depth) -> List<Joint>? {
     survey(all_rung(tower, :fixed), depth) is :standing(fixed) and identical(fixed, joints)
   }
 
-  ringing = tower.spots_where(cell => cell.bell is some(bell) and bell.way != :fixed)
-  if ringing.is_empty() { return none }
+  proof ringing_is_noticed(tower)
+  if not tower.is_ringing() { return none }
   silent = all_rung(tower, :fixed)
-  prove ringing.has(ringing[0])
   proof silence_loosens_nothing(tower, silent)
   survey(silent, depth).joints()
+}
+
+proof fn ringing_is_noticed(tower: Tower) {
+  claim tower.is_ringing() == has_a_ringing_bell(tower)
+
+  if tower.courses.find_where(course => course.any(cell => cell.push() > 0)) is some(level)
+      and tower.courses[level].find_where(cell => cell.push() > 0) is some(column) {
+    only_a_ringing_bell_pushes(tower, Spot { level, column })
+  }
+}
+
+proof fn only_a_ringing_bell_pushes(tower: Tower, spot: Spot) {
+  require tower.at(spot).push() > 0
+  claim has_a_ringing_bell(tower)
 }
 
 proof fn silence_loosens_nothing(tower: Tower, silent: Tower) {

@@ -1,6 +1,6 @@
 // Finds how much lean or wind a tower can take, by trying the settings one at a time.
 import ./bed { Bed, Position }
-import ./conditions { Conditions, Lean, Wind, max_lean, max_wind }
+import ./conditions { Conditions, Lean, Slider, Wind, limit_of, slid }
 import ./moments { wind_only_pushes }
 import ./pressure { crushing_has_no_gap, is_crushed, is_crushed_in }
 import ./survey { Joint }
@@ -66,22 +66,6 @@ pub fn wind_tolerance(joints: [Joint], conditions: Conditions) -> Tolerance {
   }
 
   tolerance_along(:wind, joints, conditions)
-}
-
-type Slider = lean | wind
-
-fn limit_of(slider: Slider) -> Int {
-  if slider == :lean { max_lean } else { max_wind }
-}
-
-fn slid(conditions: Conditions, slider: Slider, setting: Int) -> Conditions {
-  require -limit_of(slider) <= setting <= limit_of(slider)
-
-  if slider == :lean {
-    Conditions { ..conditions, lean: setting }
-  } else {
-    Conditions { ..conditions, wind: setting }
-  }
 }
 
 fn tolerance_along(slider: Slider, joints: [Joint], conditions: Conditions) -> Tolerance {

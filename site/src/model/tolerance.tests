@@ -1,3 +1,4 @@
+import ./conditions { max_lean, max_wind }
 import ./findings { findings_for }
 import ./sketches { Plan, Sketch, extreme_towers }
 import ./survey { joints_in }

@@ -86,6 +86,10 @@ pub fn Tower.bell_weight(self) -> Int {
   @courses.sum(course => course.sum(cell => cell.bell?.weight else 0))
 }
 
+pub fn Tower.is_ringing(self) -> Bool {
+  @courses.any(course => course.any(cell => cell.push() > 0))
+}
+
 // Whether a loop over each course, from the ground up, has already passed a spot.
 pub spec fn comes_before(spot: Spot, level: Int, column: Int) -> Bool {
   spot.level < level or (spot.level == level and spot.column < column)

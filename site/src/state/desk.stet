@@ -3,6 +3,7 @@ import storage
 import extra/undo
 import ../examples/examples { Example }
 import ../model/bridges { bridging_spots }
+import ../model/conditions { Slider, slid }
 import ../model/findings { findings_for }
 import ../model/hanging { all_rung, with_bell }
 import ../model/overhangs { overhanging_spots }
@@ -22,7 +23,6 @@ pub live study = @saved.value
 pub live is_unreadable = @saved.is_unreadable
 
 // A run of changes by one slider is one step to undo.
-pub type Slider = lean | wind
 var last_slider: Slider? = none
 
 // A stroke is shown while it's being painted, but isn't part of the study until it ends.
@@ -96,13 +96,7 @@ pub fn open_study(study: Study) {
 }
 
 pub fn slide(slider: Slider, setting: Int) {
-  var next = copy @study
-  match slider {
-    :lean => next.conditions.lean = setting
-    :wind => next.conditions.wind = setting
-  }
-
-  change_to(next, slider)
+  change_to(Study { ..@study, conditions: slid(@conditions, slider, setting) }, slider)
 }
 
 pub fn set_tower(tower: Tower) {
