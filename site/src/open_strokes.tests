@@ -84,8 +84,8 @@ test "a card has no figures while an open stroke leaves stone loose" {
 fn cards_in_full(tab: BrowserTab) -> (List<Text>, List<Text?>) {
   var paths = List<Text?>()
   for number in 1..=tab.count(css(".design")) {
-    for part in ["edge", "changed"] {
-      paths.push(tab.attribute(css(".design:nth-child({number}) .{part}"), "d"))
+    for layer in ["edge", "changed"] {
+      paths.push(tab.attribute(css(".design:nth-child({number}) .{layer}"), "d"))
     }
   }
 

@@ -44,8 +44,8 @@ pub proof fn never_reassures_falsely(
   claim if survey(tower, depth) returns :standing(found)
       and findings_for(found, conditions) returns findings {
     if headline(findings) returns words and words == "Every joint stays closed" {
-      spot.level < found.size and every part in found[spot.level].parts {
-        every position: Position { falls_in_core(part, conditions, position) }
+      spot.level < found.size and every piece in found[spot.level].pieces {
+        every position: Position { falls_in_core(piece, conditions, position) }
       }
     }
   }
@@ -112,7 +112,7 @@ pub proof fn never_leans_on_the_wind_unsaid(findings: Findings, level: Int) {
       and headline(findings) returns words {
     (words == "It would tip over" or joint.state(calm) != :outside)
       and if words == "Every joint stays closed" {
-        joint.state(calm) == :closed and every bed in joint.parts { not is_crushed(bed, calm) }
+        joint.state(calm) == :closed and every bed in joint.pieces { not is_crushed(bed, calm) }
       }
   }
 }

@@ -5,7 +5,7 @@ import ./geometry { course_box, point, units, y_of }
 
 // The band in which the force keeps each joint closed.
 pub view Core(findings: Findings) {
-  beds = findings.readings.flat_map(reading => reading.joint.parts)
+  beds = findings.readings.flat_map(reading => reading.joint.pieces)
 
   <path class="core" d={beds.map(bed => core_box(bed)).join("")}/>
   <path class="core-limits" d={beds.map(bed => core_limits(bed)).join("")}/>
@@ -26,10 +26,10 @@ fn core_limits(bed: Bed) -> Text {
 // outside it.
 pub view FlaggedJoints(findings: Findings) {
   for reading in findings.readings key reading.level() {
-    for piece, bed in reading.joint.parts key bed.bearing.first {
-      match reading.state_of(piece) {
+    for index, bed in reading.joint.pieces key bed.bearing.first {
+      match reading.state_of(index) {
         :closed => {}
-        :opening => <path class="flag opening" d={gaps_in(reading, piece)}/>
+        :opening => <path class="flag opening" d={gaps_in(reading, index)}/>
         :outside => <path class="flag outside" d={across(bed)}/>
       }
     }
@@ -45,8 +45,8 @@ pub view FlaggedJoints(findings: Findings) {
   }
 }
 
-fn gaps_in(reading: Reading, piece: Int) -> Text {
-  contacts = reading.stances.flat_map(stance => stance.parts[piece].contacts)
+fn gaps_in(reading: Reading, index: Int) -> Text {
+  contacts = reading.stances.flat_map(stance => stance.pieces[index].contacts)
   gaps = contacts.map(contact => contact.open()).filter(gap => gap.width() > 0.0)
   gaps.map(gap => along(reading.level(), gap.left, gap.right)).join("")
 }
@@ -77,16 +77,16 @@ pub view ThrustLine(findings: Findings, is_tinted: Bool = true) {
       cy={y}
       r="2.2"
     />
-    for piece, part in reading.stance(:rest).parts
-        if reading.joint.parts.size > 1
-        key part.bed.bearing.first {
-      if part.bed.is_rung() {
-        (left, right) = (reading.stance(:left).parts[piece], reading.stance(:right).parts[piece])
+    for index, piece in reading.stance(:rest).pieces
+        if reading.joint.pieces.size > 1
+        key piece.bed.bearing.first {
+      if piece.bed.is_rung() {
+        (left, right) = (reading.stance(:left).pieces[index], reading.stance(:right).pieces[index])
         <path class="own-sweep" d={along(reading.level(), left.force_at, right.force_at)}/>
       }
       <circle
-        class="own {reading.state_of(piece).name}"
-        cx={units(part.force_at).to_fixed(1)}
+        class="own {reading.state_of(index).name}"
+        cx={units(piece.force_at).to_fixed(1)}
         cy={y}
         r="1.8"
       />

@@ -36,7 +36,7 @@ fn index_at(length: F64) -> Int { (length / cell).floor().to_int_clamped(-100, 1
 
 pub fn point(x: F64, y: F64) -> Text { "{x.to_fixed(1)},{y.to_fixed(1)}" }
 
-// A piece of a path: a box that stands on a joint, and is one course high.
+// The path of a box that stands on a joint, and is one course high.
 pub fn course_box(level: Int, left: F64, right: F64) -> Text {
   "M{point(left, y_of(level))}H{right.to_fixed(1)}v-10H{left.to_fixed(1)}z"
 }

@@ -1,6 +1,6 @@
 // A close view of one joint: the force above it, the stone that it bears on, and the pressure
 // below.
-import ../model/findings { PartReading }
+import ../model/findings { PieceReading }
 import ../model/pressure { Contact }
 import ../model/tower { cell_size }
 import ./geometry { point }
@@ -21,18 +21,18 @@ fn Ruler.x(self, place: F64) -> F64 {
 }
 
 // The force is kept in view even when it's outside the stone.
-fn ruler_for(part: PartReading) -> Ruler {
-  bearing = part.bed.bearing
+fn ruler_for(piece: PieceReading) -> Ruler {
+  bearing = piece.bed.bearing
   Ruler {
-    left: min(F64(bearing.left()), part.force_at),
-    right: max(F64(bearing.right()), part.force_at),
+    left: min(F64(bearing.left()), piece.force_at),
+    right: max(F64(bearing.right()), piece.force_at),
   }
 }
 
-pub view JointDiagram(part: PartReading) {
-  (ruler, bearing) = (ruler_for(part), part.bed.bearing)
+pub view JointDiagram(piece: PieceReading) {
+  (ruler, bearing) = (ruler_for(piece), piece.bed.bearing)
   (core_left, core_right) = (ruler.x(F64(bearing.core_left)), ruler.x(F64(bearing.core_right)))
-  peak = part.contacts.map(contact => contact.peak()).max() else 1.0
+  peak = piece.contacts.map(contact => contact.peak()).max() else 1.0
 
   <svg
     class="diagram"
@@ -58,15 +58,15 @@ pub view JointDiagram(part: PartReading) {
         height={stone_bottom - stone_top}
       />
     }
-    for contact in part.contacts key contact.column {
+    for contact in piece.contacts key contact.column {
       <PressureUnder contact={contact} ruler={ruler} peak={peak}/>
     }
     <path
-      class="arrow {part.state.name}"
-      d="M{ruler.x(part.force_at)},{stone_top}l-6,-10h4v-15h4v15h4z"
+      class="arrow {piece.state.name}"
+      d="M{ruler.x(piece.force_at)},{stone_top}l-6,-10h4v-15h4v15h4z"
     />
     <text x={width / 2.0} y="96">
-      if part.state == :outside {
+      if piece.state == :outside {
         "No pressure can balance this force"
       } else {
         "pressure on the stone"

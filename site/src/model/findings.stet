@@ -15,7 +15,7 @@ table trouble_for(state: State, is_crushing: Bool) -> Trouble {
   :closed  | false => :sound
 }
 
-pub type PartReading {
+pub type PieceReading {
   pub readonly bed: Bed,
   pub readonly position: Position,
   pub readonly state: State,
@@ -31,20 +31,20 @@ pub type Stance {
   pub readonly position: Position,
   pub readonly state: State,
   pub readonly force_at: F64,
-  pub readonly parts: List<PartReading>,
+  pub readonly pieces: List<PieceReading>,
 
   // The pieces taken as one, if the combined force is outside the stone and none of their own is.
   // That can happen since each takes the full wind, while the combined force has it only once.
-  pub readonly together: PartReading?,
+  pub readonly together: PieceReading?,
 }
-  claim every part in @parts { part.position == @position }
+  claim every piece in @pieces { piece.position == @position }
   claim if @together is some(whole) { whole.position == @position and whole.state == :outside }
 
   // Whatever is wrong with the joint is wrong with something that can be drawn.
   claim (@state == :outside)
-    == (@together is not none or any part in @parts { part.state == :outside })
+    == (@together is not none or any piece in @pieces { piece.state == :outside })
   claim (@state == :closed)
-    == (@together is none and every part in @parts { part.state == :closed })
+    == (@together is none and every piece in @pieces { piece.state == :closed })
 
 // The first stance is at rest. It's the only one if no bell rings above the joint.
 pub type Reading {
@@ -60,8 +60,8 @@ pub type Reading {
   claim (@state == :closed) == every stance in @stances { stance.state == :closed }
 
 pub spec fn is_stance_of(joint: Joint, stance: Stance) -> Bool {
-  stance.parts.size == joint.parts.size
-    and (every at, part in stance.parts { part.bed == joint.parts[at] })
+  stance.pieces.size == joint.pieces.size
+    and (every at, piece in stance.pieces { piece.bed == joint.pieces[at] })
     and if stance.together is some(whole) { whole.bed == joint.whole }
 }
 
@@ -71,14 +71,14 @@ pub type Findings { pub readonly conditions: Conditions, pub readonly readings: 
 
 pub spec fn is_read_under(conditions: Conditions, reading: Reading) -> Bool {
   reading.state == reading.joint.state(conditions)
-    and reading.is_crushing() == (any bed in reading.joint.parts { is_crushed(bed, conditions) })
+    and reading.is_crushing() == (any bed in reading.joint.pieces { is_crushed(bed, conditions) })
     and every stance in reading.stances { is_judged_under(conditions, reading.joint, stance) }
 }
 
 pub spec fn is_judged_under(conditions: Conditions, joint: Joint, stance: Stance) -> Bool {
-  stance.state == joint.state_in(conditions, stance.position) and every part in stance.parts {
-    part.state == part.bed.state_in(conditions, stance.position)
-      and part.is_crushing() == is_crushed_in(part.bed, conditions, stance.position)
+  stance.state == joint.state_in(conditions, stance.position) and every piece in stance.pieces {
+    piece.state == piece.bed.state_in(conditions, stance.position)
+      and piece.is_crushing() == is_crushed_in(piece.bed, conditions, stance.position)
   }
 }
 
@@ -123,15 +123,15 @@ proof fn crushes_in_some_stance(joint: Joint, conditions: Conditions, stances: [
   }
 
   claim (any stance in stances { stance.is_crushing() })
-    == any bed in joint.parts { is_crushed(bed, conditions) }
+    == any bed in joint.pieces { is_crushed(bed, conditions) }
 
-  prove every at, bed in joint.parts {
-    is_crushed(bed, conditions) == any stance in stances { stance.parts[at].is_crushing() }
+  prove every at, bed in joint.pieces {
+    is_crushed(bed, conditions) == any stance in stances { stance.pieces[at].is_crushing() }
   } by {
-    prove stances[0].parts[at].is_crushing() == is_crushed_in(bed, conditions, :rest)
+    prove stances[0].pieces[at].is_crushing() == is_crushed_in(bed, conditions, :rest)
     if joint.is_rung() {
-      prove stances[1].parts[at].is_crushing() == is_crushed_in(bed, conditions, :right)
-      prove stances[2].parts[at].is_crushing() == is_crushed_in(bed, conditions, :left)
+      prove stances[1].pieces[at].is_crushing() == is_crushed_in(bed, conditions, :right)
+      prove stances[2].pieces[at].is_crushing() == is_crushed_in(bed, conditions, :left)
     }
   }
 }
@@ -141,24 +141,24 @@ fn read_stance(joint: Joint, conditions: Conditions, position: Position) -> Stan
   claim is_judged_under(conditions, joint, result)
 
   state = joint.state_in(conditions, position)
-  parts = joint.parts.map(bed => read_part(bed, conditions, position))
-  tips_only_as_one = state == :outside and parts.all(part => part.state != :outside)
+  pieces = joint.pieces.map(bed => read_piece(bed, conditions, position))
+  tips_only_as_one = state == :outside and pieces.all(piece => piece.state != :outside)
   together = if tips_only_as_one {
-    some(read_part(joint.whole, conditions, position))
+    some(read_piece(joint.whole, conditions, position))
   } else {
     none
   }
 
-  Stance { position, state, force_at: joint.whole.force_at(conditions, position), parts, together }
+  Stance { position, state, force_at: joint.whole.force_at(conditions, position), pieces, together }
 }
 
-fn read_part(bed: Bed, conditions: Conditions, position: Position) -> PartReading {
+fn read_piece(bed: Bed, conditions: Conditions, position: Position) -> PieceReading {
   claim result.bed == bed
     and result.position == position
     and result.state == bed.state_in(conditions, position)
   claim result.is_crushing() == is_crushed_in(bed, conditions, position)
 
-  PartReading {
+  PieceReading {
     bed,
     position,
     state: bed.state_in(conditions, position),
@@ -168,65 +168,65 @@ fn read_part(bed: Bed, conditions: Conditions, position: Position) -> PartReadin
   }
 }
 
-pub fn PartReading.open_width(self) -> F64 { @contacts.sum(contact => contact.open().width()) }
+pub fn PieceReading.open_width(self) -> F64 { @contacts.sum(contact => contact.open().width()) }
 
 // The contact that's nearest to crushing. There's none if the force is outside the stone.
-pub fn PartReading.most_stressed(self) -> Contact? {
+pub fn PieceReading.most_stressed(self) -> Contact? {
   @contacts.max_by(contact => contact.strength_used())
 }
 
-pub fn PartReading.is_crushing(self) -> Bool {
+pub fn PieceReading.is_crushing(self) -> Bool {
   @contacts.any(contact => contact.strength_used() > 1.0)
 }
 
 // The most of a contact's strength that's used, among those that crush.
-fn PartReading.overload(self) -> F64 {
+fn PieceReading.overload(self) -> F64 {
   claim result >= 0.0
 
   @contacts.map(contact => contact.strength_used()).filter(used => used > 1.0).max() else 0.0
 }
 
-pub fn PartReading.trouble(self) -> Trouble { trouble_for(@state, @is_crushing()) }
+pub fn PieceReading.trouble(self) -> Trouble { trouble_for(@state, @is_crushing()) }
 
 // The trouble comes first. Crushing is then measured by the pressure, and the rest by the core.
-fn PartReading.severity(self) -> (Int, F64) {
+fn PieceReading.severity(self) -> (Int, F64) {
   claim result.0 == Int(@trouble()) and result.1 >= 0.0
 
   trouble = @trouble()
   (Int(trouble), if trouble == :crushing { @overload() } else { @core_used })
 }
 
-fn Stance.worst_part(self) -> read PartReading {
+fn Stance.worst_piece(self) -> read PieceReading {
   claim result.trouble() == @trouble()
   claim if @together is some(whole) {
     identical(whole, result)
   } else {
-    any part in @parts { identical(part, result) }
+    any piece in @pieces { identical(piece, result) }
   }
 
-  claim every part in @parts { Int(part.trouble()) <= Int(result.trouble()) }
+  claim every piece in @pieces { Int(piece.trouble()) <= Int(result.trouble()) }
 
   if @together is some(whole) { return whole }
-  @parts.max_by(part => part.severity()) else panic("a joint has a part")
+  @pieces.max_by(piece => piece.severity()) else panic("a joint has a piece")
 }
 
 fn Stance.core_used(self) -> F64 {
-  highest = @parts.map(part => part.core_used).max() else panic("a joint has a part")
+  highest = @pieces.map(piece => piece.core_used).max() else panic("a joint has a piece")
   max(highest, @together?.core_used else 0.0)
 }
 
 fn Stance.strength_used(self) -> F64? {
-  @parts.filter_map(part => part.most_stressed()?.strength_used()).max()
+  @pieces.filter_map(piece => piece.most_stressed()?.strength_used()).max()
 }
 
-pub fn Stance.is_crushing(self) -> Bool { @parts.any(part => part.is_crushing()) }
+pub fn Stance.is_crushing(self) -> Bool { @pieces.any(piece => piece.is_crushing()) }
 
 pub fn Stance.trouble(self) -> Trouble { trouble_for(@state, @is_crushing()) }
 
 fn Stance.severity(self) -> (Int, F64) {
   claim result.0 == Int(@trouble()) and result.1 >= 0.0
 
-  @worst_part().severity()
+  @worst_piece().severity()
 }
 
 pub fn Reading.level(self) -> Level { @joint.level() }
@@ -239,12 +239,12 @@ pub fn Reading.stance(self, position: Position) -> read Stance {
 const rounding = 1e-9
 
 // The worst piece, in the worst position.
-pub fn Reading.worst_part(self) -> read PartReading {
+pub fn Reading.worst_piece(self) -> read PieceReading {
   // The figures that are shown for a joint always account for what's said of it.
   claim result.trouble() == @trouble()
-  claim any stance in @stances { identical(stance.worst_part(), result) }
+  claim any stance in @stances { identical(stance.worst_piece(), result) }
   claim every stance in @stances {
-    every part in stance.parts { Int(part.trouble()) <= Int(result.trouble()) }
+    every piece in stance.pieces { Int(piece.trouble()) <= Int(result.trouble()) }
   }
 
   (trouble, figure) = @severity()
@@ -253,7 +253,7 @@ pub fn Reading.worst_part(self) -> read PartReading {
     own.0 == trouble and own.1 >= figure * (1.0 - rounding)
   })
 
-  @stances[worst else panic("one position is the worst")].worst_part()
+  @stances[worst else panic("one position is the worst")].worst_piece()
 }
 
 pub fn Reading.core_used(self) -> F64 {
@@ -270,8 +270,8 @@ pub fn Reading.strength_used(self) -> F64? {
 pub fn Reading.hardest_pressed(self) -> List<Contact> {
   var hardest = Map<Column, Contact>()
   for stance in @stances {
-    for part in stance.parts {
-      for contact in part.contacts {
+    for piece in stance.pieces {
+      for contact in piece.contacts {
         if hardest.get(contact.column) is some(other) and other.peak() >= contact.peak() {
           continue
         }
@@ -285,8 +285,8 @@ pub fn Reading.hardest_pressed(self) -> List<Contact> {
 }
 
 // The worst state of one of the joint's pieces, which are counted from the left.
-pub fn Reading.state_of(self, piece: Int) -> State {
-  @stances.map(stance => stance.parts[piece].state).max_by(state => Int(state))
+pub fn Reading.state_of(self, index: Int) -> State {
+  @stances.map(stance => stance.pieces[index].state).max_by(state => Int(state))
     else panic("a joint has a position")
 }
 
@@ -318,8 +318,8 @@ pub fn Findings.count(self, state: State) -> Int {
 
 pub fn Findings.crushing_count(self) -> Int {
   claim result == @readings.count(reading => any stance in reading.stances {
-    any part in stance.parts {
-      any contact in part.contacts { contact.strength_used() > 1.0 }
+    any piece in stance.pieces {
+      any contact in piece.contacts { contact.strength_used() > 1.0 }
     }
   })
 

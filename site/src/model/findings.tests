@@ -19,7 +19,7 @@ test "the worst joint can be high up" {
 
 test "of two pinnacles, the worse one speaks for the joint" {
   reading = findings_of(["##..####", "##..##.."]).base()
-  expect reading.worst_part().bed.bearing.first == 4
+  expect reading.worst_piece().bed.bearing.first == 4
   expect reading.state == :opening
 }
 
@@ -37,7 +37,7 @@ test "weak mortar crushes under a load that sound stone carries" {
 test "a piece that crushes is worse than its neighbour that only opens" {
   reading = findings_of(List<Str>.filled(17, "###") + ["###.####", ".~..##.."]).base()
   expect reading.is_crushing() and reading.state == :opening
-  expect reading.worst_part().bed.bearing.first == 1 and reading.core_used() > 1.0
+  expect reading.worst_piece().bed.bearing.first == 1 and reading.core_used() > 1.0
 }
 
 test "of the joints that crush, the worst is the most overloaded" {
@@ -53,8 +53,8 @@ test "of the pieces that crush, the worst is the most overloaded" {
   // The left one has 31.0 t on its foot, and the right one has 45.4 t.
   lines = List<Str>.filled(8, "....###") + List<Str>.filled(17, "###.###") + [".~...~."]
   reading = findings_of(lines).base()
-  expect reading.stance(:rest).parts.all(part => part.is_crushing())
-  expect reading.worst_part().bed.bearing.first == 5
+  expect reading.stance(:rest).pieces.all(piece => piece.is_crushing())
+  expect reading.worst_piece().bed.bearing.first == 5
 }
 
 fn check_worst(tower: Tower, depth: Depth, conditions: Conditions) {
@@ -69,18 +69,18 @@ fn check_worst(tower: Tower, depth: Depth, conditions: Conditions) {
   }
 
   // A pressure that wasn't a number would never be taken for crushing.
-  for part in findings.readings.flat_map(
-    reading => reading.stances.flat_map(stance => stance.parts)
+  for piece in findings.readings.flat_map(
+    reading => reading.stances.flat_map(stance => stance.pieces)
   ) {
-    expect part.contacts.is_empty() == (part.state == :outside)
-    expect part.contacts.all(
+    expect piece.contacts.is_empty() == (piece.state == :outside)
+    expect piece.contacts.all(
       contact => contact.at_left.is_finite() and contact.at_right.is_finite()
     )
-    if part.state != :outside {
-      force = part.contacts.sum(
+    if piece.state != :outside {
+      force = piece.contacts.sum(
         contact => contact.closed.width() * (contact.at_left + contact.at_right) / 2.0
       )
-      expect (force * F64(depth) / (F64(part.bed.load.weight) * 9.81) - 1.0).abs() < 1e-6
+      expect (force * F64(depth) / (F64(piece.bed.load.weight) * 9.81) - 1.0).abs() < 1e-6
     }
   }
 }
@@ -113,7 +113,7 @@ test "between mirror images the tie goes to the right, and without ringing to re
   for reading in findings_for(joints_in(tower, depth: depth), Conditions {}).readings {
     bearing = reading.joint.whole.bearing
     if bearing.centre - bearing.core_left != bearing.core_right - bearing.centre { continue }
-    expect reading.worst_part().position == if bell.way == :fixed { :rest } else { :right }
+    expect reading.worst_piece().position == if bell.way == :fixed { :rest } else { :right }
   }
 }
 
@@ -121,6 +121,6 @@ test "a bell pushes only its own piece, so a worse piece beside it is shown at r
   var tower = pictured(["##..####", "##..##.."])
   tower.courses[1][0].bell = Bell { weight: 100, way: :swung }
   base = findings_for(joints_in(tower), Conditions {}).base()
-  expect base.joint.parts.map(bed => bed.is_rung()) == [true, false]
-  expect (base.worst_part().bed.bearing.first, base.worst_part().position) == (4, :rest)
+  expect base.joint.pieces.map(bed => bed.is_rung()) == [true, false]
+  expect (base.worst_piece().bed.bearing.first, base.worst_piece().position) == (4, :rest)
 }

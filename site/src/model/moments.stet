@@ -6,7 +6,7 @@ import ./loads {
   is_load_above, moment_across, moment_up, push_moment_up, push_of_cell, push_of_course,
   weight_above, weight_of_course,
 }
-import ./pieces { total_in, weight_in }
+import ./piece_spec { total_in, weight_in }
 import ./tower { Depth, Spot, Tower, level_count }
 
 // How far the middle of one course is above the joint under another.

@@ -9,9 +9,9 @@ import ./loads {
   Total, is_load_above, moment_across, moment_up, push_moment_up, push_of_cell, push_of_course,
   total_above, weight_at, weight_of_course,
 }
-import ./pieces {
-  Piece, holds_together, is_bed_of_piece, is_masonry_from, is_piece, is_under_a_piece,
-  parts_no_neighbours, stands_apart, total_in, weight_in,
+import ./piece_spec {
+  Group, holds_together, is_bed_of_piece, is_masonry_from, is_piece, is_under_a_piece,
+  splits_no_neighbours, stands_apart, total_in, weight_in,
 }
 import ./pressure { is_crushed, is_crushed_in }
 import ./survey { Joint, beds_at, is_bed_of, survey }

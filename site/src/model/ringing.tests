@@ -84,7 +84,7 @@ test "a joint has the worst state and the highest figures of its three positions
       == Int(reading.state)
 
     contacts = Position.all.flat_map(
-      position => joint.parts.flat_map(bed => pressure_on(bed, conditions, position))
+      position => joint.pieces.flat_map(bed => pressure_on(bed, conditions, position))
     )
     hardest = reading.hardest_pressed()
     expect hardest.size == Set.of(contacts.map(contact => contact.column)).size
@@ -98,7 +98,7 @@ test "a joint has the worst state and the highest figures of its three positions
 
     expect reading.is_crushing() == contacts.any(contact => contact.strength_used() > 1.0)
     for position in Position.all {
-      expect joint.parts.all(bed => bed.core_used(conditions, position) <= reading.core_used())
+      expect joint.pieces.all(bed => bed.core_used(conditions, position) <= reading.core_used())
     }
   }
 }

@@ -8,11 +8,11 @@ import ./loads {
   Total, course_is_in_range, is_load_above, loads_above, total_above, tower_is_in_range,
   weight_above, weight_of_course,
 }
-import ./parts {
-  Part, are_parts_of, are_separate, extended_down, is_true_to, listings, parts_are_in_range,
+import ./pieces {
+  Piece, are_pieces_of, are_separate, extended_down, is_true_to, listings, pieces_are_in_range,
   total_of,
 }
-import ./pieces { Piece, is_bed_of_piece, is_under_a_piece, stands_apart }
+import ./piece_spec { Group, is_bed_of_piece, is_under_a_piece, stands_apart }
 import ./support { is_unbroken }
 import ./tower { Column, Course, Depth, Level, Spot, Tower, column_count, level_count }
 
@@ -25,15 +25,15 @@ pub fn Survey.joints(self) -> List<Joint>? {
   if self is :standing(joints) { joints } else { none }
 }
 
-// The joint under one course. `whole` has all that's above it. `parts` has the same masonry as the
-// pieces that stand by themselves, from left to right, of which there's usually one.
-pub type Joint { pub readonly whole: Bed, pub readonly parts: List<Bed> }
+// The joint under one course. `whole` has all that's above it. `pieces` has a bed for each
+// piece of that which stands by itself, from left to right. There's usually just one.
+pub type Joint { pub readonly whole: Bed, pub readonly pieces: List<Bed> }
   // No piece is lost, since together they carry the whole load.
-  claim @parts.size > 0 and total_on(@parts) == @whole.load.total()
+  claim @pieces.size > 0 and total_on(@pieces) == @whole.load.total()
 
   // Each of the joint's contacts is under just one piece.
   claim every column, material in @whole.bearing.contacts {
-    beds_at(@parts, column) == Int(material != :opening)
+    beds_at(@pieces, column) == Int(material != :opening)
   }
 
 pub spec fn beds_at(beds: [Bed], column: Column) -> Int {
@@ -52,7 +52,7 @@ pub spec fn total_on(beds: [Bed]) -> Total {
 
 pub fn Joint.level(self) -> Level { @whole.level }
 
-// A joint is as bad as its worst part. The core of the whole isn't asked about, since pieces that
+// A joint is as bad as its worst piece. The core of the whole isn't asked about, since pieces that
 // aren't joined don't share one.
 pub fn Joint.state_in(self, conditions: Conditions, position: Position) -> State {
   spec bearing = @whole.bearing
@@ -69,14 +69,14 @@ pub fn Joint.state_in(self, conditions: Conditions, position: Position) -> State
 
   claim (result == :outside)
     == (@whole.state_in(conditions, position) == :outside
-      or any part in @parts { part.state_in(conditions, position) == :outside })
+      or any piece in @pieces { piece.state_in(conditions, position) == :outside })
   claim (result == :closed)
     == (@whole.state_in(conditions, position) != :outside
-      and every part in @parts { part.state_in(conditions, position) == :closed })
+      and every piece in @pieces { piece.state_in(conditions, position) == :closed })
 
   if @whole.state_in(conditions, position) == :outside { return :outside }
-  if @parts.any(part => part.state_in(conditions, position) == :outside) { return :outside }
-  if @parts.all(part => part.state_in(conditions, position) == :closed) {
+  if @pieces.any(piece => piece.state_in(conditions, position) == :outside) { return :outside }
+  if @pieces.all(piece => piece.state_in(conditions, position) == :closed) {
     :closed
   } else {
     :opening
@@ -94,10 +94,10 @@ pub fn Joint.state(self, conditions: Conditions) -> State {
 
   claim (result == :outside)
     == (@whole.state(conditions) == :outside
-      or any part in @parts { part.state(conditions) == :outside })
+      or any piece in @pieces { piece.state(conditions) == :outside })
   claim (result == :closed)
     == (@whole.state(conditions) != :outside
-      and every part in @parts { part.state(conditions) == :closed })
+      and every piece in @pieces { piece.state(conditions) == :closed })
 
   claim (result == :outside)
     == any position: Position { @state_in(conditions, position) == :outside }
@@ -107,13 +107,13 @@ pub fn Joint.state(self, conditions: Conditions) -> State {
   proof worst_piece_is_worst_position(self, conditions)
   if @whole.state(conditions) == :outside { return :outside }
   var worst = State.closed
-  for done, part in @parts {
-    invariant every earlier in @parts[..done] { earlier.state(conditions) != :outside }
+  for done, piece in @pieces {
+    invariant every earlier in @pieces[..done] { earlier.state(conditions) != :outside }
     invariant worst != :outside
       and (worst == :closed)
-        == every earlier in @parts[..done] { earlier.state(conditions) == :closed }
+        == every earlier in @pieces[..done] { earlier.state(conditions) == :closed }
 
-    state = part.state(conditions)
+    state = piece.state(conditions)
     if state == :outside { return :outside }
     if state == :opening { worst = :opening }
   }
@@ -121,7 +121,7 @@ pub fn Joint.state(self, conditions: Conditions) -> State {
   worst
 }
 
-pub fn Joint.is_rung(self) -> Bool { @whole.is_rung() or @parts.any(part => part.is_rung()) }
+pub fn Joint.is_rung(self) -> Bool { @whole.is_rung() or @pieces.any(piece => piece.is_rung()) }
 
 // The bed carries all that's above its level, and bears wherever masonry meets masonry or ground.
 pub spec fn is_bed_of(tower: Tower, depth: Depth, level: Int, bed: Bed) -> Bool {
@@ -158,11 +158,11 @@ pub fn survey(tower: Tower, depth: Depth) -> Survey {
     }
   }
 
-  // Each of a joint's parts has the load and the bearing of one whole piece. Since every contact is
-  // under just one part, no piece is left out or listed twice.
+  // Each bed in `pieces` has the load and the bearing of one whole piece. Since every contact is
+  // under just one of them, no piece is left out or listed twice.
   claim if result is :standing(joints) {
     every joint in joints {
-      every part in joint.parts { is_under_a_piece(tower, depth, joint.whole.level, part) }
+      every piece in joint.pieces { is_under_a_piece(tower, depth, joint.whole.level, piece) }
     }
   }
 
@@ -189,63 +189,63 @@ fn joints_of(tower: Tower, depth: Depth, height: Int) -> List<Joint> {
   }
 
   claim every joint in result {
-    every part in joint.parts { is_under_a_piece(tower, depth, joint.whole.level, part) }
+    every piece in joint.pieces { is_under_a_piece(tower, depth, joint.whole.level, piece) }
   }
 
   loads = loads_above(tower, depth)
-  parts = parts_on_each_joint(tower, depth)
+  pieces = pieces_on_each_joint(tower, depth)
   var joints = List<Joint>()
   for level in 0..height {
-    proof joint_bears(tower, depth, level, height, parts[level])
+    proof joint_bears(tower, depth, level, height, pieces[level])
     contacts = contacts_between(tower.courses[level], course_under(tower, level))
     bearing = Bearing.on(contacts) else panic("a course with no bearing is loose")
     whole = Bed { level, courses: height - level, depth, load: loads[level], bearing }
-    joints.push(Joint { whole, parts: parts[level] })
+    joints.push(Joint { whole, pieces: pieces[level] })
   }
 
   joints
 }
 
-fn parts_on_each_joint(tower: Tower, depth: Depth) -> List<List<Bed>> {
+fn pieces_on_each_joint(tower: Tower, depth: Depth) -> List<List<Bed>> {
   proved require is_standing(tower)
   claim result.size == level_count
   claim every level, beds in result { are_beds_of(tower, depth, level, beds) }
 
   var beds = List.filled(level_count, List<Bed>())
-  var parts = List<Part>()
+  var pieces = List<Piece>()
   for level in reverse 0..level_count {
-    // The parts are the separate pieces of all the courses done so far.
-    invariant are_parts_of(tower, depth, level, parts) and are_separate(tower, level, parts)
+    // These are the separate pieces of all the courses done so far.
+    invariant are_pieces_of(tower, depth, level, pieces) and are_separate(tower, level, pieces)
 
-    parts = extended_down(parts, tower, depth, level)
-    beds[level] = beds_for(parts, tower, depth, level)
+    pieces = extended_down(pieces, tower, depth, level)
+    beds[level] = beds_for(pieces, tower, depth, level)
   }
 
   beds
 }
 
-fn beds_for(parts: [Part], tower: Tower, depth: Depth, level: Level) -> List<Bed> {
+fn beds_for(pieces: [Piece], tower: Tower, depth: Depth, level: Level) -> List<Bed> {
   proved require is_standing(tower)
-    and are_parts_of(tower, depth, level, parts)
-    and are_separate(tower, level, parts)
+    and are_pieces_of(tower, depth, level, pieces)
+    and are_separate(tower, level, pieces)
   claim are_beds_of(tower, depth, level, result)
 
-  proof parts_are_in_range(tower, depth, level, parts)
-  var beds = parts.map(part => bed_for(part, tower, depth, level))
-  proof parts_make_beds(tower, depth, level, parts, beds)
+  proof pieces_are_in_range(tower, depth, level, pieces)
+  var beds = pieces.map(piece => bed_for(piece, tower, depth, level))
+  proof pieces_make_beds(tower, depth, level, pieces, beds)
   beds.sort_by(bed => bed.bearing.first)
   beds
 }
 
-fn bed_for(part: Part, tower: Tower, depth: Depth, level: Level) -> Bed {
+fn bed_for(piece: Piece, tower: Tower, depth: Depth, level: Level) -> Bed {
   proved require is_standing(tower)
-    and is_true_to(tower, depth, level, part)
-    and stands_apart(tower, level, part.cells)
-    and part.load.total().is_in_range()
-  claim is_bed_for(tower, depth, level, part, result)
+    and is_true_to(tower, depth, level, piece)
+    and stands_apart(tower, level, piece.cells)
+    and piece.load.total().is_in_range()
+  claim is_bed_for(tower, depth, level, piece, result)
 
-  proof part_bears(tower, depth, level, part)
-  part.bed_on(course_under(tower, level), level, depth) else panic("the part is loose")
+  proof piece_bears(tower, depth, level, piece)
+  piece.bed_on(course_under(tower, level), level, depth) else panic("the piece is loose")
 }
 
 fn course_under(tower: Tower, level: Level) -> Course {

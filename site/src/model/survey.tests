@@ -101,9 +101,9 @@ test "two overhangs don't balance each other until they meet" {
   expect states_of(["#######", "#.....#"])[1] == :closed
 }
 
-test "each part takes the wind on its own courses" {
+test "each piece takes the wind on its own courses" {
   base = joints_in(pictured(["#..", "#..", "#.#"]))[0]
-  expect base.parts.map(part => (part.courses, part.load.weight)) == [(3, 1800), (1, 600)]
+  expect base.pieces.map(piece => (piece.courses, piece.load.weight)) == [(3, 1800), (1, 600)]
 }
 
 // Floods out from a cell, without going below its course, and returns all that it reaches.
@@ -126,27 +126,27 @@ fn piece_at(tower: Tower, start: Spot) -> Tower {
   piece
 }
 
-fn check_parts(tower: Tower, depth: Depth) {
+fn check_pieces(tower: Tower, depth: Depth) {
   if tower == Tower.empty() { return }
   for level, joint in joints_in(tower, depth: depth) {
-    expect joint.parts.sum(part => part.load.weight) == joint.whole.load.weight
-    if joint.parts.size == 1 { expect joint.parts[0] == joint.whole }
-    for part in joint.parts {
-      piece = piece_at(tower, Spot { level, column: part.bearing.first })
-      expect part.load == loads_above(piece, depth)[level]
-      expect part.courses == piece.courses.count(course => has_masonry(course))
-      expect part.bearing.contacts
-        == contacts_between(piece.courses[level], course_under(tower, level))
+    expect joint.pieces.sum(piece => piece.load.weight) == joint.whole.load.weight
+    if joint.pieces.size == 1 { expect joint.pieces[0] == joint.whole }
+    for piece in joint.pieces {
+      flooded = piece_at(tower, Spot { level, column: piece.bearing.first })
+      expect piece.load == loads_above(flooded, depth)[level]
+      expect piece.courses == flooded.courses.count(course => has_masonry(course))
+      expect piece.bearing.contacts
+        == contacts_between(flooded.courses[level], course_under(tower, level))
     }
   }
 }
 
-test "the parts are the pieces that a flood finds" (sketch: Sketch, depth: Depth) {
-  check_parts(sketch.tower(), depth)
+test "the pieces are those that a flood finds" (sketch: Sketch, depth: Depth) {
+  check_pieces(sketch.tower(), depth)
 }
 
-test "the parts are those pieces in a tower of any size" (plan: Plan, depth: Depth) {
-  check_parts(plan.tower(), depth)
+test "a flood finds the same pieces in a tower of any size" (plan: Plan, depth: Depth) {
+  check_pieces(plan.tower(), depth)
 }
 
 test "the towers that fill the grid have the right forces and pieces" {
@@ -154,7 +154,7 @@ test "the towers that fill the grid have the right forces and pieces" {
   for tower in extreme_towers() {
     check_forces(tower, depth, Conditions { lean: 120, wind: 200 })
     check_forces(tower, depth, Conditions { lean: -120, wind: -200 })
-    check_parts(tower, depth)
+    check_pieces(tower, depth)
   }
 }
 
@@ -165,7 +165,7 @@ test "the plans reach the top and both edges, and have many pieces and every sta
   expect towers.any(tower => tower.at(Spot { level: 47, column: 27 }).is_masonry())
 
   joints = towers.flat_map(tower => joints_in(tower))
-  expect joints.any(joint => joint.parts.size >= 5 and joint.whole.courses >= 20)
+  expect joints.any(joint => joint.pieces.size >= 5 and joint.whole.courses >= 20)
   for state in State.all {
     expect joints.count(joint => joint.state(Conditions {}) == state) >= 50
   }

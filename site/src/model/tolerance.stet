@@ -40,7 +40,7 @@ pub spec fn are_uncrushed(joints: [Joint], conditions: Conditions) -> Bool {
   opaque
 
   every joint in joints {
-    every bed in joint.parts { not is_crushed(bed, conditions) }
+    every bed in joint.pieces { not is_crushed(bed, conditions) }
   }
 }
 
@@ -86,12 +86,12 @@ fn tolerance_along(slider: Slider, joints: [Joint], conditions: Conditions) -> T
   for done, joint in joints {
     invariant is_cut_back(tolerance.closed, closed, joints[..done], [], conditions, slider)
 
-    for piece, bed in joint.parts {
+    for index, bed in joint.pieces {
       invariant is_cut_back(
         tolerance.closed,
         closed,
         joints[..done],
-        joint.parts[..piece],
+        joint.pieces[..index],
         conditions,
         slider,
       )

@@ -2,13 +2,13 @@
 import icons { Icon }
 import ../drawing/joint_diagram { JointDiagram }
 import ../model/conditions { Conditions }
-import ../model/findings { Findings, PartReading, Reading }
+import ../model/findings { Findings, PieceReading, Reading }
 import ../state/hand
 import ../words { metres, percent, place_of, sideways, tonnes, tonnes_of_force }
 
 pub view Inspector(findings: Findings) {
   reading = findings.readings.get(hand.inspected_level else return) else return
-  (level, part) = (reading.level(), reading.worst_part())
+  (level, piece) = (reading.level(), reading.worst_piece())
 
   <section class="inspector" id="inspector" aria-label="One joint">
     <header>
@@ -40,14 +40,14 @@ pub view Inspector(findings: Findings) {
       </button>
     </header>
     <p class="state">
-      <StateTags reading={reading}/><span class="position">{part.position.label}</span>
+      <StateTags reading={reading}/><span class="position">{piece.position.label}</span>
     </p>
-    <JointDiagram part={part}/>
-    if reading.joint.parts.size > 1 {
+    <JointDiagram piece={piece}/>
+    if reading.joint.pieces.size > 1 {
       <p class="note">
-        "{reading.joint.parts.size} separate pieces stand on this joint, and weigh "
+        "{reading.joint.pieces.size} separate pieces stand on this joint, and weigh "
         "{tonnes(reading.joint.whole.load.weight)} in all. "
-        if part.bed != reading.joint.whole {
+        if piece.bed != reading.joint.whole {
           "These figures are for the worst."
         } else {
           if reading.joint.is_rung() { "In this position, none" } else { "None" }
@@ -55,7 +55,7 @@ pub view Inspector(findings: Findings) {
         }
       </p>
     }
-    <Figures part={part} conditions={findings.conditions}/>
+    <Figures piece={piece} conditions={findings.conditions}/>
   </section>
 }
 
@@ -64,11 +64,11 @@ pub view StateTags(reading: Reading) {
   if reading.is_crushing() { <span class="tag crushing">"Crushes"</span> }
 }
 
-view Figures(part: PartReading, conditions: Conditions) {
-  (bed, bearing) = (part.bed, part.bed.bearing)
-  offset = bed.offset(conditions, part.position)
+view Figures(piece: PieceReading, conditions: Conditions) {
+  (bed, bearing) = (piece.bed, piece.bed.bearing)
+  offset = bed.offset(conditions, piece.position)
   core_edge = if offset.total() < 0.0 { bearing.core_left } else { bearing.core_right }
-  push = if part.position != :rest and bed.is_rung() {
+  push = if piece.position != :rest and bed.is_rung() {
     "a push of {tonnes_of_force(F64(bed.load.push) / 2.0)}"
   } else {
     ""
@@ -94,8 +94,8 @@ view Figures(part: PartReading, conditions: Conditions) {
     <Figure name="from the lean" class="cause">{sideways(offset.lean)}</Figure>
     <Figure name="from the wind" class="cause">{sideways(offset.wind)}</Figure>
     <Figure name="from the ringing" detail={push} class="cause">{sideways(offset.ringing)}</Figure>
-    if part.most_stressed() is some(contact) {
-      <Figure name="Open along">{metres(part.open_width())}</Figure>
+    if piece.most_stressed() is some(contact) {
+      <Figure name="Open along">{metres(piece.open_width())}</Figure>
       <Figure
         name="Strength used"
         detail="{contact.material.label.lower_ascii()}, {contact.peak().to_fixed(0)} kPa"

@@ -22,12 +22,12 @@ JointRow is fields.Fields
 
 // The note under the table says what each figure is for, where bells ring or pieces stand apart.
 fn row_for(reading: Reading) -> JointRow {
-  part = reading.worst_part()
+  piece = reading.worst_piece()
   JointRow {
     level: reading.level(),
     load: reading.joint.whole.load.weight,
-    width: part.bed.bearing.right() - part.bed.bearing.left(),
-    offset: part.force_at - F64(part.bed.bearing.centre),
+    width: piece.bed.bearing.right() - piece.bed.bearing.left(),
+    offset: piece.force_at - F64(piece.bed.bearing.centre),
     core_used: reading.core_used(),
     strength_used: reading.strength_used(),
     state: Int(reading.trouble()),
@@ -87,7 +87,7 @@ view Rows(findings: Findings) {
       "Where bells ring above a joint, the force is for its worst position, and the core and the strength used are the highest of the three."
     </p>
   }
-  if findings.readings.any(reading => reading.joint.parts.size > 1) {
+  if findings.readings.any(reading => reading.joint.pieces.size > 1) {
     <p class="muted">
       "Where separate pieces stand on a joint, the load is their total, and the core and the strength used are the highest found there. "
       "The width and the force are for the worst, or for them together if only their combined force is outside the stone."

@@ -27,11 +27,11 @@ test "a row never understates how much core or strength a piece uses" (
   findings = findings_for(survey(plan.tower(), depth).joints() else return, conditions)
   for reading in findings.readings {
     row = row_for(reading)
-    parts = reading.stances.flat_map(stance => stance.parts)
-    expect parts.all(part => part.core_used <= row.core_used)
+    pieces = reading.stances.flat_map(stance => stance.pieces)
+    expect pieces.all(piece => piece.core_used <= row.core_used)
     expect (row.strength_used is none) == (reading.state == :outside)
     highest = row.strength_used else continue
-    contacts = parts.flat_map(part => part.contacts)
+    contacts = pieces.flat_map(piece => piece.contacts)
     expect contacts.map(contact => contact.strength_used()).max() == highest
   }
 }

@@ -12,8 +12,8 @@ spec fn is_at_rest(bed: Bed, fixed: Bed) -> Bool {
 
 spec fn is_no_better(joint: Joint, fixed: Joint, conditions: Conditions) -> Bool {
   Int(joint.state(conditions)) >= Int(fixed.state(conditions))
-    and if any bed in fixed.parts { is_crushed(bed, conditions) } {
-      any bed in joint.parts { is_crushed(bed, conditions) }
+    and if any bed in fixed.pieces { is_crushed(bed, conditions) } {
+      any bed in joint.pieces { is_crushed(bed, conditions) }
     }
 }
 
@@ -26,7 +26,7 @@ spec fn are_joints_of(tower: Tower, depth: Depth, joints: [Joint]) -> Bool {
     and every level, joint in joints {
       is_bed_of(tower, depth, level, joint.whole)
         and joint.whole.courses == joints.size - level
-        and every part in joint.parts { is_under_a_piece(tower, depth, joint.whole.level, part) }
+        and every piece in joint.pieces { is_under_a_piece(tower, depth, joint.whole.level, piece) }
     }
 }
 
@@ -60,8 +60,8 @@ proof fn surveys_are_no_better(
   cell_is_silenced(tower, silent, fixed_top)
   prove every level, joint in ringing { is_no_better(joint, fixed[level], conditions) } by {
     wholes_match(tower, silent, depth, joint.whole, fixed[level].whole)
-    prove every still in fixed[level].parts {
-      any bed in joint.parts { is_at_rest(bed, still) }
+    prove every still in fixed[level].pieces {
+      any bed in joint.pieces { is_at_rest(bed, still) }
     } by {
       piece_has_a_match(tower, silent, depth, joint, still)
     }
@@ -71,15 +71,15 @@ proof fn surveys_are_no_better(
 }
 
 proof fn joint_is_no_better(joint: Joint, fixed: Joint, conditions: Conditions) {
-  require is_at_rest(joint.whole, fixed.whole) and every still in fixed.parts {
-    any bed in joint.parts { is_at_rest(bed, still) }
+  require is_at_rest(joint.whole, fixed.whole) and every still in fixed.pieces {
+    any bed in joint.pieces { is_at_rest(bed, still) }
   }
 
   claim is_no_better(joint, fixed, conditions)
 
   bed_is_no_better(joint.whole, fixed.whole, conditions)
-  prove every still in fixed.parts {
-    every bed in joint.parts {
+  prove every still in fixed.pieces {
+    every bed in joint.pieces {
       if is_at_rest(bed, still) {
         Int(bed.state(conditions)) >= Int(still.state(conditions))
           and if is_crushed(still, conditions) { is_crushed(bed, conditions) }
@@ -165,18 +165,18 @@ proof fn piece_has_a_match(tower: Tower, silent: Tower, depth: Depth, joint: Joi
 
   require is_silenced(tower, silent) and is_bed_of(tower, depth, level, joint.whole)
   require is_under_a_piece(silent, depth, level, still)
-    and every part in joint.parts { is_under_a_piece(tower, depth, level, part) }
+    and every piece in joint.pieces { is_under_a_piece(tower, depth, level, piece) }
 
-  claim any bed in joint.parts { is_at_rest(bed, still) }
+  claim any bed in joint.pieces { is_at_rest(bed, still) }
 
   spec column = still.bearing.first
   contacts_match(tower, silent, level)
-  prove beds_at(joint.parts, column) == 1
-  prove every bed in joint.parts {
+  prove beds_at(joint.pieces, column) == 1
+  prove every bed in joint.pieces {
     if bed.bearing.contacts[column] != :opening { is_at_rest(bed, still) }
   } by {
-    prove every own: Piece {
-      every other: Piece {
+    prove every own: Group {
+      every other: Group {
         if is_bed_of_piece(tower, depth, level, bed, own.cells)
             and is_bed_of_piece(silent, depth, level, still, other.cells) {
           is_at_rest(bed, still)
@@ -218,9 +218,9 @@ proof fn piece_is_within(tower: Tower, level: Level, cells: [Spot], piece: [Spot
   require stands_apart(tower, level, piece) and cells.has(shared) and piece.has(shared)
   claim every spot in cells { piece.has(spot) }
 
-  // Sorting the cells by whether they're in the piece parts no neighbours, since it stands apart.
-  spec group = Piece { cells: piece }
-  prove parts_no_neighbours(group.cells, cells)
+  // Sorting the cells by whether they're in the piece splits no neighbours, since it stands apart.
+  spec group = Group { cells: piece }
+  prove splits_no_neighbours(group.cells, cells)
 }
 
 proof fn order_leaves_the_total(tower: Tower, depth: Depth, cells: [Spot], others: [Spot]) {

@@ -1,5 +1,5 @@
-// The steps by which each part is proved to hold together, and to stand apart from the others.
-part of parts
+// The steps by which each piece is proved to hold together, and to stand apart from the others.
+part of pieces
 
 // The run has no gap, and before `end` it only stops where the course's masonry does.
 spec fn is_whole_run(course: Course, run: Course, end: Int) -> Bool {
@@ -14,7 +14,7 @@ spec fn is_whole_run(course: Course, run: Course, end: Int) -> Bool {
 }
 
 // The only other masonry that the cells touch rests on their foot, and isn't yet taken on.
-spec fn stands_apart_so_far(tower: Tower, level: Level, cells: [Spot], done: [Part]) -> Bool {
+spec fn stands_apart_so_far(tower: Tower, level: Level, cells: [Spot], done: [Piece]) -> Bool {
   every own in cells {
     every next: Spot {
       if share_a_side(own, next) and is_masonry_from(tower, level, next) {
@@ -25,11 +25,11 @@ spec fn stands_apart_so_far(tower: Tower, level: Level, cells: [Spot], done: [Pa
   }
 }
 
-spec fn are_separate_so_far(tower: Tower, level: Level, parts: [Part], done: [Part]) -> Bool {
+spec fn are_separate_so_far(tower: Tower, level: Level, pieces: [Piece], done: [Piece]) -> Bool {
   opaque
 
-  every part in parts {
-    holds_together(part.cells) and stands_apart_so_far(tower, level, part.cells, done)
+  every piece in pieces {
+    holds_together(piece.cells) and stands_apart_so_far(tower, level, piece.cells, done)
   }
 }
 
@@ -73,26 +73,26 @@ proof fn runs_are_separate(
   depth: Depth,
   level: Level,
   runs: [Course],
-  parts: [Part],
+  pieces: [Piece],
 ) {
   require every run in runs {
     is_run_of(tower.courses[level], run) and is_whole_run(tower.courses[level], run, column_count)
   }
 
-  require parts.size == runs.size
-    and every at, part in parts { is_part_for(runs[at], depth, level, part) }
-  claim are_separate_so_far(tower, level, parts, [])
+  require pieces.size == runs.size
+    and every at, piece in pieces { is_piece_for(runs[at], depth, level, piece) }
+  claim are_separate_so_far(tower, level, pieces, [])
 
-  prove every at, part in parts {
-    holds_together(part.cells) and stands_apart_so_far(tower, level, part.cells, [])
+  prove every at, piece in pieces {
+    holds_together(piece.cells) and stands_apart_so_far(tower, level, piece.cells, [])
   } by {
     run_holds_together(tower.courses[level], runs[at], level, column_count)
     run_stands_apart(tower, level, runs[at])
   }
 }
 
-// One part rests on another just when they have cells that share a side.
-proof fn resting_is_touching(tower: Tower, depth: Depth, level: Level, upper: Part, lower: Part) {
+// One piece rests on another just when they have cells that share a side.
+proof fn resting_is_touching(tower: Tower, depth: Depth, level: Level, upper: Piece, lower: Piece) {
   require is_true_to(tower, depth, level + 1, upper) and is_true_to(tower, depth, level, lower)
   claim rests_on(upper, lower) == any over in upper.cells {
     any own in lower.cells { own.level == level and share_a_side(over, own) }
@@ -108,8 +108,8 @@ proof fn lowers_hold_together(
   tower: Tower,
   depth: Depth,
   level: Level,
-  upper: Part,
-  lowers: [Part],
+  upper: Piece,
+  lowers: [Piece],
 ) {
   require is_true_to(tower, depth, level + 1, upper) and holds_together(upper.cells)
   require every lower in lowers {
@@ -130,55 +130,56 @@ proof fn lowers_hold_together(
   }
 }
 
-proof fn listed_if_had(parts: [Part], spot: Spot) {
-  claim listings(parts, spot) >= 0
-  claim (listings(parts, spot) > 0) == any part in parts { part.cells.has(spot) }
+proof fn listed_if_had(pieces: [Piece], spot: Spot) {
+  claim listings(pieces, spot) >= 0
+  claim (listings(pieces, spot) > 0) == any piece in pieces { piece.cells.has(spot) }
 }
 
 proof fn stay_separate(
   tower: Tower,
   depth: Depth,
   level: Level,
-  parts: [Part],
-  above: [Part],
+  pieces: [Piece],
+  above: [Piece],
   done: Int,
-  joined: Part,
+  joined: Piece,
 ) {
   require 0 <= done < above.size
-    and are_parts_of(tower, depth, level + 1, above)
+    and are_pieces_of(tower, depth, level + 1, above)
     and are_separate(tower, level + 1, above)
-  require have_taken_on(tower, depth, level, parts, above[..done])
-    and are_separate_so_far(tower, level, parts, above[..done])
-  require is_joined(joined, above[done], under(above[done], parts))
-  claim are_separate_so_far(tower, level, beside(above[done], parts) + [joined], above[..done + 1])
+  require have_taken_on(tower, depth, level, pieces, above[..done])
+    and are_separate_so_far(tower, level, pieces, above[..done])
+  require is_joined(joined, above[done], under(above[done], pieces))
+  claim are_separate_so_far(tower, level, beside(above[done], pieces) + [joined], above[..done + 1])
 
   spec upper = above[done]
   prove every spot: Spot {
     listings(above[..done + 1], spot) == listings(above[..done], spot) + upper.cells.count_of(spot)
   }
 
-  prove every part in beside(upper, parts) {
-    holds_together(part.cells) and stands_apart_so_far(tower, level, part.cells, above[..done + 1])
+  prove every piece in beside(upper, pieces) {
+    holds_together(piece.cells)
+      and stands_apart_so_far(tower, level, piece.cells, above[..done + 1])
   } by {
-    resting_is_touching(tower, depth, level, upper, part)
-    prove stands_apart_so_far(tower, level, part.cells, above[..done])
+    resting_is_touching(tower, depth, level, upper, piece)
+    prove stands_apart_so_far(tower, level, piece.cells, above[..done])
   }
 
-  lowers_hold_together(tower, depth, level, upper, under(upper, parts))
+  lowers_hold_together(tower, depth, level, upper, under(upper, pieces))
   prove every spot: Spot {
     if spot.level == level and tower.at(spot).is_masonry() {
-      any part in parts { part.cells.has(spot) }
+      any piece in pieces { piece.cells.has(spot) }
     }
   } by {
     listed_if_had(above[..done], spot)
-    listed_if_had(parts, spot)
+    listed_if_had(pieces, spot)
   }
 
   joined_stands_apart(
     tower,
     depth,
     level,
-    parts,
+    pieces,
     upper,
     joined.cells,
     above[..done],
@@ -190,20 +191,21 @@ proof fn joined_stands_apart(
   tower: Tower,
   depth: Depth,
   level: Level,
-  parts: [Part],
-  upper: Part,
+  pieces: [Piece],
+  upper: Piece,
   cells: [Spot],
-  before: [Part],
-  after: [Part],
+  before: [Piece],
+  after: [Piece],
 ) {
   require is_true_to(tower, depth, level + 1, upper) and stands_apart(tower, level + 1, upper.cells)
-  require every part in parts {
-    is_true_to(tower, depth, level, part) and stands_apart_so_far(tower, level, part.cells, before)
+  require every piece in pieces {
+    is_true_to(tower, depth, level, piece)
+      and stands_apart_so_far(tower, level, piece.cells, before)
   }
 
   require every spot: Spot {
     if spot.level == level and tower.at(spot).is_masonry() {
-      any part in parts { part.cells.has(spot) }
+      any piece in pieces { piece.cells.has(spot) }
     }
   }
 
@@ -211,13 +213,13 @@ proof fn joined_stands_apart(
     listings(after, spot) == listings(before, spot) + upper.cells.count_of(spot)
   }
 
-  require cells == upper.cells + under(upper, parts).flat_map(lower => lower.cells)
+  require cells == upper.cells + under(upper, pieces).flat_map(lower => lower.cells)
   claim stands_apart_so_far(tower, level, cells, after)
 
   prove every spot: Spot {
     cells.has(spot)
       == (upper.cells.has(spot)
-        or any part in parts { rests_on(upper, part) and part.cells.has(spot) })
+        or any piece in pieces { rests_on(upper, piece) and piece.cells.has(spot) })
   }
 
   prove every own in upper.cells {
@@ -225,14 +227,20 @@ proof fn joined_stands_apart(
       if share_a_side(own, next) and is_masonry_from(tower, level, next) { cells.has(next) }
     }
   } by {
-    if next.level == level and parts.first_where(part => part.cells.has(next)) is some(lower) {
+    if next.level == level and pieces.first_where(piece => piece.cells.has(next)) is some(lower) {
       resting_is_touching(tower, depth, level, upper, lower)
     }
   }
 }
 
-proof fn end_up_separate(tower: Tower, depth: Depth, level: Level, parts: [Part], above: [Part]) {
-  require are_parts_of(tower, depth, level + 1, above)
-    and are_separate_so_far(tower, level, parts, above)
-  claim are_separate(tower, level, parts)
+proof fn end_up_separate(
+  tower: Tower,
+  depth: Depth,
+  level: Level,
+  pieces: [Piece],
+  above: [Piece],
+) {
+  require are_pieces_of(tower, depth, level + 1, above)
+    and are_separate_so_far(tower, level, pieces, above)
+  claim are_separate(tower, level, pieces)
 }

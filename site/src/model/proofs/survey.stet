@@ -1,4 +1,4 @@
-// The steps from the parts above a joint to the beds that a Joint lists.
+// The steps from the pieces above a joint to the beds that a Joint lists.
 part of survey
 
 spec fn are_beds_of(tower: Tower, depth: Depth, level: Level, beds: [Bed]) -> Bool {
@@ -9,14 +9,14 @@ spec fn are_beds_of(tower: Tower, depth: Depth, level: Level, beds: [Bed]) -> Bo
     }
 }
 
-spec fn is_bed_for(tower: Tower, depth: Depth, level: Level, part: Part, bed: Bed) -> Bool {
+spec fn is_bed_for(tower: Tower, depth: Depth, level: Level, piece: Piece, bed: Bed) -> Bool {
   bed.level == level
     and bed.depth == depth
-    and bed.courses == part.courses
-    and bed.load == part.load
+    and bed.courses == piece.courses
+    and bed.load == piece.load
     and every column in 0..column_count {
       bed.bearing.contacts[column]
-        == if part.cells.has(Spot { level, column }) {
+        == if piece.cells.has(Spot { level, column }) {
           contact_at(tower, level, column)
         } else {
           :opening
@@ -24,39 +24,39 @@ spec fn is_bed_for(tower: Tower, depth: Depth, level: Level, part: Part, bed: Be
     }
 }
 
-proof fn parts_make_beds(tower: Tower, depth: Depth, level: Level, parts: [Part], beds: [Bed]) {
-  require are_parts_of(tower, depth, level, parts)
-    and are_separate(tower, level, parts)
-    and beds.size == parts.size
-  require every at, bed in beds { is_bed_for(tower, depth, level, parts[at], bed) }
+proof fn pieces_make_beds(tower: Tower, depth: Depth, level: Level, pieces: [Piece], beds: [Bed]) {
+  require are_pieces_of(tower, depth, level, pieces)
+    and are_separate(tower, level, pieces)
+    and beds.size == pieces.size
+  require every at, bed in beds { is_bed_for(tower, depth, level, pieces[at], bed) }
   claim are_beds_of(tower, depth, level, beds)
 
-  beds_carry_the_parts(parts, beds)
-  prove every part in parts {
-    every spot: Spot { part.cells.count_of(spot) <= 1 }
+  beds_carry_the_pieces(pieces, beds)
+  prove every piece in pieces {
+    every spot: Spot { piece.cells.count_of(spot) <= 1 }
   } by {
-    prove part.cells.count_of(spot) <= listings(parts, spot)
+    prove piece.cells.count_of(spot) <= listings(pieces, spot)
   }
 
   prove every at, bed in beds { is_under_a_piece(tower, depth, level, bed) } by {
-    spec piece = Piece { cells: parts[at].cells }
-    prove is_bed_of_piece(tower, depth, level, bed, piece.cells)
+    spec group = Group { cells: pieces[at].cells }
+    prove is_bed_of_piece(tower, depth, level, bed, group.cells)
   }
 
   prove every column in 0..column_count {
     beds_at(beds, column) == Int(contact_at(tower, level, column) != :opening)
   } by {
-    beds_share_a_contact(tower, depth, level, parts, beds, column)
+    beds_share_a_contact(tower, depth, level, pieces, beds, column)
   }
 }
 
-proof fn beds_carry_the_parts(parts: [Part], beds: [Bed]) {
-  require beds.size == parts.size and every at, bed in beds { bed.load == parts[at].load }
-  claim total_on(beds) == total_of(parts)
+proof fn beds_carry_the_pieces(pieces: [Piece], beds: [Bed]) {
+  require beds.size == pieces.size and every at, bed in beds { bed.load == pieces[at].load }
+  claim total_on(beds) == total_of(pieces)
   decreases beds.size
 
   if beds.size > 0 {
-    beds_carry_the_parts(parts[..beds.size - 1], beds[..beds.size - 1])
+    beds_carry_the_pieces(pieces[..beds.size - 1], beds[..beds.size - 1])
   }
 }
 
@@ -64,18 +64,18 @@ proof fn beds_share_a_contact(
   tower: Tower,
   depth: Depth,
   level: Level,
-  parts: [Part],
+  pieces: [Piece],
   beds: [Bed],
   column: Column,
 ) {
-  require beds.size == parts.size and every at, bed in beds {
-    is_bed_for(tower, depth, level, parts[at], bed)
-      and parts[at].cells.count_of(Spot { level, column }) <= 1
+  require beds.size == pieces.size and every at, bed in beds {
+    is_bed_for(tower, depth, level, pieces[at], bed)
+      and pieces[at].cells.count_of(Spot { level, column }) <= 1
   }
 
   claim beds_at(beds, column)
     == if contact_at(tower, level, column) != :opening {
-      listings(parts, Spot { level, column })
+      listings(pieces, Spot { level, column })
     } else {
       0
     }
@@ -83,7 +83,14 @@ proof fn beds_share_a_contact(
   decreases beds.size
 
   if beds.size > 0 {
-    beds_share_a_contact(tower, depth, level, parts[..beds.size - 1], beds[..beds.size - 1], column)
+    beds_share_a_contact(
+      tower,
+      depth,
+      level,
+      pieces[..beds.size - 1],
+      beds[..beds.size - 1],
+      column,
+    )
   }
 }
 
@@ -124,17 +131,17 @@ proof fn run_stays_within(tower: Tower, level: Level, cells: [Spot], from: Spot,
   if column < from.column { run_stays_within(tower, level, cells, from, column + 1) }
 }
 
-proof fn part_bears(tower: Tower, depth: Depth, level: Level, part: Part) {
+proof fn piece_bears(tower: Tower, depth: Depth, level: Level, piece: Piece) {
   require is_standing(tower)
-    and is_true_to(tower, depth, level, part)
-    and stands_apart(tower, level, part.cells)
+    and is_true_to(tower, depth, level, piece)
+    and stands_apart(tower, level, piece.cells)
   claim any column in 0..column_count {
-    part.cells.has(Spot { level, column }) and contact_at(tower, level, column) != :opening
+    piece.cells.has(Spot { level, column }) and contact_at(tower, level, column) != :opening
   }
 
-  claim part.load.weight > 0 and 0 < part.courses <= level_count
+  claim piece.load.weight > 0 and 0 < piece.courses <= level_count
 
-  route_crosses_the_joint(tower, level, part.cells, part.cells[0])
+  route_crosses_the_joint(tower, level, piece.cells, piece.cells[0])
 }
 
 proof fn joint_bears(tower: Tower, depth: Depth, level: Level, height: Int, beds: [Bed]) {
@@ -154,8 +161,9 @@ proof fn joint_bears(tower: Tower, depth: Depth, level: Level, height: Int, beds
 // It's all the same whether the worst is taken over the pieces first, or over the positions.
 proof fn worst_piece_is_worst_position(joint: Joint, conditions: Conditions) {
   spec is_whole_outside = joint.whole.state(conditions) == :outside
-  claim (is_whole_outside or any part in joint.parts { part.state(conditions) == :outside })
+  claim (is_whole_outside or any piece in joint.pieces { piece.state(conditions) == :outside })
     == any position: Position { joint.state_in(conditions, position) == :outside }
-  claim (not is_whole_outside and every part in joint.parts { part.state(conditions) == :closed })
+  claim (not is_whole_outside
+      and every piece in joint.pieces { piece.state(conditions) == :closed })
     == every position: Position { joint.state_in(conditions, position) == :closed }
 }

@@ -1,11 +1,13 @@
-// The steps by which parts.stet is proved to lose nothing.
-part of parts
+// The steps by which pieces.stet is proved to lose nothing.
+part of pieces
 
-// The parts that an upper one rests on, and then those that it doesn't.
-spec fn under(upper: Part, parts: [Part]) -> [Part] { parts.filter(part => rests_on(upper, part)) }
+// The pieces that an upper one rests on, and then those that it doesn't.
+spec fn under(upper: Piece, pieces: [Piece]) -> [Piece] {
+  pieces.filter(piece => rests_on(upper, piece))
+}
 
-spec fn beside(upper: Part, parts: [Part]) -> [Part] {
-  parts.filter(part => not rests_on(upper, part))
+spec fn beside(upper: Piece, pieces: [Piece]) -> [Piece] {
+  pieces.filter(piece => not rests_on(upper, piece))
 }
 
 spec fn has_no_stray_bell(course: Course) -> Bool {
@@ -28,16 +30,16 @@ spec fn are_runs_of(course: Course, runs: [Course], end: Int) -> Bool {
     })
 }
 
-proof fn totals_divide(parts: [Part], upper: Part) {
-  claim total_of(parts) == total_of(under(upper, parts)).plus(total_of(beside(upper, parts)))
+proof fn totals_divide(pieces: [Piece], upper: Piece) {
+  claim total_of(pieces) == total_of(under(upper, pieces)).plus(total_of(beside(upper, pieces)))
   claim every spot: Spot {
-    listings(parts, spot)
-      == listings(under(upper, parts), spot) + listings(beside(upper, parts), spot)
+    listings(pieces, spot)
+      == listings(under(upper, pieces), spot) + listings(beside(upper, pieces), spot)
   }
 
-  decreases parts.size
+  decreases pieces.size
 
-  if parts.size > 0 { totals_divide(parts[..parts.size - 1], upper) }
+  if pieces.size > 0 { totals_divide(pieces[..pieces.size - 1], upper) }
 }
 
 // `started` is `before` with a new run if one was needed, and its last run then gains a cell.
@@ -148,65 +150,71 @@ proof fn run_adds_up(tower: Tower, depth: Depth, level: Level, run: Course, end:
   }
 }
 
-proof fn runs_are_listed(runs: [Course], parts: [Part], level: Level, spot: Spot) {
-  require parts.size == runs.size
-    and every at, part in parts { part.cells == cells_of(runs[at], level, column_count) }
-  claim listings(parts, spot) == if spot.level == level { runs_at(runs, spot.column) } else { 0 }
+proof fn runs_are_listed(runs: [Course], pieces: [Piece], level: Level, spot: Spot) {
+  require pieces.size == runs.size
+    and every at, piece in pieces { piece.cells == cells_of(runs[at], level, column_count) }
+  claim listings(pieces, spot) == if spot.level == level { runs_at(runs, spot.column) } else { 0 }
   decreases runs.size
 
   if runs.size > 0 {
-    runs_are_listed(runs[..runs.size - 1], parts[..runs.size - 1], level, spot)
+    runs_are_listed(runs[..runs.size - 1], pieces[..runs.size - 1], level, spot)
   }
 }
 
-spec fn is_part_for(run: Course, depth: Depth, level: Level, part: Part) -> Bool {
-  part.foot == run
-    and part.courses == 1
-    and part.load.total() == course_total(run, depth, level)
-    and part.cells == cells_of(run, level, column_count)
+spec fn is_piece_for(run: Course, depth: Depth, level: Level, piece: Piece) -> Bool {
+  piece.foot == run
+    and piece.courses == 1
+    and piece.load.total() == course_total(run, depth, level)
+    and piece.cells == cells_of(run, level, column_count)
 }
 
-// The parts have the masonry of one course, and that of the parts above which are done.
+// The pieces have the masonry of one course, and that of the pieces above which are done.
 spec fn have_taken_on(
   tower: Tower,
   depth: Depth,
   level: Level,
-  parts: [Part],
-  done: [Part],
+  pieces: [Piece],
+  done: [Piece],
 ) -> Bool {
   opaque
 
-  total_of(parts) == total_of(done).plus(course_total(tower.courses[level], depth, level))
-    and (every part in parts { is_true_to(tower, depth, level, part) })
+  total_of(pieces) == total_of(done).plus(course_total(tower.courses[level], depth, level))
+    and (every piece in pieces { is_true_to(tower, depth, level, piece) })
     and every spot: Spot {
-      listings(parts, spot)
+      listings(pieces, spot)
         == listings(done, spot) + Int(spot.level == level and tower.at(spot).is_masonry())
     }
 }
 
-proof fn run_makes_a_part(tower: Tower, depth: Depth, level: Level, run: Course, part: Part) {
-  require is_run_of(tower.courses[level], run) and is_part_for(run, depth, level, part)
-  claim is_true_to(tower, depth, level, part)
+proof fn run_makes_a_piece(tower: Tower, depth: Depth, level: Level, run: Course, piece: Piece) {
+  require is_run_of(tower.courses[level], run) and is_piece_for(run, depth, level, piece)
+  claim is_true_to(tower, depth, level, piece)
 
   run_adds_up(tower, depth, level, run, column_count)
   prove every spot: Spot {
-    part.cells.has(spot) == (spot.level == level and run[spot.column].is_masonry())
+    piece.cells.has(spot) == (spot.level == level and run[spot.column].is_masonry())
   }
 
   prove every column in 0..column_count {
-    part.cells.has(Spot { level, column }) == run[column].is_masonry()
+    piece.cells.has(Spot { level, column }) == run[column].is_masonry()
   }
 }
 
-proof fn runs_make_parts(tower: Tower, depth: Depth, level: Level, runs: [Course], parts: [Part]) {
+proof fn runs_make_pieces(
+  tower: Tower,
+  depth: Depth,
+  level: Level,
+  runs: [Course],
+  pieces: [Piece],
+) {
   require are_runs_of(tower.courses[level], runs, column_count)
     and has_no_stray_bell(tower.courses[level])
-  require parts.size == runs.size
-    and every at, part in parts { is_part_for(runs[at], depth, level, part) }
-  claim have_taken_on(tower, depth, level, parts, [])
+  require pieces.size == runs.size
+    and every at, piece in pieces { is_piece_for(runs[at], depth, level, piece) }
+  claim have_taken_on(tower, depth, level, pieces, [])
 
   runs_share_the_load(tower.courses[level], depth, runs, column_count)
-  runs_are_weighed(runs, parts, level, depth)
+  runs_are_weighed(runs, pieces, level, depth)
   sum_same(
     runs,
     run => weight_of_course(run[..column_count], depth),
@@ -214,46 +222,46 @@ proof fn runs_make_parts(tower: Tower, depth: Depth, level: Level, runs: [Course
   )
   sum_same(runs, run => moment_before(run, depth, column_count), run => moment_across(run, depth))
   sum_same(runs, run => push_of_course(run[..column_count]), run => push_of_course(run))
-  prove every at, part in parts { is_true_to(tower, depth, level, part) } by {
-    run_makes_a_part(tower, depth, level, runs[at], part)
+  prove every at, piece in pieces { is_true_to(tower, depth, level, piece) } by {
+    run_makes_a_piece(tower, depth, level, runs[at], piece)
   }
 
   prove every spot: Spot {
-    listings(parts, spot) == Int(spot.level == level and tower.at(spot).is_masonry())
+    listings(pieces, spot) == Int(spot.level == level and tower.at(spot).is_masonry())
   } by {
-    runs_are_listed(runs, parts, level, spot)
+    runs_are_listed(runs, pieces, level, spot)
   }
 }
 
-proof fn runs_are_weighed(runs: [Course], parts: [Part], level: Level, depth: Depth) {
-  require parts.size == runs.size
-    and every at, part in parts { part.load.total() == course_total(runs[at], depth, level) }
-  claim total_of(parts).weight == runs.sum(run => weight_of_course(run, depth))
-  claim total_of(parts).across == runs.sum(run => moment_across(run, depth))
-  claim total_of(parts).up == total_of(parts).weight * (level * 500 + 250)
-  claim total_of(parts).push == runs.sum(run => push_of_course(run))
-  claim total_of(parts).push_up == total_of(parts).push * (level * 500 + 250)
+proof fn runs_are_weighed(runs: [Course], pieces: [Piece], level: Level, depth: Depth) {
+  require pieces.size == runs.size
+    and every at, piece in pieces { piece.load.total() == course_total(runs[at], depth, level) }
+  claim total_of(pieces).weight == runs.sum(run => weight_of_course(run, depth))
+  claim total_of(pieces).across == runs.sum(run => moment_across(run, depth))
+  claim total_of(pieces).up == total_of(pieces).weight * (level * 500 + 250)
+  claim total_of(pieces).push == runs.sum(run => push_of_course(run))
+  claim total_of(pieces).push_up == total_of(pieces).push * (level * 500 + 250)
   decreases runs.size
 
   if runs.size > 0 {
-    runs_are_weighed(runs[..runs.size - 1], parts[..runs.size - 1], level, depth)
+    runs_are_weighed(runs[..runs.size - 1], pieces[..runs.size - 1], level, depth)
   }
 }
 
-// The part has the cells and the loads of an upper one and of those under it.
-spec fn is_joined(joined: Part, upper: Part, lowers: [Part]) -> Bool {
+// The piece has the cells and the loads of an upper one and of those under it.
+spec fn is_joined(joined: Piece, upper: Piece, lowers: [Piece]) -> Bool {
   joined.load.total() == upper.load.total().plus(total_of(lowers))
     and joined.cells == upper.cells + lowers.flat_map(lower => lower.cells)
     and joined.courses == courses_with(upper, lowers)
     and every column in 0..column_count { joined.foot[column] == foot_of(lowers, column) }
 }
 
-spec fn courses_with(upper: Part, lowers: [Part]) -> Int {
+spec fn courses_with(upper: Piece, lowers: [Piece]) -> Int {
   last = lowers.last() else return upper.courses + 1
   max(courses_with(upper, lowers[..lowers.size - 1]), last.courses)
 }
 
-spec fn foot_of(lowers: [Part], column: Column) -> Cell {
+spec fn foot_of(lowers: [Piece], column: Column) -> Cell {
   last = lowers.last() else return Cell {}
   if last.foot[column].is_masonry() {
     last.foot[column]
@@ -262,7 +270,7 @@ spec fn foot_of(lowers: [Part], column: Column) -> Cell {
   }
 }
 
-proof fn lowers_add_up(tower: Tower, depth: Depth, level: Level, upper: Part, lowers: [Part]) {
+proof fn lowers_add_up(tower: Tower, depth: Depth, level: Level, upper: Piece, lowers: [Piece]) {
   require is_true_to(tower, depth, level + 1, upper)
     and every lower in lowers { is_true_to(tower, depth, level, lower) }
 
@@ -294,25 +302,31 @@ proof fn takes_on_another(
   tower: Tower,
   depth: Depth,
   level: Level,
-  parts: [Part],
-  above: [Part],
+  pieces: [Piece],
+  above: [Piece],
   done: Int,
-  joined: Part,
+  joined: Piece,
 ) {
-  require 0 <= done < above.size and are_parts_of(tower, depth, level + 1, above)
-  require have_taken_on(tower, depth, level, parts, above[..done])
-  require is_joined(joined, above[done], under(above[done], parts))
-  claim have_taken_on(tower, depth, level, beside(above[done], parts) + [joined], above[..done + 1])
+  require 0 <= done < above.size and are_pieces_of(tower, depth, level + 1, above)
+  require have_taken_on(tower, depth, level, pieces, above[..done])
+  require is_joined(joined, above[done], under(above[done], pieces))
+  claim have_taken_on(
+    tower,
+    depth,
+    level,
+    beside(above[done], pieces) + [joined],
+    above[..done + 1],
+  )
 
   spec upper = above[done]
-  spec after = beside(upper, parts) + [joined]
-  totals_divide(parts, upper)
-  lowers_add_up(tower, depth, level, upper, under(upper, parts))
+  spec after = beside(upper, pieces) + [joined]
+  totals_divide(pieces, upper)
+  lowers_add_up(tower, depth, level, upper, under(upper, pieces))
   prove is_true_to(tower, depth, level, joined)
-  prove every part in after { is_true_to(tower, depth, level, part) }
-  prove total_of(after) == total_of(parts).plus(upper.load.total())
+  prove every piece in after { is_true_to(tower, depth, level, piece) }
+  prove total_of(after) == total_of(pieces).plus(upper.load.total())
   prove every spot: Spot {
-    listings(after, spot) == listings(parts, spot) + upper.cells.count_of(spot)
+    listings(after, spot) == listings(pieces, spot) + upper.cells.count_of(spot)
   }
 
   prove every spot: Spot {
@@ -320,8 +334,14 @@ proof fn takes_on_another(
   }
 }
 
-proof fn have_taken_on_all(tower: Tower, depth: Depth, level: Level, parts: [Part], above: [Part]) {
-  require are_parts_of(tower, depth, level + 1, above)
-    and have_taken_on(tower, depth, level, parts, above)
-  claim are_parts_of(tower, depth, level, parts)
+proof fn have_taken_on_all(
+  tower: Tower,
+  depth: Depth,
+  level: Level,
+  pieces: [Piece],
+  above: [Piece],
+) {
+  require are_pieces_of(tower, depth, level + 1, above)
+    and have_taken_on(tower, depth, level, pieces, above)
+  claim are_pieces_of(tower, depth, level, pieces)
 }
