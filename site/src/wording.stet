@@ -2,7 +2,7 @@
 import ./model/bed { Position, falls_in_core }
 import ./model/conditions { Conditions, Lean, Wind }
 import ./model/findings { Findings, findings_for }
-import ./model/hanging { all_rung }
+import ./model/hanging { with_every_way }
 import ./model/pressure { is_crushed }
 import ./model/silence { has_a_ringing_bell, silent_joints }
 import ./model/survey { Joint, survey }
@@ -142,7 +142,7 @@ pub proof fn silence_line_has_the_fixed_headline(
       and silence_line(findings, silent) returns line {
     (line is not none) == (has_a_ringing_bell(tower) and words != "Every joint stays closed")
       and if line is some(said) {
-        survey(all_rung(tower, :fixed), depth) is :standing(fixed)
+        survey(with_every_way(tower, :fixed), depth) is :standing(fixed)
           and speaks_for(said, findings_for(fixed, conditions))
       }
   }

@@ -64,7 +64,7 @@ fn along(level: Int, left: F64, right: F64) -> Text {
 pub view ThrustLine(findings: Findings, is_tinted: Bool = true) {
   points = thrust_points(findings, :rest).join(" ")
 
-  if findings.base().joint.is_rung() {
+  if findings.base().joint.is_pushed_by_bells() {
     <polygon class="sweep" class.tinted={is_tinted} points={sweep_points(findings)}/>
   }
   <polyline class="halo" points={points}/>
@@ -80,7 +80,7 @@ pub view ThrustLine(findings: Findings, is_tinted: Bool = true) {
     for index, piece in reading.stance(:rest).pieces
         if reading.joint.pieces.size > 1
         key piece.bed.bearing.first {
-      if piece.bed.is_rung() {
+      if piece.bed.is_pushed_by_bells() {
         (left, right) = (reading.stance(:left).pieces[index], reading.stance(:right).pieces[index])
         <path class="own-sweep" d={along(reading.level(), left.force_at, right.force_at)}/>
       }

@@ -1,6 +1,6 @@
 // Towers to start from. They're all invented.
 import ../model/conditions { Conditions }
-import ../model/hanging { all_rung, toggled, with_bell }
+import ../model/hanging { with_every_way, toggled, with_bell }
 import ../model/painting { Place, Stroke, painted }
 import ../model/study { Design, Study }
 import ../model/tower { Bell, BellSize, Material, Spot, Tower }
@@ -81,7 +81,7 @@ fn ringing_tower() -> Study {
   buttressed = with_block(with_block(found, :stone, (0, 9), (16, 9)), :stone, (0, 17), (16, 17))
   var study = Study.of(found, Conditions { lean: 35, wind: 40 }, depth: 3)
   study.designs.extend([
-    Design { name: "Swing them", tower: all_rung(found, :swung) },
+    Design { name: "Swing them", tower: with_every_way(found, :swung) },
     Design { name: "Thicker walls", tower: buttressed },
   ])
   study

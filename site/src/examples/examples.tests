@@ -1,7 +1,7 @@
 import ../model/bed { State }
 import ../model/bridges { bridging_spots }
 import ../model/findings { findings_for }
-import ../model/hanging { all_rung }
+import ../model/hanging { with_every_way }
 import ../model/overhangs { overhanging_spots }
 import ../model/survey { joints_in, survey }
 import ../model/work { Work, work_for }
@@ -49,9 +49,11 @@ test "the ring of four opens only because it rings, and either bells or masonry 
   expect study.depth == 3
     and Set.of(found.hooks().map(hook => found.at(hook).bell?.weight)).size == 4
 
-  troubles = (study.designs.map(design => design.tower) + [all_rung(found, :fixed)]).map(tower => {
-    findings_for(joints_in(tower, depth: study.depth), study.conditions).worst().trouble()
-  })
+  troubles = (study.designs.map(design => design.tower) + [with_every_way(found, :fixed)]).map(
+    tower => {
+      findings_for(joints_in(tower, depth: study.depth), study.conditions).worst().trouble()
+    }
+  )
 
   expect troubles == [:opening, :sound, :sound, :sound]
   expect work_for(found, study.designs[1].tower) == Work { bells_rehung: 4 }

@@ -61,7 +61,7 @@ pub fn Bed.wind_force(self, conditions: Conditions) -> Int {
 fn Bed.ringing_moment(self) -> Int { fine / 2 * (@load.push_up - @load.push * @level * cell_size) }
 
 // If not, the three positions are all the same, and only one has to be worked out.
-pub fn Bed.is_rung(self) -> Bool { @ringing_moment() != 0 }
+pub fn Bed.is_pushed_by_bells(self) -> Bool { @ringing_moment() != 0 }
 
 // Whether the combined force crosses the bed strictly between two places.
 pub spec fn falls_between(

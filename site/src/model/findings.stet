@@ -52,7 +52,7 @@ pub type Reading {
   pub readonly state: State,
   pub readonly stances: List<Stance>,
 }
-  claim @stances.size == (if @joint.is_rung() { 3 } else { 1 })
+  claim @stances.size == (if @joint.is_pushed_by_bells() { 3 } else { 1 })
   claim every at, stance in @stances { Int(stance.position) == at and is_stance_of(@joint, stance) }
 
   // A joint takes its worst state.
@@ -105,7 +105,7 @@ fn read_joint(joint: Joint, conditions: Conditions) -> Reading {
   claim result.joint == joint and is_read_under(conditions, result)
 
   var stances: List<Stance> = [read_stance(joint, conditions, :rest)]
-  if joint.is_rung() {
+  if joint.is_pushed_by_bells() {
     stances.push(read_stance(joint, conditions, :right))
     stances.push(read_stance(joint, conditions, :left))
   }
@@ -115,7 +115,7 @@ fn read_joint(joint: Joint, conditions: Conditions) -> Reading {
 }
 
 proof fn crushes_in_some_stance(joint: Joint, conditions: Conditions, stances: [Stance]) {
-  require stances.size == (if joint.is_rung() { 3 } else { 1 })
+  require stances.size == (if joint.is_pushed_by_bells() { 3 } else { 1 })
   require every at, stance in stances {
     Int(stance.position) == at
       and is_stance_of(joint, stance)
@@ -129,7 +129,7 @@ proof fn crushes_in_some_stance(joint: Joint, conditions: Conditions, stances: [
     is_crushed(bed, conditions) == any stance in stances { stance.pieces[at].is_crushing() }
   } by {
     prove stances[0].pieces[at].is_crushing() == is_crushed_in(bed, conditions, :rest)
-    if joint.is_rung() {
+    if joint.is_pushed_by_bells() {
       prove stances[1].pieces[at].is_crushing() == is_crushed_in(bed, conditions, :right)
       prove stances[2].pieces[at].is_crushing() == is_crushed_in(bed, conditions, :left)
     }

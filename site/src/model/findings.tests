@@ -121,6 +121,6 @@ test "a bell pushes only its own piece, so a worse piece beside it is shown at r
   var tower = pictured(["##..####", "##..##.."])
   tower.courses[1][0].bell = Bell { weight: 100, way: :swung }
   base = findings_for(joints_in(tower), Conditions {}).base()
-  expect base.joint.pieces.map(bed => bed.is_rung()) == [true, false]
+  expect base.joint.pieces.map(bed => bed.is_pushed_by_bells()) == [true, false]
   expect (base.worst_piece().bed.bearing.first, base.worst_piece().position) == (4, :rest)
 }

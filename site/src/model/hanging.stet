@@ -41,15 +41,15 @@ pub fn with_bell(take tower: Tower, hook: Spot, bell: Bell?) -> Tower {
   tower
 }
 
-// Every bell rings the one way, and nothing else changes.
-pub fn all_rung(take tower: Tower, way: Way) -> Tower {
-  claim every spot: Spot { result.at(spot) == rung((old tower).at(spot), way) }
+// Every bell is set to the one way, and nothing else changes.
+pub fn with_every_way(take tower: Tower, way: Way) -> Tower {
+  claim every spot: Spot { result.at(spot) == with_way((old tower).at(spot), way) }
 
   for level in 0..level_count {
     for column in 0..column_count {
       invariant every spot: Spot {
         was = (old tower).at(spot)
-        tower.at(spot) == if comes_before(spot, level, column) { rung(was, way) } else { was }
+        tower.at(spot) == if comes_before(spot, level, column) { with_way(was, way) } else { was }
       }
 
       if edit tower.courses[level][column].bell is some(bell) { bell.way = way }
@@ -59,7 +59,7 @@ pub fn all_rung(take tower: Tower, way: Way) -> Tower {
   tower
 }
 
-pub spec fn rung(cell: Cell, way: Way) -> Cell {
+pub spec fn with_way(cell: Cell, way: Way) -> Cell {
   bell = cell.bell else return cell
   Cell { material: cell.material, bell: Bell { weight: bell.weight, way } }
 }

@@ -55,7 +55,7 @@ pub fn is_crushed_in(bed: Bed, conditions: Conditions, position: Position) -> Bo
 pub fn is_crushed(bed: Bed, conditions: Conditions) -> Bool {
   claim result == any position: Position { is_crushed_in(bed, conditions, position) }
 
-  if not bed.is_rung() { return is_crushed_in(bed, conditions, :rest) }
+  if not bed.is_pushed_by_bells() { return is_crushed_in(bed, conditions, :rest) }
   Position.all.any(position => is_crushed_in(bed, conditions, position))
 }
 

@@ -4,7 +4,7 @@ import ./bearing { contact_at, contacts_settle_the_bearing }
 import ./bed { Bed, Position }
 import ./conditions { Conditions, Lean, Wind }
 import ./findings { findings_for }
-import ./hanging { rung }
+import ./hanging { with_way }
 import ./loads {
   Total, is_load_above, moment_across, moment_up, push_moment_up, push_of_cell, push_of_course,
   total_above, weight_at, weight_of_course,
@@ -29,14 +29,14 @@ spec fn are_surveyed(
   fixed: [Joint],
 ) -> Bool {
   is_silenced(tower, silent)
-    and survey(tower, depth) is :standing(rung_joints)
-    and identical(rung_joints[..], ringing)
+    and survey(tower, depth) is :standing(ringing_joints)
+    and identical(ringing_joints[..], ringing)
     and survey(silent, depth) is :standing(fixed_joints)
     and identical(fixed_joints[..], fixed)
 }
 
 spec fn is_silenced(tower: Tower, silent: Tower) -> Bool {
-  every spot: Spot { silent.at(spot) == rung(tower.at(spot), :fixed) }
+  every spot: Spot { silent.at(spot) == with_way(tower.at(spot), :fixed) }
 }
 
 // No joint has a better kind of trouble for the ringing.
@@ -49,9 +49,9 @@ pub proof fn ringing_mends_no_joint(
   conditions: Conditions,
 ) {
   require are_surveyed(tower, silent, depth, ringing, fixed)
-  claim if findings_for(ringing, conditions) returns rung_findings
+  claim if findings_for(ringing, conditions) returns ringing_findings
       and findings_for(fixed, conditions) returns fixed_findings {
-    ringing.size == fixed.size and every level, reading in rung_findings.readings {
+    ringing.size == fixed.size and every level, reading in ringing_findings.readings {
       Int(reading.trouble()) >= Int(fixed_findings.readings[level].trouble())
     }
   } by {
@@ -71,17 +71,17 @@ pub proof fn ringing_widens_no_range(
   wind: Wind,
 ) {
   require are_surveyed(tower, silent, depth, ringing, fixed)
-  claim if lean_tolerance(ringing, conditions) returns rung_leans
+  claim if lean_tolerance(ringing, conditions) returns ringing_leans
       and lean_tolerance(fixed, conditions) returns fixed_leans
-      and is_within(rung_leans.closed, lean) {
+      and is_within(ringing_leans.closed, lean) {
     is_within(fixed_leans.closed, lean)
   } by {
     surveys_are_no_better(tower, silent, depth, ringing, fixed, Conditions { ..conditions, lean })
   }
 
-  claim if wind_tolerance(ringing, conditions) returns rung_winds
+  claim if wind_tolerance(ringing, conditions) returns ringing_winds
       and wind_tolerance(fixed, conditions) returns fixed_winds
-      and is_within(rung_winds.closed, wind) {
+      and is_within(ringing_winds.closed, wind) {
     is_within(fixed_winds.closed, wind)
   } by {
     surveys_are_no_better(tower, silent, depth, ringing, fixed, Conditions { ..conditions, wind })

@@ -2,7 +2,7 @@
 import ./bed { Position }
 import ./conditions { Conditions }
 import ./findings { findings_for }
-import ./hanging { all_rung }
+import ./hanging { with_every_way }
 import ./pressure { pressure_on }
 import ./sketches { Plan, Sketch, extreme_towers }
 import ./survey { joints_in }
@@ -16,11 +16,12 @@ fn is_no_wider(range: Range?, other: Range?) -> Bool {
 
 fn check_never_better(tower: Tower, depth: Depth, conditions: Conditions) {
   if tower == Tower.empty() { return }
-  (rung, fixed) = (joints_in(tower, depth: depth), joints_in(all_rung(tower, :fixed), depth: depth))
-  expect rung[0].whole.load.weight == tower.masonry_weight(depth) + tower.bell_weight()
+  (ringing, fixed) =
+    (joints_in(tower, depth: depth), joints_in(with_every_way(tower, :fixed), depth: depth))
+  expect ringing[0].whole.load.weight == tower.masonry_weight(depth) + tower.bell_weight()
 
   (readings, still) =
-    (findings_for(rung, conditions).readings, findings_for(fixed, conditions).readings)
+    (findings_for(ringing, conditions).readings, findings_for(fixed, conditions).readings)
   expect readings.size == still.size
   for level, reading in readings {
     expect Int(reading.trouble()) >= Int(still[level].trouble())
@@ -29,11 +30,11 @@ fn check_never_better(tower: Tower, depth: Depth, conditions: Conditions) {
   }
 
   expect is_no_wider(
-    lean_tolerance(rung, conditions).closed,
+    lean_tolerance(ringing, conditions).closed,
     lean_tolerance(fixed, conditions).closed,
   )
   expect is_no_wider(
-    wind_tolerance(rung, conditions).closed,
+    wind_tolerance(ringing, conditions).closed,
     wind_tolerance(fixed, conditions).closed,
   )
 }

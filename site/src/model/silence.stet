@@ -1,7 +1,7 @@
 // Surveys a tower as it would be with its bells silent. That's the same at every lean and wind, so
 // the sliders needn't repeat it.
 import ./footing { is_grounded, is_loose }
-import ./hanging { all_rung, rung }
+import ./hanging { with_every_way, with_way }
 import ./survey { Joint, survey }
 import ./tower { Depth, Level, Spot, Tower, column_count }
 
@@ -16,12 +16,12 @@ pub fn silent_joints(tower: Tower, depth: Depth) -> List<Joint>? {
   }
 
   claim if result is some(joints) {
-    survey(all_rung(tower, :fixed), depth) is :standing(fixed) and identical(fixed, joints)
+    survey(with_every_way(tower, :fixed), depth) is :standing(fixed) and identical(fixed, joints)
   }
 
   proof ringing_is_noticed(tower)
   if not tower.is_ringing() { return none }
-  silent = all_rung(tower, :fixed)
+  silent = with_every_way(tower, :fixed)
   proof silence_loosens_nothing(tower, silent)
   survey(silent, depth).joints()
 }
@@ -41,7 +41,7 @@ proof fn only_a_ringing_bell_pushes(tower: Tower, spot: Spot) {
 }
 
 proof fn silence_loosens_nothing(tower: Tower, silent: Tower) {
-  require every spot: Spot { silent.at(spot) == rung(tower.at(spot), :fixed) }
+  require every spot: Spot { silent.at(spot) == with_way(tower.at(spot), :fixed) }
   claim every spot: Spot { is_loose(silent, spot) == is_loose(tower, spot) } by {
     routes_match(tower, silent, spot.level)
   }

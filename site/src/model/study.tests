@@ -102,21 +102,23 @@ fn bells_after(found: Bell?, repaired: Bell?, corrections: [Bell?]) -> List<Bell
 
 fn fixed(weight: BellWeight) -> Bell? { Bell { weight } }
 fn swung(weight: BellWeight) -> Bell? { Bell { weight, way: :swung } }
-fn rung(weight: BellWeight) -> Bell? { Bell { weight, way: :full_circle } }
+fn full_circle(weight: BellWeight) -> Bell? { Bell { weight, way: :full_circle } }
 
 test "a repair that changed only the way follows the weight, and has its way when a bell returns" {
-  expect bells_after(rung(1000), swung(1000), [
-    rung(1234), swung(900), none, none, fixed(500), rung(500),
+  expect bells_after(full_circle(1000), swung(1000), [
+    full_circle(1234), swung(900), none, none, fixed(500), full_circle(500),
   ]) == [swung(1234), swung(900), none, none, swung(500), swung(500)]
 }
 
 test "a repair that changed only the weight follows the way, and goes on ringing without one" {
-  expect bells_after(rung(1000), rung(600), [none, fixed(500), swung(600), none, fixed(1000)])
-    == [rung(600), fixed(600), swung(600), rung(600), fixed(600)]
+  expect bells_after(full_circle(1000), full_circle(600), [
+    none, fixed(500), swung(600), none, fixed(1000),
+  ]) == [full_circle(600), fixed(600), swung(600), full_circle(600), fixed(600)]
 }
 
 test "a bell that a repair adds is wholly its own" {
-  expect bells_after(none, fixed(500), [fixed(500), rung(700), none]) == List.filled(3, fixed(500))
+  expect bells_after(none, fixed(500), [fixed(500), full_circle(700), none])
+    == List.filled(3, fixed(500))
 }
 
 type Choices = List<(u8, Way)> where it.size <= 5

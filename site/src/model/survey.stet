@@ -121,7 +121,9 @@ pub fn Joint.state(self, conditions: Conditions) -> State {
   worst
 }
 
-pub fn Joint.is_rung(self) -> Bool { @whole.is_rung() or @pieces.any(piece => piece.is_rung()) }
+pub fn Joint.is_pushed_by_bells(self) -> Bool {
+  @whole.is_pushed_by_bells() or @pieces.any(piece => piece.is_pushed_by_bells())
+}
 
 // The bed carries all that's above its level, and bears wherever masonry meets masonry or ground.
 pub spec fn is_bed_of(tower: Tower, depth: Depth, level: Int, bed: Bed) -> Bool {

@@ -44,7 +44,7 @@ view AllBells(hooks: [Spot]) {
         <button
           class="small"
           aria-pressed={hooks.all(hook => desk.tower.at(hook).bell?.way == way)}
-          on.click={desk.ring_all(way)}
+          on.click={desk.set_every_way(way)}
         >
           {way.label}
         </button>

@@ -50,7 +50,7 @@ pub view Inspector(findings: Findings) {
         if piece.bed != reading.joint.whole {
           "These figures are for the worst."
         } else {
-          if reading.joint.is_rung() { "In this position, none" } else { "None" }
+          if reading.joint.is_pushed_by_bells() { "In this position, none" } else { "None" }
           " would tip in the full wind by itself, but their combined force is outside the stone. These figures are for them together."
         }
       </p>
@@ -68,7 +68,7 @@ view Figures(piece: PieceReading, conditions: Conditions) {
   (bed, bearing) = (piece.bed, piece.bed.bearing)
   offset = bed.offset(conditions, piece.position)
   core_edge = if offset.total() < 0.0 { bearing.core_left } else { bearing.core_right }
-  push = if piece.position != :rest and bed.is_rung() {
+  push = if piece.position != :rest and bed.is_pushed_by_bells() {
     "a push of {tonnes_of_force(F64(bed.load.push) / 2.0)}"
   } else {
     ""

@@ -82,7 +82,7 @@ view Rows(findings: Findings) {
       }
     }
   </data_table.Table>
-  if findings.base().joint.is_rung() {
+  if findings.base().joint.is_pushed_by_bells() {
     <p class="muted">
       "Where bells ring above a joint, the force is for its worst position, and the core and the strength used are the highest of the three."
     </p>

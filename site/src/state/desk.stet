@@ -5,7 +5,7 @@ import ../examples/examples { Example }
 import ../model/bridges { bridging_spots }
 import ../model/conditions { Slider, slid }
 import ../model/findings { findings_for }
-import ../model/hanging { all_rung, with_bell }
+import ../model/hanging { with_every_way, with_bell }
 import ../model/overhangs { overhanging_spots }
 import ../model/painting { Place, Stroke }
 import ../model/study { Design, Name, Study, repainted }
@@ -111,9 +111,9 @@ pub fn set_bell(hook: Spot, bell: Bell?) {
   set_tower(with_bell(@tower, hook, bell))
 }
 
-pub fn ring_all(way: Way) {
+pub fn set_every_way(way: Way) {
   end_stroke()
-  set_tower(all_rung(@tower, way))
+  set_tower(with_every_way(@tower, way))
 }
 
 pub fn set_depth(depth: Depth) {

@@ -95,13 +95,14 @@ proof fn bed_is_no_better(bed: Bed, fixed: Bed, conditions: Conditions) {
   claim Int(bed.state(conditions)) >= Int(fixed.state(conditions))
   claim if is_crushed(fixed, conditions) { is_crushed(bed, conditions) }
 
-  prove not fixed.is_rung() and fixed.moment(conditions, :rest) == bed.moment(conditions, :rest)
+  prove not fixed.is_pushed_by_bells()
+    and fixed.moment(conditions, :rest) == bed.moment(conditions, :rest)
   prove is_crushed_in(fixed, conditions, :rest) == is_crushed_in(bed, conditions, :rest)
 }
 
 proof fn cell_is_silenced(tower: Tower, silent: Tower, spot: Spot) {
   require is_silenced(tower, silent)
-  claim silent.at(spot) == rung(tower.at(spot), :fixed)
+  claim silent.at(spot) == with_way(tower.at(spot), :fixed)
   claim silent.at(spot).material == tower.at(spot).material
 }
 
@@ -135,7 +136,7 @@ proof fn totals_match(tower: Tower, silent: Tower, depth: Depth, level: Int) {
   if level < level_count {
     totals_match(tower, silent, depth, level + 1)
     prove every column in 0..column_count {
-      silent.courses[level][column] == rung(tower.courses[level][column], :fixed)
+      silent.courses[level][column] == with_way(tower.courses[level][column], :fixed)
     } by {
       cell_is_silenced(tower, silent, Spot { level, column })
     }
@@ -151,7 +152,7 @@ proof fn totals_match(tower: Tower, silent: Tower, depth: Depth, level: Int) {
 
 proof fn courses_match(course: Course, silent: Course, depth: Depth, end: Int) {
   require 0 <= end <= column_count
-    and every column in 0..column_count { silent[column] == rung(course[column], :fixed) }
+    and every column in 0..column_count { silent[column] == with_way(course[column], :fixed) }
   claim weight_of_course(silent[..end], depth) == weight_of_course(course[..end], depth)
     and push_of_course(silent[..end]) == 0
   decreases end
