@@ -14,7 +14,7 @@ import ./steps {
   at_the_drawing, card, design_names, enter, open_bell_pier, open_study, open_tower, press_all,
   set_all_bells, start_from, verdict, weights,
 }
-import ./wording { headline }
+import ./wording/sentences { headline }
 
 with test_tabs
 

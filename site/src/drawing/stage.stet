@@ -2,7 +2,7 @@
 import ../model/painting { Place }
 import ../state/desk
 import ../state/hand
-import ../words { height_of }
+import ../wording/quantities { height_of }
 import ./forces { Core, FlaggedJoints, ThrustLine }
 import ./gauge { Gauge }
 import ./geometry { frame_height, frame_left, frame_top, frame_width, lean_transform, place_at }

@@ -5,7 +5,7 @@ import ../model/tower {
   Bell, BellWeight, Depth, Spot, Way, max_bell_weight, max_depth, min_bell_weight,
 }
 import ../state/desk
-import ../words { height_of }
+import ../wording/quantities { height_of }
 import ./field { Field }
 
 pub view Belfry() {

@@ -7,12 +7,13 @@ import ../model/findings { Findings, findings_for }
 import ../model/overhangs { overhanging_spots }
 import ../model/survey { Joint, survey }
 import ../model/tolerance { lean_tolerance, wind_tolerance }
-import ../model/tower { Depth, Tower }
-import ../model/work { Work, work_for }
+import ../model/tower { Tower }
+import ../model/work { work_for }
 import ../state/desk
-import ../words {
-  lean_range, lean_text, percent, percent_or_dash, tonnes, volume, wind_range, wind_text,
+import ../wording/quantities {
+  lean_range, lean_text, percent, percent_or_dash, tonnes, wind_range, wind_text,
 }
+import ../wording/sentences { work_text }
 import ./verdict { Cautions, Headline, Silence }
 
 pub view Comparison() {
@@ -117,26 +118,3 @@ view Results(joints: [Joint], findings: Findings) {
     <dd>{wind_range(wind_tolerance(joints, findings.conditions).closed)}</dd>
   </div>
 }
-
-fn work_text(work: Work, depth: Depth) -> Text {
-  var items = List<Text>()
-  if work.added > 0 { items.push("{volume(work.added, depth)} built") }
-  if work.replaced > 0 { items.push("{volume(work.replaced, depth)} replaced") }
-  if work.removed > 0 { items.push("{volume(work.removed, depth)} removed") }
-  if work.bells_hung > 0 {
-    items.push("{work.bells_hung.with_noun("bell", "bells")} hung")
-  }
-
-  if work.bells_taken_down > 0 {
-    items.push("{work.bells_taken_down.with_noun("bell", "bells")} taken down")
-  }
-
-  if work.bells_rehung > 0 {
-    items.push("{work.bells_rehung.with_noun("bell", "bells")} rehung")
-  }
-
-  if items.is_empty() { "nothing painted yet" } else { items.join(", ") }
-}
-
-expect work_text(Work { added: 1, removed: 4, bells_hung: 1, bells_taken_down: 2 }, 1)
-  == "0.25 m³ built, 1.00 m³ removed, 1 bell hung, 2 bells taken down"

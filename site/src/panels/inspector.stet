@@ -4,7 +4,7 @@ import ../drawing/joint_diagram { JointDiagram }
 import ../model/conditions { Conditions }
 import ../model/findings { Findings, PieceReading, Reading }
 import ../state/hand
-import ../words { metres, percent, place_of, sideways, tonnes, tonnes_of_force }
+import ../wording/quantities { metres, percent, place_of, sideways, tonnes, tonnes_of_force }
 
 pub view Inspector(findings: Findings) {
   reading = findings.readings.get(hand.inspected_level else return) else return

@@ -4,7 +4,7 @@ import extra/data_table
 import ../model/findings { Findings, Reading }
 import ../state/desk
 import ../state/hand
-import ../words { height_of, metres, percent, percent_or_dash, sideways, tonnes }
+import ../wording/quantities { height_of, metres, percent, percent_or_dash, sideways, tonnes }
 import ./inspector { StateTags }
 
 // A row keeps its figures as numbers, so that its columns sort by them.

@@ -1,7 +1,7 @@
 // The tools to paint with.
 import icons { Icon }
 import ./designs { RepairControls }
-import ../words { tonnes }
+import ../wording/quantities { tonnes }
 import ../drawing/masonry { BellShape }
 import ../model/painting { Shape }
 import ../model/tower { BellSize, Material }

@@ -6,10 +6,11 @@ import ../model/silence { silent_joints }
 import ../model/survey { Survey }
 import ../model/tower { Spot, Tower }
 import ../state/desk
-import ../wording {
-  bridge_caution, explanation, headline, overhang_caution, silence_line, wind_caution,
+import ../wording/quantities { tonnes }
+import ../wording/sentences {
+  bridge_caution, empty_explanation, empty_headline, explanation, headline, loose_explanation,
+  loose_headline, overhang_caution, silence_line, wind_caution,
 }
-import ../words { tonnes }
 
 pub view Verdict() {
   <section class="verdict" aria-label="Verdict">
@@ -19,10 +20,9 @@ pub view Verdict() {
         if desk.findings is some(findings) {
           {explanation(findings)}
         } else if desk.surveyed is :loose(spots) {
-          "Nothing holds up {loose_things(spots, desk.tower)}, marked in red, so there's no result yet. "
-          "Stone needs masonry under or beside it that reaches the ground, and a bell hangs from such stone."
+          {loose_explanation(spots, desk.tower)}
         } else {
-          "Choose a material, and paint from the ground up."
+          {empty_explanation}
         }
       </p>
       if desk.findings is some(findings) {
@@ -48,9 +48,9 @@ pub view Headline(surveyed: Survey, findings: Findings?) {
       :sound => <span class="headline closed"><Icon name={icons.circle_check}/>{words}</span>
     }
   } else if surveyed is :loose(_) {
-    <span class="headline outside"><Icon name={icons.unlink}/>"Not connected to the ground"</span>
+    <span class="headline outside"><Icon name={icons.unlink}/>{loose_headline}</span>
   } else {
-    <span class="headline">"There's no tower yet"</span>
+    <span class="headline">{empty_headline}</span>
   }
 }
 
@@ -74,15 +74,6 @@ pub view Silence(tower: Tower, findings: Findings) {
   if silence_line(findings, @silent) is some(words) {
     <p class="caution silence"><Icon name={icons.bell_off}/>{words}</p>
   }
-}
-
-fn loose_things(spots: [Spot], tower: Tower) -> Text {
-  cells = spots.count(spot => tower.at(spot).is_masonry())
-  bells = spots.count(spot => tower.at(spot).bell is not none)
-  var things = List<Text>()
-  if cells > 0 { things.push(cells.with_noun("cell", "cells")) }
-  if bells > 0 { things.push(bells.with_noun("bell", "bells")) }
-  things.join(" and ")
 }
 
 // The base load comes from the survey, and the other two are counted from the painting, so that a

@@ -2,7 +2,7 @@
 import ../model/conditions { max_lean, max_wind }
 import ../model/tolerance { Range, Tolerance }
 import ../state/desk
-import ../words { lean_range, lean_text, wind_name, wind_range, wind_text }
+import ../wording/quantities { lean_range, lean_text, wind_name, wind_range, wind_text }
 
 pub view Weather() {
   (lean, wind) = (desk.conditions.lean, desk.conditions.wind)

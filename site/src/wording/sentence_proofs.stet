@@ -1,36 +1,15 @@
-// The verdict's words. They're kept out of its view, so that claims can be about what's read.
-import ./model/bed { Position, falls_in_core }
-import ./model/conditions { Conditions, Lean, Wind }
-import ./model/findings { Findings, findings_for }
-import ./model/hanging { with_every_way }
-import ./model/pressure { is_crushed }
-import ./model/silence { has_a_ringing_bell, silent_joints }
-import ./model/survey { Joint, survey }
-import ./model/tolerance { are_closed, are_uncrushed, is_within, lean_tolerance, wind_tolerance }
-import ./model/tower { Depth, Spot, Tower }
-import ./words { place_of }
-
-pub fn headline(findings: Findings) -> Text {
-  spec states = findings.readings.map(reading => reading.joint.state(findings.conditions))
-  spec is_crushing = any reading in findings.readings { reading.is_crushing() }
-  claim (result == "It would tip over") == states.has(:outside)
-  claim (result == "Every joint stays closed")
-    == (states.all(state => state == :closed) and not is_crushing)
-  claim if is_crushing and not states.has(:outside) {
-    result == "{joints(findings.crushing_count())} would crush"
-  }
-
-  claim if states.has(:opening) and not is_crushing and not states.has(:outside) {
-    result == "{joints(states.count(state => state == :opening))} would start to open"
-  }
-
-  match findings.worst().trouble() {
-    :tipping => "It would tip over"
-    :crushing => "{joints(findings.crushing_count())} would crush"
-    :opening => "{joints(findings.count(:opening))} would start to open"
-    :sound => "Every joint stays closed"
-  }
-}
+// Proves that what sentences.stet says never reassures falsely. Nothing here runs. The claims spell
+// out the words that they're about, so a sentence that's reworded there has to be reworded here.
+import ../model/bed { Position, falls_in_core }
+import ../model/conditions { Conditions, Lean, Wind }
+import ../model/findings { Findings, findings_for }
+import ../model/hanging { with_every_way }
+import ../model/pressure { is_crushed }
+import ../model/silence { has_a_ringing_bell, silent_joints }
+import ../model/survey { Joint, survey }
+import ../model/tolerance { are_closed, are_uncrushed, is_within, lean_tolerance, wind_tolerance }
+import ../model/tower { Depth, Spot, Tower }
+import ./sentences { headline, silence_line, wind_caution }
 
 // A committee is never told that all is well while any course has a piece whose force has left its
 // core, in any position.
@@ -82,24 +61,6 @@ proof fn headline_is_for_every_joint(found: [Joint], conditions: Conditions) {
   }
 }
 
-// Winds drop, so a verdict that's of a better kind than in still air has this beside it.
-pub fn wind_caution(findings: Findings) -> Text? {
-  claim if findings.in_still_air() returns still {
-    (result is not none) == any calm in still.readings {
-      every reading in findings.readings { Int(calm.trouble()) > Int(reading.trouble()) }
-    }
-  }
-
-  still = try worse_in_still_air(findings)
-  "The wind is holding something up. In still air {headline(still).lower_ascii()}."
-}
-
-// The findings in still air, if their verdict is of a worse kind.
-fn worse_in_still_air(findings: Findings) -> Findings? {
-  still = findings.in_still_air()
-  if Int(still.worst().trouble()) > Int(findings.worst().trouble()) { still } else { none }
-}
-
 // If there's no such caution, the wind can drop without anything tipping that the headline didn't
 // tell of, and without anything opening or crushing if it said that all is well.
 pub proof fn never_leans_on_the_wind_unsaid(findings: Findings, level: Int) {
@@ -115,16 +76,6 @@ pub proof fn never_leans_on_the_wind_unsaid(findings: Findings, level: Int) {
         joint.state(calm) == :closed and every bed in joint.pieces { not is_crushed(bed, calm) }
       }
   }
-}
-
-// Says whether it would help to stop ringing, given the design's `silent_joints`.
-pub fn silence_line(findings: Findings, silent: List<Joint>?) -> Text? {
-  found = try silent
-  if findings.worst().trouble() == :sound { return none }
-  fixed = findings_for(found, findings.conditions)
-  line = "With the bells silent, {headline(fixed).lower_ascii()}."
-  still = worse_in_still_air(fixed) else return line
-  "{line} But the wind is holding the silent tower up. Silent in still air, {headline(still).lower_ascii()}."
 }
 
 // The line is there just when a bell rings and all isn't well, and it gives the headline that the
@@ -166,7 +117,16 @@ pub proof fn silence_is_no_false_cure(findings: Findings, silent: List<Joint>) {
     are_closed(silent, findings.conditions) and are_uncrushed(silent, findings.conditions)
   } by {
     headline_is_for_every_joint(silent, findings.conditions)
-    only_one_headline_begins_with_e(findings_for(silent, findings.conditions))
+    no_bad_headline_begins_like_the_good_one(findings_for(silent, findings.conditions))
+  }
+}
+
+// The claim above goes by how the line begins, so it has to rule out that another headline, once
+// it's in lower case, also begins "every joint stays closed". The first letter is the easiest way
+// for the prover to tell them apart. If a headline ever begins with an E, compare more letters.
+proof fn no_bad_headline_begins_like_the_good_one(findings: Findings) {
+  claim if headline(findings) returns words and words != "Every joint stays closed" {
+    words.size > 0 and words.lower_ascii()[0] != 'e'
   }
 }
 
@@ -184,41 +144,3 @@ pub proof fn silence_never_leans_on_the_wind_unsaid(findings: Findings, silent: 
     }
   }
 }
-
-proof fn only_one_headline_begins_with_e(findings: Findings) {
-  claim if headline(findings) returns words and words != "Every joint stays closed" {
-    words.size > 0 and words.lower_ascii()[0] != 'e'
-  }
-}
-
-pub fn overhang_caution(cells: Int) -> Text? {
-  if cells == 0 { return none }
-  (verb, they) = if cells == 1 { ("overhangs", "it") } else { ("overhang", "they") }
-  "{cells.with_noun("cell", "cells")} {verb} by more than 2 m. The model doesn't check whether {they} would snap."
-}
-
-pub fn bridge_caution(cells: Int) -> Text? {
-  if cells == 0 { return none }
-  (verb, them, they) = if cells == 1 { ("bridges", "it", "it") } else { ("bridge", "them", "they") }
-  "{cells.with_noun("cell", "cells")} of rubble or weak mortar {verb} a gap. The model takes {them} to hold firm, and doesn't check that {they} would."
-}
-
-pub fn explanation(findings: Findings) -> Text {
-  worst = findings.worst()
-  place = place_of(worst.level())
-  (outside, opening, crushing) =
-    (findings.count(:outside), findings.count(:opening), findings.crushing_count())
-  also_opening = if opening > 0 { " {joints(opening)} would start to open." } else { "" }
-  also_crushing = if crushing > 0 { " {joints(crushing)} would crush." } else { "" }
-
-  match worst.trouble() {
-    :tipping => "The force falls outside the stone at {joints(outside)}. The worst is {place}.{also_opening}{also_crushing}"
-    :crushing =>
-      "The pressure is more than the masonry can bear. The worst is {place}.{also_opening}"
-    :opening => "The force is still on the stone, but has left the core that keeps a joint shut. The worst is {place}."
-    :sound =>
-      "The force is within the core all the way down. It comes nearest to the core's edge {place}."
-  }
-}
-
-pub fn joints(count: Int) -> Text { count.with_noun("joint", "joints") }

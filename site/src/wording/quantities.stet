@@ -1,8 +1,8 @@
-// Puts the model's numbers into the units and words that the page uses.
+// Puts the model's numbers into the units that the page uses, such as "1.50 t" or "0.25 m left".
 import math { pi }
-import ./model/conditions { Lean, Wind, max_lean, max_wind }
-import ./model/tolerance { Range }
-import ./model/tower { Depth, cell_size }
+import ../model/conditions { Lean, Wind, max_lean, max_wind }
+import ../model/tolerance { Range }
+import ../model/tower { Depth, cell_size }
 
 // Masonry weighs a multiple of 10 kg, and 5 kg always rounds up. So the masonry and the bells that
 // are shown add up to the load that's shown.
