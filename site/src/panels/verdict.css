@@ -8,19 +8,42 @@ p { margin: 0.35rem 0 0; min-height: 2lh; color: var(--muted-foreground) }
 .caution { display: flex; gap: 0.5em; min-height: 0; font-weight: 600; color: var(--foreground) }
 .caution :global(svg) { flex: none; margin-block-start: 0.2em }
 
-/* The lines about the wind and the bells come and go as a slider is dragged, and the words above
-   them wrap differently. So room is kept for all of them together, on top of any overhang's
-   or bridge's. */
-.verdict { container-type: inline-size }
-[role=status] { --headline: calc(1.3rem * 1.2); --lines: 7; --gaps: calc(0.65rem + 2 * 0.35rem); --overhangs: 0rem; --bridges: 0rem }
-[role=status]:has(.overhangs) { --overhangs: calc(2lh + 0.35rem) }
-[role=status]:has(.bridges) { --bridges: calc(3lh + 0.35rem) }
-.verdict:has(.sum) [role=status] { min-height: calc(var(--headline) + var(--lines) * 1lh + var(--gaps) + var(--overhangs) + var(--bridges)) }
+/* The sliders are under the verdict, and mustn't move while one is dragged. But a drag changes the
+   headline and the explanation, and brings and takes away the lines about the wind and the bells. So
+   the verdict always has room for all four at their longest.
 
-@container (width < 22.5rem) { [role=status] { --lines: 8 } }
-@container (width < 21rem) {
-  [role=status] { --headline: calc(2 * 1.3rem * 1.2); --lines: 9 }
-  [role=status]:has(.overhangs) { --overhangs: calc(3lh + 0.35rem) }
+   Each count is the lines that one sentence of wording/sentences.stet wraps to, and is named after
+   it. If you reword one, count again at each width below, and run the tests called "the sliders
+   stay where they are" in silence.tests. */
+.verdict { container-type: inline-size }
+
+[role=status] {
+  --headline: 1;
+  --explanation: 2; /* A tipping tower's can take 3, but never has the wind's caution too. */
+  --wind-caution: 2;
+  --silence-line: 3; /* With its sentences about the wind. */
+
+  /* No slider changes these two, so they have room only while they're there. */
+  --overhang-caution: 2;
+  --bridge-caution: 3;
+  --overhang-room: 0rem;
+  --bridge-room: 0rem;
+}
+
+/* A laptop's narrower column has a line to spare. */
+@container (width < 22.5rem) { [role=status] { --explanation: 3 } }
+
+/* A phone. */
+@container (width < 21rem) { [role=status] { --headline: 2; --silence-line: 4; --overhang-caution: 3 } }
+
+[role=status]:has(.overhangs) { --overhang-room: calc(var(--overhang-caution) * 1lh + 0.35rem) }
+[role=status]:has(.bridges) { --bridge-room: calc(var(--bridge-caution) * 1lh + 0.35rem) }
+
+/* The gaps are the margin under the headline, and those over the two lines that come and go. */
+.verdict:has(.sum) [role=status] {
+  --lines: calc(var(--explanation) + var(--wind-caution) + var(--silence-line));
+  --gaps: calc(0.65rem + 2 * 0.35rem);
+  min-height: calc(var(--headline) * 1.3rem * 1.2 + var(--lines) * 1lh + var(--gaps) + var(--overhang-room) + var(--bridge-room));
 }
 
 .sum { display: flex; justify-content: space-between; margin: 0.6rem 0 0 }
