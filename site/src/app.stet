@@ -48,7 +48,7 @@ view Page() {
           <Verdict/>
           <Weather/>
           <Belfry/>
-          if desk.findings is some(findings) { <Inspector findings={findings}/> }
+          if desk.assessed.findings is some(findings) { <Inspector findings={findings}/> }
         </div>
       </div>
       <Comparison/>

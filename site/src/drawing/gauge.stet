@@ -20,7 +20,7 @@ pub view Gauge() {
     role="presentation"
     on.click={hand.pick_joint(place_at(0.0, event.y / event.height, 0).level)}
   >
-    if desk.findings is some(findings) {
+    if desk.assessed.findings is some(findings) {
       for reading in findings.readings key reading.level() {
         <rect
           class="bar {reading.state.name}"

@@ -1,7 +1,8 @@
 // Draws what has been painted.
 import ../model/conditions { Lean }
 import ../model/study { changed_spots }
-import ../model/tower { Material, Spot, Tower, Way }
+import ../model/tower { Material, Tower, Way }
+import ../state/assessment { Marks }
 import ./geometry { cell, cover, outline, shift_at, units, x_of, y_of }
 
 // The page draws these once, and every drawing's materials refer to them.
@@ -78,14 +79,13 @@ pub view Changes(found: Tower, repair: Tower) {
   <path class="changed-edge" d={outline(spots)}/>
 }
 
-// Hatching leaves the material or the pressure to be seen through it.
-pub view Overhangs(spots: [Spot]) {
-  <path class="overhang" d={cover(spots)}/>
-}
+// A cell that overhangs is hatched, and one that bridges a gap has a tie drawn on it. Both leave
+// the material or the pressure to be seen.
+pub view MarkedCells(marks: Marks?) {
+  Marks { overhangs, bridges } = marks else return
 
-// Each cell that bridges a gap has a tie drawn on it.
-pub view Bridges(spots: [Spot]) {
-  <path class="bridge" d={cover(spots)}/>
+  <path class="overhang" d={cover(overhangs)}/>
+  <path class="bridge" d={cover(bridges)}/>
 }
 
 // Bells hang plumb, so this goes outside the group that leans.

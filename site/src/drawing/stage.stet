@@ -9,7 +9,7 @@ import ./geometry { frame_height, frame_left, frame_top, frame_width, lean_trans
 import ./guides { Cursor, Grid, InspectedJoint, LooseCells }
 import ./heat { Heat }
 import ./legend { Colouring, Legend }
-import ./masonry { Bells, Bridges, Changes, Masonry, Overhangs }
+import ./masonry { Bells, Changes, MarkedCells, Masonry }
 import ./setting { Breeze, Ground, HeightScale }
 
 var colouring = Colouring.materials
@@ -105,15 +105,13 @@ view Scene() {
   <g class="leaning" transform={lean_transform(lean)}>
     <Grid/>
     <Masonry tower={desk.tower}><Overlay/></Masonry>
-    if desk.findings is not none {
-      <Overhangs spots={desk.overhangs}/><Bridges spots={desk.bridges}/>
-    }
+    <MarkedCells marks={desk.assessed.marks}/>
   </g>
   <Bells tower={desk.tower} lean={lean} are_numbered={true}/>
   <g class="leaning" transform={lean_transform(lean)}>
     <InspectedJoint/>
-    if desk.surveyed is :loose(spots) { <LooseCells spots={spots}/> }
-    if desk.findings is some(findings) {
+    if desk.assessed.surveyed is :loose(spots) { <LooseCells spots={spots}/> }
+    if desk.assessed.findings is some(findings) {
       <FlaggedJoints findings={findings}/>
       <ThrustLine findings={findings} is_tinted={@colouring == :materials}/>
     }
@@ -123,12 +121,12 @@ view Scene() {
 
 // The core and a repair's changes are tints, which would falsify the pressure's colours.
 view Overlay() {
-  if @colouring == :pressure and desk.findings is some(findings) {
+  if @colouring == :pressure and desk.assessed.findings is some(findings) {
     <Heat tower={desk.tower} findings={findings}/>
   } else {
     if desk.study.shown > 0 {
       <Changes found={desk.study.found()} repair={desk.tower}/>
     }
-    if desk.findings is some(findings) { <Core findings={findings}/> }
+    if desk.assessed.findings is some(findings) { <Core findings={findings}/> }
   }
 }

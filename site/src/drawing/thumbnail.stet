@@ -1,31 +1,23 @@
 // A small drawing of one design.
 import ../model/conditions { Lean }
-import ../model/findings { Findings }
-import ../model/tower { Spot, Tower }
+import ../model/tower { Tower }
+import ../state/assessment { assessment }
 import ./forces { FlaggedJoints, ThrustLine }
 import ./geometry { frame_height, frame_left, frame_top, frame_width, lean_transform }
-import ./masonry { Bells, Bridges, Changes, Masonry, Overhangs }
+import ./masonry { Bells, Changes, MarkedCells, Masonry }
 import ./setting { Ground }
 
-pub view Thumbnail(
-  tower: Tower,
-  found: Tower,
-  lean: Lean,
-  findings: Findings?,
-  overhangs: [Spot],
-  bridges: [Spot],
-  ...svg,
-) {
+pub view Thumbnail(tower: Tower, found: Tower, lean: Lean, assessed: assessment, ...svg) {
   <svg ... viewBox="{frame_left} {frame_top} {frame_width} {frame_height}" aria-hidden="true">
     <Ground/>
     <g transform={lean_transform(lean)}>
       <Masonry tower={tower}><Changes found={found} repair={tower}/></Masonry>
-      if findings is not none { <Overhangs spots={overhangs}/><Bridges spots={bridges}/> }
+      <MarkedCells marks={assessed.marks}/>
     </g>
     <Bells tower={tower} lean={lean}/>
-    if findings is some(known) {
+    if assessed.findings is some(findings) {
       <g transform={lean_transform(lean)}>
-        <FlaggedJoints findings={known}/><ThrustLine findings={known}/>
+        <FlaggedJoints findings={findings}/><ThrustLine findings={findings}/>
       </g>
     }
   </svg>

@@ -1,20 +1,16 @@
 // Sets the tower as found and its repairs side by side.
 import icons { Icon }
 import ../drawing/thumbnail { Thumbnail }
-import ../model/bridges { bridging_spots }
 import ../model/conditions { Conditions }
-import ../model/findings { Findings, findings_for }
-import ../model/overhangs { overhanging_spots }
-import ../model/survey { Joint, survey }
-import ../model/tolerance { lean_tolerance, wind_tolerance }
 import ../model/tower { Tower }
 import ../model/work { work_for }
+import ../state/assessment { assessment }
 import ../state/desk
 import ../wording/quantities {
   lean_range, lean_text, percent, percent_or_dash, tonnes, wind_range, wind_text,
 }
 import ../wording/sentences { work_text }
-import ./verdict { Cautions, Headline, Silence }
+import ./verdict { Cautions, Headline }
 
 pub view Comparison() {
   conditions = desk.conditions
@@ -52,11 +48,7 @@ pub view Comparison() {
 fn go_to_drawing() { Window.scroll_to("workbench") }
 
 view DesignCard(index: Int, name: Str, tower: Tower, conditions: Conditions) {
-  live surveyed = survey(tower, desk.depth)
-  live joints = @surveyed.joints()
-  live findings = @joints.map(joints => findings_for(joints, conditions))
-  live overhangs = overhanging_spots(tower)
-  live bridges = bridging_spots(tower)
+  live assessed = assessment(tower, desk.depth, conditions)
   live work = work_for(desk.found, tower)
 
   <article class="design" class.chosen={index == desk.study.shown}>
@@ -66,9 +58,7 @@ view DesignCard(index: Int, name: Str, tower: Tower, conditions: Conditions) {
         tower={tower}
         found={desk.found}
         lean={conditions.lean}
-        findings={@findings}
-        overhangs={@overhangs}
-        bridges={@bridges}
+        assessed={@assessed}
       />
     </div>
     <header>
@@ -84,15 +74,10 @@ view DesignCard(index: Int, name: Str, tower: Tower, conditions: Conditions) {
         "Show"
       </button>
     </header>
-    <p class="outcome"><Headline surveyed={@surveyed} findings={@findings}/></p>
-    if @findings is some(findings) {
-      <Cautions findings={findings} overhangs={@overhangs} bridges={@bridges}/>
-      <Silence tower={tower} findings={findings}/>
-    }
+    <p class="outcome"><Headline assessed={@assessed}/></p>
+    <Cautions assessed={@assessed}/>
     <dl>
-      if @joints is some(joints) and @findings is some(findings) {
-        <Results joints={joints} findings={findings}/>
-      }
+      <Results assessed={@assessed}/>
       if index > 0 {
         <div class="long"><dt>"Work"</dt><dd>{work_text(@work, desk.depth)}</dd></div>
       }
@@ -100,7 +85,8 @@ view DesignCard(index: Int, name: Str, tower: Tower, conditions: Conditions) {
   </article>
 }
 
-view Results(joints: [Joint], findings: Findings) {
+view Results(assessed: assessment) {
+  findings = assessed.findings else return
   core_used = findings.readings.map(reading => reading.core_used()).max() else 0.0
 
   <div><dt>"Load at the base"</dt><dd>{tonnes(findings.base().joint.whole.load.weight)}</dd></div>
@@ -111,10 +97,10 @@ view Results(joints: [Joint], findings: Findings) {
   </div>
   <div class="long">
     <dt>"Stays closed, leaning"</dt>
-    <dd>{lean_range(lean_tolerance(joints, findings.conditions).closed)}</dd>
+    <dd>{lean_range(assessed.leans?.closed)}</dd>
   </div>
   <div class="long">
     <dt>"Stays closed, in wind"</dt>
-    <dd>{wind_range(wind_tolerance(joints, findings.conditions).closed)}</dd>
+    <dd>{wind_range(assessed.winds?.closed)}</dd>
   </div>
 }

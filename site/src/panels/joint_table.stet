@@ -37,7 +37,7 @@ fn row_for(reading: Reading) -> JointRow {
 pub view JointTable() {
   var is_open = false
 
-  findings = desk.findings else return
+  findings = desk.assessed.findings else return
 
   <section class="chapter">
     <hgroup>

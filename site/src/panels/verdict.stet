@@ -2,9 +2,8 @@
 import icons { Icon }
 import ../model/findings { Findings }
 import ../model/painting { cleared }
-import ../model/silence { silent_joints }
-import ../model/survey { Survey }
-import ../model/tower { Spot, Tower }
+import ../model/tower { Tower }
+import ../state/assessment { assessment }
 import ../state/desk
 import ../wording/quantities { tonnes }
 import ../wording/sentences {
@@ -15,39 +14,38 @@ import ../wording/sentences {
 pub view Verdict() {
   <section class="verdict" aria-label="Verdict">
     <div role="status">
-      <h2><Headline surveyed={desk.surveyed} findings={desk.findings}/></h2>
+      <h2><Headline assessed={desk.assessed}/></h2>
       <p>
-        if desk.findings is some(findings) {
+        if desk.assessed.findings is some(findings) {
           {explanation(findings)}
-        } else if desk.surveyed is :loose(spots) {
+        } else if desk.assessed.surveyed is :loose(spots) {
           {loose_explanation(spots, desk.tower)}
         } else {
           {empty_explanation}
         }
       </p>
-      if desk.findings is some(findings) {
-        <Cautions findings={findings} overhangs={desk.overhangs} bridges={desk.bridges}/>
-        <Silence tower={desk.tower} findings={findings}/>
-      }
+      <Cautions assessed={desk.assessed}/>
     </div>
-    if desk.surveyed is :loose(spots) {
+    if desk.assessed.surveyed is :loose(spots) {
       <button on.click={desk.set_tower(cleared(desk.tower, spots))}>"Remove what's loose"</button>
     }
-    if desk.findings is some(findings) { <BaseLoad findings={findings} tower={desk.tower}/> }
+    if desk.assessed.findings is some(findings) {
+      <BaseLoad findings={findings} tower={desk.tower}/>
+    }
   </section>
 }
 
 // Names the worst thing that's wrong.
-pub view Headline(surveyed: Survey, findings: Findings?) {
-  if findings is some(known) {
-    words = headline(known)
-    match known.worst().trouble() {
+pub view Headline(assessed: assessment) {
+  if assessed.findings is some(findings) {
+    words = headline(findings)
+    match findings.worst().trouble() {
       :tipping => <span class="headline outside"><Icon name={icons.octagon_alert}/>{words}</span>
       :crushing => <span class="headline crushing"><Icon name={icons.octagon_alert}/>{words}</span>
       :opening => <span class="headline opening"><Icon name={icons.triangle_alert}/>{words}</span>
       :sound => <span class="headline closed"><Icon name={icons.circle_check}/>{words}</span>
     }
-  } else if surveyed is :loose(_) {
+  } else if assessed.surveyed is :loose(_) {
     <span class="headline outside"><Icon name={icons.unlink}/>{loose_headline}</span>
   } else {
     <span class="headline">{empty_headline}</span>
@@ -55,23 +53,21 @@ pub view Headline(surveyed: Survey, findings: Findings?) {
 }
 
 // What a headline doesn't tell. This goes wherever one is shown.
-pub view Cautions(findings: Findings, overhangs: [Spot], bridges: [Spot]) {
+pub view Cautions(assessed: assessment) {
+  findings = assessed.findings else return
+
   if wind_caution(findings) is some(words) {
     <p class="caution wind"><Icon name={icons.wind}/>{words}</p>
   }
-  if overhang_caution(overhangs.size) is some(words) {
-    <p class="caution overhangs"><Icon name={icons.ruler}/>{words}</p>
+  if assessed.marks is some(marks) {
+    if overhang_caution(marks.overhangs.size) is some(words) {
+      <p class="caution overhangs"><Icon name={icons.ruler}/>{words}</p>
+    }
+    if bridge_caution(marks.bridges.size) is some(words) {
+      <p class="caution bridges"><Icon name={icons.link}/>{words}</p>
+    }
   }
-  if bridge_caution(bridges.size) is some(words) {
-    <p class="caution bridges"><Icon name={icons.link}/>{words}</p>
-  }
-}
-
-// What the headline would be if no bell rang.
-pub view Silence(tower: Tower, findings: Findings) {
-  live silent = silent_joints(tower, desk.depth)
-
-  if silence_line(findings, @silent) is some(words) {
+  if silence_line(findings, assessed.silent) is some(words) {
     <p class="caution silence"><Icon name={icons.bell_off}/>{words}</p>
   }
 }

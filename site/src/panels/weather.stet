@@ -14,10 +14,10 @@ pub view Weather() {
       aside="{lean.abs()} mm in each metre"
       setting={lean}
       limit={max_lean}
-      tolerance={desk.lean_tolerance}
+      tolerance={desk.assessed.leans}
       on.slide={desk.slide(:lean, value)}
     >
-      if desk.lean_tolerance is some(leans) { "Stays closed: {lean_range(leans.closed)}" }
+      if desk.assessed.leans is some(leans) { "Stays closed: {lean_range(leans.closed)}" }
     </Slider>
     <Slider
       label="Wind"
@@ -25,10 +25,10 @@ pub view Weather() {
       aside={wind_name(wind.abs())}
       setting={wind}
       limit={max_wind}
-      tolerance={desk.wind_tolerance}
+      tolerance={desk.assessed.winds}
       on.slide={desk.slide(:wind, value)}
     >
-      if desk.wind_tolerance is some(winds) { "Stays closed: {wind_range(winds.closed)}" }
+      if desk.assessed.winds is some(winds) { "Stays closed: {wind_range(winds.closed)}" }
     </Slider>
   </section>
 }

@@ -2,16 +2,12 @@
 import storage
 import extra/undo
 import ../examples/examples { Example }
-import ../model/bridges { bridging_spots }
 import ../model/conditions { Slider, slid }
-import ../model/findings { findings_for }
 import ../model/hanging { with_every_way, with_bell }
-import ../model/overhangs { overhanging_spots }
 import ../model/painting { Place, Stroke }
 import ../model/study { Design, Name, Study, repainted }
-import ../model/survey
-import ../model/tolerance
 import ../model/tower { Bell, Depth, Spot, Tower, Way }
+import ./assessment { assessment }
 
 var history = undo.History<Study>.new(max_steps: 200)
 
@@ -48,26 +44,14 @@ pub live conditions = @study.conditions
 pub live can_undo = @history.can_undo()
 pub live can_redo = @history.can_redo()
 
-pub live surveyed = survey.survey(@tower, @depth)
-
-live joints = @surveyed.joints()
-
-pub live overhangs = overhanging_spots(@tower)
-pub live bridges = bridging_spots(@tower)
-
-pub live findings = @joints.map(joints => findings_for(joints, @conditions))
-pub live lean_tolerance = @joints.map(joints => tolerance.lean_tolerance(joints, @conditions))
-pub live wind_tolerance = @joints.map(joints => tolerance.wind_tolerance(joints, @conditions))
+// The design that's shown, with any stroke that's being painted on it.
+pub live assessed = assessment(@tower, @depth, @conditions)
 
 pub live found = copy @designs[0].tower
-live found_joints = survey.survey(@found, @depth).joints()
+live as_found = assessment(@found, @depth, @conditions)
 
 // While a repair is shown, these are the findings for the tower as found.
-pub live findings_before = if @study.shown > 0 {
-  @found_joints.map(joints => findings_for(joints, @conditions))
-} else {
-  none
-}
+pub live findings_before = if @study.shown > 0 { @as_found.findings } else { none }
 
 fn change_to(next: Study, slider: Slider? = none) {
   if next == @study { return }

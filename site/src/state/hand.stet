@@ -20,7 +20,7 @@ var picked_level: Int? = none
 
 pub live has_picked_joint = @picked_level is not none
 
-pub live inspected_level: Int? = desk.findings.map(findings => {
+pub live inspected_level: Int? = desk.assessed.findings.map(findings => {
   if @picked_level is some(level) and level < findings.readings.size {
     level
   } else {
@@ -29,7 +29,9 @@ pub live inspected_level: Int? = desk.findings.map(findings => {
 })
 
 pub fn pick_joint(level: Int) {
-  if desk.findings is some(findings) { @picked_level = level.clamp(0, findings.readings.size - 1) }
+  if desk.assessed.findings is some(findings) {
+    @picked_level = level.clamp(0, findings.readings.size - 1)
+  }
 }
 
 pub fn follow_worst_joint() { @picked_level = none }
