@@ -4,6 +4,7 @@ import widgets/toasts
 import widgets/tooltips
 import ./state/commands
 import ./state/desk
+import ./state/saving
 import ./drawing/masonry { Textures }
 import ./drawing/stage { Stage }
 import ./examples/examples { is_example }
@@ -33,7 +34,7 @@ view Page() {
       <div class="row"><StudyButtons/><KeysButton/></div>
     </header>
     <main>
-      if desk.is_unreadable {
+      if saving.is_unreadable {
         <p class="alert warning" role="alert">
           "The study that this browser had saved couldn't be read, so this is an example."
         </p>

@@ -2,6 +2,7 @@
 import ../model/painting { Place }
 import ../state/desk
 import ../state/hand
+import ../state/open_stroke
 import ../wording/quantities { height_of }
 import ./forces { Core, FlaggedJoints, ThrustLine }
 import ./gauge { Gauge }
@@ -37,14 +38,14 @@ view Easel() {
 
   fn move(event: PointerEvent) {
     // A stroke that no pointer holds is the keyboard's, and a passing mouse mustn't drag it.
-    is_hovering = @held_pointer is none and desk.stroke is none
+    is_hovering = @held_pointer is none and open_stroke.stroke is none
     if is_hovering or @held_pointer == event.id { hand.move_to(place_of(event)) }
   }
 
   fn release(event: PointerEvent, is_canceled: Bool = false) {
     if @held_pointer != event.id { return }
     @held_pointer = none
-    if is_canceled { desk.cancel_stroke() }
+    if is_canceled { open_stroke.discard() }
     hand.lift()
   }
 
@@ -64,7 +65,7 @@ view Easel() {
     on.pointermove={move(event)}
     on.pointerup={release(event)}
     on.pointercancel={release(event, is_canceled: true)}
-    on.pointerleave={if desk.stroke is none { hand.leave() }}
+    on.pointerleave={if open_stroke.stroke is none { hand.leave() }}
   >
     <Scene/>
   </svg>

@@ -7,6 +7,7 @@ import ../model/painting { Shape }
 import ../model/tower { BellSize, Material }
 import ../state/desk
 import ../state/hand { Tool }
+import ../state/history
 
 pub view Toolbox() {
   <section class="toolbox" aria-label="Tools">
@@ -35,10 +36,10 @@ pub view Toolbox() {
       }
     </div>
     <div class="steps">
-      <button class="ghost small" disabled={not desk.can_undo} on.click={desk.undo_step()}>
+      <button class="ghost small" disabled={not history.can_undo} on.click={desk.undo_step()}>
         <Icon name={icons.undo_2}/>"Undo"
       </button>
-      <button class="ghost small" disabled={not desk.can_redo} on.click={desk.redo_step()}>
+      <button class="ghost small" disabled={not history.can_redo} on.click={desk.redo_step()}>
         <Icon name={icons.redo_2}/>"Redo"
       </button>
     </div>

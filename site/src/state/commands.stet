@@ -3,6 +3,7 @@ import widgets/shortcuts { Command }
 import ../model/painting { Shape }
 import ./desk
 import ./hand { Tool }
+import ./open_stroke
 
 pub type Action = pick(Tool) | shape(Shape) | undo | redo | cancel
 
@@ -33,6 +34,6 @@ pub fn hear(event: KeyEvent) {
     :shape(shape) => hand.pick_shape(shape)
     :undo => desk.undo_step()
     :redo => desk.redo_step()
-    :cancel => desk.cancel_stroke()
+    :cancel => open_stroke.discard()
   }
 }

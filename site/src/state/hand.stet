@@ -4,6 +4,7 @@ import ../model/hanging { hook_for, toggled }
 import ../model/painting { Place, Shape, Stroke }
 import ../model/tower { BellSize, Material, column_count, level_count }
 import ./desk
+import ./open_stroke
 
 pub type Tool = inspect | paint(Material) | hang(BellSize)
 
@@ -60,7 +61,7 @@ pub fn press(place: Place, by_pointer: Bool) {
   match @tool {
     :inspect => pick_joint(place.level)
     :paint(material) =>
-      desk.begin_stroke(Stroke { material, shape: @shape, path: [place] }, is_dragged: by_pointer)
+      open_stroke.begin(Stroke { material, shape: @shape, path: [place] }, is_dragged: by_pointer)
     :hang(size) => hang(size, place)
   }
 }
@@ -76,7 +77,7 @@ fn hang(size: BellSize, place: Place) {
 pub fn move_to(place: Place) {
   if @cursor == place { return }
   @cursor = place
-  desk.extend_stroke(place)
+  open_stroke.extend(place)
   if @is_pressed and @tool == :inspect { pick_joint(place.level) }
 }
 
@@ -100,7 +101,7 @@ pub fn step(up: Int, across: Int) {
 // A key can't be held while the arrows are worked, so one press begins a stroke and the next ends
 // it.
 pub fn tap() {
-  if desk.stroke is not none { return lift() }
+  if open_stroke.stroke is not none { return lift() }
   press(@cursor else home, by_pointer: false)
   if @tool is not :paint(_) or @shape == :fill { lift() }
 }
