@@ -1,7 +1,7 @@
 // Draws what has been painted.
 import ../model/conditions { Lean }
-import ../model/study { changed_spots }
 import ../model/tower { Material, Tower, Way }
+import ../model/work { changed_spots }
 import ../state/assessment { Marks }
 import ./geometry { cell, cover, outline, shift_at, units, x_of, y_of }
 

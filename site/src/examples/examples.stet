@@ -1,8 +1,9 @@
 // Towers to start from. They're all invented.
 import ../model/conditions { Conditions }
+import ../model/design { Design }
 import ../model/hanging { with_every_way, toggled, with_bell }
 import ../model/painting { Place, Stroke, painted }
-import ../model/study { Design, Study }
+import ../model/study { Study }
 import ../model/tower { Bell, BellSize, Material, Spot, Tower }
 
 const st_aldhelm_picture: [u8] = embed "st_aldhelm.txt"

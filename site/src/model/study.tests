@@ -1,4 +1,5 @@
-import ./tower { BellWeight, pictured }
+import ./tower { Bell, BellWeight, Way, pictured }
+import ./work { changed_spots }
 
 fn with_a_repair(found: Str, repair: Str) -> Study {
   var study = Study.of(pictured([found]), Conditions {})

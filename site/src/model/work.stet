@@ -114,3 +114,12 @@ proof fn each_cell_counts(
     prove range_list(0, column_count)[spot.column] == spot.column
   }
 }
+
+// The cells whose material a repair has changed.
+pub fn changed_spots(found: Tower, repair: Tower) -> List<Spot> {
+  claim every spot: Spot {
+    result.has(spot) == (repair.at(spot).material != found.at(spot).material)
+  }
+
+  repair.spots_where(_ => true).filter(spot => repair.at(spot).material != found.at(spot).material)
+}

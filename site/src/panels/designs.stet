@@ -1,7 +1,7 @@
 // The tabs for the tower as found and its repairs.
 import icons { Icon }
 import widgets/tabs
-import ../model/study { max_name_length }
+import ../model/design { max_name_length }
 import ../state/desk
 import ./field { Field }
 

@@ -1,7 +1,8 @@
 // The study that's on the desk, what's shown of it, and each change that can be made to it.
 import ../model/conditions { Slider, slid }
+import ../model/design { Design, Name }
 import ../model/hanging { with_bell, with_every_way }
-import ../model/study { Design, Name, Study, repainted }
+import ../model/study { Study, repainted }
 import ../model/tower { Bell, Depth, Spot, Tower, Way }
 import ./assessment { assessment }
 import ./history
