@@ -1,110 +1,109 @@
 // One design, and what becomes of a repair when it's painted or the tower as found is corrected.
+// ownership.stet has the rule for each cell.
+import ./ownership { Ownership, WaySource, following }
 import ./tower { Bell, Cell, Spot, Tower, Way, column_count, comes_before, level_count }
 
 pub const max_name_length = 24
 
 pub type Name = Text where not it.is_blank() and it.char_count() <= max_name_length
 
-// A repair's material, bell or way of ringing is its own wherever it differs from the tower as
-// found. It stays so if that tower is then painted to match, and `matched` remembers what the two
-// towers can no longer show.
 pub data Design { name: Name, tower: Tower, matched: Matched = Matched {} }
 
+// What a repair owns isn't saved as such, since comparing it with the tower as found mostly shows
+// it. The repair owns what differs and follows the rest, and a bell that follows has its present
+// way as its spare. These are the exceptions. They're in people's saved studies, so their meaning
+// can't change. Only `Design.ownership` reads them, and only `Matched.record` writes them.
 pub data Matched {
+  // The materials and bells that are the repair's own, though the tower as found has the same.
   materials: Set<Spot> = Set(),
   bells: Set<Spot> = Set(),
 
-  // The repair's own ways, where the tower as found rings alike, or has taken the bell away.
+  // The ways that are its own, though the bell as found rings alike, or the repair has no bell.
   ways: Map<Spot, Way> = Map(),
 
-  // See `spare_way`. It's left out while the tower as found still rings that way.
+  // The spare ways of its bells that follow, wherever no bell as found rings that way. So where the
+  // tower as found has no bell, a bell that's listed follows, and any other was added by the
+  // repair.
   spare_ways: Map<Spot, Way> = Map(),
 }
 
-pub fn Design.owns_material(self, found: Tower, spot: Spot) -> Bool {
-  claim result or @tower.at(spot).material == found.at(spot).material
-
-  @tower.at(spot).material != found.at(spot).material or @matched.materials.has(spot)
-}
-
-// This is about whether there's a bell, and what it weighs. Its way goes by itself.
-pub fn Design.owns_bell(self, found: Tower, spot: Spot) -> Bool {
-  claim result or @tower.at(spot).bell?.weight == found.at(spot).bell?.weight
-
-  @tower.at(spot).bell?.weight != found.at(spot).bell?.weight or @matched.bells.has(spot)
-}
-
-// There's none where the repair follows the tower as found.
-pub fn Design.own_way(self, found: Tower, spot: Spot) -> Way? {
+pub fn Design.ownership(self, found: Tower, spot: Spot) -> Ownership {
+  // What a repair doesn't own is as it was found, and a way that it owns is the one that's shown.
+  claim result.owns_material or @tower.at(spot).material == found.at(spot).material
+  claim result.owns_bell or @tower.at(spot).bell?.weight == found.at(spot).bell?.weight
   claim if @tower.at(spot).bell is some(bell) {
-    if result is some(way) {
+    if result.own_way() is some(way) {
       bell.way == way
     } else {
       (found.at(spot).bell?.way else bell.way) == bell.way
     }
   }
 
-  bell = @tower.at(spot).bell else return @matched.ways.get(spot)
-  is_own = if found.at(spot).bell is some(other) {
-    bell.way != other.way or @matched.ways.has(spot)
-  } else {
-    not @matched.spare_ways.has(spot)
+  (own, other) = (@tower.at(spot), found.at(spot))
+  spare = @matched.spare_ways.get(spot)
+  follows: WaySource = if spare is some(way) { :follows(way) } else { following(own) }
+  way: WaySource = match (own.bell?.way, other.bell?.way) {
+    (none, _) => if @matched.ways.get(spot) is some(kept) { :own(kept) } else { follows }
+    (some(shown), none) => if spare is none { :own(shown) } else { follows }
+    (some(shown), some(as_found)) => if shown != as_found or @matched.ways.has(spot) {
+      :own(shown)
+    } else {
+      follows
+    }
   }
 
-  if is_own { bell.way } else { none }
+  Ownership {
+    owns_material: own.material != other.material or @matched.materials.has(spot),
+    owns_bell: own.bell?.weight != other.bell?.weight or @matched.bells.has(spot),
+    way,
+  }
 }
 
-// A repair that changed only a bell's weight keeps that bell when the tower as found has none to
-// follow. It then rings as it did when its weight was changed, whatever has been tried since.
-pub fn Design.spare_way(self, spot: Spot) -> Way {
-  @matched.spare_ways.get(spot) else @tower.at(spot).bell?.way else :fixed
+// Lists whatever comparing a repair's cell with the one that was found wouldn't show.
+fn Matched.record(edit self, spot: Spot, ownership: Ownership, own: Cell, found: Cell) {
+  if ownership.owns_material and own.material == found.material { @materials.add(spot) }
+  if ownership.owns_bell and own.bell?.weight == found.bell?.weight { @bells.add(spot) }
+  match ownership.way {
+    :own(way) => if own.bell is none or found.bell?.way == way { @ways[spot] = way }
+    :follows(spare) => if ownership.owns_bell
+        and own.bell is not none
+        and found.bell?.way != spare {
+      @spare_ways[spot] = spare
+    }
+  }
 }
 
+spec fn Matched.leaves_out(self, spot: Spot) -> Bool {
+  not (@materials.has(spot) or @bells.has(spot) or @ways.has(spot) or @spare_ways.has(spot))
+}
+
+// Gives a repair a new tower.
 pub fn Design.repaint(edit self, found: Tower, tower: Tower) {
-  was = @tower
-  @matched.materials.retain(spot => tower.at(spot).material == was.at(spot).material)
-  @matched.bells.retain(spot => tower.at(spot).bell?.weight == was.at(spot).bell?.weight)
-  @matched.ways.retain((spot, _) => tower.at(spot).bell?.way == was.at(spot).bell?.way)
+  claim @name == old @name and @tower == tower
+  claim every spot: Spot { is_painted_over(found, old self, self, spot) }
 
-  // A new weight makes the way as found the spare one. If there's no bell as found, the spare way
-  // has to stay, since it's all that tells this bell from one that the repair added.
-  @matched.spare_ways.retain((spot, _) => {
-    (before, after) = (was.at(spot).bell, tower.at(spot).bell)
-    after == before or (after?.way == before?.way and found.at(spot).bell is none)
-  })
+  var painted = Design { name: @name, tower, matched: Matched {} }
+  for level in 0..level_count {
+    for column in 0..column_count {
+      invariant every spot: Spot {
+        if comes_before(spot, level, column) {
+          is_painted_over(found, self, painted, spot)
+        } else {
+          painted.matched.leaves_out(spot)
+        }
+      }
 
-  @tower = tower
+      here = Spot { level, column }
+      (now, other) = (tower.at(here), found.at(here))
+      owned = @ownership(found, here).after_painting(@tower.at(here), now, other)
+      painted.matched.record(here, owned, now, other)
+    }
+  }
+
+  self = painted
 }
 
-pub spec fn is_painted_over(found: Tower, before: Design, after: Design, spot: Spot) -> Bool {
-  (was, now) = (before.tower.at(spot), after.tower.at(spot))
-  owns_material = if now.material == was.material {
-    before.owns_material(found, spot)
-  } else {
-    now.material != found.at(spot).material
-  }
-
-  owns_bell = if now.bell?.weight == was.bell?.weight {
-    before.owns_bell(found, spot)
-  } else {
-    now.bell?.weight != found.at(spot).bell?.weight
-  }
-
-  // A bell that's hung where the tower as found has none differs in its way too, so it's wholly the
-  // repair's own.
-  own_way = if now.bell?.way == was.bell?.way {
-    before.own_way(found, spot)
-  } else if now.bell?.way != found.at(spot).bell?.way {
-    now.bell?.way
-  } else {
-    none
-  }
-
-  after.owns_material(found, spot) == owns_material
-    and after.owns_bell(found, spot) == owns_bell
-    and after.own_way(found, spot) == own_way
-}
-
+// Has a repair follow the tower as found, which has been corrected from `was` to `now`.
 pub fn Design.carry_over(edit self, was: Tower, now: Tower) {
   claim @name == old @name
   claim every spot: Spot { is_carried_over(was, now, old self, self, spot) }
@@ -116,38 +115,49 @@ pub fn Design.carry_over(edit self, was: Tower, now: Tower) {
         if comes_before(spot, level, column) {
           is_carried_over(was, now, self, carried, spot)
         } else {
-          carried.tower.at(spot) == now.at(spot)
-            and not carried.matched.materials.has(spot)
-            and not carried.matched.bells.has(spot)
-            and not carried.matched.ways.has(spot)
-            and not carried.matched.spare_ways.has(spot)
+          carried.tower.at(spot) == now.at(spot) and carried.matched.leaves_out(spot)
         }
       }
 
       here = Spot { level, column }
-      (own, found) = (@tower.at(here), now.at(here))
-      if @owns_material(was, here) {
-        carried.tower.courses[level][column].material = own.material
-        if own.material == found.material { carried.matched.materials.add(here) }
-      }
-
-      (owns_bell, own_way) = (@owns_bell(was, here), @own_way(was, here))
-      if not owns_bell and own_way is none { continue }
-      weight = if owns_bell { own.bell?.weight } else { found.bell?.weight }
-      way = own_way else found.bell?.way else @spare_way(here)
-      carried.tower.courses[level][column].bell =
-        weight.map(kilograms => Bell { weight: kilograms, way })
-
-      if owns_bell and weight == found.bell?.weight { carried.matched.bells.add(here) }
-      if own_way is not none {
-        if weight is none or found.bell?.way == way { carried.matched.ways[here] = way }
-      } else if weight is not none and found.bell?.way != @spare_way(here) {
-        carried.matched.spare_ways[here] = @spare_way(here)
-      }
+      owned = @ownership(was, here)
+      if not owned.owns_anything() { continue }
+      cell = owned.cell_over(@tower.at(here), now.at(here))
+      carried.tower.courses[level][column] = cell
+      carried.matched.record(here, owned, cell, now.at(here))
     }
   }
 
   self = carried
+}
+
+// The two specs below state the rule apart from the code, so that a slip in either is caught.
+
+// What's painted in a repair is its own, unless it's painted back to how it was found.
+pub spec fn is_painted_over(found: Tower, before: Design, after: Design, spot: Spot) -> Bool {
+  (was, now) = (before.tower.at(spot), after.tower.at(spot))
+  (had, has) = (before.ownership(found, spot), after.ownership(found, spot))
+  owns_material = if now.material == was.material {
+    had.owns_material
+  } else {
+    now.material != found.at(spot).material
+  }
+
+  owns_bell = if now.bell?.weight == was.bell?.weight {
+    had.owns_bell
+  } else {
+    now.bell?.weight != found.at(spot).bell?.weight
+  }
+
+  own_way = if now.bell?.way == was.bell?.way {
+    had.own_way()
+  } else if now.bell?.way != found.at(spot).bell?.way {
+    now.bell?.way
+  } else {
+    none
+  }
+
+  has.owns_material == owns_material and has.owns_bell == owns_bell and has.own_way() == own_way
 }
 
 // The tower as found has gone from `was` to `now`. A repair keeps what's its own, which stays its
@@ -159,17 +169,23 @@ pub spec fn is_carried_over(
   carried: Design,
   spot: Spot,
 ) -> Bool {
-  (owns_material, owns_bell) = (repair.owns_material(was, spot), repair.owns_bell(was, spot))
-  material = if owns_material { repair.tower.at(spot).material } else { now.at(spot).material }
-  weight = if owns_bell { repair.tower.at(spot).bell?.weight } else { now.at(spot).bell?.weight }
-  own_way = repair.own_way(was, spot)
-  way = own_way else now.at(spot).bell?.way else repair.spare_way(spot)
+  (had, has) = (repair.ownership(was, spot), carried.ownership(now, spot))
+  material = if had.owns_material { repair.tower.at(spot).material } else { now.at(spot).material }
+  weight = if had.owns_bell {
+    repair.tower.at(spot).bell?.weight
+  } else {
+    now.at(spot).bell?.weight
+  }
+
+  way = match had.way {
+    :own(way) => way
+    :follows(spare) => now.at(spot).bell?.way else spare
+  }
+
   bell = if weight is some(kilograms) { some(Bell { weight: kilograms, way }) } else { none }
   carried.tower.at(spot) == Cell { material, bell }
-    and carried.owns_material(now, spot) == owns_material
-    and carried.owns_bell(now, spot) == owns_bell
-    and carried.own_way(now, spot) == own_way
-    and if owns_bell and bell is not none and own_way is none {
-      carried.spare_way(spot) == repair.spare_way(spot)
-    }
+    and has.owns_material == had.owns_material
+    and has.owns_bell == had.owns_bell
+    and has.own_way() == had.own_way()
+    and if had.owns_bell and bell is not none { has.way == had.way }
 }

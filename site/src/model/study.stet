@@ -48,9 +48,8 @@ pub fn Study.repaint(edit self, tower: Tower) {
     if @shown == 0 {
       every spot: Spot {
         was = (old @designs)[0].tower
-        if not design.owns_material(was, spot)
-            and not design.owns_bell(was, spot)
-            and design.own_way(was, spot) is none {
+        owned = design.ownership(was, spot)
+        if not owned.owns_material and not owned.owns_bell and owned.own_way() is none {
           @designs[index].tower.at(spot) == @designs[0].tower.at(spot)
         }
       }
@@ -70,9 +69,10 @@ pub fn Study.repaint(edit self, tower: Tower) {
   found = copy @found()
   if @shown == 0 {
     for index in 1..@designs.size { @designs[index].carry_over(found, tower) }
+    @designs[0].tower = tower
+  } else {
+    @designs[@shown].repaint(found, tower)
   }
-
-  @designs[@shown].repaint(found, tower)
 }
 
 // A repair ends up the same, whatever the tower as found was painted as on the way. So no painting
@@ -100,7 +100,8 @@ pub proof fn reweighing_leaves_the_way(study: Study, tower: Tower, spot: Spot) {
     every index, design in study.designs {
       after.designs[index].tower.at(spot).bell?.way == design.tower.at(spot).bell?.way
         and if index > 0 {
-          after.designs[index].own_way(after.found(), spot) == design.own_way(study.found(), spot)
+          after.designs[index].ownership(after.found(), spot).own_way()
+            == design.ownership(study.found(), spot).own_way()
         }
     }
   }
@@ -118,10 +119,8 @@ pub fn Study.add_repair(edit self) {
   claim @designs[..@shown] == old @designs and @designs[@shown].tower == @designs[0].tower
   claim @conditions == old @conditions and @depth == old @depth
   claim every spot: Spot {
-    (found, repair) = (@designs[0].tower, @designs[@shown])
-    not repair.owns_material(found, spot)
-      and not repair.owns_bell(found, spot)
-      and repair.own_way(found, spot) is none
+    owned = @designs[@shown].ownership(@designs[0].tower, spot)
+    not owned.owns_material and not owned.owns_bell and owned.own_way() is none
   }
 
   var number = 1
