@@ -82,6 +82,13 @@ pub fn Design.repaint(edit self, found: Tower, tower: Tower) {
   claim @name == old @name and @tower == tower
   claim every spot: Spot { is_painted_over(found, old self, self, spot) }
 
+  // Paint only makes a repair own what differs, so it never adds an exception. Most repairs have
+  // none to revisit, and a stroke by the keys comes here at each press.
+  if @matched == Matched {} {
+    @tower = tower
+    return
+  }
+
   var painted = Design { name: @name, tower, matched: Matched {} }
   for level in 0..level_count {
     for column in 0..column_count {
