@@ -12,7 +12,7 @@ pub data Design { name: Name, tower: Tower, matched: Matched = Matched {} }
 // What a repair owns isn't saved as such, since comparing it with the tower as found mostly shows
 // it. The repair owns what differs and follows the rest, and a bell that follows has its present
 // way as its spare. These are the exceptions. They're in people's saved studies, so their meaning
-// can't change. Only `Design.ownership` reads them, and only `Matched.record` writes them.
+// can't change. Only `Design.ownership` reads them, and only `Matched.record` adds to them.
 pub data Matched {
   // The materials and bells that are the repair's own, though the tower as found has the same.
   materials: Set<Spot> = Set(),
@@ -73,8 +73,18 @@ fn Matched.record(edit self, spot: Spot, ownership: Ownership, own: Cell, found:
   }
 }
 
-spec fn Matched.leaves_out(self, spot: Spot) -> Bool {
-  not (@materials.has(spot) or @bells.has(spot) or @ways.has(spot) or @spare_ways.has(spot))
+fn Matched.forget(edit self, spot: Spot) {
+  @materials.swap_remove(spot)
+  @bells.swap_remove(spot)
+  _ = @ways.swap_remove(spot)
+  _ = @spare_ways.swap_remove(spot)
+}
+
+spec fn Matched.agrees_with(self, other: Matched, spot: Spot) -> Bool {
+  @materials.has(spot) == other.materials.has(spot)
+    and @bells.has(spot) == other.bells.has(spot)
+    and @ways.get(spot) == other.ways.get(spot)
+    and @spare_ways.get(spot) == other.spare_ways.get(spot)
 }
 
 // Gives a repair a new tower.
@@ -82,28 +92,23 @@ pub fn Design.repaint(edit self, found: Tower, tower: Tower) {
   claim @name == old @name and @tower == tower
   claim every spot: Spot { is_painted_over(found, old self, self, spot) }
 
-  // Paint only makes a repair own what differs, so it never adds an exception. Most repairs have
-  // none to revisit, and a stroke by the keys comes here at each press.
-  if @matched == Matched {} {
-    @tower = tower
-    return
-  }
-
-  var painted = Design { name: @name, tower, matched: Matched {} }
+  var painted = Design { ..self, tower }
   for level in 0..level_count {
     for column in 0..column_count {
       invariant every spot: Spot {
         if comes_before(spot, level, column) {
           is_painted_over(found, self, painted, spot)
         } else {
-          painted.matched.leaves_out(spot)
+          painted.matched.agrees_with(@matched, spot)
         }
       }
 
       here = Spot { level, column }
-      (now, other) = (tower.at(here), found.at(here))
-      owned = @ownership(found, here).after_painting(@tower.at(here), now, other)
-      painted.matched.record(here, owned, now, other)
+      (was, now) = (@tower.at(here), tower.at(here))
+      if now == was { continue }
+      owned = @ownership(found, here).after_painting(was, now, found.at(here))
+      painted.matched.forget(here)
+      painted.matched.record(here, owned, now, found.at(here))
     }
   }
 
@@ -122,7 +127,7 @@ pub fn Design.carry_over(edit self, was: Tower, now: Tower) {
         if comes_before(spot, level, column) {
           is_carried_over(was, now, self, carried, spot)
         } else {
-          carried.tower.at(spot) == now.at(spot) and carried.matched.leaves_out(spot)
+          carried.tower.at(spot) == now.at(spot) and carried.matched.agrees_with(Matched {}, spot)
         }
       }
 
