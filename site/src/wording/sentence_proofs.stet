@@ -50,6 +50,7 @@ pub proof fn green_agrees_with_the_verdict(
       and headline(findings) returns words {
     is_within(winds.closed, wind) == (words == "Every joint stays closed")
   } by {
+    // The range speaks of every joint, and so does the headline.
     headline_is_for_every_joint(found, Conditions { ..conditions, wind })
   }
 }
