@@ -1,5 +1,5 @@
-// These try Undo and Redo: what counts as a step, what another tab does to them, and Ctrl+Z in the
-// fields, where the browser has an Undo of its own.
+// These try Undo and Redo: what counts as a step, and Ctrl+Z in the fields, where the browser has
+// an Undo of its own. shared_undo.tests tries them with two tabs.
 import json
 import random
 import test_tabs { BrowserTab, css, open_tab, role }
@@ -11,8 +11,8 @@ import ./model/study { Study }
 import ./model/survey { joints_in }
 import ./model/tower { Bell, pictured }
 import ./steps {
-  at_the_drawing, card, design_names, enter, open_bell_pier, open_study, open_tower, press_all,
-  set_all_bells, start_from, verdict, weights,
+  at_the_drawing, card, design_names, enter, open_bell_pier, open_study, press_all, set_all_bells,
+  verdict, weights,
 }
 import ./wording/sentences { headline }
 
@@ -98,62 +98,6 @@ test "Redo doesn't throw away a stroke that's still open" {
   tab = at_the_drawing([])
   press_all(tab, "1 space up up ctrl+shift+z")
   expect weights(tab) == ["1.80 t", "0.00 t", "1.80 t"]
-}
-
-test "two tabs share the study, and neither can undo the other's work" {
-  (first, second) = (open_tab("/"), open_tab("/"))
-  first.type("Lean", "10")
-  expect first.is_enabled("Undo") and second.value("Lean") == "10"
-  second.click("New repair")
-  expect first.is_disabled("Undo") and first.count(role(:tab)) == 5
-}
-
-test "another tab's change of depth clears Undo, which would erase it" {
-  (first, second) = (open_tab("/"), open_tab("/"))
-  first.type("Lean", "10")
-  enter(second, "Depth", "2")
-  expect first.is_disabled("Undo") and first.value("Depth") == "2"
-}
-
-test "looking at a repair in another tab leaves Undo able to bring a study back" {
-  first = open_tower(["#"])
-  start_from(first, "Slender campanile")
-  first.click("Replace")
-  open_tab("/").click(role(:tab, "Bell out"))
-  expect first.is_enabled("Undo")
-  first.click("Undo")
-  expect weights(first)[2] == "0.60 t"
-}
-
-type Turn = slide | look | undo
-type Turns = List<(Bool, Turn)> where it.size <= 6
-
-test "a tab can undo just the changes that it has made since the other tab's last" (turns: Turns) {
-  var study = Study.of(pictured(["#"]), Conditions {})
-  study.add_repair()
-  tabs = [open_study(study), open_tab("/")]
-
-  // Each change is to the other slider from the last, so that it's a step of its own.
-  var (owner, changes) = (0, 0)
-  for turn, (is_second, step) in turns {
-    (index, tab) = (Int(is_second), tabs[Int(is_second)])
-    match step {
-      :slide => {
-        if index != owner { (owner, changes) = (index, 0) }
-        tab.type(if changes % 2 == 0 { "Lean" } else { "Wind" }, "{turn + 1}")
-        changes += 1
-      }
-      :look => tab.click(css("[role=tab][aria-selected=false]"))
-      :undo => if index == owner and changes > 0 {
-        tab.click("Undo")
-        changes -= 1
-      }
-    }
-
-    for at, other in tabs {
-      expect other.is_enabled("Undo") == (at == owner and changes > 0)
-    }
-  }
 }
 
 test "Ctrl+Z in the depth undoes the change that was entered" {
